@@ -1,0 +1,46 @@
+// How many pages a store has, and how they're grouped into regions.
+import ./page { PageNumber }
+
+// The bitmap has a bit for each region, and has to fit in the header's block.
+pub const max_regions = 8192
+const usual_region_pages = 64
+
+pub type PageCount = Int where 1 <= it <= 1 << 32, "has to be from 1 to 4,294,967,296"
+pub type Region = Int
+
+// The regions that are marked.
+pub type Marks = Set<Region>
+
+pub data Geometry { pages: PageCount, region_pages: PageCount }
+  where pages <= region_pages * max_regions
+
+// Returns none if that would make too many regions.
+pub fn Geometry.of(pages: PageCount, region_pages: PageCount) -> Geometry? {
+  if pages <= region_pages * max_regions { Geometry { pages, region_pages } } else { none }
+}
+
+pub fn Geometry.usual(pages: PageCount) -> Geometry {
+  Geometry { pages, region_pages: max(usual_region_pages, pages.ceil_div(max_regions)) }
+}
+
+pub fn Geometry.regions(self) -> Int { @pages.ceil_div(@region_pages) }
+
+pub fn Geometry.all_regions(self) -> Marks { Set.of(List.filled_by(@regions(), region => region)) }
+
+pub fn Geometry.region_of(self, number: PageNumber) -> Region { number / @region_pages }
+
+// Returns the region's first page, and the one after its last.
+pub fn Geometry.span(self, region: Region) -> (Int, Int) {
+  (region * @region_pages, min((region + 1) * @region_pages, @pages))
+}
+
+test "each page is in the span of its region" (pages: PageCount, number: PageNumber) {
+  geometry = Geometry.usual(pages)
+  region = geometry.region_of(number % pages)
+  (first, end) = geometry.span(region)
+  expect first <= number % pages < end <= pages
+  expect region < geometry.regions() <= max_regions
+}
+
+expect Geometry.of(8192, 1) is not none
+expect Geometry.of(8193, 1) is none

@@ -1,0 +1,91 @@
+// What a drive says about itself, and the 4,096-byte block that holds it:
+//
+//     0     checksum of the rest of the block
+//     8     "mirror01"
+//     16    the store's id, its pages, and the pages in a region
+//     40    how many times the header has been saved
+//     48    generation, its tag, and the proposed tag
+//     72    standing, whether a tag is proposed, and how many earlier tags there are
+//     1024  the bitmap of marked regions
+//     2048  the earlier tags
+import xxh
+import ./geometry { Geometry, Marks, PageCount }
+import ./lineage { Lineage, max_earlier }
+import ./page { StoreId, block_size }
+
+const magic = "mirror01"
+const bitmap_at = 1024
+const earlier_at = 2048
+
+// How a drive's marked regions compare with the other drive's. The position of a case is saved.
+pub type Standing =
+  | level   // It has every saved edit that it knows of, and the other drive has them too.
+  | ahead   // It was changed while the other was away.
+  | behind  // It's catching up, and its marked regions may be stale.
+
+pub data Header {
+  store: StoreId,
+  geometry: Geometry,
+  lineage: Lineage,
+  standing: Standing = :level,
+  marks: Marks = Set(),
+}
+
+// A drive has two copies of its header, and `saves` tells which is the later.
+pub data SavedHeader { header: Header, saves: u64 }
+
+pub fn SavedHeader.encode(self) -> List<u8> {
+  Header { store, geometry, lineage, standing, marks } = @header
+  var block = List.filled(block_size, u8(0))
+  block[8..16].copy_from(magic)
+  block.store_le64(16, store)
+  block.store_le64(24, u64(geometry.pages))
+  block.store_le64(32, u64(geometry.region_pages))
+  block.store_le64(40, @saves)
+  block.store_le64(48, lineage.generation)
+  block.store_le64(56, lineage.tag)
+  block[72] = u8(Int(standing))
+  if lineage.proposed is some(tag) {
+    block.store_le64(64, tag)
+    block[73] = 1
+  }
+
+  block.store_le16(74, u16(lineage.earlier.size))
+  for at, tag in lineage.earlier { block.store_le64(earlier_at + 8 * at, tag) }
+  for region in 0..geometry.regions() {
+    if marks.has(region) { block[bitmap_at + region / 8] |= bit_of(region) }
+  }
+
+  block.store_le64(0, xxh.xxh64(block[8..]))
+  block
+}
+
+// Returns none if the block is damaged, or isn't a header.
+pub fn decode(block: [u8]) -> SavedHeader? {
+  require block.size == block_size
+
+  if block[8..16] != magic.bytes or block.load_le64(0) != xxh.xxh64(block[8..]) { return none }
+
+  pages = try PageCount.of(block.load_le64(24))
+  geometry = try Geometry.of(pages, try PageCount.of(block.load_le64(32)))
+  earlier_count = Int(block.load_le16(74))
+  if earlier_count > max_earlier { return none }
+
+  lineage = Lineage {
+    generation: block.load_le64(48),
+    tag: block.load_le64(56),
+    earlier: List.filled_by(earlier_count, at => block.load_le64(earlier_at + 8 * at)),
+    proposed: if block[73] != 0 { block.load_le64(64) } else { none },
+  }
+
+  var marks = Marks()
+  for region in 0..geometry.regions() {
+    if (block[bitmap_at + region / 8] & bit_of(region)) != 0 { marks.add(region) }
+  }
+
+  standing = try Standing.all.get(block[72])
+  header = Header { store: block.load_le64(16), geometry, lineage, standing, marks }
+  SavedHeader { header, saves: block.load_le64(40) }
+}
+
+fn bit_of(region: Size) -> u8 { u8(1) << (region % 8) }
