@@ -3,7 +3,7 @@
 //     0     checksum of the rest of the block
 //     8     "mirror01"
 //     16    the store's id, its pages, and the pages in a region
-//     40    how many times the header has been saved
+//     40    a number that rises with each save of the header
 //     48    generation, its tag, and the proposed tag
 //     72    standing, whether a tag is proposed, and how many earlier tags there are
 //     1024  the bitmap of marked regions

@@ -1,0 +1,149 @@
+// One of the two files. It's made of blocks: two copies of the header, a spare, and the pages.
+//
+// A power cut can tear the block that's being written, and the other drive may not be there
+// afterward. So a page goes to the spare block before it's written in place, and the two copies of
+// the header are written in turn.
+import io
+import ./header { Header, SavedHeader }
+import ./page { Page, PageNumber, Reading, block_size }
+
+const spare_at = 2 * block_size
+const pages_at = 3 * block_size
+
+// A new file begins with this until all its pages are there.
+const unfinished_label = "an unfinished mirror drive"
+const pages_per_write = 256
+
+pub type Drive {
+  file: io.File,
+  pub readonly header: Header,
+  // The number of the header's next save, whose last bit says which copy to write first. That's
+  // the one that's less sure to be on the drive, so a power cut can't tear the only good one.
+  next_save: u64,
+  do_copies_agree: Bool,
+}
+
+// Makes a drive whose pages are all empty. It fails with `exists` if the file holds anything but
+// an earlier attempt.
+pub fn create(path: Path, header: Header, is_in_doubt: Bool = false) {
+  file = io.open_to_write(path)
+  file.lock(0s)
+  if not is_unfinished(file) { fail file.error(:exists) }
+
+  file.resize(0)
+  file.write_at(0, unfinished_label)
+  file.sync()
+  for first in 0..header.geometry.pages by pages_per_write {
+    var blocks = List<u8>()
+    for number in first..min(first + pages_per_write, header.geometry.pages) {
+      blocks.extend(Page { number, generation: 0, contents: [], is_in_doubt }.encode(header.store))
+    }
+
+    file.write_at(offset_of(first), blocks)
+  }
+
+  file.sync()
+  var drive = Drive { file, header, next_save: 1, do_copies_agree: false }
+  drive.save(header)
+}
+
+// True if the file is empty, or `create` hasn't finished with it.
+pub fn is_unfinished(file: io.File) -> Bool {
+  start = read_blocks(file, 0, 2)
+  if header.decode(start[block_size..]) is not none { return false }
+  start.starts_with(unfinished_label) or file.size() == 0
+}
+
+// Reads the header, and changes nothing. Returns none if neither copy can be read.
+pub fn Drive.load(take file: io.File) -> Drive? {
+  even = read_header(file, 0)
+  odd = read_header(file, 1)
+  is_odd_later = odd is some(one) and not (even is some(other) and other.saves >= one.saves)
+  saved = try if is_odd_later { odd } else { even }
+
+  var next_save = saved.saves + 1
+  if even != odd and (next_save % 2 == 1) == is_odd_later { next_save += 1 }
+  Drive { file, header: saved.header, next_save, do_copies_agree: even == odd }
+}
+
+fn read_header(file: io.File, which: Int) -> SavedHeader? {
+  // The other copy stands in for one in a bad sector.
+  block = read_blocks(file, which * block_size, 1) catch _ { return none }
+  header.decode(block)
+}
+
+// Finishes what the last run was writing. What's read back after a kill or a failed sync may not
+// be on the drive yet, and only writing it again makes sure. Call this before any other write.
+pub fn Drive.recover(edit self) {
+  if not @do_copies_agree { @save(@header) }
+
+  :good(spare, _) = @read_spare() else return
+  if not @is_marked(spare.number) { return }
+
+  if @read(spare.number) is :good(in_place, _) and in_place != spare {
+    // The write never got as far as the page's place, so nobody was told that it's saved.
+    @blank_spare()
+  } else {
+    @write_in_place(spare)
+  }
+
+  @file.sync()
+}
+
+pub fn Drive.name(self) -> Str { @file.name }
+
+pub fn Drive.is_marked(self, number: PageNumber) -> Bool {
+  @header.marks.has(@header.geometry.region_of(number))
+}
+
+pub fn Drive.save(edit self, header: Header) {
+  claim if succeeds { identical(@header, header) } else { identical(@header, old @header) }
+
+  block = SavedHeader { header, saves: @next_save }.encode()
+  first = Int(@next_save % 2)
+  for which in [first, 1 - first] {
+    @file.write_at(which * block_size, block)
+    @file.sync()
+  }
+
+  @next_save += 1
+  (@header, @do_copies_agree) = (header, true)
+}
+
+pub fn Drive.read(self, number: PageNumber) -> Reading {
+  block = read_blocks(@file, offset_of(number), 1) catch _ { return :unreadable }
+  page.decode_at(number, block, @header.store)
+}
+
+// When this returns, the page is durable. If it's interrupted, `recover` leaves the old page or
+// the new one.
+pub fn Drive.write(self, page: Page) {
+  require @is_marked(page.number)
+
+  @file.write_at(spare_at, page.encode(@header.store))
+  @file.sync()
+  @write_in_place(page)
+  @file.sync()
+}
+
+fn Drive.write_in_place(self, page: Page) {
+  require @is_marked(page.number)
+
+  @file.write_at(offset_of(page.number), page.encode(@header.store))
+}
+
+fn Drive.read_spare(self) -> Reading {
+  block = read_blocks(@file, spare_at, 1) catch _ { return :unreadable }
+  page.decode(block, @header.store)
+}
+
+fn Drive.blank_spare(self) { @file.write_at(spare_at, [u8(0); block_size]) }
+
+fn offset_of(number: PageNumber) -> Int { pages_at + number * block_size }
+
+// What's past the end of a file that has been cut short reads as zeros, which is damage.
+fn read_blocks(file: io.File, at: Int, count: Size) -> List<u8> {
+  var blocks = List.filled(count * block_size, u8(0))
+  _ = file.read_at(at, edit blocks)
+  blocks
+}
