@@ -1,0 +1,114 @@
+// Decides, from two drives' headers, whether one of them leads and what has to be compared.
+import ./geometry { Marks }
+import ./header { Header }
+import ./lineage { Lineage, Tag }
+
+pub type Verdict =
+  | level        // Both have every saved edit, though a crash may have cut one write short.
+  | first_leads  // Only the first is sure to have every saved edit.
+  | second_leads
+  | split       // Each may have edits that the other lacks.
+  | incomplete  // The one that should lead never finished catching up.
+
+pub fn judge(first: Header, second: Header) -> Verdict {
+  // If both were changed while apart, a person has to choose.
+  claim if first.standing is :ahead and second.standing is :ahead { result is :split }
+
+  // A leader is complete, and the other drive has neither edits of its own nor a later history.
+  claim if result is :first_leads { may_replace(first, second) }
+  claim if result is :second_leads { may_replace(second, first) }
+
+  // Two drives are trusted alike just when they were last used together and neither is ahead.
+  claim (result is :level)
+    == (first.lineage.is_in_step_with(second.lineage)
+      and first.standing is :level
+      and second.standing is :level)
+
+  // A drive that was only away catches up with no question asked.
+  claim if first.lineage.is_in_step_with(second.lineage) {
+    (if first.standing is :ahead and second.standing is not :ahead { result is :first_leads })
+      and (if second.standing is :ahead and first.standing is not :ahead {
+        result is :second_leads
+      })
+  }
+
+  match (has_news(first, second), has_news(second, first)) {
+    (true, true) => :split
+    (true, false) => if first.standing is :behind { :incomplete } else { :first_leads }
+    (false, true) => if second.standing is :behind { :incomplete } else { :second_leads }
+    (false, false) => match (first.standing, second.standing) {
+      (:behind, :behind) => :incomplete
+      (_, :behind) => :first_leads
+      (:behind, _) => :second_leads
+      else => :level
+    }
+  }
+}
+
+spec fn may_replace(leader: Header, other: Header) -> Bool {
+  leader.standing is not :behind
+    and other.standing is not :ahead
+    and (other.lineage.is_in_step_with(leader.lineage)
+      or other.lineage.is_older_than(leader.lineage))
+}
+
+// True if the drive may have saved edits that the other has never seen.
+fn has_news(drive: Header, other: Header) -> Bool {
+  drive.standing is :ahead
+    or not (drive.lineage.is_in_step_with(other.lineage)
+      or drive.lineage.is_older_than(other.lineage))
+}
+
+// The regions where the drives may differ. Marks say nothing about a drive that's out of step.
+pub fn suspect_regions(first: Header, second: Header) -> Marks {
+  claim if first.lineage.is_in_step_with(second.lineage) {
+    every region: Int {
+      result.has(region) == (first.marks.has(region) or second.marks.has(region))
+    }
+  }
+
+  if first.lineage.is_in_step_with(second.lineage) {
+    first.marks.union(second.marks)
+  } else {
+    first.geometry.all_regions()
+  }
+}
+
+// The three saves that take two drives to a new generation with new marks. Two saves wouldn't do:
+// a crash between them would look just like one drive being a copy from the generation before.
+pub data Handshake {
+  proposal: Header,      // This is saved first, on the primary drive,
+  acceptance: Header,    // then this on the secondary,
+  confirmation: Header,  // and then this on the primary.
+}
+
+// `is_behind` says that the secondary drive still has to catch up.
+pub fn Handshake.new(
+  primary: Header,
+  secondary: Header,
+  tag: Tag,
+  marks: Marks,
+  is_behind: Bool,
+) -> Handshake {
+  // Wherever a crash stops it, the next run comes to the same verdict, so it copies the same way.
+  spec verdict = judge(primary, secondary)
+  claim if verdict == (if is_behind { Verdict.first_leads } else { Verdict.level }) {
+    judge(result.proposal, result.acceptance) == verdict
+      and judge(result.confirmation, result.acceptance) == verdict
+      and (tag == secondary.lineage.tag or judge(result.proposal, secondary) == verdict)
+  }
+
+  // The old marks stay until the new ones are saved.
+  claim result.proposal.marks == primary.marks
+  claim result.acceptance.marks == marks and result.confirmation.marks == marks
+
+  // The last handshake may have stopped after its acceptance.
+  was_accepted = primary.lineage.proposed == secondary.lineage.tag
+  latest = if was_accepted { secondary.lineage } else { primary.lineage }
+  confirmation = Header { ..primary, lineage: latest.next(tag), standing: :level, marks }
+  Handshake {
+    proposal: Header { ..primary, lineage: Lineage { ..latest, proposed: tag } },
+    acceptance: Header { ..confirmation, standing: if is_behind { :behind } else { :level } },
+    confirmation,
+  }
+}
