@@ -1,0 +1,43 @@
+import system { FakeDisk }
+import ./geometry { Geometry }
+import ./header { Header }
+import ./lineage { Lineage }
+
+with Fs, Disk, FileInfo, FileControl = FakeDisk.new()
+
+fn make(path: Path, store: u64 = 1) {
+  drive.create(path, Header { store, geometry: Geometry.usual(2), lineage: Lineage.first(1) })
+}
+
+fn Found.names(self) -> List<Text> { @drives.map(each => copy each.name()) }
+
+test "drives come in the order that they were named" {
+  make("a")
+  make("b")
+  expect find(["a", "b"], 0s).names() == ["a", "b"]
+  expect find(["b", "a"], 0s).names() == ["b", "a"]
+}
+
+test "a file that's missing, empty or something else is absent" {
+  make("a")
+  io.save("empty", "")
+  io.save("notes", "call the pharmacy")
+  found = find(["a", "missing", "empty", "notes"], 0s)
+  expect found.names() == ["a"]
+  expect found.absences.map(absence => absence.reason)
+    == ["no such file or folder", "it's empty or unfinished", "it has no readable header"]
+}
+
+test "a drive that's in use isn't taken for absent" {
+  make("a")
+  make("b")
+  _other = find([each("a", "b")], 0s)
+  expect find(["a", "b"], 1s) fails Problem.in_use
+}
+
+test "one file twice, or two stores' drives, are refused" {
+  make("a")
+  make("b", store: 2)
+  expect find(["a", "./a"], 0s) fails Problem.same_file
+  expect find(["a", "b"], 0s) fails Problem.different_stores
+}

@@ -1,0 +1,32 @@
+// The ways that the store refuses or fails, and what it tells the user about each.
+import io
+import ./geometry { PageCount }
+import ./page { PageNumber }
+
+pub type Problem =
+  | no_drive
+  | in_use
+  | cannot_lock(io.Error)
+  | same_file
+  | different_stores
+  | conflict
+  | last_drive_failed(io.Error)
+  | no_such_page(pages: PageCount)
+  | no_good_copy(PageNumber)
+  | in_doubt(PageNumber)
+
+pub fn Problem.message(self) -> Text {
+  match self {
+    :no_drive => "neither drive can be used"
+    :in_use => "another program is using the store"
+    :cannot_lock(error) => "a drive can't be locked: {error.unquoted()}"
+    :same_file => "the two drives are the same file"
+    :different_stores => "the two drives belong to different stores"
+    :conflict => "neither drive is sure to have every edit"
+    :last_drive_failed(error) => "the only up-to-date drive has failed: {error.unquoted()}"
+    :no_such_page(pages) => "the store's pages are numbered from 0 to {pages - 1}"
+    :no_good_copy(number) => "no current copy of page {number} can be read"
+    :in_doubt(number) =>
+      "the latest contents of page {number} were lost, so it has to be written again"
+  }
+}
