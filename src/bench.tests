@@ -1,0 +1,40 @@
+// Helpers for the engine's tests, whose store is in the files a and b.
+import io
+import ./event { Event, Monitor }
+import ./geometry { Geometry }
+import ./header { Header }
+import ./pair
+import ./store { Store }
+
+pub shared type Recorder { pub events: List<Event> = [] }
+
+pub Recorder is Monitor {
+  fn report(edit self, event: Event) { @events.push(event) }
+}
+
+// The store has four regions, and the last is short.
+pub fn create() {
+  store.create("a", "b", Geometry { pages: 7, region_pages: 2 })
+}
+
+pub fn open_both() -> Store { Store.open(["a", "b"]) }
+pub fn open_only(path: Path) -> Store { Store.open([path, "nowhere"]) }
+
+pub fn put_and_close(take opened: Store, number: Int, text: Str) {
+  opened.put(number, text.bytes)
+  opened.close()
+}
+
+pub fn text_of(take opened: Store, number: Int) -> Text { opened.get(number).utf8_lossy() }
+
+pub fn header_of(path: Path) -> Header { pair.find([path], 0s).drives[0].header }
+
+pub fn data_pages(path: Path) -> List<u8> { io.read(path)[3 * 4096..] }
+
+// Changes a byte of the page's contents, or wipes its whole block.
+pub fn damage(path: Path, number: Int, is_wiped: Bool = false) {
+  file = io.open_to_write(path)
+  at = (3 + number) * 4096
+  if is_wiped { file.write_at(at, [u8(0); 4096]) } else { file.write_at(at + 4000, "?") }
+  file.sync()
+}

@@ -1,0 +1,233 @@
+// The storage engine: pages that are mirrored on two drives, and that stay usable on one.
+import io
+import ./choice
+import ./drive { Drive }
+import ./event { Monitor }
+import ./geometry { Geometry, Marks, Region }
+import ./header { Header }
+import ./lineage { Lineage }
+import ./page { Contents, Page, PageNumber, Reading }
+import ./pair
+import ./problem { Problem }
+import ./reunion { Handshake }
+
+// How long to wait for another program to finish with the store.
+pub const lock_wait = 10s
+
+pub type Store {
+  pub readonly geometry: Geometry,
+  // The drives in use. The first is the primary, which has every saved edit and is written first.
+  // There are none once the store has stopped.
+  drives: List<Drive>,
+  // The regions where the two drives may differ.
+  pub readonly pending: Marks = Set(),
+  // In those regions, the secondary drive may have missed edits.
+  is_catching_up: Bool = false,
+  // The regions written since the last sweep.
+  written: Marks = Set(),
+  // Until then, a copy of a drive that was made before this run would pass for the real one.
+  has_shaken_hands: Bool = false,
+}
+
+// `at` is the drive's place in `Store.drives`.
+type DriveFailure { at: Int, error: io.Error }
+
+pub fn create(first: Path, second: Path, geometry: Geometry) {
+  // This is checked first so that a refusal doesn't leave half a store.
+  for path in [first, second] {
+    file = io.open(path) catch io.Error { reason: :missing, .. } { continue }
+    if not drive.is_unfinished(file) { fail file.error(:exists) }
+  }
+
+  header = Header { store: random_u64(), geometry, lineage: Lineage.first(random_u64()) }
+  drive.create(first, header)
+  drive.create(second, header) catch error {
+    io.remove(first)
+    fail error
+  }
+}
+
+pub fn Store.open(paths: [Path]) -> Store {
+  pair.Found { drives, absences } = take pair.find(paths, lock_wait)
+  for absence in absences { Monitor.report(:absent(absence.name, absence.reason)) }
+  first = drives.first() else fail Problem.no_drive
+
+  var store = Store { geometry: first.header.geometry, drives }
+  store.arrange()
+  store.start()
+  store
+}
+
+// Puts the leading drive first. It writes nothing, so a conflict leaves both drives as they were.
+fn Store.arrange(edit self) {
+  [first, second] = @drives else {
+    if @drives[0].header.standing is :behind { @stop(:conflict) }
+    return
+  }
+
+  verdict = reunion.judge(first.header, second.header)
+  @pending = reunion.suspect_regions(first.header, second.header)
+  @is_catching_up = verdict is not :level
+  match verdict {
+    :level | :first_leads => {}
+    :second_leads => @drives.reverse()
+    :split | :incomplete => @stop(:conflict)
+  }
+}
+
+fn Store.start(edit self) {
+  @has_shaken_hands = false
+  @outlast_a_drive((edit store) => {
+    for at, edit drive in store.drives {
+      drive.recover() catch error { fail DriveFailure { at, error } }
+    }
+
+    // The drive that has returned learns that it's behind, and so can't be used by itself.
+    if store.is_catching_up { store.shake_hands(store.pending) }
+  })
+}
+
+pub fn Store.is_mirrored(self) -> Bool { @drives.size == 2 }
+
+// Returns the page's contents, and mends its other copy if that's damaged or stale.
+pub fn Store.get(edit self, number: PageNumber) -> Contents {
+  page = @salvage(number)
+  if page.is_in_doubt { fail Problem.in_doubt(number) }
+  page.contents
+}
+
+// This is like `get`, but it also returns a page that's in doubt.
+pub fn Store.salvage(edit self, number: PageNumber) -> Page {
+  @check_number(number)
+  @outlast_a_drive((edit store) => store.settle(number))
+}
+
+// When this returns, the page is durable on every drive in use.
+pub fn Store.put(edit self, number: PageNumber, contents: Contents) {
+  @check_number(number)
+  @outlast_a_drive((edit store) => {
+    generation = next_generation(store.drives.map(drive => drive.read(number)))
+    store.write(Page { number, generation, contents }, 0, store.drives.size)
+  })
+}
+
+// Clears the marks of regions that haven't been written since the last sweep. Call it every few
+// seconds, so that a busy region is marked once and not at each write.
+pub fn Store.sweep(edit self) {
+  marks = @pending.union(replace(edit @written, Set()))
+  @outlast_a_drive((edit store) => {
+    // A drive that's alone keeps its marks for the other's return.
+    if store.is_mirrored() and store.drives.any(drive => drive.header.marks != marks) {
+      store.shake_hands(marks)
+    }
+  })
+}
+
+// Clears every mark that it can. A store that's just dropped has more to compare next time.
+pub fn Store.close(take self) {
+  @written = Set()
+  @sweep()
+}
+
+fn Store.check_number(self, number: PageNumber) {
+  if number >= @geometry.pages { fail Problem.no_such_page(@geometry.pages) }
+}
+
+// Returns the current page, once every drive has it.
+fn Store.settle(edit self, number: PageNumber) -> Page {
+  first = @drives[0].read(number)
+  second = if @is_mirrored() { @drives[1].read(number) } else { Reading.unreadable }
+  may_be_stale = @is_catching_up and @pending.has(@geometry.region_of(number))
+  match (choice.choose(first, second, may_be_stale), first, second) {
+    (:both, :good(page, _), _) => page
+    (:first, :good(page, _), _) => {
+      if @is_mirrored() { @write(page, 1, 2) }
+      page
+    }
+    (:second, _, :good(page, _)) => {
+      @write(page, 0, 1)
+      page
+    }
+    (:neither, _, _) => {
+      contents = second.page()?.contents else []
+      page = Page {
+        number,
+        generation: next_generation([first, second]),
+        contents,
+        is_in_doubt: true,
+      }
+
+      @write(page, 0, 2)
+      Monitor.report(:lost(number))
+      page
+    }
+    (:unknown, _, _) => fail Problem.no_good_copy(number)
+    else => panic("a copy that isn't good was chosen")
+  }
+}
+
+// Writes the page to the drives in `from..to`, one after the other.
+fn Store.write(edit self, page: Page, from: Int, to: Int) {
+  @mark(@geometry.region_of(page.number))
+  for at in from..to {
+    @drives[at].write(page) catch error { fail DriveFailure { at, error } }
+  }
+}
+
+fn Store.mark(edit self, region: Region) {
+  @written.add(region)
+  header = @drives[0].header
+  is_marked = header.marks.has(region)
+  if @is_mirrored() {
+    if not (is_marked and @has_shaken_hands) {
+      @shake_hands(@pending.union(header.marks).union(@written))
+    }
+  } else if not (is_marked and header.standing is :ahead) {
+    @save(0, Header { ..header, standing: :ahead, marks: header.marks.union(@written) })
+  }
+}
+
+fn Store.shake_hands(edit self, marks: Marks) {
+  steps = Handshake(@drives[0].header, @drives[1].header, random_u64(), marks, @is_catching_up)
+  @save(0, steps.proposal)
+  @save(1, steps.acceptance)
+  @save(0, steps.confirmation)
+  @has_shaken_hands = true
+}
+
+fn Store.save(edit self, at: Int, header: Header) {
+  @drives[at].save(header) catch error { fail DriveFailure { at, error } }
+}
+
+// Does the work. If a drive fails, it's dropped and the work starts again on the other.
+fn Store.outlast_a_drive<T>(
+  edit self,
+  work: fn(edit Store) -> T fails DriveFailure | Problem,
+) -> T {
+  loop {
+    if @drives.is_empty() { fail Problem.no_drive }
+    return work(edit self) catch DriveFailure { at, error } {
+      if not @is_mirrored() or (at == 0 and @is_catching_up) { @stop(:last_drive_failed(error)) }
+      @go_on_without(at)
+      Monitor.report(:dropped(error))
+      continue
+    }
+  }
+}
+
+// The pending regions are still marked on the drives, and are found again at the next reunion.
+fn Store.go_on_without(edit self, at: Int) {
+  _ = @drives.remove(at)
+  (@pending, @is_catching_up) = (Set(), false)
+}
+
+fn Store.stop(edit self, problem: Problem) {
+  @drives.clear()
+  fail problem
+}
+
+fn next_generation(copies: [Reading]) -> u64 {
+  (copies.filter_map(reading => reading.page()?.generation).max() else 0) + 1
+}
+
+fn random_u64() -> u64 { Random.bytes(8).load_le64(0) }
