@@ -25,8 +25,9 @@ pub type Store {
   is_catching_up: Bool = false,
   // The regions written since the last sweep.
   written: Marks = Set(),
-  // Until then, a copy of a drive that was made before this run would pass for the real one.
-  has_shaken_hands: Bool = false,
+  // The first write to these drives saves their headers, even in a marked region. The old ones may
+  // be left from a failed sync, and a copy of a drive from before this run has to fall out of step.
+  has_marked: Bool = false,
 }
 
 // `at` is the drive's place in `Store.drives`.
@@ -76,7 +77,7 @@ fn Store.arrange(edit self) {
 }
 
 fn Store.start(edit self) {
-  @has_shaken_hands = false
+  @has_marked = false
   @outlast_a_drive((edit store) => {
     for at, edit drive in store.drives {
       drive.recover() catch error { fail DriveFailure { at, error } }
@@ -177,14 +178,16 @@ fn Store.write(edit self, page: Page, from: Int, to: Int) {
 fn Store.mark(edit self, region: Region) {
   @written.add(region)
   header = @drives[0].header
-  is_marked = header.marks.has(region)
+  if @has_marked and header.marks.has(region) { return }
+
+  marks = header.marks.union(@pending).union(@written)
   if @is_mirrored() {
-    if not (is_marked and @has_shaken_hands) {
-      @shake_hands(@pending.union(header.marks).union(@written))
-    }
-  } else if not (is_marked and header.standing is :ahead) {
-    @save(0, Header { ..header, standing: :ahead, marks: header.marks.union(@written) })
+    @shake_hands(marks)
+  } else {
+    @save(0, Header { ..header, standing: :ahead, marks })
   }
+
+  @has_marked = true
 }
 
 fn Store.shake_hands(edit self, marks: Marks) {
@@ -192,7 +195,6 @@ fn Store.shake_hands(edit self, marks: Marks) {
   @save(0, steps.proposal)
   @save(1, steps.acceptance)
   @save(0, steps.confirmation)
-  @has_shaken_hands = true
 }
 
 fn Store.save(edit self, at: Int, header: Header) {
@@ -218,7 +220,7 @@ fn Store.outlast_a_drive<T>(
 // The pending regions are still marked on the drives, and are found again at the next reunion.
 fn Store.go_on_without(edit self, at: Int) {
   _ = @drives.remove(at)
-  (@pending, @is_catching_up) = (Set(), false)
+  (@pending, @is_catching_up, @has_marked) = (Set(), false, false)
 }
 
 fn Store.stop(edit self, problem: Problem) {
