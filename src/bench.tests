@@ -25,6 +25,14 @@ pub fn put_and_close(take opened: Store, number: Int, text: Str) {
   opened.close()
 }
 
+// Returns how many pages differed.
+pub fn resync_and_close(take opened: Store) -> Int {
+  var mended = 0
+  for region in opened.pending.keys() { mended += opened.resync(region) }
+  opened.close()
+  mended
+}
+
 pub fn text_of(take opened: Store, number: Int) -> Text { opened.get(number).utf8_lossy() }
 
 pub fn header_of(path: Path) -> Header { pair.find([path], 0s).drives[0].header }

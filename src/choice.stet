@@ -1,7 +1,7 @@
 // Decides, for one page, which drive's copy is the current one.
-import ./page { Reading }
+import ./page { Page, PageNumber, Reading }
 
-pub type Choice =
+type Choice =
   | both     // They're good, and the same.
   | first    // The first is current, and replaces the second.
   | second   // The second is current, and replaces the first.
@@ -11,7 +11,7 @@ pub type Choice =
 // `may_be_stale` says that the second drive may have missed a write of this page. The first then
 // wins whatever the generations are, since the second may hold a write that was cut short by a
 // crash, and that nobody has seen since.
-pub fn choose(first: Reading, second: Reading, may_be_stale: Bool) -> Choice {
+fn choose(first: Reading, second: Reading, may_be_stale: Bool) -> Choice {
   // A damaged copy is never chosen.
   claim if result is :first | :both { first is :good(_, _) }
   claim if result is :second | :both { second is :good(_, _) }
@@ -49,4 +49,64 @@ pub fn choose(first: Reading, second: Reading, may_be_stale: Bool) -> Choice {
     (:damaged(_), :damaged(_)) => :neither
     (:unreadable, _) | (_, :unreadable) => :unknown
   }
+}
+
+// The page that both drives should hold, and which of them need it written.
+pub data Repair { page: Page, mends_first: Bool, mends_second: Bool }
+
+// Returns none if it isn't safe to write either drive.
+pub fn plan_repair(
+  number: PageNumber,
+  first: Reading,
+  second: Reading,
+  may_be_stale: Bool,
+) -> Repair? {
+  // A drive is left alone only if it already has the page, so the two end up the same.
+  claim if result is some(repair) {
+    (repair.mends_first or first.page() == repair.page)
+      and (repair.mends_second or second.page() == repair.page)
+  }
+
+  // A good page on the first drive gives way only to a later one, from a drive that missed nothing.
+  claim if first is :good(kept, _) and result is some(repair) and repair.mends_first {
+    not may_be_stale and second.page() == repair.page and repair.page.generation > kept.generation
+  }
+
+  // Nor does one on the second drive give way to an earlier one, unless that drive may be stale.
+  claim if second is :good(kept, _)
+      and not may_be_stale
+      and result is some(repair)
+      and repair.mends_second {
+    first.page() == repair.page and repair.page.generation >= kept.generation
+  }
+
+  // A page that isn't put in doubt is a good copy that can be trusted.
+  claim if result is some(repair) and not repair.page.is_in_doubt {
+    first.page() == repair.page
+      or (second is :good(page, checksum)
+        and page == repair.page
+        and (not may_be_stale or first == :damaged(checksum)))
+  }
+
+  // A good current copy is always found.
+  claim if first is :good(_, _) or (second is :good(_, _) and not may_be_stale) {
+    result is some(repair) and (first.page() == repair.page or second.page() == repair.page)
+  }
+
+  match (choose(first, second, may_be_stale), first, second) {
+    (:both, :good(page, _), _) => Repair { page, mends_first: false, mends_second: false }
+    (:first, :good(page, _), _) => Repair { page, mends_first: false, mends_second: true }
+    (:second, _, :good(page, _)) => Repair { page, mends_first: true, mends_second: false }
+    (:neither, _, _) => {
+      contents = second.page()?.contents else []
+      page = Page { number, generation: next_generation([second]), contents, is_in_doubt: true }
+      Repair { page, mends_first: true, mends_second: true }
+    }
+    (:unknown, _, _) => none
+    else => panic("a copy that isn't good was chosen")
+  }
+}
+
+pub fn next_generation(copies: [Reading]) -> u64 {
+  (copies.filter_map(reading => reading.page()?.generation).max() else 0) + 1
 }

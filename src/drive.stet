@@ -126,6 +126,17 @@ pub fn Drive.write(self, page: Page) {
   @file.sync()
 }
 
+// Writes many pages with one sync, and without the spare. A power cut may tear them, so this is
+// only for pages that the other drive has, and that this one isn't trusted for.
+pub fn Drive.catch_up(self, pages: [Page]) {
+  require @header.standing is :behind
+
+  // Otherwise `recover` could bring back an earlier version of one of these pages.
+  @blank_spare()
+  for page in pages { @write_in_place(page) }
+  @file.sync()
+}
+
 fn Drive.write_in_place(self, page: Page) {
   require @is_marked(page.number)
 

@@ -11,6 +11,7 @@ pub type Problem =
   | different_stores
   | conflict
   | last_drive_failed(io.Error)
+  | needs_both_drives
   | no_such_page(pages: PageCount)
   | no_good_copy(PageNumber)
   | in_doubt(PageNumber)
@@ -24,6 +25,7 @@ pub fn Problem.message(self) -> Text {
     :different_stores => "the two drives belong to different stores"
     :conflict => "neither drive is sure to have every edit"
     :last_drive_failed(error) => "the only up-to-date drive has failed: {error.unquoted()}"
+    :needs_both_drives => "that needs both drives"
     :no_such_page(pages) => "the store's pages are numbered from 0 to {pages - 1}"
     :no_good_copy(number) => "no current copy of page {number} can be read"
     :in_doubt(number) =>

@@ -1,6 +1,6 @@
 // The storage engine: pages that are mirrored on two drives, and that stay usable on one.
 import io
-import ./choice
+import ./choice { Repair }
 import ./drive { Drive }
 import ./event { Monitor }
 import ./geometry { Geometry, Marks, Region }
@@ -13,6 +13,8 @@ import ./reunion { Handshake }
 
 // How long to wait for another program to finish with the store.
 pub const lock_wait = 10s
+
+const pages_per_batch = 256
 
 pub type Store {
   pub readonly geometry: Geometry,
@@ -100,16 +102,57 @@ pub fn Store.get(edit self, number: PageNumber) -> Contents {
 // This is like `get`, but it also returns a page that's in doubt.
 pub fn Store.salvage(edit self, number: PageNumber) -> Page {
   @check_number(number)
-  @outlast_a_drive((edit store) => store.settle(number))
+  @outlast_a_drive((edit store) => store.settle(number).page)
 }
 
 // When this returns, the page is durable on every drive in use.
 pub fn Store.put(edit self, number: PageNumber, contents: Contents) {
   @check_number(number)
   @outlast_a_drive((edit store) => {
-    generation = next_generation(store.drives.map(drive => drive.read(number)))
-    store.write(Page { number, generation, contents }, 0, store.drives.size)
+    generation = choice.next_generation(store.drives.map(drive => drive.read(number)))
+    page = Page { number, generation, contents }
+    for at in 0..store.drives.size { store.write(at, page) }
   })
+}
+
+// Makes the region's pages the same on both drives, and returns how many weren't. If that fails,
+// the region stays pending. Edits can go on between one region and the next.
+pub fn Store.resync(edit self, region: Region) -> Int {
+  @outlast_a_drive((edit store) => {
+    if not store.is_mirrored() { fail Problem.needs_both_drives }
+
+    var mended = 0
+    (first, end) = store.geometry.span(region)
+    for from in first..end by pages_per_batch {
+      mended += store.resync_pages(from, min(from + pages_per_batch, end))
+    }
+
+    store.pending.swap_remove(region)
+    if store.is_catching_up and store.pending.is_empty() {
+      store.is_catching_up = false
+      store.shake_hands(store.written)
+    }
+
+    mended
+  })
+}
+
+fn Store.resync_pages(edit self, from: PageNumber, end: Int) -> Int {
+  is_stale = @may_be_stale(@geometry.region_of(from))
+  var pages = List<Page>(), mended = 0
+  for number in from..end {
+    repair = if is_stale { @settle_first(number) } else { @settle(number) }
+    if repair.mends_first or repair.mends_second { mended += 1 }
+    if repair.page.is_in_doubt { Monitor.report(:in_doubt(number)) }
+    pages.push(repair.page)
+  }
+
+  // Pages that look the same are written too, since after a failed sync they may only be in memory.
+  if is_stale {
+    @drives[1].catch_up(pages) catch error { fail DriveFailure { at: 1, error } }
+  }
+
+  mended
 }
 
 // Clears the marks of regions that haven't been written since the last sweep. Call it every few
@@ -135,44 +178,28 @@ fn Store.check_number(self, number: PageNumber) {
 }
 
 // Returns the current page, once every drive has it.
-fn Store.settle(edit self, number: PageNumber) -> Page {
-  first = @drives[0].read(number)
-  second = if @is_mirrored() { @drives[1].read(number) } else { Reading.unreadable }
-  may_be_stale = @is_catching_up and @pending.has(@geometry.region_of(number))
-  match (choice.choose(first, second, may_be_stale), first, second) {
-    (:both, :good(page, _), _) => page
-    (:first, :good(page, _), _) => {
-      if @is_mirrored() { @write(page, 1, 2) }
-      page
-    }
-    (:second, _, :good(page, _)) => {
-      @write(page, 0, 1)
-      page
-    }
-    (:neither, _, _) => {
-      contents = second.page()?.contents else []
-      page = Page {
-        number,
-        generation: next_generation([first, second]),
-        contents,
-        is_in_doubt: true,
-      }
-
-      @write(page, 0, 2)
-      Monitor.report(:lost(number))
-      page
-    }
-    (:unknown, _, _) => fail Problem.no_good_copy(number)
-    else => panic("a copy that isn't good was chosen")
-  }
+fn Store.settle(edit self, number: PageNumber) -> Repair {
+  repair = @settle_first(number)
+  if repair.mends_second and @is_mirrored() { @write(1, repair.page) }
+  repair
 }
 
-// Writes the page to the drives in `from..to`, one after the other.
-fn Store.write(edit self, page: Page, from: Int, to: Int) {
+// Returns the current page, once the primary drive has it.
+fn Store.settle_first(edit self, number: PageNumber) -> Repair {
+  first = @drives[0].read(number)
+  second = if @is_mirrored() { @drives[1].read(number) } else { Reading.unreadable }
+  may_be_stale = @may_be_stale(@geometry.region_of(number))
+  planned = choice.plan_repair(number, first, second, may_be_stale)
+  repair = planned else fail Problem.no_good_copy(number)
+  if repair.mends_first { @write(0, repair.page) }
+  repair
+}
+
+fn Store.may_be_stale(self, region: Region) -> Bool { @is_catching_up and @pending.has(region) }
+
+fn Store.write(edit self, at: Int, page: Page) {
   @mark(@geometry.region_of(page.number))
-  for at in from..to {
-    @drives[at].write(page) catch error { fail DriveFailure { at, error } }
-  }
+  @drives[at].write(page) catch error { fail DriveFailure { at, error } }
 }
 
 fn Store.mark(edit self, region: Region) {
@@ -226,10 +253,6 @@ fn Store.go_on_without(edit self, at: Int) {
 fn Store.stop(edit self, problem: Problem) {
   @drives.clear()
   fail problem
-}
-
-fn next_generation(copies: [Reading]) -> u64 {
-  (copies.filter_map(reading => reading.page()?.generation).max() else 0) + 1
 }
 
 fn random_u64() -> u64 { Random.bytes(8).load_le64(0) }

@@ -84,3 +84,97 @@ test "the store stops if the only up-to-date drive fails" {
   expect store.put(0, "two".bytes) fails Problem.last_drive_failed(_)
   expect store.get(0) fails Problem.no_drive
 }
+
+fn is_healthy() -> Bool {
+  data_pages("a") == data_pages("b")
+    and header_of("a") == header_of("b")
+    and header_of("a").standing is :level
+    and header_of("a").marks.is_empty()
+}
+
+test "a returning drive is sent only the marked regions" {
+  bench.create()
+  stayed: Path = each("a", "b")
+  put_and_close(open_only(stayed), 2, "one")
+  put_and_close(open_only(stayed), 6, "two")
+  expect open_both().pending == Set.of([1, 3])
+  expect bench.resync_and_close(open_both()) == 2
+  expect is_healthy() and text_of(open_both(), 6) == "two"
+}
+
+test "after a crash between the two writes, the higher generation is copied" {
+  bench.create()
+  var store = open_both()
+  store.put(3, "old".bytes)
+  store.write(each(0, 1), Page { number: 3, generation: 2, contents: "new".bytes })
+  _ = take store
+  expect open_both().pending == Set.of([1])
+  expect bench.resync_and_close(open_both()) == 1
+  expect is_healthy() and text_of(open_both(), 3) == "new"
+}
+
+test "a write that a crash cut short doesn't come back with its drive" {
+  bench.create()
+  var store = open_both()
+  store.put(3, "old".bytes)
+  store.write(0, Page { number: 3, generation: 2, contents: "cut short".bytes })
+  _ = take store
+  put_and_close(open_only("b"), 0, "later")
+  expect bench.resync_and_close(open_both()) == 2
+  expect is_healthy() and text_of(open_both(), 3) == "old"
+}
+
+test "an old copy of a drive has every region compared" {
+  bench.create()
+  backup = io.read("a")
+  put_and_close(open_both(), 4, "new")
+  io.save("a", backup)
+  expect open_both().pending.size == 4
+  expect bench.resync_and_close(open_both()) == 1
+  expect is_healthy() and text_of(open_both(), 4) == "new"
+}
+
+test "edits go on during a resync, and its progress outlasts a restart" {
+  bench.create()
+  for number in [0, 2, 4] { put_and_close(open_only("b"), number, "away") }
+  var store = open_both()
+  expect store.resync(0) == 1
+  store.put(0, "behind the resync".bytes)
+  store.put(4, "ahead of it".bytes)
+  store.close()
+
+  expect open_both().pending == Set.of([1, 2])
+  expect bench.resync_and_close(open_both()) == 1
+  expect is_healthy()
+  expect [0, 2, 4].map(number => text_of(open_only("a"), number))
+    == ["behind the resync", "away", "ahead of it"]
+}
+
+test "a returning drive mends a damaged page that didn't change while it was away" {
+  bench.create()
+  put_and_close(open_both(), 0, "steady")
+  put_and_close(open_only("a"), 1, "changed")
+  damage("a", 0)
+  expect bench.resync_and_close(open_both()) == 2
+  expect is_healthy() and text_of(open_both(), 0) == "steady"
+}
+
+test "a page that's damaged on both drives is reported, and the resync finishes" {
+  bench.create()
+  put_and_close(open_only("a"), 1, "changed")
+  damage("a", 0)
+  damage("b", 0)
+  expect bench.resync_and_close(open_both()) == 2
+  expect is_healthy() and Monitor.events.last() == :in_doubt(0)
+  expect text_of(open_both(), 0) fails Problem.in_doubt(0)
+}
+
+test "a read error on the leading drive leaves the region pending, and its page intact" {
+  bench.create()
+  put_and_close(open_only("a"), 0, "changed")
+  var store = open_both()
+  Disk.failing_calls = [0]
+  expect store.resync(0) fails Problem.no_good_copy(0)
+  expect bench.resync_and_close(store) == 1
+  expect is_healthy() and text_of(open_both(), 0) == "changed"
+}
