@@ -27,10 +27,10 @@ pub fn put_and_close(take opened: Store, number: Int, text: Str) {
 
 // Returns how many pages differed.
 pub fn resync_and_close(take opened: Store) -> Int {
-  var mended = 0
-  for region in opened.pending.keys() { mended += opened.resync(region) }
+  var differed = 0
+  for region in opened.pending.keys() { differed += opened.resync(region).differed }
   opened.close()
-  mended
+  differed
 }
 
 pub fn text_of(take opened: Store, number: Int) -> Text { opened.get(number).utf8_lossy() }

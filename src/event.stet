@@ -2,7 +2,15 @@
 import io
 import ./page { PageNumber }
 
-pub type Event = absent(drive: Text, reason: Text) | dropped(io.Error) | in_doubt(PageNumber)
+pub type Event =
+  | absent(drive: Text, reason: Text)
+  | dropped(io.Error)
+  | in_doubt(PageNumber)
+  | unreadable(PageNumber)
+  | started(regions: Int, of: Int, lagging_drive: Text?)
+  | progress(done: Int, total: Int)
+  | paused(left: Int)
+  | finished(differed: Int)
 
 pub port Monitor {
   report(event: Event)
@@ -13,5 +21,12 @@ pub fn Event.message(self) -> Text {
     :absent(drive, reason) => "drive {drive} is away: {reason}"
     :dropped(error) => "a drive has failed, so going on without it: {error.unquoted()}"
     :in_doubt(number) => "page {number} is in doubt: its latest contents were lost"
+    :unreadable(number) =>
+      "page {number} can't be read, so its region is skipped. If that lasts, write the page again"
+    :started(regions, of, some(drive)) => "resync: copying {regions} of {of} regions to {drive}"
+    :started(regions, of, none) => "resync: comparing {regions} of {of} regions"
+    :progress(done, total) => "resync: {100 * done / total}% ({done} of {total} regions)"
+    :paused(left) => "resync: paused with {left.with_noun("region", "regions")} to go. The resync command finishes it"
+    :finished(differed) => "resync: done, {differed.with_noun("page", "pages")} differed"
   }
 }

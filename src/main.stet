@@ -6,6 +6,7 @@ import ./event { Event, Monitor }
 import ./geometry { Geometry, PageCount }
 import ./page { Contents, PageNumber, max_contents_size }
 import ./problem { Problem }
+import ./resync
 import ./store { Store }
 
 // Keeps numbered pages in two files, which should be on different drives.
@@ -14,9 +15,11 @@ data Options { first: cli.File, second: cli.File, command: Command }
 Options is cli.Cli { first as "DRIVE1", second as "DRIVE2", command as "COMMAND" }
 
 type Command =
-  | create(Create)                      // make a new store
+  | create(Create)  // make a new store
   | put(page: PageNumber, text: Text?)  // save TEXT, or else standard input, as a page
-  | get(page: PageNumber, Get)          // print a page
+  | get(page: PageNumber, Get)  // print a page
+  | resync  // bring the marked regions up to date, while other commands go on
+  | scrub  // the same for every region, which finds and mends damage
 
 data Create {
   pages: PageCount,          // how many pages the store has, of up to 4,064 bytes each
@@ -43,17 +46,34 @@ fn run(first: Path, second: Path, command: Command) {
     :create(options) => store.create(first, second, geometry_for(options))
     :put(number, text) => {
       contents = contents_from(text)
-      var opened = Store.open(paths)
-      opened.put(number, contents)
-      opened.close()
+      visit(paths, (edit opened) => opened.put(number, contents))
     }
     :get(number, options) => {
-      var opened = Store.open(paths)
-      contents = if options.salvage { opened.salvage(number).contents } else { opened.get(number) }
-      opened.close()
+      contents = visit(paths, (edit opened) => {
+        if options.salvage { opened.salvage(number).contents } else { opened.get(number) }
+      })
+
       io.write_stdout(contents)
     }
+    :resync => resync.run(paths, :marked_regions)
+    :scrub => resync.run(paths, :every_region)
   }
+}
+
+// Does one job, and then a little of any resync that's due, since there may be nobody to start one.
+fn visit<T>(paths: [Path], job: fn(edit Store) -> T fails Problem) -> T {
+  var opened = Store.open(paths)
+  outcome = job(edit opened)
+
+  // The job is done and durable, so trouble from here on mustn't make it look failed.
+  {
+    resync.lend_a_hand(edit opened)
+    opened.close()
+  } catch problem {
+    say(problem.message())
+  }
+
+  outcome
 }
 
 fn geometry_for(options: Create) -> Geometry {

@@ -1,7 +1,7 @@
 // These tests run the real main on a simulated machine.
 import server/scenarios {
-  CommandResult, check_all_or_nothing, check_concurrent, read_file_bytes, remove_file, run_command,
-  write_file,
+  CommandResult, check_all_or_nothing, check_concurrent, power_loss, read_file_bytes, remove_file,
+  run_command, set_disk_fault, start_command, wait, write_file,
 }
 
 // Runs a test's commands on a machine that has a store of four regions, in the files a and b.
@@ -62,6 +62,96 @@ test "edits go on without a drive, with a warning" with scenarios {
     })
 
     expect run_command("a b get 1").stdout == "gauze 90"
+  })
+}
+
+fn data_pages(name: Str) -> List<u8> { (read_file_bytes(name) else [])[3 * 4096..] }
+
+fn damage(name: Str, number: Int) {
+  var contents = read_file_bytes(name) else panic("there's no such drive")
+  contents[(3 + number) * 4096..(4 + number) * 4096].fill(0)
+  write_file(name, contents)
+}
+
+fn edit_without(name: Str, edits: [Str]) {
+  without(
+    name,
+    () => for each_edit in edits { expect run_command("a b put {each_edit}").exit_code == 0 },
+  )
+}
+
+test "a resync copies the marked regions, and reports its progress" with scenarios {
+  with_store(() => {
+    edit_without("a", ["1 one", "6 two"])
+    expect run_command("a b resync") == CommandResult {
+      stderr: """
+        mirror: resync: copying 2 of 4 regions to a
+        mirror: resync: 50% (1 of 2 regions)
+        mirror: resync: 100% (2 of 2 regions)
+        mirror: resync: done, 2 pages differed
+
+        """,
+    }
+
+    expect data_pages("a") == data_pages("b")
+    without("b", () => { expect run_command("a b get 6").stdout == "two" })
+    without("b", () => { expect run_command("a b resync").exit_code == 1 })
+  })
+}
+
+test "any command does a small resync by itself" with scenarios {
+  with_store(() => {
+    edit_without("b", ["6 two"])
+    expect run_command("a b get 1").stdout == "gauze 120"
+    expect data_pages("a") == data_pages("b")
+  })
+}
+
+test "a scrub mends damage outside the marks, and reports what it can't" with scenarios {
+  with_store(() => {
+    damage("a", 1)
+    damage("b", 5)
+    expect run_command("a b scrub").stderr.ends_with("done, 2 pages differed\n")
+    expect data_pages("a") == data_pages("b") and run_command("a b get 1").stdout == "gauze 120"
+
+    damage("a", 1)
+    damage("b", 1)
+    scrubbed = run_command("a b scrub")
+    expect scrubbed.exit_code == 1 and scrubbed.stderr.contains("page 1 is in doubt")
+    expect run_command("a b get 1")
+      == refusal(1, "the latest contents of page 1 were lost, so it has to be written again")
+    expect run_command("a b get 1 --salvage") == CommandResult {}
+  })
+}
+
+test "whatever fails during a resync, the next one finishes it" with scenarios {
+  with_store(() => {
+    edit_without("a", ["1 one", "6 two"])
+    interrupted = simulate(() => run_command("a b resync"))
+    if interrupted.exit_code != 0 { expect run_command("a b resync").exit_code == 0 }
+    power_loss()
+    expect data_pages("a") == data_pages("b")
+    expect run_command("a b get 1").stdout == "one" and run_command("a b get 6").stdout == "two"
+  })
+}
+
+test "another command edits the store in the middle of a long resync" with scenarios {
+  scenarios.run(main, autostart: false, () => {
+    expect run_command("a b create --pages 40 --region-pages 1") == CommandResult {}
+    backup = read_file_bytes("a") else []
+    expect run_command("a b put 30 one") == CommandResult {}
+    write_file("a", backup)
+
+    set_disk_fault(:slow(100ms))
+    resyncing = start_command("a b resync")
+    wait(500ms)
+    expect run_command("a b put 0 two").exit_code == 0
+    expect run_command("a b put 39 three").exit_code == 0
+    expect resyncing.exit_code() is none
+    expect resyncing.wait_for_exit(1m) == 0
+    expect data_pages("a") == data_pages("b")
+    expect [0, 30, 39].map(number => run_command("a b get {number}").stdout)
+      == ["two", "one", "three"]
   })
 }
 

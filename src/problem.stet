@@ -12,6 +12,8 @@ pub type Problem =
   | conflict
   | last_drive_failed(io.Error)
   | needs_both_drives
+  | not_resynced
+  | pages_in_doubt(Int)
   | no_such_page(pages: PageCount)
   | no_good_copy(PageNumber)
   | in_doubt(PageNumber)
@@ -26,6 +28,9 @@ pub fn Problem.message(self) -> Text {
     :conflict => "neither drive is sure to have every edit"
     :last_drive_failed(error) => "the only up-to-date drive has failed: {error.unquoted()}"
     :needs_both_drives => "that needs both drives"
+    :not_resynced => "the drives may still differ"
+    :pages_in_doubt(count) =>
+      "the drives are the same, with {count.with_noun("page", "pages")} in doubt"
     :no_such_page(pages) => "the store's pages are numbered from 0 to {pages - 1}"
     :no_good_copy(number) => "no current copy of page {number} can be read"
     :in_doubt(number) =>

@@ -32,6 +32,9 @@ pub type Store {
   has_marked: Bool = false,
 }
 
+// How many pages a resync found different on the two drives, and how many in doubt.
+pub data Findings { differed: Int = 0, in_doubt: Int = 0 }
+
 // `at` is the drive's place in `Store.drives`.
 type DriveFailure { at: Int, error: io.Error }
 
@@ -92,6 +95,11 @@ fn Store.start(edit self) {
 
 pub fn Store.is_mirrored(self) -> Bool { @drives.size == 2 }
 
+// Returns the name of the drive that's catching up.
+pub fn Store.lagging_drive(self) -> Text? {
+  if @is_catching_up { @drives[1].name() } else { none }
+}
+
 // Returns the page's contents, and mends its other copy if that's damaged or stale.
 pub fn Store.get(edit self, number: PageNumber) -> Contents {
   page = @salvage(number)
@@ -115,16 +123,16 @@ pub fn Store.put(edit self, number: PageNumber, contents: Contents) {
   })
 }
 
-// Makes the region's pages the same on both drives, and returns how many weren't. If that fails,
-// the region stays pending. Edits can go on between one region and the next.
-pub fn Store.resync(edit self, region: Region) -> Int {
+// Makes the region's pages the same on both drives, whether or not it's pending. If that fails, a
+// pending region stays so. Edits can go on between one region and the next.
+pub fn Store.resync(edit self, region: Region) -> Findings {
   @outlast_a_drive((edit store) => {
     if not store.is_mirrored() { fail Problem.needs_both_drives }
 
-    var mended = 0
+    var findings = Findings {}
     (first, end) = store.geometry.span(region)
     for from in first..end by pages_per_batch {
-      mended += store.resync_pages(from, min(from + pages_per_batch, end))
+      store.resync_pages(from, min(from + pages_per_batch, end), edit findings)
     }
 
     store.pending.swap_remove(region)
@@ -133,17 +141,21 @@ pub fn Store.resync(edit self, region: Region) -> Int {
       store.shake_hands(store.written)
     }
 
-    mended
+    findings
   })
 }
 
-fn Store.resync_pages(edit self, from: PageNumber, end: Int) -> Int {
+fn Store.resync_pages(edit self, from: PageNumber, end: Int, edit findings: Findings) {
   is_stale = @may_be_stale(@geometry.region_of(from))
-  var pages = List<Page>(), mended = 0
+  var pages = List<Page>()
   for number in from..end {
     repair = if is_stale { @settle_first(number) } else { @settle(number) }
-    if repair.mends_first or repair.mends_second { mended += 1 }
-    if repair.page.is_in_doubt { Monitor.report(:in_doubt(number)) }
+    if repair.mends_first or repair.mends_second { findings.differed += 1 }
+    if repair.page.is_in_doubt {
+      findings.in_doubt += 1
+      Monitor.report(:in_doubt(number))
+    }
+
     pages.push(repair.page)
   }
 
@@ -151,8 +163,6 @@ fn Store.resync_pages(edit self, from: PageNumber, end: Int) -> Int {
   if is_stale {
     @drives[1].catch_up(pages) catch error { fail DriveFailure { at: 1, error } }
   }
-
-  mended
 }
 
 // Clears the marks of regions that haven't been written since the last sweep. Call it every few

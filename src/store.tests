@@ -138,7 +138,7 @@ test "edits go on during a resync, and its progress outlasts a restart" {
   bench.create()
   for number in [0, 2, 4] { put_and_close(open_only("b"), number, "away") }
   var store = open_both()
-  expect store.resync(0) == 1
+  expect store.resync(0).differed == 1
   store.put(0, "behind the resync".bytes)
   store.put(4, "ahead of it".bytes)
   store.close()
