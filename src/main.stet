@@ -8,6 +8,7 @@ import ./page { Contents, PageNumber, max_contents_size }
 import ./problem { Problem }
 import ./resync
 import ./store { Store }
+import ./survey
 
 // Keeps numbered pages in two files, which should be on different drives.
 data Options { first: cli.File, second: cli.File, command: Command }
@@ -20,6 +21,8 @@ type Command =
   | get(page: PageNumber, Get)  // print a page
   | resync  // bring the marked regions up to date, while other commands go on
   | scrub  // the same for every region, which finds and mends damage
+  | status  // say how the drives stand, and what to do about it
+  | diff  // print the marked pages that differ between the drives
 
 data Create {
   pages: PageCount,          // how many pages the store has, of up to 4,064 bytes each
@@ -40,10 +43,10 @@ StandardError is Monitor {
 
 fn say(message: Str) { io.print_error("mirror: {message}") }
 
-fn run(first: Path, second: Path, command: Command) {
-  paths = [first, second]
+// Returns the exit code.
+fn run(paths: [Path; 2], command: Command) -> u8 {
   match command {
-    :create(options) => store.create(first, second, geometry_for(options))
+    :create(options) => store.create(paths[0], paths[1], geometry_for(options))
     :put(number, text) => {
       contents = contents_from(text)
       visit(paths, (edit opened) => opened.put(number, contents))
@@ -57,7 +60,15 @@ fn run(first: Path, second: Path, command: Command) {
     }
     :resync => resync.run(paths, :marked_regions)
     :scrub => resync.run(paths, :every_region)
+    :status => {
+      status = survey.status(paths)
+      Console.print(status.text)
+      return status.health.exit_code
+    }
+    :diff => survey.print_differences(paths)
   }
+
+  0
 }
 
 // Does one job, and then a little of any resync that's due, since there may be nobody to start one.
@@ -93,22 +104,30 @@ fn contents_from(text: Text?) -> Contents {
   Contents.of(input) else fail Mistake.too_long
 }
 
+fn complain(exit_code: u8, message: Str) -> u8 {
+  say(message)
+  exit_code
+}
+
+// The status of a store that has stopped ends with the question of which drive to keep.
+fn ask_which_to_keep(paths: [Path]) -> u8 {
+  status = survey.status(paths) catch problem { return complain(1, problem.message()) }
+  complain(survey.Health.stopped.exit_code, "{Problem.conflict.message()}\n{status.text}")
+}
+
 fn main() -> u8 {
   options = cli.read<Options>("mirror") catch e { return cli.report(e) }
+  paths = [options.first.path(), options.second.path()]
   with Monitor = StandardError {} {
-    run(options.first.path(), options.second.path(), options.command) catch failure {
-      (exit_code, message) = match failure {
-        Mistake(:too_long) => (2, "a page holds at most {max_contents_size} bytes")
-        Mistake(:too_many_regions) => (2, "a store has at most {geometry.max_regions} regions")
-        Problem(:conflict) => (3, Problem.conflict.message())
-        Problem(problem) => (1, problem.message())
-        io.Error(error) => (1, error.unquoted())
+    run(paths, options.command) catch failure {
+      match failure {
+        Mistake(:too_long) => complain(2, "a page holds at most {max_contents_size} bytes")
+        Mistake(:too_many_regions) =>
+          complain(2, "a store has at most {geometry.max_regions} regions")
+        Problem(:conflict) => ask_which_to_keep(paths)
+        Problem(problem) => complain(1, problem.message())
+        io.Error(error) => complain(1, error.unquoted())
       }
-
-      say(message)
-      return u8(exit_code)
     }
   }
-
-  0
 }

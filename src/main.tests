@@ -155,6 +155,66 @@ test "another command edits the store in the middle of a long resync" with scena
   })
 }
 
+test "the status says what a resync would do" with scenarios {
+  with_store(() => {
+    expect run_command("a b status") == CommandResult {
+      stdout: """
+        a: 7 pages, generation 3, no marks
+        b: 7 pages, generation 3, no marks
+        the drives are in step
+
+        """,
+    }
+
+    without("a", () => {
+      expect run_command("a b status").stdout.contains("running on one drive")
+    })
+
+    edit_without("a", ["0 one", "3 two", "6 three"])
+    expect run_command("a b status") == CommandResult {
+      exit_code: 1,
+      stdout: """
+        a: 7 pages, generation 3, no marks
+        b: 7 pages, generation 3, changed by itself, with marks on pages 0-3, 6
+        resync needed: 3 of 4 regions to copy from b to a
+
+        """,
+    }
+  })
+}
+
+fn split() {
+  edit_without("b", ["1 'gauze 90'"])
+  edit_without("a", ["6 'tape 3'"])
+}
+
+test "if both drives were changed, every command stops and asks" with scenarios {
+  with_store(() => {
+    split()
+    was = (read_file_bytes("a"), read_file_bytes("b"))
+    expect run_command("a b {each("get 0", "put 0 x", "resync", "scrub")}") == refusal(3, """
+      the store needs a decision before it can go on
+      a: 7 pages, generation 3, changed by itself, with marks on pages 0-1
+      b: 7 pages, generation 3, changed by itself, with marks on pages 6
+      stopped: both drives were changed while apart. Which should be kept?
+        to see the pages that differ: mirror a b diff
+        to keep a and overwrite b: mirror a b keep a
+        to keep b and overwrite a: mirror a b keep b
+      """)
+    expect run_command("a b status").exit_code == 3
+    expect run_command("a b diff").stdout == """
+      page 1
+        a: "gauze 90"
+        b: "gauze 120"
+      page 6
+        a: ""
+        b: "tape 3"
+
+      """
+    expect (read_file_bytes("a"), read_file_bytes("b")) == was
+  })
+}
+
 test "whatever fails, a page is the old one or the new one" with scenarios {
   with_store(() => check_all_or_nothing("a b put 1 'gauze 90'", reads: ["a b get 1", "a b get 0"]))
 }

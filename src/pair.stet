@@ -3,6 +3,9 @@ import io
 import ./drive { Drive }
 import ./problem { Problem }
 
+// How long a command waits for another program to finish with the store.
+pub const lock_wait = 10s
+
 pub data Absence { name: Text, reason: Text }
 pub data Found { drives: List<Drive> = [], absences: List<Absence> = [] }
 

@@ -25,7 +25,7 @@ pub fn Problem.message(self) -> Text {
     :cannot_lock(error) => "a drive can't be locked: {error.unquoted()}"
     :same_file => "the two drives are the same file"
     :different_stores => "the two drives belong to different stores"
-    :conflict => "neither drive is sure to have every edit"
+    :conflict => "the store needs a decision before it can go on"
     :last_drive_failed(error) => "the only up-to-date drive has failed: {error.unquoted()}"
     :needs_both_drives => "that needs both drives"
     :not_resynced => "the drives may still differ"

@@ -11,9 +11,6 @@ import ./pair
 import ./problem { Problem }
 import ./reunion { Handshake }
 
-// How long to wait for another program to finish with the store.
-pub const lock_wait = 10s
-
 const pages_per_batch = 256
 
 pub type Store {
@@ -54,7 +51,7 @@ pub fn create(first: Path, second: Path, geometry: Geometry) {
 }
 
 pub fn Store.open(paths: [Path]) -> Store {
-  pair.Found { drives, absences } = take pair.find(paths, lock_wait)
+  pair.Found { drives, absences } = take pair.find(paths, pair.lock_wait)
   for absence in absences { Monitor.report(:absent(absence.name, absence.reason)) }
   first = drives.first() else fail Problem.no_drive
 

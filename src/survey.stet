@@ -1,0 +1,124 @@
+// Describes the drives for a person, and writes to neither.
+import shlex
+import ./escapes
+import ./geometry { Geometry, Marks }
+import ./header { Header }
+import ./page { Reading }
+import ./pair
+import ./problem { Problem }
+import ./reunion
+
+pub table Health | exit_code: u8 {
+  healthy        | 0
+  at_risk        | 1
+  stopped        | 3
+}
+
+pub data Status { text: Text, health: Health }
+
+pub fn status(paths: [Path]) -> Status {
+  found = pair.find(paths, pair.lock_wait)
+  var lines = found.drives.map(drive => "{drive.name()}: {describe(drive.header)}")
+  for absence in found.absences { lines.push("{absence.name}: away, {absence.reason}") }
+
+  (health, summary) = match found.drives {
+    [] => (Health.at_risk, Problem.no_drive.message())
+    [only] if only.header.standing is :behind => (:stopped, unfinished_alone(paths, only.name()))
+    [_] => (:at_risk, "running on one drive. Reconnect the other, or replace it")
+    [first, second, ..] => summarize(first.name(), first.header, second.name(), second.header)
+  }
+
+  lines.push(summary)
+  Status { text: lines.join("\n"), health }
+}
+
+fn describe(header: Header) -> Text {
+  marked = page_ranges(header.geometry, header.marks)
+  standing = match header.standing {
+    :level if header.marks.is_empty() => "no marks"
+    :level => "marks on pages {marked}"
+    :ahead => "changed by itself, with marks on pages {marked}"
+    :behind => "still catching up on pages {marked}"
+  }
+
+  "{header.geometry.pages.with_noun("page", "pages")}, generation {header.lineage.generation}, {standing}"
+}
+
+fn summarize(first_name: Str, first: Header, second_name: Str, second: Header) -> (Health, Text) {
+  count = reunion.suspect_regions(first, second).size
+  regions = "{count} of {first.geometry.regions()} regions"
+  match reunion.judge(first, second) {
+    :level if count == 0 => (:healthy, "the drives are in step")
+    :level => (:at_risk, "resync needed: {regions} to compare")
+    :first_leads =>
+      (:at_risk, "resync needed: {regions} to copy from {first_name} to {second_name}")
+    :second_leads =>
+      (:at_risk, "resync needed: {regions} to copy from {second_name} to {first_name}")
+    :split if first.standing is :ahead and second.standing is :ahead =>
+      (:stopped, ask("both drives were changed while apart", first_name, second_name))
+    :split | :incomplete =>
+      (:stopped, ask("neither drive is sure to have every edit", first_name, second_name))
+  }
+}
+
+fn ask(reason: Str, first: Str, second: Str) -> Text {
+  command = "mirror {shlex.join([first, second])}"
+  """
+    stopped: {reason}. Which should be kept?
+      to see the pages that differ: {command} diff
+      to keep {first} and overwrite {second}: {command} keep {shlex.quote(first)}
+      to keep {second} and overwrite {first}: {command} keep {shlex.quote(second)}
+    """
+}
+
+fn unfinished_alone(paths: [Path], name: Str) -> Text {
+  names = paths.map(path => path.display())
+  command = "mirror {shlex.join(names)} keep {shlex.quote(name)}"
+  """
+    stopped: {name} hasn't finished catching up. Reconnect the other drive.
+      if that's gone for good, this puts the pages above in doubt and keeps the rest: {command}
+    """
+}
+
+// Lists the pages of the marked regions, as in "0-127, 256-319".
+fn page_ranges(geometry: Geometry, marks: Marks) -> Text {
+  var ranges = List<(Int, Int)>()
+  for region in marks.keys().sorted() {
+    (first, end) = geometry.span(region)
+    if edit ranges.last() is some(last) and last.1 == first {
+      last.1 = end
+    } else {
+      ranges.push((first, end))
+    }
+  }
+
+  ranges
+    .map(((first, end)) => if end == first + 1 { "{first}" } else { "{first}-{end - 1}" })
+    .join(", ")
+}
+
+// Prints both versions of each page that differs, among the regions that a resync would look at.
+pub fn print_differences(paths: [Path]) {
+  found = pair.find(paths, pair.lock_wait)
+  [first, second] = found.drives else fail Problem.needs_both_drives
+  for region in reunion.suspect_regions(first.header, second.header).keys().sorted() {
+    (from, end) = first.header.geometry.span(region)
+    for number in from..end {
+      (one, other) = (show(first.read(number)), show(second.read(number)))
+      if one != other {
+        Console.print("page {number}\n  {first.name()}: {one}\n  {second.name()}: {other}")
+      }
+    }
+  }
+}
+
+fn show(reading: Reading) -> Text {
+  match reading {
+    :good(page, _) =>
+      "\"{escapes.encode(page.contents)}\"{if page.is_in_doubt { " (in doubt)" } else { "" }}"
+    :damaged(_) => "damaged"
+    :unreadable => "unreadable"
+  }
+}
+
+expect page_ranges(Geometry { pages: 9, region_pages: 2 }, Set.of([4, 0, 1])) == "0-3, 8"
