@@ -97,14 +97,20 @@ pub fn plan_repair(
     (:both, :good(page, _), _) => Repair { page, mends_first: false, mends_second: false }
     (:first, :good(page, _), _) => Repair { page, mends_first: false, mends_second: true }
     (:second, _, :good(page, _)) => Repair { page, mends_first: true, mends_second: false }
-    (:neither, _, _) => {
-      contents = second.page()?.contents else []
-      page = Page { number, generation: next_generation([second]), contents, is_in_doubt: true }
-      Repair { page, mends_first: true, mends_second: true }
+    (:neither, _, _) => Repair {
+      page: salvage(number, second),
+      mends_first: true,
+      mends_second: true,
     }
     (:unknown, _, _) => none
     else => panic("a copy that isn't good was chosen")
   }
+}
+
+// Returns a page that's in doubt, and has whatever a copy that may be stale still holds.
+pub fn salvage(number: PageNumber, stale: Reading) -> Page {
+  contents = stale.page()?.contents else []
+  Page { number, generation: next_generation([stale]), contents, is_in_doubt: true }
 }
 
 pub fn next_generation(copies: [Reading]) -> u64 {

@@ -23,6 +23,7 @@ type Command =
   | scrub  // the same for every region, which finds and mends damage
   | status  // say how the drives stand, and what to do about it
   | diff  // print the marked pages that differ between the drives
+  | keep(drive: Text)  // when the store has stopped, keep DRIVE and overwrite the other
 
 data Create {
   pages: PageCount,          // how many pages the store has, of up to 4,064 bytes each
@@ -66,6 +67,7 @@ fn run(paths: [Path; 2], command: Command) -> u8 {
       return status.health.exit_code
     }
     :diff => survey.print_differences(paths)
+    :keep(name) => if store.keep(paths, name) { resync.run(paths, :marked_regions) }
   }
 
   0

@@ -215,6 +215,63 @@ test "if both drives were changed, every command stops and asks" with scenarios 
   })
 }
 
+fn pages_1_and_6() -> List<Text> { [1, 6].map(number => run_command("a b get {number}").stdout) }
+
+test "the drive that's kept overwrites the other" with scenarios {
+  with_store(() => {
+    split()
+    expect run_command("a b keep c") == refusal(1, "c isn't one of the drives that are there")
+    without("a", () => { expect run_command("a b keep b").exit_code == 1 })
+    kept = each("a", "b")
+    expect run_command("a b keep {kept}").exit_code == 0
+    expect run_command("a b status").exit_code == 0 and data_pages("a") == data_pages("b")
+    expect pages_1_and_6() == if kept == "a" { ["gauze 90", ""] } else { ["gauze 120", "tape 3"] }
+  })
+}
+
+test "whatever fails while a drive is kept, the other never wins" with scenarios {
+  with_store(() => {
+    split()
+    interrupted = simulate(() => run_command("a b keep b"))
+    read = run_command("a b get 6")
+    expect read.stdout == "tape 3" or (read.exit_code == 3 and interrupted.exit_code != 0)
+    expect run_command("a b keep b").exit_code == 0
+    power_loss()
+    expect data_pages("a") == data_pages("b") and pages_1_and_6() == ["gauze 120", "tape 3"]
+  })
+}
+
+test "a drive that's merely stale can't be kept" with scenarios {
+  with_store(() => {
+    edit_without("a", ["1 'gauze 90'"])
+    expect run_command("a b keep a")
+      == refusal(1, "there's nothing to choose, since only a is out of date")
+    expect run_command("a b get 1").stdout == "gauze 90"
+  })
+}
+
+test "if the leader is lost in a resync, the rest can be kept, with stale pages in doubt"
+    with scenarios {
+  with_store(() => {
+    expect run_command("a b put 6 'tape 3'") == CommandResult {}
+    edit_without("b", ["1 'gauze 90'"])
+    expect run_command("a b get 7").exit_code == 1  // This gets no further than the reunion.
+    without("a", () => {
+      refused = run_command("a b get 1")
+      expect refused.exit_code == 3 and refused.stderr.ends_with("mirror a b keep b\n")
+      expect run_command("a b keep b").exit_code == 0
+      expect run_command("a b get 1").exit_code == 1
+      expect run_command("a b get 1 --salvage").stdout == "gauze 120"
+      expect run_command("a b get 6").stdout == "tape 3"
+    })
+
+    // The leader turns up after all, and isn't overwritten with the doubtful pages.
+    expect run_command("a b resync").exit_code == 3
+    expect run_command("a b keep a").exit_code == 0
+    expect pages_1_and_6() == ["gauze 90", "tape 3"]
+  })
+}
+
 test "whatever fails, a page is the old one or the new one" with scenarios {
   with_store(() => check_all_or_nothing("a b put 1 'gauze 90'", reads: ["a b get 1", "a b get 0"]))
 }

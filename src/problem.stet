@@ -10,6 +10,8 @@ pub type Problem =
   | same_file
   | different_stores
   | conflict
+  | not_in_use(Text)
+  | out_of_date(Text)
   | last_drive_failed(io.Error)
   | needs_both_drives
   | not_resynced
@@ -26,6 +28,8 @@ pub fn Problem.message(self) -> Text {
     :same_file => "the two drives are the same file"
     :different_stores => "the two drives belong to different stores"
     :conflict => "the store needs a decision before it can go on"
+    :not_in_use(name) => "{name} isn't one of the drives that are there"
+    :out_of_date(name) => "there's nothing to choose, since only {name} is out of date"
     :last_drive_failed(error) => "the only up-to-date drive has failed: {error.unquoted()}"
     :needs_both_drives => "that needs both drives"
     :not_resynced => "the drives may still differ"

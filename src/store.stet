@@ -9,7 +9,7 @@ import ./lineage { Lineage }
 import ./page { Contents, Page, PageNumber, Reading }
 import ./pair
 import ./problem { Problem }
-import ./reunion { Handshake }
+import ./reunion { Handshake, Verdict }
 
 const pages_per_batch = 256
 
@@ -50,35 +50,78 @@ pub fn create(first: Path, second: Path, geometry: Geometry) {
   }
 }
 
+// Fails with `conflict`, and changes nothing, if a person has to say which drive to keep.
 pub fn Store.open(paths: [Path]) -> Store {
-  pair.Found { drives, absences } = take pair.find(paths, pair.lock_wait)
-  for absence in absences { Monitor.report(:absent(absence.name, absence.reason)) }
-  first = drives.first() else fail Problem.no_drive
-
-  var store = Store { geometry: first.header.geometry, drives }
-  store.arrange()
-  store.start()
+  var store = Store.find(paths)
+  store.start(store.verdict())
   store
 }
 
-// Puts the leading drive first. It writes nothing, so a conflict leaves both drives as they were.
-fn Store.arrange(edit self) {
-  [first, second] = @drives else {
-    if @drives[0].header.standing is :behind { @stop(:conflict) }
-    return
+// Settles a conflict in favor of the named drive, so that a resync overwrites the other. Returns
+// whether there's another. Where there's no conflict, it can't be used to bring back a stale drive.
+pub fn keep(paths: [Path], name: Str) -> Bool {
+  var store = Store.find(paths)
+  has_both = store.is_mirrored()
+  at = store.drives.find_where(drive => drive.name() == name) else fail Problem.not_in_use(name)
+  store.drives.swap(0, at)
+  match store.verdict() {
+    :level | :first_leads => if not has_both { fail Problem.needs_both_drives }
+    :second_leads => fail Problem.out_of_date(name)
+    :split | :incomplete => {
+      if store.drives[0].header.standing is :behind {
+        give_up_catching_up(edit store.drives[0]) catch error {
+          fail Problem.last_drive_failed(error)
+        }
+      }
+
+      store.start(:first_leads)
+    }
   }
 
-  verdict = reunion.judge(first.header, second.header)
-  @pending = reunion.suspect_regions(first.header, second.header)
-  @is_catching_up = verdict is not :level
+  has_both
+}
+
+// Makes a drive that's behind usable, by putting every page that may be stale in doubt. It forgets
+// its history too, so that it can't overwrite the drive that it was following without being asked.
+fn give_up_catching_up(edit drive: Drive) {
+  drive.recover()
+  header = copy drive.header
+  for region in header.marks {
+    (first, end) = header.geometry.span(region)
+    for number in first..end {
+      reading = drive.read(number)
+      if reading.page()?.is_in_doubt != true { drive.write(choice.salvage(number, reading)) }
+    }
+  }
+
+  drive.save(Header { ..header, lineage: Lineage.first(random_u64()), standing: :ahead })
+}
+
+fn Store.find(paths: [Path]) -> Store {
+  pair.Found { drives, absences } = take pair.find(paths, pair.lock_wait)
+  for absence in absences { Monitor.report(:absent(absence.name, absence.reason)) }
+  first = drives.first() else fail Problem.no_drive
+  Store { geometry: first.header.geometry, drives }
+}
+
+fn Store.verdict(self) -> Verdict {
+  if @drives is [first, second] { return reunion.judge(first.header, second.header) }
+  if @drives[0].header.standing is :behind { :incomplete } else { :level }
+}
+
+// Puts the leading drive first, and finishes what the last run was writing.
+fn Store.start(edit self, verdict: Verdict) {
   match verdict {
     :level | :first_leads => {}
     :second_leads => @drives.reverse()
     :split | :incomplete => @stop(:conflict)
   }
-}
 
-fn Store.start(edit self) {
+  if @drives is [first, second] {
+    @pending = reunion.suspect_regions(first.header, second.header)
+    @is_catching_up = verdict is not :level
+  }
+
   @has_marked = false
   @outlast_a_drive((edit store) => {
     for at, edit drive in store.drives {
