@@ -33,6 +33,7 @@ pub fn create(path: Path, header: Header, is_in_doubt: Bool = false) {
   file.resize(0)
   file.write_at(0, unfinished_label)
   file.sync()
+  file.write_at(block_size, [u8(0); 2 * block_size])  // No later write should need more space.
   for first in 0..header.geometry.pages by pages_per_write {
     var blocks = List<u8>()
     for number in first..min(first + pages_per_write, header.geometry.pages) {
@@ -51,7 +52,12 @@ pub fn create(path: Path, header: Header, is_in_doubt: Bool = false) {
 pub fn is_unfinished(file: io.File) -> Bool {
   start = read_blocks(file, 0, 2)
   if header.decode(start[block_size..]) is not none { return false }
-  start.starts_with(unfinished_label) or file.size() == 0
+  if start.starts_with(unfinished_label) { return true }
+
+  // The label itself may have been cut short or torn.
+  label = unfinished_label.bytes
+  file.size() <= label.size
+    and (every at in 0..label.size { start[at] == label[at] or start[at] == 0 })
 }
 
 // Reads the header, and changes nothing. Returns none if neither copy can be read.

@@ -48,12 +48,19 @@ test "creating never replaces a drive or anyone else's file" {
 }
 
 test "creating can be run again after a power cut" {
-  Disk.power_loss_after = each(0..12)
+  Disk.power_loss_after = each(0..13)
   create("a", new_header()) catch _ {}
   Disk.restart(each(0..6))
   Disk.power_loss_after = -1
   create("a", new_header()) catch io.Error { reason: :exists, .. } {}
   expect reopen().read(3) is :good(_, _)
+}
+
+test "creating can be run again after the disk has filled up" {
+  Disk.free_bytes = each(0, 10, 5000, 20_000)
+  expect create("a", new_header()) fails io.Error { reason: :full, .. }
+  Disk.free_bytes = 1_000_000
+  expect create("a", new_header()) succeeds
 }
 
 test "a power cut leaves the old page or the new one, even with no other drive" {

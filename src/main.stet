@@ -24,6 +24,7 @@ type Command =
   | status  // say how the drives stand, and what to do about it
   | diff  // print the marked pages that differ between the drives
   | keep(drive: Text)  // when the store has stopped, keep DRIVE and overwrite the other
+  | replace  // make a new drive in place of one that's gone, and fill it
 
 data Create {
   pages: PageCount,          // how many pages the store has, of up to 4,064 bytes each
@@ -68,6 +69,12 @@ fn run(paths: [Path; 2], command: Command) -> u8 {
     }
     :diff => survey.print_differences(paths)
     :keep(name) => if store.keep(paths, name) { resync.run(paths, :marked_regions) }
+    :replace => {
+      store.replace_drive(paths)
+      resync.run(paths, :marked_regions) catch Problem.in_use {
+        say("the new drive is ready, and the program that's using the store will fill it")
+      }
+    }
   }
 
   0

@@ -272,6 +272,43 @@ test "if the leader is lost in a resync, the rest can be kept, with stale pages 
   })
 }
 
+test "a drive that's gone is replaced, and nothing else is" with scenarios {
+  with_store(() => {
+    expect run_command("a b replace")
+      == refusal(1, "both drives are there. Take away the one to be replaced first")
+    write_file("notes", "call the pharmacy")
+    expect run_command("a notes replace") == refusal(1, "notes: it already exists")
+
+    remove_file(each("a", "b"))
+    expect run_command("a b replace").exit_code == 0
+    expect run_command("a b status").exit_code == 0 and data_pages("a") == data_pages("b")
+    expect pages_1_and_6() == ["gauze 120", ""]
+  })
+}
+
+test "a replaced drive that comes back is out of date, or in conflict if it was edited"
+    with scenarios {
+  with_store(() => {
+    expect run_command("a c replace").exit_code == 0
+    expect run_command("a c put 6 'tape 3'") == CommandResult {}
+    expect run_command("a b status").stdout.ends_with("4 of 4 regions to copy from a to b\n")
+    edit_without("a", ["1 'gauze 90'"])
+    expect run_command("a b status").exit_code == 3
+  })
+}
+
+test "whatever fails, a replacement can be finished" with scenarios {
+  with_store(() => {
+    remove_file("a")
+    _ = simulate(() => run_command("a b replace"))
+    again = run_command("a b replace")
+    expect again.exit_code == 0 or again.stderr.contains("both drives are there")
+    expect run_command("a b resync").exit_code == 0
+    power_loss()
+    expect data_pages("a") == data_pages("b") and pages_1_and_6() == ["gauze 120", ""]
+  })
+}
+
 test "whatever fails, a page is the old one or the new one" with scenarios {
   with_store(() => check_all_or_nothing("a b put 1 'gauze 90'", reads: ["a b get 1", "a b get 0"]))
 }

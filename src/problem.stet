@@ -12,6 +12,7 @@ pub type Problem =
   | conflict
   | not_in_use(Text)
   | out_of_date(Text)
+  | nothing_to_replace
   | last_drive_failed(io.Error)
   | needs_both_drives
   | not_resynced
@@ -30,6 +31,7 @@ pub fn Problem.message(self) -> Text {
     :conflict => "the store needs a decision before it can go on"
     :not_in_use(name) => "{name} isn't one of the drives that are there"
     :out_of_date(name) => "there's nothing to choose, since only {name} is out of date"
+    :nothing_to_replace => "both drives are there. Take away the one to be replaced first"
     :last_drive_failed(error) => "the only up-to-date drive has failed: {error.unquoted()}"
     :needs_both_drives => "that needs both drives"
     :not_resynced => "the drives may still differ"

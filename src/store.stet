@@ -50,6 +50,32 @@ pub fn create(first: Path, second: Path, geometry: Geometry) {
   }
 }
 
+// Makes a new drive in place of the one that's gone, for a resync to fill. It takes no lock on the
+// other, so a program that's using the store can carry on.
+pub fn replace_drive(paths: [Path; 2]) {
+  (survivor, gone) = match (peek(paths[0]), peek(paths[1])) {
+    (some(header), none) => (header, 1)
+    (none, some(header)) => (header, 0)
+    (some(one), some(other)) => {
+      // An earlier attempt may have got as far as the resync.
+      if one.standing is :behind or other.standing is :behind { return }
+      fail Problem.nothing_to_replace
+    }
+    (none, none) => fail Problem.no_drive
+  }
+
+  if survivor.standing is :behind { fail Problem.conflict }
+
+  // Its pages are in doubt, so that they can never pass for pages that are really empty.
+  header = Header { ..survivor, standing: :behind, marks: survivor.geometry.all_regions() }
+  drive.create(paths[gone], header, is_in_doubt: true)
+}
+
+fn peek(path: Path) -> Header? {
+  file = io.open(path) catch io.Error { reason: :missing, .. } { return none }
+  Drive.load(file)?.header
+}
+
 // Fails with `conflict`, and changes nothing, if a person has to say which drive to keep.
 pub fn Store.open(paths: [Path]) -> Store {
   var store = Store.find(paths)
