@@ -98,6 +98,11 @@ pub fn Drive.recover(edit self) {
 
 pub fn Drive.name(self) -> Str { @file.name }
 
+pub fn Drive.check_is_at(self, path: Path) {
+  named = io.stat(path) else fail @file.error(:missing)
+  if not named.is_same_file(@file.stat()) { fail @file.error(:changed) }
+}
+
 pub fn Drive.is_marked(self, number: PageNumber) -> Bool {
   @header.marks.has(@header.geometry.region_of(number))
 }

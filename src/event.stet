@@ -5,6 +5,7 @@ import ./page { PageNumber }
 pub type Event =
   | absent(drive: Text, reason: Text)
   | dropped(io.Error)
+  | returned(drive: Text)
   | in_doubt(PageNumber)
   | unreadable(PageNumber)
   | started(regions: Int, of: Int, lagging_drive: Text?)
@@ -20,6 +21,7 @@ pub fn Event.message(self) -> Text {
   match self {
     :absent(drive, reason) => "drive {drive} is away: {reason}"
     :dropped(error) => "a drive has failed, so going on without it: {error.unquoted()}"
+    :returned(drive) => "drive {drive} is back"
     :in_doubt(number) => "page {number} is in doubt: its latest contents were lost"
     :unreadable(number) =>
       "page {number} can't be read, so its region is skipped. If that lasts, write the page again"

@@ -14,6 +14,7 @@ import ./reunion { Handshake, Verdict }
 const pages_per_batch = 256
 
 pub type Store {
+  paths: List<Path>,
   pub readonly geometry: Geometry,
   // The drives in use. The first is the primary, which has every saved edit and is written first.
   // There are none once the store has stopped.
@@ -127,7 +128,7 @@ fn Store.find(paths: [Path]) -> Store {
   pair.Found { drives, absences } = take pair.find(paths, pair.lock_wait)
   for absence in absences { Monitor.report(:absent(absence.name, absence.reason)) }
   first = drives.first() else fail Problem.no_drive
-  Store { geometry: first.header.geometry, drives }
+  Store { paths, geometry: first.header.geometry, drives }
 }
 
 fn Store.verdict(self) -> Verdict {
@@ -241,6 +242,35 @@ pub fn Store.sweep(edit self) {
       store.shake_hands(marks)
     }
   })
+}
+
+// Drops a drive whose file has been removed or replaced, since writes to it would still succeed.
+pub fn Store.drop_missing(edit self) {
+  @outlast_a_drive((edit store) => {
+    for at, drive in store.drives {
+      path = store.paths.first_where(path => path.display() == drive.name())
+        else panic("a drive has no path")
+      drive.check_is_at(path) catch error { fail DriveFailure { at, error } }
+    }
+  })
+}
+
+// Takes the absent drive back if it's there, and returns whether one was found. If both have been
+// changed, the store stops.
+pub fn Store.rejoin(edit self) -> Bool {
+  [present] = @drives else return false
+  absent = @paths.filter(path => path.display() != present.name())
+  var found = pair.find(absent, 0s) catch _ { return false }  // Another program has it for now.
+  returned = found.drives.pop() else return false
+  pair.check_same_store(present, returned) catch problem {
+    Monitor.report(:absent(returned.name(), problem.message()))
+    return true
+  }
+
+  Monitor.report(:returned(returned.name()))
+  @drives.push(returned)
+  @start(@verdict())
+  true
 }
 
 // Clears every mark that it can. A store that's just dropped has more to compare next time.

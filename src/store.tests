@@ -178,3 +178,37 @@ test "a read error on the leading drive leaves the region pending, and its page 
   expect bench.resync_and_close(store) == 1
   expect is_healthy() and text_of(open_both(), 0) == "changed"
 }
+
+test "an open store notices a drive leave, and takes it back" {
+  bench.create()
+  var store = open_both()
+  io.rename("a", "unplugged")
+  store.drop_missing()
+  store.put(4, "meanwhile".bytes)
+  expect not store.is_mirrored() and not store.rejoin()
+
+  io.rename("unplugged", "a")
+  expect store.rejoin() and store.lagging_drive() == "a"
+  expect bench.resync_and_close(store) == 1
+  expect is_healthy() and text_of(open_both(), 4) == "meanwhile"
+}
+
+test "an open store stops if the drive that returns was changed too" {
+  bench.create()
+  io.rename("b", "elsewhere")
+  var store = open_both()
+  store.put(0, "here".bytes)
+  put_and_close(open_only("elsewhere"), 0, "there")
+  io.rename("elsewhere", "b")
+  expect store.rejoin() fails Problem.conflict
+  expect store.put(0, "more".bytes) fails Problem.no_drive
+}
+
+test "an open store leaves another store's drive alone" {
+  bench.create()
+  io.remove("b")
+  var store = open_both()
+  create("b", "c", Geometry { pages: 7, region_pages: 2 })
+  expect store.rejoin() and not store.is_mirrored()
+  expect io.read("b") == io.read("c")
+}
