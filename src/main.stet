@@ -7,6 +7,7 @@ import ./geometry { Geometry, PageCount }
 import ./page { Contents, PageNumber, max_contents_size }
 import ./problem { Problem }
 import ./resync
+import ./session
 import ./store { Store }
 import ./survey
 
@@ -19,6 +20,7 @@ type Command =
   | create(Create)  // make a new store
   | put(page: PageNumber, text: Text?)  // save TEXT, or else standard input, as a page
   | get(page: PageNumber, Get)  // print a page
+  | serve  // answer put, get and status lines on standard input, and look after the drives
   | resync  // bring the marked regions up to date, while other commands go on
   | scrub  // the same for every region, which finds and mends damage
   | status  // say how the drives stand, and what to do about it
@@ -60,6 +62,7 @@ fn run(paths: [Path; 2], command: Command) -> u8 {
 
       io.write_stdout(contents)
     }
+    :serve => session.serve(paths)
     :resync => resync.run(paths, :marked_regions)
     :scrub => resync.run(paths, :every_region)
     :status => {

@@ -40,6 +40,8 @@ pub fn Pass.is_over(self) -> Bool { @done == @regions.size }
 pub fn Pass.step(edit self, edit store: Store) {
   require not @is_over()
 
+  if not store.is_mirrored() { fail Problem.needs_both_drives }
+
   // Another program may have done this region between two turns.
   region = @regions[@done]
   if @scope is :every_region or store.pending.has(region) {

@@ -1,0 +1,158 @@
+// Keeps the store open, and answers a request for each line of standard input. Between requests it
+// resyncs, clears marks, and watches for a drive leaving or returning.
+import io
+import queue
+import tasks
+import ./escapes
+import ./page { Contents, PageNumber, max_contents_size }
+import ./problem { Problem }
+import ./resync { Pass }
+import ./store { Store }
+
+const upkeep_interval = 5s
+
+// A failing drive can be slow to answer, so trying it again and again would hold up the edits.
+const retry_interval = 1m
+
+type Request = put(PageNumber, Contents) | get(PageNumber) | status | malformed(Text)
+
+type Session {
+  store: Store,
+  pass: Pass? = none,
+  next_upkeep: MonotonicTime,
+  next_rejoin: MonotonicTime,
+  next_pass: MonotonicTime,
+}
+
+// Returns once the input has ended and any resync is over.
+pub fn serve(paths: [Path]) {
+  store = Store.open(paths)
+  now = Clock.monotonic()
+  var session = Session {
+    store,
+    next_upkeep: now + upkeep_interval,
+    next_rejoin: now,
+    next_pass: now,
+  }
+
+  (_, input_error) = queue.Queue<Request>.new(64).with_handle(
+    requests => tasks.all(
+      () => session.run(requests),
+      () => {
+        // Failing here would cancel the other task, whose drives would then seem to have failed.
+        error: io.Error? = {
+          read_requests(request => queue.put(requests, request))
+          none
+        } catch e {
+          e
+        }
+
+        queue.close(requests)
+        error
+      },
+    )
+  )
+
+  (take session.store).close()
+  if input_error is some(error) { fail error }
+}
+
+fn Session.run(edit self, requests: fn(take queue.Request<Request>) -> queue.Response<Request>) {
+  loop {
+    // A request and a step of the resync take turns, so that neither holds up the other.
+    @work()
+    next = if @pass is none {
+      tasks.limit_waits(@next_upkeep - Clock.monotonic(), () => queue.pop(requests))
+    } else {
+      _ = tasks.sleep(0s)
+      queue.try_pop(requests)
+    }
+
+    match next {
+      :ok(request) => io.write_stdout("{@answer(request)}\n")
+      :not_yet => {}
+      :done => if @pass is none { return }
+    }
+  }
+}
+
+// Stops early if `send` returns false.
+fn read_requests(send: fn(take Request) -> Bool) {
+  var unread = List<u8>()
+  while io.read_stdin_chunk() is some(chunk) {
+    unread.extend(chunk)
+    last_newline = chunk.find_last('\n') else continue
+    rest = unread.split_off(unread.size - chunk.size + last_newline + 1)
+    for line in unread.lines() {
+      if not send(parse(line)) { return }
+    }
+
+    unread = rest
+  }
+
+  // Its writer may have died in the middle of a quantity.
+  if not unread.is_empty() { _ = send(:malformed("the last line has no newline")) }
+}
+
+fn parse(line: [u8]) -> Request {
+  usage = Request.malformed("expected put PAGE TEXT, get PAGE or status")
+  if line == "status".bytes { return :status }
+
+  (verb, some(operands)) = line.cut(' ') else return usage
+  (digits, text) = operands.cut(' ')
+  parsed = digits.parse_digits(10) else return usage
+  number = PageNumber.of(parsed) else return usage
+  if verb == "get".bytes and text is none { return :get(number) }
+  if verb != "put".bytes { return usage }
+
+  bytes =
+    escapes.decode(text else []) else return :malformed(`a backslash has to start \\, \n or \xHH`)
+  contents =
+    Contents.of(bytes) else return :malformed("a page holds at most {max_contents_size} bytes")
+  :put(number, contents)
+}
+
+// Fails only if the store has stopped.
+fn Session.answer(edit self, request: Request) -> Text {
+  match request {
+    :put(number, contents) => {
+      @store.put(number, contents)
+      "ok"
+    }
+    :get(number) => "ok {escapes.encode(@store.get(number))}"
+    :status if not @store.is_mirrored() => "ok one drive"
+    :status if @store.pending.is_empty() => "ok mirrored"
+    :status => "ok resyncing, {@store.pending.size} of {@store.geometry.regions()} regions left"
+    :malformed(reason) => "error {reason}"
+  } catch problem {
+    if problem is not :no_such_page(_) | :no_good_copy(_) | :in_doubt(_) { fail problem }
+    "error {problem.message()}"
+  }
+}
+
+fn Session.work(edit self) {
+  now = Clock.monotonic()
+  if now >= @next_upkeep {
+    @store.drop_missing()
+    if now >= @next_rejoin and @store.rejoin() {
+      (@pass, @next_pass, @next_rejoin) = (none, now, now + retry_interval)
+    }
+
+    @store.sweep()
+    @next_upkeep = Clock.monotonic() + upkeep_interval
+  }
+
+  if @pass is none and now >= @next_pass and not @store.pending.is_empty() {
+    @pass = Pass.start(@store, :marked_regions)
+  }
+
+  edit pass = @pass else return
+  is_over = {
+    pass.step(edit @store)
+    pass.is_over()
+  } catch Problem.needs_both_drives {
+    true
+  }
+
+  if is_over { (@pass, @next_pass) = (none, now + retry_interval) }
+}

@@ -1,0 +1,147 @@
+import server/scenarios {
+  CommandResult, becomes_true, kill, read_file_bytes, remove_file, run_command, set_disk_fault,
+  start_command, wait, write_file,
+}
+import ./main
+
+fn with_store(scene: fn()) {
+  scenarios.run(main.main, autostart: false, () => {
+    expect run_command("a b create --pages 20 --region-pages 1") == CommandResult {}
+    scene()
+  })
+}
+
+fn file(name: Str) -> List<u8> { read_file_bytes(name) else panic("there's no such drive") }
+
+fn are_pages_identical() -> Bool { file("a")[3 * 4096..] == file("b")[3 * 4096..] }
+
+fn serve_on_b_alone(input: Str) {
+  expect run_command("gone b serve", input: input).exit_code == 0
+}
+
+test "each line gets one answer" with scenarios {
+  with_store(() => {
+    input = [
+      `put 1 gauze\n120 \xff`,
+      "get 1\r",
+      "put 1",
+      "get 1",
+      "status",
+      "get 20",
+      "get x",
+      "",
+      `put 1 \q`,
+      "put 1 {"x".repeat(4065)}",
+      "put 2 gauze 1",
+    ].join("\n")
+    expect run_command("a b serve", input: input).stdout.lines() == [
+      "ok",
+      `ok gauze\n120 \xff`,
+      "ok",
+      "ok ",
+      "ok mirrored",
+      "error the store's pages are numbered from 0 to 19",
+      "error expected put PAGE TEXT, get PAGE or status",
+      "error expected put PAGE TEXT, get PAGE or status",
+      `error a backslash has to start \\, \n or \xHH`,
+      "error a page holds at most 4064 bytes",
+      "error the last line has no newline",
+    ]
+    expect run_command("a b status").exit_code == 0
+  })
+}
+
+test "edits are answered while a resync reports its progress" with scenarios {
+  with_store(() => {
+    serve_on_b_alone(List.filled_by(20, number => "put {number} away\n").join(""))
+    set_disk_fault(:slow(100ms))
+    server = start_command("a b serve")
+    server.type_text("put 0 early\nput 19 late\nget 10\n")
+    expect becomes_true(1m, () => server.stdout() == "ok\nok\nok away\n")
+    expect server.stderr().contains("(1 of 20 regions)") and not server.stderr().contains("100%")
+
+    server.close_input()
+    expect server.wait_for_exit(1m) == 0
+    expect server.stderr().contains("100%") and are_pages_identical()
+    expect run_command("a gone serve", input: "get 0\nget 10\nget 19\n").stdout
+      == "ok early\nok away\nok late\n"
+  })
+}
+
+test "marks are cleared a few seconds after the last edit" with scenarios {
+  with_store(() => {
+    server = start_command("a b serve")
+    server.type_text("put 3 one\n")
+    is_quiet = each(false, true)
+    wait(if is_quiet { 11s } else { 4s })
+    kill()
+    expect server.stdout() == "ok\n"
+    expect run_command("a b status").stdout
+      .ends_with(if is_quiet { "the drives are in step\n" } else { "1 of 20 regions to compare\n" })
+  })
+}
+
+test "a drive that leaves and returns catches up with nobody's help" with scenarios {
+  with_store(() => {
+    server = start_command("a b serve")
+    wait(1s)
+    unplugged = file("a")
+    remove_file("a")
+    wait(6s)
+    server.type_text("put 3 meanwhile\nstatus\n")
+    wait(1s)
+    write_file("a", unplugged)
+    wait(6s)
+    server.type_text("status\n")
+    wait(1s)
+    expect server.stdout() == "ok\nok one drive\nok mirrored\n" and are_pages_identical()
+    expect server.stderr().contains("copying 1 of 20 regions to a")
+  })
+}
+
+test "a drive is replaced while the session goes on" with scenarios {
+  with_store(() => {
+    remove_file("b")
+    server = start_command("a b serve")
+    server.type_text("put 3 one\n")
+    wait(1s)
+    expect run_command("a b get 3").stderr.ends_with("another program is using the store\n")
+    expect run_command("a b replace").exit_code == 0
+    expect becomes_true(1m, () => server.stderr().contains("resync: done"))
+    expect are_pages_identical()
+  })
+}
+
+test "the session stops and asks if the drive that returns was changed too" with scenarios {
+  with_store(() => {
+    serve_on_b_alone("put 1 there\n")
+    elsewhere = file("b")
+    remove_file("b")
+    server = start_command("a b serve")
+    server.type_text("put 1 here\n")
+    wait(1s)
+    write_file("b", elsewhere)
+    expect server.wait_for_exit(1m) == 3 and server.stderr().contains("Which should be kept?")
+  })
+}
+
+test "whatever fails during a resync, each edit that was answered is kept" with scenarios {
+  with_store(() => {
+    serve_on_b_alone("put 0 old\nput 1 old\nput 2 old\n")
+    served = simulate(() => run_command("a b serve", input: "put 2 new\nput 0 new\n"))
+
+    // If b couldn't be opened, the edits went to a alone, and the store has to ask.
+    if served.stderr.contains("drive b is away") and not served.stdout.is_empty() {
+      expect run_command("a b resync").exit_code == 3
+      return
+    }
+
+    expect run_command("a b resync").exit_code == 0 and are_pages_identical()
+    for at, number in [2, 0, 1] {
+      found = run_command("a b get {number}").stdout
+      answered = served.stdout.count("ok\n")
+      expect found == (if at < answered { "new" } else { "old" })
+        or (found == "new" and at == answered and number != 1)
+    }
+  })
+}
