@@ -203,10 +203,7 @@ pub fn Store.resync(edit self, region: Region) -> Findings {
     }
 
     store.pending.swap_remove(region)
-    if store.is_catching_up and store.pending.is_empty() {
-      store.is_catching_up = false
-      store.shake_hands(store.written)
-    }
+    if store.is_catching_up and store.pending.is_empty() { store.shake_hands(store.written) }
 
     findings
   })
@@ -324,9 +321,11 @@ fn Store.mark(edit self, region: Region) {
 }
 
 fn Store.shake_hands(edit self, marks: Marks) {
-  steps = Handshake(@drives[0].header, @drives[1].header, random_u64(), marks, @is_catching_up)
+  is_behind = @is_catching_up and not @pending.is_empty()
+  steps = Handshake(@drives[0].header, @drives[1].header, random_u64(), marks, is_behind)
   @save(0, steps.proposal)
   @save(1, steps.acceptance)
+  @is_catching_up = is_behind  // The secondary can't take over until its own header says so.
   @save(0, steps.confirmation)
 }
 

@@ -212,3 +212,16 @@ test "an open store leaves another store's drive alone" {
   expect store.rejoin() and not store.is_mirrored()
   expect io.read("b") == io.read("c")
 }
+
+test "as a resync ends, the store goes on with a drive only if that can be opened by itself" {
+  bench.create()
+  put_and_close(open_only("a"), 0, "one")
+  var store = open_both()
+  Disk.failing_changes = [each(0..16)]
+  _ = store.resync(0) catch _ {}
+  if store.drives is [survivor] {
+    path: Path = if survivor.name() == "a" { "a" } else { "b" }
+    store.close()
+    expect text_of(open_only(path), 0) == "one"
+  }
+}
