@@ -1,0 +1,32 @@
+#!/bin/sh
+# Uses a store of 256 MB, or of $PAGES pages: a short absence, and then a drive that's replaced
+# while other commands edit.
+set -eu
+
+pages=${PAGES:-65536}
+last=$((pages - 1))
+mirror() { "$PROGRAM" a b "$@"; }
+have_same_pages() { cmp -i 12288 a b; }
+
+mirror create --pages "$pages"
+mv b unplugged
+mirror put "$last" 'saline 9'
+mv unplugged b
+mirror resync 2> progress
+grep -q 'copying 1 of' progress
+have_same_pages
+
+rm a
+mirror replace 2> progress &
+replacing=$!
+for page in 0 1000 2000 3000 4000 5000; do mirror put "$page" "edit $page" 2> /dev/null; done
+wait "$replacing"
+mirror resync
+have_same_pages
+mirror scrub 2> progress
+grep -q 'done, 0 pages differed' progress
+mirror status
+
+rm b
+test "$(mirror get "$last")" = 'saline 9'
+test "$(mirror get 5000)" = 'edit 5000'
