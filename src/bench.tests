@@ -4,6 +4,7 @@ import ./event { Event, Monitor }
 import ./geometry { Geometry }
 import ./header { Header }
 import ./pair
+import ./setup
 import ./store { Store }
 
 pub shared type Recorder { pub events: List<Event> = [] }
@@ -14,7 +15,7 @@ pub Recorder is Monitor {
 
 // The store has four regions, and the last is short.
 pub fn create() {
-  store.create("a", "b", Geometry { pages: 7, region_pages: 2 })
+  setup.create("a", "b", Geometry { pages: 7, region_pages: 2 })
 }
 
 pub fn open_both() -> Store { Store.open(["a", "b"]) }

@@ -16,6 +16,8 @@ pub data Lineage {
   proposed: Tag? = none,
 }
 
+pub fn random_tag() -> Tag { Random.bytes(8).load_le64(0) }
+
 pub fn Lineage.first(tag: Tag) -> Lineage { Lineage { generation: 1, tag } }
 
 pub fn Lineage.next(self, tag: Tag) -> Lineage {

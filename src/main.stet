@@ -8,6 +8,7 @@ import ./page { Contents, PageNumber, max_contents_size }
 import ./problem { Problem }
 import ./resync
 import ./session
+import ./setup
 import ./store { Store }
 import ./survey
 
@@ -50,7 +51,7 @@ fn say(message: Str) { io.print_error("mirror: {message}") }
 // Returns the exit code.
 fn run(paths: [Path; 2], command: Command) -> u8 {
   match command {
-    :create(options) => store.create(paths[0], paths[1], geometry_for(options))
+    :create(options) => setup.create(paths[0], paths[1], geometry_for(options))
     :put(number, text) => {
       contents = contents_from(text)
       visit(paths, (edit opened) => opened.put(number, contents))
@@ -73,7 +74,7 @@ fn run(paths: [Path; 2], command: Command) -> u8 {
     :diff => survey.print_differences(paths)
     :keep(name) => if store.keep(paths, name) { resync.run(paths, :marked_regions) }
     :replace => {
-      store.replace_drive(paths)
+      setup.replace_drive(paths)
       resync.run(paths, :marked_regions) catch Problem.in_use {
         say("the new drive is ready, and the program that's using the store will fill it")
       }

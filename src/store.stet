@@ -36,47 +36,6 @@ pub data Findings { differed: Int = 0, in_doubt: Int = 0 }
 // `at` is the drive's place in `Store.drives`.
 type DriveFailure { at: Int, error: io.Error }
 
-pub fn create(first: Path, second: Path, geometry: Geometry) {
-  // This is checked first so that a refusal doesn't leave half a store.
-  for path in [first, second] {
-    file = io.open(path) catch io.Error { reason: :missing, .. } { continue }
-    if not drive.is_unfinished(file) { fail file.error(:exists) }
-  }
-
-  header = Header { store: random_u64(), geometry, lineage: Lineage.first(random_u64()) }
-  drive.create(first, header)
-  drive.create(second, header) catch error {
-    io.remove(first)
-    fail error
-  }
-}
-
-// Makes a new drive in place of the one that's gone, for a resync to fill. It takes no lock on the
-// other, so a program that's using the store can carry on.
-pub fn replace_drive(paths: [Path; 2]) {
-  (survivor, gone) = match (peek(paths[0]), peek(paths[1])) {
-    (some(header), none) => (header, 1)
-    (none, some(header)) => (header, 0)
-    (some(one), some(other)) => {
-      // An earlier attempt may have got as far as the resync.
-      if one.standing is :behind or other.standing is :behind { return }
-      fail Problem.nothing_to_replace
-    }
-    (none, none) => fail Problem.no_drive
-  }
-
-  if survivor.standing is :behind { fail Problem.conflict }
-
-  // Its pages are in doubt, so that they can never pass for pages that are really empty.
-  header = Header { ..survivor, standing: :behind, marks: survivor.geometry.all_regions() }
-  drive.create(paths[gone], header, is_in_doubt: true)
-}
-
-fn peek(path: Path) -> Header? {
-  file = io.open(path) catch io.Error { reason: :missing, .. } { return none }
-  Drive.load(file)?.header
-}
-
 // Fails with `conflict`, and changes nothing, if a person has to say which drive to keep.
 pub fn Store.open(paths: [Path]) -> Store {
   var store = Store.find(paths)
@@ -121,7 +80,7 @@ fn give_up_catching_up(edit drive: Drive) {
     }
   }
 
-  drive.save(Header { ..header, lineage: Lineage.first(random_u64()), standing: :ahead })
+  drive.save(Header { ..header, lineage: Lineage.first(lineage.random_tag()), standing: :ahead })
 }
 
 fn Store.find(paths: [Path]) -> Store {
@@ -322,7 +281,7 @@ fn Store.mark(edit self, region: Region) {
 
 fn Store.shake_hands(edit self, marks: Marks) {
   is_behind = @is_catching_up and not @pending.is_empty()
-  steps = Handshake(@drives[0].header, @drives[1].header, random_u64(), marks, is_behind)
+  steps = Handshake(@drives[0].header, @drives[1].header, lineage.random_tag(), marks, is_behind)
   @save(0, steps.proposal)
   @save(1, steps.acceptance)
   @is_catching_up = is_behind  // The secondary can't take over until its own header says so.
@@ -359,5 +318,3 @@ fn Store.stop(edit self, problem: Problem) {
   @drives.clear()
   fail problem
 }
-
-fn random_u64() -> u64 { Random.bytes(8).load_le64(0) }

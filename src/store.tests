@@ -2,6 +2,7 @@ import system { FakeDisk }
 import ./bench {
   Recorder, damage, data_pages, header_of, open_both, open_only, put_and_close, text_of,
 }
+import ./setup
 
 with Fs, Disk, FileInfo, FileControl = FakeDisk.new(), Monitor = Recorder {}
 
@@ -208,7 +209,7 @@ test "an open store leaves another store's drive alone" {
   bench.create()
   io.remove("b")
   var store = open_both()
-  create("b", "c", Geometry { pages: 7, region_pages: 2 })
+  setup.create("b", "c", Geometry { pages: 7, region_pages: 2 })
   expect store.rejoin() and not store.is_mirrored()
   expect io.read("b") == io.read("c")
 }

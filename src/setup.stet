@@ -1,0 +1,48 @@
+// Makes the files of a new store, or of a replacement drive.
+import io
+import ./drive { Drive }
+import ./geometry { Geometry }
+import ./header { Header }
+import ./lineage { Lineage, random_tag }
+import ./problem { Problem }
+
+pub fn create(first: Path, second: Path, geometry: Geometry) {
+  // This is checked first so that a refusal doesn't leave half a store.
+  for path in [first, second] {
+    file = io.open(path) catch io.Error { reason: :missing, .. } { continue }
+    if not drive.is_unfinished(file) { fail file.error(:exists) }
+  }
+
+  header = Header { store: random_tag(), geometry, lineage: Lineage.first(random_tag()) }
+  drive.create(first, header)
+  drive.create(second, header) catch error {
+    io.remove(first)
+    fail error
+  }
+}
+
+// Makes a new drive in place of the one that's gone, for a resync to fill. It takes no lock on the
+// other, so a program that's using the store can carry on.
+pub fn replace_drive(paths: [Path; 2]) {
+  (survivor, gone) = match (peek(paths[0]), peek(paths[1])) {
+    (some(header), none) => (header, 1)
+    (none, some(header)) => (header, 0)
+    (some(one), some(other)) => {
+      // An earlier attempt may have got as far as the resync.
+      if one.standing is :behind or other.standing is :behind { return }
+      fail Problem.nothing_to_replace
+    }
+    (none, none) => fail Problem.no_drive
+  }
+
+  if survivor.standing is :behind { fail Problem.conflict }
+
+  // Its pages are in doubt, so that they can never pass for pages that are really empty.
+  header = Header { ..survivor, standing: :behind, marks: survivor.geometry.all_regions() }
+  drive.create(paths[gone], header, is_in_doubt: true)
+}
+
+fn peek(path: Path) -> Header? {
+  file = io.open(path) catch io.Error { reason: :missing, .. } { return none }
+  Drive.load(file)?.header
+}
