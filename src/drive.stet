@@ -30,6 +30,16 @@ pub fn create(path: Path, header: Header, is_in_doubt: Bool = false) {
   file.lock(0s)
   if not is_unfinished(file) { fail file.error(:exists) }
 
+  format(file, header, is_in_doubt) catch error {
+    io.remove(path)  // It may have filled the disk.
+    fail error
+  }
+
+  var drive = Drive { file, header, next_save: 1, do_copies_agree: false }
+  drive.save(header)
+}
+
+fn format(file: io.File, header: Header, is_in_doubt: Bool) {
   file.resize(0)
   file.write_at(0, unfinished_label)
   file.sync()
@@ -44,8 +54,6 @@ pub fn create(path: Path, header: Header, is_in_doubt: Bool = false) {
   }
 
   file.sync()
-  var drive = Drive { file, header, next_save: 1, do_copies_agree: false }
-  drive.save(header)
 }
 
 // True if the file is empty, or `create` hasn't finished with it.

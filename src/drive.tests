@@ -56,9 +56,15 @@ test "creating can be run again after a power cut" {
   expect reopen().read(3) is :good(_, _)
 }
 
+test "creating can be run again after its label was cut short" {
+  io.save("a", unfinished_label[..each(0, 10)])
+  expect create("a", new_header()) succeeds
+}
+
 test "creating can be run again after the disk has filled up" {
   Disk.free_bytes = each(0, 10, 5000, 20_000)
   expect create("a", new_header()) fails io.Error { reason: :full, .. }
+  expect not io.exists("a")
   Disk.free_bytes = 1_000_000
   expect create("a", new_header()) succeeds
 }

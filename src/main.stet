@@ -139,6 +139,8 @@ fn main() -> u8 {
           complain(2, "a store has at most {geometry.max_regions} regions")
         Problem(:conflict) => ask_which_to_keep(paths)
         Problem(problem) => complain(1, problem.message())
+        io.Error(error) if error.reason is :exists =>
+          complain(1, "{error.path} holds something already. To reuse its name, move it away first")
         io.Error(error) => complain(1, error.unquoted())
       }
     }

@@ -44,7 +44,8 @@ test "mistakes are refused" with scenarios {
     expect run_command("a b put 7 x") == refusal(1, "the store's pages are numbered from 0 to 6")
     expect run_command("a b get -1").exit_code == 2
     expect run_command("a a get 1") == refusal(1, "the two drives are the same file")
-    expect run_command("c b create --pages 1") == refusal(1, "b: it already exists")
+    expect run_command("c b create --pages 1")
+      == refusal(1, "b holds something already. To reuse its name, move it away first")
     expect run_command("c d create --pages 8193 --region-pages 1")
       == refusal(2, "a store has at most 8192 regions")
     expect run_command("c no/d create --pages 1").exit_code == 1
@@ -277,7 +278,8 @@ test "a drive that's gone is replaced, and nothing else is" with scenarios {
     expect run_command("a b replace")
       == refusal(1, "both drives are there. Take away the one to be replaced first")
     write_file("notes", "call the pharmacy")
-    expect run_command("a notes replace") == refusal(1, "notes: it already exists")
+    expect run_command("a notes replace")
+      == refusal(1, "notes holds something already. To reuse its name, move it away first")
 
     remove_file(each("a", "b"))
     expect run_command("a b replace").exit_code == 0
