@@ -117,6 +117,7 @@ pub fn Drive.is_marked(self, number: PageNumber) -> Bool {
 
 pub fn Drive.save(edit self, header: Header) {
   claim if succeeds { identical(@header, header) } else { identical(@header, old @header) }
+  claim if succeeds { io.File.sync.calls.size == 2 and io.File.sync never failed }
 
   block = SavedHeader { header, saves: @next_save }.encode()
   first = Int(@next_save % 2)

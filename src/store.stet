@@ -13,12 +13,14 @@ import ./reunion { Handshake, Verdict }
 
 const pages_per_batch = 256
 
+type Drives = List<Drive> where it.size <= 2
+
 pub type Store {
   paths: List<Path>,
   pub readonly geometry: Geometry,
   // The drives in use. The first is the primary, which has every saved edit and is written first.
   // There are none once the store has stopped.
-  drives: List<Drive>,
+  drives: Drives,
   // The regions where the two drives may differ.
   pub readonly pending: Marks = Set(),
   // In those regions, the secondary drive may have missed edits.
@@ -260,15 +262,27 @@ fn Store.settle_first(edit self, number: PageNumber) -> Repair {
 fn Store.may_be_stale(self, region: Region) -> Bool { @is_catching_up and @pending.has(region) }
 
 fn Store.write(edit self, at: Int, page: Page) {
+  // The page isn't written until its region has been marked.
+  claim before Drive.write(_, sent) {
+    last Store.mark(_, region) returned _ and region == sent.number / old @geometry.region_pages
+  }
+
   @mark(@geometry.region_of(page.number))
   @drives[at].write(page) catch error { fail DriveFailure { at, error } }
 }
 
-fn Store.mark(edit self, region: Region) {
-  @written.add(region)
-  header = @drives[0].header
-  if @has_marked and header.marks.has(region) { return }
+fn Store.is_marked(self, region: Region) -> Bool {
+  @drives.all(drive => drive.header.marks.has(region))
+}
 
+fn Store.mark(edit self, region: Region) {
+  // Every drive in use has saved the mark.
+  claim if succeeds { @is_marked(region) }
+
+  @written.add(region)
+  if @has_marked and @is_marked(region) { return }
+
+  header = @drives[0].header
   marks = header.marks.union(@pending).union(@written)
   if @is_mirrored() {
     @shake_hands(marks)
