@@ -14,8 +14,31 @@
    the two drives. One that was interrupted is there whole or not at all.
 2. A stale or damaged page never overwrites a good current one.
 3. I'm never shown a damaged page, or one that the store knows may be stale, as if it were current.
-4. If both drives were changed while apart, nothing is read or written until I say which to keep.
+4. If both drives were changed while apart, the store stops when they meet, and neither is overwritten
+   until I say which to keep.
 5. After a resynchronization, the two drives' data pages are identical.
 6. A region is marked on the drive before any of its pages is written, so after a crash or a drive's
    absence only the marked regions have to be looked at.
 7. I can go on editing during a resynchronization, and it tells me how far it has got.
+
+## Other rules
+- A file that's missing, can't be opened or has no readable header counts as away, and is never
+  written. A drive whose write or sync fails is dropped, and the other goes on if it's up to date.
+- An interrupted edit may appear on one drive alone, and then be undone if the other is edited first.
+- A drive that's an old copy, as from a backup, is overwritten in full. So to go back to a backup,
+  restore both files, and never while the store is open. The store asks first if the copy was
+  edited, or is more than 256 generations old. A `put` command takes two generations.
+- A returning drive is sent every page of each marked region, even those that look the same.
+- `keep` refuses a drive that's merely out of date.
+- If the only current copy of a page gives a read error, its region stays unsynchronized and the
+  resync fails, until the page can be read or is written again. `serve` retries each minute.
+- `resync` and `scrub` exit with 1 if they meet a page that's in doubt.
+- `put` and `get` also spend about 0.1 s on any resync that's due. `status` and `diff` write nothing.
+- One program has the store at a time, and another waits up to 10 s. `resync` and `scrub` give way
+  about once a second. `serve` never does, but `replace` works beside it.
+- `serve` clears a mark 5 to 10 s after its region's last edit, and other commands as they end. A
+  drive that's alone keeps its marks.
+- `serve` looks for an absent drive every 5 s, but not within a minute of last finding it. It refuses
+  a last line that has no newline. At the end of its input it finishes any resync before it exits.
+- A store's size is fixed. It has up to 2^32 pages, in up to 8,192 regions.
+- If `create` is killed after the first file is made, `replace` makes the second.
