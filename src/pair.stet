@@ -19,8 +19,9 @@ pub fn find(paths: [Path], wait: Duration) -> Found {
       stat = file.stat()
       if files.any(((_, other)) => other.is_same_file(stat)) { fail Problem.same_file }
 
-      // This comes before the lock, so that a new drive that's being made holds nobody up.
-      if drive.is_unfinished(file) {
+      // This comes before the lock, so that a new drive that's being made holds nobody up. A bad
+      // sector mustn't rule the drive out here, since the header's other copy may be good.
+      if (drive.is_unfinished(file) catch _ { false }) {
         found.note(file.name, "it's empty or unfinished")
       } else {
         files.push((file, stat))

@@ -41,3 +41,9 @@ test "one file twice, or two stores' drives, are refused" {
   expect find(["a", "./a"], 0s) fails Problem.same_file
   expect find(["a", "b"], 0s) fails Problem.different_stores
 }
+
+test "one failed read doesn't make a drive absent" {
+  make("a")
+  Disk.read_at_yielding.answer_next(:failed(:other))
+  expect find(["a"], 0s).names() == ["a"]
+}
