@@ -89,7 +89,10 @@ fn read_header(file: io.File, which: Int) -> SavedHeader? {
 // Finishes what the last run was writing. What's read back after a kill or a failed sync may not
 // be on the drive yet, and only writing it again makes sure. Call this before any other write.
 pub fn Drive.recover(edit self) {
-  if not @do_copies_agree { @save(@header) }
+  if not @do_copies_agree {
+    @file.sync()  // Otherwise one power cut could tear the last run's copy as well as this one's.
+    @save(@header)
+  }
 
   :good(spare, _) = @read_spare() else return
   if not @is_marked(spare.number) { return }

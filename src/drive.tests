@@ -141,3 +141,18 @@ test "a header that was seen after a failed sync survives a power cut in the nex
   Disk.restart(each(0..10))
   expect reopen().is_marked(3)
 }
+
+test "a header survives saves that stop before their sync, and then a power cut" {
+  Disk.garbles_torn_writes = true
+  create("a", new_header())
+  var drive = reopen()
+  Disk.failing_changes = [0]
+  expect drive.save(marked_header()) fails io.Error { .. }
+  Disk.failing_changes = [each(0..3)]
+  expect reopen() fails io.Error { .. }
+
+  Disk.power_loss_after = each(0..3)
+  { _ = reopen() } catch _ {}
+  Disk.restart(each(0..10))
+  expect reopen().header.store == 9
+}
