@@ -131,9 +131,9 @@ test "whatever fails during a resync, each edit that was answered is kept" with 
     served = simulate(() => run_command("a b serve", input: "put 2 new\nput 0 new\n"))
 
     // If b couldn't be opened, the edits went to a alone, and the store has to ask. It may also
-    // have to if a failed after it had recorded an edit, and before it could answer.
-    was_begun = served.stderr.contains("the only up-to-date drive has failed")
-      and run_command("a b status").stdout.count("changed by itself") == 2
+    // have to if the run ended after a had recorded an edit, and before it could answer.
+    was_begun =
+      served.exit_code != 0 and run_command("a b status").stdout.count("changed by itself") == 2
     if served.stderr.contains("drive b is away") and (was_begun or not served.stdout.is_empty()) {
       expect run_command("a b resync").exit_code == 3
       return
