@@ -75,8 +75,11 @@ pub fn Drive.load(take file: io.File) -> Drive? {
   is_odd_later = odd is some(one) and not (even is some(other) and other.saves >= one.saves)
   saved = try if is_odd_later { odd } else { even }
 
+  // Of two good copies that differ, the later is from an unfinished save, and may only be in
+  // memory.
+  is_odd_less_sure = odd is none or (even is not none and is_odd_later)
   var next_save = saved.saves + 1
-  if even != odd and (next_save % 2 == 1) == is_odd_later { next_save += 1 }
+  if even != odd and (next_save % 2 == 1) != is_odd_less_sure { next_save += 1 }
   Drive { file, header: saved.header, next_save, do_copies_agree: even == odd }
 }
 
@@ -89,10 +92,7 @@ fn read_header(file: io.File, which: Int) -> SavedHeader? {
 // Finishes what the last run was writing. What's read back after a kill or a failed sync may not
 // be on the drive yet, and only writing it again makes sure. Call this before any other write.
 pub fn Drive.recover(edit self) {
-  if not @do_copies_agree {
-    @file.sync()  // Otherwise one power cut could tear the last run's copy as well as this one's.
-    @save(@header)
-  }
+  if not @do_copies_agree { @save(@header) }
 
   :good(spare, _) = @read_spare() else return
   if not @is_marked(spare.number) { return }

@@ -156,3 +156,17 @@ test "a header survives saves that stop before their sync, and then a power cut"
   Disk.restart(each(0..10))
   expect reopen().header.store == 9
 }
+
+test "a header survives damage to one copy, a failure in its repair, and then a power cut" {
+  Disk.garbles_torn_writes = true
+  create("a", new_header())
+  flip(each(0, 1) * block_size + 100)
+  io.sync("a")
+  Disk.failing_changes = [each(0..4)]
+  expect reopen() fails io.Error { .. }
+
+  Disk.power_loss_after = each(0..4)
+  { _ = reopen() } catch _ {}
+  Disk.restart(each(0..10))
+  expect reopen().header == new_header()
+}
