@@ -128,13 +128,14 @@ test "the session stops and asks if the drive that returns was changed too" with
 test "whatever fails during a resync, each edit that was answered is kept" with scenarios {
   with_store(() => {
     serve_on_b_alone("put 0 old\nput 1 old\nput 2 old\n")
+    leader = file("b")
     served = simulate(() => run_command("a b serve", input: "put 2 new\nput 0 new\n"))
 
     // If b couldn't be opened, the edits went to a alone, and the store has to ask. It may also
     // have to if the run ended after a had recorded an edit, and before it could answer.
     was_begun =
       served.exit_code != 0 and run_command("a b status").stdout.count("changed by itself") == 2
-    if served.stderr.contains("drive b is away") and (was_begun or not served.stdout.is_empty()) {
+    if file("b") == leader and (was_begun or not served.stdout.is_empty()) {
       expect run_command("a b resync").exit_code == 3
       return
     }
