@@ -24,6 +24,8 @@
 ## Other rules
 - A file that's missing, can't be opened or has no readable header counts as away, and is never
   written. A drive whose write or sync fails is dropped, and the other goes on if it's up to date.
+- A drive that can only be read isn't away, so its header still counts. It's dropped at its first
+  write. If it alone has the latest edits, the store stops until it can be written again.
 - An interrupted edit may appear on one drive alone, and then be undone if the other is edited first.
 - A drive that's an old copy, as from a backup, is overwritten in full. So to go back to a backup,
   restore both files, and never while the store is open. The store asks first if the copy was

@@ -9,22 +9,25 @@ pub const lock_wait = 10s
 pub data Absence { name: Text, reason: Text }
 pub data Found { drives: List<Drive> = [], absences: List<Absence> = [] }
 
+// A file that's open, and may turn out to be a drive.
+type Candidate { file: io.File, stat: io.Stat, is_read_only: Bool }
+
 // Changes nothing. A drive that another program holds for longer than `wait` is a failure, and
 // never counts as absent, or each program could go on to edit a drive of its own.
 pub fn find(paths: [Path], wait: Duration) -> Found {
-  var found = Found {}, files = List<(io.File, io.Stat)>()
+  var found = Found {}, candidates = List<Candidate>()
   for path in paths {
     {
-      file = open(path)
+      (file, is_read_only) = open(path)
       stat = file.stat()
-      if files.any(((_, other)) => other.is_same_file(stat)) { fail Problem.same_file }
+      if candidates.any(other => other.stat.is_same_file(stat)) { fail Problem.same_file }
 
       // This comes before the lock, so that a new drive that's being made holds nobody up. A bad
       // sector mustn't rule the drive out here, since the header's other copy may be good.
       if (drive.is_unfinished(file) catch _ { false }) {
         found.note(file.name, "it's empty or unfinished")
       } else {
-        files.push((file, stat))
+        candidates.push(Candidate { file, stat, is_read_only })
       }
     } catch io.Error(error) {
       found.note(error.path, "{error.reason}")
@@ -33,16 +36,14 @@ pub fn find(paths: [Path], wait: Duration) -> Found {
 
   // Two programs may name the drives in different orders, and mustn't each lock one.
   for at in List
-      .filled_by(files.size, at => at)
-      .sorted_by(at => (files[at].1.device, files[at].1.inode)) {
-    files[at].0.lock(wait) catch error {
-      fail if error.reason is :busy { Problem.in_use } else { Problem.cannot_lock(error) }
-    }
+      .filled_by(candidates.size, at => at)
+      .sorted_by(at => (candidates[at].stat.device, candidates[at].stat.inode)) {
+    candidates[at].lock(wait)
   }
 
-  for (file, _) in take files {
-    name = copy file.name
-    match take Drive.load(file) {
+  for candidate in take candidates {
+    name = copy candidate.file.name
+    match take Drive.load(take candidate.file) {
       some(loaded) => found.drives.push(loaded)
       none => found.note(name, "it has no readable header")
     }
@@ -60,10 +61,21 @@ pub fn check_same_store(first: Drive, second: Drive) {
 
 fn Found.note(edit self, name: Str, reason: Str) { @absences.push(Absence { name, reason }) }
 
-// A drive that has turned read-only may hold the latest edits, so its header still has a say.
-fn open(path: Path) -> io.File {
-  io.open_to_write(path, create: false) catch error {
+// Returns the file, and whether it can only be read. A drive that has turned read-only may hold the
+// latest edits, so its header still has a say.
+fn open(path: Path) -> (io.File, Bool) {
+  file = io.open_to_write(path, create: false) catch error {
     if error.reason is not :read_only | :denied { fail error }
-    io.open(path)
+    return (io.open(path), true)
+  }
+
+  (file, false)
+}
+
+// A file that's open only to read can't have an exclusive lock. A shared one still keeps out every
+// program that could write it.
+fn Candidate.lock(self, wait: Duration) {
+  @file.lock(wait, shared: @is_read_only) catch error {
+    fail if error.reason is :busy { Problem.in_use } else { Problem.cannot_lock(error) }
   }
 }

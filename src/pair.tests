@@ -1,3 +1,4 @@
+import file_details
 import system { FakeDisk }
 import ./geometry { Geometry }
 import ./header { Header }
@@ -46,4 +47,19 @@ test "one failed read doesn't make a drive absent" {
   make("a")
   Disk.read_at_yielding.answer_next(:failed(:other))
   expect find(["a"], 0s).names() == ["a"]
+}
+
+test "a drive that can only be read isn't absent" {
+  make("a")
+  Disk.open.answer_next(:failed(each(:read_only, :denied)))
+  expect find(["a"], 0s).names() == ["a"]
+}
+
+test "a program that can only read a drive takes turns with one that can write it" {
+  make("a")
+  modes = each([0o444, 0o644], [0o644, 0o444])
+  file_details.chmod("a", modes[0])
+  _other = find(["a"], 0s)
+  file_details.chmod("a", modes[1])
+  expect find(["a"], 0s) fails Problem.in_use
 }

@@ -1,3 +1,4 @@
+import file_details
 import system { FakeDisk }
 import ./bench {
   Recorder, damage, data_pages, header_of, open_both, open_only, put_and_close, text_of,
@@ -225,4 +226,36 @@ test "as a resync ends, the store goes on with a drive only if that can be opene
     store.close()
     expect text_of(open_only(path), 0) == "one"
   }
+}
+
+fn make_read_only(path: Path) { file_details.chmod(path, 0o444) }
+
+test "if the drive with the latest edits turns read-only, the stale one isn't used in its place" {
+  bench.create()
+  leader: Path = each("a", "b")
+  put_and_close(open_only(leader), 1, "gauze 90")
+  make_read_only(leader)
+  was = copy Fs.files
+  expect open_both() fails Problem.last_drive_failed(_)
+  expect Fs.files == was
+}
+
+test "a read-only drive still has its say in a conflict" {
+  bench.create()
+  put_and_close(open_only("a"), 0, "one")
+  put_and_close(open_only("b"), 6, "two")
+  make_read_only(each("a", "b"))
+  expect open_both() fails Problem.conflict
+}
+
+test "edits go on without a read-only drive that has nothing to add" {
+  bench.create()
+  stuck: Path = each("a", "b")
+  make_read_only(stuck)
+  put_and_close(open_both(), 1, "gauze 90")
+  expect Monitor.events is [:dropped(_)]
+
+  file_details.chmod(stuck, 0o644)
+  expect bench.resync_and_close(open_both()) == 1
+  expect is_healthy() and text_of(open_only(stuck), 1) == "gauze 90"
 }
