@@ -218,6 +218,17 @@ test "if both drives were changed, every command stops and asks" with scenarios 
 
 fn pages_1_and_6() -> List<Text> { [1, 6].map(number => run_command("a b get {number}").stdout) }
 
+test "the differences include damaged pages, and need both drives" with scenarios {
+  with_store(() => {
+    split()
+    damage("b", 0)
+    expect run_command("a b diff").stdout.starts_with("page 0\n  a: \"\"\n  b: damaged\npage 1\n")
+    without("b", () => {
+      expect run_command("a b diff") == refusal(1, "that needs both drives")
+    })
+  })
+}
+
 test "the drive that's kept overwrites the other" with scenarios {
   with_store(() => {
     split()
@@ -296,6 +307,21 @@ test "a replaced drive that comes back is out of date, or in conflict if it was 
     expect run_command("a b status").stdout.ends_with("4 of 4 regions to copy from a to b\n")
     edit_without("a", ["1 'gauze 90'"])
     expect run_command("a b status").exit_code == 3
+  })
+}
+
+test "a drive that's still catching up isn't copied to a new one" with scenarios {
+  with_store(() => {
+    edit_without("b", ["1 'gauze 90'"])
+    expect run_command("a b get 7").exit_code == 1  // This gets no further than the reunion.
+    survivor = read_file_bytes("b")
+    without("a", () => {
+      refused = run_command("{each("a b", "b a")} replace")
+      expect refused.exit_code == 3 and refused.stderr.contains("b hasn't finished catching up")
+      expect read_file_bytes("a") is none and read_file_bytes("b") == survivor
+    })
+
+    expect run_command("a b get 1").stdout == "gauze 90"
   })
 }
 

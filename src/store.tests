@@ -259,3 +259,47 @@ test "edits go on without a read-only drive that has nothing to add" {
   expect bench.resync_and_close(open_both()) == 1
   expect is_healthy() and text_of(open_only(stuck), 1) == "gauze 90"
 }
+
+test "an edit outranks the good copy that it replaces, whichever drive has that" {
+  bench.create()
+  for text in ["one", "two", "three"] { put_and_close(open_both(), 1, text) }
+  damage(each("a", "b"), 1, is_wiped: each(false, true))
+  var store = open_both()
+  store.put(1, "four".bytes)
+  expect store.drives.map(drive => drive.read(1).page()?.generation else 0) == [4, 4]
+}
+
+test "a page that a resync replaced doesn't come back when its new copy is damaged" {
+  bench.create()
+  put_and_close(open_both(), 1, "gloves 40")  // This stays in b's spare block.
+  put_and_close(open_only("a"), 1, "gloves 12")
+  expect bench.resync_and_close(open_both()) == 1
+
+  // A run marks the region again, and is killed before it writes there.
+  var store = open_both()
+  store.mark(0)
+  _ = take store
+  damage("b", 1)
+  expect text_of(open_only("b"), 1) fails Problem.no_good_copy(1)
+  expect text_of(open_both(), 1) == "gloves 12"
+}
+
+test "an open store drops a drive whose file has been swapped for another" {
+  bench.create()
+  var store = open_both()
+  io.save("a", io.read("a"))
+  store.drop_missing()
+  expect Monitor.events is [:dropped(io.Error { reason: :changed, .. })]
+  store.put(4, "meanwhile".bytes)
+  expect store.rejoin() and store.lagging_drive() == "a"
+}
+
+test "an open store goes on if another program has the drive that returns" {
+  bench.create()
+  io.rename("b", "elsewhere")
+  var store = open_both()
+  _other = open_only("elsewhere")
+  io.rename("elsewhere", "b")
+  expect not store.rejoin() and not store.is_mirrored()
+  expect store.put(0, "here".bytes) succeeds
+}
