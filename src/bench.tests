@@ -13,6 +13,16 @@ pub Recorder is Monitor {
   fn report(edit self, event: Event) { @events.push(event) }
 }
 
+pub type Side = a | b
+
+pub fn Side.path(self) -> Path {
+  if self is :a { "a" } else { "b" }
+}
+
+pub fn Side.other(self) -> Side {
+  if self is :a { :b } else { :a }
+}
+
 // The store has four regions, and the last is short.
 pub fn create() {
   setup.create("a", "b", Geometry { pages: 7, region_pages: 2 })

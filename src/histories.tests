@@ -1,23 +1,14 @@
 // Runs the engine through generated histories, beside models that know nothing of marks or
 // generations.
 import system { FakeDisk }
-import ./bench { Recorder, damage, data_pages, open_both, open_only, put_and_close, text_of }
+import ./bench { Recorder, Side, damage, data_pages, open_both, open_only, put_and_close, text_of }
 import ./event { Monitor }
 import ./problem { Problem }
 import ./store { Store }
 
 with Fs, Disk, FileInfo, FileControl = FakeDisk.new(), Monitor = Recorder {}
 
-type Side = a | b
 type Number = Int where 0 <= it < 7
-
-fn Side.path(self) -> Path {
-  if self is :a { "a" } else { "b" }
-}
-
-fn Side.other(self) -> Side {
-  if self is :a { :b } else { :a }
-}
 
 type Move = edit_both(Number) | edit_alone(Side, Number) | reunite(keep: Side)
 
