@@ -1,10 +1,13 @@
-// Runs the engine through generated histories in which either drive may be away, so that conflicts
-// and their answers meet damage, power cuts and disk errors. The model knows only which edits each
-// drive has been given.
+// Runs the engine through generated histories in which either drive may be away, so that conflicts,
+// keep, replace and old copies all meet damage, power cuts and disk errors. The model knows only
+// which edits each drive has been given.
+import io
 import system { FakeDisk }
-import ./bench { Recorder, Side, damage, data_pages, open_both, open_only }
+import ./bench { Recorder, Side, damage, data_pages, header_of, open_both, open_only }
 import ./event { Monitor }
+import ./pair
 import ./problem { Problem }
+import ./setup
 import ./store { Store }
 import ./survey
 
@@ -25,6 +28,9 @@ type Mishap =
 type Step =
   | run(named_first: Side, is_alone: Bool, Jobs, Mishap)
   | keep(Side, is_alone: Bool, Mishap)
+  | replace(Side, Mishap)
+  | back_up(Side)
+  | restore(Side)
   | damage(Side, Number, is_wiped: Bool)
 
 type Steps = List<Step> where it.size <= 10
@@ -35,15 +41,20 @@ data Known {
   // For each page, the last of those edits, and any that were cut short since.
   possible: List<Set<Text>> = List.filled(7, Set.of([""])),
   damaged: Set<Int> = Set(),
+  fresh_start: Int = 0,            // This changes when it's kept without having caught up.
   may_have_strayed: Bool = false,  // Only then may it be one side of a conflict.
   may_be_behind: Bool = false,     // Only then may it refuse to run by itself.
+  is_rejected: Bool = false,       // A person has said to keep the other drive.
 }
+
+data Backup { contents: List<u8>, known: Known }
 
 type Model {
   drives: List<Known> = List.filled(2, Known {}),
-  kept: Side? = none,  // The answer to the question, until the drives have met.
+  backups: Map<Side, Backup> = Map(),
   in_use: List<Side> = [],
-  edits: Int = 0,
+  kept: Side? = none,  // The answer that holds for this command.
+  last_id: Int = 0,
 }
 
 fn Model.known(self, side: Side) -> edit Known { @drives[Int(side)] }
@@ -56,9 +67,9 @@ fn Model.may_lead(self, side: Side) -> Bool {
   @has_more(side) or @known(side).may_have_strayed or @known(side.other()).may_be_behind
 }
 
-fn Model.new_edit(edit self) -> Int {
-  @edits += 1
-  @edits
+fn Model.new_id(edit self) -> Int {
+  @last_id += 1
+  @last_id
 }
 
 // Even a meeting that's cut short may tell a drive that it's behind.
@@ -70,10 +81,14 @@ fn Model.begin_meeting(edit self) {
 
 // The store has gone on with both drives, and hasn't asked.
 fn Model.meet(edit self) {
-  expect @kept is not none or not (@has_more(:a) and @has_more(:b))
+  kept = @kept.take()
+  if kept is none {
+    expect not (@has_more(:a) and @has_more(:b))
+    expect @known(:a).fresh_start == @known(:b).fresh_start
+  }
 
-  winner = @kept else Side.all.filter(side => @has_more(side)).first()
-  saved = copy @known(winner else :a).saved
+  winner = kept else Side.all.filter(side => @has_more(side)).first()
+  Known { saved, fresh_start, .. } = copy @known(winner else :a)
   possible = List.filled_by(7, number => match winner {
     some(side) => copy @known(side).possible[number]
     none => @known(:a).possible[number].union(@known(:b).possible[number])
@@ -81,7 +96,14 @@ fn Model.meet(edit self) {
 
   for side in Side.all {
     edit known = @known(side)
-    (known.saved, known.possible, known.may_have_strayed) = (saved, possible, false)
+    known = Known {
+      ..known,
+      saved,
+      fresh_start,
+      possible,
+      may_have_strayed: false,
+      is_rejected: false,
+    }
   }
 
   // A drive that's behind can't make up for the other's damage.
@@ -90,8 +112,6 @@ fn Model.meet(edit self) {
       @known(side).damaged = @known(side).damaged.union(@known(side.other()).damaged)
     }
   }
-
-  @kept = none
 }
 
 // Follows what the store has reported of its drives.
@@ -107,7 +127,7 @@ fn Model.listen(edit self) {
 }
 
 fn Model.put(edit self, edit opened: Store, number: Number) {
-  id = @new_edit()
+  id = @new_id()
   text = "{id} ".repeat(1000)
   for side in @in_use { @known(side).possible[number].add(text) }
   failure: Problem? = {
@@ -164,12 +184,14 @@ fn Model.do_job(edit self, edit opened: Store, job: Job) {
   }
 }
 
+fn both_files() -> List<List<u8>?> { Side.all.map(side => copy Fs.files.get(side.name)) }
+
 // Opens the store or takes a drive back, with whichever drives are there.
 fn Model.bring_together<T>(edit self, action: fn() -> T fails Problem) -> T {
-  was = copy Fs.files
+  was = both_files()
   if Fs.denied.is_empty() { @begin_meeting() }
   outcome = action() catch problem {
-    expect problem is not :conflict or Fs.files == was
+    expect problem is not :conflict or both_files() == was
     fail problem
   }
 
@@ -180,8 +202,6 @@ fn Model.bring_together<T>(edit self, action: fn() -> T fails Problem) -> T {
 
 fn Model.run(edit self, paths: [Path], jobs: [Job], is_closed: Bool) {
   var opened = @bring_together(() => Store.open(paths))
-  if @in_use is [side] and not Fs.denied.is_empty() and @kept != side { @kept = none }
-
   for job in jobs {
     @do_job(edit opened, job)
     @listen()
@@ -198,35 +218,62 @@ fn Model.run(edit self, paths: [Path], jobs: [Job], is_closed: Bool) {
 
 fn is_asking() -> Bool { survey.status(["a", "b"]).health is :stopped }
 
+fn is_there(side: Side) -> Bool { not (pair.find([side.path()], 0s).drives.is_empty()) }
+
 fn Model.keep(edit self, side: Side) {
-  was = copy Fs.files
-  if not is_asking() {
+  was = both_files()
+  if not (is_there(side) and is_asking()) {
     _ = store.keep(["a", "b"], side.name) catch _ {}
-    expect Fs.files == was
+    expect both_files() == was
     return
   }
 
-  is_alone = not Fs.denied.is_empty()
+  is_alone = not is_there(side.other())
+  @fork_from_backups()
   if @known(side).may_be_behind {
     @known(side).damaged = Set.of(List.filled_by(7, number => number))
     for edit known in @drives { known.may_have_strayed = true }
   }
 
   if not is_alone {
-    @kept = side
+    @known(side.other()).is_rejected = true
     @known(side.other()).may_be_behind = true
   }
 
   _ = store.keep(["a", "b"], side.name)
 
   // It has given up on the other drive, so now neither may overwrite the other unasked.
-  if is_alone {
-    @kept = none
-    for each_side in Side.all {
-      id = @new_edit()
-      @known(each_side).saved.add(id)
-    }
-  }
+  id = @new_id()
+  if is_alone { @known(side).fresh_start = id }
+}
+
+// The drives' history may now fork from that of any copy that was made before.
+fn Model.fork_from_backups(edit self) {
+  for side in @backups.keys() { @backups[side].known.may_have_strayed = true }
+}
+
+fn Model.replace(edit self, side: Side, mishap: Mishap) {
+  if not is_there(side.other()) { return }
+
+  io.remove(side.path())
+  @fork_from_backups()
+  fresh_start = @known(side.other()).fresh_start
+  @known(side) = Known { possible: List.filled(7, Set()), fresh_start, may_be_behind: true }
+  @suffer(none, mishap, (edit model) => {
+    model.in_use = [side.other()]
+    setup.replace_drive(["a", "b"]) catch io.Error(error) { fail Problem.last_drive_failed(error) }
+  })
+}
+
+fn Model.restore(edit self, side: Side) {
+  backup = copy @backups.get(side) else return
+  io.save(side.path(), backup.contents)
+  @known(side) = backup.known
+  if @backups.has(side.other()) { @backups[side.other()].known.may_have_strayed = true }
+
+  // The other drive has moved on, and an old copy can't make up for what that has yet to be sent.
+  @known(side.other()).may_have_strayed = true
+  if @known(side.other()).may_be_behind { @known(side).may_have_strayed = true }
 }
 
 fn Model.may_refuse(self, problem: Problem, mishap: Mishap) -> Bool {
@@ -235,13 +282,23 @@ fn Model.may_refuse(self, problem: Problem, mishap: Mishap) -> Bool {
     :conflict => @drives.all(known => known.may_have_strayed)
     :in_doubt(number) | :no_good_copy(number) =>
       mishap is :power_cut(_, _) or @in_use.all(side => @known(side).damaged.has(number))
+    :no_drive if not Side.all.all(side => is_there(side)) => true
     else => mishap is not :nothing | :left_open
+  }
+}
+
+// An answer that was cut short counts only if the rejected drive has heard of it.
+fn Model.begin_command(edit self) {
+  (Monitor.events, @in_use, @kept) = ([], [:a, :b], none)
+  for side in Side.all {
+    is_behind = is_there(side) and header_of(side.path()).standing is :behind
+    if is_behind and @known(side).is_rejected { @kept = side.other() }
   }
 }
 
 // Does the work under a mishap, and perhaps with a drive away.
 fn Model.suffer(edit self, away: Side?, mishap: Mishap, work: fn(edit Model) fails Problem) {
-  (Monitor.events, @in_use) = ([], [:a, :b])
+  @begin_command()
   if away is some(side) { Fs.denied = [side.name] }
   match mishap {
     :power_cut(delay, _) => Disk.power_loss_after = delay
@@ -270,7 +327,12 @@ fn Model.take_step(edit self, step: Step) {
     )
     :keep(side, is_alone, mishap) =>
       @suffer(if is_alone { side.other() } else { none }, mishap, (edit model) => model.keep(side))
-    :damage(side, number, is_wiped) => {
+    :replace(side, mishap) => @replace(side, mishap)
+    :back_up(side) => if is_there(side) {
+      @backups[side] = Backup { contents: io.read(side.path()), known: @known(side) }
+    }
+    :restore(side) => @restore(side)
+    :damage(side, number, is_wiped) => if is_there(side) {
       damage(side.path(), number, is_wiped)
       @known(side).damaged.add(number)
     }
@@ -279,8 +341,21 @@ fn Model.take_step(edit self, step: Step) {
 
 // Whatever has happened, the commands that the store suggests make it whole again.
 fn Model.finish(edit self, kept: Side) {
+  // Unless the last complete drive was thrown away while the other was still being made.
+  if not Side.all.any(side => is_there(side)) {
+    expect @drives.all(known => known.may_be_behind)
+    return
+  }
+
+  for side in Side.all {
+    if not is_there(side) {
+      @take_step(:keep(side.other(), true, :nothing))
+      @replace(side, :nothing)
+    }
+  }
+
   @take_step(:keep(kept, false, :nothing))
-  (Monitor.events, @in_use) = ([], [:a, :b])
+  @begin_command()
   var opened = @bring_together(() => open_both())
 
   // Only damage needs a look outside the marks.
@@ -314,7 +389,7 @@ fn edit_alone(side: Side, number: Number) -> Step { :run(side, true, [:put(numbe
 fn edit_both(number: Number) -> Step { :run(:a, false, [:put(number)], :nothing) }
 
 // Short histories seldom reach these states by chance.
-type Opening = in_step | one_ahead | catching_up | split
+type Opening = in_step | one_ahead | catching_up | split | old_copy | new_drive
 
 fn Opening.steps(self) -> List<Step> {
   one_ahead = [edit_both(0), edit_both(3), edit_alone(:a, 0), edit_alone(:a, 2)]
@@ -323,6 +398,15 @@ fn Opening.steps(self) -> List<Step> {
     :one_ahead => one_ahead
     :catching_up => one_ahead + [Step.run(:a, false, [:resync_one_region], :nothing)]
     :split => one_ahead + [edit_alone(:b, 1)]
+    :old_copy => [
+      edit_both(0),
+      :back_up(:b),
+      edit_both(0),
+      edit_both(3),
+      :back_up(:a),
+      :restore(:b),
+    ]
+    :new_drive => [edit_both(0), :back_up(:b), edit_both(3), :replace(:b, :nothing)]
   }
 }
 
@@ -364,4 +448,49 @@ test "giving up on the leading drive outlasts damage and any one fault" {
   ]
 
   play(Opening.catching_up.steps() + give_up, each(Side.all))
+}
+
+test "a replacement outlasts damage and any one fault" {
+  mishap = each_mishap()
+  replacement = each(
+    [Step.replace(:b, mishap), resync_all(:nothing)],
+    [Step.replace(:b, :nothing), resync_all(mishap)],
+  )
+
+  play(Opening.one_ahead.steps() + [Step.damage(:a, each(0, 1), true)] + replacement, :a)
+}
+
+test "an old copy never wins, despite damage and any one fault" {
+  damaged = Step.damage(each(Side.all), 0, each(false, true))
+  afterward = [resync_all(each_mishap()), :run(:b, true, [:get(0), :get(3)], :nothing)]
+  play(Opening.old_copy.steps() + [damaged] + afterward, :b)
+}
+
+test "nothing is left if a drive is thrown away before its replacement's header is synced" {
+  play([:replace(:a, :disk_error(8)), :replace(:b, :power_cut(0, 0))], :b)
+}
+
+test "an answer still counts in a copy that was made after it" {
+  side = each(Side.all)
+  play(Opening.split.steps() + [Step.keep(:b, false, :nothing), :back_up(side), :restore(side)], :a)
+}
+
+test "an old copy takes the place of a drive that gave up catching up" {
+  give_up = [Step.replace(:a, :nothing), :keep(:a, true, :nothing)]
+  play(Opening.old_copy.steps() + give_up + [Step.restore(:a)], :a)
+}
+
+test "an answer still counts after a power cut undoes giving up on it" {
+  wavering = [
+    Step.keep(:b, false, :nothing),
+    :keep(:a, true, :two_disk_errors(18, 0)),
+    :keep(:a, false, :power_cut(0, 0)),
+  ]
+
+  play(Opening.split.steps() + wavering, :a)
+}
+
+test "a new drive has no edits until it has met the other" {
+  steps = [edit_alone(:b, 0), :replace(:a, :nothing), :restore(:b)]
+  play(Opening.old_copy.steps() + steps, :a)
 }
