@@ -122,6 +122,13 @@ pub fn Drive.save(edit self, header: Header) {
   claim if succeeds { identical(@header, header) } else { identical(@header, old @header) }
   claim if succeeds { io.File.sync.calls.size == 2 and io.File.sync never failed }
 
+  // Both copies are written, and each is synced before the other is touched.
+  spec saved = SavedHeader { header, saves: (old @next_save) }
+  claim before io.File.write_at(_, at, _) { (at == 0 or at == block_size) and is_all_synced() }
+  claim if succeeds {
+    @was_sent(0, saved.encode()) and @was_sent(block_size, saved.encode()) and is_all_synced()
+  }
+
   block = SavedHeader { header, saves: @next_save }.encode()
   first = Int(@next_save % 2)
   for which in [first, 1 - first] {
@@ -134,6 +141,8 @@ pub fn Drive.save(edit self, header: Header) {
 }
 
 pub fn Drive.read(self, number: PageNumber) -> Reading {
+  claim if result is :good(page, _) { page.number == number }
+
   block = read_blocks(@file, offset_of(number), 1) catch _ { return :unreadable }
   page.decode_at(number, block, @header.store)
 }
@@ -142,6 +151,15 @@ pub fn Drive.read(self, number: PageNumber) -> Reading {
 // the new one.
 pub fn Drive.write(self, page: Page) {
   require @is_marked(page.number)
+
+  spec block = page.encode(@header.store)
+  claim if succeeds { @was_sent(offset_of(page.number), block) and is_all_synced() }
+
+  // The page's own block isn't touched until the spare has been synced, and no other block is.
+  claim before io.File.write_at(_, at, _) {
+    at == spare_at
+      or (at == offset_of(page.number) and @was_sent(spare_at, block) and is_all_synced())
+  }
 
   @file.write_at(spare_at, page.encode(@header.store))
   @file.sync()
@@ -154,10 +172,34 @@ pub fn Drive.write(self, page: Page) {
 pub fn Drive.catch_up(self, pages: [Page]) {
   require @header.standing is :behind
 
-  // Otherwise `recover` could bring back an earlier version of one of these pages.
+  claim if succeeds {
+    is_all_synced() and every page in pages {
+      @was_sent(offset_of(page.number), page.encode(@header.store))
+    }
+  }
+
+  // The spare is blanked, or `recover` could bring back an earlier version of one of these pages.
+  claim if succeeds {
+    any io.File.write_at(_, at, block) returned _ {
+      at == spare_at and block.size == block_size and every byte in block { byte == 0 }
+    }
+  }
+
   @blank_spare()
   for page in pages { @write_in_place(page) }
   @file.sync()
+}
+
+spec fn Drive.was_sent(self, place: Int, block: [u8]) -> Bool {
+  any io.File.write_at(file, at, sent) returned _ {
+    identical(file, @file) and at == place and sent == block
+  }
+}
+
+spec fn is_all_synced() -> Bool {
+  after io.File.write_at(file, _, _) returned _ {
+    any io.File.sync(synced) returned _ { identical(synced, file) }
+  }
 }
 
 fn Drive.write_in_place(self, page: Page) {
@@ -173,7 +215,12 @@ fn Drive.read_spare(self) -> Reading {
 
 fn Drive.blank_spare(self) { @file.write_at(spare_at, [u8(0); block_size]) }
 
-fn offset_of(number: PageNumber) -> Int { pages_at + number * block_size }
+fn offset_of(number: PageNumber) -> Int {
+  // No page overlaps the headers, the spare or another page.
+  claim result == (3 + number) * 4096
+
+  pages_at + number * block_size
+}
 
 // What's past the end of a file that has been cut short reads as zeros, which is damage.
 fn read_blocks(file: io.File, at: Int, count: Size) -> List<u8> {
