@@ -15,6 +15,10 @@ type Candidate { file: io.File, stat: io.Stat, is_read_only: Bool }
 // Changes nothing. A drive that another program holds for longer than `wait` is a failure, and
 // never counts as absent, or each program could go on to edit a drive of its own.
 pub fn find(paths: [Path], wait: Duration) -> Found {
+  claim never uses files except [files.read, io.open_to_write, io.File.lock]
+  claim before io.open_to_write(_, may_create, _) { not may_create }
+  claim if succeeds { io.File.lock never failed }
+
   var found = Found {}, candidates = List<Candidate>()
   for path in paths {
     {
@@ -64,6 +68,12 @@ fn Found.note(edit self, name: Str, reason: Str) { @absences.push(Absence { name
 // Returns the file, and whether it can only be read. A drive that has turned read-only may hold the
 // latest edits, so its header still has a say.
 fn open(path: Path) -> (io.File, Bool) {
+  claim after io.open_to_write(_, _, _) failed error {
+    error.reason is not :read_only | :denied or io.open(path) called
+  }
+
+  claim if fails { io.open never returned _ }
+
   file = io.open_to_write(path, create: false) catch error {
     if error.reason is not :read_only | :denied { fail error }
     return (io.open(path), true)

@@ -40,14 +40,42 @@ type DriveFailure { at: Int, error: io.Error }
 
 // Fails with `conflict`, and changes nothing, if a person has to say which drive to keep.
 pub fn Store.open(paths: [Path]) -> Store {
+  claim every pair.find(_, _) returned found {
+    (fails Problem.conflict) == needs_decision(found.drives)
+  }
+
+  claim before io.File.write_at(_, _, _) {
+    any pair.find(_, _) returned found { not needs_decision(found.drives) }
+  }
+
+  claim never uses files except [files.read, pair.find, io.File.write_at, io.File.sync]
+
   var store = Store.find(paths)
   store.start(store.verdict())
   store
 }
 
+// Both drives were changed while apart, or none of those that are there is sure to be complete.
+spec fn needs_decision(drives: [Drive]) -> Bool {
+  match drives {
+    [only] => only.header.standing is :behind
+    [first, second] => is_conflict(first.header, second.header)
+    else => false
+  }
+}
+
+spec fn is_conflict(first: Header, second: Header) -> Bool {
+  (first.standing is :ahead and second.standing is :ahead)
+    or reunion.judge(first, second) is :split | :incomplete
+}
+
 // Settles a conflict in favor of the named drive, so that a resync overwrites the other. Returns
 // whether there's another. Where there's no conflict, it can't be used to bring back a stale drive.
 pub fn keep(paths: [Path], name: Str) -> Bool {
+  claim before io.File.write_at(_, _, _) {
+    any pair.find(_, _) returned found { needs_decision(found.drives) }
+  }
+
   var store = Store.find(paths)
   has_both = store.is_mirrored()
   at = store.drives.find_where(drive => drive.name() == name) else fail Problem.not_in_use(name)
@@ -216,6 +244,17 @@ pub fn Store.drop_missing(edit self) {
 // Takes the absent drive back if it's there, and returns whether one was found. If both have been
 // changed, the store stops.
 pub fn Store.rejoin(edit self) -> Bool {
+  claim before io.File.write_at(_, _, _) {
+    any pair.find(_, _) returned found {
+      old @drives is [present]
+        and found.drives.last() is some(returned)
+        and not is_conflict(present.header, returned.header)
+    }
+  }
+
+  claim never uses files except [files.read, pair.find, io.File.write_at, io.File.sync]
+  claim if fails Problem.conflict { @drives.is_empty() }
+
   [present] = @drives else return false
   absent = @paths.filter(path => path.display() != present.name())
   var found = pair.find(absent, 0s) catch _ { return false }  // Another program has it for now.

@@ -17,6 +17,8 @@ pub table Health | exit_code: u8 {
 pub data Status { text: Text, health: Health }
 
 pub fn status(paths: [Path]) -> Status {
+  claim never uses files except [files.read, pair.find]
+
   found = pair.find(paths, pair.lock_wait)
   var lines = found.drives.map(drive => "{drive.name()}: {describe(drive.header)}")
   for absence in found.absences { lines.push("{absence.name}: away, {absence.reason}") }
@@ -99,6 +101,8 @@ fn page_ranges(geometry: Geometry, marks: Marks) -> Text {
 
 // Prints both versions of each page that differs, among the regions that a resync would look at.
 pub fn print_differences(paths: [Path]) {
+  claim never uses files except [files.read, pair.find]
+
   found = pair.find(paths, pair.lock_wait)
   [first, second] = found.drives else fail Problem.needs_both_drives
   for region in reunion.suspect_regions(first.header, second.header).keys().sorted() {
