@@ -26,6 +26,10 @@ pub type Drive {
 // Makes a drive whose pages are all empty. It fails with `exists` if the file holds anything but
 // an earlier attempt.
 pub fn create(path: Path, header: Header, is_in_doubt: Bool = false) {
+  claim before io.File.write_at(_, _, _) { last is_unfinished returned true }
+  claim before io.File.resize(_, _) { last is_unfinished returned true }
+  claim before io.remove(_, _) { last is_unfinished returned true }
+
   file = io.open_to_write(path)
   file.lock(0s)
   if not is_unfinished(file) { fail file.error(:exists) }

@@ -25,12 +25,23 @@ pub fn Geometry.usual(pages: PageCount) -> Geometry {
 
 pub fn Geometry.regions(self) -> Int { @pages.ceil_div(@region_pages) }
 
-pub fn Geometry.all_regions(self) -> Marks { Set.of(List.filled_by(@regions(), region => region)) }
+pub fn Geometry.all_regions(self) -> Marks {
+  claim every number in 0..@pages { result.has(number / @region_pages) }
+
+  regions = List.filled_by(@regions(), region => region)
+  prove every number in 0..@pages { 0 <= number / @region_pages < regions.size }
+  prove every number in 0..@pages { regions[number / @region_pages] == number / @region_pages }
+  Set.of(regions)
+}
 
 pub fn Geometry.region_of(self, number: PageNumber) -> Region { number / @region_pages }
 
 // Returns the region's first page, and the one after its last.
 pub fn Geometry.span(self, region: Region) -> (Int, Int) {
+  claim every number in 0..@pages {
+    (result.0 <= number < result.1) == (number / @region_pages == region)
+  }
+
   (region * @region_pages, min((region + 1) * @region_pages, @pages))
 }
 

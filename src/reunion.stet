@@ -1,6 +1,6 @@
 // Decides, from two drives' headers, whether one of them leads and what has to be compared.
 import ./geometry { Marks }
-import ./header { Header }
+import ./header { Header, Standing }
 import ./lineage { Lineage, Tag }
 
 pub type Verdict =
@@ -67,6 +67,10 @@ pub fn suspect_regions(first: Header, second: Header) -> Marks {
     }
   }
 
+  claim if not first.lineage.is_in_step_with(second.lineage) {
+    every number in 0..first.geometry.pages { result.has(number / first.geometry.region_pages) }
+  }
+
   if first.lineage.is_in_step_with(second.lineage) {
     first.marks.union(second.marks)
   } else {
@@ -97,6 +101,18 @@ pub fn Handshake.new(
       and judge(result.confirmation, result.acceptance) == verdict
       and (tag == secondary.lineage.tag or judge(result.proposal, secondary) == verdict)
   }
+
+  // The secondary says that it's behind just when it is, and the primary keeps its lead till then.
+  claim result.proposal.standing == primary.standing and result.confirmation.standing is :level
+  claim result.acceptance.standing == if is_behind { Standing.behind } else { Standing.level }
+
+  // Once the secondary has saved, even a conflict or a resync is settled, whatever came before.
+  claim if primary.standing is not :behind and is_behind {
+    judge(result.proposal, result.acceptance) is :first_leads
+  }
+
+  claim judge(result.confirmation, result.acceptance)
+    == if is_behind { Verdict.first_leads } else { Verdict.level }
 
   // The old marks stay until the new ones are saved.
   claim result.proposal.marks == primary.marks

@@ -24,6 +24,18 @@ pub fn create(first: Path, second: Path, geometry: Geometry) {
 // Makes a new drive in place of the one that's gone, for a resync to fill. It takes no lock on the
 // other, so a program that's using the store can carry on.
 pub fn replace_drive(paths: [Path; 2]) {
+  // Only a complete drive is copied, and the new one isn't trusted for any region.
+  claim before drive.create(_, header, is_in_doubt) {
+    is_in_doubt
+      and header.standing is :behind
+      and identical(header.marks, header.geometry.all_regions())
+      and (any peek(_) returned some(survivor) {
+        survivor.standing is not :behind and survivor.store == header.store
+      })
+  }
+
+  claim never uses files except [files.read, drive.create]
+
   (survivor, gone) = match (peek(paths[0]), peek(paths[1])) {
     (some(header), none) => (header, 1)
     (none, some(header)) => (header, 0)
