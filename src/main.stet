@@ -2,15 +2,39 @@
 import cli
 import io
 import system
+import ./drive { Drive }
 import ./event { Event, Monitor }
 import ./geometry { Geometry, PageCount }
 import ./page { Contents, PageNumber, max_contents_size }
+import ./pair
 import ./problem { Problem }
 import ./resync
 import ./session
 import ./setup
 import ./store { Store }
 import ./survey
+
+// These are the only ways to change a drive, so nothing gets around the claims on them.
+claim never uses Drive.save except [
+  Store.save,
+  store.give_up_catching_up,
+  Drive.recover,
+  drive.create,
+]
+
+claim never uses Drive.write except [Store.write, store.give_up_catching_up]
+claim never uses Drive.catch_up except [Store.resync_pages]
+
+claim never uses files except [
+  files.read,
+  pair.find,
+  setup.create,
+  drive.create,
+  Drive.save,
+  Drive.write,
+  Drive.catch_up,
+  Drive.recover,
+]
 
 // Keeps numbered pages in two files, which should be on different drives.
 data Options { first: cli.File, second: cli.File, command: Command }

@@ -31,6 +31,13 @@ pub type Store {
   // be left from a failed sync, and a copy of a drive from before this run has to fall out of step.
   has_marked: Bool = false,
 }
+  // A drive that's behind is never the primary, and is never taken for up to date.
+  claim if @drives.size > 0 { @drives[0].header.standing is not :behind }
+  claim if @drives is [_, secondary] and secondary.header.standing is :behind { @is_catching_up }
+  // A drive that's edited by itself has said so in its header.
+  claim if @drives is [only] {
+    not @is_catching_up and (only.header.standing is :ahead or not @has_marked)
+  }
 
 // How many pages a resync found different on the two drives, and how many in doubt.
 pub data Findings { differed: Int = 0, in_doubt: Int = 0 }
@@ -50,9 +57,9 @@ pub fn Store.open(paths: [Path]) -> Store {
 
   claim never uses files except [files.read, pair.find, io.File.write_at, io.File.sync]
 
-  var store = Store.find(paths)
-  store.start(store.verdict())
-  store
+  drives = find_drives(paths)
+  verdict = verdict_on(drives)
+  Store.new(paths, drives, verdict)
 }
 
 // Both drives were changed while apart, or none of those that are there is sure to be complete.
@@ -72,25 +79,31 @@ spec fn is_conflict(first: Header, second: Header) -> Bool {
 // Settles a conflict in favor of the named drive, so that a resync overwrites the other. Returns
 // whether there's another. Where there's no conflict, it can't be used to bring back a stale drive.
 pub fn keep(paths: [Path], name: Str) -> Bool {
-  claim before io.File.write_at(_, _, _) {
+  claim before Store.new(_, chosen, verdict) {
+    verdict is :first_leads
+      and chosen[0].name() == name
+      and (any pair.find(_, _) returned found { needs_decision(found.drives) })
+  }
+
+  claim before give_up_catching_up(_) {
     any pair.find(_, _) returned found { needs_decision(found.drives) }
   }
 
-  var store = Store.find(paths)
-  has_both = store.is_mirrored()
-  at = store.drives.find_where(drive => drive.name() == name) else fail Problem.not_in_use(name)
-  store.drives.swap(0, at)
-  match store.verdict() {
+  claim never uses files except [pair.find, Store.new, give_up_catching_up]
+
+  var drives = find_drives(paths)
+  has_both = drives.size == 2
+  at = drives.find_where(drive => drive.name() == name) else fail Problem.not_in_use(name)
+  drives.swap(0, at)
+  match verdict_on(drives) {
     :level | :first_leads => if not has_both { fail Problem.needs_both_drives }
     :second_leads => fail Problem.out_of_date(name)
     :split | :incomplete => {
-      if store.drives[0].header.standing is :behind {
-        give_up_catching_up(edit store.drives[0]) catch error {
-          fail Problem.last_drive_failed(error)
-        }
+      if drives[0].header.standing is :behind {
+        give_up_catching_up(edit drives[0]) catch error { fail Problem.last_drive_failed(error) }
       }
 
-      store.start(:first_leads)
+      _ = Store.new(paths, drives, :first_leads)
     }
   }
 
@@ -113,32 +126,61 @@ fn give_up_catching_up(edit drive: Drive) {
   drive.save(Header { ..header, lineage: Lineage.first(lineage.random_tag()), standing: :ahead })
 }
 
-fn Store.find(paths: [Path]) -> Store {
+fn find_drives(paths: [Path]) -> Drives {
+  claim if succeeds {
+    any pair.find(_, _) returned found { identical(found.drives, result) }
+  }
+
   pair.Found { drives, absences } = take pair.find(paths, pair.lock_wait)
   for absence in absences { Monitor.report(:absent(absence.name, absence.reason)) }
-  first = drives.first() else fail Problem.no_drive
-  Store { paths, geometry: first.header.geometry, drives }
+  if drives.is_empty() { fail Problem.no_drive }
+  drives
 }
 
-fn Store.verdict(self) -> Verdict {
-  if @drives is [first, second] { return reunion.judge(first.header, second.header) }
-  if @drives[0].header.standing is :behind { :incomplete } else { :level }
+fn verdict_on(drives: [Drive]) -> Verdict {
+  claim if drives.size <= 2 { (result is :split | :incomplete) == needs_decision(drives) }
+
+  if drives is [first, second] { return reunion.judge(first.header, second.header) }
+  if drives[0].header.standing is :behind { :incomplete } else { :level }
 }
 
-// Puts the leading drive first, and finishes what the last run was writing.
-fn Store.start(edit self, verdict: Verdict) {
+// The verdict is the headers' own, or else a person has chosen the first drive.
+spec fn is_allowed(verdict: Verdict, drives: [Drive]) -> Bool {
+  drives.size > 0
+    and (verdict == verdict_on(drives)
+      or (verdict is :first_leads and drives[0].header.standing is not :behind))
+}
+
+fn Store.new(paths: [Path], take drives: Drives, verdict: Verdict) -> Store {
+  proved require is_allowed(verdict, drives)
+
+  var store = Store { paths, geometry: drives[0].header.geometry, drives: [] }
+  store.start(drives, verdict)
+  store
+}
+
+// Begins to use the drives, with the leading one first, and finishes what the last run was writing.
+fn Store.start(edit self, take drives: Drives, verdict: Verdict) {
+  proved require is_allowed(verdict, drives)
+
+  claim (fails Problem.conflict) == (verdict is :split | :incomplete)
+  claim if fails Problem.conflict { @drives.is_empty() }
+  claim before io.File.write_at(_, _, _) { verdict is not :split | :incomplete }
+
   match verdict {
     :level | :first_leads => {}
-    :second_leads => @drives.reverse()
+    :second_leads => drives.reverse()
     :split | :incomplete => @stop(:conflict)
   }
 
-  if @drives is [first, second] {
-    @pending = reunion.suspect_regions(first.header, second.header)
-    @is_catching_up = verdict is not :level
+  @pending = if drives is [first, second] {
+    reunion.suspect_regions(first.header, second.header)
+  } else {
+    Set()
   }
 
-  @has_marked = false
+  @is_catching_up = drives.size == 2 and verdict is not :level
+  (@drives, @has_marked) = (drives, false)
   @outlast_a_drive((edit store) => {
     for at, edit drive in store.drives {
       drive.recover() catch error { fail DriveFailure { at, error } }
@@ -221,8 +263,10 @@ fn Store.resync_pages(edit self, from: PageNumber, end: Int, edit findings: Find
 // Clears the marks of regions that haven't been written since the last sweep. Call it every few
 // seconds, so that a busy region is marked once and not at each write.
 pub fn Store.sweep(edit self) {
-  marks = @pending.union(replace(edit @written, Set()))
+  written = replace(edit @written, Set())
   @outlast_a_drive((edit store) => {
+    marks = store.pending.union(written)
+
     // A drive that's alone keeps its marks for the other's return.
     if store.is_mirrored() and store.drives.any(drive => drive.header.marks != marks) {
       store.shake_hands(marks)
@@ -265,8 +309,10 @@ pub fn Store.rejoin(edit self) -> Bool {
   }
 
   Monitor.report(:returned(returned.name()))
-  @drives.push(returned)
-  @start(@verdict())
+  var drives = replace(edit @drives, [])
+  drives.push(returned)
+  verdict = verdict_on(drives)
+  @start(drives, verdict)
   true
 }
 
@@ -306,6 +352,9 @@ fn Store.write(edit self, at: Int, page: Page) {
     last Store.mark(_, region) returned _ and region == sent.number / old @geometry.region_pages
   }
 
+  // A drive that's alone first says that it has been changed, so the other can't overwrite it.
+  claim before Drive.write(drive, _) { old @is_mirrored() or drive.header.standing is :ahead }
+
   @mark(@geometry.region_of(page.number))
   @drives[at].write(page) catch error { fail DriveFailure { at, error } }
 }
@@ -333,6 +382,8 @@ fn Store.mark(edit self, region: Region) {
 }
 
 fn Store.shake_hands(edit self, marks: Marks) {
+  proved require @is_mirrored() and marks.has_all(@pending)
+
   is_behind = @is_catching_up and not @pending.is_empty()
   steps = Handshake(@drives[0].header, @drives[1].header, lineage.random_tag(), marks, is_behind)
   @save(0, steps.proposal)
@@ -341,7 +392,28 @@ fn Store.shake_hands(edit self, marks: Marks) {
   @save(0, steps.confirmation)
 }
 
+// Every header of a store that's in use is saved here, so these rules keep them all truthful.
 fn Store.save(edit self, at: Int, header: Header) {
+  proved require 0 <= at < @drives.size
+
+  // A drive says that it's behind just when it has regions to catch up on.
+  proved require (header.standing is :behind)
+    == (at == 1 and @is_catching_up and not @pending.is_empty())
+
+  // A drive that's alone says that it's ahead, and clears no mark.
+  proved require if @drives is [only] {
+    header.standing is :ahead and header.marks.has_all(only.header.marks)
+  }
+
+  // The primary says that it's ahead until the secondary has joined its new generation.
+  proved require if @drives is [primary, secondary] and at == 0 {
+    header.standing == primary.header.standing or header.lineage == secondary.header.lineage
+  }
+
+  // No drive takes a new generation without the marks of every pending region.
+  proved require header.marks.has_all(@pending)
+    or (at == 0 and header.marks == @drives[0].header.marks and header.lineage.proposed is not none)
+
   @drives[at].save(header) catch error { fail DriveFailure { at, error } }
 }
 
@@ -363,6 +435,9 @@ fn Store.outlast_a_drive<T>(
 
 // The pending regions are still marked on the drives, and are found again at the next reunion.
 fn Store.go_on_without(edit self, at: Int) {
+  // The drive that's left has every saved edit.
+  proved require @is_mirrored() and (at != 0 or not @is_catching_up)
+
   _ = @drives.remove(at)
   (@pending, @is_catching_up, @has_marked) = (Set(), false, false)
 }

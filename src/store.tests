@@ -303,3 +303,17 @@ test "an open store goes on if another program has the drive that returns" {
   expect not store.rejoin() and not store.is_mirrored()
   expect store.put(0, "here".bytes) succeeds
 }
+
+test "a drive that's left alone says so, even if the edit's region is marked already" {
+  bench.create()
+  var store = open_both()
+  store.put(0, "on both".bytes)
+  io.rename("b", "unplugged")
+  store.drop_missing()
+  store.put(0, "on a".bytes)
+  store.close()
+
+  put_and_close(open_only("unplugged"), 6, "on b")
+  io.rename("unplugged", "b")
+  expect open_both() fails Problem.conflict
+}
