@@ -88,6 +88,10 @@ pub fn plan_repair(
         and (not may_be_stale or first == :damaged(checksum)))
   }
 
+  claim if result is some(repair) {
+    repair.page.number == number or first.page() == repair.page or second.page() == repair.page
+  }
+
   // A good current copy is always found.
   claim if first is :good(_, _) or (second is :good(_, _) and not may_be_stale) {
     result is some(repair) and (first.page() == repair.page or second.page() == repair.page)
@@ -109,10 +113,16 @@ pub fn plan_repair(
 
 // Returns a page that's in doubt, and has whatever a copy that may be stale still holds.
 pub fn salvage(number: PageNumber, stale: Reading) -> Page {
+  claim result.number == number and result.is_in_doubt
+
   contents = stale.page()?.contents else []
   Page { number, generation: next_generation([stale]), contents, is_in_doubt: true }
 }
 
 pub fn next_generation(copies: [Reading]) -> u64 {
+  claim every reading in copies {
+    if reading is :good(page, _) { page.generation < result }
+  }
+
   (copies.filter_map(reading => reading.page()?.generation).max() else 0) + 1
 }

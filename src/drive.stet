@@ -21,7 +21,10 @@ pub type Drive {
   // the one that's less sure to be on the drive, so a power cut can't tear the only good one.
   next_save: u64,
   do_copies_agree: Bool,
+  // For proofs only: each page as it was last synced or inspected, since `recover`.
+  pub readonly seen: ProofOnly<SpecMap<PageNumber, Page>> = proof_only(SpecMap<PageNumber, Page>()),
 }
+  claim every method except [recover, inspect, write, catch_up] { identical(@seen, old @seen) }
 
 // Makes a drive whose pages are all empty. It fails with `exists` if the file holds anything but
 // an earlier attempt.
@@ -96,6 +99,10 @@ fn read_header(file: io.File, which: Int) -> SavedHeader? {
 // Finishes what the last run was writing. What's read back after a kill or a failed sync may not
 // be on the drive yet, and only writing it again makes sure. Call this before any other write.
 pub fn Drive.recover(edit self) {
+  claim identical(@header, old @header)
+  claim every number: PageNumber { @seen.get(number) is none }
+
+  @seen = proof_only(SpecMap<PageNumber, Page>())
   if not @do_copies_agree { @save(@header) }
 
   :good(spare, _) = @read_spare() else return
@@ -151,24 +158,47 @@ pub fn Drive.read(self, number: PageNumber) -> Reading {
   page.decode_at(number, block, @header.store)
 }
 
+// This is `read`, for a caller whose proofs have to know what was there.
+pub fn Drive.inspect(edit self, number: PageNumber) -> Reading {
+  claim identical(@header, old @header)
+  claim last Drive.read(_, number) returned reading and reading == result
+  claim @seen.get(number) == result.page()
+  claim every other: PageNumber {
+    other == number or @seen.get(other) == (old @seen).get(other)
+  }
+
+  reading = @read(number)
+  @seen = proof_only(
+    if reading is :good(page, _) { @seen.with_entry(number, page) } else { @seen.without(number) }
+  )
+  reading
+}
+
 // When this returns, the page is durable. If it's interrupted, `recover` leaves the old page or
 // the new one.
-pub fn Drive.write(self, page: Page) {
+pub fn Drive.write(edit self, page: Page) {
   require @is_marked(page.number)
 
-  spec block = page.encode(@header.store)
+  claim identical(@header, old @header)
+  claim identical(
+    @seen,
+    if succeeds { (old @seen).with_entry(page.number, page) } else { old @seen },
+  )
+
+  spec block = page.encode((old @header).store)
   claim if succeeds { @was_sent(offset_of(page.number), block) and is_all_synced() }
 
   // The page's own block isn't touched until the spare has been synced, and no other block is.
   claim before io.File.write_at(_, at, _) {
     at == spare_at
-      or (at == offset_of(page.number) and @was_sent(spare_at, block) and is_all_synced())
+      or (at == offset_of(page.number) and (old self).was_sent(spare_at, block) and is_all_synced())
   }
 
   @file.write_at(spare_at, page.encode(@header.store))
   @file.sync()
   @write_in_place(page)
   @file.sync()
+  @seen = proof_only(@seen.with_entry(page.number, page))
 }
 
 // Writes many pages with one sync, and without the spare. A power cut may tear them, so this is

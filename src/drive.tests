@@ -71,7 +71,7 @@ test "creating can be run again after the disk has filled up" {
 
 test "a power cut leaves the old page or the new one, even with no other drive" {
   Disk.garbles_torn_writes = true
-  drive = marked_drive()
+  var drive = marked_drive()
   drive.write(version(1))
   Disk.power_loss_after = each(0..5)
   is_saved = {
@@ -112,7 +112,7 @@ test "damage to one copy of the header doesn't bring back an earlier header" {
 }
 
 test "a page that was seen after a failed sync survives a power cut" {
-  drive = marked_drive()
+  var drive = marked_drive()
   Disk.failing_changes = [each(0..4)]
   expect drive.write(version(1)) fails io.Error { .. }
   seen = reopen().read(3)

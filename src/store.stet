@@ -193,6 +193,34 @@ fn Store.start(edit self, take drives: Drives, verdict: Verdict) {
 
 pub fn Store.is_mirrored(self) -> Bool { @drives.size == 2 }
 
+spec fn Store.primary_page(self, number: PageNumber) -> Page? {
+  if @drives.size > 0 { @drives[0].seen.get(number) } else { none }
+}
+
+// Each drive in use was last seen with the same page there.
+spec fn Store.is_same(self, number: PageNumber) -> Bool {
+  if @drives is [first, second] { first.seen.get(number) == second.seen.get(number) }
+}
+
+// The same drives are in use, with the same regions pending.
+spec fn Store.is_set_up_as(self, was: Store) -> Bool {
+  @drives.size == was.drives.size and identical(@pending, was.pending) and @geometry == was.geometry
+}
+
+// No page outside `from..end` has been written or inspected.
+spec fn Store.has_touched_only(self, was: Store, from: Int, end: Int) -> Bool {
+  @is_set_up_as(was) and every at in 0..@drives.size {
+    every number: PageNumber {
+      from <= number < end or @drives[at].seen.get(number) == was.drives[at].seen.get(number)
+    }
+  }
+}
+
+spec fn Store.has_same_pages(self, was: Store) -> Bool {
+  @is_set_up_as(was)
+    and every at in 0..@drives.size { identical(@drives[at].seen, was.drives[at].seen) }
+}
+
 // Returns the name of the drive that's catching up.
 pub fn Store.lagging_drive(self) -> Text? {
   if @is_catching_up { @drives[1].name() } else { none }
@@ -200,6 +228,12 @@ pub fn Store.lagging_drive(self) -> Text? {
 
 // Returns the page's contents, and mends its other copy if that's damaged or stale.
 pub fn Store.get(edit self, number: PageNumber) -> Contents {
+  claim if succeeds {
+    @primary_page(number) is some(page) and page.contents == result and not page.is_in_doubt
+  }
+
+  claim if succeeds { @is_same(number) }
+
   page = @salvage(number)
   if page.is_in_doubt { fail Problem.in_doubt(number) }
   page.contents
@@ -207,18 +241,43 @@ pub fn Store.get(edit self, number: PageNumber) -> Contents {
 
 // This is like `get`, but it also returns a page that's in doubt.
 pub fn Store.salvage(edit self, number: PageNumber) -> Page {
+  claim if succeeds { @primary_page(number) == result and @is_same(number) }
+
   @check_number(number)
   @outlast_a_drive((edit store) => store.settle(number).page)
 }
 
 // When this returns, the page is durable on every drive in use.
 pub fn Store.put(edit self, number: PageNumber, contents: Contents) {
+  claim if succeeds {
+    @primary_page(number) is some(page) and page.contents == contents and not page.is_in_doubt
+  }
+
+  claim if succeeds { @is_same(number) }
+
+  claim before Store.write(_, _, page) {
+    last Store.next_generation(_, number) returned generation and page.generation == generation
+  }
+
   @check_number(number)
   @outlast_a_drive((edit store) => {
-    generation = choice.next_generation(store.drives.map(drive => drive.read(number)))
-    page = Page { number, generation, contents }
-    for at in 0..store.drives.size { store.write(at, page) }
+    page = Page { number, generation: store.next_generation(number), contents }
+    store.write(0, page)
+    if store.is_mirrored() { store.write(1, page) }
   })
+}
+
+fn Store.next_generation(self, number: PageNumber) -> u64 {
+  // It's higher than that of each drive's copy.
+  claim every drive in @drives {
+    any Drive.read(from, asked) returned reading {
+      identical(from, drive)
+        and asked == number
+        and (if reading is :good(page, _) { page.generation < result })
+    }
+  }
+
+  choice.next_generation(@drives.map(drive => drive.read(number)))
 }
 
 // Makes the region's pages the same on both drives, whether or not it's pending. If that fails, a
@@ -328,6 +387,9 @@ fn Store.check_number(self, number: PageNumber) {
 
 // Returns the current page, once every drive has it.
 fn Store.settle(edit self, number: PageNumber) -> Repair {
+  claim @has_touched_only(old self, number, number + 1)
+  claim if succeeds { @primary_page(number) == result.page and @is_same(number) }
+
   repair = @settle_first(number)
   if repair.mends_second and @is_mirrored() { @write(1, repair.page) }
   repair
@@ -335,8 +397,15 @@ fn Store.settle(edit self, number: PageNumber) -> Repair {
 
 // Returns the current page, once the primary drive has it.
 fn Store.settle_first(edit self, number: PageNumber) -> Repair {
-  first = @drives[0].read(number)
-  second = if @is_mirrored() { @drives[1].read(number) } else { Reading.unreadable }
+  claim @has_touched_only(old self, number, number + 1)
+  claim if succeeds {
+    result.page.number == number
+      and @primary_page(number) == result.page
+      and (result.mends_second or @is_same(number))
+  }
+
+  first = @drives[0].inspect(number)
+  second = if @is_mirrored() { @drives[1].inspect(number) } else { Reading.unreadable }
   may_be_stale = @may_be_stale(@geometry.region_of(number))
   planned = choice.plan_repair(number, first, second, may_be_stale)
   repair = planned else fail Problem.no_good_copy(number)
@@ -355,6 +424,14 @@ fn Store.write(edit self, at: Int, page: Page) {
   // A drive that's alone first says that it has been changed, so the other can't overwrite it.
   claim before Drive.write(drive, _) { old @is_mirrored() or drive.header.standing is :ahead }
 
+  claim @has_touched_only(old self, page.number, page.number + 1)
+  claim if succeeds {
+    every other in 0..@drives.size {
+      @drives[other].seen.get(page.number)
+        == if other == at { some(page) } else { (old @drives)[other].seen.get(page.number) }
+    }
+  }
+
   @mark(@geometry.region_of(page.number))
   @drives[at].write(page) catch error { fail DriveFailure { at, error } }
 }
@@ -366,6 +443,7 @@ fn Store.is_marked(self, region: Region) -> Bool {
 fn Store.mark(edit self, region: Region) {
   // Every drive in use has saved the mark.
   claim if succeeds { @is_marked(region) }
+  claim @has_same_pages(old self)
 
   @written.add(region)
   if @has_marked and @is_marked(region) { return }
@@ -383,6 +461,8 @@ fn Store.mark(edit self, region: Region) {
 
 fn Store.shake_hands(edit self, marks: Marks) {
   proved require @is_mirrored() and marks.has_all(@pending)
+
+  claim @has_same_pages(old self)
 
   is_behind = @is_catching_up and not @pending.is_empty()
   steps = Handshake(@drives[0].header, @drives[1].header, lineage.random_tag(), marks, is_behind)
