@@ -113,17 +113,54 @@ pub fn keep(paths: [Path], name: Str) -> Bool {
 // Makes a drive that's behind usable, by putting every page that may be stale in doubt. It forgets
 // its history too, so that it can't overwrite the drive that it was following without being asked.
 fn give_up_catching_up(edit drive: Drive) {
-  drive.recover()
-  header = copy drive.header
-  for region in header.marks {
-    (first, end) = header.geometry.span(region)
-    for number in first..end {
-      reading = drive.read(number)
-      if reading.page()?.is_in_doubt != true { drive.write(choice.salvage(number, reading)) }
+  claim if succeeds { drive.header.standing is :ahead }
+
+  // It says that it's behind until all those pages are in doubt.
+  claim before Drive.save(saving, header) {
+    Header { standing, geometry, marks, .. } = (old drive).header
+    header.standing == standing or every number in 0..geometry.pages {
+      if marks.has(number / geometry.region_pages) { is_in_doubt(saving, number) }
     }
   }
 
+  drive.recover()
+  header = copy drive.header
+  for region in header.marks {
+    invariant identical(drive.header, header)
+    invariant every number in 0..header.geometry.pages {
+      its_region = number / header.geometry.region_pages
+      if header.marks.has(its_region) and not _rest.has(its_region) { is_in_doubt(drive, number) }
+    }
+
+    put_in_doubt(edit drive, region)
+  }
+
   drive.save(Header { ..header, lineage: Lineage.first(lineage.random_tag()), standing: :ahead })
+}
+
+fn put_in_doubt(edit drive: Drive, region: Region) {
+  spec geometry = (old drive).header.geometry
+  claim identical(drive.header, (old drive).header)
+  claim every number in 0..geometry.pages {
+    if succeeds and (number / geometry.region_pages == region or is_in_doubt(old drive, number)) {
+      is_in_doubt(drive, number)
+    }
+  }
+
+  (first, end) = drive.header.geometry.span(region)
+  for number in first..end {
+    invariant identical(drive.header, (old drive).header)
+    invariant every other: PageNumber {
+      if first <= other < number or is_in_doubt(old drive, other) { is_in_doubt(drive, other) }
+    }
+
+    reading = drive.inspect(number)
+    if reading.page()?.is_in_doubt != true { drive.write(choice.salvage(number, reading)) }
+  }
+}
+
+spec fn is_in_doubt(drive: Drive, number: PageNumber) -> Bool {
+  drive.seen.get(number) is some(page) and page.is_in_doubt
 }
 
 fn find_drives(paths: [Path]) -> Drives {
@@ -390,6 +427,15 @@ fn Store.settle(edit self, number: PageNumber) -> Repair {
   claim @has_touched_only(old self, number, number + 1)
   claim if succeeds { @primary_page(number) == result.page and @is_same(number) }
 
+  // A good copy is overwritten only with the other drive's, and not with an earlier or a stale one.
+  claim before Store.write(store, at, page) {
+    if store.drives[at].seen.get(number) is some(was) {
+      store.is_mirrored()
+        and store.drives[1 - at].seen.get(number) == page
+        and (if store.is_behind_on(number) { at == 1 } else { page.generation >= was.generation })
+    }
+  }
+
   repair = @settle_first(number)
   if repair.mends_second and @is_mirrored() { @write(1, repair.page) }
   repair
@@ -404,6 +450,21 @@ fn Store.settle_first(edit self, number: PageNumber) -> Repair {
       and (result.mends_second or @is_same(number))
   }
 
+  // The choice is made from what each drive holds, and is told whether the second may be stale.
+  claim before choice.plan_repair(_, first, second, may_be_stale) {
+    was_read((old @drives)[0], number, first)
+      and (if old @is_mirrored() {
+        was_read((old @drives)[1], number, second)
+      } else {
+        second is :unreadable
+      })
+      and may_be_stale == (old self).is_behind_on(number)
+  }
+
+  claim if succeeds {
+    last choice.plan_repair returned some(repair) and repair == result
+  }
+
   first = @drives[0].inspect(number)
   second = if @is_mirrored() { @drives[1].inspect(number) } else { Reading.unreadable }
   may_be_stale = @may_be_stale(@geometry.region_of(number))
@@ -411,6 +472,16 @@ fn Store.settle_first(edit self, number: PageNumber) -> Repair {
   repair = planned else fail Problem.no_good_copy(number)
   if repair.mends_first { @write(0, repair.page) }
   repair
+}
+
+spec fn was_read(drive: Drive, number: PageNumber, reading: Reading) -> Bool {
+  any Drive.read(from, asked) returned found {
+    identical(from, drive) and asked == number and found == reading
+  }
+}
+
+spec fn Store.is_behind_on(self, number: PageNumber) -> Bool {
+  @is_catching_up and @pending.has(number / @geometry.region_pages)
 }
 
 fn Store.may_be_stale(self, region: Region) -> Bool { @is_catching_up and @pending.has(region) }
