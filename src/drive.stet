@@ -203,8 +203,19 @@ pub fn Drive.write(edit self, page: Page) {
 
 // Writes many pages with one sync, and without the spare. A power cut may tear them, so this is
 // only for pages that the other drive has, and that this one isn't trusted for.
-pub fn Drive.catch_up(self, pages: [Page]) {
+pub fn Drive.catch_up(edit self, pages: [Page]) {
   require @header.standing is :behind
+  proved require every at, page in pages { page.number == pages[0].number + at }
+
+  claim identical(@header, old @header)
+  claim if succeeds {
+    every page in pages { @seen.get(page.number) == page }
+  }
+
+  claim every number: PageNumber {
+    (succeeds and pages.size > 0 and 0 <= number - pages[0].number < pages.size)
+      or @seen.get(number) == (old @seen).get(number)
+  }
 
   claim if succeeds {
     is_all_synced() and every page in pages {
@@ -222,6 +233,23 @@ pub fn Drive.catch_up(self, pages: [Page]) {
   @blank_spare()
   for page in pages { @write_in_place(page) }
   @file.sync()
+  @seen = proof_only(with_pages(@seen, pages))
+}
+
+spec fn with_pages(seen: SpecMap<PageNumber, Page>, pages: [Page]) -> SpecMap<PageNumber, Page> {
+  claim if every at, page in pages { page.number == pages[0].number + at } {
+    every number: PageNumber {
+      result.get(number)
+        == if pages.size > 0 and 0 <= number - pages[0].number < pages.size {
+          some(pages[number - pages[0].number])
+        } else {
+          seen.get(number)
+        }
+    }
+  }
+
+  last = pages.last() else return seen
+  with_pages(seen, pages[..pages.size - 1]).with_entry(last.number, last)
 }
 
 spec fn Drive.was_sent(self, place: Int, block: [u8]) -> Bool {

@@ -18,6 +18,9 @@ pub fn find(paths: [Path], wait: Duration) -> Found {
   claim never uses files except [files.read, io.open_to_write, io.File.lock]
   claim before io.open_to_write(_, may_create, _) { not may_create }
   claim if succeeds { io.File.lock never failed }
+  claim if succeeds and result.drives is [first, second] {
+    first.header.store == second.header.store and first.header.geometry == second.header.geometry
+  }
 
   var found = Found {}, candidates = List<Candidate>()
   for path in paths {

@@ -31,12 +31,20 @@ pub type Store {
   // be left from a failed sync, and a copy of a drive from before this run has to fall out of step.
   has_marked: Bool = false,
 }
+  claim every drive in @drives { drive.header.geometry == @geometry }
   // A drive that's behind is never the primary, and is never taken for up to date.
   claim if @drives.size > 0 { @drives[0].header.standing is not :behind }
   claim if @drives is [_, secondary] and secondary.header.standing is :behind { @is_catching_up }
   // A drive that's edited by itself has said so in its header.
   claim if @drives is [only] {
     not @is_catching_up and (only.header.standing is :ahead or not @has_marked)
+  }
+  // Between calls, the drives differ only in pending regions, and only a resync finishes one.
+  claim every pub method {
+    if old @is_same_outside_pending() { @is_same_outside_pending() }
+  }
+  claim every pub method except [resync] {
+    if old @is_mirrored() and @is_mirrored() { @is_set_up_as(old self) }
   }
 
 // How many pages a resync found different on the two drives, and how many in doubt.
@@ -56,6 +64,8 @@ pub fn Store.open(paths: [Path]) -> Store {
   }
 
   claim never uses files except [files.read, pair.find, io.File.write_at, io.File.sync]
+
+  claim if succeeds { result.is_same_outside_pending() }
 
   drives = find_drives(paths)
   verdict = verdict_on(drives)
@@ -114,6 +124,7 @@ pub fn keep(paths: [Path], name: Str) -> Bool {
 // its history too, so that it can't overwrite the drive that it was following without being asked.
 fn give_up_catching_up(edit drive: Drive) {
   claim if succeeds { drive.header.standing is :ahead }
+  claim drive.header.geometry == (old drive).header.geometry
 
   // It says that it's behind until all those pages are in doubt.
   claim before Drive.save(saving, header) {
@@ -188,8 +199,15 @@ spec fn is_allowed(verdict: Verdict, drives: [Drive]) -> Bool {
       or (verdict is :first_leads and drives[0].header.standing is not :behind))
 }
 
+spec fn may_differ(first: Header, second: Header, region: Region) -> Bool {
+  first.marks.has(region)
+    or second.marks.has(region)
+    or not first.lineage.is_in_step_with(second.lineage)
+}
+
 fn Store.new(paths: [Path], take drives: Drives, verdict: Verdict) -> Store {
   proved require is_allowed(verdict, drives)
+  proved require every drive in drives { drive.header.geometry == drives[0].header.geometry }
 
   var store = Store { paths, geometry: drives[0].header.geometry, drives: [] }
   store.start(drives, verdict)
@@ -199,10 +217,19 @@ fn Store.new(paths: [Path], take drives: Drives, verdict: Verdict) -> Store {
 // Begins to use the drives, with the leading one first, and finishes what the last run was writing.
 fn Store.start(edit self, take drives: Drives, verdict: Verdict) {
   proved require is_allowed(verdict, drives)
+  proved require every drive in drives { drive.header.geometry == @geometry }
 
   claim (fails Problem.conflict) == (verdict is :split | :incomplete)
   claim if fails Problem.conflict { @drives.is_empty() }
   claim before io.File.write_at(_, _, _) { verdict is not :split | :incomplete }
+  claim @is_same_outside_pending()
+  claim if @is_mirrored() and old drives is [first, second] {
+    every number in 0..@geometry.pages {
+      if may_differ(first.header, second.header, number / @geometry.region_pages) {
+        @is_pending(number)
+      }
+    }
+  }
 
   match verdict {
     :level | :first_leads => {}
@@ -237,6 +264,24 @@ spec fn Store.primary_page(self, number: PageNumber) -> Page? {
 // Each drive in use was last seen with the same page there.
 spec fn Store.is_same(self, number: PageNumber) -> Bool {
   if @drives is [first, second] { first.seen.get(number) == second.seen.get(number) }
+}
+
+spec fn Store.is_pending(self, number: PageNumber) -> Bool {
+  @pending.has(number / @geometry.region_pages)
+}
+
+spec fn Store.is_same_outside_pending(self) -> Bool {
+  every number in 0..@geometry.pages { @is_pending(number) or @is_same(number) }
+}
+
+spec fn Store.is_settled(self, number: PageNumber) -> Bool {
+  @primary_page(number) is not none and @is_same(number)
+}
+
+spec fn Store.is_region_settled(self, region: Region) -> Bool {
+  every number in 0..@geometry.pages {
+    if number / @geometry.region_pages == region { @is_settled(number) }
+  }
 }
 
 // The same drives are in use, with the same regions pending.
@@ -320,26 +365,86 @@ fn Store.next_generation(self, number: PageNumber) -> u64 {
 // Makes the region's pages the same on both drives, whether or not it's pending. If that fails, a
 // pending region stays so. Edits can go on between one region and the next.
 pub fn Store.resync(edit self, region: Region) -> Findings {
+  claim if succeeds {
+    @is_mirrored() and not @pending.has(region) and @is_region_settled(region)
+  }
+
+  claim every other in old @pending {
+    if @is_mirrored() {
+      @pending.has(other) or (other == region and @is_region_settled(region))
+    }
+  }
+
   @outlast_a_drive((edit store) => {
     if not store.is_mirrored() { fail Problem.needs_both_drives }
-
-    var findings = Findings {}
-    (first, end) = store.geometry.span(region)
-    for from in first..end by pages_per_batch {
-      store.resync_pages(from, min(from + pages_per_batch, end), edit findings)
-    }
-
-    store.pending.swap_remove(region)
-    if store.is_catching_up and store.pending.is_empty() { store.shake_hands(store.written) }
-
+    findings = store.resync_region(region)
+    store.finish(region)
     findings
   })
 }
 
+fn Store.resync_region(edit self, region: Region) -> Findings {
+  proved require @is_mirrored()
+
+  claim @is_set_up_as(old self)
+  claim if succeeds { @is_region_settled(region) }
+  claim if not (fails DriveFailure) and old @is_same_outside_pending() {
+    @is_same_outside_pending()
+  }
+
+  var findings = Findings {}
+  (first, end) = @geometry.span(region)
+  for from in first..end by pages_per_batch {
+    invariant @is_set_up_as(old self)
+    invariant every number in first..min(from, end) { @is_settled(number) }
+    invariant if old @is_same_outside_pending() { @is_same_outside_pending() }
+
+    @resync_pages(from, min(from + pages_per_batch, end), edit findings)
+  }
+
+  findings
+}
+
+// From here on, the region's mark may be cleared.
+fn Store.finish(edit self, region: Region) {
+  proved require @is_mirrored() and @is_region_settled(region)
+
+  claim @is_mirrored() and @is_region_settled(region)
+  claim every other: Region {
+    @pending.has(other) == (other != region and (old @pending).has(other))
+  }
+
+  claim if old @is_same_outside_pending() { @is_same_outside_pending() }
+
+  @pending.swap_remove(region)
+  if @is_catching_up and @pending.is_empty() { @shake_hands(@written) }
+}
+
 fn Store.resync_pages(edit self, from: PageNumber, end: Int, edit findings: Findings) {
+  proved require @is_mirrored() and end <= 1 << 32
+  proved require every number in from..end {
+    number / @geometry.region_pages == from / @geometry.region_pages
+  }
+
+  claim @has_touched_only(old self, from, end)
+  claim if succeeds {
+    every number in from..end { @is_settled(number) }
+  }
+
+  claim if not (fails DriveFailure) and old @is_same_outside_pending() {
+    @is_same_outside_pending()
+  }
+
   is_stale = @may_be_stale(@geometry.region_of(from))
   var pages = List<Page>()
   for number in from..end {
+    invariant @has_touched_only(old self, from, number) and pages.size == number - from
+    invariant every at, page in pages {
+      page.number == from + at
+        and @primary_page(page.number) == page
+        and (is_stale or @is_same(page.number))
+    }
+
     repair = if is_stale { @settle_first(number) } else { @settle(number) }
     if repair.mends_first or repair.mends_second { findings.differed += 1 }
     if repair.page.is_in_doubt {
@@ -353,6 +458,7 @@ fn Store.resync_pages(edit self, from: PageNumber, end: Int, edit findings: Find
   // Pages that look the same are written too, since after a failed sync they may only be in memory.
   if is_stale {
     @drives[1].catch_up(pages) catch error { fail DriveFailure { at: 1, error } }
+    prove every number in from..end { @drives[1].seen.get(number) == pages[number - from] }
   }
 }
 
@@ -427,6 +533,8 @@ fn Store.settle(edit self, number: PageNumber) -> Repair {
   claim @has_touched_only(old self, number, number + 1)
   claim if succeeds { @primary_page(number) == result.page and @is_same(number) }
 
+  claim if fails Problem { @is_same(number) or @is_behind_on(number) }
+
   // A good copy is overwritten only with the other drive's, and not with an earlier or a stale one.
   claim before Store.write(store, at, page) {
     if store.drives[at].seen.get(number) is some(was) {
@@ -449,6 +557,8 @@ fn Store.settle_first(edit self, number: PageNumber) -> Repair {
       and @primary_page(number) == result.page
       and (result.mends_second or @is_same(number))
   }
+
+  claim if fails Problem { @is_same(number) or @is_behind_on(number) }
 
   // The choice is made from what each drive holds, and is told whether the second may be stale.
   claim before choice.plan_repair(_, first, second, may_be_stale) {
@@ -481,7 +591,7 @@ spec fn was_read(drive: Drive, number: PageNumber, reading: Reading) -> Bool {
 }
 
 spec fn Store.is_behind_on(self, number: PageNumber) -> Bool {
-  @is_catching_up and @pending.has(number / @geometry.region_pages)
+  @is_catching_up and @is_pending(number)
 }
 
 fn Store.may_be_stale(self, region: Region) -> Bool { @is_catching_up and @pending.has(region) }
@@ -545,7 +655,7 @@ fn Store.shake_hands(edit self, marks: Marks) {
 
 // Every header of a store that's in use is saved here, so these rules keep them all truthful.
 fn Store.save(edit self, at: Int, header: Header) {
-  proved require 0 <= at < @drives.size
+  proved require 0 <= at < @drives.size and header.geometry == @geometry
 
   // A drive says that it's behind just when it has regions to catch up on.
   proved require (header.standing is :behind)
@@ -574,6 +684,8 @@ fn Store.outlast_a_drive<T>(
   work: fn(edit Store) -> T fails DriveFailure | Problem,
 ) -> T {
   loop {
+    invariant if @is_mirrored() { identical(self, old self) }
+
     if @drives.is_empty() { fail Problem.no_drive }
     return work(edit self) catch DriveFailure { at, error } {
       if not @is_mirrored() or (at == 0 and @is_catching_up) { @stop(:last_drive_failed(error)) }

@@ -317,3 +317,13 @@ test "a drive that's left alone says so, even if the edit's region is marked alr
   io.rename("unplugged", "b")
   expect open_both() fails Problem.conflict
 }
+
+test "a region that takes several batches is copied in full" {
+  pages = 2 * pages_per_batch + 1
+  setup.create("a", "b", Geometry { pages, region_pages: pages })
+  var store = open_only("a")
+  edited = [0, pages_per_batch - 1, pages_per_batch, pages - 1]
+  for number in edited { store.put(number, "edited".bytes) }
+  store.close()
+  expect bench.resync_and_close(open_both()) == edited.size and is_healthy()
+}
