@@ -223,6 +223,7 @@ fn Store.start(edit self, take drives: Drives, verdict: Verdict) {
   claim if fails Problem.conflict { @drives.is_empty() }
   claim before io.File.write_at(_, _, _) { verdict is not :split | :incomplete }
   claim @is_same_outside_pending()
+  claim before Store.shake_hands(store, marks) { store.is_same_outside(marks) }
   claim if @is_mirrored() and old drives is [first, second] {
     every number in 0..@geometry.pages {
       if may_differ(first.header, second.header, number / @geometry.region_pages) {
@@ -247,6 +248,10 @@ fn Store.start(edit self, take drives: Drives, verdict: Verdict) {
   (@drives, @has_marked) = (drives, false)
   @outlast_a_drive((edit store) => {
     for at, edit drive in store.drives {
+      invariant every done in store.drives[..at] {
+        every number: PageNumber { done.seen.get(number) is none }
+      }
+
       drive.recover() catch error { fail DriveFailure { at, error } }
     }
 
@@ -272,6 +277,12 @@ spec fn Store.is_pending(self, number: PageNumber) -> Bool {
 
 spec fn Store.is_same_outside_pending(self) -> Bool {
   every number in 0..@geometry.pages { @is_pending(number) or @is_same(number) }
+}
+
+spec fn Store.is_same_outside(self, marks: Marks) -> Bool {
+  every number in 0..@geometry.pages {
+    marks.has(number / @geometry.region_pages) or @is_same(number)
+  }
 }
 
 spec fn Store.is_settled(self, number: PageNumber) -> Bool {
@@ -416,6 +427,10 @@ fn Store.finish(edit self, region: Region) {
 
   claim if old @is_same_outside_pending() { @is_same_outside_pending() }
 
+  claim before Store.shake_hands(store, marks) {
+    if old @is_same_outside_pending() { store.is_same_outside(marks) }
+  }
+
   @pending.swap_remove(region)
   if @is_catching_up and @pending.is_empty() { @shake_hands(@written) }
 }
@@ -465,6 +480,11 @@ fn Store.resync_pages(edit self, from: PageNumber, end: Int, edit findings: Find
 // Clears the marks of regions that haven't been written since the last sweep. Call it every few
 // seconds, so that a busy region is marked once and not at each write.
 pub fn Store.sweep(edit self) {
+  // The marks that are left cover every page that differs.
+  claim before Store.shake_hands(store, marks) {
+    if old @is_same_outside_pending() { store.is_same_outside(marks) }
+  }
+
   written = replace(edit @written, Set())
   @outlast_a_drive((edit store) => {
     marks = store.pending.union(written)
@@ -625,6 +645,9 @@ fn Store.mark(edit self, region: Region) {
   // Every drive in use has saved the mark.
   claim if succeeds { @is_marked(region) }
   claim @has_same_pages(old self)
+
+  // It clears none of the primary's marks.
+  claim before Store.shake_hands(store, marks) { marks.has_all(store.drives[0].header.marks) }
 
   @written.add(region)
   if @has_marked and @is_marked(region) { return }
