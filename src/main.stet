@@ -76,6 +76,8 @@ fn say(message: Str) { io.print_error("mirror: {message}") }
 
 // Returns the exit code.
 fn run(paths: [Path; 2], command: Command) -> u8 {
+  claim if command is :put(number, _) and succeeds { Store.put(_, number, _) returned _ }
+
   match command {
     :create(options) => setup.create(paths[0], paths[1], geometry_for(options))
     :put(number, text) => {

@@ -114,6 +114,10 @@ fn parse(line: [u8]) -> Request {
 
 // Fails only if the store has stopped.
 fn Session.answer(edit self, request: Request) -> Text {
+  claim if request is :put(number, contents) and succeeds and result == "ok" {
+    Store.put(_, number, contents) returned _
+  }
+
   match request {
     :put(number, contents) => {
       @store.put(number, contents)

@@ -64,7 +64,7 @@ pub fn Store.open(paths: [Path]) -> Store {
   }
 
   claim never uses files except [files.read, pair.find, io.File.write_at, io.File.sync]
-
+  claim before Store.start(_, drives, verdict) { verdict == verdict_on(drives) }
   claim if succeeds { result.is_same_outside_pending() }
 
   drives = find_drives(paths)
@@ -186,10 +186,11 @@ fn find_drives(paths: [Path]) -> Drives {
 }
 
 fn verdict_on(drives: [Drive]) -> Verdict {
+  claim if drives is [first, second] { result == reunion.judge(first.header, second.header) }
   claim if drives.size <= 2 { (result is :split | :incomplete) == needs_decision(drives) }
 
   if drives is [first, second] { return reunion.judge(first.header, second.header) }
-  if drives[0].header.standing is :behind { :incomplete } else { :level }
+  if drives is [only] and only.header.standing is :behind { :incomplete } else { :level }
 }
 
 // The verdict is the headers' own, or else a person has chosen the first drive.
@@ -222,6 +223,19 @@ fn Store.start(edit self, take drives: Drives, verdict: Verdict) {
   claim (fails Problem.conflict) == (verdict is :split | :incomplete)
   claim if fails Problem.conflict { @drives.is_empty() }
   claim before io.File.write_at(_, _, _) { verdict is not :split | :incomplete }
+
+  // The leader is never the one that's overwritten, and the store doesn't go on without it.
+  spec leader = (old drives)[if verdict is :second_leads { 1 } else { 0 }]
+  claim before Store.shake_hands(store, _) { identical(store.drives[0].header, leader.header) }
+  claim before Store.go_on_without(store, at) {
+    at != 0 or verdict is :level or store.pending.is_empty()
+  }
+
+  claim if succeeds and @is_mirrored() and verdict is not :level and not @pending.is_empty() {
+    @drives[1].header.standing is :behind
+  }
+
+  // Every region where the drives may differ is pending.
   claim @is_same_outside_pending()
   claim before Store.shake_hands(store, marks) { store.is_same_outside(marks) }
   claim if @is_mirrored() and old drives is [first, second] {
@@ -519,6 +533,7 @@ pub fn Store.rejoin(edit self) -> Bool {
   }
 
   claim never uses files except [files.read, pair.find, io.File.write_at, io.File.sync]
+  claim before Store.start(_, drives, verdict) { verdict == verdict_on(drives) }
   claim if fails Problem.conflict { @drives.is_empty() }
 
   [present] = @drives else return false
@@ -667,6 +682,9 @@ fn Store.shake_hands(edit self, marks: Marks) {
   proved require @is_mirrored() and marks.has_all(@pending)
 
   claim @has_same_pages(old self)
+  claim if old @is_catching_up and not @pending.is_empty() {
+    @is_catching_up and (fails or @drives[1].header.standing is :behind)
+  }
 
   is_behind = @is_catching_up and not @pending.is_empty()
   steps = Handshake(@drives[0].header, @drives[1].header, lineage.random_tag(), marks, is_behind)
