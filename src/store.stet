@@ -1,4 +1,6 @@
 // The storage engine: pages that are mirrored on two drives, and that stay usable on one.
+part store_terms
+
 import io
 import ./choice { Repair }
 import ./drive { Drive }
@@ -70,20 +72,6 @@ pub fn Store.open(paths: [Path]) -> Store {
   drives = find_drives(paths)
   verdict = verdict_on(drives)
   Store.new(paths, drives, verdict)
-}
-
-// Both drives were changed while apart, or none of those that are there is sure to be complete.
-spec fn needs_decision(drives: [Drive]) -> Bool {
-  match drives {
-    [only] => only.header.standing is :behind
-    [first, second] => is_conflict(first.header, second.header)
-    else => false
-  }
-}
-
-spec fn is_conflict(first: Header, second: Header) -> Bool {
-  (first.standing is :ahead and second.standing is :ahead)
-    or reunion.judge(first, second) is :split | :incomplete
 }
 
 // Settles a conflict in favor of the named drive, so that a resync overwrites the other. Returns
@@ -170,10 +158,6 @@ fn put_in_doubt(edit drive: Drive, region: Region) {
   }
 }
 
-spec fn is_in_doubt(drive: Drive, number: PageNumber) -> Bool {
-  drive.seen.get(number) is some(page) and page.is_in_doubt
-}
-
 fn find_drives(paths: [Path]) -> Drives {
   claim if succeeds {
     any pair.find(_, _) returned found { identical(found.drives, result) }
@@ -191,19 +175,6 @@ fn verdict_on(drives: [Drive]) -> Verdict {
 
   if drives is [first, second] { return reunion.judge(first.header, second.header) }
   if drives is [only] and only.header.standing is :behind { :incomplete } else { :level }
-}
-
-// The verdict is the headers' own, or else a person has chosen the first drive.
-spec fn is_allowed(verdict: Verdict, drives: [Drive]) -> Bool {
-  drives.size > 0
-    and (verdict == verdict_on(drives)
-      or (verdict is :first_leads and drives[0].header.standing is not :behind))
-}
-
-spec fn may_differ(first: Header, second: Header, region: Region) -> Bool {
-  first.marks.has(region)
-    or second.marks.has(region)
-    or not first.lineage.is_in_step_with(second.lineage)
 }
 
 fn Store.new(paths: [Path], take drives: Drives, verdict: Verdict) -> Store {
@@ -275,58 +246,6 @@ fn Store.start(edit self, take drives: Drives, verdict: Verdict) {
 }
 
 pub fn Store.is_mirrored(self) -> Bool { @drives.size == 2 }
-
-spec fn Store.primary_page(self, number: PageNumber) -> Page? {
-  if @drives.size > 0 { @drives[0].seen.get(number) } else { none }
-}
-
-// Each drive in use was last seen with the same page there.
-spec fn Store.is_same(self, number: PageNumber) -> Bool {
-  if @drives is [first, second] { first.seen.get(number) == second.seen.get(number) }
-}
-
-spec fn Store.is_pending(self, number: PageNumber) -> Bool {
-  @pending.has(number / @geometry.region_pages)
-}
-
-spec fn Store.is_same_outside_pending(self) -> Bool {
-  every number in 0..@geometry.pages { @is_pending(number) or @is_same(number) }
-}
-
-spec fn Store.is_same_outside(self, marks: Marks) -> Bool {
-  every number in 0..@geometry.pages {
-    marks.has(number / @geometry.region_pages) or @is_same(number)
-  }
-}
-
-spec fn Store.is_settled(self, number: PageNumber) -> Bool {
-  @primary_page(number) is not none and @is_same(number)
-}
-
-spec fn Store.is_region_settled(self, region: Region) -> Bool {
-  every number in 0..@geometry.pages {
-    if number / @geometry.region_pages == region { @is_settled(number) }
-  }
-}
-
-// The same drives are in use, with the same regions pending.
-spec fn Store.is_set_up_as(self, was: Store) -> Bool {
-  @drives.size == was.drives.size and identical(@pending, was.pending) and @geometry == was.geometry
-}
-
-// No page outside `from..end` has been written or inspected.
-spec fn Store.has_touched_only(self, was: Store, from: Int, end: Int) -> Bool {
-  @is_set_up_as(was) and every at in 0..@drives.size {
-    every number: PageNumber {
-      from <= number < end or @drives[at].seen.get(number) == was.drives[at].seen.get(number)
-    }
-  }
-}
-
-spec fn Store.has_same_pages(self, was: Store) -> Bool {
-  @is_set_up_as(was)
-    and every at in 0..@drives.size { identical(@drives[at].seen, was.drives[at].seen) }
-}
 
 // Returns the name of the drive that's catching up.
 pub fn Store.lagging_drive(self) -> Text? {
@@ -617,16 +536,6 @@ fn Store.settle_first(edit self, number: PageNumber) -> Repair {
   repair = planned else fail Problem.no_good_copy(number)
   if repair.mends_first { @write(0, repair.page) }
   repair
-}
-
-spec fn was_read(drive: Drive, number: PageNumber, reading: Reading) -> Bool {
-  any Drive.read(from, asked) returned found {
-    identical(from, drive) and asked == number and found == reading
-  }
-}
-
-spec fn Store.is_behind_on(self, number: PageNumber) -> Bool {
-  @is_catching_up and @is_pending(number)
 }
 
 fn Store.may_be_stale(self, region: Region) -> Bool { @is_catching_up and @pending.has(region) }

@@ -1,0 +1,99 @@
+// The terms that the engine's claims use. None of this is built into the program. What they say of
+// a drive's pages comes from `Drive.seen`, so it's about what this run has synced or read.
+part of store
+
+// Both drives were changed while apart, or none of those that are there is sure to be complete.
+spec fn needs_decision(drives: [Drive]) -> Bool {
+  match drives {
+    [only] => only.header.standing is :behind
+    [first, second] => is_conflict(first.header, second.header)
+    else => false
+  }
+}
+
+spec fn is_conflict(first: Header, second: Header) -> Bool {
+  (first.standing is :ahead and second.standing is :ahead)
+    or reunion.judge(first, second) is :split | :incomplete
+}
+
+// The verdict is the headers' own, or else a person has chosen the first drive.
+spec fn is_allowed(verdict: Verdict, drives: [Drive]) -> Bool {
+  drives.size > 0
+    and (verdict == verdict_on(drives)
+      or (verdict is :first_leads and drives[0].header.standing is not :behind))
+}
+
+spec fn may_differ(first: Header, second: Header, region: Region) -> Bool {
+  first.marks.has(region)
+    or second.marks.has(region)
+    or not first.lineage.is_in_step_with(second.lineage)
+}
+
+spec fn was_read(drive: Drive, number: PageNumber, reading: Reading) -> Bool {
+  any Drive.read(from, asked) returned found {
+    identical(from, drive) and asked == number and found == reading
+  }
+}
+
+spec fn is_in_doubt(drive: Drive, number: PageNumber) -> Bool {
+  drive.seen.get(number) is some(page) and page.is_in_doubt
+}
+
+spec fn Store.primary_page(self, number: PageNumber) -> Page? {
+  if @drives.size > 0 { @drives[0].seen.get(number) } else { none }
+}
+
+// Each drive in use was last seen with the same page there, or neither has been seen with one.
+spec fn Store.is_same(self, number: PageNumber) -> Bool {
+  if @drives is [first, second] { first.seen.get(number) == second.seen.get(number) }
+}
+
+// Every drive in use has been seen with the same page there.
+spec fn Store.is_settled(self, number: PageNumber) -> Bool {
+  @primary_page(number) is not none and @is_same(number)
+}
+
+spec fn Store.is_region_settled(self, region: Region) -> Bool {
+  every number in 0..@geometry.pages {
+    if number / @geometry.region_pages == region { @is_settled(number) }
+  }
+}
+
+spec fn Store.is_pending(self, number: PageNumber) -> Bool {
+  @pending.has(number / @geometry.region_pages)
+}
+
+// The secondary may have missed an edit of this page.
+spec fn Store.is_behind_on(self, number: PageNumber) -> Bool {
+  @is_catching_up and @is_pending(number)
+}
+
+spec fn Store.is_same_outside_pending(self) -> Bool {
+  every number in 0..@geometry.pages { @is_pending(number) or @is_same(number) }
+}
+
+spec fn Store.is_same_outside(self, marks: Marks) -> Bool {
+  every number in 0..@geometry.pages {
+    marks.has(number / @geometry.region_pages) or @is_same(number)
+  }
+}
+
+// The same drives are in use, with the same regions pending.
+spec fn Store.is_set_up_as(self, was: Store) -> Bool {
+  @drives.size == was.drives.size and identical(@pending, was.pending) and @geometry == was.geometry
+}
+
+// No page outside `from..end` has been written or inspected.
+spec fn Store.has_touched_only(self, was: Store, from: Int, end: Int) -> Bool {
+  @is_set_up_as(was) and every at in 0..@drives.size {
+    every number: PageNumber {
+      from <= number < end or @drives[at].seen.get(number) == was.drives[at].seen.get(number)
+    }
+  }
+}
+
+// Only the headers have changed.
+spec fn Store.has_same_pages(self, was: Store) -> Bool {
+  @is_set_up_as(was)
+    and every at in 0..@drives.size { identical(@drives[at].seen, was.drives[at].seen) }
+}
