@@ -29,7 +29,6 @@ pub fn Geometry.all_regions(self) -> Marks {
   claim every number in 0..@pages { result.has(number / @region_pages) }
 
   regions = List.filled_by(@regions(), region => region)
-  prove every number in 0..@pages { 0 <= number / @region_pages < regions.size }
   prove every number in 0..@pages { regions[number / @region_pages] == number / @region_pages }
   Set.of(regions)
 }

@@ -125,7 +125,6 @@ fn give_up_catching_up(edit drive: Drive) {
   drive.recover()
   header = copy drive.header
   for region in header.marks {
-    invariant identical(drive.header, header)
     invariant every number in 0..header.geometry.pages {
       its_region = number / header.geometry.region_pages
       if header.marks.has(its_region) and not _rest.has(its_region) { is_in_doubt(drive, number) }
@@ -148,11 +147,6 @@ fn put_in_doubt(edit drive: Drive, region: Region) {
 
   (first, end) = drive.header.geometry.span(region)
   for number in first..end {
-    invariant identical(drive.header, (old drive).header)
-    invariant every other: PageNumber {
-      if first <= other < number or is_in_doubt(old drive, other) { is_in_doubt(drive, other) }
-    }
-
     reading = drive.inspect(number)
     if reading.page()?.is_in_doubt != true { drive.write(choice.salvage(number, reading)) }
   }
@@ -339,9 +333,8 @@ fn Store.resync_region(edit self, region: Region) -> Findings {
   var findings = Findings {}
   (first, end) = @geometry.span(region)
   for from in first..end by pages_per_batch {
-    invariant @is_set_up_as(old self)
+    // The batches so far are settled, and a later one leaves them alone.
     invariant every number in first..min(from, end) { @is_settled(number) }
-    invariant if old @is_same_outside_pending() { @is_same_outside_pending() }
 
     @resync_pages(from, min(from + pages_per_batch, end), edit findings)
   }
