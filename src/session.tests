@@ -29,6 +29,8 @@ test "each line gets one answer" with scenarios {
       "status",
       "get 20",
       "get x",
+      "get 4294967296",
+      "set 1 gauze",
       "",
       `put 1 \q`,
       "put 1 {"x".repeat(4065)}",
@@ -41,6 +43,8 @@ test "each line gets one answer" with scenarios {
       "ok ",
       "ok mirrored",
       "error the store's pages are numbered from 0 to 19",
+      "error expected put PAGE TEXT, get PAGE or status",
+      "error expected put PAGE TEXT, get PAGE or status",
       "error expected put PAGE TEXT, get PAGE or status",
       "error expected put PAGE TEXT, get PAGE or status",
       `error a backslash has to start \\, \n or \xHH`,
@@ -65,6 +69,16 @@ test "edits are answered while a resync reports its progress" with scenarios {
     expect server.stderr().contains("100%") and are_pages_identical()
     expect run_command("a gone serve", input: "get 0\nget 10\nget 19\n").stdout
       == "ok early\nok away\nok late\n"
+  })
+}
+
+test "the status says how much of a resync is left" with scenarios {
+  with_store(() => {
+    serve_on_b_alone(List.filled_by(20, number => "put {number} away\n").join(""))
+    set_disk_fault(:slow(100ms))
+    served = run_command("a b serve", input: "status\n")
+    count = served.stdout.strip_prefix("ok resyncing, ")?.strip_suffix(" of 20 regions left\n")
+    expect count?.to_int() is some(left) and 0 < left < 20
   })
 }
 

@@ -275,6 +275,9 @@ pub fn Store.put(edit self, number: PageNumber, contents: Contents) {
 
   claim if succeeds { @is_same(number) }
 
+  // So it was synced there, and not merely found there, perhaps only in memory.
+  claim never uses Drive.inspect
+
   claim before Store.write(_, _, page) {
     last Store.next_generation(_, number) returned generation and page.generation == generation
   }
