@@ -327,3 +327,30 @@ test "a region that takes several batches is copied in full" {
   store.close()
   expect bench.resync_and_close(open_both()) == edited.size and is_healthy()
 }
+
+// The open store still has the file that was moved, and writes to that would succeed.
+fn swap_for_a_copy(path: Path) {
+  io.rename(path, "{path}.moved")
+  io.copy_file("{path}.moved", path)
+}
+
+test "an edit isn't called saved if it went only to files that have been moved away" {
+  bench.create()
+  var store = open_both()
+  store.put(1, "gauze 120".bytes)
+  swap_for_a_copy("a")
+  swap_for_a_copy("b")
+  expect store.put(1, "gauze 90".bytes) fails Problem.last_drive_failed(_)
+}
+
+test "a drive that's replaced beside a busy store is taken in with no question" {
+  pages = lineage.max_earlier + 2
+  setup.create("a", "b", Geometry { pages, region_pages: 1 })
+  var store = open_both()
+  io.rename("b", "dead")
+  setup.replace_drive(["a", "b"])
+  for number in 0..pages { store.put(number, "edited".bytes) }
+
+  store.drop_missing()
+  expect store.rejoin() and store.lagging_drive() == "b"
+}
