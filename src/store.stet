@@ -278,6 +278,11 @@ pub fn Store.put(edit self, number: PageNumber, contents: Contents) {
   // So it was synced there, and not merely found there, perhaps only in memory.
   claim never uses Drive.inspect
 
+  // Those files still had their names afterward, so they're the ones that the next run will open.
+  claim if succeeds {
+    after Store.write(_, _, _) returned _ { Store.check_names returned _ }
+  }
+
   claim before Store.write(_, _, page) {
     last Store.next_generation(_, number) returned generation and page.generation == generation
   }
@@ -426,14 +431,20 @@ pub fn Store.sweep(edit self) {
 }
 
 // Drops a drive whose file has been removed or replaced, since writes to it would still succeed.
-pub fn Store.drop_missing(edit self) {
-  @outlast_a_drive((edit store) => {
-    for at, drive in store.drives {
-      path = store.paths.first_where(path => path.display() == drive.name())
-        else panic("a drive has no path")
-      drive.check_is_at(path) catch error { fail DriveFailure { at, error } }
+pub fn Store.drop_missing(edit self) { @outlast_a_drive((edit store) => store.check_names()) }
+
+fn Store.check_names(self) {
+  claim if succeeds {
+    every drive in @drives {
+      any Drive.check_is_at(checked, _) returned _ { identical(checked, drive) }
     }
-  })
+  }
+
+  for at, drive in @drives {
+    path =
+      @paths.first_where(path => path.display() == drive.name()) else panic("a drive has no path")
+    drive.check_is_at(path) catch error { fail DriveFailure { at, error } }
+  }
 }
 
 // Takes the absent drive back if it's there, and returns whether one was found. If both have been

@@ -354,3 +354,24 @@ test "a drive that's replaced beside a busy store is taken in with no question" 
   store.drop_missing()
   expect store.rejoin() and store.lagging_drive() == "b"
 }
+
+type Job = put | get | mend | resync | sweep
+
+test "whatever the store does next, it lets go of a file that has lost its name" {
+  bench.create()
+  var store = open_both()
+  store.put(1, "gauze 120".bytes)
+  side = each(bench.Side.all)
+  job = each(Job.all)
+  if job is :mend { damage(side.path(), 1) }
+  if each(false, true) { swap_for_a_copy(side.path()) } else { io.rename(side.path(), "away") }
+
+  match job {
+    :put => store.put(1, "gauze 90".bytes)
+    :get | :mend => expect store.get(1) == "gauze 120".bytes
+    :resync => expect store.resync(0) fails Problem.needs_both_drives
+    :sweep => store.sweep()
+  }
+
+  expect store.drives is [only] and only.name() == side.other().name
+}
