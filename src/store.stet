@@ -430,9 +430,13 @@ pub fn Store.sweep(edit self) {
   })
 }
 
-// Drops a drive whose file has been removed or replaced, since writes to it would still succeed.
-pub fn Store.drop_missing(edit self) { @outlast_a_drive((edit store) => store.check_names()) }
+// Drops a drive whose file has been moved, removed or replaced. Every other job does that too, so
+// this is for a store that's idle.
+pub fn Store.drop_missing(edit self) {
+  @outlast_a_drive((edit _store) => {})
+}
 
+// Reads and writes still succeed in a file that has lost its name.
 fn Store.check_names(self) {
   claim if succeeds {
     every drive in @drives {
@@ -635,7 +639,8 @@ fn Store.save(edit self, at: Int, header: Header) {
   @drives[at].save(header) catch error { fail DriveFailure { at, error } }
 }
 
-// Does the work. If a drive fails, it's dropped and the work starts again on the other.
+// Does the work. If a drive fails, or its file turns out to have been moved, it's dropped and the
+// work starts again on the other.
 fn Store.outlast_a_drive<T>(
   edit self,
   work: fn(edit Store) -> T fails DriveFailure | Problem,
@@ -644,11 +649,14 @@ fn Store.outlast_a_drive<T>(
     invariant if @is_mirrored() { identical(self, old self) }
 
     if @drives.is_empty() { fail Problem.no_drive }
-    return work(edit self) catch DriveFailure { at, error } {
+    {
+      outcome = work(edit self)
+      @check_names()
+      return outcome
+    } catch DriveFailure { at, error } {
       if not @is_mirrored() or (at == 0 and @is_catching_up) { @stop(:last_drive_failed(error)) }
       @go_on_without(at)
       Monitor.report(:dropped(error))
-      continue
     }
   }
 }
