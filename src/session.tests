@@ -1,6 +1,6 @@
 import server/scenarios {
-  CommandResult, becomes_true, kill, read_file_bytes, remove_file, run_command, set_disk_fault,
-  start_command, wait, write_file,
+  CommandResult, becomes_true, kill, main_host, read_file_bytes, remove_file, run_command,
+  set_disk_fault, start_command, wait, write_file,
 }
 import ./main
 
@@ -110,6 +110,22 @@ test "a drive that leaves and returns catches up with nobody's help" with scenar
     wait(1s)
     expect server.stdout() == "ok\nok one drive\nok mirrored\n" and are_pages_identical()
     expect server.stderr().contains("copying 1 of 20 regions to a")
+  })
+}
+
+test "a drive is taken back even if the status is asked for again and again" with scenarios {
+  with_store(() => {
+    away = each("a", "b")
+    main_host().edit_disk(disk => { disk.denied = [away] })
+    server = start_command("a b serve")
+    server.type_text("put 3 meanwhile\n")
+    wait(1s)
+    main_host().edit_disk(disk => { disk.denied = [] })
+    for _ in 0..2 {
+      expect run_command("a b status").stderr.ends_with("another program is using the store\n")
+    }
+
+    expect server.stderr().contains("resync: done") and are_pages_identical()
   })
 }
 
