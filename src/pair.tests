@@ -1,5 +1,6 @@
 import file_details
 import system { FakeDisk }
+import tasks
 import ./geometry { Geometry }
 import ./header { Header }
 import ./lineage { Lineage }
@@ -62,4 +63,19 @@ test "a program that can only read a drive takes turns with one that can write i
   _other = find(["a"], 0s)
   file_details.chmod("a", modes[1])
   expect find(["a"], 0s) fails Problem.in_use
+}
+
+test "a program that's waiting for one drive leaves the other free" {
+  make("a")
+  make("b")
+  paths: [Path; 2] = each(["a", "b"], ["b", "a"])
+  held = each(0, 1)
+  _other = find([paths[held]], 0s)
+  _ = tasks.all(
+    () => { expect find(paths, 10s) fails Problem.in_use },
+    () => {
+      _ = tasks.sleep(each(1ms, 5s, 9s))
+      expect find([paths[1 - held]], 0s) succeeds
+    },
+  )
 }
