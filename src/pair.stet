@@ -10,7 +10,7 @@ pub data Absence { name: Text, reason: Text }
 pub data Found { drives: List<Drive> = [], absences: List<Absence> = [] }
 
 // A file that's open, and may turn out to be a drive.
-type Candidate { file: io.File, stat: io.Stat, is_read_only: Bool }
+type Candidate { path: Path, file: io.File, stat: io.Stat, is_read_only: Bool }
 
 // Changes nothing. A drive that another program holds for longer than `wait` is a failure, and
 // never counts as absent, or each program could go on to edit a drive of its own.
@@ -34,20 +34,14 @@ pub fn find(paths: [Path], wait: Duration) -> Found {
       if (drive.is_unfinished(file) catch _ { false }) {
         found.note(file.name, "it's empty or unfinished")
       } else {
-        candidates.push(Candidate { file, stat, is_read_only })
+        candidates.push(Candidate { path, file, stat, is_read_only })
       }
     } catch io.Error(error) {
       found.note(error.path, "{error.reason}")
     }
   }
 
-  // Two programs may name the drives in different orders, and mustn't each lock one.
-  for at in List
-      .filled_by(candidates.size, at => at)
-      .sorted_by(at => (candidates[at].stat.device, candidates[at].stat.inode)) {
-    candidates[at].lock(wait)
-  }
-
+  lock_all(candidates, wait)
   for candidate in take candidates {
     name = copy candidate.file.name
     match take Drive.load(take candidate.file) {
@@ -83,6 +77,26 @@ fn open(path: Path) -> (io.File, Bool) {
   }
 
   (file, false)
+}
+
+fn lock_all(candidates: [Candidate], wait: Duration) {
+  deadline = Clock.monotonic() + wait
+
+  // Two programs may name the drives in different orders, and mustn't each lock one.
+  order = List
+    .filled_by(candidates.size, at => at)
+    .sorted_by(at => (candidates[at].stat.device, candidates[at].stat.inode))
+
+  // The program that has the later drive may be about to take back the earlier, so that one is left
+  // free during the wait.
+  if order is [_, .., later] { candidates[later].wait_until_free(wait) }
+  for at in order { candidates[at].lock(max(deadline - Clock.monotonic(), 0s)) }
+}
+
+// The lock is taken through a second handle, and ends with it.
+fn Candidate.wait_until_free(self, wait: Duration) {
+  (file, is_read_only) = open(@path) catch _ { return }  // The lasting lock still does the waiting.
+  Candidate { path: @path, file: take file, stat: @stat, is_read_only }.lock(wait)
 }
 
 // A file that's open only to read can't have an exclusive lock. A shared one still keeps out every
