@@ -142,6 +142,15 @@ test "a drive is replaced while the session goes on" with scenarios {
   })
 }
 
+test "replace fails if the session won't fill a drive of that name" with scenarios {
+  with_store(() => {
+    remove_file("b")
+    _server = start_command("a b serve")
+    wait(1s)
+    expect start_command("a c replace").wait_for_exit(5m) == 1
+  })
+}
+
 test "the session stops and asks if the drive that returns was changed too" with scenarios {
   with_store(() => {
     serve_on_b_alone("put 1 there\n")
