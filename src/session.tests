@@ -151,6 +151,30 @@ test "replace fails if the session won't fill a drive of that name" with scenari
   })
 }
 
+test "beside a session, replace succeeds just when the new drive gets filled" with scenarios {
+  with_store(() => {
+    (survivor, dead) = each(("a", "b"), ("b", "a"))
+    unplugged = file(dead)
+    remove_file(dead)
+    server = start_command("a b serve")
+    server.type_text("put 3 one\n")
+    wait(1s)
+
+    // After a last sign of life, the session doesn't look for the drive for a minute.
+    if each(false, true) {
+      write_file(dead, unplugged)
+      wait(5s)
+      remove_file(dead)
+    }
+
+    if each(false, true) { set_disk_fault(:slow(200ms)) }
+    name = each(dead, "c")
+    exit_code = start_command("{name} {survivor} replace").wait_for_exit(5m)
+    is_filled = becomes_true(2m, () => file(name)[3 * 4096..] == file(survivor)[3 * 4096..])
+    expect is_filled == (name == dead) and exit_code == if is_filled { 0 } else { 1 }
+  })
+}
+
 test "the session stops and asks if the drive that returns was changed too" with scenarios {
   with_store(() => {
     serve_on_b_alone("put 1 there\n")
