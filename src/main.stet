@@ -104,7 +104,9 @@ fn run(paths: [Path; 2], command: Command) -> u8 {
     :replace => {
       setup.replace_drive(paths)
       resync.run(paths, :marked_regions) catch Problem.in_use {
-        say("the new drive is ready, and the program that's using the store will fill it")
+        say("the new drive is ready. Waiting for the program that's using the store to take it")
+        setup.wait_for_filling(paths)
+        say("that program has taken the new drive")
       }
     }
   }

@@ -13,6 +13,7 @@ pub type Problem =
   | not_in_use(Text)
   | out_of_date(Text)
   | nothing_to_replace
+  | not_taken
   | last_drive_failed(io.Error)
   | needs_both_drives
   | not_resynced
@@ -32,6 +33,8 @@ pub fn Problem.message(self) -> Text {
     :not_in_use(name) => "{name} isn't one of the drives that are there"
     :out_of_date(name) => "there's nothing to choose, since only {name} is out of date"
     :nothing_to_replace => "both drives are there. Take away the one to be replaced first"
+    :not_taken =>
+      "that program isn't filling the new drive. Stop it, and run resync with these two files"
     :last_drive_failed(error) => "the only up-to-date drive has failed: {error.unquoted()}"
     :needs_both_drives => "that needs both drives"
     :not_resynced => "the drives may still differ"

@@ -1,10 +1,14 @@
 // Makes the files of a new store, or of a replacement drive.
 import io
+import tasks
 import ./drive { Drive }
 import ./geometry { Geometry }
 import ./header { Header }
 import ./lineage { Lineage, random_tag }
 import ./problem { Problem }
+
+// `serve` may go a little over a minute without looking for a drive.
+const filling_wait = 90s
 
 pub fn create(first: Path, second: Path, geometry: Geometry) {
   // This is checked first so that a refusal doesn't leave half a store.
@@ -52,6 +56,25 @@ pub fn replace_drive(paths: [Path; 2]) {
   // Its pages are in doubt, so that they can never pass for pages that are really empty.
   header = Header { ..survivor, standing: :behind, marks: survivor.geometry.all_regions() }
   drive.create(paths[gone], header, is_in_doubt: true)
+}
+
+// Returns once another program is seen to be filling the new drive, or to have filled it. One that
+// was started with other names for the drives never will.
+pub fn wait_for_filling(paths: [Path; 2]) {
+  deadline = Clock.monotonic() + filling_wait
+  first_seen = paths.map(path => peek(path))
+  while Clock.monotonic() < deadline {
+    headers = paths.map(path => peek(path))
+    is_filling = every at in 0..2 {
+      headers[at] is some(header)
+        and (header.standing is not :behind or (first_seen[at] is some(was) and header != was))
+    }
+
+    if is_filling { return }
+    _ = tasks.sleep(1s)
+  }
+
+  fail Problem.not_taken
 }
 
 fn peek(path: Path) -> Header? {
