@@ -1,0 +1,36 @@
+import file_details
+import system { FakeDisk }
+
+with Fs, Disk, FileInfo, FileControl = FakeDisk.new()
+
+const small = Geometry { pages: 7, region_pages: 2 }
+
+// The name leads to a file that isn't there yet, in another drive's folder.
+fn link_to_a_drive(name: Path, folder: Path) {
+  io.make_folders(folder)
+  file_details.make_symlink("{folder}/store", name)
+}
+
+test "a replacement that's tried again after a full disk still goes where its link leads" {
+  create("a", "b", small)
+  io.remove("b")
+  link_to_a_drive("b", "two")
+  Disk.free_bytes = 20_000
+  expect replace_drive(["a", "b"]) fails io.Error { reason: :full, .. }
+
+  Disk.free_bytes = 1_000_000
+  replace_drive(["a", "b"])
+  expect peek("two/store") is not none
+}
+
+test "a store that couldn't be made leaves its links, and nothing behind them" {
+  link_to_a_drive("a", "one")
+  link_to_a_drive("b", "two")
+  Disk.free_bytes = each(20_000, 60_000)  // The first drive or the second doesn't fit.
+  expect create("a", "b", small) fails io.Error { reason: :full, .. }
+  expect not io.exists("one/store") and not io.exists("two/store")
+
+  Disk.free_bytes = 1_000_000
+  create("a", "b", small)
+  expect peek("one/store") is not none and peek("two/store") is not none
+}
