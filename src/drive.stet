@@ -3,6 +3,7 @@
 // A power cut can tear the block that's being written, and the other drive may not be there
 // afterward. So a page goes to the spare block before it's written in place, and the two copies of
 // the header are written in turn.
+import file_details
 import io
 import ./header { Header, SavedHeader }
 import ./page { Page, PageNumber, Reading, block_size }
@@ -38,13 +39,17 @@ pub fn create(path: Path, header: Header, is_in_doubt: Bool = false) {
   if not is_unfinished(file) { fail file.error(:exists) }
 
   format(file, header, is_in_doubt) catch error {
-    io.remove(path)  // It may have filled the disk.
+    remove(path)  // It may have filled the disk.
     fail error
   }
 
   var drive = Drive { file, header, next_save: 1, do_copies_agree: false }
   drive.save(header)
 }
+
+// Removes a drive that has just been made. A link to it stays, or the next attempt would put the
+// drive where the link was, on another disk.
+pub fn remove(path: Path) { io.remove(file_details.resolve_link(path)) }
 
 fn format(file: io.File, header: Header, is_in_doubt: Bool) {
   file.resize(0)

@@ -20,7 +20,7 @@ pub fn create(first: Path, second: Path, geometry: Geometry) {
   header = Header { store: random_tag(), geometry, lineage: Lineage.first(random_tag()) }
   drive.create(first, header)
   drive.create(second, header) catch error {
-    io.remove(first)
+    drive.remove(first)
     fail error
   }
 }
