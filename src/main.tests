@@ -125,6 +125,26 @@ test "a scrub mends damage outside the marks, and reports what it can't" with sc
   })
 }
 
+fn cut_short(name: Str, size: Int) { write_file(name, (read_file_bytes(name) else [])[..size]) }
+
+test "a drive that has been cut short isn't called in step, and a resync mends it" with scenarios {
+  with_store(() => {
+    cut_short("b", 4 * 4096)
+    expect run_command("a b status") == CommandResult {
+      exit_code: 1,
+      stdout: """
+        a: 7 pages, generation 3, no marks
+        b: 7 pages, generation 3, no marks, cut short
+        resync needed: 4 of 4 regions to compare
+
+        """,
+    }
+
+    expect run_command("a b resync").exit_code == 0
+    without("a", () => { expect run_command("a b get 1").stdout == "gauze 120" })
+  })
+}
+
 test "whatever fails during a resync, the next one finishes it" with scenarios {
   with_store(() => {
     edit_without("a", ["1 one", "6 two"])
