@@ -145,6 +145,24 @@ test "a drive that has been cut short isn't called in step, and a resync mends i
   })
 }
 
+test "whichever drive is cut short and wherever, a resync leaves two whole ones" with scenarios {
+  with_store(() => {
+    for number in [5, 6] {
+      expect run_command("a b put {number} 'tape 3'") == CommandResult {}
+    }
+
+    // Either drive may lead, or neither. What's cut off is never in the region that's marked.
+    away = each("a", "b", "neither")
+    if away != "neither" { edit_without(away, ["0 meanwhile"]) }
+    cut_short(each("a", "b"), each(5 * 4096, 8 * 4096 + 100, 10 * 4096 - 1))
+    expect run_command("a b status").exit_code == 1
+    expect run_command("a b {each("resync", "serve")}").exit_code == 0
+    expect data_pages("a") == data_pages("b") and run_command("a b status").exit_code == 0
+    expect [1, 5, 6].map(number => run_command("a b get {number}").stdout)
+      == ["gauze 120", "tape 3", "tape 3"]
+  })
+}
+
 test "whatever fails during a resync, the next one finishes it" with scenarios {
   with_store(() => {
     edit_without("a", ["1 one", "6 two"])

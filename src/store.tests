@@ -355,6 +355,15 @@ test "a drive that's replaced beside a busy store is taken in with no question" 
   expect store.rejoin() and store.lagging_drive() == "b"
 }
 
+test "an edit past the end of a drive that was cut short doesn't hide the gap" {
+  bench.create()
+  put_and_close(open_both(), 2, "tape 3")
+  io.open_to_write(each("a", "b")).resize(4 * 4096)
+  put_and_close(open_both(), 6, "gauze 120")
+  _ = bench.resync_and_close(open_both())
+  expect is_healthy() and text_of(open_both(), 2) == "tape 3"
+}
+
 type Job = put | get | mend | resync | sweep
 
 test "whatever the store does next, it lets go of a file that has lost its name" {
