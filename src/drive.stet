@@ -5,6 +5,7 @@
 // the header are written in turn.
 import file_details
 import io
+import ./geometry { Geometry, Marks }
 import ./header { Header, SavedHeader }
 import ./page { Page, PageNumber, Reading, block_size }
 
@@ -22,6 +23,8 @@ pub type Drive {
   // the one that's less sure to be on the drive, so a power cut can't tear the only good one.
   next_save: u64,
   do_copies_agree: Bool,
+  // The regions that the file was too short for when it was loaded.
+  pub readonly cut_off: Marks = Set(),
   // For proofs only: each page as it was last synced or inspected, since `recover`.
   pub readonly seen: ProofOnly<SpecMap<PageNumber, Page>> = proof_only(SpecMap<PageNumber, Page>()),
 }
@@ -92,7 +95,17 @@ pub fn Drive.load(take file: io.File) -> Drive? {
   is_odd_less_sure = odd is none or (even is not none and is_odd_later)
   var next_save = saved.saves + 1
   if even != odd and (next_save % 2 == 1) != is_odd_less_sure { next_save += 1 }
-  Drive { file, header: saved.header, next_save, do_copies_agree: even == odd }
+  cut_off = regions_past_end(file, saved.header.geometry)
+  Drive { file, header: saved.header, next_save, do_copies_agree: even == odd, cut_off }
+}
+
+fn regions_past_end(file: io.File, geometry: Geometry) -> Marks {
+  size = file.size() catch _ { return Set() }  // A missing page is still found when it's read.
+  whole_pages = max(size - pages_at, 0) / block_size
+  if whole_pages >= geometry.pages { return Set() }
+
+  first = geometry.region_of(whole_pages)
+  Set.of(List.filled_by(geometry.regions() - first, at => first + at))
 }
 
 fn read_header(file: io.File, which: Int) -> SavedHeader? {
@@ -159,7 +172,11 @@ pub fn Drive.save(edit self, header: Header) {
 pub fn Drive.read(self, number: PageNumber) -> Reading {
   claim if result is :good(page, _) { page.number == number }
 
-  block = read_blocks(@file, offset_of(number), 1) catch _ { return :unreadable }
+  var block = List.filled(block_size, u8(0))
+  size = @file.read_at(offset_of(number), edit block) catch _ { return :unreadable }
+
+  // Even if only its padding was cut off, the block has to be written again.
+  if size < block_size { return :damaged(block.load_le64(0)) }
   page.decode_at(number, block, @header.store)
 }
 

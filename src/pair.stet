@@ -1,7 +1,9 @@
 // Finds, locks and reads whichever of the drives are there.
 import io
 import ./drive { Drive }
+import ./geometry { Marks }
 import ./problem { Problem }
+import ./reunion { Verdict }
 
 // How long a command waits for another program to finish with the store.
 pub const lock_wait = 10s
@@ -58,6 +60,17 @@ pub fn check_same_store(first: Drive, second: Drive) {
   if first.header.store != second.header.store or first.header.geometry != second.header.geometry {
     fail Problem.different_stores
   }
+}
+
+// The regions where the headers say that the drives may differ, and those cut off a file's end. The
+// leading drive's are left out, since marking them would make the other's good copies look stale.
+pub fn regions_to_resync(first: Drive, second: Drive, verdict: Verdict) -> Marks {
+  claim result.has_all(reunion.suspect_regions(first.header, second.header))
+
+  var regions = reunion.suspect_regions(first.header, second.header)
+  if verdict is not :first_leads { regions = regions.union(first.cut_off) }
+  if verdict is not :second_leads { regions = regions.union(second.cut_off) }
+  regions
 }
 
 fn Found.note(edit self, name: Str, reason: Str) { @absences.push(Absence { name, reason }) }

@@ -15,6 +15,11 @@ const short_turn = 100ms
 
 pub type Scope = marked_regions | every_region
 
+// The least that leaves the drives the same.
+pub fn needed_scope(store: Store) -> Scope {
+  if store.is_leader_cut_short() { :every_region } else { :marked_regions }
+}
+
 pub type Pass {
   scope: Scope,
   regions: List<Region>,
@@ -70,7 +75,7 @@ fn Pass.work_for(edit self, edit store: Store, time: Duration) {
 // only if it leaves the drives the same, and has met no page that's in doubt.
 pub fn run(paths: [Path], scope: Scope) {
   var store = open_mirrored(paths)
-  var pass = Pass.start(store, scope)
+  var pass = Pass.start(store, if scope is :every_region { scope } else { needed_scope(store) })
   if pass.is_over() { Monitor.report(:finished(0)) }
   pass.work_for(edit store, turn)
   while not pass.is_over() {

@@ -32,6 +32,7 @@ type Step =
   | back_up(Side)
   | restore(Side)
   | damage(Side, Number, is_wiped: Bool)
+  | cut_short(Side, from: Number)
 
 type Steps = List<Step> where it.size <= 10
 
@@ -335,6 +336,16 @@ fn Model.take_step(edit self, step: Step) {
     :damage(side, number, is_wiped) => if is_there(side) {
       damage(side.path(), number, is_wiped)
       @known(side).damaged.add(number)
+    }
+    :cut_short(side, from) => if is_there(side) {
+      file = io.open_to_write(side.path())
+      file.resize(min(file.size(), (3 + from) * 4096))
+      file.sync()
+      for number in from..7 { @known(side).damaged.add(number) }
+
+      // Syncs still fail, but lose nothing. Where a file is growing back, what one loses would stay
+      // lost even after a later run had written and synced it, and that run has no way to tell.
+      Disk.false_sync_failures = 1000
     }
   }
 }

@@ -147,7 +147,7 @@ fn Session.work(edit self) {
   }
 
   if @pass is none and now >= @next_pass and not @store.pending.is_empty() {
-    @pass = Pass.start(@store, :marked_regions)
+    @pass = Pass.start(@store, resync.needed_scope(@store))
   }
 
   edit pass = @pass else return

@@ -211,18 +211,15 @@ fn Store.start(edit self, take drives: Drives, verdict: Verdict) {
     }
   }
 
-  match verdict {
-    :level | :first_leads => {}
-    :second_leads => drives.reverse()
-    :split | :incomplete => @stop(:conflict)
-  }
+  if verdict is :split | :incomplete { @stop(:conflict) }
 
   @pending = if drives is [first, second] {
-    reunion.suspect_regions(first.header, second.header)
+    pair.regions_to_resync(first, second, verdict)
   } else {
     Set()
   }
 
+  if verdict is :second_leads { drives.reverse() }
   @is_catching_up = drives.size == 2 and verdict is not :level
   (@drives, @has_marked) = (drives, false)
   @outlast_a_drive((edit store) => {
@@ -244,6 +241,11 @@ pub fn Store.is_mirrored(self) -> Bool { @drives.size == 2 }
 // Returns the name of the drive that's catching up.
 pub fn Store.lagging_drive(self) -> Text? {
   if @is_catching_up { @drives[1].name() } else { none }
+}
+
+// If so, the drives differ in regions that aren't pending.
+pub fn Store.is_leader_cut_short(self) -> Bool {
+  @is_catching_up and not @drives[0].cut_off.is_empty()
 }
 
 // Returns the page's contents, and mends its other copy if that's damaged or stale.

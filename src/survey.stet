@@ -1,8 +1,8 @@
 // Describes the drives for a person, and writes to neither.
 import shlex
+import ./drive { Drive }
 import ./escapes
 import ./geometry { Geometry, Marks }
-import ./header { Header }
 import ./page { Reading }
 import ./pair
 import ./problem { Problem }
@@ -20,21 +20,22 @@ pub fn status(paths: [Path]) -> Status {
   claim never uses files except [files.read, pair.find]
 
   found = pair.find(paths, pair.lock_wait)
-  var lines = found.drives.map(drive => "{drive.name()}: {describe(drive.header)}")
+  var lines = found.drives.map(drive => "{drive.name()}: {describe(drive)}")
   for absence in found.absences { lines.push("{absence.name}: away, {absence.reason}") }
 
   (health, summary) = match found.drives {
     [] => (Health.at_risk, Problem.no_drive.message())
     [only] if only.header.standing is :behind => (:stopped, unfinished_alone(paths, only.name()))
     [_] => (:at_risk, "running on one drive. Reconnect the other, or replace it")
-    [first, second, ..] => summarize(first.name(), first.header, second.name(), second.header)
+    [first, second, ..] => summarize(first, second)
   }
 
   lines.push(summary)
   Status { text: lines.join("\n"), health }
 }
 
-fn describe(header: Header) -> Text {
+fn describe(drive: Drive) -> Text {
+  header = drive.header
   marked = page_ranges(header.geometry, header.marks)
   standing = match header.standing {
     :level if header.marks.is_empty() => "no marks"
@@ -43,20 +44,24 @@ fn describe(header: Header) -> Text {
     :behind => "still catching up on pages {marked}"
   }
 
-  "{header.geometry.pages.with_noun("page", "pages")}, generation {header.lineage.generation}, {standing}"
+  pages = header.geometry.pages.with_noun("page", "pages")
+  damage = if drive.cut_off.is_empty() { "" } else { ", cut short" }
+  "{pages}, generation {header.lineage.generation}, {standing}{damage}"
 }
 
-fn summarize(first_name: Str, first: Header, second_name: Str, second: Header) -> (Health, Text) {
-  count = reunion.suspect_regions(first, second).size
-  regions = "{count} of {first.geometry.regions()} regions"
-  match reunion.judge(first, second) {
+fn summarize(first: Drive, second: Drive) -> (Health, Text) {
+  (first_name, second_name) = (first.name(), second.name())
+  verdict = reunion.judge(first.header, second.header)
+  count = pair.regions_to_resync(first, second, verdict).size
+  regions = "{count} of {first.header.geometry.regions()} regions"
+  match verdict {
     :level if count == 0 => (:healthy, "the drives are in step")
     :level => (:at_risk, "resync needed: {regions} to compare")
     :first_leads =>
       (:at_risk, "resync needed: {regions} to copy from {first_name} to {second_name}")
     :second_leads =>
       (:at_risk, "resync needed: {regions} to copy from {second_name} to {first_name}")
-    :split if first.standing is :ahead and second.standing is :ahead =>
+    :split if first.header.standing is :ahead and second.header.standing is :ahead =>
       (:stopped, ask("both drives were changed while apart", first_name, second_name))
     :split | :incomplete =>
       (:stopped, ask("neither drive is sure to have every edit", first_name, second_name))
