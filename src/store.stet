@@ -608,6 +608,20 @@ fn Store.shake_hands(edit self, marks: Marks) {
     @is_catching_up and (fails or @drives[1].header.standing is :behind)
   }
 
+  // The saves are the handshake's own, in its order, which is what its claims about a crash assume.
+  claim before Store.save(_, at, header) {
+    last Handshake.new returned planned and match Store.save.calls.size {
+      0 => at == 0 and header == planned.proposal
+      1 => at == 1 and header == planned.acceptance
+      else => at == 0 and header == planned.confirmation
+    }
+  }
+
+  claim if succeeds { Store.save.calls.size == 3 }
+  claim before Handshake.new(primary, secondary, _, _, _) {
+    primary == (old @drives)[0].header and secondary == (old @drives)[1].header
+  }
+
   is_behind = @is_catching_up and not @pending.is_empty()
   steps = Handshake(@drives[0].header, @drives[1].header, lineage.random_tag(), marks, is_behind)
   @save(0, steps.proposal)
