@@ -77,6 +77,9 @@ fn say(message: Str) { io.print_error("mirror: {message}") }
 // Returns the exit code.
 fn run(paths: [Path; 2], command: Command) -> u8 {
   claim if command is :put(number, _) and succeeds { Store.put(_, number, _) returned _ }
+  claim if command is :get(number, options) and not options.salvage and succeeds {
+    Store.get(_, number) returned _
+  }
 
   match command {
     :create(options) => setup.create(paths[0], paths[1], geometry_for(options))

@@ -26,6 +26,9 @@ type Session {
 
 // Returns once the input has ended and any resync is over.
 pub fn serve(paths: [Path]) {
+  // So it never shows a page that's in doubt.
+  claim never uses Store.salvage except [Store.get]
+
   store = Store.open(paths)
   now = Clock.monotonic()
   var session = Session {

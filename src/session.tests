@@ -55,6 +55,21 @@ test "each line gets one answer" with scenarios {
   })
 }
 
+test "a page that's in doubt is refused until it's written again" with scenarios {
+  with_store(() => {
+    expect run_command("a b put 1 'gauze 120'") == CommandResult {}
+    serve_on_b_alone("put 1 gauze 90\n")
+    var damaged = file("b")
+    damaged[2 * 4096..5 * 4096].fill(0)  // The spare block goes too.
+    write_file("b", damaged)
+    expect run_command("a b serve", input: "get 1\nput 1 gauze 80\nget 1\n").stdout.lines() == [
+      "error the latest contents of page 1 were lost, so it has to be written again",
+      "ok",
+      "ok gauze 80",
+    ]
+  })
+}
+
 test "edits are answered while a resync reports its progress" with scenarios {
   with_store(() => {
     serve_on_b_alone(List.filled_by(20, number => "put {number} away\n").join(""))
