@@ -74,6 +74,10 @@ fn Pass.work_for(edit self, edit store: Store, time: Duration) {
 // Does a whole pass, in turns, so that other programs can edit the store meanwhile. It succeeds
 // only if it leaves the drives the same, and has met no page that's in doubt.
 pub fn run(paths: [Path], scope: Scope) {
+  claim if succeeds {
+    last Store.close(closed) returned _ and closed.pending.is_empty()
+  }
+
   var store = open_mirrored(paths)
   var pass = Pass.start(store, if scope is :every_region { scope } else { needed_scope(store) })
   if pass.is_over() { Monitor.report(:finished(0)) }
