@@ -348,6 +348,20 @@ test "a replaced drive that comes back is out of date, or in conflict if it was 
   })
 }
 
+test "the question says what's lost by keeping a drive that hasn't caught up" with scenarios {
+  with_store(() => {
+    backup = read_file_bytes("a") else []
+    expect run_command("a b put 6 'tape 3'") == CommandResult {}
+    edit_without("b", ["1 'gauze 90'"])
+    expect run_command("a b get 7").exit_code == 1  // This gets no further than the reunion.
+    write_file("a", backup)
+    expect run_command("a b status").stdout.lines().last_items(2) == [
+      "  to keep a and overwrite b: mirror a b keep a",
+      "  to keep b and overwrite a, which loses pages 0-1 on both: mirror a b keep b",
+    ]
+  })
+}
+
 test "a drive that's still catching up isn't copied to a new one" with scenarios {
   with_store(() => {
     edit_without("b", ["1 'gauze 90'"])

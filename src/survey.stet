@@ -62,20 +62,27 @@ fn summarize(first: Drive, second: Drive) -> (Health, Text) {
     :second_leads =>
       (:at_risk, "resync needed: {regions} to copy from {second_name} to {first_name}")
     :split if first.header.standing is :ahead and second.header.standing is :ahead =>
-      (:stopped, ask("both drives were changed while apart", first_name, second_name))
+      (:stopped, ask("both drives were changed while apart", first, second))
     :split | :incomplete =>
-      (:stopped, ask("neither drive is sure to have every edit", first_name, second_name))
+      (:stopped, ask("neither drive is sure to have every edit", first, second))
   }
 }
 
-fn ask(reason: Str, first: Str, second: Str) -> Text {
-  command = "mirror {shlex.join([first, second])}"
+fn ask(reason: Str, first: Drive, second: Drive) -> Text {
+  command = "mirror {shlex.join([first.name(), second.name()])}"
   """
     stopped: {reason}. Which should be kept?
       to see the pages that differ: {command} diff
-      to keep {first} and overwrite {second}: {command} keep {shlex.quote(first)}
-      to keep {second} and overwrite {first}: {command} keep {shlex.quote(second)}
+      {describe_keeping(first, second)}: {command} keep {shlex.quote(first.name())}
+      {describe_keeping(second, first)}: {command} keep {shlex.quote(second.name())}
     """
+}
+
+fn describe_keeping(kept: Drive, other: Drive) -> Text {
+  choice = "to keep {kept.name()} and overwrite {other.name()}"
+  if kept.header.standing is not :behind { return choice }
+
+  "{choice}, which loses pages {page_ranges(kept.header.geometry, kept.header.marks)} on both"
 }
 
 fn unfinished_alone(paths: [Path], name: Str) -> Text {
