@@ -364,6 +364,16 @@ test "an edit past the end of a drive that was cut short doesn't hide the gap" {
   expect is_healthy() and text_of(open_both(), 2) == "tape 3"
 }
 
+test "a drive that was cut short doesn't get to lead while it's being mended" {
+  bench.create()
+  put_and_close(open_both(), 4, "tape 3")
+  short: Path = each("a", "b")
+  io.open_to_write(short).resize(5 * 4096)
+  put_and_close(open_both(), 0, "one")
+  { put_and_close(open_only(short), 0, "two") } catch Problem.conflict {}
+  expect text_of(open_both(), 4) == "tape 3"
+}
+
 type Job = put | get | mend | resync | sweep
 
 test "whatever the store does next, it lets go of a file that has lost its name" {
