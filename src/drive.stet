@@ -5,7 +5,7 @@
 // the header are written in turn.
 import file_details
 import io
-import ./geometry { Geometry, Marks }
+import ./geometry { Geometry, Marks, Region }
 import ./header { Header, SavedHeader }
 import ./page { Page, PageNumber, Reading, block_size }
 
@@ -23,7 +23,7 @@ pub type Drive {
   // the one that's less sure to be on the drive, so a power cut can't tear the only good one.
   next_save: u64,
   do_copies_agree: Bool,
-  // The regions that the file was too short for when it was loaded.
+  // The regions that the file was too short for when it was loaded, until they're mended.
   pub readonly cut_off: Marks = Set(),
   // For proofs only: each page as it was last synced or inspected, since `recover`.
   pub readonly seen: ProofOnly<SpecMap<PageNumber, Page>> = proof_only(SpecMap<PageNumber, Page>()),
@@ -135,6 +135,8 @@ pub fn Drive.recover(edit self) {
 
   @file.sync()
 }
+
+pub fn Drive.note_mended(edit self, region: Region) { @cut_off.swap_remove(region) }
 
 pub fn Drive.name(self) -> Str { @file.name }
 

@@ -135,7 +135,7 @@ test "a drive that has been cut short isn't called in step, and a resync mends i
       stdout: """
         a: 7 pages, generation 3, no marks
         b: 7 pages, generation 3, no marks, cut short
-        resync needed: 4 of 4 regions to compare
+        resync needed: 4 of 4 regions to copy from a to b
 
         """,
     }

@@ -62,6 +62,16 @@ pub fn check_same_store(first: Drive, second: Drive) {
   }
 }
 
+// The headers' verdict, except that of two level drives, one that has lost more of its end has to
+// catch up. It then can't be used by itself, and come back to lead with its pages missing.
+pub fn judge(first: Drive, second: Drive) -> Verdict {
+  match reunion.judge(first.header, second.header) {
+    :level if first.cut_off.size < second.cut_off.size => :first_leads
+    :level if second.cut_off.size < first.cut_off.size => :second_leads
+    verdict => verdict
+  }
+}
+
 // The regions where the headers say that the drives may differ, and those cut off a file's end. The
 // leading drive's are left out, since marking them would make the other's good copies look stale.
 pub fn regions_to_resync(first: Drive, second: Drive, verdict: Verdict) -> Marks {

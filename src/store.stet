@@ -164,10 +164,19 @@ fn find_drives(paths: [Path]) -> Drives {
 }
 
 fn verdict_on(drives: [Drive]) -> Verdict {
-  claim if drives is [first, second] { result == reunion.judge(first.header, second.header) }
+  claim if drives is [first, second] {
+    by_headers = reunion.judge(first.header, second.header)
+    result == by_headers
+      or by_headers is :level and match result {
+        :first_leads => second.cut_off.size > 0
+        :second_leads => first.cut_off.size > 0
+        else => false
+      }
+  }
+
   claim if drives.size <= 2 { (result is :split | :incomplete) == needs_decision(drives) }
 
-  if drives is [first, second] { return reunion.judge(first.header, second.header) }
+  if drives is [first, second] { return pair.judge(first, second) }
   if drives is [only] and only.header.standing is :behind { :incomplete } else { :level }
 }
 
@@ -368,6 +377,8 @@ fn Store.finish(edit self, region: Region) {
   }
 
   @pending.swap_remove(region)
+  @drives[0].note_mended(region)
+  @drives[1].note_mended(region)
   if @is_catching_up and @pending.is_empty() { @shake_hands(@written) }
 }
 

@@ -374,6 +374,17 @@ test "a drive that was cut short doesn't get to lead while it's being mended" {
   expect text_of(open_both(), 4) == "tape 3"
 }
 
+test "a drive that was cut short is trusted again once it's mended" {
+  bench.create()
+  io.open_to_write("a").resize(5 * 4096)
+  var store = open_both()
+  for region in store.pending.keys() { _ = store.resync(region) }
+  io.rename("b", "unplugged")
+  store.drop_missing()
+  io.rename("unplugged", "b")
+  expect store.rejoin() and store.lagging_drive() is none
+}
+
 type Job = put | get | mend | resync | sweep
 
 test "whatever the store does next, it lets go of a file that has lost its name" {

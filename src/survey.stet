@@ -51,7 +51,7 @@ fn describe(drive: Drive) -> Text {
 
 fn summarize(first: Drive, second: Drive) -> (Health, Text) {
   (first_name, second_name) = (first.name(), second.name())
-  verdict = reunion.judge(first.header, second.header)
+  verdict = pair.judge(first, second)
   count = pair.regions_to_resync(first, second, verdict).size
   regions = "{count} of {first.header.geometry.regions()} regions"
   match verdict {
