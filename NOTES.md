@@ -8,6 +8,19 @@
   different pages, since one inventory change may span several.
 - **What does the inventory look like?** The spec doesn't say, so a page holds any bytes, and an
   inventory edit is the write of one page.
+- **Should a read-only drive that alone has the latest edits still be readable?** The store stops,
+  even for `get`, until that drive can be written or its file is copied to one that can. The
+  alternative is to go on with reads only.
+- **May an answer overwrite good pages?** It's taken to be the one exception to rule 2. `keep` can
+  choose an old backup, or a new drive that was never filled, and then the other's pages are gone.
+  The question says which pages a drive that's behind would lose. The alternative is to refuse it.
+- **Is a page in doubt "still there"?** If the leading drive is lost in a resync, an edit that was
+  saved during that resync may be put in doubt with its region, and only `get --salvage` shows it.
+  Keeping to rule 1 there would take a mark for each page.
+- **Who looks for damage that nobody reads?** Only `scrub` does, and it can't run beside `serve`.
+  The alternative is for `serve` to scrub slowly by itself.
+- **Should two files on one disk be refused?** They aren't, so `replace` into a folder whose drive
+  isn't mounted makes a mirror that protects nothing.
 
 ## Rules that must always hold
 1. An edit that I was told is saved is still there after a kill, a power cut or the loss of one of
@@ -23,10 +36,15 @@
 
 ## Other rules
 - A file that's missing, can't be opened or has no readable header counts as away, and is never
-  written. A drive whose write or sync fails is dropped, and the other goes on if it's up to date.
+  written. A drive whose write or sync fails, or whose file is moved while the store is open, is
+  dropped, and the other goes on if it's up to date.
+- A drive whose file was cut short has to catch up on the regions that it lost. If it has the latest
+  edits it still leads, and `resync` and `serve` look at every region. If it's edited while it's
+  alone or leading, part of the gap may stay hidden until a `scrub`.
 - A drive that can only be read isn't away, so its header still counts. It's dropped at its first
   write. If it alone has the latest edits, the store stops until it can be written again.
-- An interrupted edit may appear on one drive alone, and then be undone if the other is edited first.
+- An interrupted edit may appear on one drive alone, and then be undone if the other is edited
+  first.
 - A drive that's an old copy, as from a backup, is overwritten in full. So to go back to a backup,
   restore both files, and never while the store is open. The store asks first if the copy was
   edited, or is more than 256 generations old. A `put` command takes two generations.
@@ -35,12 +53,16 @@
 - If the only current copy of a page gives a read error, its region stays unsynchronized and the
   resync fails, until the page can be read or is written again. `serve` retries each minute.
 - `resync` and `scrub` exit with 1 if they meet a page that's in doubt.
-- `put` and `get` also spend about 0.1 s on any resync that's due. `status` and `diff` write nothing.
+- `put` and `get` also spend about 0.1 s on any resync that's due. `status` and `diff` write
+  nothing.
 - One program has the store at a time, and another waits up to 10 s. `resync` and `scrub` give way
-  about once a second. `serve` never does, but `replace` works beside it.
+  about once a second, between regions. `serve` never does, but `replace` works beside it: that
+  waits up to 90 s more to see `serve` take the new drive, and otherwise exits with 1.
 - `serve` clears a mark 5 to 10 s after its region's last edit, and other commands as they end. A
   drive that's alone keeps its marks.
-- `serve` looks for an absent drive every 5 s, but not within a minute of last finding it. It refuses
-  a last line that has no newline. At the end of its input it finishes any resync before it exits.
+- `serve` looks for an absent drive every 5 s, but not within a minute of last finding it. It
+  refuses a last line that has no newline. At the end of its input it finishes any resync before it
+  exits.
 - A store's size is fixed. It has up to 2^32 pages, in up to 8,192 regions.
+- If making a drive fails, its file is removed, but a link to it stays.
 - If `create` is killed after the first file is made, `replace` makes the second.
