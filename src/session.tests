@@ -167,6 +167,7 @@ test "replace fails if the session won't fill a drive of that name" with scenari
 }
 
 test "beside a session, replace succeeds just when the new drive gets filled" with scenarios {
+  run_as_written()
   with_store(() => {
     (survivor, dead) = each(("a", "b"), ("b", "a"))
     unplugged = file(dead)
