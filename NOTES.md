@@ -1,31 +1,13 @@
 # Notes
 
 ## Open questions
-- **Should one drive be trusted by itself?** A drive can't know whether the other was changed while
-  it was away. The spec expects edits to go on without a drive, so the store runs on either one, and
-  warns. It may then show old pages, and an edit there leads to the question of which to keep.
-- **Is "which to keep" one whole drive?** It's taken to be. Edits aren't merged, even if they're on
-  different pages, since one inventory change may span several.
-- **What does the inventory look like?** The spec doesn't say, so a page holds any bytes, and an
-  inventory edit is the write of one page.
-- **Should a read-only drive that alone has the latest edits still be readable?** The store stops,
-  even for `get`, until that drive can be written or its file is copied to one that can. The
-  alternative is to go on with reads only.
-- **May an answer overwrite good pages?** It's taken to be the one exception to rule 2. `keep` can
-  choose an old backup, or a new drive that was never filled, and then the other's pages are gone.
-  The question says which pages a drive that's behind would lose. The alternative is to refuse it.
-- **Is a page in doubt "still there"?** If the leading drive is lost in a resync, an edit that was
-  saved during that resync may be put in doubt with its region, and only `get --salvage` shows it.
-  Keeping to rule 1 there would take a mark for each page.
-- **Who looks for damage that nobody reads?** Only `scrub` does, and it can't run beside `serve`.
-  The alternative is for `serve` to scrub slowly by itself.
-- **Should two files on one disk be refused?** They aren't, so `replace` into a folder whose drive
-  isn't mounted makes a mirror that protects nothing.
+None.
 
 ## Rules that must always hold
 1. An edit that I was told is saved is still there after a kill, a power cut or the loss of one of
-   the two drives. One that was interrupted is there whole or not at all.
-2. A stale or damaged page never overwrites a good current one.
+   the two drives. One that was interrupted is there whole or not at all. But if the leading drive
+   is lost in a resync, edits in regions that weren't finished may be in doubt.
+2. A stale or damaged page never overwrites a good current one, unless I choose that with `keep`.
 3. I'm never shown a damaged page, or one that the store knows may be stale, as if it were current.
 4. If both drives were changed while apart, the store stops when they meet, and neither is overwritten
    until I say which to keep.
@@ -33,8 +15,17 @@
 6. A region is marked on the drive before any of its pages is written, so after a crash or a drive's
    absence only the marked regions have to be looked at.
 7. I can go on editing during a resynchronization, and it tells me how far it has got.
+8. A file's being cut short never costs me a page that the store can tell is good and current on
+   either drive.
+9. Once `resync` succeeds or `status` says "in step", neither drive lacks a page that was cut off.
+10. `put PAGE` exits with 0 only if the page is saved.
 
 ## Other rules
+- A lone drive is trusted, with a warning. It can't know whether the other was changed meanwhile, so
+  it may show old pages, and an edit there leads to the question of which to keep.
+- `keep` chooses a whole drive, and may choose an old backup. Edits are never merged.
+- A page holds any bytes, and an inventory edit is the write of one page.
+- For now only `scrub` looks for damage that nobody reads, and it can't run beside `serve`.
 - A file that's missing, can't be opened or has no readable header counts as away, and is never
   written. A drive whose write or sync fails, or whose file is moved while the store is open, is
   dropped, and the other goes on if it's up to date.
