@@ -163,6 +163,17 @@ test "whichever drive is cut short and wherever, a resync leaves two whole ones"
   })
 }
 
+test "an edit past the end of a short drive that leads doesn't hide its gap" with scenarios {
+  with_store(() => {
+    expect run_command("a b put 4 'saline 4'") == CommandResult {}
+    edit_without("a", ["1 x"])
+    cut_short("b", 5 * 4096 + 576)
+    expect run_command("a b put 6 x").exit_code == 0
+    expect run_command("a b resync").exit_code == 0 and run_command("a b status").exit_code == 0
+    expect run_command("b gone get 4").stdout == "saline 4"
+  })
+}
+
 test "whatever fails during a resync, the next one finishes it" with scenarios {
   with_store(() => {
     edit_without("a", ["1 one", "6 two"])
