@@ -39,7 +39,7 @@ pub fn put_and_close(take opened: Store, number: Int, text: Str) {
 // Returns how many pages differed.
 pub fn resync_and_close(take opened: Store) -> Int {
   var differed = 0
-  for region in opened.pending.keys() { differed += opened.resync(region).differed }
+  for region in opened.regions_left().keys() { differed += opened.resync(region).differed }
   opened.close()
   differed
 }

@@ -3,6 +3,9 @@
 // A power cut can tear the block that's being written, and the other drive may not be there
 // afterward. So a page goes to the spare block before it's written in place, and the two copies of
 // the header are written in turn.
+//
+// A write past the end of a file that was cut short would hide the gap. So pages are only written
+// to a file of full size, and a short one gets its size back only once its header tells of the gap.
 import file_details
 import io
 import ./geometry { Geometry, Marks, Region }
@@ -23,8 +26,10 @@ pub type Drive {
   // the one that's less sure to be on the drive, so a power cut can't tear the only good one.
   next_save: u64,
   do_copies_agree: Bool,
-  // The regions that the file was too short for when it was loaded, until they're mended.
+  size: Int,  // The file's, when it was last measured or set.
+  // The regions that may lack pages because the file was cut short, until they're mended.
   pub readonly cut_off: Marks = Set(),
+  saved_cut_regions: u16 = 0,
   // For proofs only: each page as it was last synced or inspected, since `recover`.
   pub readonly seen: ProofOnly<SpecMap<PageNumber, Page>> = proof_only(SpecMap<PageNumber, Page>()),
 }
@@ -46,7 +51,8 @@ pub fn create(path: Path, header: Header, is_in_doubt: Bool = false) {
     fail error
   }
 
-  var drive = Drive { file, header, next_save: 1, do_copies_agree: false }
+  size = full_size(header.geometry)
+  var drive = Drive { file, header, next_save: 1, do_copies_agree: false, size }
   drive.save(header)
 }
 
@@ -95,17 +101,27 @@ pub fn Drive.load(take file: io.File) -> Drive? {
   is_odd_less_sure = odd is none or (even is not none and is_odd_later)
   var next_save = saved.saves + 1
   if even != odd and (next_save % 2 == 1) != is_odd_less_sure { next_save += 1 }
-  cut_off = regions_past_end(file, saved.header.geometry)
-  Drive { file, header: saved.header, next_save, do_copies_agree: even == odd, cut_off }
+
+  geometry = saved.header.geometry
+
+  // If it's unknown, any page may be gone.
+  size = min(file.size() catch _ { 0 }, full_size(geometry))
+  first_cut = min(first_region_past(size, geometry), max(geometry.regions() - saved.cut_regions, 0))
+  Drive {
+    file,
+    header: saved.header,
+    next_save,
+    do_copies_agree: even == odd,
+    size,
+    cut_off: geometry.regions_from(first_cut),
+    saved_cut_regions: saved.cut_regions,
+  }
 }
 
-fn regions_past_end(file: io.File, geometry: Geometry) -> Marks {
-  size = file.size() catch _ { return Set() }  // A missing page is still found when it's read.
+// Returns the first region that a file of that size is too short for, or else how many there are.
+fn first_region_past(size: Int, geometry: Geometry) -> Region {
   whole_pages = max(size - pages_at, 0) / block_size
-  if whole_pages >= geometry.pages { return Set() }
-
-  first = geometry.region_of(whole_pages)
-  Set.of(List.filled_by(geometry.regions() - first, at => first + at))
+  if whole_pages < geometry.pages { geometry.region_of(whole_pages) } else { geometry.regions() }
 }
 
 fn read_header(file: io.File, which: Int) -> SavedHeader? {
@@ -130,13 +146,52 @@ pub fn Drive.recover(edit self) {
     // The write never got as far as the page's place, so nobody was told that it's saved.
     @blank_spare()
   } else {
+    @grow_back()
     @write_in_place(spare)
   }
 
   @file.sync()
 }
 
+// Notices if the file has been cut since it was opened. A write may have landed past the cut, so
+// the size doesn't tell where that was.
+pub fn Drive.note_cut(edit self) {
+  size = @file.size()
+  if size >= @size { return }
+
+  (@size, @cut_off) = (size, @header.geometry.all_regions())
+  @save(@header)
+}
+
+pub fn Drive.check_not_cut(self) {
+  if @file.size() < @size { fail @file.error(:changed) }
+}
+
+fn Drive.is_full_size(self) -> Bool { @size == full_size(@header.geometry) }
+
+fn Drive.grow_back(edit self) {
+  claim before io.File.resize(_, _) { Drive.save returned _ }
+
+  if @is_full_size() { return }
+
+  @save(@header)
+  @check_not_cut()
+  @file.resize(full_size(@header.geometry))
+  @size = full_size(@header.geometry)
+}
+
 pub fn Drive.note_mended(edit self, region: Region) { @cut_off.swap_remove(region) }
+
+// Until this is called, the next run looks again at the regions that have been mended.
+pub fn Drive.save_mended(edit self) {
+  if @cut_regions() < @saved_cut_regions { @save(@header) }
+}
+
+// Counts from the first region that's still cut off to the file's end.
+fn Drive.cut_regions(self) -> u16 {
+  first = @cut_off.keys().min() else return 0
+  u16(@header.geometry.regions() - first)
+}
 
 pub fn Drive.name(self) -> Str { @file.name }
 
@@ -154,13 +209,19 @@ pub fn Drive.save(edit self, header: Header) {
   claim if succeeds { io.File.sync.calls.size == 2 and io.File.sync never failed }
 
   // Both copies are written, and each is synced before the other is touched.
-  spec saved = SavedHeader { header, saves: (old @next_save) }
+  spec saved = SavedHeader {
+    header,
+    saves: (old @next_save),
+    cut_regions: (old self).cut_regions(),
+  }
+
   claim before io.File.write_at(_, at, _) { (at == 0 or at == block_size) and is_all_synced() }
   claim if succeeds {
     @was_sent(0, saved.encode()) and @was_sent(block_size, saved.encode()) and is_all_synced()
   }
 
-  block = SavedHeader { header, saves: @next_save }.encode()
+  cut_regions = @cut_regions()
+  block = SavedHeader { header, saves: @next_save, cut_regions }.encode()
   first = Int(@next_save % 2)
   for which in [first, 1 - first] {
     @file.write_at(which * block_size, block)
@@ -168,7 +229,7 @@ pub fn Drive.save(edit self, header: Header) {
   }
 
   @next_save += 1
-  (@header, @do_copies_agree) = (header, true)
+  (@header, @do_copies_agree, @saved_cut_regions) = (header, true, cut_regions)
 }
 
 pub fn Drive.read(self, number: PageNumber) -> Reading {
@@ -212,12 +273,14 @@ pub fn Drive.write(edit self, page: Page) {
   spec block = page.encode((old @header).store)
   claim if succeeds { @was_sent(offset_of(page.number), block) and is_all_synced() }
 
-  // The page's own block isn't touched until the spare has been synced, and no other block is.
+  // The page's own block isn't touched until the spare has been synced, and no other page's is.
   claim before io.File.write_at(_, at, _) {
     at == spare_at
+      or (at < spare_at and not (old self).is_full_size())
       or (at == offset_of(page.number) and (old self).was_sent(spare_at, block) and is_all_synced())
   }
 
+  @grow_back()
   @file.write_at(spare_at, page.encode(@header.store))
   @file.sync()
   @write_in_place(page)
@@ -254,6 +317,7 @@ pub fn Drive.catch_up(edit self, pages: [Page]) {
     }
   }
 
+  @grow_back()
   @blank_spare()
   for page in pages { @write_in_place(page) }
   @file.sync()
@@ -290,7 +354,9 @@ spec fn is_all_synced() -> Bool {
 
 fn Drive.write_in_place(self, page: Page) {
   require @is_marked(page.number)
+  proved require @is_full_size()
 
+  @check_not_cut()
   @file.write_at(offset_of(page.number), page.encode(@header.store))
 }
 
@@ -307,6 +373,8 @@ fn offset_of(number: PageNumber) -> Int {
 
   pages_at + number * block_size
 }
+
+fn full_size(geometry: Geometry) -> Int { pages_at + geometry.pages * block_size }
 
 // What's past the end of a file that has been cut short reads as zeros, which is damage.
 fn read_blocks(file: io.File, at: Int, count: Size) -> List<u8> {

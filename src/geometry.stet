@@ -33,6 +33,10 @@ pub fn Geometry.all_regions(self) -> Marks {
   Set.of(regions)
 }
 
+pub fn Geometry.regions_from(self, first: Region) -> Marks {
+  Set.of(List.filled_by(@regions() - first, at => first + at))
+}
+
 pub fn Geometry.region_of(self, number: PageNumber) -> Region { number / @region_pages }
 
 // Returns the region's first page, and the one after its last.

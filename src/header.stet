@@ -6,6 +6,7 @@
 //     40    a number that rises with each save of the header
 //     48    generation, its tag, and the proposed tag
 //     72    standing, whether a tag is proposed, and how many earlier tags there are
+//     76    how many regions at the file's end were cut off, and aren't mended yet
 //     1024  the bitmap of marked regions
 //     2048  the earlier tags
 import xxh
@@ -31,8 +32,9 @@ pub data Header {
   marks: Marks = Set(),
 }
 
-// A drive has two copies of its header, and `saves` tells which is the later.
-pub data SavedHeader { header: Header, saves: u64 }
+// A drive has two copies of its header, and `saves` tells which is the later. `cut_regions` is
+// about this file alone, and says nothing of which drive has the later edits.
+pub data SavedHeader { header: Header, saves: u64, cut_regions: u16 = 0 }
 
 pub fn SavedHeader.encode(self) -> List<u8> {
   Header { store, geometry, lineage, standing, marks } = @header
@@ -51,6 +53,7 @@ pub fn SavedHeader.encode(self) -> List<u8> {
   }
 
   block.store_le16(74, u16(lineage.earlier.size))
+  block.store_le16(76, @cut_regions)
   for at, tag in lineage.earlier { block.store_le64(earlier_at + 8 * at, tag) }
   for region in 0..geometry.regions() {
     if marks.has(region) { block[bitmap_at + region / 8] |= bit_of(region) }
@@ -85,7 +88,7 @@ pub fn decode(block: [u8]) -> SavedHeader? {
 
   standing = try Standing.all.get(block[72])
   header = Header { store: block.load_le64(16), geometry, lineage, standing, marks }
-  SavedHeader { header, saves: block.load_le64(40) }
+  SavedHeader { header, saves: block.load_le64(40), cut_regions: block.load_le16(76) }
 }
 
 fn bit_of(region: Size) -> u8 { u8(1) << (region % 8) }

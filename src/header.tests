@@ -5,10 +5,16 @@ test "a header reads back as it was written" (
   standing: Standing,
   marked: List<u16>,
   saves: u64,
+  cut_regions: u16,
 ) {
   geometry = Geometry.usual(pages)
   marks = Set.of(marked.map(region => Int(region) % geometry.regions()))
-  saved = SavedHeader { header: Header { store, geometry, lineage, standing, marks }, saves }
+  saved = SavedHeader {
+    header: Header { store, geometry, lineage, standing, marks },
+    saves,
+    cut_regions,
+  }
+
   expect decode(saved.encode()) == saved
 }
 

@@ -19,6 +19,9 @@ claim never uses Drive.save except [
   Store.save,
   store.give_up_catching_up,
   Drive.recover,
+  Drive.note_cut,
+  Drive.grow_back,
+  Drive.save_mended,
   drive.create,
 ]
 

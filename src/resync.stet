@@ -15,11 +15,6 @@ const short_turn = 100ms
 
 pub type Scope = marked_regions | every_region
 
-// The least that leaves the drives the same.
-pub fn needed_scope(store: Store) -> Scope {
-  if store.is_leader_cut_short() { :every_region } else { :marked_regions }
-}
-
 pub type Pass {
   scope: Scope,
   regions: List<Region>,
@@ -31,7 +26,7 @@ pub type Pass {
 
 pub fn Pass.start(store: Store, scope: Scope) -> Pass {
   regions = match scope {
-    :marked_regions => store.pending
+    :marked_regions => store.regions_left()
     :every_region => store.geometry.all_regions()
   }
 
@@ -49,7 +44,7 @@ pub fn Pass.step(edit self, edit store: Store) {
 
   // Another program may have done this region between two turns.
   region = @regions[@done]
-  if @scope is :every_region or store.pending.has(region) {
+  if @scope is :every_region or store.is_left(region) {
     {
       findings = store.resync(region)
       @differed += findings.differed
@@ -75,11 +70,13 @@ fn Pass.work_for(edit self, edit store: Store, time: Duration) {
 // only if it leaves the drives the same, and has met no page that's in doubt.
 pub fn run(paths: [Path], scope: Scope) {
   claim if succeeds {
-    last Store.close(closed) returned _ and closed.pending.is_empty()
+    last Store.close(closed) returned _
+      and closed.pending.is_empty()
+      and closed.regions_left().is_empty()
   }
 
   var store = open_mirrored(paths)
-  var pass = Pass.start(store, if scope is :every_region { scope } else { needed_scope(store) })
+  var pass = Pass.start(store, scope)
   if pass.is_over() { Monitor.report(:finished(0)) }
   pass.work_for(edit store, turn)
   while not pass.is_over() {
@@ -89,18 +86,18 @@ pub fn run(paths: [Path], scope: Scope) {
     pass.work_for(edit store, turn)
   }
 
-  is_resynced = store.pending.is_empty() and not pass.has_skipped
+  is_resynced = store.regions_left().is_empty() and not pass.has_skipped
   store.close()
   if not is_resynced { fail Problem.not_resynced }
   if pass.in_doubt > 0 { fail Problem.pages_in_doubt(pass.in_doubt) }
 }
 
 pub fn lend_a_hand(edit store: Store) {
-  if store.pending.is_empty() { return }
+  if store.regions_left().is_empty() { return }
 
   var pass = Pass.start(store, :marked_regions)
   pass.work_for(edit store, short_turn)
-  if not pass.is_over() { Monitor.report(:paused(store.pending.size)) }
+  if not pass.is_over() { Monitor.report(:paused(store.regions_left().size)) }
 }
 
 fn open_mirrored(paths: [Path]) -> Store {

@@ -127,13 +127,23 @@ fn Session.answer(edit self, request: Request) -> Text {
       "ok"
     }
     :get(number) => "ok {escapes.encode(@store.get(number))}"
-    :status if not @store.is_mirrored() => "ok one drive"
-    :status if @store.pending.is_empty() => "ok mirrored"
-    :status => "ok resyncing, {@store.pending.size} of {@store.geometry.regions()} regions left"
+    :status => "ok {@status()}"
     :malformed(reason) => "error {reason}"
   } catch problem {
     if problem is not :no_such_page(_) | :no_good_copy(_) | :in_doubt(_) { fail problem }
     "error {problem.message()}"
+  }
+}
+
+fn Session.status(edit self) -> Text {
+  @store.drop_missing()
+  if not @store.is_mirrored() { return "one drive" }
+
+  left = @store.regions_left().size
+  if left == 0 {
+    "mirrored"
+  } else {
+    "resyncing, {left} of {@store.geometry.regions()} regions left"
   }
 }
 
@@ -149,8 +159,8 @@ fn Session.work(edit self) {
     @next_upkeep = Clock.monotonic() + upkeep_interval
   }
 
-  if @pass is none and now >= @next_pass and not @store.pending.is_empty() {
-    @pass = Pass.start(@store, resync.needed_scope(@store))
+  if @pass is none and now >= @next_pass and not @store.regions_left().is_empty() {
+    @pass = Pass.start(@store, :marked_regions)
   }
 
   edit pass = @pass else return

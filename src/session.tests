@@ -15,6 +15,10 @@ fn file(name: Str) -> List<u8> { read_file_bytes(name) else panic("there's no su
 
 fn are_pages_identical() -> Bool { file("a")[3 * 4096..] == file("b")[3 * 4096..] }
 
+fn cut_in_place(name: Str, size: Int) {
+  main_host().edit_disk(disk => { disk.files[name].truncate(size) })
+}
+
 fn serve_on_b_alone(input: Str) {
   expect run_command("gone b serve", input: input).exit_code == 0
 }
@@ -125,6 +129,37 @@ test "a drive that leaves and returns catches up with nobody's help" with scenar
     wait(1s)
     expect server.stdout() == "ok\nok one drive\nok mirrored\n" and are_pages_identical()
     expect server.stderr().contains("copying 1 of 20 regions to a")
+  })
+}
+
+test "a file that's cut short while the session has it is mended" with scenarios {
+  with_store(() => {
+    server = start_command("a b serve")
+    server.type_text("put 10 saline 4\n")
+    wait(1s)
+    short = each("a", "b")
+    cut_in_place(short, each(0, 5 * 4096))
+    server.type_text("status\nput 19 x\n")
+    wait(1s)
+    server.close_input()
+    expect server.wait_for_exit(1m) == 0
+    expect server.stdout() == "ok\nok resyncing, 20 of 20 regions left\nok\n"
+    expect run_command("a b status").exit_code == 0 and are_pages_identical()
+    expect run_command("{short} gone get 10").stdout == "saline 4"
+  })
+}
+
+test "a file that's cut at any moment of a resync is whole once one succeeds" with scenarios {
+  run_as_written()
+  with_store(() => {
+    serve_on_b_alone("put 18 one\nput 19 two\n")
+    set_disk_fault(:slow(100ms))
+    resyncing = start_command("a b resync")
+    wait(50ms + 100ms * each(0..40))
+    cut_in_place("a", 5 * 4096)
+    _ = resyncing.wait_for_exit(5m)
+    set_disk_fault(:ok)
+    expect run_command("a b resync").exit_code == 0 and are_pages_identical()
   })
 }
 

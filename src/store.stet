@@ -65,7 +65,13 @@ pub fn Store.open(paths: [Path]) -> Store {
     any pair.find(_, _) returned found { not needs_decision(found.drives) }
   }
 
-  claim never uses files except [files.read, pair.find, io.File.write_at, io.File.sync]
+  claim never uses files except [
+    files.read,
+    pair.find,
+    io.File.write_at,
+    io.File.sync,
+    Drive.grow_back,
+  ]
   claim before Store.start(_, drives, verdict) { verdict == verdict_on(drives) }
   claim if succeeds { result.is_same_outside_pending() }
 
@@ -252,9 +258,14 @@ pub fn Store.lagging_drive(self) -> Text? {
   if @is_catching_up { @drives[1].name() } else { none }
 }
 
-// If so, the drives differ in regions that aren't pending.
-pub fn Store.is_leader_cut_short(self) -> Bool {
-  @is_catching_up and not @drives[0].cut_off.is_empty()
+// The regions that a resync has yet to do.
+pub fn Store.regions_left(self) -> Marks {
+  [first, second] = @drives else return Set()
+  @pending.union(first.cut_off).union(second.cut_off)
+}
+
+pub fn Store.is_left(self, region: Region) -> Bool {
+  @pending.has(region) or @drives.any(drive => drive.cut_off.has(region))
 }
 
 // Returns the page's contents, and mends its other copy if that's damaged or stale.
@@ -291,7 +302,7 @@ pub fn Store.put(edit self, number: PageNumber, contents: Contents) {
 
   // Those files still had their names afterward, so they're the ones that the next run will open.
   claim if succeeds {
-    after Store.write(_, _, _) returned _ { Store.check_names returned _ }
+    after Store.write(_, _, _) returned _ { Store.check_files returned _ }
   }
 
   claim before Store.write(_, _, page) {
@@ -440,17 +451,27 @@ pub fn Store.sweep(edit self) {
     if store.is_mirrored() and store.drives.any(drive => drive.header.marks != marks) {
       store.shake_hands(marks)
     }
+
+    for at, edit drive in store.drives {
+      drive.save_mended() catch error { fail DriveFailure { at, error } }
+    }
   })
 }
 
-// Drops a drive whose file has been moved, removed or replaced. Every other job does that too, so
-// this is for a store that's idle.
+// Drops a drive whose file has been moved, removed or replaced, and notices one that has been cut
+// short. Every other job does that too, so this is for a store that's idle.
 pub fn Store.drop_missing(edit self) {
   @outlast_a_drive((edit _store) => {})
 }
 
-// Reads and writes still succeed in a file that has lost its name.
-fn Store.check_names(self) {
+fn Store.note_cuts(edit self) {
+  for at, edit drive in @drives {
+    drive.note_cut() catch error { fail DriveFailure { at, error } }
+  }
+}
+
+// Reads and writes still succeed in a file that has lost its name, or its end.
+fn Store.check_files(self) {
   claim if succeeds {
     every drive in @drives {
       any Drive.check_is_at(checked, _) returned _ { identical(checked, drive) }
@@ -460,7 +481,12 @@ fn Store.check_names(self) {
   for at, drive in @drives {
     path =
       @paths.first_where(path => path.display() == drive.name()) else panic("a drive has no path")
-    drive.check_is_at(path) catch error { fail DriveFailure { at, error } }
+    {
+      drive.check_is_at(path)
+      drive.check_not_cut()
+    } catch error {
+      fail DriveFailure { at, error }
+    }
   }
 }
 
@@ -475,7 +501,13 @@ pub fn Store.rejoin(edit self) -> Bool {
     }
   }
 
-  claim never uses files except [files.read, pair.find, io.File.write_at, io.File.sync]
+  claim never uses files except [
+    files.read,
+    pair.find,
+    io.File.write_at,
+    io.File.sync,
+    Drive.grow_back,
+  ]
   claim before Store.start(_, drives, verdict) { verdict == verdict_on(drives) }
   claim if fails Problem.conflict { @drives.is_empty() }
 
@@ -666,8 +698,8 @@ fn Store.save(edit self, at: Int, header: Header) {
   @drives[at].save(header) catch error { fail DriveFailure { at, error } }
 }
 
-// Does the work. If a drive fails, or its file turns out to have been moved, it's dropped and the
-// work starts again on the other.
+// Does the work. If a drive fails, or its file is moved or cut meanwhile, it's dropped and the work
+// starts again on the other.
 fn Store.outlast_a_drive<T>(
   edit self,
   work: fn(edit Store) -> T fails DriveFailure | Problem,
@@ -677,10 +709,16 @@ fn Store.outlast_a_drive<T>(
 
     if @drives.is_empty() { fail Problem.no_drive }
     {
+      @note_cuts()
       outcome = work(edit self)
-      @check_names()
+      @check_files()
       return outcome
     } catch DriveFailure { at, error } {
+      // It's dropped either way.
+      if error.reason is :changed {
+        @drives[at].note_cut() catch _ {}
+      }
+
       if not @is_mirrored() or (at == 0 and @is_catching_up) { @stop(:last_drive_failed(error)) }
       @go_on_without(at)
       Monitor.report(:dropped(error))
