@@ -163,6 +163,17 @@ test "whichever drive is cut short and wherever, a resync leaves two whole ones"
   })
 }
 
+test "a whole page of a short drive mends the other's damaged copy" with scenarios {
+  with_store(() => {
+    expect run_command("a b put 2 'tape 3'") == CommandResult {}
+    expect run_command("a b put 6 x") == CommandResult {}
+    cut_short("b", 6 * 4096 + 1696)  // This is in page 3, which shares a region with page 2.
+    damage("a", 2)
+    expect run_command("a b get 2").stdout == "tape 3"
+    expect run_command("a gone get 2").stdout == "tape 3"
+  })
+}
+
 test "an edit past the end of a short drive that leads doesn't hide its gap" with scenarios {
   with_store(() => {
     expect run_command("a b put 4 'saline 4'") == CommandResult {}
