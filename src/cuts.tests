@@ -2,7 +2,7 @@
 // open. Nothing here scrubs, so the store has to keep track of each gap by itself.
 import io
 import system { FakeDisk }
-import ./bench { Recorder, Side, open_both, open_only, put_and_close }
+import ./bench { Recorder, Side, damage, open_both, open_only, put_and_close, text_of }
 import ./event { Monitor }
 import ./pair
 import ./problem { Problem }
@@ -18,33 +18,128 @@ type Jobs = List<Job> where it.size <= 3
 type Delay = Int where 0 <= it < 40  // how many writes and syncs succeed first
 type Ending = closed | killed | power_cut(Delay, luck: u8)
 
-type Step = cut(Side, from: Number) | edit_alone(Side, Number) | run(Jobs, Ending) | resync
+type Step =
+  | cut(Side, from: Number)
+  | damage(Side, Number)
+  | edit_alone(Side, Number)
+  | get_alone(Side, Number)
+  | run(Jobs, Ending)
+  | resync
 
 type Steps = List<Step> where it.size <= 8
 
+// What's known of one page.
+data Known {
+  possible: Set<Text> = Set(),  // The last edit that was saved, and any that were stopped since.
+  trusted: Set<Side> = Set.of([:a, :b]),  // The drives whose copy is sure to be good and current.
+  cut_off: Set<Side> = Set(),
+  is_on_either: Bool = false,  // It's safe, but the model doesn't know on which drive.
+}
+
 type Model {
-  cut_off: Set<(Side, Int)> = Set(),
+  pages: List<Known> = List.filled(7, Known {}),
   leader: Side? = none,  // Only this drive is edited alone, so the two never conflict.
+  unsure: Set<Int> = Set(),  // The regions that were edited alone, or by a run that was stopped.
+  cut_drives: Set<Side> = Set(),  // Only these may refuse an edit.
+  edits: Int = 0,
+}
+
+fn Known.is_safe(self) -> Bool { @is_on_either or not @trusted.is_empty() }
+
+fn Known.lose(edit self, side: Side) {
+  @trusted.swap_remove(side)
+  @is_on_either = false
+}
+
+// In an unsure region, the drive that follows may have missed an edit. But it can't have missed one
+// of a page that the leader had already lost to a cut.
+fn Model.distrust_follower(edit self) {
+  leader = @leader else return
+  for number, edit known in @pages {
+    if not @unsure.has(number / 2) or not known.trusted.has(leader.other()) { continue }
+
+    known.trusted.swap_remove(leader.other())
+    if known.cut_off.has(leader) { known.is_on_either = true }
+  }
+}
+
+fn Model.note_unsure(edit self, number: Number) {
+  @unsure.add(number / 2)
+  @distrust_follower()
 }
 
 fn Model.cut(edit self, side: Side, from: Number) {
   file = io.open_to_write(side.path())
-  file.resize(min(file.size(), (3 + from) * 4096 + from % 2 * 576))
+  file.resize(min(file.size(), (3 + from) * 4096 + (from % 2) * 576))
   file.sync()
-  for number in from..7 { @cut_off.add((side, number)) }
+  @cut_drives.add(side)
+  for edit known in @pages[from..] {
+    known.lose(side)
+    known.cut_off.add(side)
+  }
+}
+
+fn Model.damage(edit self, side: Side, number: Number) {
+  if io.read(side.path()).size < (4 + number) * 4096 { return }
+
+  damage(side.path(), number, is_wiped: true)
+  @pages[number].lose(side)
+  @pages[number].cut_off.swap_remove(side)
+}
+
+// The text nearly fills a block, so that a cut takes some of it.
+fn Model.new_text(edit self) -> Text {
+  @edits += 1
+  "{@edits} ".repeat(1000)
 }
 
 fn Model.edit_alone(edit self, side: Side, number: Number) {
   if @leader == side.other() { return }
 
-  put_and_close(open_only(side.path()), number, "alone") catch Problem.conflict { return }
+  text = @new_text()
+  put_and_close(open_only(side.path()), number, text) catch _ {
+    expect @cut_drives.has(side)
+    return
+  }
+
   @leader = side
+  @note_unsure(number)
+  @pages[number].possible = Set.of([text])
+  @pages[number].trusted = Set.of([side])
 }
 
-fn Model.do_job(edit self, edit opened: Store, job: Job) {
+fn Model.get_alone(self, side: Side, number: Number) {
+  known = @pages[number]
+  if @leader != side.other() and known.trusted.has(side) {
+    expect known.possible.has(text_of(open_only(side.path()), number))
+  }
+}
+
+fn Model.put(edit self, edit opened: Store, number: Number) {
+  text = @new_text()
+  @pages[number].possible.add(text)
+  opened.put(number, text.bytes)
+  @pages[number] = Known { possible: Set.of([text]), cut_off: @pages[number].cut_off }
+  @distrust_follower()
+}
+
+fn Model.get(self, edit opened: Store, number: Number) {
+  contents = opened.get(number) catch Problem.in_doubt(_) {
+    expect not @pages[number].is_safe()
+    return
+  }
+
+  expect @pages[number].possible.has(contents.utf8_lossy())
+}
+
+fn Model.do_job(edit self, edit opened: Store, job: Job, ending: Ending) {
+  if ending is not :closed and job is :put(number) | :get(number) | :resync_region_of(number) {
+    @note_unsure(number)
+  }
+
   match job {
-    :put(number) => opened.put(number, "both".bytes)
-    :get(number) => _ = opened.get(number) catch Problem.in_doubt(_) {}
+    :put(number) => @put(edit opened, number)
+    :get(number) => @get(edit opened, number)
     :resync_region_of(number) => _ = opened.resync(number / 2)
     :cut(side, from) => if Disk.power_loss_after < 0 { @cut(side, from) }
   }
@@ -54,7 +149,7 @@ fn Model.run(edit self, jobs: [Job], ending: Ending) {
   if ending is :power_cut(delay, _) { Disk.power_loss_after = delay }
   {
     var opened = open_both()
-    for job in jobs { @do_job(edit opened, job) }
+    for job in jobs { @do_job(edit opened, job, ending) }
     if ending is not :killed { opened.close() }
   } catch _ {
     expect ending is :power_cut(_, _)
@@ -68,7 +163,10 @@ fn Model.resync(edit self) {
   resync.run(["a", "b"], :marked_regions) catch Problem.pages_in_doubt(_) {}
   Disk.restart(0)
   expect is_in_step()
-  @leader = none
+  (@leader, @unsure, @cut_drives) = (none, Set(), Set())
+  for edit known in @pages {
+    if known.is_safe() { known.trusted = known.trusted.union(known.cut_off) }
+  }
 }
 
 fn is_in_step() -> Bool { survey.status(["a", "b"]).health is :healthy }
@@ -81,25 +179,39 @@ fn play(steps: [Step]) {
   bench.create()
   Disk.garbles_torn_writes = true
   var model = Model {}
+  model.run(List.filled_by(7, number => Job.put(number)), :closed)
   for step in steps + [Step.resync] {
     match step {
       :cut(side, from) => model.cut(side, from)
+      :damage(side, number) => model.damage(side, number)
       :edit_alone(side, number) => model.edit_alone(side, number)
+      :get_alone(side, number) => model.get_alone(side, number)
       :run(jobs, ending) => model.run(jobs, ending)
       :resync => model.resync()
     }
 
     if is_in_step() {
-      for (side, number) in model.cut_off { expect has_page(side, number) }
+      for number, known in model.pages {
+        for side in known.cut_off { expect has_page(side, number) }
+      }
     }
   }
+
+  model.run(List.filled_by(7, number => Job.get(number)), :closed)
 }
 
-test "drives that are in step lack no page that was cut off" (steps: Steps) { play(steps) }
+test "a cut costs no page that can be trusted, and drives in step lack none" (steps: Steps) {
+  play(steps)
+}
 
 test "that's so wherever the power fails in an edit past the end, or in mending the gap" {
   separation: List<Step> = each([], [Step.edit_alone(:a, 0)], [Step.edit_alone(:b, 0)])
+  harm = [Step.cut(:b, 3), :damage(:a, 2)]
+  job = each(Job.put(6), Job.put(4), Job.get(4), Job.resync_region_of(2), Job.resync_region_of(4))
   delay = each(0..40)
-  job = each(Job.put(6), Job.resync_region_of(4))
-  play(separation + [Step.cut(:b, 3), :run([job], :power_cut(delay, u8(delay)))])
+  play(separation + harm + [Step.run([job], :power_cut(delay, u8(delay)))])
+}
+
+test "a short drive that's edited alone doesn't make the other's copies look stale" {
+  play([:cut(:b, 3), :edit_alone(:b, each(0..7))])
 }

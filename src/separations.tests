@@ -76,7 +76,7 @@ fn Model.new_id(edit self) -> Int {
 // Even a meeting that's cut short may tell a drive that it's behind.
 fn Model.begin_meeting(edit self) {
   for side in Side.all {
-    if @may_lead(side) or is_cut_short(side.other()) { @known(side.other()).may_be_behind = true }
+    if @may_lead(side) { @known(side.other()).may_be_behind = true }
   }
 }
 
@@ -183,10 +183,6 @@ fn Model.do_job(edit self, edit opened: Store, job: Job) {
       _ = @bring_together(() => opened.rejoin())
     }
   }
-}
-
-fn is_cut_short(side: Side) -> Bool {
-  Fs.files.get(side.name) is some(contents) and contents.size < (3 + 7) * 4096
 }
 
 fn both_files() -> List<List<u8>?> { Side.all.map(side => copy Fs.files.get(side.name)) }

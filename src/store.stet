@@ -170,16 +170,8 @@ fn find_drives(paths: [Path]) -> Drives {
 }
 
 fn verdict_on(drives: [Drive]) -> Verdict {
-  claim if drives is [first, second] {
-    by_headers = reunion.judge(first.header, second.header)
-    result == by_headers
-      or by_headers is :level and match result {
-        :first_leads => second.cut_off.size > 0
-        :second_leads => first.cut_off.size > 0
-        else => false
-      }
-  }
-
+  // Only the headers say which drive has the later edits.
+  claim if drives is [first, second] { result == reunion.judge(first.header, second.header) }
   claim if drives.size <= 2 { (result is :split | :incomplete) == needs_decision(drives) }
 
   if drives is [first, second] { return pair.judge(first, second) }
