@@ -29,9 +29,11 @@ None.
 - A file that's missing, can't be opened or has no readable header counts as away, and is never
   written. A drive whose write or sync fails, or whose file is moved while the store is open, is
   dropped, and the other goes on if it's up to date.
-- A drive whose file was cut short has to catch up on the regions that it lost. If it has the latest
-  edits it still leads, and `resync` and `serve` look at every region. If it's edited while it's
-  alone or leading, part of the gap may stay hidden until a `scrub`.
+- A cut makes no page stale. A short drive's whole pages count as before, and a resync gives it the
+  rest. Until then it can be read by itself, but not edited. A page that was cut off the leading
+  drive in a marked region is in doubt, since the other drive may have missed an edit of it.
+- A file that's cut while the store is open has every region compared. If that happens in the middle
+  of a read or a write, the drive is also dropped as if it had failed.
 - A drive that can only be read isn't away, so its header still counts. It's dropped at its first
   write. If it alone has the latest edits, the store stops until it can be written again.
 - An interrupted edit may appear on one drive alone, and then be undone if the other is edited

@@ -30,7 +30,8 @@ pub type Drive {
   // The regions that may lack pages because the file was cut short, until they're mended.
   pub readonly cut_off: Marks = Set(),
   saved_cut_regions: u16 = 0,
-  // For proofs only: each page as it was last synced or inspected, since `recover`.
+  // For proofs only: each page as it was last saved or inspected, since `recover`. What `refill`
+  // copies counts once it's inspected.
   pub readonly seen: ProofOnly<SpecMap<PageNumber, Page>> = proof_only(SpecMap<PageNumber, Page>()),
 }
   claim every method except [recover, inspect, write, catch_up] { identical(@seen, old @seen) }
@@ -169,7 +170,7 @@ pub fn Drive.check_not_cut(self) {
 
 fn Drive.is_full_size(self) -> Bool { @size == full_size(@header.geometry) }
 
-fn Drive.grow_back(edit self) {
+pub fn Drive.grow_back(edit self) {
   claim before io.File.resize(_, _) { Drive.save returned _ }
 
   if @is_full_size() { return }
@@ -235,11 +236,7 @@ pub fn Drive.save(edit self, header: Header) {
 pub fn Drive.read(self, number: PageNumber) -> Reading {
   claim if result is :good(page, _) { page.number == number }
 
-  var block = List.filled(block_size, u8(0))
-  size = @file.read_at(offset_of(number), edit block) catch _ { return :unreadable }
-
-  // Even if only its padding was cut off, the block has to be written again.
-  if size < block_size { return :damaged(block.load_le64(0)) }
+  block = read_blocks(@file, offset_of(number), 1) catch _ { return :unreadable }
   page.decode_at(number, block, @header.store)
 }
 
@@ -324,6 +321,36 @@ pub fn Drive.catch_up(edit self, pages: [Page]) {
   @seen = proof_only(with_pages(@seen, pages))
 }
 
+// Copies the pages that the region has lost from a drive whose copies are current. It doesn't need
+// the spare or a mark, since a power cut can only tear a block that was damaged already.
+pub fn Drive.refill(edit self, region: Region, source: Drive) {
+  require @cut_off.has(region)
+
+  claim identical(@header, old @header)
+  claim if succeeds { is_all_synced() }
+
+  // A copy that's good, or may be, is left alone.
+  claim before Drive.write_in_place(_, page) {
+    (any Drive.read(from, asked) returned :damaged(_) {
+      identical(from.file, (old self).file) and asked == page.number
+    })
+      and (any Drive.read(from, _) returned :good(found, _) {
+        identical(from, source) and found == page
+      })
+  }
+
+  @grow_back()
+  @blank_spare()
+  (first, end) = @header.geometry.span(region)
+  for number in first..end {
+    if @read(number) is :damaged(_) and source.read(number) is :good(page, _) {
+      @write_in_place(page)
+    }
+  }
+
+  @file.sync()
+}
+
 spec fn with_pages(seen: SpecMap<PageNumber, Page>, pages: [Page]) -> SpecMap<PageNumber, Page> {
   claim if every at, page in pages { page.number == pages[0].number + at } {
     every number: PageNumber {
@@ -353,7 +380,7 @@ spec fn is_all_synced() -> Bool {
 }
 
 fn Drive.write_in_place(self, page: Page) {
-  require @is_marked(page.number)
+  require @is_marked(page.number) or @cut_off.has(@header.geometry.region_of(page.number))
   proved require @is_full_size()
 
   @check_not_cut()
@@ -376,7 +403,8 @@ fn offset_of(number: PageNumber) -> Int {
 
 fn full_size(geometry: Geometry) -> Int { pages_at + geometry.pages * block_size }
 
-// What's past the end of a file that has been cut short reads as zeros, which is damage.
+// What's past the end of a file that has been cut short reads as zeros, so a page that lost only
+// its padding is still good.
 fn read_blocks(file: io.File, at: Int, count: Size) -> List<u8> {
   var blocks = List.filled(count * block_size, u8(0))
   _ = file.read_at(at, edit blocks)

@@ -29,6 +29,7 @@ claim never uses Drive.write except [Store.write, store.give_up_catching_up]
 claim never uses Store.shake_hands except [Store.start, Store.mark, Store.sweep, Store.finish]
 claim never uses Store.save except [Store.shake_hands, Store.mark]
 claim never uses Drive.catch_up except [Store.resync_pages]
+claim never uses Drive.refill except [Store.refill]
 
 claim never uses files except [
   files.read,
@@ -38,6 +39,8 @@ claim never uses files except [
   Drive.save,
   Drive.write,
   Drive.catch_up,
+  Drive.refill,
+  Drive.grow_back,
   Drive.recover,
 ]
 

@@ -135,7 +135,7 @@ test "a drive that has been cut short isn't called in step, and a resync mends i
       stdout: """
         a: 7 pages, generation 3, no marks
         b: 7 pages, generation 3, no marks, cut short
-        resync needed: 4 of 4 regions to copy from a to b
+        resync needed: 4 of 4 regions to compare
 
         """,
     }
@@ -182,6 +182,23 @@ test "an edit past the end of a short drive that leads doesn't hide its gap" wit
     expect run_command("a b put 6 x").exit_code == 0
     expect run_command("a b resync").exit_code == 0 and run_command("a b status").exit_code == 0
     expect run_command("b gone get 4").stdout == "saline 4"
+  })
+}
+
+test "a short drive that's alone can be read, and edited once it has a partner" with scenarios {
+  with_store(() => {
+    cut_short("b", 9 * 4096)
+    remove_file("a")
+    was = read_file_bytes("b")
+    refused = run_command("a b put 1 x")
+    expect refused.exit_code == 1 and refused.stderr.contains("Reconnect the other drive")
+    expect run_command("a b serve", input: "put 1 x\nget 1\n").stdout.lines()
+      == ["error {Problem.cut_short("b").message()}", "ok gauze 120"]
+    expect read_file_bytes("b") == was
+
+    expect run_command("a b replace").stderr.ends_with("with 1 page in doubt\n")
+    expect run_command("a b put 6 x") == CommandResult {}
+    expect run_command("a b status").exit_code == 0
   })
 }
 

@@ -1,9 +1,7 @@
 // Finds, locks and reads whichever of the drives are there.
 import io
 import ./drive { Drive }
-import ./geometry { Marks }
 import ./problem { Problem }
-import ./reunion { Verdict }
 
 // How long a command waits for another program to finish with the store.
 pub const lock_wait = 10s
@@ -60,27 +58,6 @@ pub fn check_same_store(first: Drive, second: Drive) {
   if first.header.store != second.header.store or first.header.geometry != second.header.geometry {
     fail Problem.different_stores
   }
-}
-
-// The headers' verdict, except that of two level drives, one that has lost more of its end has to
-// catch up. It then can't be used by itself, and come back to lead with its pages missing.
-pub fn judge(first: Drive, second: Drive) -> Verdict {
-  match reunion.judge(first.header, second.header) {
-    :level if first.cut_off.size < second.cut_off.size => :first_leads
-    :level if second.cut_off.size < first.cut_off.size => :second_leads
-    verdict => verdict
-  }
-}
-
-// The regions where the headers say that the drives may differ, and those cut off a file's end. The
-// leading drive's are left out, since marking them would make the other's good copies look stale.
-pub fn regions_to_resync(first: Drive, second: Drive, verdict: Verdict) -> Marks {
-  claim result.has_all(reunion.suspect_regions(first.header, second.header))
-
-  var regions = reunion.suspect_regions(first.header, second.header)
-  if verdict is not :first_leads { regions = regions.union(first.cut_off) }
-  if verdict is not :second_leads { regions = regions.union(second.cut_off) }
-  regions
 }
 
 fn Found.note(edit self, name: Str, reason: Str) { @absences.push(Absence { name, reason }) }

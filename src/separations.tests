@@ -45,6 +45,7 @@ data Known {
   fresh_start: Int = 0,            // This changes when it's kept without having caught up.
   may_have_strayed: Bool = false,  // Only then may it be one side of a conflict.
   may_be_behind: Bool = false,     // Only then may it refuse to run by itself.
+  may_be_short: Bool = false,      // Only then may it refuse an edit when it's alone.
   is_rejected: Bool = false,       // A person has said to keep the other drive.
 }
 
@@ -167,7 +168,7 @@ fn Model.do_job(edit self, edit opened: Store, job: Job) {
   match job {
     :put(number) => @put(edit opened, number)
     :get(number) => @get(edit opened, number)
-    :resync_one_region => if opened.pending.keys().first() is some(region) {
+    :resync_one_region => if opened.regions_left().keys().first() is some(region) {
       _ = opened.resync(region)
     }
     :sweep => opened.sweep()
@@ -283,6 +284,7 @@ fn Model.may_refuse(self, problem: Problem, mishap: Mishap) -> Bool {
     :conflict => @drives.all(known => known.may_have_strayed)
     :in_doubt(number) | :no_good_copy(number) =>
       mishap is :power_cut(_, _) or @in_use.all(side => @known(side).damaged.has(number))
+    :cut_short(_) => @in_use is [side] and @known(side).may_be_short
     :no_drive if not Side.all.all(side => is_there(side)) => true
     else => mishap is not :nothing | :left_open
   }
@@ -341,6 +343,7 @@ fn Model.take_step(edit self, step: Step) {
       file = io.open_to_write(side.path())
       file.resize(min(file.size(), (3 + from) * 4096))
       file.sync()
+      @known(side).may_be_short = true
       for number in from..7 { @known(side).damaged.add(number) }
 
       // Syncs still fail, but lose nothing. Where a file is growing back, what one loses would stay

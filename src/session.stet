@@ -130,7 +130,10 @@ fn Session.answer(edit self, request: Request) -> Text {
     :status => "ok {@status()}"
     :malformed(reason) => "error {reason}"
   } catch problem {
-    if problem is not :no_such_page(_) | :no_good_copy(_) | :in_doubt(_) { fail problem }
+    if problem is not :no_such_page(_) | :no_good_copy(_) | :in_doubt(_) | :cut_short(_) {
+      fail problem
+    }
+
     "error {problem.message()}"
   }
 }

@@ -23,7 +23,7 @@ pub type Store {
   // The drives in use. The first is the primary, which has every saved edit and is written first.
   // There are none once the store has stopped.
   drives: Drives,
-  // The regions where the two drives may differ.
+  // The regions where the two drives may differ, other than by having been cut short.
   pub readonly pending: Marks = Set(),
   // In those regions, the secondary drive may have missed edits.
   is_catching_up: Bool = false,
@@ -174,7 +174,7 @@ fn verdict_on(drives: [Drive]) -> Verdict {
   claim if drives is [first, second] { result == reunion.judge(first.header, second.header) }
   claim if drives.size <= 2 { (result is :split | :incomplete) == needs_decision(drives) }
 
-  if drives is [first, second] { return pair.judge(first, second) }
+  if drives is [first, second] { return reunion.judge(first.header, second.header) }
   if drives is [only] and only.header.standing is :behind { :incomplete } else { :level }
 }
 
@@ -221,7 +221,7 @@ fn Store.start(edit self, take drives: Drives, verdict: Verdict) {
   if verdict is :split | :incomplete { @stop(:conflict) }
 
   @pending = if drives is [first, second] {
-    pair.regions_to_resync(first, second, verdict)
+    reunion.suspect_regions(first.header, second.header)
   } else {
     Set()
   }
@@ -303,6 +303,11 @@ pub fn Store.put(edit self, number: PageNumber, contents: Contents) {
 
   @check_number(number)
   @outlast_a_drive((edit store) => {
+    // The other drive would look stale in this region, and may have the only copies of its pages.
+    if store.drives is [only] and not only.cut_off.is_empty() {
+      fail Problem.cut_short(only.name())
+    }
+
     page = Page { number, generation: store.next_generation(number), contents }
     store.write(0, page)
     if store.is_mirrored() { store.write(1, page) }
@@ -352,6 +357,7 @@ fn Store.resync_region(edit self, region: Region) -> Findings {
     @is_same_outside_pending()
   }
 
+  @refill(region)
   var findings = Findings {}
   (first, end) = @geometry.span(region)
   for from in first..end by pages_per_batch {
@@ -362,6 +368,25 @@ fn Store.resync_region(edit self, region: Region) -> Findings {
   }
 
   findings
+}
+
+// Gives a drive that was cut short the region's pages back, unless the other's may be stale.
+fn Store.refill(edit self, region: Region) {
+  proved require @is_mirrored()
+
+  claim @has_same_pages(old self)
+  claim before Drive.refill(_, _, _) { not (old self).may_be_stale(region) }
+
+  is_stale = @may_be_stale(region)
+  for at in 0..2 {
+    if not @drives[at].cut_off.has(region) { continue }
+
+    @drives.edit_two(at, 1 - at, (edit short, edit other) => {
+      if is_stale { short.grow_back() } else { short.refill(region, other) }
+    }) catch error {
+      fail DriveFailure { at, error }
+    }
+  }
 }
 
 // From here on, the region's mark may be cleared.
@@ -623,6 +648,9 @@ fn Store.mark(edit self, region: Region) {
 
   @written.add(region)
   if @has_marked and @is_marked(region) { return }
+
+  // After a crash, the mark would make the secondary's copies look stale.
+  if @is_catching_up { @refill(region) }
 
   header = @drives[0].header
   marks = header.marks.union(@pending).union(@written)

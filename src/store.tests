@@ -370,7 +370,7 @@ test "a drive that was cut short doesn't get to lead while it's being mended" {
   short: Path = each("a", "b")
   io.open_to_write(short).resize(5 * 4096)
   put_and_close(open_both(), 0, "one")
-  { put_and_close(open_only(short), 0, "two") } catch Problem.conflict {}
+  expect put_and_close(open_only(short), 0, "two") fails Problem.cut_short(_)
   expect text_of(open_both(), 4) == "tape 3"
 }
 
@@ -378,11 +378,21 @@ test "a drive that was cut short is trusted again once it's mended" {
   bench.create()
   io.open_to_write("a").resize(5 * 4096)
   var store = open_both()
-  for region in store.pending.keys() { _ = store.resync(region) }
+  for region in store.regions_left().keys() { _ = store.resync(region) }
   io.rename("b", "unplugged")
   store.drop_missing()
   io.rename("unplugged", "b")
-  expect store.rejoin() and store.lagging_drive() is none
+  expect store.rejoin() and store.lagging_drive() is none and store.regions_left().is_empty()
+}
+
+test "a page that lost only its padding on both drives is still good" {
+  bench.create()
+  put_and_close(open_both(), 6, "tape 3")
+  put_and_close(open_both(), 0, "one")
+  if each(false, true) { put_and_close(open_only("a"), 6, "tape 3") }
+  for side in bench.Side.all { io.open_to_write(side.path()).resize(9 * 4096 + 100) }
+  _ = bench.resync_and_close(open_both())
+  expect is_healthy() and io.read("a").size == 10 * 4096 and text_of(open_both(), 6) == "tape 3"
 }
 
 type Job = put | get | mend | resync | sweep

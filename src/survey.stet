@@ -26,6 +26,7 @@ pub fn status(paths: [Path]) -> Status {
   (health, summary) = match found.drives {
     [] => (Health.at_risk, Problem.no_drive.message())
     [only] if only.header.standing is :behind => (:stopped, unfinished_alone(paths, only.name()))
+    [only] if not only.cut_off.is_empty() => (:at_risk, Problem.cut_short(only.name()).message())
     [_] => (:at_risk, "running on one drive. Reconnect the other, or replace it")
     [first, second, ..] => summarize(first, second)
   }
@@ -51,10 +52,10 @@ fn describe(drive: Drive) -> Text {
 
 fn summarize(first: Drive, second: Drive) -> (Health, Text) {
   (first_name, second_name) = (first.name(), second.name())
-  verdict = pair.judge(first, second)
-  count = pair.regions_to_resync(first, second, verdict).size
+  suspect = reunion.suspect_regions(first.header, second.header)
+  count = suspect.union(first.cut_off).union(second.cut_off).size
   regions = "{count} of {first.header.geometry.regions()} regions"
-  match verdict {
+  match reunion.judge(first.header, second.header) {
     :level if count == 0 => (:healthy, "the drives are in step")
     :level => (:at_risk, "resync needed: {regions} to compare")
     :first_leads =>
@@ -82,7 +83,8 @@ fn describe_keeping(kept: Drive, other: Drive) -> Text {
   choice = "to keep {kept.name()} and overwrite {other.name()}"
   if kept.header.standing is not :behind { return choice }
 
-  "{choice}, which loses pages {page_ranges(kept.header.geometry, kept.header.marks)} on both"
+  lost = page_ranges(kept.header.geometry, kept.header.marks.union(kept.cut_off))
+  "{choice}, which loses pages {lost} on both"
 }
 
 fn unfinished_alone(paths: [Path], name: Str) -> Text {
