@@ -1,7 +1,8 @@
 // These tests run the real main on a simulated machine.
+import file_details
 import server/scenarios {
-  CommandResult, check_all_or_nothing, check_concurrent, power_loss, read_file_bytes, remove_file,
-  run_command, set_disk_fault, start_command, wait, write_file,
+  CommandResult, check_all_or_nothing, check_concurrent, main_host, power_loss, read_file_bytes,
+  remove_file, run_command, set_disk_fault, start_command, wait, write_file,
 }
 
 // Runs a test's commands on a machine that has a store of four regions, in the files a and b.
@@ -257,6 +258,65 @@ test "the status says what a resync would do" with scenarios {
         resync needed: 3 of 4 regions to copy from b to a
 
         """,
+    }
+  })
+}
+
+fn make_read_only(path: Path) {
+  main_host().edit_disk(disk => {
+    with Fs, Disk, FileInfo, FileControl = edit disk {
+      file_details.chmod(path, 0o444) catch _ { panic("there's no such drive") }
+    }
+  })
+}
+
+const advice = "copy the file to a working drive"
+
+test "a read-only drive with the latest edits shows its pages, and refuses an edit" with scenarios {
+  with_store(() => {
+    edit_without("b", ["1 'gauze 90'"])
+    make_read_only("a")
+    was = (read_file_bytes("a"), read_file_bytes("b"))
+    drives = each("a b", "b a", "a gone")
+    expect run_command("{drives} get 1").stdout == "gauze 90"
+    for command in ["put 1 x", "resync", "scrub"] {
+      refused = run_command("{drives} {command}")
+      expect refused.exit_code == 1 and refused.stderr.contains(advice)
+    }
+
+    served = run_command("{drives} serve", input: "put 1 x\nget 1\nstatus\n")
+    expect served.exit_code == 0
+      and served.stdout.lines() is [refusal, "ok gauze 90", status]
+      and refusal.starts_with("error ")
+      and refusal.contains(advice)
+      and status.contains(advice)
+
+    report = run_command("{drives} status")
+    expect report.exit_code == 1 and report.stdout.contains(advice)
+    expect (read_file_bytes("a"), read_file_bytes("b")) == was
+
+    write_file("c", was.0 else [])
+    expect run_command("c b resync").exit_code == 0
+    expect run_command("b gone get 1").stdout == "gauze 90"
+  })
+}
+
+test "a read-only drive with nothing to add isn't called in step" with scenarios {
+  with_store(() => {
+    make_read_only("b")
+    expect run_command("a b status") == CommandResult {
+      exit_code: 1,
+      stdout: """
+        a: 7 pages, generation 3, no marks
+        b: 7 pages, generation 3, no marks, read-only
+        b is read-only, so edits go only to a: copy the file to a working drive, or replace it
+
+        """,
+    }
+
+    expect run_command("a b serve", input: "status\n").stdout == "ok one drive\n"
+    expect run_command("a b put 1 x") == CommandResult {
+      stderr: "mirror: a drive has failed, so going on without it: b: read-only file system\n",
     }
   })
 }
