@@ -316,7 +316,7 @@ test "a read-only drive with nothing to add isn't called in step" with scenarios
 
     expect run_command("a b serve", input: "status\n").stdout == "ok one drive\n"
     expect run_command("a b put 1 x") == CommandResult {
-      stderr: "mirror: a drive has failed, so going on without it: b: read-only file system\n",
+      stderr: "mirror: a drive has failed, so going on without it: b: the disk is read-only\n",
     }
   })
 }
