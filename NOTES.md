@@ -34,8 +34,11 @@ None.
   drive in a marked region is in doubt, since the other drive may have missed an edit of it.
 - A file that's cut while the store is open has every region compared. If that happens in the middle
   of a read or a write, the drive is also dropped as if it had failed.
-- A drive that can only be read isn't away, so its header still counts. It's dropped at its first
-  write. If it alone has the latest edits, the store stops until it can be written again.
+- A drive that can only be read isn't away, so its header still counts. If the other drive has every
+  page and every edit, the read-only one is dropped at its first write. Otherwise nothing is written:
+  `get` and `serve` show the good pages of both, and edits, `resync`, `scrub` and `keep` are refused.
+  `serve` has to be started again once the drive can be written.
+- `get` mends nothing while a read-only drive is in use, and `status` never exits with 0 then.
 - An interrupted edit may appear on one drive alone, and then be undone if the other is edited
   first.
 - A drive that's an old copy, as from a backup, is overwritten in full. So to go back to a backup,

@@ -21,6 +21,7 @@ const pages_per_write = 256
 
 pub type Drive {
   file: io.File,
+  pub readonly is_read_only: Bool = false,
   pub readonly header: Header,
   // The number of the header's next save, whose last bit says which copy to write first. That's
   // the one that's less sure to be on the drive, so a power cut can't tear the only good one.
@@ -34,7 +35,9 @@ pub type Drive {
   // copies counts once it's inspected.
   pub readonly seen: ProofOnly<SpecMap<PageNumber, Page>> = proof_only(SpecMap<PageNumber, Page>()),
 }
-  claim every method except [recover, inspect, write, catch_up] { identical(@seen, old @seen) }
+  claim every method except [forget, recover, inspect, write, catch_up] {
+    identical(@seen, old @seen)
+  }
 
 // Makes a drive whose pages are all empty. It fails with `exists` if the file holds anything but
 // an earlier attempt.
@@ -91,7 +94,7 @@ pub fn is_unfinished(file: io.File) -> Bool {
 }
 
 // Reads the header, and changes nothing. Returns none if neither copy can be read.
-pub fn Drive.load(take file: io.File) -> Drive? {
+pub fn Drive.load(take file: io.File, is_read_only: Bool = false) -> Drive? {
   even = read_header(file, 0)
   odd = read_header(file, 1)
   is_odd_later = odd is some(one) and not (even is some(other) and other.saves >= one.saves)
@@ -110,6 +113,7 @@ pub fn Drive.load(take file: io.File) -> Drive? {
   first_cut = min(first_region_past(size, geometry), max(geometry.regions() - saved.cut_regions, 0))
   Drive {
     file,
+    is_read_only,
     header: saved.header,
     next_save,
     do_copies_agree: even == odd,
@@ -137,7 +141,7 @@ pub fn Drive.recover(edit self) {
   claim identical(@header, old @header)
   claim every number: PageNumber { @seen.get(number) is none }
 
-  @seen = proof_only(SpecMap<PageNumber, Page>())
+  @forget()
   if not @do_copies_agree { @save(@header) }
 
   :good(spare, _) = @read_spare() else return
@@ -154,6 +158,21 @@ pub fn Drive.recover(edit self) {
   @file.sync()
 }
 
+pub fn Drive.forget(edit self) { @seen = proof_only(SpecMap<PageNumber, Page>()) }
+
+// Reads the page that `recover` would leave, for when nothing can be written.
+pub fn Drive.read_as_recovered(self, number: PageNumber) -> Reading {
+  in_place = @read(number)
+  if in_place is :good(_, _) or not @is_marked(number) { return in_place }
+
+  spare = @read_spare()
+  if spare.page()?.number == number { spare } else { in_place }
+}
+
+pub fn Drive.note_read_only(edit self) { @is_read_only = true }
+
+pub fn is_read_only_error(error: io.Error) -> Bool { error.reason is :read_only | :denied }
+
 // Notices if the file has been cut since it was opened. A write may have landed past the cut, so
 // the size doesn't tell where that was.
 pub fn Drive.note_cut(edit self) {
@@ -161,7 +180,7 @@ pub fn Drive.note_cut(edit self) {
   if size >= @size { return }
 
   (@size, @cut_off) = (size, @header.geometry.all_regions())
-  @save(@header)
+  if not @is_read_only { @save(@header) }
 }
 
 pub fn Drive.check_not_cut(self) {
@@ -225,7 +244,7 @@ pub fn Drive.save(edit self, header: Header) {
   block = SavedHeader { header, saves: @next_save, cut_regions }.encode()
   first = Int(@next_save % 2)
   for which in [first, 1 - first] {
-    @file.write_at(which * block_size, block)
+    @write_at(which * block_size, block)
     @file.sync()
   }
 
@@ -278,7 +297,7 @@ pub fn Drive.write(edit self, page: Page) {
   }
 
   @grow_back()
-  @file.write_at(spare_at, page.encode(@header.store))
+  @write_at(spare_at, page.encode(@header.store))
   @file.sync()
   @write_in_place(page)
   @file.sync()
@@ -384,7 +403,12 @@ fn Drive.write_in_place(self, page: Page) {
   proved require @is_full_size()
 
   @check_not_cut()
-  @file.write_at(offset_of(page.number), page.encode(@header.store))
+  @write_at(offset_of(page.number), page.encode(@header.store))
+}
+
+fn Drive.write_at(self, at: Int, block: [u8]) {
+  if @is_read_only { fail @file.error(:read_only) }
+  @file.write_at(at, block)
 }
 
 fn Drive.read_spare(self) -> Reading {
@@ -392,7 +416,7 @@ fn Drive.read_spare(self) -> Reading {
   page.decode(block, @header.store)
 }
 
-fn Drive.blank_spare(self) { @file.write_at(spare_at, [u8(0); block_size]) }
+fn Drive.blank_spare(self) { @write_at(spare_at, [u8(0); block_size]) }
 
 fn offset_of(number: PageNumber) -> Int {
   // No page overlaps the headers, the spare or another page.

@@ -5,6 +5,7 @@ import ./page { PageNumber }
 pub type Event =
   | absent(drive: Text, reason: Text)
   | dropped(io.Error)
+  | read_only(drive: Text)
   | returned(drive: Text)
   | in_doubt(PageNumber)
   | unreadable(PageNumber)
@@ -21,6 +22,7 @@ pub fn Event.message(self) -> Text {
   match self {
     :absent(drive, reason) => "drive {drive} is away: {reason}"
     :dropped(error) => "a drive has failed, so going on without it: {error.unquoted()}"
+    :read_only(drive) => "drive {drive} is read-only"
     :returned(drive) => "drive {drive} is back"
     :in_doubt(number) => "page {number} is in doubt: its latest contents were lost"
     :unreadable(number) =>

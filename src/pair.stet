@@ -2,6 +2,7 @@
 import io
 import ./drive { Drive }
 import ./problem { Problem }
+import ./reunion { Verdict }
 
 // How long a command waits for another program to finish with the store.
 pub const lock_wait = 10s
@@ -44,7 +45,7 @@ pub fn find(paths: [Path], wait: Duration) -> Found {
   lock_all(candidates, wait)
   for candidate in take candidates {
     name = copy candidate.file.name
-    match take Drive.load(take candidate.file) {
+    match take Drive.load(take candidate.file, candidate.is_read_only) {
       some(loaded) => found.drives.push(loaded)
       none => found.note(name, "it has no readable header")
     }
@@ -60,6 +61,22 @@ pub fn check_same_store(first: Drive, second: Drive) {
   }
 }
 
+// Returns the name of a read-only drive that the store can't be edited without, since no drive that
+// can be written has every page and every edit.
+pub fn blocking_drive(drives: [Drive], verdict: Verdict) -> Text? {
+  leader = if verdict is :second_leads { 1 } else { 0 }
+  var blocking: Text? = none
+  for at, each in drives {
+    if each.is_read_only {
+      if blocking is none or at == leader { blocking = each.name() }
+    } else if each.cut_off.is_empty() and (verdict is :level or at == leader) {
+      return none
+    }
+  }
+
+  blocking
+}
+
 fn Found.note(edit self, name: Str, reason: Str) { @absences.push(Absence { name, reason }) }
 
 // Returns the file, and whether it can only be read. A drive that has turned read-only may hold the
@@ -72,7 +89,7 @@ fn open(path: Path) -> (io.File, Bool) {
   claim if fails { io.open never returned _ }
 
   file = io.open_to_write(path, create: false) catch error {
-    if error.reason is not :read_only | :denied { fail error }
+    if not drive.is_read_only_error(error) { fail error }
     return (io.open(path), true)
   }
 

@@ -15,6 +15,7 @@ pub type Problem =
   | nothing_to_replace
   | not_taken
   | last_drive_failed(io.Error)
+  | read_only(drive: Text)
   | cut_short(drive: Text)
   | needs_both_drives
   | not_resynced
@@ -37,6 +38,7 @@ pub fn Problem.message(self) -> Text {
     :not_taken =>
       "that program isn't filling the new drive. Stop it, and run resync with these two files"
     :last_drive_failed(error) => "the only up-to-date drive has failed: {error.unquoted()}"
+    :read_only(drive) => "{drive} is read-only, so nothing can be saved: copy the file to a working drive, and use the copy"
     :cut_short(drive) => "{drive} was cut short, so it can't be edited by itself. Reconnect the other drive, or if that's gone for good, run replace"
     :needs_both_drives => "that needs both drives"
     :not_resynced => "the drives may still differ"

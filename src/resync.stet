@@ -15,6 +15,10 @@ const short_turn = 100ms
 
 pub type Scope = marked_regions | every_region
 
+pub fn is_due(store: Store) -> Bool {
+  store.blocking_drive() is none and not store.regions_left().is_empty()
+}
+
 pub type Pass {
   scope: Scope,
   regions: List<Region>,
@@ -93,7 +97,7 @@ pub fn run(paths: [Path], scope: Scope) {
 }
 
 pub fn lend_a_hand(edit store: Store) {
-  if store.regions_left().is_empty() { return }
+  if not is_due(store) { return }
 
   var pass = Pass.start(store, :marked_regions)
   pass.work_for(edit store, short_turn)
@@ -102,6 +106,7 @@ pub fn lend_a_hand(edit store: Store) {
 
 fn open_mirrored(paths: [Path]) -> Store {
   store = Store.open(paths)
+  store.check_writable()
   if not store.is_mirrored() { fail Problem.needs_both_drives }
   store
 }

@@ -130,7 +130,11 @@ fn Session.answer(edit self, request: Request) -> Text {
     :status => "ok {@status()}"
     :malformed(reason) => "error {reason}"
   } catch problem {
-    if problem is not :no_such_page(_) | :no_good_copy(_) | :in_doubt(_) | :cut_short(_) {
+    if problem is not :no_such_page(_)
+        | :no_good_copy(_)
+        | :in_doubt(_)
+        | :cut_short(_)
+        | :read_only(_) {
       fail problem
     }
 
@@ -140,7 +144,8 @@ fn Session.answer(edit self, request: Request) -> Text {
 
 fn Session.status(edit self) -> Text {
   @store.drop_missing()
-  if not @store.is_mirrored() { return "one drive" }
+  if @store.blocking_drive() is some(name) { return Problem.read_only(name).message() }
+  if not @store.is_mirrored() or @store.has_read_only_drive() { return "one drive" }
 
   left = @store.regions_left().size
   if left == 0 {
@@ -162,7 +167,7 @@ fn Session.work(edit self) {
     @next_upkeep = Clock.monotonic() + upkeep_interval
   }
 
-  if @pass is none and now >= @next_pass and not @store.regions_left().is_empty() {
+  if @pass is none and now >= @next_pass and resync.is_due(@store) {
     @pass = Pass.start(@store, :marked_regions)
   }
 
@@ -170,7 +175,7 @@ fn Session.work(edit self) {
   is_over = {
     pass.step(edit @store)
     pass.is_over()
-  } catch Problem.needs_both_drives {
+  } catch Problem.needs_both_drives | Problem.read_only(_) {
     true
   }
 

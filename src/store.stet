@@ -103,6 +103,10 @@ pub fn keep(paths: [Path], name: Str) -> Bool {
     :level | :first_leads => if not has_both { fail Problem.needs_both_drives }
     :second_leads => fail Problem.out_of_date(name)
     :split | :incomplete => {
+      if pair.blocking_drive(drives, :first_leads) is some(blocking) {
+        fail Problem.read_only(blocking)
+      }
+
       if drives[0].header.standing is :behind {
         give_up_catching_up(edit drives[0]) catch error { fail Problem.last_drive_failed(error) }
       }
@@ -204,7 +208,7 @@ fn Store.start(edit self, take drives: Drives, verdict: Verdict) {
   }
 
   claim if succeeds and @is_mirrored() and verdict is not :level and not @pending.is_empty() {
-    @drives[1].header.standing is :behind
+    @drives[1].header.standing is :behind or @has_read_only_drive()
   }
 
   // Every region where the drives may differ is pending.
@@ -228,8 +232,11 @@ fn Store.start(edit self, take drives: Drives, verdict: Verdict) {
 
   if verdict is :second_leads { drives.reverse() }
   @is_catching_up = drives.size == 2 and verdict is not :level
+  for edit drive in drives { drive.forget() }
   (@drives, @has_marked) = (drives, false)
   @outlast_a_drive((edit store) => {
+    if store.blocking_drive() is some(name) { return Monitor.report(:read_only(name)) }
+
     for at, edit drive in store.drives {
       invariant every done in store.drives[..at] {
         every number: PageNumber { done.seen.get(number) is none }
@@ -250,6 +257,17 @@ pub fn Store.lagging_drive(self) -> Text? {
   if @is_catching_up { @drives[1].name() } else { none }
 }
 
+pub fn Store.has_read_only_drive(self) -> Bool { @drives.any(drive => drive.is_read_only) }
+
+// While there is one, the store can only be read.
+pub fn Store.blocking_drive(self) -> Text? {
+  pair.blocking_drive(@drives, if @is_catching_up { :first_leads } else { :level })
+}
+
+pub fn Store.check_writable(self) {
+  if @blocking_drive() is some(name) { fail Problem.read_only(name) }
+}
+
 // The regions that a resync has yet to do.
 pub fn Store.regions_left(self) -> Marks {
   [first, second] = @drives else return Set()
@@ -263,10 +281,12 @@ pub fn Store.is_left(self, region: Region) -> Bool {
 // Returns the page's contents, and mends its other copy if that's damaged or stale.
 pub fn Store.get(edit self, number: PageNumber) -> Contents {
   claim if succeeds {
-    @primary_page(number) is some(page) and page.contents == result and not page.is_in_doubt
+    last Store.salvage(_, number) returned page and page.contents == result and not page.is_in_doubt
   }
 
-  claim if succeeds { @is_same(number) }
+  claim if succeeds and not @has_read_only_drive() {
+    @primary_page(number) is some(page) and page.contents == result and @is_same(number)
+  }
 
   page = @salvage(number)
   if page.is_in_doubt { fail Problem.in_doubt(number) }
@@ -275,10 +295,27 @@ pub fn Store.get(edit self, number: PageNumber) -> Contents {
 
 // This is like `get`, but it also returns a page that's in doubt.
 pub fn Store.salvage(edit self, number: PageNumber) -> Page {
-  claim if succeeds { @primary_page(number) == result and @is_same(number) }
+  claim if succeeds and not @has_read_only_drive() {
+    @primary_page(number) == result and @is_same(number)
+  }
 
   @check_number(number)
-  @outlast_a_drive((edit store) => store.settle(number).page)
+  @outlast_a_drive((edit store) => {
+    if store.has_read_only_drive() { store.look_up(number) } else { store.settle(number).page }
+  })
+}
+
+// Returns the current page, and mends nothing, since that takes a mark on every drive.
+fn Store.look_up(self, number: PageNumber) -> Page {
+  claim before choice.plan_repair(_, _, _, may_be_stale) { may_be_stale == @is_behind_on(number) }
+  claim if succeeds {
+    last choice.plan_repair returned some(repair) and repair.page == result
+  }
+
+  first = @drives[0].read_as_recovered(number)
+  second = if @is_mirrored() { @drives[1].read_as_recovered(number) } else { Reading.unreadable }
+  planned = choice.plan_repair(number, first, second, @may_be_stale(@geometry.region_of(number)))
+  planned?.page else fail Problem.no_good_copy(number)
 }
 
 // When this returns, the page is durable on every drive in use.
@@ -303,6 +340,8 @@ pub fn Store.put(edit self, number: PageNumber, contents: Contents) {
 
   @check_number(number)
   @outlast_a_drive((edit store) => {
+    store.check_writable()
+
     // The other drive would look stale in this region, and may have the only copies of its pages.
     if store.drives is [only] and not only.cut_off.is_empty() {
       fail Problem.cut_short(only.name())
@@ -341,6 +380,7 @@ pub fn Store.resync(edit self, region: Region) -> Findings {
   }
 
   @outlast_a_drive((edit store) => {
+    store.check_writable()
     if not store.is_mirrored() { fail Problem.needs_both_drives }
     findings = store.resync_region(region)
     store.finish(region)
@@ -462,6 +502,8 @@ pub fn Store.sweep(edit self) {
 
   written = replace(edit @written, Set())
   @outlast_a_drive((edit store) => {
+    if store.blocking_drive() is not none { return }
+
     marks = store.pending.union(written)
 
     // A drive that's alone keeps its marks for the other's return.
@@ -719,7 +761,7 @@ fn Store.save(edit self, at: Int, header: Header) {
 }
 
 // Does the work. If a drive fails, or its file is moved or cut meanwhile, it's dropped and the work
-// starts again on the other.
+// starts again on the other. If the only up-to-date drive turns read-only, it starts again on that.
 fn Store.outlast_a_drive<T>(
   edit self,
   work: fn(edit Store) -> T fails DriveFailure | Problem,
@@ -739,9 +781,16 @@ fn Store.outlast_a_drive<T>(
         @drives[at].note_cut() catch _ {}
       }
 
-      if not @is_mirrored() or (at == 0 and @is_catching_up) { @stop(:last_drive_failed(error)) }
-      @go_on_without(at)
-      Monitor.report(:dropped(error))
+      if @is_mirrored() and (at != 0 or not @is_catching_up) {
+        @go_on_without(at)
+        Monitor.report(:dropped(error))
+      } else if drive.is_read_only_error(error) and not @drives[0].is_read_only {
+        // The job may have left the two drives different.
+        if @is_mirrored() { @go_on_without(1) }
+        @drives[0].note_read_only()
+      } else {
+        @stop(:last_drive_failed(error))
+      }
     }
   }
 }

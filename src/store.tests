@@ -236,7 +236,8 @@ test "if the drive with the latest edits turns read-only, the stale one isn't us
   put_and_close(open_only(leader), 1, "gauze 90")
   make_read_only(leader)
   was = copy Fs.files
-  expect open_both() fails Problem.last_drive_failed(_)
+  expect text_of(open_both(), 1) == "gauze 90"
+  expect put_and_close(open_both(), 1, "gauze 80") fails Problem.read_only(_)
   expect Fs.files == was
 }
 
@@ -246,6 +247,16 @@ test "a read-only drive still has its say in a conflict" {
   put_and_close(open_only("b"), 6, "two")
   make_read_only(each("a", "b"))
   expect open_both() fails Problem.conflict
+}
+
+test "a read-only drive isn't kept, since it couldn't save the answer" {
+  bench.create()
+  put_and_close(open_only("a"), 0, "one")
+  put_and_close(open_only("b"), 6, "two")
+  make_read_only("a")
+  was = copy Fs.files
+  expect keep(["a", "b"], "a") fails Problem.read_only(_)
+  expect Fs.files == was
 }
 
 test "edits go on without a read-only drive that has nothing to add" {

@@ -26,9 +26,10 @@ pub fn status(paths: [Path]) -> Status {
   (health, summary) = match found.drives {
     [] => (Health.at_risk, Problem.no_drive.message())
     [only] if only.header.standing is :behind => (:stopped, unfinished_alone(paths, only.name()))
+    [only] if only.is_read_only => (:at_risk, Problem.read_only(only.name()).message())
     [only] if not only.cut_off.is_empty() => (:at_risk, Problem.cut_short(only.name()).message())
     [_] => (:at_risk, "running on one drive. Reconnect the other, or replace it")
-    [first, second, ..] => summarize(first, second)
+    [_, _, ..] => summarize(found.drives)
   }
 
   lines.push(summary)
@@ -47,15 +48,31 @@ fn describe(drive: Drive) -> Text {
 
   pages = header.geometry.pages.with_noun("page", "pages")
   damage = if drive.cut_off.is_empty() { "" } else { ", cut short" }
-  "{pages}, generation {header.lineage.generation}, {standing}{damage}"
+  access = if drive.is_read_only { ", read-only" } else { "" }
+  "{pages}, generation {header.lineage.generation}, {standing}{damage}{access}"
 }
 
-fn summarize(first: Drive, second: Drive) -> (Health, Text) {
+fn summarize(drives: [Drive]) -> (Health, Text) {
+  claim if result.0 is :healthy {
+    every drive in drives[..2] { not drive.is_read_only and drive.cut_off.is_empty() }
+  }
+
+  (first, second) = (drives[0], drives[1])
+  verdict = reunion.judge(first.header, second.header)
+  if verdict is not :split | :incomplete {
+    if pair.blocking_drive(drives, verdict) is some(name) {
+      return (:at_risk, Problem.read_only(name).message())
+    }
+
+    if first.is_read_only { return (:at_risk, going_on_without(first, second)) }
+    if second.is_read_only { return (:at_risk, going_on_without(second, first)) }
+  }
+
   (first_name, second_name) = (first.name(), second.name())
   suspect = reunion.suspect_regions(first.header, second.header)
   count = suspect.union(first.cut_off).union(second.cut_off).size
   regions = "{count} of {first.header.geometry.regions()} regions"
-  match reunion.judge(first.header, second.header) {
+  match verdict {
     :level if count == 0 => (:healthy, "the drives are in step")
     :level => (:at_risk, "resync needed: {regions} to compare")
     :first_leads =>
@@ -67,6 +84,10 @@ fn summarize(first: Drive, second: Drive) -> (Health, Text) {
     :split | :incomplete =>
       (:stopped, ask("neither drive is sure to have every edit", first, second))
   }
+}
+
+fn going_on_without(read_only: Drive, other: Drive) -> Text {
+  "{read_only.name()} is read-only, so edits go only to {other.name()}: copy the file to a working drive, or replace it"
 }
 
 fn ask(reason: Str, first: Drive, second: Drive) -> Text {
