@@ -461,6 +461,28 @@ test "the question says what's lost by keeping a drive that hasn't caught up" wi
   })
 }
 
+test "a new drive that was never filled can't be kept over a complete one" with scenarios {
+  run_as_written()
+  with_store(() => {
+    server = start_command("a b serve")
+    wait(1s)
+    expect start_command("a c replace").wait_for_exit(5m) == 1
+    server.close_input()
+    expect server.wait_for_exit(1m) == 0
+    for _ in 0..140 { expect run_command("a b put 6 'tape 3'") == CommandResult {} }
+
+    was = (read_file_bytes("a"), read_file_bytes("c"))
+    expect run_command("a c keep c")
+      == refusal(1, "c hasn't caught up on any page, so keeping it would lose them all")
+    expect (read_file_bytes("a"), read_file_bytes("c")) == was
+
+    question = run_command("a c status").stdout
+    expect question.contains("keep a") and not question.contains("keep c")
+    expect run_command("a c keep a").exit_code == 0
+    expect run_command("c gone get 1").stdout == "gauze 120"
+  })
+}
+
 test "a drive that's still catching up isn't copied to a new one" with scenarios {
   with_store(() => {
     edit_without("b", ["1 'gauze 90'"])
