@@ -222,6 +222,11 @@ fn is_asking() -> Bool { survey.status(["a", "b"]).health is :stopped }
 
 fn is_there(side: Side) -> Bool { not (pair.find([side.path()], 0s).drives.is_empty()) }
 
+fn has_no_page(side: Side) -> Bool {
+  header = header_of(side.path())
+  header.standing is :behind and header.marks.size == 4
+}
+
 fn Model.keep(edit self, side: Side) {
   was = both_files()
   if not (is_there(side) and is_asking()) {
@@ -231,6 +236,16 @@ fn Model.keep(edit self, side: Side) {
   }
 
   is_alone = not is_there(side.other())
+  is_refused =
+    not is_alone and has_no_page(side) and header_of(side.other().path()).standing is not :behind
+  is_offered = survey.status(["a", "b"]).text.contains("mirror a b keep {side.name}")
+  expect is_offered == not is_refused
+  if is_refused {
+    expect not (store.keep(["a", "b"], side.name) succeeds)
+    expect both_files() == was
+    return
+  }
+
   @fork_from_backups()
   if @known(side).may_be_behind {
     @known(side).damaged = Set.of(List.filled_by(7, number => number))
@@ -368,7 +383,7 @@ fn Model.finish(edit self, kept: Side) {
     }
   }
 
-  @take_step(:keep(kept, false, :nothing))
+  for answer in [kept, kept.other()] { @take_step(:keep(answer, false, :nothing)) }
   @begin_command()
   var opened = @bring_together(() => open_both())
 
@@ -507,4 +522,9 @@ test "an answer still counts after a power cut undoes giving up on it" {
 test "a new drive has no edits until it has met the other" {
   steps = [edit_alone(:b, 0), :replace(:a, :nothing), :restore(:b)]
   play(Opening.old_copy.steps() + steps, :a)
+}
+
+test "a new drive isn't kept over an old copy of the one that it was made from" {
+  steps = [Step.back_up(:a), edit_both(3), :replace(:b, :nothing), :restore(:a)]
+  play(Opening.in_step.steps() + steps, each(Side.all))
 }

@@ -93,6 +93,14 @@ pub fn keep(paths: [Path], name: Str) -> Bool {
     any pair.find(_, _) returned found { needs_decision(found.drives) }
   }
 
+  // An answer never costs every page while there's a complete drive to keep.
+  claim before give_up_catching_up(kept) {
+    every pair.find(_, _) returned found {
+      (any region in 0..kept.header.geometry.regions() { not kept.header.marks.has(region) })
+        or every drive in found.drives { drive.header.standing is :behind }
+    }
+  }
+
   claim never uses files except [pair.find, Store.new, give_up_catching_up]
 
   var drives = find_drives(paths)
