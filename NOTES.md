@@ -45,7 +45,8 @@ None.
   restore both files, and never while the store is open. The store asks first if the copy was
   edited, or is more than 256 generations old. A `put` command takes two generations.
 - A returning drive is sent every page of each marked region, even those that look the same.
-- `keep` refuses a drive that's merely out of date.
+- `keep` refuses a drive that's merely out of date. If the other drive is there and has caught up,
+  it also refuses one that's still catching up on every page, and the question doesn't offer that.
 - If the only current copy of a page gives a read error, its region stays unsynchronized and the
   resync fails, until the page can be read or is written again. `serve` retries each minute.
 - `resync` and `scrub` exit with 1 if they meet a page that's in doubt.

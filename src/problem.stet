@@ -12,6 +12,7 @@ pub type Problem =
   | conflict
   | not_in_use(Text)
   | out_of_date(Text)
+  | nothing_to_keep(Text)
   | nothing_to_replace
   | not_taken
   | last_drive_failed(io.Error)
@@ -34,6 +35,8 @@ pub fn Problem.message(self) -> Text {
     :conflict => "the store needs a decision before it can go on"
     :not_in_use(name) => "{name} isn't one of the drives that are there"
     :out_of_date(name) => "there's nothing to choose, since only {name} is out of date"
+    :nothing_to_keep(name) =>
+      "{name} hasn't caught up on any page, so keeping it would lose them all"
     :nothing_to_replace => "both drives are there. Take away the one to be replaced first"
     :not_taken =>
       "that program isn't filling the new drive. Stop it, and run resync with these two files"

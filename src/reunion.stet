@@ -59,6 +59,13 @@ fn has_news(drive: Header, other: Header) -> Bool {
       or drive.lineage.is_older_than(other.lineage))
 }
 
+// A drive that's catching up on every page has nothing to offer in place of a complete one.
+pub fn may_keep(kept: Header, other: Header) -> Bool {
+  kept.standing is not :behind
+    or other.standing is :behind
+    or any region in 0..kept.geometry.regions() { not kept.marks.has(region) }
+}
+
 // The regions where the drives may differ. Marks say nothing about a drive that's out of step.
 pub fn suspect_regions(first: Header, second: Header) -> Marks {
   claim if first.lineage.is_in_step_with(second.lineage) {

@@ -111,6 +111,10 @@ pub fn keep(paths: [Path], name: Str) -> Bool {
     :level | :first_leads => if not has_both { fail Problem.needs_both_drives }
     :second_leads => fail Problem.out_of_date(name)
     :split | :incomplete => {
+      if has_both and not reunion.may_keep(drives[0].header, drives[1].header) {
+        fail Problem.nothing_to_keep(name)
+      }
+
       if pair.blocking_drive(drives, :first_leads) is some(blocking) {
         fail Problem.read_only(blocking)
       }

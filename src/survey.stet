@@ -92,12 +92,17 @@ fn going_on_without(read_only: Drive, other: Drive) -> Text {
 
 fn ask(reason: Str, first: Drive, second: Drive) -> Text {
   command = "mirror {shlex.join([first.name(), second.name()])}"
-  """
+  var question = """
     stopped: {reason}. Which should be kept?
       to see the pages that differ: {command} diff
-      {describe_keeping(first, second)}: {command} keep {shlex.quote(first.name())}
-      {describe_keeping(second, first)}: {command} keep {shlex.quote(second.name())}
     """
+  if reunion.may_keep(first.header, second.header) { question.add(offer(command, first, second)) }
+  if reunion.may_keep(second.header, first.header) { question.add(offer(command, second, first)) }
+  question
+}
+
+fn offer(command: Str, kept: Drive, other: Drive) -> Text {
+  "\n  {describe_keeping(kept, other)}: {command} keep {shlex.quote(kept.name())}"
 }
 
 fn describe_keeping(kept: Drive, other: Drive) -> Text {
