@@ -10,12 +10,18 @@ pub type Event =
   | in_doubt(PageNumber)
   | unreadable(PageNumber)
   | started(regions: Int, of: Int, lagging_drive: Text?)
+  | giving_up(regions: Int, of: Int, drive: Text)
   | progress(done: Int, total: Int)
   | paused(left: Int)
   | finished(differed: Int)
 
 pub port Monitor {
   report(event: Event)
+}
+
+// Call this after each region. It reports only when the percentage changes.
+pub fn report_progress(done: Int, total: Int) {
+  if 100 * done / total > 100 * (done - 1) / total { Monitor.report(:progress(done, total)) }
 }
 
 pub fn Event.message(self) -> Text {
@@ -29,6 +35,8 @@ pub fn Event.message(self) -> Text {
       "page {number} can't be read, so its region is skipped. If that lasts, write the page again"
     :started(regions, of, some(drive)) => "resync: copying {regions} of {of} regions to {drive}"
     :started(regions, of, none) => "resync: comparing {regions} of {of} regions"
+    :giving_up(regions, of, drive) =>
+      "resync: putting {regions} of {of} regions in doubt on {drive}"
     :progress(done, total) => "resync: {100 * done / total}% ({done} of {total} regions)"
     :paused(left) => "resync: paused with {left.with_noun("region", "regions")} to go. The resync command finishes it"
     :finished(differed) => "resync: done, {differed.with_noun("page", "pages")} differed"

@@ -421,6 +421,22 @@ test "if the leader is lost in a resync, the rest can be kept, with stale pages 
   })
 }
 
+test "keep reports its progress as it puts pages in doubt" with scenarios {
+  with_store(() => {
+    edit_without("b", ["1 one", "6 two"])
+    expect run_command("a b get 7").exit_code == 1  // This gets no further than the reunion.
+    expect run_command("gone b keep b") == CommandResult {
+      stderr: """
+        mirror: drive gone is away: no such file or folder
+        mirror: resync: putting 2 of 4 regions in doubt on b
+        mirror: resync: 50% (1 of 2 regions)
+        mirror: resync: 100% (2 of 2 regions)
+
+        """,
+    }
+  })
+}
+
 test "a drive that's gone is replaced, and nothing else is" with scenarios {
   with_store(() => {
     expect run_command("a b replace")

@@ -60,8 +60,7 @@ pub fn Pass.step(edit self, edit store: Store) {
   }
 
   @done += 1
-  total = @regions.size
-  if 100 * @done / total > 100 * (@done - 1) / total { Monitor.report(:progress(@done, total)) }
+  event.report_progress(@done, @regions.size)
   if @is_over() and not @has_skipped { Monitor.report(:finished(@differed)) }
 }
 

@@ -146,6 +146,8 @@ fn give_up_catching_up(edit drive: Drive) {
 
   drive.recover()
   header = copy drive.header
+  Monitor.report(:giving_up(header.marks.size, header.geometry.regions(), drive.name()))
+  var done = 0
   for region in header.marks {
     invariant every number in 0..header.geometry.pages {
       its_region = number / header.geometry.region_pages
@@ -153,6 +155,8 @@ fn give_up_catching_up(edit drive: Drive) {
     }
 
     put_in_doubt(edit drive, region)
+    done += 1
+    event.report_progress(done, header.marks.size)
   }
 
   drive.save(Header { ..header, lineage: Lineage.first(lineage.random_tag()), standing: :ahead })
