@@ -56,6 +56,20 @@ test "mistakes are refused" with scenarios {
   })
 }
 
+test "asking for help after the page is a mistake" with scenarios {
+  with_store(() => {
+    expect run_command("a b put 3 {each("-h", "--help")}", input: each("", "gauze 5"))
+      == refusal(2, "nothing was saved. Put -- before a TEXT that looks like an option")
+    expect run_command("a b get 3") == CommandResult {}
+
+    help = run_command(each("a b put -h", "a b put --help", "a b get 3 -h", "--help"))
+    expect help.exit_code == 0 and help.stdout.starts_with("usage: mirror") and help.stderr == ""
+
+    expect run_command("a b put 4 -- -h") == CommandResult {}
+    expect run_command("a b get 4") == CommandResult { stdout: "-h" }
+  })
+}
+
 test "edits go on without a drive, with a warning" with scenarios {
   with_store(() => {
     without("a", () => {
