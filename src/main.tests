@@ -70,6 +70,28 @@ test "asking for help after the page is a mistake" with scenarios {
   })
 }
 
+table Word | typed: Str {
+  text     | "x"
+  help     | "help"
+  dash     | "-"
+  dashes   | "--"
+  short    | "-h"
+  letters  | "-hh"
+  long     | "--help"
+  version  | "--version"
+  negative | "-3"
+}
+
+type Words = List<Word> where it.size <= 3
+
+test "whatever follows the page, put succeeds only if it saves" (words: Words) with scenarios {
+  with_store(() => {
+    ran = run_command("a b put 1 {words.map(word => word.typed).join(" ")}", input: "piped")
+    is_saved = run_command("a b get 1").stdout != "gauze 120"
+    expect ran.stdout == "" and ran.exit_code == if is_saved { 0 } else { 2 }
+  })
+}
+
 test "edits go on without a drive, with a warning" with scenarios {
   with_store(() => {
     without("a", () => {
