@@ -167,8 +167,21 @@ fn ask_which_to_keep(paths: [Path]) -> u8 {
   complain(survey.Health.stopped.exit_code, "{Problem.conflict.message()}\n{status.text}")
 }
 
+// In `a b help put`, the operands that were counted are the drives.
+fn is_help_after_page(e: cli.Error) -> Bool {
+  e.reason is :help and e.command == "put" and e.operand_count > 0 and Env.args()[2] != "help"
+}
+
 fn main() -> u8 {
-  options = cli.read<Options>("mirror") catch e { return cli.report(e) }
+  options = cli.read<Options>("mirror", prints_help: false) catch e {
+    // Help would exit with 0, as if the page had been saved.
+    if is_help_after_page(e) {
+      return complain(2, "nothing was saved. Put -- before a TEXT that looks like an option")
+    }
+
+    return cli.report(e)
+  }
+
   paths = [options.first.path(), options.second.path()]
   with Monitor = StandardError {} {
     run(paths, options.command) catch failure {

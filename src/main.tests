@@ -62,7 +62,8 @@ test "asking for help after the page is a mistake" with scenarios {
       == refusal(2, "nothing was saved. Put -- before a TEXT that looks like an option")
     expect run_command("a b get 3") == CommandResult {}
 
-    help = run_command(each("a b put -h", "a b put --help", "a b get 3 -h", "--help"))
+    help =
+      run_command(each("a b put -h", "a b put --help", "a b help put", "a b get 3 -h", "--help"))
     expect help.exit_code == 0 and help.stdout.starts_with("usage: mirror") and help.stderr == ""
 
     expect run_command("a b put 4 -- -h") == CommandResult {}
