@@ -88,7 +88,10 @@ fn run(paths: [Path; 2], command: Command) -> u8 {
   }
 
   match command {
-    :create(options) => setup.create(paths[0], paths[1], geometry_for(options))
+    :create(options) => {
+      setup.create(paths[0], paths[1], geometry_for(options))
+      warn_if_on_one_disk(paths)
+    }
     :put(number, text) => {
       contents = contents_from(text)
       visit(paths, (edit opened) => opened.put(number, contents))
@@ -104,6 +107,7 @@ fn run(paths: [Path; 2], command: Command) -> u8 {
     :resync => resync.run(paths, :marked_regions)
     :scrub => resync.run(paths, :every_region)
     :status => {
+      warn_if_on_one_disk(paths)
       status = survey.status(paths)
       Console.print(status.text)
       return status.health.exit_code
@@ -112,6 +116,7 @@ fn run(paths: [Path; 2], command: Command) -> u8 {
     :keep(name) => if store.keep(paths, name) { resync.run(paths, :marked_regions) }
     :replace => {
       setup.replace_drive(paths)
+      warn_if_on_one_disk(paths)
       resync.run(paths, :marked_regions) catch Problem.in_use {
         say("the new drive is ready. Waiting for the program that's using the store to take it")
         setup.wait_for_filling(paths)
@@ -137,6 +142,14 @@ fn visit<T>(paths: [Path], job: fn(edit Store) -> T fails Problem) -> T {
   }
 
   outcome
+}
+
+fn warn_if_on_one_disk(paths: [Path; 2]) {
+  // The command itself reports a file that can't be reached.
+  stats = (io.stat(paths[0]), io.stat(paths[1])) catch _ { return }
+  if stats is (some(first), some(second)) and first.device == second.device {
+    say("both files are on the same disk, so one failure could take both. Is each drive mounted?")
+  }
 }
 
 fn geometry_for(options: Create) -> Geometry {

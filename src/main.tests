@@ -5,10 +5,13 @@ import server/scenarios {
   remove_file, run_command, set_disk_fault, start_command, wait, write_file,
 }
 
+const same_disk = "mirror: both files are on the same disk, so one failure could take both. Is each drive mounted?\n"
+
 // Runs a test's commands on a machine that has a store of four regions, in the files a and b.
 fn with_store(scene: fn()) {
   scenarios.run(main, autostart: false, () => {
-    expect run_command("a b create --pages 7 --region-pages 2") == CommandResult {}
+    expect run_command("a b create --pages 7 --region-pages 2")
+      == CommandResult { stderr: same_disk }
     expect run_command("a b put 1 'gauze 120'") == CommandResult {}
     scene()
   })
@@ -169,6 +172,7 @@ test "a drive that has been cut short isn't called in step, and a resync mends i
   with_store(() => {
     cut_short("b", 4 * 4096)
     expect run_command("a b status") == CommandResult {
+      stderr: same_disk,
       exit_code: 1,
       stdout: """
         a: 7 pages, generation 3, no marks
@@ -253,7 +257,8 @@ test "whatever fails during a resync, the next one finishes it" with scenarios {
 
 test "another command edits the store in the middle of a long resync" with scenarios {
   scenarios.run(main, autostart: false, () => {
-    expect run_command("a b create --pages 40 --region-pages 1") == CommandResult {}
+    expect run_command("a b create --pages 40 --region-pages 1")
+      == CommandResult { stderr: same_disk }
     backup = read_file_bytes("a") else []
     expect run_command("a b put 30 one") == CommandResult {}
     write_file("a", backup)
@@ -274,6 +279,7 @@ test "another command edits the store in the middle of a long resync" with scena
 test "the status says what a resync would do" with scenarios {
   with_store(() => {
     expect run_command("a b status") == CommandResult {
+      stderr: same_disk,
       stdout: """
         a: 7 pages, generation 3, no marks
         b: 7 pages, generation 3, no marks
@@ -288,6 +294,7 @@ test "the status says what a resync would do" with scenarios {
 
     edit_without("a", ["0 one", "3 two", "6 three"])
     expect run_command("a b status") == CommandResult {
+      stderr: same_disk,
       exit_code: 1,
       stdout: """
         a: 7 pages, generation 3, no marks
@@ -342,6 +349,7 @@ test "a read-only drive with nothing to add isn't called in step" with scenarios
   with_store(() => {
     make_read_only("b")
     expect run_command("a b status") == CommandResult {
+      stderr: same_disk,
       exit_code: 1,
       stdout: """
         a: 7 pages, generation 3, no marks
@@ -486,6 +494,22 @@ test "a drive that's gone is replaced, and nothing else is" with scenarios {
     expect run_command("a b replace").exit_code == 0
     expect run_command("a b status").exit_code == 0 and data_pages("a") == data_pages("b")
     expect pages_1_and_6() == ["gauze 120", ""]
+  })
+}
+
+test "create, replace and status warn just when both files are on one disk" with scenarios {
+  scenarios.run(main, autostart: false, () => {
+    is_mounted = each(false, true)
+    write_file("two/label", "the second drive")
+    if is_mounted { main_host().edit_disk(disk => disk.mount("two")) }
+
+    for command in ["two/b create --pages 100", "two/b status", "two/c replace"] {
+      ran = run_command("a {command}")
+      expect ran.exit_code == 0 and ran.stderr.count(same_disk) == if is_mounted { 0 } else { 1 }
+    }
+
+    expect run_command("a two/c put 3 'gauze 120'") == CommandResult {}
+    expect run_command("a gone status").stderr == ""
   })
 }
 

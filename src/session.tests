@@ -6,7 +6,8 @@ import ./main
 
 fn with_store(scene: fn()) {
   scenarios.run(main.main, autostart: false, () => {
-    expect run_command("a b create --pages 20 --region-pages 1") == CommandResult {}
+    created = run_command("a b create --pages 20 --region-pages 1")
+    expect created is CommandResult { exit_code: 0, stdout: "", .. }
     scene()
   })
 }
