@@ -176,6 +176,8 @@ pub fn is_read_only_error(error: io.Error) -> Bool { error.reason is :read_only 
 // Notices if the file has been cut since it was opened. A write may have landed past the cut, so
 // the size doesn't tell where that was.
 pub fn Drive.note_cut(edit self) {
+  claim identical(@header, old @header)
+
   size = @file.size()
   if size >= @size { return }
 
@@ -190,6 +192,7 @@ pub fn Drive.check_not_cut(self) {
 fn Drive.is_full_size(self) -> Bool { @size == full_size(@header.geometry) }
 
 pub fn Drive.grow_back(edit self) {
+  claim identical(@header, old @header)
   claim before io.File.resize(_, _) { Drive.save returned _ }
 
   if @is_full_size() { return }
@@ -204,6 +207,8 @@ pub fn Drive.note_mended(edit self, region: Region) { @cut_off.swap_remove(regio
 
 // Until this is called, the next run looks again at the regions that have been mended.
 pub fn Drive.save_mended(edit self) {
+  claim identical(@header, old @header)
+
   if @cut_regions() < @saved_cut_regions { @save(@header) }
 }
 

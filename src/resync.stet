@@ -16,7 +16,7 @@ const short_turn = 100ms
 pub type Scope = marked_regions | every_region
 
 pub fn is_due(store: Store) -> Bool {
-  store.blocking_drive() is none and not store.regions_left().is_empty()
+  store.is_mirrored() and store.blocking_drive() is none and not store.regions_left().is_empty()
 }
 
 pub type Pass {

@@ -168,7 +168,8 @@ fn Model.do_job(edit self, edit opened: Store, job: Job) {
   match job {
     :put(number) => @put(edit opened, number)
     :get(number) => @get(edit opened, number)
-    :resync_one_region => if opened.regions_left().keys().first() is some(region) {
+    :resync_one_region => if opened.is_mirrored()
+        and opened.regions_left().keys().first() is some(region) {
       _ = opened.resync(region)
     }
     :sweep => opened.sweep()

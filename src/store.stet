@@ -149,6 +149,7 @@ fn give_up_catching_up(edit drive: Drive) {
   Monitor.report(:giving_up(header.marks.size, header.geometry.regions(), drive.name()))
   var done = 0
   for region in header.marks {
+    invariant identical(drive.header, header)
     invariant every number in 0..header.geometry.pages {
       its_region = number / header.geometry.region_pages
       if header.marks.has(its_region) and not _rest.has(its_region) { is_in_doubt(drive, number) }
@@ -248,18 +249,23 @@ fn Store.start(edit self, take drives: Drives, verdict: Verdict) {
 
   if verdict is :second_leads { drives.reverse() }
   @is_catching_up = drives.size == 2 and verdict is not :level
-  for edit drive in drives { drive.forget() }
   (@drives, @has_marked) = (drives, false)
   @outlast_a_drive((edit store) => {
-    if store.blocking_drive() is some(name) { return Monitor.report(:read_only(name)) }
-
+    blocking = store.blocking_drive()
     for at, edit drive in store.drives {
+      invariant every each in store.drives { each.header.geometry == store.geometry }
       invariant every done in store.drives[..at] {
         every number: PageNumber { done.seen.get(number) is none }
       }
 
-      drive.recover() catch error { fail DriveFailure { at, error } }
+      if blocking is none {
+        drive.recover() catch error { fail DriveFailure { at, error } }
+      } else {
+        drive.forget()
+      }
     }
+
+    if blocking is some(name) { return Monitor.report(:read_only(name)) }
 
     // The drive that has returned learns that it's behind, and so can't be used by itself.
     if store.is_catching_up { store.shake_hands(store.pending) }
@@ -286,8 +292,12 @@ pub fn Store.check_writable(self) {
 
 // The regions that a resync has yet to do.
 pub fn Store.regions_left(self) -> Marks {
-  [first, second] = @drives else return Set()
-  @pending.union(first.cut_off).union(second.cut_off)
+  claim result.has_all(@pending)
+  claim every drive in @drives { result.has_all(drive.cut_off) }
+
+  var left = @pending
+  for drive in @drives { left.add_all(drive.cut_off) }
+  left
 }
 
 pub fn Store.is_left(self, region: Region) -> Bool {
@@ -527,10 +537,16 @@ pub fn Store.sweep(edit self) {
       store.shake_hands(marks)
     }
 
-    for at, edit drive in store.drives {
-      drive.save_mended() catch error { fail DriveFailure { at, error } }
-    }
+    store.save_mended()
   })
+}
+
+fn Store.save_mended(edit self) {
+  claim @has_same_pages(old self)
+
+  for at, edit drive in @drives {
+    drive.save_mended() catch error { fail DriveFailure { at, error } }
+  }
 }
 
 // Drops a drive whose file has been moved, removed or replaced, and notices one that has been cut
@@ -540,6 +556,9 @@ pub fn Store.drop_missing(edit self) {
 }
 
 fn Store.note_cuts(edit self) {
+  claim @has_same_pages(old self)
+  claim every at in 0..@drives.size { identical(@drives[at].header, (old @drives)[at].header) }
+
   for at, edit drive in @drives {
     drive.note_cut() catch error { fail DriveFailure { at, error } }
   }
@@ -708,7 +727,7 @@ fn Store.mark(edit self, region: Region) {
   if @has_marked and @is_marked(region) { return }
 
   // After a crash, the mark would make the secondary's copies look stale.
-  if @is_catching_up { @refill(region) }
+  if @is_mirrored() and @is_catching_up { @refill(region) }
 
   header = @drives[0].header
   marks = header.marks.union(@pending).union(@written)
@@ -792,22 +811,27 @@ fn Store.outlast_a_drive<T>(
       @check_files()
       return outcome
     } catch DriveFailure { at, error } {
-      // It's dropped either way.
-      if error.reason is :changed {
-        @drives[at].note_cut() catch _ {}
-      }
-
-      if @is_mirrored() and (at != 0 or not @is_catching_up) {
-        @go_on_without(at)
-        Monitor.report(:dropped(error))
-      } else if drive.is_read_only_error(error) and not @drives[0].is_read_only {
-        // The job may have left the two drives different.
-        if @is_mirrored() { @go_on_without(1) }
-        @drives[0].note_read_only()
-      } else {
-        @stop(:last_drive_failed(error))
-      }
+      @handle_failure(at, error)
     }
+  }
+}
+
+fn Store.handle_failure(edit self, at: Int, error: io.Error) {
+  claim not @is_mirrored() and not (fails Problem.conflict)
+
+  // The next run has to know of a cut, and if this can't be saved, the file's size still tells.
+  if error.reason is :changed {
+    @drives[at].note_cut() catch _ {}
+  }
+
+  if @is_mirrored() and (at != 0 or not @is_catching_up) {
+    @go_on_without(at)
+    Monitor.report(:dropped(error))
+  } else if drive.is_read_only_error(error) and not @drives[0].is_read_only {
+    if @is_mirrored() { @go_on_without(1) }  // The job may have left the two different.
+    @drives[0].note_read_only()
+  } else {
+    @stop(:last_drive_failed(error))
   }
 }
 
