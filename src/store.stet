@@ -726,8 +726,12 @@ fn Store.mark(edit self, region: Region) {
   @written.add(region)
   if @has_marked and @is_marked(region) { return }
 
-  // After a crash, the mark would make the secondary's copies look stale.
-  if @is_mirrored() and @is_catching_up { @refill(region) }
+  // After a crash, the mark would make the secondary's copies look stale, so any that a cut has
+  // taken from the primary are put back first.
+  if @is_mirrored() and @is_catching_up {
+    @check_files()
+    @refill(region)
+  }
 
   header = @drives[0].header
   marks = header.marks.union(@pending).union(@written)

@@ -396,6 +396,17 @@ test "a drive that was cut short is trusted again once it's mended" {
   expect store.rejoin() and store.lagging_drive() is none and store.regions_left().is_empty()
 }
 
+test "a leader that's cut in the middle of a job doesn't mark what it has lost" {
+  bench.create()
+  put_and_close(open_both(), 4, "tape 3")
+  put_and_close(open_only("a"), 0, "one")
+  var store = open_both()
+  io.open_to_write("a").resize(5 * 4096)
+  expect store.settle(4) fails DriveFailure { at: 0, .. }
+  _ = take store
+  expect text_of(open_both(), 4) == "tape 3"
+}
+
 test "a page that lost only its padding on both drives is still good" {
   bench.create()
   put_and_close(open_both(), 6, "tape 3")
