@@ -346,8 +346,9 @@ pub fn Drive.catch_up(edit self, pages: [Page]) {
 }
 
 // Copies the pages that the region has lost from a drive whose copies are current. It doesn't need
-// the spare or a mark, since a power cut can only tear a block that was damaged already.
-pub fn Drive.refill(edit self, region: Region, source: Drive) {
+// the spare or a mark, since a power cut can only tear a block that was damaged already. Returns
+// how many there were.
+pub fn Drive.refill(edit self, region: Region, source: Drive) -> Int {
   require @cut_off.has(region)
 
   claim identical(@header, old @header)
@@ -366,13 +367,16 @@ pub fn Drive.refill(edit self, region: Region, source: Drive) {
   @grow_back()
   @blank_spare()
   (first, end) = @header.geometry.span(region)
+  var copied = 0
   for number in first..end {
     if @read(number) is :damaged(_) and source.read(number) is :good(page, _) {
       @write_in_place(page)
+      copied += 1
     }
   }
 
   @file.sync()
+  copied
 }
 
 spec fn with_pages(seen: SpecMap<PageNumber, Page>, pages: [Page]) -> SpecMap<PageNumber, Page> {

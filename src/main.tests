@@ -182,7 +182,8 @@ test "a drive that has been cut short isn't called in step, and a resync mends i
         """,
     }
 
-    expect run_command("a b resync").exit_code == 0
+    resynced = run_command("a b resync")
+    expect resynced.exit_code == 0 and resynced.stderr.ends_with("done, 6 pages differed\n")
     without("a", () => { expect run_command("a b get 1").stdout == "gauze 120" })
   })
 }

@@ -423,8 +423,7 @@ fn Store.resync_region(edit self, region: Region) -> Findings {
     @is_same_outside_pending()
   }
 
-  @refill(region)
-  var findings = Findings {}
+  var findings = Findings { differed: @refill(region) }
   (first, end) = @geometry.span(region)
   for from in first..end by pages_per_batch {
     // The batches so far are settled, and a later one leaves them alone.
@@ -437,22 +436,26 @@ fn Store.resync_region(edit self, region: Region) -> Findings {
 }
 
 // Gives a drive that was cut short the region's pages back, unless the other's may be stale.
-fn Store.refill(edit self, region: Region) {
+// Returns how many it copied.
+fn Store.refill(edit self, region: Region) -> Int {
   proved require @is_mirrored()
 
   claim @has_same_pages(old self)
   claim before Drive.refill(_, _, _) { not (old self).may_be_stale(region) }
 
   is_stale = @may_be_stale(region)
+  var copied = 0
   for at in 0..2 {
     if not @drives[at].cut_off.has(region) { continue }
 
     @drives.edit_two(at, 1 - at, (edit short, edit other) => {
-      if is_stale { short.grow_back() } else { short.refill(region, other) }
+      if is_stale { short.grow_back() } else { copied += short.refill(region, other) }
     }) catch error {
       fail DriveFailure { at, error }
     }
   }
+
+  copied
 }
 
 // From here on, the region's mark may be cleared.
@@ -730,7 +733,7 @@ fn Store.mark(edit self, region: Region) {
   // taken from the primary are put back first.
   if @is_mirrored() and @is_catching_up {
     @check_files()
-    @refill(region)
+    _ = @refill(region)
   }
 
   header = @drives[0].header
