@@ -179,5 +179,7 @@ fn Session.work(edit self) {
     true
   }
 
-  if is_over { (@pass, @next_pass) = (none, now + retry_interval) }
+  if is_over {
+    (@pass, @next_pass) = (none, if resync.is_due(@store) { now + retry_interval } else { now })
+  }
 }

@@ -135,6 +135,7 @@ test "a drive that leaves and returns catches up with nobody's help" with scenar
 
 test "a file that's cut short while the session has it is mended" with scenarios {
   with_store(() => {
+    if each(false, true) { serve_on_b_alone("put 0 x\n") }  // So another resync has just ended.
     server = start_command("a b serve")
     server.type_text("put 10 saline 4\n")
     wait(1s)

@@ -1,6 +1,6 @@
 #!/bin/sh
-# Uses a store of 256 MB, or of $PAGES pages: a short absence, and then a drive that's replaced
-# while other commands edit.
+# Uses a store of 256 MB, or of $PAGES pages: a short absence, a drive that's replaced while other
+# commands edit, and one that's cut short.
 set -eu
 
 pages=${PAGES:-65536}
@@ -26,6 +26,14 @@ have_same_pages
 mirror scrub 2> progress
 grep -q 'done, 0 pages differed' progress
 mirror status
+
+# A drive is cut in half while it alone has an edit, and is then edited past its end.
+"$PROGRAM" b gone put 1 x
+truncate -s $((pages * 2048)) b
+mirror put "$((last - 1))" x 2> /dev/null
+mirror resync 2> /dev/null
+mirror status
+have_same_pages
 
 rm b
 test "$(mirror get "$last")" = 'saline 9'
