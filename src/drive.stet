@@ -185,7 +185,7 @@ pub fn Drive.note_cut(edit self) {
   if not @is_read_only { @save(@header) }
 }
 
-pub fn Drive.check_not_cut(self) {
+fn Drive.check_not_cut(self) {
   if @file.size() < @size { fail @file.error(:changed) }
 }
 
@@ -220,9 +220,10 @@ fn Drive.cut_regions(self) -> u16 {
 
 pub fn Drive.name(self) -> Str { @file.name }
 
+// Fails if the file has been moved or cut short.
 pub fn Drive.check_is_at(self, path: Path) {
   named = io.stat(path) else fail @file.error(:missing)
-  if not named.is_same_file(@file.stat()) { fail @file.error(:changed) }
+  if not named.is_same_file(@file.stat()) or named.size < @size { fail @file.error(:changed) }
 }
 
 pub fn Drive.is_marked(self, number: PageNumber) -> Bool {

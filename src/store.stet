@@ -578,12 +578,7 @@ fn Store.check_files(self) {
   for at, drive in @drives {
     path =
       @paths.first_where(path => path.display() == drive.name()) else panic("a drive has no path")
-    {
-      drive.check_is_at(path)
-      drive.check_not_cut()
-    } catch error {
-      fail DriveFailure { at, error }
-    }
+    drive.check_is_at(path) catch error { fail DriveFailure { at, error } }
   }
 }
 
