@@ -12,8 +12,8 @@ None.
 4. If both drives were changed while apart, the store stops when they meet, and neither is overwritten
    until I say which to keep.
 5. After a resynchronization, the two drives' data pages are identical.
-6. A region is marked on the drive before any of its pages is written, so after a crash or a drive's
-   absence only the marked regions have to be looked at.
+6. A region is marked on the drive, or recorded there as cut off, before any of its pages is written,
+   so after a crash or a drive's absence only those regions have to be looked at.
 7. I can go on editing during a resynchronization, and it tells me how far it has got.
 8. A file's being cut short never costs me a page that the store can tell is good and current on
    either drive.
@@ -39,6 +39,8 @@ None.
   `get` and `serve` show the good pages of both, and edits, `resync`, `scrub` and `keep` are refused.
   `serve` has to be started again once the drive can be written.
 - `get` mends nothing while a read-only drive is in use, and `status` never exits with 0 then.
+  `serve` answers `status` with the advice to copy the file if edits are refused, and otherwise with
+  `ok one drive`.
 - An interrupted edit may appear on one drive alone, and then be undone if the other is edited
   first.
 - A drive that's an old copy, as from a backup, is overwritten in full. So to go back to a backup,
