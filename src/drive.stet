@@ -106,9 +106,8 @@ pub fn Drive.load(take file: io.File, is_read_only: Bool = false) -> Drive? {
   var next_save = saved.saves + 1
   if even != odd and (next_save % 2 == 1) != is_odd_less_sure { next_save += 1 }
 
+  // If the size can't be read, any page may be gone.
   geometry = saved.header.geometry
-
-  // If it's unknown, any page may be gone.
   size = min(file.size() catch _ { 0 }, full_size(geometry))
   first_cut = min(first_region_past(size, geometry), max(geometry.regions() - saved.cut_regions, 0))
   Drive {
@@ -158,6 +157,7 @@ pub fn Drive.recover(edit self) {
   @file.sync()
 }
 
+// For proofs only. A store that can't write calls this in place of `recover`.
 pub fn Drive.forget(edit self) { @seen = proof_only(SpecMap<PageNumber, Page>()) }
 
 // Reads the page that `recover` would leave, for when nothing can be written.

@@ -26,7 +26,14 @@ claim never uses Drive.save except [
 ]
 
 claim never uses Drive.write except [Store.write, store.give_up_catching_up]
-claim never uses Store.shake_hands except [Store.start, Store.mark, Store.sweep, Store.finish]
+
+claim never uses Store.shake_hands except [
+  Store.prepare_drives,
+  Store.mark,
+  Store.sweep,
+  Store.finish,
+]
+
 claim never uses Store.save except [Store.shake_hands, Store.mark]
 claim never uses Drive.catch_up except [Store.resync_pages]
 claim never uses Drive.refill except [Store.refill]

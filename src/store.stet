@@ -61,17 +61,11 @@ pub fn Store.open(paths: [Path]) -> Store {
     (fails Problem.conflict) == needs_decision(found.drives)
   }
 
-  claim before io.File.write_at(_, _, _) {
+  claim before Store.prepare_drives(_) {
     any pair.find(_, _) returned found { not needs_decision(found.drives) }
   }
 
-  claim never uses files except [
-    files.read,
-    pair.find,
-    io.File.write_at,
-    io.File.sync,
-    Drive.grow_back,
-  ]
+  claim never uses files except [files.read, pair.find, Store.prepare_drives]
   claim before Store.start(_, drives, verdict) { verdict == verdict_on(drives) }
   claim if succeeds { result.is_same_outside_pending() }
 
@@ -215,7 +209,8 @@ fn Store.start(edit self, take drives: Drives, verdict: Verdict) {
 
   claim (fails Problem.conflict) == (verdict is :split | :incomplete)
   claim if fails Problem.conflict { @drives.is_empty() }
-  claim before io.File.write_at(_, _, _) { verdict is not :split | :incomplete }
+  claim before Store.prepare_drives(_) { verdict is not :split | :incomplete }
+  claim never uses files except [Store.prepare_drives]
 
   // The leader is never the one that's overwritten, and the store doesn't go on without it.
   spec leader = (old drives)[if verdict is :second_leads { 1 } else { 0 }]
@@ -250,26 +245,55 @@ fn Store.start(edit self, take drives: Drives, verdict: Verdict) {
   if verdict is :second_leads { drives.reverse() }
   @is_catching_up = drives.size == 2 and verdict is not :level
   (@drives, @has_marked) = (drives, false)
+  @prepare_drives()
+}
+
+// Makes all the writes of a store that's starting, so a conflict mustn't get this far.
+fn Store.prepare_drives(edit self) {
+  claim never uses files except [files.read, io.File.write_at, io.File.sync, Drive.grow_back]
+  claim not (fails Problem.conflict) and @is_same_outside_pending()
+  claim if @is_mirrored() { @is_set_up_as(old self) }
+  claim if succeeds and @is_mirrored() and old @is_catching_up and not @pending.is_empty() {
+    @drives[1].header.standing is :behind or @has_read_only_drive()
+  }
+
+  claim before Store.shake_hands(store, marks) {
+    identical(store.drives[0].header, (old @drives)[0].header) and store.is_same_outside(marks)
+  }
+
+  claim before Store.go_on_without(store, at) {
+    at != 0 or not old @is_catching_up or store.pending.is_empty()
+  }
+
   @outlast_a_drive((edit store) => {
     blocking = store.blocking_drive()
-    for at, edit drive in store.drives {
-      invariant every each in store.drives { each.header.geometry == store.geometry }
-      invariant every done in store.drives[..at] {
-        every number: PageNumber { done.seen.get(number) is none }
-      }
-
-      if blocking is none {
-        drive.recover() catch error { fail DriveFailure { at, error } }
-      } else {
-        drive.forget()
-      }
-    }
-
+    store.recover(may_write: blocking is none)
     if blocking is some(name) { return Monitor.report(:read_only(name)) }
 
     // The drive that has returned learns that it's behind, and so can't be used by itself.
     if store.is_catching_up { store.shake_hands(store.pending) }
   })
+}
+
+fn Store.recover(edit self, may_write: Bool) {
+  claim @is_set_up_as(old self) and @has_same_headers(old self)
+  claim if succeeds {
+    every drive in @drives {
+      every number: PageNumber { drive.seen.get(number) is none }
+    }
+  }
+
+  for at, edit drive in @drives {
+    invariant every done in @drives[..at] {
+      every number: PageNumber { done.seen.get(number) is none }
+    }
+
+    if may_write {
+      drive.recover() catch error { fail DriveFailure { at, error } }
+    } else {
+      drive.forget()
+    }
+  }
 }
 
 pub fn Store.is_mirrored(self) -> Bool { @drives.size == 2 }
@@ -559,8 +583,7 @@ pub fn Store.drop_missing(edit self) {
 }
 
 fn Store.note_cuts(edit self) {
-  claim @has_same_pages(old self)
-  claim every at in 0..@drives.size { identical(@drives[at].header, (old @drives)[at].header) }
+  claim @has_same_pages(old self) and @has_same_headers(old self)
 
   for at, edit drive in @drives {
     drive.note_cut() catch error { fail DriveFailure { at, error } }
@@ -585,7 +608,7 @@ fn Store.check_files(self) {
 // Takes the absent drive back if it's there, and returns whether one was found. If both have been
 // changed, the store stops.
 pub fn Store.rejoin(edit self) -> Bool {
-  claim before io.File.write_at(_, _, _) {
+  claim before Store.prepare_drives(_) {
     any pair.find(_, _) returned found {
       old @drives is [present]
         and found.drives.last() is some(returned)
@@ -593,13 +616,7 @@ pub fn Store.rejoin(edit self) -> Bool {
     }
   }
 
-  claim never uses files except [
-    files.read,
-    pair.find,
-    io.File.write_at,
-    io.File.sync,
-    Drive.grow_back,
-  ]
+  claim never uses files except [files.read, pair.find, Store.prepare_drives]
   claim before Store.start(_, drives, verdict) { verdict == verdict_on(drives) }
   claim if fails Problem.conflict { @drives.is_empty() }
 

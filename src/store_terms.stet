@@ -97,3 +97,8 @@ spec fn Store.has_same_pages(self, was: Store) -> Bool {
   @is_set_up_as(was)
     and every at in 0..@drives.size { identical(@drives[at].seen, was.drives[at].seen) }
 }
+
+spec fn Store.has_same_headers(self, was: Store) -> Bool {
+  @drives.size == was.drives.size
+    and every at in 0..@drives.size { identical(@drives[at].header, was.drives[at].header) }
+}
