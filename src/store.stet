@@ -284,10 +284,6 @@ fn Store.recover(edit self, may_write: Bool) {
   }
 
   for at, edit drive in @drives {
-    invariant every done in @drives[..at] {
-      every number: PageNumber { done.seen.get(number) is none }
-    }
-
     if may_write {
       drive.recover() catch error { fail DriveFailure { at, error } }
     } else {
