@@ -9,11 +9,11 @@ None.
    is lost in a resync, edits in regions that weren't finished may be in doubt.
 2. A stale or damaged page never overwrites a good current one, unless I choose that with `keep`.
 3. I'm never shown a damaged page, or one that the store knows may be stale, as if it were current.
-4. If both drives were changed while apart, the store stops when they meet, and neither is overwritten
-   until I say which to keep.
+4. If both drives were changed while apart, the store stops when they meet, and neither is
+   overwritten until I say which to keep.
 5. After a resynchronization, the two drives' data pages are identical.
-6. A region is marked on the drive, or recorded there as cut off, before any of its pages is written,
-   so after a crash or a drive's absence only those regions have to be looked at.
+6. A region is marked on the drive, or recorded there as cut off, before any of its pages is
+   written, so after a crash or a drive's absence only those regions have to be looked at.
 7. I can go on editing during a resynchronization, and it tells me how far it has got.
 8. A file's being cut short never costs me a page that the store can tell is good and current on
    either drive.
@@ -35,9 +35,9 @@ None.
 - A file that's cut while the store is open has every region compared. If that happens in the middle
   of a read or a write, the drive is also dropped as if it had failed.
 - A drive that can only be read isn't away, so its header still counts. If the other drive has every
-  page and every edit, the read-only one is dropped at its first write. Otherwise nothing is written:
-  `get` and `serve` show the good pages of both, and edits, `resync`, `scrub` and `keep` are refused.
-  `serve` has to be started again once the drive can be written.
+  page and every edit, the read-only one is dropped at its first write. Otherwise nothing is
+  written: `get` and `serve` show the good pages of both, and edits, `resync`, `scrub` and `keep`
+  are refused. `serve` has to be started again once the drive can be written.
 - `get` mends nothing while a read-only drive is in use, and `status` never exits with 0 then.
   `serve` answers `status` with the advice to copy the file if edits are refused, and otherwise with
   `ok one drive`.
