@@ -1,7 +1,10 @@
 # Notes
 
 ## Open questions
-None.
+- Does a `put` over a damaged copy count as mending it? I took it that it doesn't, and nor does
+  putting a page in doubt.
+- Should `health` exit with 1 while a resync is due? The ticket's conditions leave that out, so it
+  doesn't, and only `status` tells.
 
 ## Rules that must always hold
 1. An edit that I was told is saved is still there after a kill, a power cut or the loss of one of
@@ -17,15 +20,34 @@ None.
 7. I can go on editing during a resynchronization, and it tells me how far it has got.
 8. A file's being cut short never costs me a page that the store can tell is good and current on
    either drive.
-9. Once `resync` succeeds or `status` says "in step", neither drive lacks a page that was cut off.
+9. Once `resync` succeeds or `status` says "in step", neither drive lacks a page that was cut off,
+   even if a sync failed while it was being put back.
 10. `put PAGE` exits with 0 only if the page is saved.
+11. `health` never shows a check as finished unless every page has been read on both of today's
+    drives since it began, whatever kills or absences came between.
+12. A check never undoes a saved edit, and never causes the question of which drive to keep.
+13. No page that has been put in doubt is missing from `health` until it's written again.
 
 ## Other rules
 - A lone drive is trusted, with a warning. It can't know whether the other was changed meanwhile, so
   it may show old pages, and an edit there leads to the question of which to keep.
 - `keep` chooses a whole drive, and may choose an old backup. Edits are never merged.
 - A page holds any bytes, and an inventory edit is the write of one page.
-- For now only `scrub` looks for damage that nobody reads, and it can't run beside `serve`.
+- A check waits for a resync, and while a drive is away or read-only. If a resync is stuck on a
+  region, the check goes on with the others. What it can't read is retried each minute, and keeps it
+  from finishing. It prints no progress.
+- A check stops at the end of `serve`'s input, unless that session was sent `scrub`. A kill loses up
+  to 10 s of its work, and of the counts of mended pages.
+- A whole `scrub` also ends a check that `serve` began before it. One with a read-only drive, or
+  that skips a region, doesn't count as a check.
+- Replacing a drive, or overwriting it in full as an old copy, cancels the last check and any that's
+  under way. A check whose time is in the future counts as none.
+- `health` goes by what the drives that are there both vouch for. A copy of a drive that's in step
+  passes for that drive, with the checks and the count that it had when it was copied.
+- Beside `serve`, the `health` command can be 5 s behind. The `health` request isn't, and it calls a
+  drive away if `serve` has dropped it, unless it's read-only. With neither drive, `health` fails.
+- `health` also lists a page that has no good current copy, if the store can't rule out that it was
+  put in doubt. That's any page in a store from before `health`, until its first check.
 - A file that's missing, can't be opened or has no readable header counts as away, and is never
   written. A drive whose write or sync fails, or whose file is moved while the store is open, is
   dropped, and the other goes on if it's up to date.
@@ -52,8 +74,8 @@ None.
 - If the only current copy of a page gives a read error, its region stays unsynchronized and the
   resync fails, until the page can be read or is written again. `serve` retries each minute.
 - `resync` and `scrub` exit with 1 if they meet a page that's in doubt.
-- `put` and `get` also spend about 0.1 s on any resync that's due. `status` and `diff` write
-  nothing.
+- `put` and `get` also spend about 0.1 s on any resync that's due. `status`, `health` and `diff`
+  write nothing.
 - One program has the store at a time, and another waits up to 10 s. `resync` and `scrub` give way
   about once a second, between regions. `serve` never does, but `replace` works beside it: that
   waits up to 90 s more to see `serve` take the new drive, and otherwise exits with 1.
