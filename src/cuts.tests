@@ -215,3 +215,40 @@ test "that's so wherever the power fails in an edit past the end, or in mending 
 test "a short drive that's edited alone doesn't make the other's copies look stale" {
   play([:cut(:b, 3), :edit_alone(:b, each(0..7))])
 }
+
+// Returns the file as it would be after a power cut.
+fn durable_pages(side: Side) -> List<u8> {
+  Disk.restart(0)
+  bench.data_pages(side.path())
+}
+
+test "whichever write or sync fails in mending a gap, a resync succeeds only once it's durable" {
+  bench.create()
+  var model = Model {}
+  model.run(List.filled_by(7, number => Job.put(number)), :closed)
+  if each(false, true) { model.edit_alone(:a, 4) }
+  model.cut(:b, each(2, 3))
+  Disk.failing_changes = [each(0..50)] + each([], [4], [9])
+  for _ in 0..2 {
+    resync.run(["a", "b"], :marked_regions) catch _ {}
+  }
+
+  Disk.failing_changes = []
+  resync.run(["a", "b"], :marked_regions)
+  expect durable_pages(:b) == durable_pages(:a)
+}
+
+test "writing a refill again never costs an edit that's further on" {
+  bench.create()
+  var model = Model {}
+  model.cut(:b, 1)
+  model.run([:put(5)], :closed)
+  Disk.failing_changes = [each(0..6)]
+  expect open_both().resync(1) fails Problem.needs_both_drives
+
+  Disk.power_loss_after = each(0..14)
+  { _ = open_both() } catch _ {}
+  Disk.power_loss_after = -1
+  Disk.restart(each(0..3))
+  model.get_alone(:b, 5)
+}

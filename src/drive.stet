@@ -6,11 +6,13 @@
 //
 // A write past the end of a file that was cut short would hide the gap. So pages are only written
 // to a file of full size, and a short one gets its size back only once its header tells of the gap.
+// Pages that fill the gap can read as good after a failed sync, so the spare block lists them until
+// they're known to be durable.
 import file_details
 import io
 import ./geometry { Geometry, Marks, Region }
 import ./header { Header, SavedHeader }
-import ./page { Page, PageNumber, Reading, block_size }
+import ./page { Page, PageNumber, Reading, block_size, max_listed }
 
 const spare_at = 2 * block_size
 const pages_at = 3 * block_size
@@ -143,7 +145,10 @@ pub fn Drive.recover(edit self) {
   @forget()
   if not @do_copies_agree { @save(@header) }
 
-  :good(spare, _) = @read_spare() else return
+  block = read_blocks(@file, spare_at, 1) catch _ { return }
+  if page.decode_list(block, @header.store) is some(numbers) { return @refill_again(numbers) }
+
+  :good(spare, _) = page.decode(block, @header.store) else return
   if not @is_marked(spare.number) { return }
 
   if @read(spare.number) is :good(in_place, _) and in_place != spare {
@@ -155,6 +160,42 @@ pub fn Drive.recover(edit self) {
   }
 
   @file.sync()
+}
+
+// Writes again the pages of a refill that wasn't seen to be synced.
+fn Drive.refill_again(edit self, numbers: [PageNumber]) {
+  claim identical(@header, old @header)
+
+  if not @cut_off.has(@header.geometry.region_of(numbers[0])) { return }
+
+  pages = numbers.filter_map(number => copy @read(number).page())
+  if not pages.is_empty() {
+    // New space whose sync failed can stay lost, even if it's written again, until it's cut off.
+    @check_not_cut()
+    end = min(@end_without(numbers), @size)
+    @resize(end)
+    @size = end
+    @grow_back()
+    for page in pages { @write_in_place(page) }
+    @file.sync()
+  }
+
+  @blank_spare()
+  @file.sync()
+}
+
+// Returns where the file could be cut, and lose nothing but zeros and some of those pages.
+fn Drive.end_without(self, numbers: [PageNumber]) -> Int {
+  for number in reverse numbers[0]..@header.geometry.pages {
+    if not numbers.has(number) and not @is_blank(number) { return offset_of(number) + block_size }
+  }
+
+  offset_of(numbers[0])
+}
+
+fn Drive.is_blank(self, number: PageNumber) -> Bool {
+  block = read_blocks(@file, offset_of(number), 1) catch _ { return false }
+  block == [u8(0); block_size]
 }
 
 // For proofs only. A store that can't write calls this in place of `recover`.
@@ -346,14 +387,14 @@ pub fn Drive.catch_up(edit self, pages: [Page]) {
   @seen = proof_only(with_pages(@seen, pages))
 }
 
-// Copies the pages that the region has lost from a drive whose copies are current. It doesn't need
-// the spare or a mark, since a power cut can only tear a block that was damaged already. Returns
+// Copies the pages that the region has lost from a drive whose copies are current. It needs no mark
+// and no spare copies, since a power cut can only tear a block that was damaged already. Returns
 // how many there were.
 pub fn Drive.refill(edit self, region: Region, source: Drive) -> Int {
   require @cut_off.has(region)
 
   claim identical(@header, old @header)
-  claim if succeeds { is_all_synced() }
+  claim if succeeds { are_pages_synced() }
 
   // A copy that's good, or may be, is left alone.
   claim before Drive.write_in_place(_, page) {
@@ -366,18 +407,35 @@ pub fn Drive.refill(edit self, region: Region, source: Drive) -> Int {
   }
 
   @grow_back()
-  @blank_spare()
   (first, end) = @header.geometry.span(region)
   var copied = 0
-  for number in first..end {
-    if @read(number) is :damaged(_) and source.read(number) is :good(page, _) {
-      @write_in_place(page)
-      copied += 1
+  for from in first..end by max_listed {
+    var pages = List<Page>()
+    for number in from..min(from + max_listed, end) {
+      if @read(number) is :damaged(_) and source.read(number) is :good(page, _) { pages.push(page) }
     }
+
+    if not pages.is_empty() { @fill_gap(pages) }
+    copied += pages.size
   }
 
-  @file.sync()
+  if copied == 0 { @file.sync() }  // It may have grown back.
   copied
+}
+
+fn Drive.fill_gap(self, pages: [Page]) {
+  proved require @is_full_size()
+
+  // The list is durable before the pages are written, and stays until they're durable too.
+  spec list = page.encode_list(pages.map(page => page.number), @header.store)
+  claim before Drive.write_in_place(_, _) { @was_sent(spare_at, list) and io.File.sync returned _ }
+  claim before Drive.blank_spare(_) { is_all_synced() }
+
+  @write_at(spare_at, page.encode_list(pages.map(page => page.number), @header.store))
+  @file.sync()
+  for page in pages { @write_in_place(page) }
+  @file.sync()
+  @blank_spare()
 }
 
 spec fn with_pages(seen: SpecMap<PageNumber, Page>, pages: [Page]) -> SpecMap<PageNumber, Page> {
@@ -408,6 +466,12 @@ spec fn is_all_synced() -> Bool {
   }
 }
 
+spec fn are_pages_synced() -> Bool {
+  after io.File.write_at(file, at, _) returned _ {
+    at == spare_at or any io.File.sync(synced) returned _ { identical(synced, file) }
+  }
+}
+
 fn Drive.write_in_place(self, page: Page) {
   require @is_marked(page.number) or @cut_off.has(@header.geometry.region_of(page.number))
   proved require @is_full_size()
@@ -419,6 +483,11 @@ fn Drive.write_in_place(self, page: Page) {
 fn Drive.write_at(self, at: Int, block: [u8]) {
   if @is_read_only { fail @file.error(:read_only) }
   @file.write_at(at, block)
+}
+
+fn Drive.resize(self, size: Int) {
+  if @is_read_only { fail @file.error(:read_only) }
+  @file.resize(size)
 }
 
 fn Drive.read_spare(self) -> Reading {

@@ -14,6 +14,7 @@ import xxh
 pub const block_size = 4096
 const label_size = 32
 pub const max_contents_size = block_size - label_size
+pub const max_listed = 256
 
 pub type StoreId = u64
 pub type PageNumber = Int where 0 <= it < 1 << 32
@@ -77,4 +78,18 @@ pub fn decode_at(number: PageNumber, block: [u8], store: StoreId) -> Reading {
   reading = decode(block, store)
   if reading is :good(page, checksum) and page.number != number { return :damaged(checksum) }
   reading
+}
+
+// Makes a block that lists rising page numbers, each less than `max_listed` past the first. Its
+// checksum has another seed, so that it never passes for a page.
+pub fn encode_list(numbers: [PageNumber], store: StoreId) -> List<u8> {
+  offsets = numbers.map(number => u8(number - numbers[0]))
+  Page { number: numbers[0], generation: 0, contents: offsets }.encode(~store)
+}
+
+pub fn decode_list(block: [u8], store: StoreId) -> List<PageNumber>? {
+  require block.size == block_size
+
+  :good(list, _) = decode(block, ~store) else return none
+  list.contents.map(offset => list.number + offset)
 }

@@ -26,3 +26,11 @@ test "zeros, another page and another store's page are all damage" {
   expect decode_at(8, gauze().encode(1), 1) is :damaged(_)
   expect decode_at(7, gauze().encode(2), 1) is :damaged(_)
 }
+
+test "a list of pages reads back, and is never taken for a page" (first: u16, store: StoreId) {
+  numbers: List<PageNumber> = [first, Int(first) + 3, Int(first) + max_listed - 1]
+  block = encode_list(numbers, store)
+  expect decode_list(block, store) == numbers and decode(block, store) is :damaged(_)
+  expect decode_list(Page { number: first, generation: 0, contents: [0] }.encode(store), store)
+    is none
+}

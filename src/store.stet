@@ -250,7 +250,14 @@ fn Store.start(edit self, take drives: Drives, verdict: Verdict) {
 
 // Makes all the writes of a store that's starting, so a conflict mustn't get this far.
 fn Store.prepare_drives(edit self) {
-  claim never uses files except [files.read, io.File.write_at, io.File.sync, Drive.grow_back]
+  claim never uses files except [
+    files.read,
+    io.File.write_at,
+    io.File.sync,
+    Drive.grow_back,
+    Drive.refill_again,
+  ]
+
   claim not (fails Problem.conflict) and @is_same_outside_pending()
   claim if @is_mirrored() { @is_set_up_as(old self) }
   claim if succeeds and @is_mirrored() and old @is_catching_up and not @pending.is_empty() {
@@ -461,7 +468,9 @@ fn Store.refill(edit self, region: Region) -> Int {
   proved require @is_mirrored()
 
   claim @has_same_pages(old self)
-  claim before Drive.refill(_, _, _) { not (old self).may_be_stale(region) }
+  claim before Drive.refill(_, _, source) {
+    not (old self).may_be_stale(region) or source.name() == (old @drives)[0].name()
+  }
 
   is_stale = @may_be_stale(region)
   var copied = 0
@@ -469,7 +478,7 @@ fn Store.refill(edit self, region: Region) -> Int {
     if not @drives[at].cut_off.has(region) { continue }
 
     @drives.edit_two(at, 1 - at, (edit short, edit other) => {
-      if is_stale { short.grow_back() } else { copied += short.refill(region, other) }
+      if is_stale and at == 0 { short.grow_back() } else { copied += short.refill(region, other) }
     }) catch error {
       fail DriveFailure { at, error }
     }
