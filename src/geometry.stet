@@ -1,5 +1,6 @@
 // How many pages a store has, and how they're grouped into regions.
 import ./page { PageNumber }
+import ./ranges { Ranges }
 
 // The bitmap has a bit for each region, and has to fit in the header's block.
 pub const max_regions = 8192
@@ -46,6 +47,16 @@ pub fn Geometry.span(self, region: Region) -> (Int, Int) {
   }
 
   (region * @region_pages, min((region + 1) * @region_pages, @pages))
+}
+
+pub fn Geometry.pages_of(self, regions: Marks) -> Ranges {
+  var pages = Ranges()
+  for region in regions {
+    (first, end) = @span(region)
+    pages.add(first, end)
+  }
+
+  pages
 }
 
 test "each page is in the span of its region" (pages: PageCount, number: PageNumber) {

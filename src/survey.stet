@@ -123,21 +123,7 @@ fn unfinished_alone(paths: [Path], name: Str) -> Text {
 }
 
 // Lists the pages of the marked regions, as in "0-127, 256-319".
-fn page_ranges(geometry: Geometry, marks: Marks) -> Text {
-  var ranges = List<(Int, Int)>()
-  for region in marks.keys().sorted() {
-    (first, end) = geometry.span(region)
-    if edit ranges.last() is some(last) and last.1 == first {
-      last.1 = end
-    } else {
-      ranges.push((first, end))
-    }
-  }
-
-  ranges
-    .map(((first, end)) => if end == first + 1 { "{first}" } else { "{first}-{end - 1}" })
-    .join(", ")
-}
+fn page_ranges(geometry: Geometry, marks: Marks) -> Text { geometry.pages_of(marks).text() }
 
 // Prints both versions of each page that differs, among the regions that a resync would look at.
 pub fn print_differences(paths: [Path]) {
