@@ -37,7 +37,7 @@
   region, the check goes on with the others. What it can't read is retried each minute, and keeps it
   from finishing. It prints no progress.
 - A check stops at the end of `serve`'s input, unless that session was sent `scrub`. A kill loses up
-  to 10 s of its work, and of the counts of mended pages.
+  to 10 s of its work, and of the counts of mended pages. A drive that's dropped loses as much.
 - A whole `scrub` also ends a check that `serve` began before it. One with a read-only drive, or
   that skips a region, doesn't count as a check.
 - Replacing a drive, or overwriting it in full as an old copy, cancels the last check and any that's

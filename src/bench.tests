@@ -3,6 +3,7 @@ import io
 import ./event { Event, Monitor }
 import ./geometry { Geometry }
 import ./header { Header }
+import ./logbook { Logbook }
 import ./pair
 import ./setup
 import ./store { Store }
@@ -47,6 +48,8 @@ pub fn resync_and_close(take opened: Store) -> Int {
 pub fn text_of(take opened: Store, number: Int) -> Text { opened.get(number).utf8_lossy() }
 
 pub fn header_of(path: Path) -> Header { pair.find([path], 0s).drives[0].header }
+
+pub fn logbook_of(path: Path) -> Logbook { pair.find([path], 0s).drives[0].logbook }
 
 pub fn data_pages(path: Path) -> List<u8> { io.read(path)[3 * 4096..] }
 

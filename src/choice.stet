@@ -52,7 +52,13 @@ fn choose(first: Reading, second: Reading, may_be_stale: Bool) -> Choice {
 }
 
 // The page that both drives should hold, and which of them need it written.
-pub data Repair { page: Page, mends_first: Bool, mends_second: Bool }
+pub data Repair {
+  page: Page,
+  mends_first: Bool,
+  mends_second: Bool,
+  // The drive, 0 or 1, whose damaged or unreadable copy is replaced with the other's good one.
+  heals: Int? = none,
+}
 
 // Returns none if it isn't safe to write either drive.
 pub fn plan_repair(
@@ -97,10 +103,17 @@ pub fn plan_repair(
     result is some(repair) and (first.page() == repair.page or second.page() == repair.page)
   }
 
+  // A copy that's merely stale isn't healed, and nor is a page that's put in doubt.
+  claim if result is some(repair) {
+    (repair.heals == 0) == (first.page() is none and second.page() == repair.page)
+      and (repair.heals == 1) == (second.page() is none and first.page() == repair.page)
+  }
+
+  heals: Int? = if first.page() is none { 0 } else if second.page() is none { 1 } else { none }
   match (choose(first, second, may_be_stale), first, second) {
     (:both, :good(page, _), _) => Repair { page, mends_first: false, mends_second: false }
-    (:first, :good(page, _), _) => Repair { page, mends_first: false, mends_second: true }
-    (:second, _, :good(page, _)) => Repair { page, mends_first: true, mends_second: false }
+    (:first, :good(page, _), _) => Repair { page, mends_first: false, mends_second: true, heals }
+    (:second, _, :good(page, _)) => Repair { page, mends_first: true, mends_second: false, heals }
     (:neither, _, _) => Repair {
       page: salvage(number, second),
       mends_first: true,

@@ -12,6 +12,7 @@ import file_details
 import io
 import ./geometry { Geometry, Marks, Region }
 import ./header { Header, SavedHeader }
+import ./logbook { Logbook }
 import ./page { Page, PageNumber, Reading, block_size, max_listed }
 
 const spare_at = 2 * block_size
@@ -33,6 +34,9 @@ pub type Drive {
   // The regions that may lack pages because the file was cut short, until they're mended.
   pub readonly cut_off: Marks = Set(),
   saved_cut_regions: u16 = 0,
+  // Each save of the header includes this.
+  pub readonly logbook: Logbook = Logbook {},
+  saved_logbook: Logbook = Logbook {},
   // For proofs only: each page as it was last saved or inspected, since `recover`. What `refill`
   // copies counts once it's inspected.
   pub readonly seen: ProofOnly<SpecMap<PageNumber, Page>> = proof_only(SpecMap<PageNumber, Page>()),
@@ -121,6 +125,8 @@ pub fn Drive.load(take file: io.File, is_read_only: Bool = false) -> Drive? {
     size,
     cut_off: geometry.regions_from(first_cut),
     saved_cut_regions: saved.cut_regions,
+    logbook: saved.logbook,
+    saved_logbook: saved.logbook,
   }
 }
 
@@ -151,7 +157,8 @@ pub fn Drive.recover(edit self) {
   :good(spare, _) = page.decode(block, @header.store) else return
   if not @is_marked(spare.number) { return }
 
-  if @read(spare.number) is :good(in_place, _) and in_place != spare {
+  in_place = @read(spare.number)
+  if in_place is :good(found, _) and found != spare {
     // The write never got as far as the page's place, so nobody was told that it's saved.
     @blank_spare()
   } else {
@@ -160,6 +167,8 @@ pub fn Drive.recover(edit self) {
   }
 
   @file.sync()
+  if in_place is not :good(_, _) { @count_mended(1) }
+  @save_logbook()
 }
 
 // Writes again the pages of a refill that wasn't seen to be synced.
@@ -178,10 +187,12 @@ fn Drive.refill_again(edit self, numbers: [PageNumber]) {
     @grow_back()
     for page in pages { @write_in_place(page) }
     @file.sync()
+    @count_mended(pages.size)
   }
 
   @blank_spare()
   @file.sync()
+  @save_logbook()
 }
 
 // Returns where the file could be cut, and lose nothing but zeros and some of those pages.
@@ -253,6 +264,14 @@ pub fn Drive.save_mended(edit self) {
   if @cut_regions() < @saved_cut_regions { @save(@header) }
 }
 
+pub fn Drive.count_mended(edit self, pages: Size) { @logbook.mended += u64(pages) }
+
+pub fn Drive.save_logbook(edit self) {
+  claim identical(@header, old @header)
+
+  if @logbook != @saved_logbook and not @is_read_only { @save(@header) }
+}
+
 // Counts from the first region that's still cut off to the file's end.
 fn Drive.cut_regions(self) -> u16 {
   first = @cut_off.keys().min() else return 0
@@ -280,6 +299,7 @@ pub fn Drive.save(edit self, header: Header) {
     header,
     saves: (old @next_save),
     cut_regions: (old self).cut_regions(),
+    logbook: (old @logbook),
   }
 
   claim before io.File.write_at(_, at, _) { (at == 0 or at == block_size) and is_all_synced() }
@@ -288,7 +308,7 @@ pub fn Drive.save(edit self, header: Header) {
   }
 
   cut_regions = @cut_regions()
-  block = SavedHeader { header, saves: @next_save, cut_regions }.encode()
+  block = SavedHeader { header, saves: @next_save, cut_regions, logbook: @logbook }.encode()
   first = Int(@next_save % 2)
   for which in [first, 1 - first] {
     @write_at(which * block_size, block)
@@ -297,6 +317,7 @@ pub fn Drive.save(edit self, header: Header) {
 
   @next_save += 1
   (@header, @do_copies_agree, @saved_cut_regions) = (header, true, cut_regions)
+  @saved_logbook = @logbook
 }
 
 pub fn Drive.read(self, number: PageNumber) -> Reading {
@@ -416,6 +437,7 @@ pub fn Drive.refill(edit self, region: Region, source: Drive) -> Int {
     }
 
     if not pages.is_empty() { @fill_gap(pages) }
+    @count_mended(pages.size)
     copied += pages.size
   }
 

@@ -7,11 +7,13 @@
 //     48    generation, its tag, and the proposed tag
 //     72    standing, whether a tag is proposed, and how many earlier tags there are
 //     76    how many regions at the file's end were cut off, and aren't mended yet
+//     80    how many damaged pages have been mended
 //     1024  the bitmap of marked regions
 //     2048  the earlier tags
 import xxh
 import ./geometry { Geometry, Marks, PageCount }
 import ./lineage { Lineage, max_earlier }
+import ./logbook { Logbook }
 import ./page { StoreId, block_size }
 
 const magic = "mirror01"
@@ -32,9 +34,14 @@ pub data Header {
   marks: Marks = Set(),
 }
 
-// A drive has two copies of its header, and `saves` tells which is the later. `cut_regions` is
-// about this file alone, and says nothing of which drive has the later edits.
-pub data SavedHeader { header: Header, saves: u64, cut_regions: u16 = 0 }
+// A drive has two copies of its header, and `saves` tells which is the later. `cut_regions` and
+// `logbook` are about this file alone, and say nothing of which drive has the later edits.
+pub data SavedHeader {
+  header: Header,
+  saves: u64,
+  cut_regions: u16 = 0,
+  logbook: Logbook = Logbook {},
+}
 
 pub fn SavedHeader.encode(self) -> List<u8> {
   Header { store, geometry, lineage, standing, marks } = @header
@@ -54,6 +61,7 @@ pub fn SavedHeader.encode(self) -> List<u8> {
 
   block.store_le16(74, u16(lineage.earlier.size))
   block.store_le16(76, @cut_regions)
+  encode_logbook(@logbook, edit block)
   for at, tag in lineage.earlier { block.store_le64(earlier_at + 8 * at, tag) }
   for region in 0..geometry.regions() {
     if marks.has(region) { block[bitmap_at + region / 8] |= bit_of(region) }
@@ -88,7 +96,16 @@ pub fn decode(block: [u8]) -> SavedHeader? {
 
   standing = try Standing.all.get(block[72])
   header = Header { store: block.load_le64(16), geometry, lineage, standing, marks }
-  SavedHeader { header, saves: block.load_le64(40), cut_regions: block.load_le16(76) }
+  SavedHeader {
+    header,
+    saves: block.load_le64(40),
+    cut_regions: block.load_le16(76),
+    logbook: decode_logbook(block),
+  }
 }
+
+fn encode_logbook(logbook: Logbook, edit block: [u8]) { block.store_le64(80, logbook.mended) }
+
+fn decode_logbook(block: [u8]) -> Logbook { Logbook { mended: block.load_le64(80) } }
 
 fn bit_of(region: Size) -> u8 { u8(1) << (region % 8) }

@@ -6,6 +6,7 @@ test "a header reads back as it was written" (
   marked: List<u16>,
   saves: u64,
   cut_regions: u16,
+  mended: u64,
 ) {
   geometry = Geometry.usual(pages)
   marks = Set.of(marked.map(region => Int(region) % geometry.regions()))
@@ -13,6 +14,7 @@ test "a header reads back as it was written" (
     header: Header { store, geometry, lineage, standing, marks },
     saves,
     cut_regions,
+    logbook: Logbook { mended },
   }
 
   expect decode(saved.encode()) == saved

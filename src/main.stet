@@ -22,6 +22,7 @@ claim never uses Drive.save except [
   Drive.note_cut,
   Drive.grow_back,
   Drive.save_mended,
+  Drive.save_logbook,
   drive.create,
 ]
 

@@ -354,7 +354,11 @@ pub fn Store.salvage(edit self, number: PageNumber) -> Page {
 
   @check_number(number)
   @outlast_a_drive((edit store) => {
-    if store.has_read_only_drive() { store.look_up(number) } else { store.settle(number).page }
+    if store.has_read_only_drive() { return store.look_up(number) }
+
+    page = store.settle(number).page
+    store.save_logbooks()
+    page
   })
 }
 
@@ -434,7 +438,11 @@ pub fn Store.resync(edit self, region: Region) -> Findings {
 
   @outlast_a_drive((edit store) => {
     store.check_writable()
-    if not store.is_mirrored() { fail Problem.needs_both_drives }
+    if not store.is_mirrored() {
+      store.save_logbooks()  // The command may end here.
+      fail Problem.needs_both_drives
+    }
+
     findings = store.resync_region(region)
     store.finish(region)
     findings
@@ -524,7 +532,7 @@ fn Store.resync_pages(edit self, from: PageNumber, end: Int, edit findings: Find
   }
 
   is_stale = @may_be_stale(@geometry.region_of(from))
-  var pages = List<Page>()
+  var pages = List<Page>(), healed: Size = 0
   for number in from..end {
     invariant @has_touched_only(old self, from, number) and pages.size == number - from
     invariant every at, page in pages {
@@ -535,6 +543,7 @@ fn Store.resync_pages(edit self, from: PageNumber, end: Int, edit findings: Find
 
     repair = if is_stale { @settle_first(number) } else { @settle(number) }
     if repair.mends_first or repair.mends_second { findings.differed += 1 }
+    if repair.heals == 1 { healed += 1 }
     if repair.page.is_in_doubt {
       findings.in_doubt += 1
       Monitor.report(:in_doubt(number))
@@ -546,6 +555,7 @@ fn Store.resync_pages(edit self, from: PageNumber, end: Int, edit findings: Find
   // Pages that look the same are written too, since after a failed sync they may only be in memory.
   if is_stale {
     @drives[1].catch_up(pages) catch error { fail DriveFailure { at: 1, error } }
+    @drives[1].count_mended(healed)
     prove every number in from..end { @drives[1].seen.get(number) == pages[number - from] }
   }
 }
@@ -570,6 +580,7 @@ pub fn Store.sweep(edit self) {
     }
 
     store.save_mended()
+    store.save_logbooks()
   })
 }
 
@@ -578,6 +589,14 @@ fn Store.save_mended(edit self) {
 
   for at, edit drive in @drives {
     drive.save_mended() catch error { fail DriveFailure { at, error } }
+  }
+}
+
+fn Store.save_logbooks(edit self) {
+  claim @has_same_pages(old self) and @has_same_headers(old self)
+
+  for at, edit drive in @drives {
+    drive.save_logbook() catch error { fail DriveFailure { at, error } }
   }
 }
 
@@ -669,7 +688,11 @@ fn Store.settle(edit self, number: PageNumber) -> Repair {
   }
 
   repair = @settle_first(number)
-  if repair.mends_second and @is_mirrored() { @write(1, repair.page) }
+  if repair.mends_second and @is_mirrored() {
+    @write(1, repair.page)
+    if repair.heals == 1 { @drives[1].count_mended(1) }
+  }
+
   repair
 }
 
@@ -705,6 +728,7 @@ fn Store.settle_first(edit self, number: PageNumber) -> Repair {
   planned = choice.plan_repair(number, first, second, may_be_stale)
   repair = planned else fail Problem.no_good_copy(number)
   if repair.mends_first { @write(0, repair.page) }
+  if repair.heals == 0 { @drives[0].count_mended(1) }
   repair
 }
 

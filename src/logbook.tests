@@ -1,0 +1,82 @@
+import io
+import system { FakeDisk }
+import ./bench { Recorder, Side, damage, logbook_of, open_both, open_only, put_and_close, text_of }
+import ./event { Monitor }
+import ./problem { Problem }
+import ./resync
+import ./setup
+
+with Fs, Disk, FileInfo, FileControl = FakeDisk.new(), Monitor = Recorder {}
+
+fn counts() -> (u64, u64) { (logbook_of("a").mended, logbook_of("b").mended) }
+
+fn scrub() {
+  resync.run(["a", "b"], :every_region) catch Problem.pages_in_doubt(_) {}
+}
+
+test "each drive counts its own mended pages, whichever command mends them" {
+  bench.create()
+  damage("b", 1)
+  expect text_of(open_both(), 1) == "" and counts() == (0, 1)
+
+  damage("a", 2)
+  damage("b", 5)
+  scrub()
+  expect counts() == (1, 2)
+
+  io.open_to_write("a").resize(7 * 4096)
+  _ = bench.resync_and_close(open_both())
+  scrub()
+  expect counts() == (4, 2)
+}
+
+test "a copy that can't be read counts" {
+  bench.create()
+  var opened = open_both()
+  Disk.read_at_yielding.answer_next(:failed(:other))
+  expect text_of(opened, 1) == "" and counts() == (1, 0)
+}
+
+test "a returning drive counts its damaged and cut-off copies, but not its stale ones" {
+  bench.create()
+  for number in [0, 2, 5] { put_and_close(open_only("a"), number, "away") }
+  damage("b", 2)
+  io.open_to_write("b").resize(8 * 4096)
+  _ = bench.resync_and_close(open_both())
+  expect counts() == (0, 3)
+}
+
+test "a page that's put in doubt isn't mended" {
+  bench.create()
+  for side in Side.all { damage(side.path(), 3) }
+  scrub()
+  expect counts() == (0, 0)
+}
+
+test "a page that's mended from the spare block counts" {
+  bench.create()
+  put_and_close(open_only("a"), 1, "gauze 90")
+  damage("a", 1)
+  expect text_of(open_only("a"), 1) == "gauze 90" and counts() == (1, 0)
+}
+
+test "pages that are refilled twice count once" {
+  bench.create()
+  io.open_to_write("b").resize(7 * 4096)
+  Disk.failing_changes = [each(0..10)]  // The last of these is the pages' sync.
+  _ = open_both().resync(2) catch _ {}
+  Disk.failing_changes = []
+  _ = bench.resync_and_close(open_both())
+  expect counts() == (0, 3)
+}
+
+test "a new drive starts from nothing, and the other keeps its count" {
+  bench.create()
+  damage("a", 1)
+  damage("b", 2)
+  scrub()
+  io.remove("b")
+  setup.replace_drive(["a", "b"])
+  _ = bench.resync_and_close(open_both())
+  expect counts() == (1, 0)
+}
