@@ -14,6 +14,7 @@ import ./geometry { Geometry, Marks, Region }
 import ./header { Header, SavedHeader }
 import ./logbook { Logbook }
 import ./page { Page, PageNumber, Reading, block_size, max_listed }
+import ./ranges { Ranges }
 
 const spare_at = 2 * block_size
 const pages_at = 3 * block_size
@@ -36,7 +37,7 @@ pub type Drive {
   saved_cut_regions: u16 = 0,
   // Each save of the header includes this.
   pub readonly logbook: Logbook = Logbook {},
-  saved_logbook: Logbook = Logbook {},
+  pub readonly saved_logbook: Logbook = Logbook {},
   // For proofs only: each page as it was last saved or inspected, since `recover`. What `refill`
   // copies counts once it's inspected.
   pub readonly seen: ProofOnly<SpecMap<PageNumber, Page>> = proof_only(SpecMap<PageNumber, Page>()),
@@ -266,6 +267,36 @@ pub fn Drive.save_mended(edit self) {
 
 pub fn Drive.count_mended(edit self, pages: Size) { @logbook.mended += u64(pages) }
 
+pub fn Drive.set_logbook(edit self, take logbook: Logbook) { @logbook = logbook }
+
+// True if `health` will look at the page, whether or not the header is saved again.
+pub fn Drive.is_listed(self, number: PageNumber) -> Bool {
+  @logbook.in_doubt.has(number) and @saved_logbook.in_doubt.has(number)
+}
+
+// Call this before the page is put in doubt.
+pub fn Drive.list_in_doubt(edit self, number: PageNumber) {
+  claim identical(@header, old @header)
+  claim if succeeds { @is_listed(number) }
+
+  // Pages are often lost together, so one save does for the rest of the region.
+  if not @saved_logbook.in_doubt.has(number) {
+    (_, end) = @header.geometry.span(@header.geometry.region_of(number))
+    listed = copy @logbook.in_doubt
+    @logbook.in_doubt.add(number, max(end, number + 1))
+    @save(@header)
+    @logbook.in_doubt = listed
+  }
+
+  @logbook.in_doubt.add(number, number + 1)
+}
+
+// Lists just `in_doubt` among the pages from `first` to `end`, which have been read or written.
+pub fn Drive.relist(edit self, first: Int, end: Int, in_doubt: Ranges) {
+  @logbook.in_doubt.remove(first, end)
+  @logbook.in_doubt = @logbook.in_doubt.union(in_doubt)
+}
+
 pub fn Drive.save_logbook(edit self) {
   claim identical(@header, old @header)
 
@@ -347,6 +378,7 @@ pub fn Drive.inspect(edit self, number: PageNumber) -> Reading {
 // the new one.
 pub fn Drive.write(edit self, page: Page) {
   require @is_marked(page.number)
+  require not page.is_in_doubt or @is_listed(page.number)
 
   claim identical(@header, old @header)
   claim identical(

@@ -7,7 +7,9 @@
 //     48    generation, its tag, and the proposed tag
 //     72    standing, whether a tag is proposed, and how many earlier tags there are
 //     76    how many regions at the file's end were cut off, and aren't mended yet
+//     78    1 if there's a logbook, from 80 to 1024. Older headers have zeros there
 //     80    how many damaged pages have been mended
+//     128   the pages that may be in doubt
 //     1024  the bitmap of marked regions
 //     2048  the earlier tags
 import xxh
@@ -15,8 +17,11 @@ import ./geometry { Geometry, Marks, PageCount }
 import ./lineage { Lineage, max_earlier }
 import ./logbook { Logbook }
 import ./page { StoreId, block_size }
+import ./ranges { Ranges }
 
 const magic = "mirror01"
+const max_spans = 55
+const in_doubt_at = 128
 const bitmap_at = 1024
 const earlier_at = 2048
 
@@ -100,12 +105,44 @@ pub fn decode(block: [u8]) -> SavedHeader? {
     header,
     saves: block.load_le64(40),
     cut_regions: block.load_le16(76),
-    logbook: decode_logbook(block),
+    logbook: try decode_logbook(block, pages),
   }
 }
 
-fn encode_logbook(logbook: Logbook, edit block: [u8]) { block.store_le64(80, logbook.mended) }
+fn encode_logbook(logbook: Logbook, edit block: [u8]) {
+  block[78] = 1
+  block.store_le64(80, logbook.mended)
+  encode_ranges(logbook.in_doubt, edit block[in_doubt_at..])
+}
 
-fn decode_logbook(block: [u8]) -> Logbook { Logbook { mended: block.load_le64(80) } }
+fn decode_logbook(block: [u8], pages: PageCount) -> Logbook? {
+  // The program that wrote it may have put any page in doubt.
+  if block[78] == 0 { return Logbook { in_doubt: Ranges.of(0, pages) } }
+
+  Logbook { mended: block.load_le64(80), in_doubt: try decode_ranges(block[in_doubt_at..], pages) }
+}
+
+// Writes how many spans there are, and then the first and the last page of each.
+fn encode_ranges(ranges: Ranges, edit place: [u8]) {
+  fitted = ranges.widened(max_spans)
+  place[0] = u8(fitted.spans.size)
+  for at, span in fitted.spans {
+    place.store_le32(8 + 8 * at, u32(span.first))
+    place.store_le32(12 + 8 * at, u32(span.end - 1))
+  }
+}
+
+fn decode_ranges(place: [u8], pages: PageCount) -> Ranges? {
+  if place[0] > max_spans { return none }
+
+  var ranges = Ranges()
+  for at in 0..Int(place[0]) {
+    (first, last) = (Int(place.load_le32(8 + 8 * at)), Int(place.load_le32(12 + 8 * at)))
+    if not first <= last < pages { return none }
+    ranges.add(first, last + 1)
+  }
+
+  ranges
+}
 
 fn bit_of(region: Size) -> u8 { u8(1) << (region % 8) }

@@ -1,3 +1,9 @@
+fn some_of(numbers: [u32], pages: PageCount) -> Ranges {
+  var ranges = Ranges()
+  for number in numbers { ranges.add(number % pages, number % pages + 1) }
+  ranges.widened(max_spans)
+}
+
 test "a header reads back as it was written" (
   store: StoreId,
   pages: PageCount,
@@ -7,6 +13,7 @@ test "a header reads back as it was written" (
   saves: u64,
   cut_regions: u16,
   mended: u64,
+  in_doubt: List<u32>,
 ) {
   geometry = Geometry.usual(pages)
   marks = Set.of(marked.map(region => Int(region) % geometry.regions()))
@@ -14,7 +21,7 @@ test "a header reads back as it was written" (
     header: Header { store, geometry, lineage, standing, marks },
     saves,
     cut_regions,
-    logbook: Logbook { mended },
+    logbook: Logbook { mended, in_doubt: some_of(in_doubt, pages) },
   }
 
   expect decode(saved.encode()) == saved
@@ -27,6 +34,24 @@ test "the largest bitmap and the longest history fit together" {
   header = Header { store: 1, geometry, lineage, marks: geometry.all_regions() }
   expect header.marks.size == 8192
   expect decode(SavedHeader { header, saves: 1 }.encode())?.header == header
+}
+
+test "pages in doubt that don't fit are saved with the pages between them" {
+  header = Header { store: 1, geometry: Geometry.usual(1 << 32), lineage: Lineage.first(5) }
+  var in_doubt = Ranges.of((1 << 32) - 1, 1 << 32)
+  for at in 0..200 { in_doubt.add(at * at * 2, at * at * 2 + 1) }
+  saved = SavedHeader { header, saves: 1, logbook: Logbook { in_doubt } }
+  expect decode(saved.encode()) is some(found)
+    and found.header == header
+    and found.logbook.in_doubt.union(in_doubt) == found.logbook.in_doubt
+}
+
+test "in a header from before there were logbooks, any page may be in doubt" {
+  header = Header { store: 1, geometry: Geometry.usual(100), lineage: Lineage.first(5) }
+  var block = SavedHeader { header, saves: 1 }.encode()
+  block[78..bitmap_at].fill(0)
+  block.store_le64(0, xxh.xxh64(block[8..]))
+  expect decode(block)?.logbook == Logbook { in_doubt: Ranges.of(0, 100) }
 }
 
 test "a change to any byte of a header is noticed" {

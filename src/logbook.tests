@@ -5,6 +5,7 @@ import ./event { Monitor }
 import ./problem { Problem }
 import ./resync
 import ./setup
+import ./store
 
 with Fs, Disk, FileInfo, FileControl = FakeDisk.new(), Monitor = Recorder {}
 
@@ -79,4 +80,52 @@ test "a new drive starts from nothing, and the other keeps its count" {
   setup.replace_drive(["a", "b"])
   _ = bench.resync_and_close(open_both())
   expect counts() == (1, 0)
+}
+
+fn listed() -> List<Text> {
+  Side.all.map(side => logbook_of(side.path()).in_doubt.text())
+}
+
+test "a page is listed from when it's put in doubt until it's written again" {
+  bench.create()
+  for number in [2, 5, 6] {
+    for side in Side.all { damage(side.path(), number) }
+  }
+
+  expect text_of(open_both(), 2) fails Problem.in_doubt(2)
+  expect listed() == ["2", "2"]
+  scrub()
+  expect listed() == ["2, 5-6", "2, 5-6"]
+
+  put_and_close(open_both(), 5, "counted")
+  put_and_close(open_only("a"), 2, "counted")
+  expect listed() == ["6", "2, 6"]
+  _ = bench.resync_and_close(open_both())
+  expect listed() == ["6", "6"]
+}
+
+test "wherever the power fails, both drives list a page that either has in doubt" {
+  bench.create()
+  for side in Side.all { damage(side.path(), 2) }
+  Disk.power_loss_after = each(0..40)
+  _ = text_of(open_both(), 2) catch _ {}
+  Disk.power_loss_after = -1
+  Disk.restart(each(0..3))
+  if Side.all.any(side => open_only(side.path()).salvage(2).is_in_doubt catch _ { false }) {
+    expect Side.all.all(side => logbook_of(side.path()).in_doubt.has(2))
+  }
+}
+
+test "a new drive lists what the other did, or every page that it's kept without" {
+  bench.create()
+  for side in Side.all { damage(side.path(), 3) }
+  scrub()
+  io.remove("b")
+  setup.replace_drive(["a", "b"])
+  var opened = open_both()
+  _ = opened.resync(0)
+  _ = opened.resync(1)
+  opened.close()
+  _ = store.keep(["gone", "b"], "b")
+  expect listed() == ["3", "3-6"]
 }

@@ -23,6 +23,7 @@ claim never uses Drive.save except [
   Drive.grow_back,
   Drive.save_mended,
   Drive.save_logbook,
+  Drive.list_in_doubt,
   drive.create,
 ]
 

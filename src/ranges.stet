@@ -75,13 +75,16 @@ pub fn Ranges.remove(edit self, first: Int, end: Int) {
   @spans = kept
 }
 
-pub fn Ranges.union(self, other: Ranges) -> Ranges {
-  claim every number: Int { result.has(number) == (@has(number) or other.has(number)) }
+pub fn Ranges.union(take self, other: Ranges) -> Ranges {
+  claim every number: Int {
+    result.has(number) == ((old self).has(number) or other.has(number))
+  }
 
   var both = self
   for at, span in other.spans {
     invariant every number: Int {
-      both.has(number) == (@has(number) or other.spans[..at].any(done => done.has(number)))
+      both.has(number)
+        == ((old self).has(number) or other.spans[..at].any(done => done.has(number)))
     }
 
     both.add(span.first, span.end)

@@ -8,9 +8,11 @@ import ./event { Monitor }
 import ./geometry { Geometry, Marks, Region }
 import ./header { Header }
 import ./lineage { Lineage }
+import ./logbook { Logbook }
 import ./page { Contents, Page, PageNumber, Reading }
 import ./pair
 import ./problem { Problem }
+import ./ranges { Ranges }
 import ./reunion { Handshake, Verdict }
 
 const pages_per_batch = 256
@@ -140,6 +142,9 @@ fn give_up_catching_up(edit drive: Drive) {
 
   drive.recover()
   header = copy drive.header
+  in_doubt = drive.logbook.in_doubt.union(header.geometry.pages_of(header.marks))
+  drive.set_logbook(Logbook { ..drive.logbook, in_doubt })
+  drive.save_logbook()
   Monitor.report(:giving_up(header.marks.size, header.geometry.regions(), drive.name()))
   var done = 0
   for region in header.marks {
@@ -242,10 +247,24 @@ fn Store.start(edit self, take drives: Drives, verdict: Verdict) {
     Set()
   }
 
+  if drives.size == 2 { share_logbooks(edit drives) }
   if verdict is :second_leads { drives.reverse() }
   @is_catching_up = drives.size == 2 and verdict is not :level
   (@drives, @has_marked) = (drives, false)
   @prepare_drives()
+}
+
+fn share_logbooks(edit drives: [Drive]) {
+  proved require drives.size == 2
+
+  claim every at in 0..2 {
+    identical(drives[at].header, (old drives)[at].header)
+      and identical(drives[at].seen, (old drives)[at].seen)
+  }
+
+  (first, second) = (copy drives[0].logbook, copy drives[1].logbook)
+  drives[0].set_logbook(first.after_meeting(second))
+  drives[1].set_logbook(second.after_meeting(first))
 }
 
 // Makes all the writes of a store that's starting, so a conflict mustn't get this far.
@@ -405,9 +424,21 @@ pub fn Store.put(edit self, number: PageNumber, contents: Contents) {
     }
 
     page = Page { number, generation: store.next_generation(number), contents }
+    was_in_doubt = store.is_in_doubt(number)
     store.write(0, page)
     if store.is_mirrored() { store.write(1, page) }
+    if was_in_doubt { store.relist(number, number + 1, Ranges()) }
   })
+}
+
+fn Store.is_in_doubt(self, number: PageNumber) -> Bool {
+  @drives[0].logbook.in_doubt.has(number) and (@look_up(number).is_in_doubt catch _ { true })
+}
+
+fn Store.relist(edit self, first: Int, end: Int, in_doubt: Ranges) {
+  claim @has_same_pages(old self) and @has_same_headers(old self)
+
+  for edit drive in @drives { drive.relist(first, end, in_doubt) }
 }
 
 fn Store.next_generation(self, number: PageNumber) -> u64 {
@@ -532,7 +563,7 @@ fn Store.resync_pages(edit self, from: PageNumber, end: Int, edit findings: Find
   }
 
   is_stale = @may_be_stale(@geometry.region_of(from))
-  var pages = List<Page>(), healed: Size = 0
+  var pages = List<Page>(), healed: Size = 0, in_doubt = Ranges()
   for number in from..end {
     invariant @has_touched_only(old self, from, number) and pages.size == number - from
     invariant every at, page in pages {
@@ -546,6 +577,7 @@ fn Store.resync_pages(edit self, from: PageNumber, end: Int, edit findings: Find
     if repair.heals == 1 { healed += 1 }
     if repair.page.is_in_doubt {
       findings.in_doubt += 1
+      in_doubt.add(number, number + 1)
       Monitor.report(:in_doubt(number))
     }
 
@@ -558,6 +590,8 @@ fn Store.resync_pages(edit self, from: PageNumber, end: Int, edit findings: Find
     @drives[1].count_mended(healed)
     prove every number in from..end { @drives[1].seen.get(number) == pages[number - from] }
   }
+
+  @relist(from, end, in_doubt)
 }
 
 // Clears the marks of regions that haven't been written since the last sweep. Call it every few
@@ -752,7 +786,20 @@ fn Store.write(edit self, at: Int, page: Page) {
   }
 
   @mark(@geometry.region_of(page.number))
+  if page.is_in_doubt { @list_in_doubt(page.number) }
   @drives[at].write(page) catch error { fail DriveFailure { at, error } }
+}
+
+// Both drives list the page before either is written, since either may be the one that survives.
+fn Store.list_in_doubt(edit self, number: PageNumber) {
+  claim @has_same_pages(old self) and @has_same_headers(old self)
+  claim if succeeds {
+    every drive in @drives { drive.is_listed(number) }
+  }
+
+  for at, edit drive in @drives {
+    drive.list_in_doubt(number) catch error { fail DriveFailure { at, error } }
+  }
 }
 
 fn Store.is_marked(self, region: Region) -> Bool {
