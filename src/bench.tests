@@ -1,5 +1,6 @@
 // Helpers for the engine's tests, whose store is in the files a and b.
 import io
+import xxh
 import ./event { Event, Monitor }
 import ./geometry { Geometry }
 import ./header { Header }
@@ -50,6 +51,16 @@ pub fn text_of(take opened: Store, number: Int) -> Text { opened.get(number).utf
 pub fn header_of(path: Path) -> Header { pair.find([path], 0s).drives[0].header }
 
 pub fn logbook_of(path: Path) -> Logbook { pair.find([path], 0s).drives[0].logbook }
+
+// Returns the file as the program wrote it before there were logbooks.
+pub fn without_logbook(take file: List<u8>) -> List<u8> {
+  for at in [0, 4096] {
+    file[at + 78..at + 1024].fill(0)
+    file.store_le64(at, xxh.xxh64(file[at + 8..at + 4096]))
+  }
+
+  file
+}
 
 pub fn data_pages(path: Path) -> List<u8> { io.read(path)[3 * 4096..] }
 

@@ -5,6 +5,7 @@ import system
 import ./drive { Drive }
 import ./event { Event, Monitor }
 import ./geometry { Geometry, PageCount }
+import ./health
 import ./page { Contents, PageNumber, max_contents_size }
 import ./pair
 import ./problem { Problem }
@@ -43,6 +44,7 @@ claim never uses Drive.refill except [Store.refill]
 claim never uses files except [
   files.read,
   pair.find,
+  pair.peek,
   setup.create,
   drive.create,
   Drive.save,
@@ -66,6 +68,7 @@ type Command =
   | resync  // bring the marked regions up to date, while other commands go on
   | scrub  // the same for every region, which finds and mends damage
   | status  // say how the drives stand, and what to do about it
+  | health  // say when the drives were checked, what was mended, and which pages are in doubt
   | diff  // print the marked pages that differ between the drives
   | keep(drive: Text)  // when the store has stopped, keep DRIVE and overwrite the other
   | replace  // make a new drive in place of one that's gone, and fill it
@@ -120,6 +123,11 @@ fn run(paths: [Path; 2], command: Command) -> u8 {
       status = survey.status(paths)
       Console.print(status.text)
       return status.health.exit_code
+    }
+    :health => {
+      report = health.examine(paths)
+      Console.print(report.lines.join("\n"))
+      if not report.is_well { return 1 }
     }
     :diff => survey.print_differences(paths)
     :keep(name) => if store.keep(paths, name) { resync.run(paths, :marked_regions) }
@@ -184,8 +192,15 @@ fn complain(exit_code: u8, message: Str) -> u8 {
 }
 
 // The status of a store that has stopped ends with the question of which drive to keep.
-fn ask_which_to_keep(paths: [Path]) -> u8 {
-  status = survey.status(paths) catch problem { return complain(1, problem.message()) }
+fn ask_which_to_keep(paths: [Path], may_wait: Bool) -> u8 {
+  status = (if may_wait {
+    survey.status(paths)
+  } else {
+    survey.status_of(paths, pair.peek(paths))
+  }) catch problem {
+    return complain(1, problem.message())
+  }
+
   complain(survey.Health.stopped.exit_code, "{Problem.conflict.message()}\n{status.text}")
 }
 
@@ -211,7 +226,7 @@ fn main() -> u8 {
         Mistake(:too_long) => complain(2, "a page holds at most {max_contents_size} bytes")
         Mistake(:too_many_regions) =>
           complain(2, "a store has at most {geometry.max_regions} regions")
-        Problem(:conflict) => ask_which_to_keep(paths)
+        Problem(:conflict) => ask_which_to_keep(paths, may_wait: options.command is not :health)
         Problem(problem) => complain(1, problem.message())
         io.Error(error) if error.reason is :exists =>
           complain(1, "{error.path} holds something already. To reuse its name, move it away first")

@@ -376,15 +376,16 @@ test "if both drives were changed, every command stops and asks" with scenarios 
   with_store(() => {
     split()
     was = (read_file_bytes("a"), read_file_bytes("b"))
-    expect run_command("a b {each("get 0", "put 0 x", "resync", "scrub")}") == refusal(3, """
-      the store needs a decision before it can go on
-      a: 7 pages, generation 3, changed by itself, with marks on pages 0-1
-      b: 7 pages, generation 3, changed by itself, with marks on pages 6
-      stopped: both drives were changed while apart. Which should be kept?
-        to see the pages that differ: mirror a b diff
-        to keep a and overwrite b: mirror a b keep a
-        to keep b and overwrite a: mirror a b keep b
-      """)
+    expect run_command("a b {each("get 0", "put 0 x", "resync", "scrub", "health")}")
+      == refusal(3, """
+        the store needs a decision before it can go on
+        a: 7 pages, generation 3, changed by itself, with marks on pages 0-1
+        b: 7 pages, generation 3, changed by itself, with marks on pages 6
+        stopped: both drives were changed while apart. Which should be kept?
+          to see the pages that differ: mirror a b diff
+          to keep a and overwrite b: mirror a b keep a
+          to keep b and overwrite a: mirror a b keep b
+        """)
     expect run_command("a b status").exit_code == 3
     expect run_command("a b diff").stdout == """
       page 1

@@ -23,7 +23,25 @@ pub fn find(paths: [Path], wait: Duration) -> Found {
     first.header.store == second.header.store and first.header.geometry == second.header.geometry
   }
 
-  var found = Found {}, candidates = List<Candidate>()
+  var found = Found {}
+  candidates = found.open_all(paths)
+  lock_all(candidates, wait)
+  found.load_all(candidates)
+  found
+}
+
+// This is like `find`, but it takes no lock, so the drives are only for reading.
+pub fn peek(paths: [Path]) -> Found {
+  claim never uses files except [files.read, io.open_to_write]
+  claim before io.open_to_write(_, may_create, _) { not may_create }
+
+  var found = Found {}
+  found.load_all(found.open_all(paths))
+  found
+}
+
+fn Found.open_all(edit self, paths: [Path]) -> List<Candidate> {
+  var candidates = List<Candidate>()
   for path in paths {
     {
       (file, is_read_only) = open(path)
@@ -33,26 +51,28 @@ pub fn find(paths: [Path], wait: Duration) -> Found {
       // This comes before the lock, so that a new drive that's being made holds nobody up. A bad
       // sector mustn't rule the drive out here, since the header's other copy may be good.
       if (drive.is_unfinished(file) catch _ { false }) {
-        found.note(file.name, "it's empty or unfinished")
+        @note(file.name, "it's empty or unfinished")
       } else {
         candidates.push(Candidate { path, file, stat, is_read_only })
       }
     } catch io.Error(error) {
-      found.note(error.path, "{error.reason}")
+      @note(error.path, "{error.reason}")
     }
   }
 
-  lock_all(candidates, wait)
+  candidates
+}
+
+fn Found.load_all(edit self, take candidates: List<Candidate>) {
   for candidate in take candidates {
     name = copy candidate.file.name
     match take Drive.load(take candidate.file, candidate.is_read_only) {
-      some(loaded) => found.drives.push(loaded)
-      none => found.note(name, "it has no readable header")
+      some(loaded) => @drives.push(loaded)
+      none => @note(name, "it has no readable header")
     }
   }
 
-  if found.drives is [first, second] { check_same_store(first, second) }
-  found
+  if @drives is [first, second] { check_same_store(first, second) }
 }
 
 pub fn check_same_store(first: Drive, second: Drive) {

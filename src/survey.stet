@@ -19,7 +19,10 @@ pub data Status { text: Text, health: Health }
 pub fn status(paths: [Path]) -> Status {
   claim never uses files except [files.read, pair.find]
 
-  found = pair.find(paths, pair.lock_wait)
+  status_of(paths, pair.find(paths, pair.lock_wait))
+}
+
+pub fn status_of(paths: [Path], found: pair.Found) -> Status {
   var lines = found.drives.map(drive => "{drive.name()}: {describe(drive)}")
   for absence in found.absences { lines.push("{absence.name}: away, {absence.reason}") }
 

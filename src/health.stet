@@ -1,0 +1,129 @@
+// Reports the damage that the drives have had, and what has to be counted again. It writes nothing
+// and takes no lock, so another program may be changing the store meanwhile.
+import ./choice
+import ./drive { Drive }
+import ./event { Monitor }
+import ./header { Standing }
+import ./lineage { Tag }
+import ./page { PageNumber, Reading }
+import ./pair
+import ./problem { Problem }
+import ./ranges { Ranges }
+import ./reunion { Verdict }
+
+pub data Report { lines: List<Text>, is_well: Bool }
+
+// Fails with `conflict` if the store has stopped.
+pub fn examine(paths: [Path]) -> Report {
+  claim never uses files except [files.read, pair.peek]
+
+  found = look_steadily(paths)
+  for absence in found.absences { Monitor.report(:absent(absence.name, absence.reason)) }
+  first = found.drives.first() else fail Problem.no_drive
+  report(paths, first, found.drives.get(1))
+}
+
+// Headers that are read while they're being saved may be torn, or from two different moments. So
+// anything but two drives in step is believed only once it's seen twice running.
+fn look_steadily(paths: [Path]) -> pair.Found {
+  var found = pair.peek(paths)
+  while not are_in_step(found.drives) {
+    again = pair.peek(paths)
+    if standings(again.drives) == standings(found.drives) { return again }
+    found = again
+  }
+
+  found
+}
+
+fn are_in_step(drives: [Drive]) -> Bool {
+  drives is [first, second] and first.header.lineage.is_in_step_with(second.header.lineage)
+}
+
+fn standings(drives: [Drive]) -> List<(Text, Tag, Standing)> {
+  drives.map(drive => (copy drive.name(), drive.header.lineage.tag, drive.header.standing))
+}
+
+// The drives may be in either order.
+pub fn report(paths: [Path], first: Drive, second: read Drive?) -> Report {
+  claim never uses files except [files.read]
+
+  verdict = verdict_on(first, second)
+  if verdict is :split | :incomplete { fail Problem.conflict }
+
+  logbook = if second is some(other) {
+    first.logbook.after_meeting(other.logbook)
+  } else {
+    copy first.logbook
+  }
+
+  in_doubt = if verdict is :second_leads and second is some(leader) {
+    pages_in_doubt(logbook.in_doubt, leader, first, is_catching_up: true)
+  } else {
+    pages_in_doubt(logbook.in_doubt, first, second, is_catching_up: verdict is :first_leads)
+  }
+
+  var lines: List<Text> = ["last check: never"]
+  for path in paths {
+    name = path.display()
+    lines.push(match second {
+      _ if first.name() == name => describe(first)
+      some(other) if other.name() == name => describe(other)
+      else => "{name}: away"
+    })
+  }
+
+  lines.push("pages in doubt: {if in_doubt.is_empty() { "none" } else { in_doubt.text() }}")
+  Report { lines, is_well: false }
+}
+
+fn verdict_on(first: Drive, second: read Drive?) -> Verdict {
+  if second is some(other) { return reunion.judge(first.header, other.header) }
+  if first.header.standing is :behind { :incomplete } else { :level }
+}
+
+fn describe(drive: Drive) -> Text {
+  mended = drive.logbook.mended
+  access = if drive.is_read_only { ", read-only" } else { "" }
+  "{drive.name()}: {mended} damaged {if mended == 1 { "page" } else { "pages" }} mended{access}"
+}
+
+// Returns those of the listed pages that `get` would refuse.
+fn pages_in_doubt(
+  listed: Ranges,
+  primary: Drive,
+  secondary: read Drive?,
+  is_catching_up: Bool,
+) -> Ranges {
+  stale = if is_catching_up and secondary is some(other) {
+    reunion.suspect_regions(primary.header, other.header)
+  } else {
+    Set()
+  }
+
+  var in_doubt = Ranges()
+  for span in listed.spans {
+    for number in span.first..span.end {
+      may_be_stale = stale.has(primary.header.geometry.region_of(number))
+
+      // A page that's being written may be torn when it's first read.
+      if is_refused(number, primary, secondary, may_be_stale)
+          and is_refused(number, primary, secondary, may_be_stale) {
+        in_doubt.add(number, number + 1)
+      }
+    }
+  }
+
+  in_doubt
+}
+
+fn is_refused(
+  number: PageNumber,
+  primary: Drive,
+  secondary: read Drive?,
+  may_be_stale: Bool,
+) -> Bool {
+  second = secondary?.read_as_recovered(number) else Reading.unreadable
+  planned = choice.plan_repair(number, primary.read_as_recovered(number), second, may_be_stale)
+  planned?.page.is_in_doubt else true
+}
