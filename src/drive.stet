@@ -48,7 +48,12 @@ pub type Drive {
 
 // Makes a drive whose pages are all empty. It fails with `exists` if the file holds anything but
 // an earlier attempt.
-pub fn create(path: Path, header: Header, is_in_doubt: Bool = false) {
+pub fn create(
+  path: Path,
+  header: Header,
+  is_in_doubt: Bool = false,
+  logbook: Logbook = Logbook {},
+) {
   claim before io.File.write_at(_, _, _) { last is_unfinished returned true }
   claim before io.File.resize(_, _) { last is_unfinished returned true }
   claim before io.remove(_, _) { last is_unfinished returned true }
@@ -63,7 +68,7 @@ pub fn create(path: Path, header: Header, is_in_doubt: Bool = false) {
   }
 
   size = full_size(header.geometry)
-  var drive = Drive { file, header, next_save: 1, do_copies_agree: false, size }
+  var drive = Drive { file, header, next_save: 1, do_copies_agree: false, size, logbook }
   drive.save(header)
 }
 

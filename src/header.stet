@@ -9,6 +9,8 @@
 //     76    how many regions at the file's end were cut off, and aren't mended yet
 //     78    1 if there's a logbook, from 80 to 1024. Older headers have zeros there
 //     80    how many damaged pages have been mended
+//     88    the pairing
+//     96    whether a check has been finished, and when it began
 //     128   the pages that may be in doubt
 //     1024  the bitmap of marked regions
 //     2048  the earlier tags
@@ -112,6 +114,12 @@ pub fn decode(block: [u8]) -> SavedHeader? {
 fn encode_logbook(logbook: Logbook, edit block: [u8]) {
   block[78] = 1
   block.store_le64(80, logbook.mended)
+  block.store_le64(88, logbook.pairing)
+  if logbook.last_check is some(began) {
+    block[96] = 1
+    block.store_le64(104, u64.wrap(began.micros()))
+  }
+
   encode_ranges(logbook.in_doubt, edit block[in_doubt_at..])
 }
 
@@ -119,7 +127,16 @@ fn decode_logbook(block: [u8], pages: PageCount) -> Logbook? {
   // The program that wrote it may have put any page in doubt.
   if block[78] == 0 { return Logbook { in_doubt: Ranges.of(0, pages) } }
 
-  Logbook { mended: block.load_le64(80), in_doubt: try decode_ranges(block[in_doubt_at..], pages) }
+  Logbook {
+    mended: block.load_le64(80),
+    in_doubt: try decode_ranges(block[in_doubt_at..], pages),
+    pairing: block.load_le64(88),
+    last_check: if block[96] != 0 { decode_time(block, 104) } else { none },
+  }
+}
+
+fn decode_time(block: [u8], at: Size) -> Moment? {
+  Moment.checked_from_micros(Int.wrap(block.load_le64(at)))
 }
 
 // Writes how many spans there are, and then the first and the last page of each.

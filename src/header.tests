@@ -14,6 +14,8 @@ test "a header reads back as it was written" (
   cut_regions: u16,
   mended: u64,
   in_doubt: List<u32>,
+  pairing: u64,
+  last_check: Moment?,
 ) {
   geometry = Geometry.usual(pages)
   marks = Set.of(marked.map(region => Int(region) % geometry.regions()))
@@ -21,7 +23,7 @@ test "a header reads back as it was written" (
     header: Header { store, geometry, lineage, standing, marks },
     saves,
     cut_regions,
-    logbook: Logbook { mended, in_doubt: some_of(in_doubt, pages) },
+    logbook: Logbook { mended, in_doubt: some_of(in_doubt, pages), pairing, last_check },
   }
 
   expect decode(saved.encode()) == saved

@@ -11,6 +11,9 @@ import ./problem { Problem }
 import ./ranges { Ranges }
 import ./reunion { Verdict }
 
+const day = 24h
+const max_age = 30 * day
+
 pub data Report { lines: List<Text>, is_well: Bool }
 
 // Fails with `conflict` if the store has stopped.
@@ -27,7 +30,7 @@ pub fn examine(paths: [Path]) -> Report {
 // anything but two drives in step is believed only once it's seen twice running.
 fn look_steadily(paths: [Path]) -> pair.Found {
   var found = pair.peek(paths)
-  while not are_in_step(found.drives) {
+  while not is_pair_in_step(found.drives) {
     again = pair.peek(paths)
     if standings(again.drives) == standings(found.drives) { return again }
     found = again
@@ -36,7 +39,7 @@ fn look_steadily(paths: [Path]) -> pair.Found {
   found
 }
 
-fn are_in_step(drives: [Drive]) -> Bool {
+fn is_pair_in_step(drives: [Drive]) -> Bool {
   drives is [first, second] and first.header.lineage.is_in_step_with(second.header.lineage)
 }
 
@@ -52,7 +55,8 @@ pub fn report(paths: [Path], first: Drive, second: read Drive?) -> Report {
   if verdict is :split | :incomplete { fail Problem.conflict }
 
   logbook = if second is some(other) {
-    first.logbook.after_meeting(other.logbook)
+    are_in_step = first.header.lineage.is_in_step_with(other.header.lineage)
+    first.logbook.after_meeting(other.logbook, are_in_step, new_pairing: 0)
   } else {
     copy first.logbook
   }
@@ -63,7 +67,8 @@ pub fn report(paths: [Path], first: Drive, second: read Drive?) -> Report {
     pages_in_doubt(logbook.in_doubt, first, second, is_catching_up: verdict is :first_leads)
   }
 
-  var lines: List<Text> = ["last check: never"]
+  age = logbook.age(Clock.now())
+  var lines: List<Text> = ["last check: {describe_age(age)}"]
   for path in paths {
     name = path.display()
     lines.push(match second {
@@ -74,7 +79,11 @@ pub fn report(paths: [Path], first: Drive, second: read Drive?) -> Report {
   }
 
   lines.push("pages in doubt: {if in_doubt.is_empty() { "none" } else { in_doubt.text() }}")
-  Report { lines, is_well: false }
+  are_writable = not first.is_read_only and second?.is_read_only == false
+  Report {
+    lines,
+    is_well: are_writable and age is some(time) and time < max_age and in_doubt.is_empty(),
+  }
 }
 
 fn verdict_on(first: Drive, second: read Drive?) -> Verdict {
@@ -82,10 +91,17 @@ fn verdict_on(first: Drive, second: read Drive?) -> Verdict {
   if first.header.standing is :behind { :incomplete } else { :level }
 }
 
+fn describe_age(age: Duration?) -> Text {
+  time = age else return "never"
+  "{counted(time.seconds() / day.seconds(), "day")} ago"
+}
+
+// Unlike `with_noun`, this puts no commas in the number.
+fn counted(count: i128, noun: Str) -> Text { "{count} {noun}{if count == 1 { "" } else { "s" }}" }
+
 fn describe(drive: Drive) -> Text {
-  mended = drive.logbook.mended
   access = if drive.is_read_only { ", read-only" } else { "" }
-  "{drive.name()}: {mended} damaged {if mended == 1 { "page" } else { "pages" }} mended{access}"
+  "{drive.name()}: {counted(drive.logbook.mended, "damaged page")} mended{access}"
 }
 
 // Returns those of the listed pages that `get` would refuse.

@@ -1,7 +1,7 @@
 // These tests run the real main on a simulated machine.
 import file_details
 import server/scenarios {
-  CommandResult, main_host, read_file_bytes, remove_file, run_command, set_disk_fault,
+  CommandResult, main_host, move_clock, read_file_bytes, remove_file, run_command, set_disk_fault,
   start_command, wait, write_file,
 }
 import ./bench
@@ -150,5 +150,89 @@ test "edits that go on while health reads never look like trouble" with scenario
       ran = run_command("{drives} health")
       expect ran.exit_code == 1 and ran.stderr == "" and ran.stdout.ends_with("doubt: 19\n")
     }
+  })
+}
+
+fn last_check(drives: Str = "a b") -> Text {
+  lines(drives)[0].strip_prefix("last check: ") else panic("there's no such line")
+}
+
+test "a scrub counts as a check for 30 days, and a time in the future as none" with scenarios {
+  with_store(() => {
+    status = run_command("a b status")
+    succeed("a b scrub")
+    expect run_command("a b status") == status
+
+    (time, age, exit_code) = each(
+      (0s, "0 days ago", 0),
+      (day - 1m, "0 days ago", 0),
+      (day, "1 day ago", 0),
+      (30 * day - 1m, "29 days ago", 0),
+      (30 * day, "30 days ago", 1),
+      (1000 * day, "1000 days ago", 1),
+      (-1m, "never", 1),
+    )
+
+    move_clock(time)
+    expect last_check() == age and run_command("a b health").exit_code == exit_code
+    succeed("a b scrub")
+    expect last_check() == "0 days ago"
+  })
+}
+
+type Trouble = away | read_only | page_in_doubt
+
+test "a recent check isn't enough for health to succeed" with scenarios {
+  with_store(() => {
+    succeed("a b scrub")
+    name = each("a", "b")
+    match each(Trouble.all) {
+      :away => remove_file(name)
+      :read_only => set_mode(if name == "a" { "a" } else { "b" }, 0o444)
+      :page_in_doubt => lose([3])
+    }
+
+    expect last_check() == "0 days ago" and run_command("a b health").exit_code == 1
+  })
+}
+
+test "a scrub that meets a page in doubt counts, but one with a read-only drive doesn't"
+    with scenarios {
+  with_store(() => {
+    lose([3])
+    is_read_only = each(false, true)
+    if is_read_only { set_mode("b", 0o444) }
+    expect run_command("a b scrub").exit_code == 1
+    expect last_check() == if is_read_only { "never" } else { "0 days ago" }
+  })
+}
+
+test "a check outlasts an absence, but not an old copy or a new drive" with scenarios {
+  with_store(() => {
+    succeed("a b scrub")
+    backup = file("b")
+    succeed("a gone put 1 away")
+    succeed("a b resync")
+    expect last_check() == "0 days ago"
+
+    if each(false, true) {
+      write_file("b", backup)
+      expect last_check() == "never"
+      succeed("a b resync")
+    } else {
+      remove_file("b")
+      succeed("a b replace")
+    }
+
+    expect ["a b", "a gone", "b gone"].all(drives => last_check(drives) == "never")
+  })
+}
+
+test "a copy from before a check doesn't pass for checked, though it's in step" with scenarios {
+  with_store(() => {
+    backup = file("b")
+    succeed("a b scrub")
+    write_file("b", backup)
+    expect last_check() == "never" and last_check("b a") == "never"
   })
 }

@@ -2,6 +2,7 @@
 import tasks
 import ./event { Monitor }
 import ./geometry { Region }
+import ./lineage { Tag }
 import ./problem { Problem }
 import ./store { Store }
 
@@ -22,6 +23,8 @@ pub fn is_due(store: Store) -> Bool {
 pub type Pass {
   scope: Scope,
   regions: List<Region>,
+  began: Moment,
+  pairing: Tag,
   done: Size = 0,
   differed: Int = 0,
   in_doubt: Int = 0,
@@ -35,7 +38,12 @@ pub fn Pass.start(store: Store, scope: Scope) -> Pass {
   }
 
   Monitor.report(:started(regions.size, store.geometry.regions(), store.lagging_drive()))
-  Pass { scope, regions: regions.keys().sorted() }
+  Pass {
+    scope,
+    regions: regions.keys().sorted(),
+    began: Clock.now(),
+    pairing: store.logbook().pairing,
+  }
 }
 
 pub fn Pass.is_over(self) -> Bool { @done == @regions.size }
@@ -86,9 +94,16 @@ pub fn run(paths: [Path], scope: Scope) {
     store.close()
     _ = tasks.sleep(pause)
     store = open_mirrored(paths)
+
+    // What a scrub has read says nothing of a drive that has been replaced or overwritten since.
+    if scope is :every_region and store.logbook().pairing != pass.pairing {
+      pass = Pass.start(store, scope)
+    }
+
     pass.work_for(edit store, turn)
   }
 
+  if scope is :every_region and not pass.has_skipped { store.note_scrub(pass.began) }
   is_resynced = store.regions_left().is_empty() and not pass.has_skipped
   store.close()
   if not is_resynced { fail Problem.not_resynced }

@@ -5,6 +5,7 @@ import ./drive { Drive }
 import ./geometry { Geometry }
 import ./header { Header }
 import ./lineage { Lineage, random_tag }
+import ./logbook { Logbook }
 import ./problem { Problem }
 
 // `serve` may go a little over a minute without looking for a drive.
@@ -29,8 +30,9 @@ pub fn create(first: Path, second: Path, geometry: Geometry) {
 // other, so a program that's using the store can carry on.
 pub fn replace_drive(paths: [Path; 2]) {
   // Only a complete drive is copied, and the new one isn't trusted for any region.
-  claim before drive.create(_, header, is_in_doubt) {
+  claim before drive.create(_, header, is_in_doubt, logbook) {
     is_in_doubt
+      and logbook.last_check is none
       and header.standing is :behind
       and identical(header.marks, header.geometry.all_regions())
       and (any peek(_) returned some(survivor) {
@@ -55,7 +57,7 @@ pub fn replace_drive(paths: [Path; 2]) {
 
   // Its pages are in doubt, so that they can never pass for pages that are really empty.
   header = Header { ..survivor, standing: :behind, marks: survivor.geometry.all_regions() }
-  drive.create(paths[gone], header, is_in_doubt: true)
+  drive.create(paths[gone], header, is_in_doubt: true, logbook: Logbook { pairing: random_tag() })
 }
 
 // Returns once another program is seen to be filling the new drive, or to have filled it. One that

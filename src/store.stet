@@ -263,8 +263,10 @@ fn share_logbooks(edit drives: [Drive]) {
   }
 
   (first, second) = (copy drives[0].logbook, copy drives[1].logbook)
-  drives[0].set_logbook(first.after_meeting(second))
-  drives[1].set_logbook(second.after_meeting(first))
+  are_in_step = drives[0].header.lineage.is_in_step_with(drives[1].header.lineage)
+  pairing = lineage.random_tag()
+  drives[0].set_logbook(first.after_meeting(second, are_in_step, pairing))
+  drives[1].set_logbook(second.after_meeting(first, are_in_step, pairing))
 }
 
 // Makes all the writes of a store that's starting, so a conflict mustn't get this far.
@@ -334,6 +336,27 @@ pub fn Store.blocking_drive(self) -> Text? {
 
 pub fn Store.check_writable(self) {
   if @blocking_drive() is some(name) { fail Problem.read_only(name) }
+}
+
+pub fn Store.can_check(self) -> Bool { @is_mirrored() and not @has_read_only_drive() }
+
+// The drives' logbooks are the same, apart from their counts.
+pub fn Store.logbook(self) -> read Logbook { @drives[0].logbook }
+
+// Call this once every region has been resynced since `began`, with the same two drives.
+pub fn Store.note_scrub(edit self, began: Moment) {
+  if not @can_check() { return }
+
+  now = Clock.now()
+  @edit_logbooks((edit logbook) => logbook.note_scrub(began, now))
+}
+
+fn Store.edit_logbooks(edit self, change: fn(edit Logbook)) {
+  for edit drive in @drives {
+    var logbook = copy drive.logbook
+    change(edit logbook)
+    drive.set_logbook(logbook)
+  }
 }
 
 // The regions that a resync has yet to do.
