@@ -10,20 +10,23 @@
 //     78    1 if there's a logbook, from 80 to 1024. Older headers have zeros there
 //     80    how many damaged pages have been mended
 //     88    the pairing
-//     96    whether a check has been finished, and when it began
+//     96    whether a check has been finished
+//     104   when that began, and when the check that's under way did
 //     128   the pages that may be in doubt
+//     576   the pages that the check has yet to read, which are none if it isn't under way
 //     1024  the bitmap of marked regions
 //     2048  the earlier tags
 import xxh
 import ./geometry { Geometry, Marks, PageCount }
 import ./lineage { Lineage, max_earlier }
-import ./logbook { Logbook }
+import ./logbook { Check, Logbook }
 import ./page { StoreId, block_size }
 import ./ranges { Ranges }
 
 const magic = "mirror01"
 const max_spans = 55
 const in_doubt_at = 128
+const unchecked_at = 576
 const bitmap_at = 1024
 const earlier_at = 2048
 
@@ -120,6 +123,11 @@ fn encode_logbook(logbook: Logbook, edit block: [u8]) {
     block.store_le64(104, u64.wrap(began.micros()))
   }
 
+  if logbook.under_way is some(check) {
+    block.store_le64(112, u64.wrap(check.began.micros()))
+    encode_ranges(check.left, edit block[unchecked_at..])
+  }
+
   encode_ranges(logbook.in_doubt, edit block[in_doubt_at..])
 }
 
@@ -127,11 +135,17 @@ fn decode_logbook(block: [u8], pages: PageCount) -> Logbook? {
   // The program that wrote it may have put any page in doubt.
   if block[78] == 0 { return Logbook { in_doubt: Ranges.of(0, pages) } }
 
+  left = try decode_ranges(block[unchecked_at..], pages)
   Logbook {
     mended: block.load_le64(80),
     in_doubt: try decode_ranges(block[in_doubt_at..], pages),
     pairing: block.load_le64(88),
     last_check: if block[96] != 0 { decode_time(block, 104) } else { none },
+    under_way: if left.is_empty() {
+      none
+    } else {
+      Check { began: try decode_time(block, 112), left }
+    },
   }
 }
 

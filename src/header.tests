@@ -16,14 +16,18 @@ test "a header reads back as it was written" (
   in_doubt: List<u32>,
   pairing: u64,
   last_check: Moment?,
+  began: Moment,
+  unchecked: List<u32>,
 ) {
   geometry = Geometry.usual(pages)
   marks = Set.of(marked.map(region => Int(region) % geometry.regions()))
+  left = some_of(unchecked, pages)
+  under_way: Check? = if left.is_empty() { none } else { Check { began, left } }
   saved = SavedHeader {
     header: Header { store, geometry, lineage, standing, marks },
     saves,
     cut_regions,
-    logbook: Logbook { mended, in_doubt: some_of(in_doubt, pages), pairing, last_check },
+    logbook: Logbook { mended, in_doubt: some_of(in_doubt, pages), pairing, last_check, under_way },
   }
 
   expect decode(saved.encode()) == saved
@@ -38,14 +42,20 @@ test "the largest bitmap and the longest history fit together" {
   expect decode(SavedHeader { header, saves: 1 }.encode())?.header == header
 }
 
-test "pages in doubt that don't fit are saved with the pages between them" {
+test "pages that don't fit in the logbook are saved with the pages between them" {
   header = Header { store: 1, geometry: Geometry.usual(1 << 32), lineage: Lineage.first(5) }
   var in_doubt = Ranges.of((1 << 32) - 1, 1 << 32)
   for at in 0..200 { in_doubt.add(at * at * 2, at * at * 2 + 1) }
-  saved = SavedHeader { header, saves: 1, logbook: Logbook { in_doubt } }
+  saved = SavedHeader {
+    header,
+    saves: 1,
+    logbook: Logbook { in_doubt, under_way: Check { began: Moment.epoch(), left: in_doubt } },
+  }
+
   expect decode(saved.encode()) is some(found)
     and found.header == header
     and found.logbook.in_doubt.union(in_doubt) == found.logbook.in_doubt
+    and found.logbook.under_way?.left == found.logbook.in_doubt
 }
 
 test "in a header from before there were logbooks, any page may be in doubt" {

@@ -69,6 +69,11 @@ pub fn report(paths: [Path], first: Drive, second: read Drive?) -> Report {
 
   age = logbook.age(Clock.now())
   var lines: List<Text> = ["last check: {describe_age(age)}"]
+  if logbook.under_way is some(check) {
+    pages = first.header.geometry.pages
+    lines.push("check under way: {100 * (pages - check.left.count()) / pages}%")
+  }
+
   for path in paths {
     name = path.display()
     lines.push(match second {

@@ -3,6 +3,9 @@
 import ./lineage { Tag }
 import ./ranges { Ranges }
 
+// A check that `serve` has begun, and the pages that it has yet to read.
+pub data Check { began: Moment, left: Ranges }
+
 pub data Logbook {
   mended: u64 = 0,  // This drive's copies that were damaged, unreadable or cut off.
   // Every page that has been put in doubt and not written since. It may have others too, so the
@@ -12,6 +15,7 @@ pub data Logbook {
   pairing: Tag = 0,
   // Every page of this drive has been read since then.
   last_check: Moment? = none,
+  under_way: Check? = none,
 }
 
 // Returns this drive's logbook as it is once the two drives are used together. It vouches for no
@@ -26,8 +30,14 @@ pub fn Logbook.after_meeting(self, other: Logbook, are_in_step: Bool, new_pairin
     are_in_step and @is_checked_since(began) and other.is_checked_since(began)
   }
 
-  claim if are_in_step and @pairing == other.pairing and @last_check == other.last_check {
-    result.last_check == @last_check
+  claim if result.under_way is some(check) {
+    are_in_step and @vouches_for(check) and other.vouches_for(check)
+  }
+
+  // What they agree on is kept.
+  claim if are_in_step and @pairing == other.pairing {
+    (if @last_check == other.last_check { result.last_check == @last_check })
+      and (if @under_way == other.under_way { result.under_way?.began == @under_way?.began })
   }
 
   in_doubt = @in_doubt.union(other.in_doubt)
@@ -40,7 +50,25 @@ pub fn Logbook.after_meeting(self, other: Logbook, are_in_step: Bool, new_pairin
     else => none
   }
 
-  Logbook { ..self, in_doubt, last_check }
+  under_way: Check? = match (@under_way, other.under_way) {
+    (some(ours), some(theirs)) if ours.began == theirs.began => Check {
+      began: ours.began,
+      left: ours.left.union(theirs.left),
+    }
+    (some(ours), none) if other.last_check == ours.began => ours
+    (none, some(theirs)) if @last_check == theirs.began => theirs
+    else => none
+  }
+
+  Logbook { ..self, in_doubt, last_check, under_way }
+}
+
+// This drive has had every page read that the check counts as done.
+spec fn Logbook.vouches_for(self, check: Check) -> Bool {
+  @is_checked_since(check.began)
+    or (@under_way is some(own)
+      and own.began == check.began
+      and every number: Int { check.left.has(number) or not own.left.has(number) })
 }
 
 spec fn Logbook.is_checked_since(self, time: Moment) -> Bool {
@@ -53,7 +81,31 @@ pub fn Logbook.age(self, now: Moment) -> Duration? {
   if began <= now { now - began } else { none }
 }
 
-// Records a whole scrub. Another program may have finished a later check between its turns.
+// Records that those pages have just been read on both drives.
+pub fn Logbook.note_checked(edit self, first: Int, end: Int) {
+  require first < end
+
+  // No other page is crossed off, and the check is finished only if none is left.
+  claim if old @under_way is some(was) {
+    every number: Int {
+      if was.left.has(number) and not first <= number < end {
+        @under_way is some(check) and check.left.has(number) and @last_check == old @last_check
+      }
+    }
+  }
+
+  claim @last_check == old @last_check or @last_check == (old @under_way)?.began
+
+  edit check = @under_way else return
+  check.left.remove(first, end)
+  if check.left.is_empty() {
+    @last_check = check.began
+    @under_way = none
+  }
+}
+
+// Records a whole scrub. Another program may have begun a later check between its turns.
 pub fn Logbook.note_scrub(edit self, began: Moment, now: Moment) {
   if not (@last_check is some(other) and began < other <= now) { @last_check = began }
+  if not (@under_way is some(check) and began < check.began <= now) { @under_way = none }
 }

@@ -64,7 +64,7 @@ type Command =
   | create(Create)  // make a new store
   | put(page: PageNumber, text: Text?)  // save TEXT, or else standard input, as a page
   | get(page: PageNumber, Get)  // print a page
-  | serve  // answer put, get and status lines on standard input, and look after the drives
+  | serve(Serve)  // answer put, get and status lines on standard input, and look after the drives
   | resync  // bring the marked regions up to date, while other commands go on
   | scrub  // the same for every region, which finds and mends damage
   | status  // say how the drives stand, and what to do about it
@@ -81,6 +81,15 @@ data Create {
 data Get {
   salvage: Bool,  // print what's left of a page that's in doubt
 }
+
+type Seconds = Int where it >= 0, "can't be negative"
+
+data Serve {
+  // check the drives when the last check is this old, or never if 0
+  check_every: Seconds = 604_800,
+}
+
+Serve is cli.Cli { check_every as "--check-every SECONDS" }
 
 type Mistake = too_long | too_many_regions
 
@@ -115,7 +124,7 @@ fn run(paths: [Path; 2], command: Command) -> u8 {
 
       io.write_stdout(contents)
     }
-    :serve => session.serve(paths)
+    :serve(options) => session.serve(paths, Duration.from_seconds(options.check_every))
     :resync => resync.run(paths, :marked_regions)
     :scrub => resync.run(paths, :every_region)
     :status => {

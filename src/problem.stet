@@ -19,6 +19,7 @@ pub type Problem =
   | read_only(drive: Text)
   | cut_short(drive: Text)
   | needs_both_drives
+  | cannot_check
   | not_resynced
   | pages_in_doubt(Int)
   | no_such_page(pages: PageCount)
@@ -44,6 +45,7 @@ pub fn Problem.message(self) -> Text {
     :read_only(drive) => "{drive} is read-only, so nothing can be saved: copy the file to a working drive, and use the copy"
     :cut_short(drive) => "{drive} was cut short, so it can't be edited by itself. Reconnect the other drive, or if that's gone for good, run replace"
     :needs_both_drives => "that needs both drives"
+    :cannot_check => "a check needs two drives that can be written"
     :not_resynced => "the drives may still differ"
     :pages_in_doubt(count) =>
       "the drives are the same, with {count.with_noun("page", "pages")} in doubt"

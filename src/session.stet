@@ -1,8 +1,9 @@
 // Keeps the store open, and answers a request for each line of standard input. Between requests it
-// resyncs, clears marks, and watches for a drive leaving or returning.
+// resyncs, checks the drives, clears marks, and watches for a drive leaving or returning.
 import io
 import queue
 import tasks
+import ./check { Checker }
 import ./escapes
 import ./page { Contents, PageNumber, max_contents_size }
 import ./problem { Problem }
@@ -19,13 +20,14 @@ type Request = put(PageNumber, Contents) | get(PageNumber) | status | malformed(
 type Session {
   store: Store,
   pass: Pass? = none,
+  checker: Checker,
   next_upkeep: MonotonicTime,
   next_rejoin: MonotonicTime,
   next_pass: MonotonicTime,
 }
 
 // Returns once the input has ended and any resync is over.
-pub fn serve(paths: [Path]) {
+pub fn serve(paths: [Path], check_period: Duration) {
   // So it never shows a page that's in doubt.
   claim never uses Store.salvage except [Store.get]
 
@@ -33,6 +35,7 @@ pub fn serve(paths: [Path]) {
   now = Clock.monotonic()
   var session = Session {
     store,
+    checker: Checker(check_period),
     next_upkeep: now + upkeep_interval,
     next_rejoin: now,
     next_pass: now,
@@ -62,10 +65,10 @@ pub fn serve(paths: [Path]) {
 
 fn Session.run(edit self, requests: fn(take queue.Request<Request>) -> queue.Response<Request>) {
   loop {
-    // A request and a step of the resync take turns, so that neither holds up the other.
+    // A request and a step of a resync or a check take turns, so that neither holds up the other.
     @work()
-    next = if @pass is none {
-      tasks.limit_waits(@next_upkeep - Clock.monotonic(), () => queue.pop(requests))
+    next = if not @is_busy() {
+      tasks.limit_waits(@idle_time(), () => queue.pop(requests))
     } else {
       _ = tasks.sleep(0s)
       queue.try_pop(requests)
@@ -74,9 +77,19 @@ fn Session.run(edit self, requests: fn(take queue.Request<Request>) -> queue.Res
     match next {
       :ok(request) => io.write_stdout("{@answer(request)}\n")
       :not_yet => {}
-      :done => if @pass is none { return }
+      :done => {
+        @checker.stop()
+        if not @is_busy() { return }
+      }
     }
   }
+}
+
+fn Session.is_busy(self) -> Bool { @pass is not none or @checker.has_work(@store) }
+
+fn Session.idle_time(self) -> Duration {
+  until_upkeep = @next_upkeep - Clock.monotonic()
+  if @checker.period > 0s { min(until_upkeep, @checker.period) } else { until_upkeep }
 }
 
 // Stops early if `send` returns false.
@@ -159,8 +172,12 @@ fn Session.work(edit self) {
   now = Clock.monotonic()
   if now >= @next_upkeep {
     @store.drop_missing()
-    if now >= @next_rejoin and @store.rejoin() {
-      (@pass, @next_pass, @next_rejoin) = (none, now, now + retry_interval)
+    if now >= @next_rejoin {
+      @store.drop_if_writable()
+      if @store.rejoin() {
+        (@pass, @next_pass, @next_rejoin) = (none, now, now + retry_interval)
+        @checker.rewind()
+      }
     }
 
     @store.sweep()
@@ -171,7 +188,7 @@ fn Session.work(edit self) {
     @pass = Pass.start(@store, :marked_regions)
   }
 
-  edit pass = @pass else return
+  edit pass = @pass else return @checker.step(edit @store)
   is_over = {
     pass.step(edit @store)
     pass.is_over()
@@ -180,6 +197,7 @@ fn Session.work(edit self) {
   }
 
   if is_over {
+    @store.flush_logbooks()
     (@pass, @next_pass) = (none, if resync.is_due(@store) { now + retry_interval } else { now })
   }
 }

@@ -1,6 +1,7 @@
+import file_details
 import server/scenarios {
-  CommandResult, becomes_true, kill, main_host, read_file_bytes, remove_file, run_command,
-  set_disk_fault, start_command, wait, write_file,
+  CommandResult, becomes_true, day, kill, main_host, move_clock, read_file_bytes, remove_file,
+  run_command, set_disk_fault, start_command, wait, write_file,
 }
 import ./main
 
@@ -263,5 +264,169 @@ test "whatever fails during a resync, each edit that was answered is kept" with 
       expect found == (if at < answered { "new" } else { "old" })
         or (found == "new" and at == answered and number != 1)
     }
+  })
+}
+
+fn damage(name: Str, first: Int, end: Int) {
+  main_host().edit_disk(disk => disk.files[name][(3 + first) * 4096..(3 + end) * 4096].fill(0))
+}
+
+fn health() -> Text { run_command("a b health").stdout }
+
+fn is_checked() -> Bool { health().starts_with("last check: 0 days ago\na:") }
+
+fn percent_checked() -> Int {
+  line = copy health().lines()[1]
+  line.strip_prefix("check under way: ")?.strip_suffix("%")?.to_int() else panic("there's no check")
+}
+
+test "damage that nobody reads is mended before the other drive dies" with scenarios {
+  with_store(() => {
+    expect run_command("a b put 3 'gauze 120'") == CommandResult {}
+    damage("b", 3, 4)
+    server = start_command("a b serve")
+    wait(1s)
+    expect run_command("a b health") == CommandResult {
+      stdout: """
+        last check: 0 days ago
+        a: 0 damaged pages mended
+        b: 1 damaged page mended
+        pages in doubt: none
+
+        """,
+    }
+
+    server.close_input()
+    expect server.wait_for_exit(1m) == 0 and server.stderr() == ""
+    expect run_command("gone b get 3").stdout == "gauze 120"
+  })
+}
+
+test "a check is due once the last is older than the period, unless that's 0" with scenarios {
+  with_store(() => {
+    expect run_command("a b serve --check-every -1").exit_code == 2
+    expect run_command("a b scrub").exit_code == 0
+    damage("a", 3, 4)
+    (option, time, is_due) = each(
+      ("", 7 * day - 1m, false),
+      ("", 7 * day, true),
+      ("", -day, true),
+      ("--check-every 3600", 59m, false),
+      ("--check-every 3600", 1h, true),
+      ("--check-every 2", 0s, true),
+      ("--check-every 0", 100 * day, false),
+    )
+
+    _server = start_command("a b serve {option}")
+    wait(1s)
+    move_clock(time)
+    wait(6s)
+    expect are_pages_identical() == is_due
+  })
+}
+
+// Each page then takes a second to mend.
+fn make_checks_slow() {
+  damage("b", 0, 20)
+  set_disk_fault(:slow(125ms))
+}
+
+test "edits are answered during a check, which stops with the input and goes on later"
+    with scenarios {
+  with_store(() => {
+    make_checks_slow()
+    server = start_command("a b serve")
+    server.type_text("put 19 ahead\nput 0 behind\n")
+    expect becomes_true(10s, () => server.stdout() == "ok\nok\n")
+    server.close_input()
+    expect server.wait_for_exit(5s) == 0
+    done = percent_checked()
+    expect 0 < done < 50
+
+    _ = start_command("a b serve --check-every 0")
+    wait(1m)
+    kill()
+    expect percent_checked() == done
+
+    damage("a", 1, 2)  // This has been checked already, and so isn't found.
+    _ = start_command("a b serve")
+    expect becomes_true(1m, is_checked)
+    kill()
+    expect health().contains("a: 0 damaged")
+    expect run_command("a b serve", input: "get 0\nget 19\n").stdout == "ok behind\nok ahead\n"
+  })
+}
+
+test "a kill loses less than 10 s of a check, or of its counts" with scenarios {
+  with_store(() => {
+    make_checks_slow()
+    _server = start_command("a b serve")
+    wait(each(13s, 16s, 19s))
+    kill()
+    mended =
+      List.filled_by(20, at => (3 + at) * 4096).count(at => file("b")[at..at + 8] != [u8(0); 8])
+    saved = percent_checked() / 5
+    expect mended - 10 < saved <= mended and saved > 0
+    expect health().contains("b: {saved} damaged pages")
+  })
+}
+
+test "a whole scrub ends a check that was under way" with scenarios {
+  with_store(() => {
+    make_checks_slow()
+    expect run_command("a b serve").exit_code == 0 and percent_checked() < 100
+    expect run_command("a b scrub").exit_code == 0 and is_checked()
+  })
+}
+
+test "a resync goes before a check" with scenarios {
+  with_store(() => {
+    serve_on_b_alone(List.filled_by(20, number => "put {number} away\n").join(""))
+    set_disk_fault(:slow(500ms))
+    server = start_command("a b serve")
+    expect becomes_true(1m, () => server.stderr().contains("(18 of 20 regions)"))
+    expect health().starts_with("last check: never\na:")
+    expect becomes_true(1m, is_checked)
+  })
+}
+
+fn set_mode(path: Path, mode: Int) {
+  main_host().edit_disk(disk => {
+    with Fs, Disk, FileInfo, FileControl = edit disk {
+      file_details.chmod(path, mode) catch _ { panic("there's no such drive") }
+    }
+  })
+}
+
+test "a check waits while a drive is away or read-only, and writes nothing" with scenarios {
+  with_store(() => {
+    damage("a", 3, 4)
+    was = (file("a"), file("b"))
+    is_away = each(false, true)
+    if is_away { remove_file("b") } else { set_mode("b", 0o444) }
+    _server = start_command("a b serve")
+    wait(2m)
+    expect file("a") == was.0
+
+    if is_away { write_file("b", was.1) } else { set_mode("b", 0o644) }
+    expect becomes_true(10s, is_checked) and are_pages_identical()
+  })
+}
+
+test "a drive that leaves in the middle of a check is no cause for a question" with scenarios {
+  with_store(() => {
+    make_checks_slow()
+    server = start_command("a b serve")
+    wait(2s + 250ms * each(0..5))
+    (away, stayed) = each(("a", "b"), ("b", "a"))
+    main_host().edit_disk(disk => { disk.denied = [away] })
+    wait(20s)
+    main_host().edit_disk(disk => { disk.denied = [] })
+    kill()
+    expect server.stderr().contains("going on without it") and not is_checked()
+
+    expect run_command("{away} gone put 19 elsewhere").exit_code == 0
+    _ = start_command("{stayed} {away} serve")
+    expect becomes_true(1m, is_checked) and are_pages_identical()
   })
 }

@@ -8,7 +8,7 @@ import ./event { Monitor }
 import ./geometry { Geometry, Marks, Region }
 import ./header { Header }
 import ./lineage { Lineage }
-import ./logbook { Logbook }
+import ./logbook { Check, Logbook }
 import ./page { Contents, Page, PageNumber, Reading }
 import ./pair
 import ./problem { Problem }
@@ -342,6 +342,44 @@ pub fn Store.can_check(self) -> Bool { @is_mirrored() and not @has_read_only_dri
 
 // The drives' logbooks are the same, apart from their counts.
 pub fn Store.logbook(self) -> read Logbook { @drives[0].logbook }
+
+pub fn Store.begin_check(edit self) {
+  check = Check { began: Clock.now(), left: Ranges.of(0, @geometry.pages) }
+  @outlast_a_drive((edit store) => {
+    if not store.can_check() { fail Problem.cannot_check }
+    store.edit_logbooks((edit logbook) => { logbook.under_way = check })
+    store.save_logbooks()
+  })
+}
+
+// Reads and mends some pages of one region, for the check that's under way. The next sweep saves
+// the progress.
+pub fn Store.check(edit self, from: PageNumber, end: Int) {
+  require from < end <= @geometry.pages
+    and (end - 1) / @geometry.region_pages == from / @geometry.region_pages
+
+  // Pages are crossed off only once both drives have been seen with them.
+  claim before Store.edit_logbooks(store, _) {
+    store.is_mirrored() and every number in from..end { store.is_settled(number) }
+  }
+
+  claim before Logbook.note_checked(_, first, last) { first == from and last == end }
+
+  @outlast_a_drive((edit store) => {
+    if not store.can_check() { fail Problem.cannot_check }
+    var findings = Findings {}
+    store.resync_pages(from, end, edit findings)
+  })
+
+  @edit_logbooks((edit logbook) => logbook.note_checked(from, end))
+  if @logbook().under_way is none { @flush_logbooks() }
+}
+
+pub fn Store.flush_logbooks(edit self) {
+  @outlast_a_drive((edit store) => {
+    if store.blocking_drive() is none { store.save_logbooks() }
+  })
+}
 
 // Call this once every region has been resynced since `began`, with the same two drives.
 pub fn Store.note_scrub(edit self, began: Moment) {
@@ -680,10 +718,21 @@ fn Store.check_files(self) {
   }
 
   for at, drive in @drives {
-    path =
-      @paths.first_where(path => path.display() == drive.name()) else panic("a drive has no path")
-    drive.check_is_at(path) catch error { fail DriveFailure { at, error } }
+    drive.check_is_at(@path_of(drive)) catch error { fail DriveFailure { at, error } }
   }
+}
+
+fn Store.path_of(self, drive: Drive) -> read Path {
+  @paths.first_where(path => path.display() == drive.name()) else panic("a drive has no path")
+}
+
+// Drops a read-only drive that can be written again, for `rejoin` to open it afresh.
+pub fn Store.drop_if_writable(edit self) {
+  if not @is_mirrored() or @blocking_drive() is not none { return }
+
+  at = @drives.find_where(drive => drive.is_read_only) else return
+  found = pair.peek([@path_of(@drives[at])]) catch _ { return }
+  if found.drives is [again] and not again.is_read_only { @go_on_without(at) }
 }
 
 // Takes the absent drive back if it's there, and returns whether one was found. If both have been
