@@ -11,7 +11,8 @@ const pages_per_step = 64
 const retry_interval = 1m
 
 pub type Checker {
-  pub readonly period: Duration,  // If this is 0, it starts and resumes no check.
+  pub readonly period: Duration,        // If this is 0, it starts and resumes no check unasked.
+  pub readonly is_asked: Bool = false,  // It has been asked for a check that isn't finished.
   // The pages before this that are still left couldn't be read.
   next_page: Int = 0,
   furthest_page: Int = 0,
@@ -22,7 +23,19 @@ pub fn Checker.new(period: Duration) -> Checker {
   Checker { period, next_retry: Clock.monotonic() + retry_interval }
 }
 
-pub fn Checker.stop(edit self) { @period = 0s }
+// Begins a check, unless one is under way.
+pub fn Checker.ask(edit self, edit store: Store) {
+  store.drop_missing()
+  if not store.can_check() { fail Problem.cannot_check }
+  if store.logbook().under_way is none { @begin(edit store) }
+  @is_asked = true
+}
+
+// From here on, it only finishes a check that was asked for, with one more try at each page.
+pub fn Checker.wind_up(edit self) {
+  @period = 0s
+  @rewind()
+}
 
 fn is_due(logbook: Logbook, period: Duration, now: Moment) -> Bool {
   age = logbook.age(now) else return true
@@ -30,9 +43,10 @@ fn is_due(logbook: Logbook, period: Duration, now: Moment) -> Bool {
 }
 
 pub fn Checker.has_work(self, store: Store) -> Bool {
-  if @period == 0s or not store.can_check() { return false }
+  if (@period == 0s and not @is_asked) or not store.can_check() { return false }
 
-  check = store.logbook().under_way else return is_due(store.logbook(), @period, Clock.now())
+  logbook = store.logbook()
+  check = logbook.under_way else return @is_asked or is_due(logbook, @period, Clock.now())
   check.left.first_from(@next_page) is not none
 }
 
@@ -49,6 +63,7 @@ pub fn Checker.step(edit self, edit store: Store) {
   {
     if store.logbook().under_way is none { @begin(edit store) }
     if @next_span(store) is some(span) { @check(edit store, span) }
+    if store.logbook().under_way is none { @is_asked = false }
   } catch Problem.cannot_check {}  // A drive has just gone, and the check waits for it.
 }
 

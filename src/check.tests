@@ -76,6 +76,22 @@ test "what can't be read is retried each minute, and the rest goes on meanwhile"
   expect first_lines()[0] == "last check: 0 days ago"
 }
 
+test "a check that was asked for has one more try at what it couldn't read" {
+  bench.create()
+  var store = open_both(), checker = Checker(0s)
+  checker.ask(edit store)
+  fail_both_reads()
+  checker.run(edit store)
+  expect checker.is_asked
+
+  is_still_bad = each(false, true)
+  if is_still_bad { fail_both_reads() }
+  checker.wind_up()
+  checker.run(edit store)
+  store.close()
+  expect (logbook_of("a").last_check is none) == is_still_bad
+}
+
 test "a check under way starts over with a new drive" {
   bench.create()
   var store = open_both(), checker = Checker(week)

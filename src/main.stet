@@ -64,7 +64,7 @@ type Command =
   | create(Create)  // make a new store
   | put(page: PageNumber, text: Text?)  // save TEXT, or else standard input, as a page
   | get(page: PageNumber, Get)  // print a page
-  | serve(Serve)  // answer put, get and status lines on standard input, and look after the drives
+  | serve(Serve)  // answer requests on standard input, and look after the drives
   | resync  // bring the marked regions up to date, while other commands go on
   | scrub  // the same for every region, which finds and mends damage
   | status  // say how the drives stand, and what to do about it

@@ -76,9 +76,11 @@ fn Found.load_all(edit self, take candidates: List<Candidate>) {
 }
 
 pub fn check_same_store(first: Drive, second: Drive) {
-  if first.header.store != second.header.store or first.header.geometry != second.header.geometry {
-    fail Problem.different_stores
-  }
+  if not is_same_store(first, second) { fail Problem.different_stores }
+}
+
+pub fn is_same_store(first: Drive, second: Drive) -> Bool {
+  first.header.store == second.header.store and first.header.geometry == second.header.geometry
 }
 
 // Returns the name of a read-only drive that the store can't be edited without, since no drive that

@@ -15,7 +15,13 @@ const upkeep_interval = 5s
 // A failing drive can be slow to answer, so trying it again and again would hold up the edits.
 const retry_interval = 1m
 
-type Request = put(PageNumber, Contents) | get(PageNumber) | status | malformed(Text)
+type Request =
+  | put(PageNumber, Contents)
+  | get(PageNumber)
+  | status
+  | health
+  | scrub
+  | malformed(Text)
 
 type Session {
   store: Store,
@@ -24,9 +30,10 @@ type Session {
   next_upkeep: MonotonicTime,
   next_rejoin: MonotonicTime,
   next_pass: MonotonicTime,
+  has_input_ended: Bool = false,
 }
 
-// Returns once the input has ended and any resync is over.
+// Returns once the input has ended, and any resync is over, as is a check that was asked for.
 pub fn serve(paths: [Path], check_period: Duration) {
   // So it never shows a page that's in doubt.
   claim never uses Store.salvage except [Store.get]
@@ -78,10 +85,22 @@ fn Session.run(edit self, requests: fn(take queue.Request<Request>) -> queue.Res
       :ok(request) => io.write_stdout("{@answer(request)}\n")
       :not_yet => {}
       :done => {
-        @checker.stop()
+        if not @has_input_ended { @wind_up() }
         if not @is_busy() { return }
       }
     }
+  }
+}
+
+fn Session.wind_up(edit self) {
+  @has_input_ended = true
+  @checker.wind_up()
+
+  // A check that was asked for may be waiting for a drive that's back by now.
+  if @checker.is_asked {
+    now = Clock.monotonic()
+    (@next_upkeep, @next_rejoin) = (now, now)
+    @work()
   }
 }
 
@@ -111,8 +130,10 @@ fn read_requests(send: fn(take Request) -> Bool) {
 }
 
 fn parse(line: [u8]) -> Request {
-  usage = Request.malformed("expected put PAGE TEXT, get PAGE or status")
+  usage = Request.malformed("expected put PAGE TEXT, get PAGE, status, health or scrub")
   if line == "status".bytes { return :status }
+  if line == "health".bytes { return :health }
+  if line == "scrub".bytes { return :scrub }
 
   (verb, some(operands)) = line.cut(' ') else return usage
   (digits, text) = operands.cut(' ')
@@ -141,12 +162,18 @@ fn Session.answer(edit self, request: Request) -> Text {
     }
     :get(number) => "ok {escapes.encode(@store.get(number))}"
     :status => "ok {@status()}"
+    :health => "ok {@store.health().lines.join("; ")}"
+    :scrub => {
+      @checker.ask(edit @store)
+      "ok"
+    }
     :malformed(reason) => "error {reason}"
   } catch problem {
     if problem is not :no_such_page(_)
         | :no_good_copy(_)
         | :in_doubt(_)
         | :cut_short(_)
+        | :cannot_check
         | :read_only(_) {
       fail problem
     }

@@ -1,7 +1,7 @@
 import file_details
 import server/scenarios {
-  CommandResult, becomes_true, day, kill, main_host, move_clock, read_file_bytes, remove_file,
-  run_command, set_disk_fault, start_command, wait, write_file,
+  CommandResult, becomes_true, day, kill, main_host, move_clock, power_loss, read_file_bytes,
+  remove_file, run_command, set_disk_fault, start_command, wait, write_file,
 }
 import ./main
 
@@ -49,10 +49,10 @@ test "each line gets one answer" with scenarios {
       "ok ",
       "ok mirrored",
       "error the store's pages are numbered from 0 to 19",
-      "error expected put PAGE TEXT, get PAGE or status",
-      "error expected put PAGE TEXT, get PAGE or status",
-      "error expected put PAGE TEXT, get PAGE or status",
-      "error expected put PAGE TEXT, get PAGE or status",
+      "error expected put PAGE TEXT, get PAGE, status, health or scrub",
+      "error expected put PAGE TEXT, get PAGE, status, health or scrub",
+      "error expected put PAGE TEXT, get PAGE, status, health or scrub",
+      "error expected put PAGE TEXT, get PAGE, status, health or scrub",
       `error a backslash has to start \\, \n or \xHH`,
       "error a page holds at most 4064 bytes",
       "error the last line has no newline",
@@ -428,5 +428,113 @@ test "a drive that leaves in the middle of a check is no cause for a question" w
     expect run_command("{away} gone put 19 elsewhere").exit_code == 0
     _ = start_command("{stayed} {away} serve")
     expect becomes_true(1m, is_checked) and are_pages_identical()
+  })
+}
+
+test "the scrub request checks the drives, and the health request reports it" with scenarios {
+  scenarios.run(main.main, autostart: false, () => {
+    counts = "a: 0 damaged pages mended; b: 0 damaged pages mended"
+    unchecked = "last check: never\na: 0 damaged pages mended"
+    expect run_command("a b create --pages 200").exit_code == 0
+    expect run_command("a b health") == CommandResult {
+      exit_code: 1,
+      stdout: "{unchecked}\nb: 0 damaged pages mended\npages in doubt: none\n",
+    }
+
+    input = "put 3 gauze 120\nhealth\nscrub\nput 199 tape 3\nget 3\n"
+    expect run_command("a b serve --check-every 0", input: input) == CommandResult {
+      stdout: "ok\nok last check: never; {counts}; pages in doubt: none\nok\nok\nok gauze 120\n",
+    }
+
+    expect run_command("b a health") == CommandResult {
+      stdout: """
+        last check: 0 days ago
+        b: 0 damaged pages mended
+        a: 0 damaged pages mended
+        pages in doubt: none
+
+        """,
+    }
+
+    expect run_command("a gone serve", input: "put 3 gauze 90\nhealth\n").stdout.lines() == [
+      "ok",
+      "ok last check: 0 days ago; a: 0 damaged pages mended; gone: away; pages in doubt: none",
+    ]
+    expect run_command("a b serve", input: "get 3\nhealth\n").stdout
+      == "ok gauze 90\nok last check: 0 days ago; {counts}; pages in doubt: none\n"
+
+    expect run_command("a c replace").exit_code == 0
+    expect run_command("a c health") == CommandResult {
+      exit_code: 1,
+      stdout: "{unchecked}\nc: 0 damaged pages mended\npages in doubt: none\n",
+    }
+  })
+}
+
+test "the scrub request is answered at once, and goes on with a check that's under way"
+    with scenarios {
+  with_store(() => {
+    make_checks_slow()
+    expect run_command("a b serve").exit_code == 0
+    done = percent_checked()
+    move_clock(day)
+    server = start_command("a b serve --check-every 0")
+    server.type_text("health\nscrub\n")
+    expect becomes_true(1s, () => server.stdout().ends_with("none\nok\n"))
+    expect server.stdout().starts_with("ok last check: never; check under way: {done}%; a: ")
+
+    server.close_input()
+    expect server.wait_for_exit(1m) == 0 and are_pages_identical()
+    expect health().starts_with("last check: 1 day ago\na:")
+  })
+}
+
+test "the scrub request needs two drives that can be written" with scenarios {
+  with_store(() => {
+    is_away = each(false, true)
+    if is_away { remove_file("b") } else { set_mode("b", 0o444) }
+    edits = each("", "put 1 x\n")  // An edit drops a read-only drive.
+    served = run_command("a b serve", input: "{edits}scrub\nhealth\n")
+    b_line = if is_away { "b: away" } else { "b: 0 damaged pages mended, read-only" }
+    expect served.exit_code == 0
+      and served.stdout.lines().last_items(2) == [
+        "error a check needs two drives that can be written",
+        "ok last check: never; a: 0 damaged pages mended; {b_line}; pages in doubt: none",
+      ]
+  })
+}
+
+test "a check that was asked for is finished at the end, if its drive is back" with scenarios {
+  with_store(() => {
+    make_checks_slow()
+    server = start_command("a b serve --check-every 0")
+    server.type_text("scrub\n")
+    wait(3s)
+    main_host().edit_disk(disk => { disk.denied = ["b"] })
+    wait(3s)
+    is_back = each(false, true)
+    if is_back {
+      main_host().edit_disk(disk => { disk.denied = [] })
+    }
+
+    server.close_input()
+    expect server.wait_for_exit(1m) == 0 and is_checked() == is_back
+  })
+}
+
+test "whatever fails during a check, no edit is undone and no question is asked" with scenarios {
+  with_store(() => {
+    expect run_command("a b put 3 old") == CommandResult {}
+    damage("a", 3, 4)
+    damage("b", 5, 6)
+    served = simulate(() => run_command("a b serve", input: "scrub\nput 5 new\n"))
+    power_loss()
+    if is_checked() {
+      expect file("a")[6 * 4096..7 * 4096] == file("b")[6 * 4096..7 * 4096]
+    }
+
+    expect run_command("a b scrub").exit_code == 0 and are_pages_identical()
+    expect run_command("a b get 3").stdout == "old"
+    if served.stdout.lines() is [_, "ok"] { expect run_command("a b get 5").stdout == "new" }
   })
 }

@@ -7,6 +7,7 @@ import ./drive { Drive }
 import ./event { Monitor }
 import ./geometry { Geometry, Marks, Region }
 import ./header { Header }
+import ./health
 import ./lineage { Lineage }
 import ./logbook { Check, Logbook }
 import ./page { Contents, Page, PageNumber, Reading }
@@ -726,6 +727,24 @@ fn Store.path_of(self, drive: Drive) -> read Path {
   @paths.first_where(path => path.display() == drive.name()) else panic("a drive has no path")
 }
 
+// A drive that has been dropped counts as away, unless that was for being read-only.
+pub fn Store.health(edit self) -> health.Report {
+  @drop_missing()
+  if @drives is [first, second] { return health.report(@paths, first, second) }
+
+  present = @drives[0]
+  found = pair.peek(@absent_paths(present)) catch _ { pair.Found {} }
+  if found.drives is [other] and other.is_read_only and pair.is_same_store(present, other) {
+    return health.report(@paths, present, other)
+  }
+
+  health.report(@paths, present, none)
+}
+
+fn Store.absent_paths(self, present: Drive) -> List<Path> {
+  @paths.filter(path => path.display() != present.name())
+}
+
 // Drops a read-only drive that can be written again, for `rejoin` to open it afresh.
 pub fn Store.drop_if_writable(edit self) {
   if not @is_mirrored() or @blocking_drive() is not none { return }
@@ -751,7 +770,7 @@ pub fn Store.rejoin(edit self) -> Bool {
   claim if fails Problem.conflict { @drives.is_empty() }
 
   [present] = @drives else return false
-  absent = @paths.filter(path => path.display() != present.name())
+  absent = @absent_paths(present)
   var found = pair.find(absent, 0s) catch _ { return false }  // Another program has it for now.
   returned = found.drives.pop() else return false
   pair.check_same_store(present, returned) catch problem {
