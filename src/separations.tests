@@ -4,7 +4,9 @@
 import io
 import system { FakeDisk }
 import ./bench { Recorder, Side, damage, data_pages, header_of, open_both, open_only }
+import ./check { Checker }
 import ./event { Monitor }
+import ./health
 import ./pair
 import ./problem { Problem }
 import ./setup
@@ -14,7 +16,16 @@ import ./survey
 with Fs, Disk, FileInfo, FileControl = FakeDisk.new(), Monitor = Recorder {}
 
 type Number = Int where 0 <= it < 4  // Few pages are used, so that steps often meet.
-type Job = put(Number) | get(Number) | resync_one_region | sweep | lose(Side) | take_back
+
+type Job =
+  | put(Number)
+  | get(Number)
+  | resync_one_region
+  | check(Number)
+  | sweep
+  | lose(Side)
+  | take_back
+
 type Jobs = List<Job> where it.size <= 4
 type Delay = Int where 0 <= it < 40  // how many writes and syncs succeed first
 
@@ -171,6 +182,10 @@ fn Model.do_job(edit self, edit opened: Store, job: Job) {
     :resync_one_region => if opened.is_mirrored()
         and opened.regions_left().keys().first() is some(region) {
       _ = opened.resync(region)
+    }
+    :check(steps) => {
+      var checker = Checker(1us)
+      for _ in 0..=steps { checker.step(edit opened) }
     }
     :sweep => opened.sweep()
     :lose(side) => if @in_use.size == 2 {
@@ -411,8 +426,41 @@ fn play(steps: [Step], kept: Side) {
   bench.create()
   Disk.garbles_torn_writes = true
   var model = Model {}
-  for step in steps { model.take_step(step) }
+  for step in steps {
+    model.take_step(step)
+    check_pages_in_doubt()
+  }
+
   model.finish(kept)
+  check_pages_in_doubt()
+}
+
+// Returns the pages that health lists, or none if it gives no report.
+fn listed_in_doubt(paths: [Path]) -> Set<Int>? {
+  report = health.examine(paths) catch _ { return none }
+  listed = try report.lines.last()?.strip_prefix("pages in doubt: ")
+  var numbers = Set<Int>()
+  for part in listed.split_text(", ") {
+    (first, last) = part.cut('-')
+    if first.to_int() is some(from) {
+      for number in from..=(last?.to_int() else from) { numbers.add(number) }
+    }
+  }
+
+  numbers
+}
+
+// Each drive that's alone lists every page that it has in doubt, and none that it can show.
+fn check_pages_in_doubt() {
+  for side in Side.all {
+    listed = listed_in_doubt([side.path(), "gone"]) else continue
+    found = pair.peek([side.path()])
+    for number in 0..7 {
+      if found.drives[0].read_as_recovered(number) is :good(page, _) {
+        expect listed.has(number) == page.is_in_doubt
+      }
+    }
+  }
 }
 
 fn edit_alone(side: Side, number: Number) -> Step { :run(side, true, [:put(number)], :nothing) }
@@ -449,8 +497,8 @@ test "no saved edit is lost unasked and no wrong page is shown, whichever drive 
 }
 
 // Each write or sync of a short command is the one that fails in some run.
-fn each_mishap() -> Mishap {
-  delay = each(0..30)
+fn each_mishap(changes: Int = 30) -> Mishap {
+  delay = each(0..changes)
   each(:disk_error(delay), :power_cut(delay, 0), :power_cut(delay, u8(delay + 1)))
 }
 
@@ -494,6 +542,12 @@ test "an old copy never wins, despite damage and any one fault" {
   damaged = Step.damage(each(Side.all), 0, each(false, true))
   afterward = [resync_all(each_mishap()), :run(:b, true, [:get(0), :get(3)], :nothing)]
   play(Opening.old_copy.steps() + [damaged] + afterward, :b)
+}
+
+test "a check outlasts damage and any one fault" {
+  harm = [Step.damage(:a, 0, true), :damage(:b, each(0, 1), false)]
+  checking = Step.run(:a, false, [:check(0), :put(1), :check(3)], each_mishap(changes: 40))
+  play(Opening.in_step.steps() + harm + [checking], each(Side.all))
 }
 
 test "nothing is left if a drive is thrown away before its replacement's header is synced" {
