@@ -468,6 +468,8 @@ pub fn Drive.refill(edit self, region: Region, source: Drive) -> Int {
   (first, end) = @header.geometry.span(region)
   var copied = 0
   for from in first..end by max_listed {
+    invariant are_pages_synced()
+
     var pages = List<Page>()
     for number in from..min(from + max_listed, end) {
       if @read(number) is :damaged(_) and source.read(number) is :good(page, _) { pages.push(page) }
@@ -489,6 +491,7 @@ fn Drive.fill_gap(self, pages: [Page]) {
   spec list = page.encode_list(pages.map(page => page.number), @header.store)
   claim before Drive.write_in_place(_, _) { @was_sent(spare_at, list) and io.File.sync returned _ }
   claim before Drive.blank_spare(_) { is_all_synced() }
+  claim if succeeds { are_pages_synced() }
 
   @write_at(spare_at, page.encode_list(pages.map(page => page.number), @header.store))
   @file.sync()

@@ -51,6 +51,12 @@ fn standings(drives: [Drive]) -> List<(Text, Tag, Standing)> {
 pub fn report(paths: [Path], first: Drive, second: read Drive?) -> Report {
   claim never uses files except [files.read]
 
+  // All is well only if each of two writable drives was itself checked in the last 30 days.
+  claim if succeeds and result.is_well {
+    second is some(other)
+      and any Clock.now() returned now { is_sound(first, now) and is_sound(other, now) }
+  }
+
   verdict = verdict_on(first, second)
   if verdict is :split | :incomplete { fail Problem.conflict }
 
@@ -89,6 +95,10 @@ pub fn report(paths: [Path], first: Drive, second: read Drive?) -> Report {
     lines,
     is_well: are_writable and age is some(time) and time < max_age and in_doubt.is_empty(),
   }
+}
+
+spec fn is_sound(drive: Drive, now: Moment) -> Bool {
+  not drive.is_read_only and drive.logbook.last_check is some(began) and now - began < 720h
 }
 
 fn verdict_on(first: Drive, second: read Drive?) -> Verdict {

@@ -6,6 +6,7 @@ import ./drive { Drive }
 import ./event { Event, Monitor }
 import ./geometry { Geometry, PageCount }
 import ./health
+import ./logbook { Logbook }
 import ./page { Contents, PageNumber, max_contents_size }
 import ./pair
 import ./problem { Problem }
@@ -40,6 +41,7 @@ claim never uses Store.shake_hands except [
 claim never uses Store.save except [Store.shake_hands, Store.mark]
 claim never uses Drive.catch_up except [Store.resync_pages]
 claim never uses Drive.refill except [Store.refill]
+claim never uses Logbook.note_checked except [Store.check]
 
 claim never uses files except [
   files.read,

@@ -5,7 +5,7 @@ import io
 import ./choice { Repair }
 import ./drive { Drive }
 import ./event { Monitor }
-import ./geometry { Geometry, Marks, Region }
+import ./geometry { Geometry, Marks, PageCount, Region }
 import ./header { Header }
 import ./health
 import ./lineage { Lineage }
@@ -355,10 +355,7 @@ pub fn Store.begin_check(edit self) {
 
 // Reads and mends some pages of one region, for the check that's under way. The next sweep saves
 // the progress.
-pub fn Store.check(edit self, from: PageNumber, end: Int) {
-  require from < end <= @geometry.pages
-    and (end - 1) / @geometry.region_pages == from / @geometry.region_pages
-
+pub fn Store.check(edit self, from: PageNumber, end: PageCount) {
   // Pages are crossed off only once both drives have been seen with them.
   claim before Store.edit_logbooks(store, _) {
     store.is_mirrored() and every number in from..end { store.is_settled(number) }
@@ -366,14 +363,18 @@ pub fn Store.check(edit self, from: PageNumber, end: Int) {
 
   claim before Logbook.note_checked(_, first, last) { first == from and last == end }
 
-  @outlast_a_drive((edit store) => {
-    if not store.can_check() { fail Problem.cannot_check }
-    var findings = Findings {}
-    store.resync_pages(from, end, edit findings)
-  })
-
+  @outlast_a_drive((edit store) => store.check_pages(from, end))
   @edit_logbooks((edit logbook) => logbook.note_checked(from, end))
   if @logbook().under_way is none { @flush_logbooks() }
+}
+
+fn Store.check_pages(edit self, from: PageNumber, end: PageCount) {
+  require from < end <= @geometry.pages
+  require (end - 1) / @geometry.region_pages == from / @geometry.region_pages
+
+  if not @can_check() { fail Problem.cannot_check }
+  var findings = Findings {}
+  @resync_pages(from, end, edit findings)
 }
 
 pub fn Store.flush_logbooks(edit self) {
@@ -863,6 +864,11 @@ fn Store.write(edit self, at: Int, page: Page) {
   // The page isn't written until its region has been marked.
   claim before Drive.write(_, sent) {
     last Store.mark(_, region) returned _ and region == sent.number / old @geometry.region_pages
+  }
+
+  // Nor is it put in doubt until every drive has listed it.
+  claim before Drive.write(_, sent) {
+    not sent.is_in_doubt or last Store.list_in_doubt(_, listed) returned _ and listed == sent.number
   }
 
   // A drive that's alone first says that it has been changed, so the other can't overwrite it.
