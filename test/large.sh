@@ -1,6 +1,6 @@
 #!/bin/sh
 # Uses a store of 256 MB, or of $PAGES pages: a short absence, a drive that's replaced while other
-# commands edit, and one that's cut short.
+# commands edit, one that's cut short, and a check.
 set -eu
 
 pages=${PAGES:-65536}
@@ -33,6 +33,12 @@ truncate -s $((pages * 2048)) b
 mirror put "$((last - 1))" x 2> /dev/null
 mirror resync 2> /dev/null
 mirror status
+have_same_pages
+
+printf damaged | dd of=a bs=4096 seek=$((3 + last)) conv=notrunc 2> /dev/null
+test "$(echo scrub | mirror serve)" = ok
+mirror health > report
+grep -q '^a: 1 damaged page mended$' report
 have_same_pages
 
 rm b
