@@ -59,7 +59,7 @@
 - A drive that can only be read isn't away, so its header still counts. If the other drive has every
   page and every edit, the read-only one is dropped at its first write. Otherwise nothing is
   written: `get` and `serve` show the good pages of both, and edits, `resync`, `scrub` and `keep`
-  are refused. `serve` has to be started again once the drive can be written.
+  are refused. Only then does `serve` have to be started again once the drive can be written.
 - `get` mends nothing while a read-only drive is in use, and `status` never exits with 0 then.
   `serve` answers `status` with the advice to copy the file if edits are refused, and otherwise with
   `ok one drive`.
