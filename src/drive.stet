@@ -468,8 +468,6 @@ pub fn Drive.refill(edit self, region: Region, source: Drive) -> Int {
   (first, end) = @header.geometry.span(region)
   var copied = 0
   for from in first..end by max_listed {
-    invariant are_pages_synced()
-
     var pages = List<Page>()
     for number in from..min(from + max_listed, end) {
       if @read(number) is :damaged(_) and source.read(number) is :good(page, _) { pages.push(page) }

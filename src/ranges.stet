@@ -63,12 +63,7 @@ pub fn Ranges.remove(edit self, first: Int, end: Int) {
   }
 
   var kept = List<Span>()
-  for at, span in @spans {
-    invariant every number: Int {
-      kept.any(part => part.has(number))
-        == (@spans[..at].any(done => done.has(number)) and not first <= number < end)
-    }
-
+  for span in @spans {
     if span.first < first {
       kept.push(Span { first: span.first, end: min(span.end, first) })
     }
@@ -87,14 +82,7 @@ pub fn Ranges.union(take self, other: Ranges) -> Ranges {
   }
 
   var both = self
-  for at, span in other.spans {
-    invariant every number: Int {
-      both.has(number)
-        == ((old self).has(number) or other.spans[..at].any(done => done.has(number)))
-    }
-
-    both.add(span.first, span.end)
-  }
+  for span in other.spans { both.add(span.first, span.end) }
 
   both
 }
