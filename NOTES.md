@@ -5,6 +5,8 @@
   putting a page in doubt.
 - Should `health` exit with 1 while a resync is due? The ticket's conditions leave that out, so it
   doesn't, and only `status` tells.
+- Rules 8 and 9 can clash. After a failed sync, some file systems keep losing refilled pages until
+  the file is cut back. If that would cut off a later edit, I keep rule 8, and just rewrite them.
 
 ## Rules that must always hold
 1. An edit that I was told is saved is still there after a kill, a power cut or the loss of one of
