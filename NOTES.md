@@ -1,12 +1,14 @@
 # Notes
 
 ## Open questions
-- Does a `put` over a damaged copy count as mending it? I took it that it doesn't, and nor does
-  putting a page in doubt.
-- Should `health` exit with 1 while a resync is due? The ticket's conditions leave that out, so it
-  doesn't, and only `status` tells.
-- Rules 8 and 9 can clash. After a failed sync, some file systems keep losing refilled pages until
-  the file is cut back. If that would cut off a later edit, I keep rule 8, and just rewrite them.
+- Is it right that a `put` of the same contents is still written in these cases? Calling it
+  unchanged would break rule 1, 10 or 14, so I kept the rules.
+  - A drive is alone, and hasn't yet been edited by itself. The other may have a later version of
+    the page, which would replace this one unasked. After one such `put`, the rest are unchanged.
+  - The page is in doubt, or one drive's copy is damaged, unreadable, cut off or out of date.
+- The last write in a marked region may only be in memory, after a kill or a failed sync. So a `put`
+  command for that very page first finishes that write, with the same bytes, as opening the store
+  always has. I took it that this isn't the edit's own write (rule 15), so it's called unchanged.
 
 ## Rules that must always hold
 1. An edit that I was told is saved is still there after a kill, a power cut or the loss of one of
@@ -23,18 +25,25 @@
 8. A file's being cut short never costs me a page that the store can tell is good and current on
    either drive.
 9. Once `resync` succeeds or `status` says "in step", neither drive lacks a page that was cut off,
-   even if a sync failed while it was being put back.
+   even if a sync failed while it was being put back. But rule 8 comes first. After a failed sync,
+   some file systems keep losing refilled pages until the file is cut back. If that would cut off a
+   later edit, the pages are only written again.
 10. `put PAGE` exits with 0 only if the page is saved.
 11. `health` never shows a check as finished unless every page has been read on both of today's
     drives since it began, whatever kills or absences came between.
 12. A check never undoes a saved edit, and never causes the question of which drive to keep.
 13. No page that has been put in doubt is missing from `health` until it's written again.
+14. An edit that differs from its page in any byte, or in length, is never called unchanged. One
+    that is called unchanged counts as saved.
+15. An edit that's called unchanged has written no page and set no mark.
+16. `health` never exits with 0 while a drive is known to lack a page or a saved edit.
 
 ## Other rules
 - A lone drive is trusted, with a warning. It can't know whether the other was changed meanwhile, so
   it may show old pages, and an edit there leads to the question of which to keep.
 - `keep` chooses a whole drive, and may choose an old backup. Edits are never merged.
 - A page holds any bytes, and an inventory edit is the write of one page.
+- A `put` over a damaged copy doesn't count as mending it, and nor does putting a page in doubt.
 - A check waits for a resync, and while a drive is away or read-only. If a resync is stuck on a
   region, the check goes on with the others. What it can't read is retried each minute, and keeps it
   from finishing. It prints no progress.
@@ -48,6 +57,9 @@
   passes for that drive, with the checks and the count that it had when it was copied.
 - Beside `serve`, the `health` command can be 5 s behind. The `health` request isn't, and it calls a
   drive away if `serve` has dropped it, unless it's read-only. With neither drive, `health` fails.
+- `health` says `needs resync` of a drive that the other leads, as one that's new, an old copy or
+  back from missing an edit, and of one that's cut short, even if it's alone. One that's away is
+  just `away`.
 - `health` also lists a page that has no good current copy, if the store can't rule out that it was
   put in doubt. That's any page in a store from before `health`, until its first check.
 - A file that's missing, can't be opened or has no readable header counts as away, and is never
@@ -69,14 +81,16 @@
   first.
 - A drive that's an old copy, as from a backup, is overwritten in full. So to go back to a backup,
   restore both files, and never while the store is open. The store asks first if the copy was
-  edited, or is more than 256 generations old. A `put` command takes two generations.
+  edited, or is more than 256 generations old. A `put` command that's written takes two
+  generations.
 - A returning drive is sent every page of each marked region, even those that look the same.
 - `keep` refuses a drive that's merely out of date. If the other drive is there and has caught up,
   it also refuses one that's still catching up on every page, and the question doesn't offer that.
 - If the only current copy of a page gives a read error, its region stays unsynchronized and the
   resync fails, until the page can be read or is written again. `serve` retries each minute.
 - `resync` and `scrub` exit with 1 if they meet a page that's in doubt.
-- `put` and `get` also spend about 0.1 s on any resync that's due. `status`, `health` and `diff`
+- `put` and `get` also spend about 0.1 s on any resync that's due. A `put` command that's unchanged
+  doesn't, and nor does it tell a returning drive that it's behind. `status`, `health` and `diff`
   write nothing.
 - One program has the store at a time, and another waits up to 10 s. `resync` and `scrub` give way
   about once a second, between regions. `serve` never does, but `replace` works beside it: that
