@@ -57,6 +57,14 @@ pub fn report(paths: [Path], first: Drive, second: read Drive?) -> Report {
       and any Clock.now() returned now { is_sound(first, now) and is_sound(other, now) }
   }
 
+  // Nor is it if either was cut short, has missed an edit, is catching up or is an old copy.
+  claim if succeeds and result.is_well {
+    second is some(other)
+      and is_whole_and_level(first)
+      and is_whole_and_level(other)
+      and first.header.lineage.is_in_step_with(other.header.lineage)
+  }
+
   verdict = verdict_on(first, second)
   if verdict is :split | :incomplete { fail Problem.conflict }
 
@@ -80,25 +88,32 @@ pub fn report(paths: [Path], first: Drive, second: read Drive?) -> Report {
     lines.push("check under way: {100 * (pages - check.left.count()) / pages}%")
   }
 
+  is_first_due = needs_resync(first, is_led: verdict is :second_leads)
+  is_second_due = second is some(other) and needs_resync(other, is_led: verdict is :first_leads)
   for path in paths {
     name = path.display()
     lines.push(match second {
-      _ if first.name() == name => describe(first)
-      some(other) if other.name() == name => describe(other)
+      _ if first.name() == name => describe(first, is_first_due)
+      some(other) if other.name() == name => describe(other, is_second_due)
       else => "{name}: away"
     })
   }
 
   lines.push("pages in doubt: {if in_doubt.is_empty() { "none" } else { in_doubt.text() }}")
   are_writable = not first.is_read_only and second?.is_read_only == false
-  Report {
-    lines,
-    is_well: are_writable and age is some(time) and time < max_age and in_doubt.is_empty(),
-  }
+  are_complete = not is_first_due and not is_second_due and in_doubt.is_empty()
+  Report { lines, is_well: are_writable and are_complete and age is some(time) and time < max_age }
 }
+
+// Marks alone don't count, since drives that are level both have every saved edit.
+fn needs_resync(drive: Drive, is_led: Bool) -> Bool { is_led or not drive.cut_off.is_empty() }
 
 spec fn is_sound(drive: Drive, now: Moment) -> Bool {
   not drive.is_read_only and drive.logbook.last_check is some(began) and now - began < 720h
+}
+
+spec fn is_whole_and_level(drive: Drive) -> Bool {
+  drive.cut_off.is_empty() and drive.header.standing is :level
 }
 
 fn verdict_on(first: Drive, second: read Drive?) -> Verdict {
@@ -114,9 +129,10 @@ fn describe_age(age: Duration?) -> Text {
 // Unlike `with_noun`, this puts no commas in the number.
 fn counted(count: i128, noun: Str) -> Text { "{count} {noun}{if count == 1 { "" } else { "s" }}" }
 
-fn describe(drive: Drive) -> Text {
+fn describe(drive: Drive, is_resync_due: Bool) -> Text {
+  need = if is_resync_due { ", needs resync" } else { "" }
   access = if drive.is_read_only { ", read-only" } else { "" }
-  "{drive.name()}: {counted(drive.logbook.mended, "damaged page")} mended{access}"
+  "{drive.name()}: {counted(drive.logbook.mended, "damaged page")} mended{need}{access}"
 }
 
 // Returns those of the listed pages that `get` would refuse.

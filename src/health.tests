@@ -1,8 +1,8 @@
 // These tests run the real main on a simulated machine.
 import file_details
 import server/scenarios {
-  CommandResult, main_host, move_clock, read_file_bytes, remove_file, run_command, set_disk_fault,
-  start_command, wait, write_file,
+  CommandResult, becomes_true, kill, main_host, move_clock, read_file_bytes, remove_file,
+  run_command, set_disk_fault, start_command, wait, write_file,
 }
 import ./bench
 import ./main
@@ -234,5 +234,101 @@ test "a copy from before a check doesn't pass for checked, though it's in step" 
     succeed("a b scrub")
     write_file("b", backup)
     expect last_check() == "never" and last_check("b a") == "never"
+  })
+}
+
+fn cut_short(name: Str, size: Int) { write_file(name, file(name)[..size]) }
+
+type Lack = an_edit | rest_of_a_resync | edits_since_a_backup | every_page | last_byte | grown_gap
+
+test "a drive that lacks a page or an edit needs a resync, until it has had one" with scenarios {
+  with_store(() => {
+    succeed("a b scrub")
+    (name, other) = each(("a", "b"), ("b", "a"))
+    match each(Lack.all) {
+      :an_edit => succeed("{other} gone put 3 away")
+      :rest_of_a_resync => {
+        succeed("{other} gone put 3 away")
+        expect run_command("a b get 20").exit_code == 1  // This gets no further than the reunion.
+      }
+      :edits_since_a_backup => {
+        backup = file(name)
+        succeed("a b put 3 later")
+        write_file(name, backup)
+      }
+      :every_page => cut_short(name, each(4096, 3 * 4096))
+      :last_byte => cut_short(name, 23 * 4096 - 1)
+      :grown_gap => {
+        cut_short(name, 5 * 4096)
+        set_disk_fault(:slow(100ms))  // So the put has no time to mend it.
+        succeed("a b put 19 x")
+        set_disk_fault(:ok)
+        expect file(name).size == file(other).size
+      }
+    }
+
+    due = run_command("a b health")
+    expect due.exit_code == 1
+    expect due.stdout.lines().filter(line => line.contains("resync")) is [line]
+      and line.starts_with("{name}: ")
+      and line.ends_with(" mended, needs resync")
+
+    succeed("a b resync")
+    expect not run_command("a b health").stdout.contains("resync")
+    succeed("a b scrub")
+    succeed("a b health")
+  })
+}
+
+test "a short drive needs a resync even if it leads, is alone or is read-only" with scenarios {
+  with_store(() => {
+    succeed("a gone put 0 away")
+    cut_short("a", 5 * 4096)
+    set_mode("a", 0o444)
+    a_line = "a: 0 damaged pages mended, needs resync, read-only"
+    b_line = "b: 0 damaged pages mended, needs resync"
+    expect lines() == ["last check: never", a_line, b_line, "pages in doubt: none"]
+    expect lines("a gone")[1..3] == [a_line, "gone: away"]
+    expect run_command("a b serve", input: "health\n").stdout == "ok {lines().join("; ")}\n"
+  })
+}
+
+test "marks alone don't call for a resync, during serve's edits or after a kill" with scenarios {
+  with_store(() => {
+    succeed("a b scrub")
+    well = run_command("a b health")
+    server = start_command("a b serve")
+    server.type_text("put 3 gauze 120\nhealth\n")
+    wait(1s)
+    expect server.stdout() == "ok\nok {well.stdout.lines().join("; ")}\n"
+    expect run_command("a b health") == well
+
+    kill()
+    expect run_command("a b status").stdout.contains("marks on pages 2-3")
+    expect run_command("a b health") == well and well.exit_code == 0
+  })
+}
+
+test "while serve mends a drive, the request and the command both tell of it" with scenarios {
+  with_store(() => {
+    succeed("a b scrub")
+    if each(false, true) {
+      cut_short("b", 3 * 4096)
+    } else {
+      for region in 0..10 { succeed("a gone put {2 * region} away") }
+    }
+
+    set_disk_fault(:slow(200ms))
+    server = start_command("a b serve")
+    server.type_text("health\n")
+    expect becomes_true(1m, () => server.stdout().ends_with("\n"))
+    expect server.stdout().ends_with(" mended, needs resync; pages in doubt: none\n")
+    expect lines()[2].ends_with(" mended, needs resync")
+
+    wait(1m)
+    server.type_text("health\n")
+    wait(5s)
+    expect server.stdout().lines()[1] == "ok {lines().join("; ")}"
+    succeed("a b health")
   })
 }

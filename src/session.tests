@@ -495,7 +495,8 @@ test "the scrub request needs two drives that can be written" with scenarios {
     if is_away { remove_file("b") } else { set_mode("b", 0o444) }
     edits = each("", "put 1 x\n")  // An edit drops a read-only drive.
     served = run_command("a b serve", input: "{edits}scrub\nhealth\n")
-    b_line = if is_away { "b: away" } else { "b: 0 damaged pages mended, read-only" }
+    need = if edits == "" { "" } else { ", needs resync" }
+    b_line = if is_away { "b: away" } else { "b: 0 damaged pages mended{need}, read-only" }
     expect served.exit_code == 0
       and served.stdout.lines().last_items(2) == [
         "error a check needs two drives that can be written",
