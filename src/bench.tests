@@ -34,7 +34,8 @@ pub fn open_both() -> Store { Store.open(["a", "b"]) }
 pub fn open_only(path: Path) -> Store { Store.open([path, "nowhere"]) }
 
 pub fn put_and_close(take opened: Store, number: Int, text: Str) {
-  opened.put(number, text.bytes)
+  outcome = opened.put(number, text.bytes)
+  expect outcome is :written
   opened.close()
 }
 

@@ -42,6 +42,12 @@ type Model {
   new_since: Int = 0,                         // No check from before this day may be shown.
   backup: Backup? = none,
   edits: Int = 0,  // Those that were saved on both drives, which makes any backup an old copy.
+  texts: Int = 0,
+}
+
+fn Model.new_text(edit self) -> Text {
+  @texts += 1
+  "edit {@texts}"
 }
 
 fn Model.do_job(edit self, edit opened: Store, job: Job) {
@@ -51,7 +57,8 @@ fn Model.do_job(edit self, edit opened: Store, job: Job) {
       for _ in 0..steps { checker.step(edit opened) }
     }
     :put(number) => {
-      opened.put(number, "edited".bytes)
+      outcome = opened.put(number, @new_text().bytes)
+      expect outcome is :written
       if opened.is_mirrored() { @edits += 1 }
     }
     :sweep => opened.sweep()
@@ -101,7 +108,7 @@ fn Model.take_step(edit self, step: Step) {
     :scrub(ending) => suffer(ending, () => resync.run(["a", "b"], :every_region))
     :edit_alone(number) => {
       let_a_catch_up()
-      bench.put_and_close(open_only("a"), number, "alone")
+      bench.put_and_close(open_only("a"), number, @new_text())
     }
     :replace => {
       let_a_catch_up()

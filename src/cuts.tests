@@ -118,7 +118,8 @@ fn Model.get_alone(self, side: Side, number: Number) {
 fn Model.put(edit self, edit opened: Store, number: Number) {
   text = @new_text()
   @pages[number].possible.add(text)
-  opened.put(number, text.bytes)
+  outcome = opened.put(number, text.bytes)
+  expect outcome is :written
   @pages[number] = Known { possible: Set.of([text]), cut_off: @pages[number].cut_off }
   @distrust_follower()
 }

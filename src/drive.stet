@@ -31,7 +31,8 @@ pub type Drive {
   // the one that's less sure to be on the drive, so a power cut can't tear the only good one.
   next_save: u64,
   do_copies_agree: Bool,
-  size: Int,  // The file's, when it was last measured or set.
+  is_recovered: Bool = false,  // What the last run was writing is finished, or undone.
+  size: Int,                   // The file's, when it was last measured or set.
   // The regions that may lack pages because the file was cut short, until they're mended.
   pub readonly cut_off: Marks = Set(),
   saved_cut_regions: u16 = 0,
@@ -155,9 +156,18 @@ pub fn Drive.recover(edit self) {
   claim every number: PageNumber { @seen.get(number) is none }
 
   @forget()
+  @is_recovered = false
   if not @do_copies_agree { @save(@header) }
 
   block = read_blocks(@file, spare_at, 1) catch _ { return }
+  @finish_spare(block)
+  @is_recovered = true
+}
+
+// Finishes or undoes the write that the spare block tells of.
+fn Drive.finish_spare(edit self, block: [u8]) {
+  claim identical(@header, old @header)
+
   if page.decode_list(block, @header.store) is some(numbers) { return @refill_again(numbers) }
 
   :good(spare, _) = page.decode(block, @header.store) else return
@@ -213,6 +223,17 @@ fn Drive.end_without(self, numbers: [PageNumber]) -> Int {
 fn Drive.is_blank(self, number: PageNumber) -> Bool {
   block = read_blocks(@file, offset_of(number), 1) catch _ { return false }
   block == [u8(0); block_size]
+}
+
+// False if the page or the header may only be in memory, until `recover` has written it again.
+pub fn Drive.is_sure_of(self, number: PageNumber) -> Bool {
+  if @is_recovered { return true }
+
+  block = read_blocks(@file, spare_at, 1) catch _ { return false }
+  is_refilled = page.decode_list(block, @header.store) is some(numbers) and numbers.has(number)
+  is_last_written =
+    @is_marked(number) and page.decode(block, @header.store).page()?.number == number
+  @do_copies_agree and not is_refilled and not is_last_written
 }
 
 // For proofs only. A store that can't write calls this in place of `recover`.

@@ -69,7 +69,8 @@ fn Model.do_job(edit self, edit opened: Store, job: Job) {
       @edits += 1
       text = "{@edits} ".repeat(1000)
       @possible[number].add(text)
-      opened.put(number, text.bytes)
+      outcome = opened.put(number, text.bytes)
+      expect outcome is :written
       @possible[number] = Set.of([text])
       @damaged.swap_remove(number)
     }

@@ -54,6 +54,13 @@ test "a page that's put in doubt isn't mended" {
   expect counts() == (0, 0)
 }
 
+test "a put over a damaged copy doesn't count" {
+  bench.create()
+  damage(each(Side.all).path(), 3)
+  put_and_close(open_both(), 3, each("", "gauze 90"))
+  expect counts() == (0, 0)
+}
+
 test "a page that's mended from the spare block counts" {
   bench.create()
   put_and_close(open_only("a"), 1, "gauze 90")

@@ -117,7 +117,8 @@ fn run(paths: [Path; 2], command: Command) -> u8 {
     }
     :put(number, text) => {
       contents = contents_from(text)
-      visit(paths, (edit opened) => opened.put(number, contents))
+      outcome = visit(paths, (edit opened) => opened.put(number, contents))
+      if outcome is :unchanged { say("page {number} is unchanged") }
     }
     :get(number, options) => {
       contents = visit(paths, (edit opened) => {

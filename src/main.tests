@@ -548,7 +548,9 @@ test "a new drive that was never filled can't be kept over a complete one" with 
     expect start_command("a c replace").wait_for_exit(5m) == 1
     server.close_input()
     expect server.wait_for_exit(1m) == 0
-    for _ in 0..140 { expect run_command("a b put 6 'tape 3'") == CommandResult {} }
+    for count in 0..140 {
+      expect run_command("a b put 6 'tape {count}'") == CommandResult {}
+    }
 
     was = (read_file_bytes("a"), read_file_bytes("c"))
     expect run_command("a c keep c")

@@ -101,14 +101,14 @@ test "read-only drives show what copies of them would, and save an edit or refus
   var opened = open_both()
   if status.text.contains("edits go only to b") {
     expect other is :working and not is_ahead
-    opened.put(0, "new".bytes)
+    expect opened.put(0, "new".bytes) is :written
     opened.close()
     expect bench.text_of(open_only("b"), 0) == "new"
     return
   }
 
   expect pages_shown(edit opened) == expected
-  expect_refusal(() => opened.put(0, "new".bytes))
+  expect_refusal(() => { _ = opened.put(0, "new".bytes) })
   expect pages_shown(edit opened) == expected
   opened.close()
   expect_refusal(() => resync.run(["a", "b"], :marked_regions))
@@ -121,7 +121,7 @@ test "a drive that turns read-only while it alone has the latest edits goes on b
   var opened = if each(false, true) { open_both() } else { open_only("a") }
   was = (data_pages("a"), data_pages("b"))
   Disk.write_at.answer_next(:failed(each(:read_only, :denied)))
-  expect_refusal(() => opened.put(1, "gauze 80".bytes))
+  expect_refusal(() => { _ = opened.put(1, "gauze 80".bytes) })
   expect opened.get(1) == "gauze 90".bytes
   expect (data_pages("a"), data_pages("b")) == was
 }

@@ -144,7 +144,8 @@ fn Model.put(edit self, edit opened: Store, number: Number) {
   text = "{id} ".repeat(1000)
   for side in @in_use { @known(side).possible[number].add(text) }
   failure: Problem? = {
-    opened.put(number, text.bytes)
+    outcome = opened.put(number, text.bytes)
+    expect outcome is :written
     none
   } catch problem {
     problem

@@ -152,13 +152,17 @@ fn parse(line: [u8]) -> Request {
 // Fails only if the store has stopped.
 fn Session.answer(edit self, request: Request) -> Text {
   claim if request is :put(number, contents) and succeeds and result == "ok" {
-    Store.put(_, number, contents) returned _
+    Store.put(_, number, contents) returned :written
+  }
+
+  claim if request is :put(number, contents) and succeeds and result == "ok unchanged" {
+    Store.put(_, number, contents) returned :unchanged
   }
 
   match request {
-    :put(number, contents) => {
-      @store.put(number, contents)
-      "ok"
+    :put(number, contents) => match @store.put(number, contents) {
+      :written => "ok"
+      :unchanged => "ok unchanged"
     }
     :get(number) => "ok {escapes.encode(@store.get(number))}"
     :status => "ok {@status()}"

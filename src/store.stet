@@ -55,6 +55,8 @@ pub type Store {
 // How many pages a resync found different on the two drives, and how many in doubt.
 pub data Findings { differed: Int = 0, in_doubt: Int = 0 }
 
+pub type Outcome = written | unchanged
+
 // `at` is the drive's place in `Store.drives`.
 type DriveFailure { at: Int, error: io.Error }
 
@@ -457,8 +459,54 @@ fn Store.look_up(self, number: PageNumber) -> Page {
   planned?.page else fail Problem.no_good_copy(number)
 }
 
+// When this returns, the page is saved, whether or not it had to be written.
+pub fn Store.put(edit self, number: PageNumber, contents: Contents) -> Outcome {
+  if @is_unchanged(number, contents) { return :unchanged }
+
+  @write_edit(number, contents)
+  :written
+}
+
+// True if the edit is allowed, and is as safely saved already as writing it would make it.
+fn Store.is_unchanged(edit self, number: PageNumber, contents: Contents) -> Bool {
+  if number >= @geometry.pages { return false }
+
+  @outlast_a_drive((edit store) => {
+    if store.refusal() is not none or not store.holds(number, contents) { return false }
+    if store.is_sure_of(number) { return true }
+
+    store.recover(may_write: true)
+    store.is_sure_of(number) and store.holds(number, contents)
+  })
+}
+
+// True if every drive that the edit would go to has the same good page, with those contents.
+fn Store.holds(self, number: PageNumber, contents: Contents) -> Bool {
+  :good(page, _) = @drives[0].read(number) else return false
+  if page.is_in_doubt or page.contents != contents { return false }
+
+  // A lone drive may have missed an edit. Until it says that it has been changed too, that edit
+  // would replace this one unasked.
+  is_ahead = @drives[0].header.standing is :ahead
+  [_, secondary] = @drives else return is_ahead
+  (is_ahead and secondary.is_read_only) or secondary.read(number).page() == page
+}
+
+fn Store.is_sure_of(self, number: PageNumber) -> Bool {
+  @drives.all(drive => drive.is_sure_of(number))
+}
+
+// Returns why no page can be edited.
+fn Store.refusal(self) -> Problem? {
+  if @blocking_drive() is some(name) { return :read_only(name) }
+
+  // The other drive would look stale in the edit's region, and may have its pages' only copies.
+  if @drives is [only] and not only.cut_off.is_empty() { return :cut_short(only.name()) }
+  none
+}
+
 // When this returns, the page is durable on every drive in use.
-pub fn Store.put(edit self, number: PageNumber, contents: Contents) {
+fn Store.write_edit(edit self, number: PageNumber, contents: Contents) {
   claim if succeeds {
     @primary_page(number) is some(page) and page.contents == contents and not page.is_in_doubt
   }
@@ -479,12 +527,7 @@ pub fn Store.put(edit self, number: PageNumber, contents: Contents) {
 
   @check_number(number)
   @outlast_a_drive((edit store) => {
-    store.check_writable()
-
-    // The other drive would look stale in this region, and may have the only copies of its pages.
-    if store.drives is [only] and not only.cut_off.is_empty() {
-      fail Problem.cut_short(only.name())
-    }
+    if store.refusal() is some(problem) { fail problem }
 
     page = Page { number, generation: store.next_generation(number), contents }
     was_in_doubt = store.is_in_doubt(number)

@@ -19,9 +19,9 @@ test "an edit goes to both drives" {
 test "a busy region is marked once, and cleared after a sweep with no writes" {
   bench.create()
   var store = open_both()
-  store.put(2, "one".bytes)
+  expect store.put(2, "one".bytes) is :written
   marked = copy store.drives[0].header
-  store.put(3, "two".bytes)
+  expect store.put(3, "two".bytes) is :written
   store.sweep()
   expect marked.marks == Set.of([1]) and store.drives.all(drive => drive.header == marked)
 
@@ -72,7 +72,7 @@ test "if a drive fails during an edit, the other takes it and leads" {
   bench.create()
   var store = open_both()
   Disk.failing_changes = [each(0..20)]
-  store.put(0, "masks 5".bytes)
+  expect store.put(0, "masks 5".bytes) is :written
   expect Monitor.events is [:dropped(_)] and not store.is_mirrored()
   store.close()
   expect text_of(open_both(), 0) == "masks 5"
@@ -107,7 +107,7 @@ test "a returning drive is sent only the marked regions" {
 test "after a crash between the two writes, the higher generation is copied" {
   bench.create()
   var store = open_both()
-  store.put(3, "old".bytes)
+  expect store.put(3, "old".bytes) is :written
   store.write(each(0, 1), Page { number: 3, generation: 2, contents: "new".bytes })
   _ = take store
   expect open_both().pending == Set.of([1])
@@ -118,7 +118,7 @@ test "after a crash between the two writes, the higher generation is copied" {
 test "a write that a crash cut short doesn't come back with its drive" {
   bench.create()
   var store = open_both()
-  store.put(3, "old".bytes)
+  expect store.put(3, "old".bytes) is :written
   store.write(0, Page { number: 3, generation: 2, contents: "cut short".bytes })
   _ = take store
   put_and_close(open_only("b"), 0, "later")
@@ -141,8 +141,8 @@ test "edits go on during a resync, and its progress outlasts a restart" {
   for number in [0, 2, 4] { put_and_close(open_only("b"), number, "away") }
   var store = open_both()
   expect store.resync(0).differed == 1
-  store.put(0, "behind the resync".bytes)
-  store.put(4, "ahead of it".bytes)
+  expect store.put(0, "behind the resync".bytes) is :written
+  expect store.put(4, "ahead of it".bytes) is :written
   store.close()
 
   expect open_both().pending == Set.of([1, 2])
@@ -186,7 +186,7 @@ test "an open store notices a drive leave, and takes it back" {
   var store = open_both()
   io.rename("a", "unplugged")
   store.drop_missing()
-  store.put(4, "meanwhile".bytes)
+  expect store.put(4, "meanwhile".bytes) is :written
   expect not store.is_mirrored() and not store.rejoin()
 
   io.rename("unplugged", "a")
@@ -199,7 +199,7 @@ test "an open store stops if the drive that returns was changed too" {
   bench.create()
   io.rename("b", "elsewhere")
   var store = open_both()
-  store.put(0, "here".bytes)
+  expect store.put(0, "here".bytes) is :written
   put_and_close(open_only("elsewhere"), 0, "there")
   io.rename("elsewhere", "b")
   expect store.rejoin() fails Problem.conflict
@@ -276,7 +276,7 @@ test "an edit outranks the good copy that it replaces, whichever drive has that"
   for text in ["one", "two", "three"] { put_and_close(open_both(), 1, text) }
   damage(each("a", "b"), 1, is_wiped: each(false, true))
   var store = open_both()
-  store.put(1, "four".bytes)
+  expect store.put(1, "four".bytes) is :written
   expect store.drives.map(drive => drive.read(1).page()?.generation else 0) == [4, 4]
 }
 
@@ -301,7 +301,7 @@ test "an open store drops a drive whose file has been swapped for another" {
   io.save("a", io.read("a"))
   store.drop_missing()
   expect Monitor.events is [:dropped(io.Error { reason: :changed, .. })]
-  store.put(4, "meanwhile".bytes)
+  expect store.put(4, "meanwhile".bytes) is :written
   expect store.rejoin() and store.lagging_drive() == "a"
 }
 
@@ -318,10 +318,10 @@ test "an open store goes on if another program has the drive that returns" {
 test "a drive that's left alone says so, even if the edit's region is marked already" {
   bench.create()
   var store = open_both()
-  store.put(0, "on both".bytes)
+  expect store.put(0, "on both".bytes) is :written
   io.rename("b", "unplugged")
   store.drop_missing()
-  store.put(0, "on a".bytes)
+  expect store.put(0, "on a".bytes) is :written
   store.close()
 
   put_and_close(open_only("unplugged"), 6, "on b")
@@ -334,7 +334,7 @@ test "a region that takes several batches is copied in full" {
   setup.create("a", "b", Geometry { pages, region_pages: pages })
   var store = open_only("a")
   edited = [0, pages_per_batch - 1, pages_per_batch, pages - 1]
-  for number in edited { store.put(number, "edited".bytes) }
+  for number in edited { expect store.put(number, "edited".bytes) is :written }
   store.close()
   expect bench.resync_and_close(open_both()) == edited.size and is_healthy()
 }
@@ -348,7 +348,7 @@ fn swap_for_a_copy(path: Path) {
 test "an edit isn't called saved if it went only to files that have been moved away" {
   bench.create()
   var store = open_both()
-  store.put(1, "gauze 120".bytes)
+  expect store.put(1, "gauze 120".bytes) is :written
   swap_for_a_copy("a")
   swap_for_a_copy("b")
   expect store.put(1, "gauze 90".bytes) fails Problem.last_drive_failed(_)
@@ -360,7 +360,7 @@ test "a drive that's replaced beside a busy store is taken in with no question" 
   var store = open_both()
   io.rename("b", "dead")
   setup.replace_drive(["a", "b"])
-  for number in 0..pages { store.put(number, "edited".bytes) }
+  for number in 0..pages { expect store.put(number, "edited".bytes) is :written }
 
   store.drop_missing()
   expect store.rejoin() and store.lagging_drive() == "b"
@@ -422,18 +422,59 @@ type Job = put | get | mend | resync | sweep
 test "whatever the store does next, it lets go of a file that has lost its name" {
   bench.create()
   var store = open_both()
-  store.put(1, "gauze 120".bytes)
+  expect store.put(1, "gauze 120".bytes) is :written
   side = each(bench.Side.all)
   job = each(Job.all)
   if job is :mend { damage(side.path(), 1) }
   if each(false, true) { swap_for_a_copy(side.path()) } else { io.rename(side.path(), "away") }
 
   match job {
-    :put => store.put(1, "gauze 90".bytes)
+    :put => expect store.put(1, "gauze 90".bytes) is :written
     :get | :mend => expect store.get(1) == "gauze 120".bytes
     :resync => expect store.resync(0) fails Problem.needs_both_drives
     :sweep => store.sweep()
   }
 
   expect store.drives is [only] and only.name() == side.other().name
+}
+
+test "an edit that's started again on the other drive isn't called unchanged" {
+  bench.create()
+  if each(false, true) { put_and_close(open_only("a"), 6, "away") }
+  var store = open_both()
+  Disk.failing_changes = [each(0..20)]
+  outcome = store.put(0, "masks 5".bytes) catch Problem.last_drive_failed(_) { return }
+  expect outcome is :written
+}
+
+test "an unchanged edit doesn't keep its region marked" {
+  bench.create()
+  var store = open_both()
+  expect store.put(2, "one".bytes) is :written
+  store.sweep()
+  expect store.put(2, "one".bytes) is :unchanged
+  store.sweep()
+  expect store.drives.all(drive => drive.header.marks.is_empty())
+}
+
+test "an edit isn't called unchanged by files that have been moved away" {
+  bench.create()
+  var store = open_both()
+  for side in bench.Side.all { io.remove(side.path()) }
+  expect store.put(1, []) fails Problem.last_drive_failed(_)
+}
+
+test "a page that's only in memory isn't taken for saved, even if the spare can't be read" {
+  bench.create()
+  put_and_close(open_only("a"), 1, "gauze 120")
+  Disk.failing_changes = [9]  // This is the sync of the page's own block.
+  expect put_and_close(open_only("a"), 1, "gauze 90") fails Problem.last_drive_failed(_)
+
+  drives = find_drives(["a"])
+  expect drives[0].read(1).page()?.contents == "gauze 90".bytes
+  Disk.read_at_yielding.answer_next(:failed(:other))
+  var store = Store.new(["a"], drives, :level)
+  expect not store.is_sure_of(1) and store.put(1, "gauze 90".bytes) is :unchanged
+  Disk.restart(0)
+  expect text_of(open_only("a"), 1) == "gauze 90"
 }
