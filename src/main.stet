@@ -105,7 +105,7 @@ fn say(message: Str) { io.print_error("mirror: {message}") }
 
 // Returns the exit code.
 fn run(paths: [Path; 2], command: Command) -> u8 {
-  claim if command is :put(number, _) and succeeds { Store.put(_, number, _) returned _ }
+  claim if command is :put(number, _) and succeeds { store.open_and_put(_, number, _) returned _ }
   claim if command is :get(number, options) and not options.salvage and succeeds {
     Store.get(_, number) returned _
   }
@@ -117,14 +117,15 @@ fn run(paths: [Path; 2], command: Command) -> u8 {
     }
     :put(number, text) => {
       contents = contents_from(text)
-      outcome = visit(paths, (edit opened) => opened.put(number, contents))
-      if outcome is :unchanged { say("page {number} is unchanged") }
+      match take store.open_and_put(paths, number, contents) {
+        some(opened) => leave(opened)
+        none => say("page {number} is unchanged")
+      }
     }
     :get(number, options) => {
-      contents = visit(paths, (edit opened) => {
-        if options.salvage { opened.salvage(number).contents } else { opened.get(number) }
-      })
-
+      var opened = Store.open(paths)
+      contents = if options.salvage { opened.salvage(number).contents } else { opened.get(number) }
+      leave(opened)
       io.write_stdout(contents)
     }
     :serve(options) => session.serve(paths, Duration.from_seconds(options.check_every))
@@ -157,11 +158,8 @@ fn run(paths: [Path; 2], command: Command) -> u8 {
   0
 }
 
-// Does one job, and then a little of any resync that's due, since there may be nobody to start one.
-fn visit<T>(paths: [Path], job: fn(edit Store) -> T fails Problem) -> T {
-  var opened = Store.open(paths)
-  outcome = job(edit opened)
-
+// Ends a job with a little of any resync that's due, since there may be nobody to start one.
+fn leave(take opened: Store) {
   // The job is done and durable, so trouble from here on mustn't make it look failed.
   {
     resync.lend_a_hand(edit opened)
@@ -169,8 +167,6 @@ fn visit<T>(paths: [Path], job: fn(edit Store) -> T fails Problem) -> T {
   } catch problem {
     say(problem.message())
   }
-
-  outcome
 }
 
 fn warn_if_on_one_disk(paths: [Path; 2]) {

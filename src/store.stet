@@ -79,6 +79,20 @@ pub fn Store.open(paths: [Path]) -> Store {
   Store.new(paths, drives, verdict)
 }
 
+// Opens the store for one edit, and returns it if that had to be written. The edit is looked at
+// before the drives are prepared, since that takes a generation if one of them has been away.
+pub fn open_and_put(paths: [Path], number: PageNumber, contents: Contents) -> Store? {
+  drives = find_drives(paths)
+  verdict = verdict_on(drives)
+  var store = Store { paths, geometry: drives[0].header.geometry, drives: [] }
+  store.take_up(drives, verdict)
+  if store.is_unchanged(number, contents) { return none }
+
+  store.prepare_drives()
+  store.write_edit(number, contents)
+  store
+}
+
 // Settles a conflict in favor of the named drive, so that a resync overwrites the other. Returns
 // whether there's another. Where there's no conflict, it can't be used to bring back a stale drive.
 pub fn keep(paths: [Path], name: Str) -> Bool {
@@ -210,7 +224,7 @@ fn Store.new(paths: [Path], take drives: Drives, verdict: Verdict) -> Store {
   store
 }
 
-// Begins to use the drives, with the leading one first, and finishes what the last run was writing.
+// Begins to use the drives, and finishes what the last run was writing.
 fn Store.start(edit self, take drives: Drives, verdict: Verdict) {
   proved require is_allowed(verdict, drives)
   proved require every drive in drives { drive.header.geometry == @geometry }
@@ -242,6 +256,15 @@ fn Store.start(edit self, take drives: Drives, verdict: Verdict) {
     }
   }
 
+  @take_up(drives, verdict)
+  @prepare_drives()
+}
+
+// Puts the leading drive first, and works out what's pending. It writes nothing.
+fn Store.take_up(edit self, take drives: Drives, verdict: Verdict) {
+  proved require is_allowed(verdict, drives)
+  proved require every drive in drives { drive.header.geometry == @geometry }
+
   if verdict is :split | :incomplete { @stop(:conflict) }
 
   @pending = if drives is [first, second] {
@@ -254,7 +277,6 @@ fn Store.start(edit self, take drives: Drives, verdict: Verdict) {
   if verdict is :second_leads { drives.reverse() }
   @is_catching_up = drives.size == 2 and verdict is not :level
   (@drives, @has_marked) = (drives, false)
-  @prepare_drives()
 }
 
 fn share_logbooks(edit drives: [Drive]) {

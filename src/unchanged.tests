@@ -1,7 +1,8 @@
 // Edits that change nothing. These tests run the real main on a simulated machine.
 import file_details
 import server/scenarios {
-  CommandResult, main_host, power_loss, read_file_bytes, remove_file, run_command, write_file,
+  CommandResult, kill, main_host, power_loss, read_file_bytes, remove_file, run_command,
+  start_command, wait, write_file,
 }
 import ./main
 
@@ -89,6 +90,36 @@ test "an unchanged edit makes no write and no sync" with scenarios {
     way = each(Way.all)
     expect is_unchanged(way, "a b", 3, "gauze 120") and is_unchanged(way, "b a", 99, "")
     expect changes() == was
+  })
+}
+
+type Chore = one_drive | drive_is_back | old_copy | marks_from_a_kill | cut_short
+
+test "an unchanged put command leaves a resync that's due as it was" with scenarios {
+  with_store(() => {
+    chore = each(Chore.all)
+    match chore {
+      :one_drive | :drive_is_back => succeed("a gone put 5 away")
+      :old_copy => {
+        backup = file("b")
+        succeed("a b put 5 later")
+        write_file("b", backup)
+      }
+      :marks_from_a_kill => {
+        start_command("a b serve").type_text("put 5 busy\n")
+        wait(1s)
+        kill()
+      }
+      :cut_short => write_file("b", file("b")[..9 * 4096])
+    }
+
+    drives = if chore is :one_drive { "a gone" } else { each("a b", "b a") }
+    was = (run_command("a b status"), changes())
+    expect is_unchanged(:command, drives, 3, "gauze 120")
+    expect (run_command("a b status"), changes()) == was and was.0.exit_code == 1
+
+    written = run_command("a b put 3 'gauze 90'")
+    expect written.exit_code == 0 and written.stderr.starts_with("mirror: resync: ")
   })
 }
 
