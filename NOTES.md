@@ -6,6 +6,8 @@
   - A drive is alone, and hasn't yet been edited by itself. The other may have a later version of
     the page, which would replace this one unasked. After one such `put`, the rest are unchanged.
   - The page is in doubt, or one drive's copy is damaged, unreadable, cut off or out of date.
+  - The last run was interrupted, and the page or a header may only be in memory, and making sure
+    of it would touch another page or a file's size.
 - The last write in a marked region may only be in memory, after a kill or a failed sync. So a `put`
   command for that very page first finishes that write, with the same bytes, as opening the store
   always has. I took it that this isn't the edit's own write (rule 15), so it's called unchanged.
@@ -43,6 +45,8 @@
   it may show old pages, and an edit there leads to the question of which to keep.
 - `keep` chooses a whole drive, and may choose an old backup. Edits are never merged.
 - A page holds any bytes, and an inventory edit is the write of one page.
+- An unchanged `put` on a lone drive marks nothing, so damage to the absent drive's copy waits for a
+  `get` or a check.
 - A `put` over a damaged copy doesn't count as mending it, and nor does putting a page in doubt.
 - A check waits for a resync, and while a drive is away or read-only. If a resync is stuck on a
   region, the check goes on with the others. What it can't read is retried each minute, and keeps it

@@ -236,6 +236,11 @@ pub fn Drive.is_sure_of(self, number: PageNumber) -> Bool {
   @do_copies_agree and not is_refilled and not is_last_written
 }
 
+// True if `recover` would leave the file's size, and every other page, as they are.
+pub fn Drive.recovers_only(self, number: PageNumber) -> Bool {
+  @is_full_size() and @read_spare().page()?.number == number
+}
+
 // For proofs only. A store that can't write calls this in place of `recover`.
 pub fn Drive.forget(edit self) { @seen = proof_only(SpecMap<PageNumber, Page>()) }
 

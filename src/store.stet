@@ -320,7 +320,7 @@ fn Store.prepare_drives(edit self) {
 
   @outlast_a_drive((edit store) => {
     blocking = store.blocking_drive()
-    store.recover(may_write: blocking is none)
+    store.recover(_ => blocking is none)
     if blocking is some(name) { return Monitor.report(:read_only(name)) }
 
     // The drive that has returned learns that it's behind, and so can't be used by itself.
@@ -328,7 +328,7 @@ fn Store.prepare_drives(edit self) {
   })
 }
 
-fn Store.recover(edit self, may_write: Bool) {
+fn Store.recover(edit self, may_write: fn(Drive) -> Bool) {
   claim @is_set_up_as(old self) and @has_same_headers(old self)
   claim if succeeds {
     every drive in @drives {
@@ -337,7 +337,7 @@ fn Store.recover(edit self, may_write: Bool) {
   }
 
   for at, edit drive in @drives {
-    if may_write {
+    if may_write(drive) {
       drive.recover() catch error { fail DriveFailure { at, error } }
     } else {
       drive.forget()
@@ -496,8 +496,11 @@ fn Store.is_unchanged(edit self, number: PageNumber, contents: Contents) -> Bool
   @outlast_a_drive((edit store) => {
     if store.refusal() is not none or not store.holds(number, contents) { return false }
     if store.is_sure_of(number) { return true }
+    if not store.drives.all(drive => drive.is_sure_of(number) or drive.recovers_only(number)) {
+      return false
+    }
 
-    store.recover(may_write: true)
+    store.recover(drive => not drive.is_sure_of(number))
     store.is_sure_of(number) and store.holds(number, contents)
   })
 }
