@@ -82,6 +82,40 @@ pub fn Store.open(paths: [Path]) -> Store {
 // Opens the store for one edit, and returns it if that had to be written. The edit is looked at
 // before the drives are prepared, since that takes a generation if one of them has been away.
 pub fn open_and_put(paths: [Path], number: PageNumber, contents: Contents) -> Store? {
+  claim if succeeds and result is none {
+    Store.is_unchanged(_, number, contents) returned true
+      and Store.prepare_drives never called
+      and Store.write_edit never called
+  }
+
+  claim if succeeds and result is not none { Store.write_edit(_, number, contents) returned _ }
+
+  // A conflict writes nothing, as in `Store.open`.
+  claim every pair.find(_, _) returned found {
+    if needs_decision(found.drives) { fails Problem.conflict and Store.is_unchanged never called }
+  }
+
+  claim never uses files except [
+    files.read,
+    pair.find,
+    Store.is_unchanged,
+    Store.prepare_drives,
+    Store.write_edit,
+  ]
+
+  // An edit that's written finds the store as `Store.open` would have left it.
+  claim before Store.prepare_drives(store) {
+    any pair.find(_, _) returned found {
+      if store.is_mirrored() and found.drives is [first, second] {
+        store.has_met(first.header, second.header)
+      }
+    }
+  }
+
+  claim before Store.write_edit(store, _, _) {
+    Store.prepare_drives returned _ and store.is_same_outside_pending()
+  }
+
   drives = find_drives(paths)
   verdict = verdict_on(drives)
   var store = Store { paths, geometry: drives[0].header.geometry, drives: [] }
@@ -483,6 +517,13 @@ fn Store.look_up(self, number: PageNumber) -> Page {
 
 // When this returns, the page is saved, whether or not it had to be written.
 pub fn Store.put(edit self, number: PageNumber, contents: Contents) -> Outcome {
+  claim if succeeds and result is :unchanged {
+    Store.is_unchanged(_, number, contents) returned true and Store.write_edit never called
+  }
+
+  claim if succeeds and result is :written { Store.write_edit(_, number, contents) returned _ }
+  claim never uses files except [Store.is_unchanged, Store.write_edit]
+
   if @is_unchanged(number, contents) { return :unchanged }
 
   @write_edit(number, contents)
@@ -491,6 +532,21 @@ pub fn Store.put(edit self, number: PageNumber, contents: Contents) -> Outcome {
 
 // True if the edit is allowed, and is as safely saved already as writing it would make it.
 fn Store.is_unchanged(edit self, number: PageNumber, contents: Contents) -> Bool {
+  claim if succeeds and result {
+    last Store.holds(_, number, contents) returned true
+      and last Store.is_sure_of(_, number) returned true
+      and last Store.refusal returned none
+  }
+
+  // It can finish the last run's write, and record a cut in a header, but it writes nothing else.
+  claim never uses files except [files.read, Drive.recover, Drive.note_cut]
+  claim before Drive.save(drive, header) { identical(header, drive.header) }
+  claim if @is_mirrored() {
+    @is_set_up_as(old self)
+      and @has_same_headers(old self)
+      and @is_catching_up == old @is_catching_up
+  }
+
   if number >= @geometry.pages { return false }
 
   @outlast_a_drive((edit store) => {
@@ -507,6 +563,12 @@ fn Store.is_unchanged(edit self, number: PageNumber, contents: Contents) -> Bool
 
 // True if every drive that the edit would go to has the same good page, with those contents.
 fn Store.holds(self, number: PageNumber, contents: Contents) -> Bool {
+  claim if result { was_read_as(@drives[0], number, contents) }
+  claim if result {
+    (@drives is [_, secondary] and was_read_as(secondary, number, contents))
+      or (@drives[0].header.standing is :ahead and @drives[1..].all(drive => drive.is_read_only))
+  }
+
   :good(page, _) = @drives[0].read(number) else return false
   if page.is_in_doubt or page.contents != contents { return false }
 

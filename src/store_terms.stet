@@ -29,9 +29,28 @@ spec fn may_differ(first: Header, second: Header, region: Region) -> Bool {
     or not first.lineage.is_in_step_with(second.lineage)
 }
 
+// The drive that the headers say leads is the primary, and what may differ is pending.
+spec fn Store.has_met(self, first: Header, second: Header) -> Bool {
+  verdict = reunion.judge(first, second)
+  identical(@drives[0].header, if verdict is :second_leads { second } else { first })
+    and @is_catching_up == (verdict is not :level)
+    and every number in 0..@geometry.pages {
+      if may_differ(first, second, number / @geometry.region_pages) { @is_pending(number) }
+    }
+}
+
 spec fn was_read(drive: Drive, number: PageNumber, reading: Reading) -> Bool {
   any Drive.read(from, asked) returned found {
     identical(from, drive) and asked == number and found == reading
+  }
+}
+
+spec fn was_read_as(drive: Drive, number: PageNumber, contents: Contents) -> Bool {
+  any Drive.read(from, asked) returned :good(page, _) {
+    identical(from, drive)
+      and asked == number
+      and page.contents == contents
+      and not page.is_in_doubt
   }
 }
 
