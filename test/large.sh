@@ -1,6 +1,6 @@
 #!/bin/sh
 # Uses a store of 256 MB, or of $PAGES pages: a short absence, a drive that's replaced while other
-# commands edit, one that's cut short, and a check.
+# commands edit, one that's cut short, a check, and a count that changes nothing.
 set -eu
 
 pages=${PAGES:-65536}
@@ -40,6 +40,19 @@ test "$(echo scrub | mirror serve)" = ok
 mirror health > report
 grep -q '^a: 1 damaged page mended$' report
 have_same_pages
+
+# Saving 2,000 full pages again, and every page that's empty, leaves both files as they were.
+seq 6000 7999 | awk '{ printf "put %d %04064d\n", $1, $1 }' > count
+test "$(mirror serve --check-every 0 < count | uniq)" = ok
+seq 8000 "$((last - 2))" | sed 's/.*/put & /' >> count
+was=$(cksum a b; stat -c %y a b)
+test "$(mirror serve --check-every 0 < count | uniq)" = 'ok unchanged'
+test "$(mirror put "$last" 'saline 9' 2>&1)" = "mirror: page $last is unchanged"
+test "$(cksum a b; stat -c %y a b)" = "$was"
+
+truncate -s 12288 b
+mirror health > report && exit 1
+grep -q '^b: .*, needs resync$' report
 
 rm b
 test "$(mirror get "$last")" = 'saline 9'
