@@ -92,7 +92,11 @@ pub fn open_and_put(paths: [Path], number: PageNumber, contents: Contents) -> St
 
   // A conflict writes nothing, as in `Store.open`.
   claim every pair.find(_, _) returned found {
-    if needs_decision(found.drives) { fails Problem.conflict and Store.is_unchanged never called }
+    if needs_decision(found.drives) {
+      fails Problem.conflict
+        and Store.is_unchanged never called
+        and Store.prepare_drives never called
+    }
   }
 
   claim never uses files except [
