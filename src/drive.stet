@@ -183,7 +183,15 @@ fn Drive.finish_spare(edit self, block: [u8]) {
   }
 
   @file.sync()
-  if in_place is not :good(_, _) { @count_mended(1) }
+  if in_place is not :good(_, _) {
+    @count_mended(1)
+
+    // If the spare's own sync failed, a power cut could bring back an earlier version there. It's
+    // safe to write now that it isn't the only good copy.
+    @write_at(spare_at, block)
+    @file.sync()
+  }
+
   @save_logbook()
 }
 

@@ -120,6 +120,20 @@ test "a page that was seen after a failed sync survives a power cut" {
   expect seen is :good(_, _) and reopen().read(3) == seen
 }
 
+test "a spare that mended its page after a failed sync never brings back the version before" {
+  var drive = marked_drive()
+  drive.write(version(1))
+  flip(offset_of(3) + 100)
+  io.sync("a")
+  Disk.failing_changes = [1]
+  expect drive.write(version(2)) fails io.Error { .. }
+  expect reopen().read(3).page() == version(2)
+
+  Disk.restart(each(0..4))
+  flip(offset_of(3) + 100)
+  expect reopen().read(3).page() == version(2)
+}
+
 test "a file that was cut short has damaged pages" {
   create("a", new_header())
   io.open_to_write("a").resize(offset_of(3) + 10)
