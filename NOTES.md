@@ -1,16 +1,7 @@
 # Notes
 
 ## Open questions
-- Is it right that a `put` of the same contents is still written in these cases? Calling it
-  unchanged would break rule 1, 10 or 14, so I kept the rules.
-  - A drive is alone, and hasn't yet been edited by itself. The other may have a later version of
-    the page, which would replace this one unasked. After one such `put`, the rest are unchanged.
-  - The page is in doubt, or one drive's copy is damaged, unreadable, cut off or out of date.
-  - The last run was interrupted, and the page or a header may only be in memory, and making sure
-    of it would touch another page or a file's size.
-- The last write in a marked region may only be in memory, after a kill or a failed sync. So a `put`
-  command for that very page first finishes that write, with the same bytes, as opening the store
-  always has. I took it that this isn't the edit's own write (rule 15), so it's called unchanged.
+None.
 
 ## Rules that must always hold
 1. An edit that I was told is saved is still there after a kill, a power cut or the loss of one of
@@ -37,7 +28,9 @@
 13. No page that has been put in doubt is missing from `health` until it's written again.
 14. An edit that differs from its page in any byte, or in length, is never called unchanged. One
     that is called unchanged counts as saved.
-15. An edit that's called unchanged has written no page and set no mark.
+15. An edit that's called unchanged has written no page and set no mark. Repeating the last run's
+    final write in a marked region, with the same bytes, isn't the edit's own write. The store does
+    that after a kill or a failed sync, and a lone drive may also do it after a clean exit.
 16. `health` never exits with 0 while a drive is known to lack a page or a saved edit.
 
 ## Other rules
@@ -45,6 +38,12 @@
   it may show old pages, and an edit there leads to the question of which to keep.
 - `keep` chooses a whole drive, and may choose an old backup. Edits are never merged.
 - A page holds any bytes, and an inventory edit is the write of one page.
+- A `put` of the same contents is still written in these cases, for the sake of rules 1, 10 and 14:
+  - A drive is alone, and hasn't yet been edited by itself. The other may have a later version of
+    the page, which would replace this one unasked. After one such `put`, the rest are unchanged.
+  - The page is in doubt, or one drive's copy is damaged, unreadable, cut off or out of date.
+  - The last run was interrupted, and the page or a header may only be in memory, and making sure
+    of it would touch another page or a file's size.
 - An unchanged `put` on a lone drive marks nothing, so damage to the absent drive's copy waits for a
   `get` or a check.
 - A `put` over a damaged copy doesn't count as mending it, and nor does putting a page in doubt.
