@@ -4,9 +4,12 @@ import io
 import system { FakeDisk }
 import ./bench { Recorder, Side, damage, open_both, open_only, put_and_close, text_of }
 import ./event { Monitor }
+import ./faults { Faults }
+import ./geometry { Geometry }
 import ./pair
 import ./problem { Problem }
 import ./resync
+import ./setup
 import ./store { Store }
 import ./survey
 
@@ -252,4 +255,21 @@ test "writing a refill again never costs an edit that's further on" {
   Disk.power_loss_after = -1
   Disk.restart(each(0..3))
   model.get_alone(:b, 5)
+}
+
+test "a get that fails after an interrupted mending leaves the only good copies" {
+  setup.create("a", "b", Geometry.usual(200))
+  put_and_close(open_both(), 150, "saline 4")
+  io.open_to_write("b").resize(100_000)
+  with Disk = Faults { killed_after: 185 } {  // The next is b's eighth sync.
+    resync.run(["a", "b"], :marked_regions) catch _ {}
+  }
+
+  expect has_page(:b, 191) and not has_page(:b, 192)
+  io.remove("a")
+  with Disk = each(Faults { full: [:b] }, Faults { killed_after: 1 }) {
+    _ = text_of(open_both(), 1) catch _ {}
+  }
+
+  expect text_of(open_both(), 150) == "saline 4"
 }
