@@ -273,3 +273,105 @@ test "a get that fails after an interrupted mending leaves the only good copies"
 
   expect text_of(open_both(), 150) == "saline 4"
 }
+
+// What befalls a while b's mending is unfinished.
+type Setback = nothing | damage(Number) | death | replacement
+
+type Stop =
+  | kill(Delay)
+  | disk_error(Delay)
+  | power_cut(Delay, luck: u8)
+  | full_disk(Side)
+  | read_error(Side, Number)
+
+fn Stop.befall(self, work: fn() fails Problem) {
+  if self is :disk_error(delay) { Disk.failing_changes = [delay] }
+  if self is :power_cut(delay, _) { Disk.power_loss_after = delay }
+  work() catch _ {}
+  (Disk.power_loss_after, Disk.failing_changes) = (-1, [])
+  if self is :power_cut(_, luck) { Disk.restart(luck) }
+}
+
+fn Stop.faults(self) -> Faults {
+  match self {
+    :kill(delay) => Faults { killed_after: delay }
+    :full_disk(side) => Faults { full: [side] }
+    :read_error(side, number) => Faults { unreadable: [(side, number)] }
+    :disk_error(_) | :power_cut(_, _) => Faults {}
+  }
+}
+
+// Cuts b, and kills the resync once that has given it page 5 back.
+fn interrupt_mending(lone_edit: (Side, Number)?, setback: Setback) {
+  bench.create()
+  Disk.garbles_torn_writes = true
+  var model = Model {}
+  model.run(List.filled_by(7, number => Job.put(number)), :closed)
+  if lone_edit is some((side, number)) { model.edit_alone(side, number) }
+  model.cut(:b, 2)
+  with Disk = Faults { killed_after_writing: [(:b, 5)] } {
+    resync.run(["a", "b"], :marked_regions) catch _ {}
+  }
+
+  io.sync("b")
+  if setback is :damage(number) { damage("a", number, is_wiped: true) }
+  if setback is :death | :replacement { io.remove("a") }
+  if setback is :replacement {
+    setup.replace_drive(["a", "b"]) catch Problem.conflict {}
+  }
+}
+
+fn good_copies() -> Set<(Text, Int, List<u8>)> {
+  var copies = Set<(Text, Int, List<u8>)>()
+  for drive in pair.peek(["a", "b"]).drives {
+    for number in 0..7 {
+      if drive.read_as_recovered(number) is :good(page, _) {
+        copies.add((drive.name(), number, page.contents))
+      }
+    }
+  }
+
+  copies
+}
+
+// It reads copies of the files, and so leaves the store as it is.
+fn pages_shown() -> Set<Text> {
+  for side in Side.all {
+    if io.exists(side.path()) { io.copy_file(side.path(), "{side.path()}.copy") }
+  }
+
+  var shown = Set<Text>()
+  var copies = Store.open(["a.copy", "b.copy"]) catch Problem.conflict { return shown }
+  for number in 0..7 {
+    shown.add(copies.get(number).utf8_lossy() catch _ { continue })
+  }
+
+  shown
+}
+
+fn expect_no_loss(stop: Stop, goes_on: Bool) {
+  (copies, shown) = (good_copies(), pages_shown())
+  stop.befall(() => with Disk = stop.faults() {
+    var opened = open_both()
+    if goes_on { resync.lend_a_hand(edit opened) }
+  })
+
+  expect goes_on or good_copies().has_all(copies)
+  expect pages_shown().has_all(shown)
+}
+
+test "whatever fails, opening the store costs no good copy, and going on costs no page" (
+  lone_edit: (Side, Number)?,
+  setback: Setback,
+  stop: Stop,
+  goes_on: Bool,
+) {
+  interrupt_mending(lone_edit, setback)
+  expect_no_loss(stop, goes_on)
+}
+
+test "that's so wherever the next run is stopped" {
+  interrupt_mending(none, each(:nothing, :damage(4), :damage(5), :death, :replacement))
+  delay = each(0..40)
+  expect_no_loss(each(:kill(delay), :disk_error(delay), :power_cut(delay, u8(delay))), true)
+}

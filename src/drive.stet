@@ -285,7 +285,9 @@ fn Drive.is_full_size(self) -> Bool { @size == full_size(@header.geometry) }
 
 pub fn Drive.grow_back(edit self) {
   claim identical(@header, old @header)
-  claim before io.File.resize(_, _) { Drive.save returned _ }
+  claim before io.File.resize(_, size) {
+    Drive.save returned _ and size == (3 + (old @header).geometry.pages) * 4096
+  }
 
   if @is_full_size() { return }
 

@@ -9,6 +9,7 @@ pub data Faults {
   unreadable: List<(Side, Int)> = [],
   // After this many writes, syncs and resizes, no more reach the disk.
   killed_after: Int? = none,
+  killed_after_writing: List<(Side, Int)> = [],
 }
 
 fn Faults.is_killed(edit self) -> Bool {
@@ -37,6 +38,7 @@ pub Faults is Disk {
 
   fn write_at(edit self, f: OpenFile, at: Int, data: [u8]) -> Disk.write_at {
     if @is_killed() { return :failed(:other) }
+    if is_among(@killed_after_writing, f, at) { @killed_after = 0 }
     if @full.any(side => is_on(f, side)) { return :failed(:full) }
     if is_among(@unwritable, f, at) { :failed(:other) } else { Disk.write_at(f, at, data) }
   }

@@ -334,13 +334,8 @@ fn share_logbooks(edit drives: [Drive]) {
 
 // Makes all the writes of a store that's starting, so a conflict mustn't get this far.
 fn Store.prepare_drives(edit self) {
-  claim never uses files except [
-    files.read,
-    io.File.write_at,
-    io.File.sync,
-    Drive.grow_back,
-    Drive.refill_again,
-  ]
+  // It never makes a file shorter.
+  claim never uses files except [files.read, io.File.write_at, io.File.sync, Drive.grow_back]
 
   claim not (fails Problem.conflict) and @is_same_outside_pending()
   claim if @is_mirrored() { @is_set_up_as(old self) }
