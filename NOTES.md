@@ -1,7 +1,10 @@
 # Notes
 
 ## Open questions
-None.
+- May a resync still cut a short file back after an interrupted mending? Opening the store never
+  does (rule 17). But rule 9 needs it, since a later run can't tell a kill from a failed sync. So the
+  next resync or edit, even the 0.1 s that ends a `get`, cuts off and rewrites just the pages that
+  it has read from the other drive too. If it's stopped in between, they're only on that drive.
 
 ## Rules that must always hold
 1. An edit that I was told is saved is still there after a kill, a power cut or the loss of one of
@@ -20,7 +23,8 @@ None.
 9. Once `resync` succeeds or `status` says "in step", neither drive lacks a page that was cut off,
    even if a sync failed while it was being put back. But rule 8 comes first. After a failed sync,
    some file systems keep losing refilled pages until the file is cut back. If that would cut off a
-   later edit, the pages are only written again.
+   later edit, or a page that the other drive can't stand in for, it isn't cut that far. Those pages
+   are only written again, or just synced while the drive is alone.
 10. `put PAGE` exits with 0 only if the page is saved.
 11. `health` never shows a check as finished unless every page has been read on both of today's
     drives since it began, whatever kills or absences came between.
@@ -32,6 +36,7 @@ None.
     final write in a marked region, with the same bytes, isn't the edit's own write. The store does
     that after a kill or a failed sync, and a lone drive may also do it after a clean exit.
 16. `health` never exits with 0 while a drive is known to lack a page or a saved edit.
+17. Opening the store never costs me a good current page, whatever fails meanwhile.
 
 ## Other rules
 - A lone drive is trusted, with a warning. It can't know whether the other was changed meanwhile, so

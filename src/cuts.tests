@@ -242,6 +242,20 @@ test "whichever write or sync fails in mending a gap, a resync succeeds only onc
   expect durable_pages(:b) == durable_pages(:a)
 }
 
+test "pages that a failed sync lost are made durable before an edit gets in the way" {
+  bench.create()
+  var model = Model {}
+  model.run(List.filled_by(7, number => Job.put(number)), :closed)
+  model.cut(:b, 2)
+  Disk.failing_changes = [9]  // This is the sync of the first pages.
+  expect open_both().resync(1) fails Problem.needs_both_drives
+  expect has_page(:b, 3)
+
+  model.run([each(:put(6), :get(6))], :closed)
+  model.resync()
+  expect durable_pages(:b) == durable_pages(:a)
+}
+
 test "writing a refill again never costs an edit that's further on" {
   bench.create()
   var model = Model {}

@@ -36,6 +36,8 @@ pub type Drive {
   // The regions that may lack pages because the file was cut short, until they're mended.
   pub readonly cut_off: Marks = Set(),
   saved_cut_regions: u16 = 0,
+  // The pages of an interrupted refill, which may only be in memory. They're all in one region.
+  unsure: List<PageNumber> = [],
   // Each save of the header includes this.
   pub readonly logbook: Logbook = Logbook {},
   pub readonly saved_logbook: Logbook = Logbook {},
@@ -168,7 +170,11 @@ pub fn Drive.recover(edit self) {
 fn Drive.finish_spare(edit self, block: [u8]) {
   claim identical(@header, old @header)
 
-  if page.decode_list(block, @header.store) is some(numbers) { return @refill_again(numbers) }
+  // These may be the only good copies, so they wait for `refill_again`, which sees the other drive.
+  if page.decode_list(block, @header.store) is some(numbers) and @is_cut_off(numbers[0]) {
+    @unsure = numbers
+    return @file.sync()
+  }
 
   :good(spare, _) = page.decode(block, @header.store) else return
   if not @is_marked(spare.number) { return }
@@ -195,26 +201,70 @@ fn Drive.finish_spare(edit self, block: [u8]) {
   @save_logbook()
 }
 
-// Writes again the pages of a refill that wasn't seen to be synced.
-fn Drive.refill_again(edit self, numbers: [PageNumber]) {
+// Writes again the pages of a refill that wasn't seen to be synced. Call this before any other page
+// is written, since that takes their list's place in the spare. `is_leading` says that `other` is
+// catching up, so that a later run wouldn't trust it in a marked region.
+pub fn Drive.refill_again(edit self, other: Drive, is_leading: Bool) {
   claim identical(@header, old @header)
 
-  if not @cut_off.has(@header.geometry.region_of(numbers[0])) { return }
+  first = @unsure.first() else return
+  if not @is_cut_off(first) { return }
 
-  pages = numbers.filter_map(number => copy @read(number).page())
-  if not pages.is_empty() {
-    // New space whose sync failed can stay lost, even if it's written again, until it's cut off.
-    @check_not_cut()
-    end = min(@end_without(numbers), @size)
-    @resize(end)
-    @size = end
-    @grow_back()
-    for page in pages { @write_in_place(page) }
-    @file.sync()
-    @count_mended(pages.size)
+  is_other_trusted = not (is_leading and @is_marked(first))
+  var shared = List<Page>(), only_copies = List<Page>(), expendable = List<PageNumber>()
+  for number in copy @unsure {
+    match @read(number) {
+      :good(page, _) if is_other_trusted and other.has_durably(page) => {
+        shared.push(page)
+        expendable.push(number)
+      }
+      :good(page, _) => only_copies.push(page)
+      :damaged(_) => {
+        expendable.push(number)
+        @unsure.retain(listed => listed != number)  // It's refilled like any other.
+      }
+      :unreadable => {}
+    }
   }
 
-  @blank_spare()
+  if not shared.is_empty() {
+    @cut_back(expendable)
+    @grow_back()
+    for page in shared { @write_in_place(page) }
+    @file.sync()
+    @note_refilled(shared)
+  }
+
+  // The spare protects a page only in a marked region. Mending the other's copy will mark it.
+  if not only_copies.is_empty() and @is_marked(first) {
+    @grow_back()
+    for page in only_copies { @write_with_spare(page) }
+    @note_refilled(only_copies)
+  }
+}
+
+fn Drive.has_durably(self, page: Page) -> Bool {
+  @is_sure_of(page.number) and @read(page.number).page() == page
+}
+
+// New space whose sync failed can stay lost, even if it's written again, until it's cut off.
+fn Drive.cut_back(edit self, expendable: [PageNumber]) {
+  claim identical(@header, old @header)
+
+  @check_not_cut()
+  @save(@header)  // A drive that takes no writes keeps what it has.
+  end = min(@end_without(expendable), @size)
+  @resize(end)
+  @size = end
+}
+
+// Takes pages that are now durable off the spare's list.
+fn Drive.note_refilled(edit self, pages: [Page]) {
+  claim identical(@header, old @header)
+
+  @count_mended(pages.size)
+  @unsure.retain(number => pages.all(page => page.number != number))
+  if @unsure.is_empty() { @blank_spare() } else { @list_in_spare(@unsure) }
   @file.sync()
   @save_logbook()
 }
@@ -235,7 +285,7 @@ fn Drive.is_blank(self, number: PageNumber) -> Bool {
 
 // False if the page or the header may only be in memory, until `recover` has written it again.
 pub fn Drive.is_sure_of(self, number: PageNumber) -> Bool {
-  if @is_recovered { return true }
+  if @is_recovered { return not @unsure.has(number) }
 
   block = read_blocks(@file, spare_at, 1) catch _ { return false }
   is_refilled = page.decode_list(block, @header.store) is some(numbers) and numbers.has(number)
@@ -362,6 +412,10 @@ pub fn Drive.is_marked(self, number: PageNumber) -> Bool {
   @header.marks.has(@header.geometry.region_of(number))
 }
 
+pub fn Drive.is_cut_off(self, number: PageNumber) -> Bool {
+  @cut_off.has(@header.geometry.region_of(number))
+}
+
 pub fn Drive.save(edit self, header: Header) {
   claim if succeeds { identical(@header, header) } else { identical(@header, old @header) }
   claim if succeeds { io.File.sync.calls.size == 2 and io.File.sync never failed }
@@ -438,11 +492,17 @@ pub fn Drive.write(edit self, page: Page) {
   }
 
   @grow_back()
+  @write_with_spare(page)
+  @seen = proof_only(@seen.with_entry(page.number, page))
+}
+
+fn Drive.write_with_spare(self, page: Page) {
+  proved require @is_full_size()
+
   @write_at(spare_at, page.encode(@header.store))
   @file.sync()
   @write_in_place(page)
   @file.sync()
-  @seen = proof_only(@seen.with_entry(page.number, page))
 }
 
 // Writes many pages with one sync, and without the spare. A power cut may tear them, so this is
@@ -527,7 +587,7 @@ fn Drive.fill_gap(self, pages: [Page]) {
   claim before Drive.blank_spare(_) { is_all_synced() }
   claim if succeeds { are_pages_synced() }
 
-  @write_at(spare_at, page.encode_list(pages.map(page => page.number), @header.store))
+  @list_in_spare(pages.map(page => page.number))
   @file.sync()
   for page in pages { @write_in_place(page) }
   @file.sync()
@@ -569,7 +629,7 @@ spec fn are_pages_synced() -> Bool {
 }
 
 fn Drive.write_in_place(self, page: Page) {
-  require @is_marked(page.number) or @cut_off.has(@header.geometry.region_of(page.number))
+  require @is_marked(page.number) or @is_cut_off(page.number)
   proved require @is_full_size()
 
   @check_not_cut()
@@ -589,6 +649,10 @@ fn Drive.resize(self, size: Int) {
 fn Drive.read_spare(self) -> Reading {
   block = read_blocks(@file, spare_at, 1) catch _ { return :unreadable }
   page.decode(block, @header.store)
+}
+
+fn Drive.list_in_spare(self, numbers: [PageNumber]) {
+  @write_at(spare_at, page.encode_list(numbers, @header.store))
 }
 
 fn Drive.blank_spare(self) { @write_at(spare_at, [u8(0); block_size]) }

@@ -21,6 +21,7 @@ claim never uses Drive.save except [
   Store.save,
   store.give_up_catching_up,
   Drive.recover,
+  Drive.refill_again,
   Drive.note_cut,
   Drive.grow_back,
   Drive.save_mended,
@@ -41,6 +42,7 @@ claim never uses Store.shake_hands except [
 claim never uses Store.save except [Store.shake_hands, Store.mark]
 claim never uses Drive.catch_up except [Store.resync_pages]
 claim never uses Drive.refill except [Store.refill]
+claim never uses Drive.refill_again except [Store.refill_again]
 claim never uses Logbook.note_checked except [Store.check]
 
 claim never uses files except [
@@ -53,6 +55,7 @@ claim never uses files except [
   Drive.write,
   Drive.catch_up,
   Drive.refill,
+  Drive.refill_again,
   Drive.grow_back,
   Drive.recover,
 ]

@@ -690,6 +690,7 @@ fn Store.resync_region(edit self, region: Region) -> Findings {
     @resync_pages(from, min(from + pages_per_batch, end), edit findings)
   }
 
+  @refill_again()
   findings
 }
 
@@ -703,6 +704,7 @@ fn Store.refill(edit self, region: Region) -> Int {
     not (old self).may_be_stale(region) or source.name() == (old @drives)[0].name()
   }
 
+  @refill_again()
   is_stale = @may_be_stale(region)
   var copied = 0
   for at in 0..2 {
@@ -716,6 +718,21 @@ fn Store.refill(edit self, region: Region) -> Int {
   }
 
   copied
+}
+
+fn Store.refill_again(edit self) {
+  claim @has_same_pages(old self) and @has_same_headers(old self)
+
+  if not @is_mirrored() { return }
+
+  for at in 0..2 {
+    is_leading = at == 0 and @is_catching_up
+    @drives.edit_two(at, 1 - at, (edit short, edit other) => {
+      short.refill_again(other, is_leading)
+    }) catch error {
+      fail DriveFailure { at, error }
+    }
+  }
 }
 
 // From here on, the region's mark may be cleared.
@@ -1012,6 +1029,7 @@ fn Store.write(edit self, at: Int, page: Page) {
   }
 
   @mark(@geometry.region_of(page.number))
+  @refill_again()
   if page.is_in_doubt { @list_in_doubt(page.number) }
   @drives[at].write(page) catch error { fail DriveFailure { at, error } }
 }
