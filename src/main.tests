@@ -622,3 +622,27 @@ test "two commands at once act as if one ran after the other" (
     )
   )
 }
+
+test "a returning drive gives a page in doubt something to salvage" with scenarios {
+  with_store(() => {
+    expect run_command("a b put 5 'gloves 40'") == CommandResult {}
+    expect run_command("a b put 6 tape") == CommandResult {}
+    damage("a", 5)
+    expect run_command("a c replace").exit_code == 1 and run_command("a b resync").exit_code == 1
+    for drives in ["a gone", "b gone", "a b"] {
+      expect run_command("{drives} get 5 --salvage").stdout == "gloves 40"
+      expect run_command("{drives} get 5").exit_code == 1
+    }
+  })
+}
+
+test "so does the drive that keep overwrites" with scenarios {
+  with_store(() => {
+    damage("a", 1)
+    expect run_command("a gone put 6 tape").exit_code == 0
+    expect run_command("a c replace").exit_code == 1
+    expect run_command("b gone put 1 'gauze 90'").exit_code == 0
+    expect run_command("a b keep a").stderr.ends_with("with 1 page in doubt\n")
+    expect run_command("{each("a", "b")} gone get 1 --salvage").stdout == "gauze 90"
+  })
+}
