@@ -103,6 +103,11 @@ pub fn plan_repair(
     result is some(repair) and (first.page() == repair.page or second.page() == repair.page)
   }
 
+  // There's something left to salvage if either copy had anything.
+  claim if result is some(repair) {
+    leaves_something(first.page(), repair.page) and leaves_something(second.page(), repair.page)
+  }
+
   // A copy that's merely stale isn't healed, and nor is a page that's put in doubt.
   claim if result is some(repair) {
     (repair.heals == 0) == (first.page() is none and second.page() == repair.page)
@@ -122,6 +127,11 @@ pub fn plan_repair(
     (:unknown, _, _) => none
     else => panic("a copy that isn't good was chosen")
   }
+}
+
+// Writing `page` over `was` doesn't leave a page in doubt empty where there had been contents.
+pub spec fn leaves_something(was: Page?, page: Page) -> Bool {
+  if page.is_in_doubt and page.contents.size == 0 and was is some(lost) { lost.contents.size == 0 }
 }
 
 // Returns a page that's in doubt, and has whatever a copy that may be stale still holds.

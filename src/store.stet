@@ -771,6 +771,10 @@ fn Store.resync_pages(edit self, from: PageNumber, end: Int, edit findings: Find
     @is_same_outside_pending()
   }
 
+  claim before Drive.catch_up(drive, sent) {
+    every page in sent { choice.leaves_something(drive.seen.get(page.number), page) }
+  }
+
   is_stale = @may_be_stale(@geometry.region_of(from))
   var pages = List<Page>(), healed: Size = 0, in_doubt = Ranges()
   for number in from..end {
@@ -957,6 +961,10 @@ fn Store.settle(edit self, number: PageNumber) -> Repair {
         and store.drives[1 - at].seen.get(number) == page
         and (if store.is_behind_on(number) { at == 1 } else { page.generation >= was.generation })
     }
+  }
+
+  claim before Store.write(store, at, page) {
+    choice.leaves_something(store.drives[at].seen.get(number), page)
   }
 
   repair = @settle_first(number)
