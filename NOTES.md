@@ -96,6 +96,8 @@
   it also refuses one that's still catching up on every page, and the question doesn't offer that.
 - If the only current copy of a page gives a read error, its region stays unsynchronized and the
   resync fails, until the page can be read or is written again. `serve` retries each minute.
+- So it does if a page in doubt has nothing to salvage, and a returning drive's copy gives a read
+  error. A page in doubt that's empty counts as having nothing to salvage.
 - `resync` and `scrub` exit with 1 if they meet a page that's in doubt.
 - `put` and `get` also spend about 0.1 s on any resync that's due. A `put` command that's unchanged
   doesn't, and nor does it tell a returning drive that it's behind. `status`, `health` and `diff`

@@ -1,5 +1,5 @@
 // Decides, for one page, which drive's copy is the current one.
-import ./page { Page, PageNumber, Reading }
+import ./page { Contents, Page, PageNumber, Reading }
 
 type Choice =
   | both     // They're good, and the same.
@@ -75,7 +75,11 @@ pub fn plan_repair(
 
   // A good page on the first drive gives way only to a later one, from a drive that missed nothing.
   claim if first is :good(kept, _) and result is some(repair) and repair.mends_first {
-    not may_be_stale and second.page() == repair.page and repair.page.generation > kept.generation
+    is_filled_from(repair.page, kept, second.page())
+      or (not may_be_stale
+        and second is :good(later, _)
+        and later.generation > kept.generation
+        and stands_for(repair.page, later, kept))
   }
 
   // Nor does one on the second drive give way to an earlier one, unless that drive may be stale.
@@ -83,7 +87,10 @@ pub fn plan_repair(
       and not may_be_stale
       and result is some(repair)
       and repair.mends_second {
-    first.page() == repair.page and repair.page.generation >= kept.generation
+    is_filled_from(repair.page, kept, first.page())
+      or (first is :good(later, _)
+        and later.generation >= kept.generation
+        and stands_for(repair.page, later, kept))
   }
 
   // A page that isn't put in doubt is a good copy that can be trusted.
@@ -98,9 +105,18 @@ pub fn plan_repair(
     repair.page.number == number or first.page() == repair.page or second.page() == repair.page
   }
 
-  // A good current copy is always found.
+  // A good current copy is always found, unless it waits to see what there is to salvage.
   claim if first is :good(_, _) or (second is :good(_, _) and not may_be_stale) {
-    result is some(repair) and (first.page() == repair.page or second.page() == repair.page)
+    if result is some(repair) {
+      stands_for(repair.page, first.page(), second.page())
+        or stands_for(repair.page, second.page(), first.page())
+    } else {
+      may_be_stale
+        and second is :unreadable
+        and first is :good(page, _)
+        and page.is_in_doubt
+        and page.contents.size == 0
+    }
   }
 
   // There's something left to salvage if either copy had anything.
@@ -114,8 +130,23 @@ pub fn plan_repair(
       and (repair.heals == 1) == (second.page() is none and first.page() == repair.page)
   }
 
+  if may_be_stale and has_nothing_to_salvage(first) and second is :unreadable { return none }
+
+  chosen = choose(first, second, may_be_stale)
+  rescued = if chosen is :second { to_rescue(second, first) } else { to_rescue(first, second) }
+  if rescued is some(contents) {
+    page = Page {
+      number,
+      generation: next_generation([first, second]),
+      contents,
+      is_in_doubt: true,
+    }
+
+    return Repair { page, mends_first: true, mends_second: true }
+  }
+
   heals: Int? = if first.page() is none { 0 } else if second.page() is none { 1 } else { none }
-  match (choose(first, second, may_be_stale), first, second) {
+  match (chosen, first, second) {
     (:both, :good(page, _), _) => Repair { page, mends_first: false, mends_second: false }
     (:first, :good(page, _), _) => Repair { page, mends_first: false, mends_second: true, heals }
     (:second, _, :good(page, _)) => Repair { page, mends_first: true, mends_second: false, heals }
@@ -127,6 +158,36 @@ pub fn plan_repair(
     (:unknown, _, _) => none
     else => panic("a copy that isn't good was chosen")
   }
+}
+
+// A page in doubt with nothing to salvage takes the contents of the good copy that it replaces.
+fn to_rescue(current: Reading, replaced: Reading) -> Contents? {
+  lost = try replaced.page()
+  if has_nothing_to_salvage(current) and not lost.contents.is_empty() {
+    lost.contents
+  } else {
+    none
+  }
+}
+
+fn has_nothing_to_salvage(reading: Reading) -> Bool {
+  reading is :good(page, _) and page.is_in_doubt and page.contents.is_empty()
+}
+
+// `current` is in doubt and empty. `page` is in doubt too, with the other's contents, and outranks
+// both.
+pub spec fn is_filled_from(page: Page, current: Page?, replaced: Page?) -> Bool {
+  current is some(empty)
+    and empty.is_in_doubt
+    and empty.contents.size == 0
+    and replaced is some(donor)
+    and page.is_in_doubt
+    and page.contents == donor.contents
+    and page.generation > max(empty.generation, donor.generation)
+}
+
+pub spec fn stands_for(page: Page, current: Page?, replaced: Page?) -> Bool {
+  current == page or is_filled_from(page, current, replaced)
 }
 
 // Writing `page` over `was` doesn't leave a page in doubt empty where there had been contents.

@@ -25,3 +25,20 @@ test "of two different copies with one generation, the first is kept" {
   other = Reading.good(Page { number: 0, generation: 1, contents: [9] }, checksum: 9)
   expect choose(version(1), other, false) == :first
 }
+
+fn copy_with(text: Str, generation: u64, is_in_doubt: Bool) -> Reading {
+  :good(Page { number: 0, generation, contents: text.bytes, is_in_doubt }, checksum: generation)
+}
+
+test "a page in doubt takes the contents that it replaces only if it has none" {
+  (own, replaced) = (each("", "own"), each("", "replaced"))
+  (current, other) = (copy_with(own, 2, true), copy_with(replaced, 1, each(false, true)))
+  planned = if each(false, true) {
+    plan_repair(0, current, other, may_be_stale: each(false, true))
+  } else {
+    plan_repair(0, other, current, may_be_stale: false)
+  }
+
+  expected = if own == "" and replaced != "" { copy_with(replaced, 3, true) } else { current }
+  expect planned?.page == expected.page()
+}

@@ -646,3 +646,14 @@ test "so does the drive that keep overwrites" with scenarios {
     expect run_command("{each("a", "b")} gone get 1 --salvage").stdout == "gauze 90"
   })
 }
+
+test "whatever fails as a page in doubt takes contents, they can be salvaged" with scenarios {
+  with_store(() => {
+    expect run_command("a b put 6 tape") == CommandResult {}
+    damage("a", 1)
+    expect run_command("a c replace").exit_code == 1
+    _ = simulate(() => run_command("a b get 1"))
+    power_loss()
+    expect run_command("a b get 1 --salvage").stdout == "gauze 120"
+  })
+}

@@ -955,11 +955,18 @@ fn Store.settle(edit self, number: PageNumber) -> Repair {
   claim if fails Problem { @is_same(number) or @is_behind_on(number) }
 
   // A good copy is overwritten only with the other drive's, and not with an earlier or a stale one.
+  // But whichever is current may take the other's contents, if it's in doubt and has none.
   claim before Store.write(store, at, page) {
     if store.drives[at].seen.get(number) is some(was) {
       store.is_mirrored()
-        and store.drives[1 - at].seen.get(number) == page
-        and (if store.is_behind_on(number) { at == 1 } else { page.generation >= was.generation })
+        and store.drives[1 - at].seen.get(number) is some(other)
+        and (choice.is_filled_from(page, was, other)
+          or (choice.stands_for(page, other, was)
+            and (if store.is_behind_on(number) {
+              at == 1
+            } else {
+              other.generation >= was.generation
+            })))
     }
   }
 
