@@ -10,6 +10,7 @@ pub data Faults {
   // After this many writes, syncs and resizes, no more reach the disk.
   killed_after: Int? = none,
   killed_after_writing: List<(Side, Int)> = [],
+  pages_read: Set<(Side, Int)> = Set(),
 }
 
 fn Faults.is_killed(edit self) -> Bool {
@@ -43,7 +44,11 @@ pub Faults is Disk {
     if is_among(@unwritable, f, at) { :failed(:other) } else { Disk.write_at(f, at, data) }
   }
 
-  fn read_at_yielding(self, f: OpenFile, at: Int, edit into: [u8]) -> Disk.read_at_yielding {
+  fn read_at_yielding(edit self, f: OpenFile, at: Int, edit into: [u8]) -> Disk.read_at_yielding {
+    for side in Side.all {
+      if is_on(f, side) { @pages_read.add((side, at / 4096 - 3)) }
+    }
+
     if is_among(@unreadable, f, at) { return :failed(:other) }
     Disk.read_at_yielding(f, at, edit into)
   }

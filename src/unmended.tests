@@ -1,10 +1,12 @@
 // Bad copies that the store has found, and couldn't mend.
+import file_details
 import system { FakeDisk }
 import ./bench { Recorder, Side, damage, data_pages, open_both, open_only, put_and_close, text_of }
 import ./check { Checker }
 import ./event { Monitor }
 import ./faults { Faults }
 import ./health
+import ./pair
 import ./problem { Problem }
 import ./resync
 import ./store { Store }
@@ -83,4 +85,97 @@ test "a page that can't be read is in doubt until it can be, or is written" {
   expect report().lines.last() == "pages in doubt: none" and report().is_well == not is_damaged
   put_and_close(open_both(), 3, "gauze 90")
   expect report().is_well and is_in_step()
+}
+
+type Delay = Int where 0 <= it < 30  // how many writes and syncs succeed first
+
+type Trouble =
+  | nothing
+  | away(Side)
+  | read_only(Side)
+  | full(Side)
+  | unwritable(Side, Number)
+  | unreadable(Side, Number)
+  | disk_error(Delay)
+
+// Only a is edited alone, so nothing but finding damage could cause a question.
+type Step = damage(Side, Number) | run(Job, Trouble) | edit_and_kill(Number) | edit_alone(Number)
+type Steps = List<Step> where it.size <= 8
+
+fn is_bad(side: Side, number: Int) -> Bool {
+  pair.peek([side.path()]).drives[0].read(number) is not :good(_, _)
+}
+
+// Returns the copies that the job has read. One of its drives can always record what it finds.
+fn run_with(job: Job, trouble: Trouble) -> Set<(Side, Int)> {
+  var faults = Faults {}
+  match trouble {
+    :nothing => {}
+    :away(side) => {
+      if bench.header_of(side.other().path()).standing is :behind { return Set() }
+      Fs.denied = [side.name]
+    }
+    :read_only(side) => file_details.chmod(side.path(), 0o444)
+    :full(side) => faults.full = [side]
+    :unwritable(side, number) => faults.unwritable = [(side, number)]
+    :unreadable(side, number) => faults.unreadable = [(side, number)]
+    :disk_error(delay) => Disk.failing_changes = [delay]
+  }
+
+  with Disk = edit faults { job.run(["a", "b"]) }
+  (Fs.denied, Disk.failing_changes) = ([], [])
+  for side in Side.all { file_details.chmod(side.path(), 0o644) }
+  faults.pages_read
+}
+
+fn play(steps: [Step]) {
+  create_checked()
+  var found = Set<(Side, Int)>()
+  for turn, step in steps {
+    match step {
+      :damage(side, number) => damage(side.path(), number)
+      :run(job, trouble) => found.add_all(run_with(job, trouble))
+      :edit_and_kill(number) => _ = open_both().put(number, "{turn}".bytes)
+      :edit_alone(number) => put_and_close(open_only("a"), number, "{turn}")
+    }
+
+    found.retain(((side, number)) => number >= 0 and is_bad(side, number))
+    for (side, _) in found {
+      expect not report().is_well and in_need().has(side) and not is_in_step()
+    }
+  }
+
+  resync.run(["a", "b"], :marked_regions) catch Problem.pages_in_doubt(_) {}
+  expect not found.any(((side, number)) => is_bad(side, number))
+  expect in_need().is_empty() and is_in_step()
+}
+
+test "a bad copy that has been read is reported until it's mended, as a resync does" (
+  side: Side,
+  steps: Steps,
+) {
+  play([Step.damage(side, 3)] + steps)
+}
+
+test "that's so whichever write fails, even in finishing the last run's" {
+  opening: List<Step> = each([], [Step.edit_and_kill(3)], [Step.edit_alone(4)])
+  finding = Step.run(each(Job.get(3), Job.scrub), :disk_error(each(0..24)))
+  play(opening + [Step.damage(each(Side.all), 3), finding])
+}
+
+test "a mend whose sync fails doesn't pass for done" {
+  create_checked()
+  damage("b", 3)
+  _ = run_with(:get(3), :disk_error(each(0..24)))
+  was_well = report().is_well
+  Disk.restart(0)
+  expect not (was_well and is_bad(:b, 3))
+}
+
+test "finding damage on one drive while the other is edited is no cause for a question" {
+  create_checked()
+  damage("a", 3)
+  expect text_of(open_only("a"), 3) fails Problem.no_good_copy(3)
+  put_and_close(open_only("b"), 6, "tape")
+  expect_resync_to_mend(:a)
 }
