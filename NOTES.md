@@ -5,6 +5,9 @@
   does (rule 17). But rule 9 needs it, since a later run can't tell a kill from a failed sync. So the
   next resync or edit, even the 0.1 s that ends a `get`, cuts off and rewrites just the pages that
   it has read from the other drive too. If it's stopped in between, they're only on that drive.
+- Should `health` fail for a drive that takes no writes, if it has missed no edit and no bad copy
+  has been found? It doesn't, until the last check is 30 days old. `serve` drops such a drive within
+  5 s of beginning a check, so in a large store it may not reach a damaged page. `scrub` does.
 
 ## Rules that must always hold
 1. An edit that I was told is saved is still there after a kill, a power cut or the loss of one of
@@ -37,6 +40,8 @@
     that after a kill or a failed sync, and a lone drive may also do it after a clean exit.
 16. `health` never exits with 0 while a drive is known to lack a page or a saved edit.
 17. Opening the store never costs me a good current page, whatever fails meanwhile.
+18. `health` never exits with 0 while a bad copy that the store found, and could record, is unmended.
+19. Finding damage never causes the question of which drive to keep.
 
 ## Other rules
 - A lone drive is trusted, with a warning. It can't know whether the other was changed meanwhile, so
@@ -66,8 +71,14 @@
 - Beside `serve`, the `health` command can be 5 s behind. The `health` request isn't, and it calls a
   drive away if `serve` has dropped it, unless it's read-only. With neither drive, `health` fails.
 - `health` says `needs resync` of a drive that the other leads, as one that's new, an old copy or
-  back from missing an edit, and of one that's cut short, even if it's alone. One that's away is
-  just `away`.
+  back from missing an edit, and of one that's cut short or has an unmended copy, even if it's
+  alone. One that's away is just `away`.
+- `get`, a resync and a check record the bad copies that they meet. `put` doesn't look for any, and
+  `health` and `diff` can't record them. A recorded page makes a resync due in its region, which
+  `serve`, `put` and `get` work on unless a drive is read-only. `status` says so while either copy
+  is bad, even if neither can be read.
+- A drive that fails to record damage counts as read-only for the rest of the run, so its good pages
+  are still shown.
 - `health` also lists a page that has no good current copy, if the store can't rule out that it was
   put in doubt. That's any page in a store from before `health`, until its first check.
 - A file that's missing, can't be opened or has no readable header counts as away, and is never
@@ -80,8 +91,9 @@
   of a read or a write, the drive is also dropped as if it had failed.
 - A drive that can only be read isn't away, so its header still counts. If the other drive has every
   page and every edit, the read-only one is dropped at its first write. Otherwise nothing is
-  written: `get` and `serve` show the good pages of both, and edits, `resync`, `scrub` and `keep`
-  are refused. Only then does `serve` have to be started again once the drive can be written.
+  written but a record of damage: `get` and `serve` show the good pages of both, and edits,
+  `resync`, `scrub` and `keep` are refused. Only then does `serve` have to be started again once the
+  drive can be written.
 - `get` mends nothing while a read-only drive is in use, and `status` never exits with 0 then.
   `serve` answers `status` with the advice to copy the file if edits are refused, and otherwise with
   `ok one drive`.

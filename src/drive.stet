@@ -38,6 +38,8 @@ pub type Drive {
   saved_cut_regions: u16 = 0,
   // The pages of an interrupted refill, which may only be in memory. They're all in one region.
   unsure: List<PageNumber> = [],
+  // The page whose bad copy is being overwritten. If the drive fails, the other records it.
+  pub readonly mending: PageNumber? = none,
   // Each save of the header includes this.
   pub readonly logbook: Logbook = Logbook {},
   pub readonly saved_logbook: Logbook = Logbook {},
@@ -184,11 +186,13 @@ fn Drive.finish_spare(edit self, block: [u8]) {
     // The write never got as far as the page's place, so nobody was told that it's saved.
     @blank_spare()
   } else {
+    if in_place is not :good(_, _) { @mending = spare.number }
     @grow_back()
     @write_in_place(spare)
   }
 
   @file.sync()
+  @mending = none
   if in_place is not :good(_, _) {
     @count_mended(1)
 
@@ -388,6 +392,37 @@ pub fn Drive.relist(edit self, first: Int, end: Int, in_doubt: Ranges) {
   @logbook.in_doubt = @logbook.in_doubt.union(in_doubt)
 }
 
+// Call this when either drive's copy is found damaged or unreadable.
+pub fn Drive.list_unmended(edit self, number: PageNumber) {
+  @logbook.unmended.add(number, number + 1)
+}
+
+// Call this when a read error leaves no good copy.
+pub fn Drive.list_unreadable(edit self, number: PageNumber) {
+  @logbook.in_doubt.add(number, number + 1)
+}
+
+pub fn Drive.note_good(edit self, first: Int, end: Int) { @logbook.note_good(first, end) }
+
+// The other drive has failed, so this one has to remember the damage that's been found.
+pub fn Drive.outlive(edit self, failed_mend: PageNumber?) {
+  if failed_mend is some(number) {
+    @list_unmended(number)
+    @logbook.failed_mend = number
+  }
+
+  if not @logbook.unmended.is_empty() { @save_damage() }
+}
+
+// Failing to record damage mustn't cost the pages that can still be read, so the drive stays in
+// use.
+pub fn Drive.save_damage(edit self) {
+  claim identical(@header, old @header) and identical(@logbook, old @logbook)
+  claim @is_read_only or @saved_logbook == @logbook
+
+  @save_logbook() catch _ { @is_read_only = true }
+}
+
 pub fn Drive.save_logbook(edit self) {
   claim identical(@header, old @header)
 
@@ -491,8 +526,10 @@ pub fn Drive.write(edit self, page: Page) {
       or (at == offset_of(page.number) and (old self).was_sent(spare_at, block) and is_all_synced())
   }
 
+  if @logbook.unmended.has(page.number) { @mending = page.number }
   @grow_back()
   @write_with_spare(page)
+  @mending = none
   @seen = proof_only(@seen.with_entry(page.number, page))
 }
 

@@ -59,6 +59,15 @@ pub fn Geometry.pages_of(self, regions: Marks) -> Ranges {
   pages
 }
 
+pub fn Geometry.regions_of(self, pages: Ranges) -> Marks {
+  var regions = Marks()
+  for span in pages.spans {
+    for region in @region_of(span.first)..=@region_of(span.end - 1) { regions.add(region) }
+  }
+
+  regions
+}
+
 test "each page is in the span of its region" (pages: PageCount, number: PageNumber) {
   geometry = Geometry.usual(pages)
   region = geometry.region_of(number % pages)

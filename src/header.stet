@@ -11,9 +11,12 @@
 //     80    how many damaged pages have been mended
 //     88    the pairing
 //     96    whether a check has been finished
+//     97    whether there are unmended pages, and whether the other drive failed to mend one
+//     100   which that was
 //     104   when that began, and when the check that's under way did
 //     128   the pages that may be in doubt
 //     576   the pages that the check has yet to read, which are none if it isn't under way
+//     800   any unmended pages, which take half of that list's room
 //     1024  the bitmap of marked regions
 //     2048  the earlier tags
 import xxh
@@ -25,8 +28,10 @@ import ./ranges { Ranges }
 
 const magic = "mirror01"
 const max_spans = 55
+const max_shared_spans = 27
 const in_doubt_at = 128
 const unchecked_at = 576
+const unmended_at = 800
 const bitmap_at = 1024
 const earlier_at = 2048
 
@@ -123,12 +128,24 @@ fn encode_logbook(logbook: Logbook, edit block: [u8]) {
     block.store_le64(104, u64.wrap(began.micros()))
   }
 
-  if logbook.under_way is some(check) {
-    block.store_le64(112, u64.wrap(check.began.micros()))
-    encode_ranges(check.left, edit block[unchecked_at..])
+  has_unmended = not logbook.unmended.is_empty()
+  if has_unmended {
+    block[97] = 1
+    encode_ranges(logbook.unmended, max_shared_spans, edit block[unmended_at..])
   }
 
-  encode_ranges(logbook.in_doubt, edit block[in_doubt_at..])
+  if logbook.failed_mend is some(number) {
+    block[98] = 1
+    block.store_le32(100, u32(number))
+  }
+
+  if logbook.under_way is some(check) {
+    block.store_le64(112, u64.wrap(check.began.micros()))
+    room = if has_unmended { max_shared_spans } else { max_spans }
+    encode_ranges(check.left, room, edit block[unchecked_at..])
+  }
+
+  encode_ranges(logbook.in_doubt, max_spans, edit block[in_doubt_at..])
 }
 
 fn decode_logbook(block: [u8], pages: PageCount) -> Logbook? {
@@ -139,6 +156,12 @@ fn decode_logbook(block: [u8], pages: PageCount) -> Logbook? {
   Logbook {
     mended: block.load_le64(80),
     in_doubt: try decode_ranges(block[in_doubt_at..], pages),
+    unmended: if block[97] != 0 {
+      try decode_ranges(block[unmended_at..], pages)
+    } else {
+      Ranges()
+    },
+    failed_mend: if block[98] != 0 { block.load_le32(100) } else { none },
     pairing: block.load_le64(88),
     last_check: if block[96] != 0 { decode_time(block, 104) } else { none },
     under_way: if left.is_empty() {
@@ -154,8 +177,8 @@ fn decode_time(block: [u8], at: Size) -> Moment? {
 }
 
 // Writes how many spans there are, and then the first and the last page of each.
-fn encode_ranges(ranges: Ranges, edit place: [u8]) {
-  fitted = ranges.widened(max_spans)
+fn encode_ranges(ranges: Ranges, room: Size, edit place: [u8]) {
+  fitted = ranges.widened(room)
   place[0] = u8(fitted.spans.size)
   for at, span in fitted.spans {
     place.store_le32(8 + 8 * at, u32(span.first))

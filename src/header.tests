@@ -58,6 +58,30 @@ test "pages that don't fit in the logbook are saved with the pages between them"
     and found.logbook.under_way?.left == found.logbook.in_doubt
 }
 
+test "unmended pages share a check's room, and neither list loses a page" (
+  unmended: List<u32>,
+  unchecked: List<u32>,
+  failed_mend: u32,
+) {
+  header = Header { store: 1, geometry: Geometry.usual(1 << 32), lineage: Lineage.first(5) }
+  many = List.filled_by(each(1, max_spans), at => u32(2 * at))
+  (bad, left) = (some_of(unmended + many, 1 << 32), some_of(unchecked + many, 1 << 32))
+  under_way = Check { began: Moment.epoch(), left }
+  saved = SavedHeader {
+    header,
+    saves: 1,
+    logbook: Logbook { unmended: bad, failed_mend, under_way },
+  }
+
+  fitted = Logbook {
+    unmended: bad.widened(27),
+    failed_mend,
+    under_way: Check { ..under_way, left: left.widened(27) },
+  }
+
+  expect decode(saved.encode()) == SavedHeader { ..saved, logbook: fitted }
+}
+
 test "in a header from before there were logbooks, any page may be in doubt" {
   header = Header { store: 1, geometry: Geometry.usual(100), lineage: Lineage.first(5) }
   var block = SavedHeader { header, saves: 1 }.encode()

@@ -65,6 +65,15 @@ pub fn report(paths: [Path], first: Drive, second: read Drive?) -> Report {
       and first.header.lineage.is_in_step_with(other.header.lineage)
   }
 
+  // Nor is it unless each page that either lists as unmended has just been read as good on both.
+  claim if succeeds and result.is_well and second is some(other) {
+    every number: PageNumber {
+      if first.logbook.unmended.has(number) or other.logbook.unmended.has(number) {
+        was_found_good(first, number) and was_found_good(other, number)
+      }
+    }
+  }
+
   verdict = verdict_on(first, second)
   if verdict is :split | :incomplete { fail Problem.conflict }
 
@@ -88,8 +97,9 @@ pub fn report(paths: [Path], first: Drive, second: read Drive?) -> Report {
     lines.push("check under way: {100 * (pages - check.left.count()) / pages}%")
   }
 
-  is_first_due = needs_resync(first, is_led: verdict is :second_leads)
-  is_second_due = second is some(other) and needs_resync(other, is_led: verdict is :first_leads)
+  is_first_due = needs_resync(first, second, in_doubt, is_led: verdict is :second_leads)
+  is_second_due =
+    second is some(other) and needs_resync(other, first, in_doubt, is_led: verdict is :first_leads)
   for path in paths {
     name = path.display()
     lines.push(match second {
@@ -106,7 +116,51 @@ pub fn report(paths: [Path], first: Drive, second: read Drive?) -> Report {
 }
 
 // Marks alone don't count, since drives that are level both have every saved edit.
-fn needs_resync(drive: Drive, is_led: Bool) -> Bool { is_led or not drive.cut_off.is_empty() }
+fn needs_resync(drive: Drive, other: read Drive?, in_doubt: Ranges, is_led: Bool) -> Bool {
+  is_led or not drive.cut_off.is_empty() or not pages_to_mend(drive, other, in_doubt).is_empty()
+}
+
+// Returns the pages that either drive lists as unmended, and whose copy on this one is still bad. A
+// read error doesn't count if it's reported by `in_doubt`.
+pub fn pages_to_mend(drive: Drive, other: read Drive?, in_doubt: Ranges = Ranges()) -> Ranges {
+  claim every number: PageNumber {
+    if drive.logbook.unmended.has(number) or other?.logbook.unmended.has(number) == true {
+      result.has(number) or in_doubt.has(number) or was_found_good(drive, number)
+    }
+  }
+
+  listed = drive.logbook.unmended.union(other?.logbook.unmended else Ranges())
+  var bad = Ranges()
+  for at, span in listed.spans {
+    invariant every done: PageNumber {
+      if listed.spans[..at].any(earlier => earlier.has(done)) {
+        bad.has(done) or in_doubt.has(done) or was_found_good(drive, done)
+      }
+    }
+
+    for number in span.first..span.end {
+      invariant every done: PageNumber {
+        if span.first <= done < number or listed.spans[..at].any(earlier => earlier.has(done)) {
+          bad.has(done) or in_doubt.has(done) or was_found_good(drive, done)
+        }
+      }
+
+      is_bad = match drive.read(number) {
+        :good(_, _) => other?.logbook.failed_mend == number
+        :damaged(_) => true
+        :unreadable => not in_doubt.has(number)
+      }
+
+      if is_bad { bad.add(number, number + 1) }
+    }
+  }
+
+  bad
+}
+
+spec fn was_found_good(drive: Drive, number: PageNumber) -> Bool {
+  any Drive.read(from, asked) returned :good(_, _) { identical(from, drive) and asked == number }
+}
 
 spec fn is_sound(drive: Drive, now: Moment) -> Bool {
   not drive.is_read_only and drive.logbook.last_check is some(began) and now - began < 720h

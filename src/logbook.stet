@@ -1,6 +1,7 @@
 // What a drive remembers of its own health. It's saved in the header, but it has no say in which
 // drive leads, and saving it starts no new generation.
 import ./lineage { Tag }
+import ./page { PageNumber }
 import ./ranges { Ranges }
 
 // A check that `serve` has begun, and the pages that it has yet to read.
@@ -11,6 +12,11 @@ pub data Logbook {
   // Every page that has been put in doubt and not written since. It may have others too, so the
   // pages themselves have the last word.
   in_doubt: Ranges = Ranges(),
+  // Every page of which either drive was found to have a damaged or unreadable copy, until both
+  // have been seen with a good one. Here too, the pages have the last word.
+  unmended: Ranges = Ranges(),
+  // The other drive failed as this one of them was being mended, so its copy may only look good.
+  failed_mend: PageNumber? = none,
   // This changes whenever a drive is replaced or overwritten in full.
   pairing: Tag = 0,
   // Every page of this drive has been read since then.
@@ -24,6 +30,10 @@ pub fn Logbook.after_meeting(self, other: Logbook, are_in_step: Bool, new_pairin
   claim result.mended == @mended
   claim every number: Int {
     result.in_doubt.has(number) == (@in_doubt.has(number) or other.in_doubt.has(number))
+  }
+
+  claim every number: Int {
+    result.unmended.has(number) == (@unmended.has(number) or other.unmended.has(number))
   }
 
   claim if result.last_check is some(began) {
@@ -41,8 +51,9 @@ pub fn Logbook.after_meeting(self, other: Logbook, are_in_step: Bool, new_pairin
   }
 
   in_doubt = @in_doubt.union(other.in_doubt)
+  unmended = @unmended.union(other.unmended)
   if not are_in_step or @pairing != other.pairing {
-    return Logbook { mended: @mended, in_doubt, pairing: new_pairing }
+    return Logbook { mended: @mended, in_doubt, unmended, pairing: new_pairing }
   }
 
   last_check: Moment? = match (@last_check, other.last_check) {
@@ -60,7 +71,7 @@ pub fn Logbook.after_meeting(self, other: Logbook, are_in_step: Bool, new_pairin
     else => none
   }
 
-  Logbook { ..self, in_doubt, last_check, under_way }
+  Logbook { ..self, in_doubt, unmended, last_check, under_way }
 }
 
 // This drive has had every page read that the check counts as done.
@@ -102,6 +113,12 @@ pub fn Logbook.note_checked(edit self, first: Int, end: Int) {
     @last_check = check.began
     @under_way = none
   }
+}
+
+// Records that both drives have good copies of those pages.
+pub fn Logbook.note_good(edit self, first: Int, end: Int) {
+  @unmended.remove(first, end)
+  if @failed_mend is some(number) and first <= number < end { @failed_mend = none }
 }
 
 // Records a whole scrub. Another program may have begun a later check between its turns.

@@ -44,6 +44,7 @@ claim never uses Drive.catch_up except [Store.resync_pages]
 claim never uses Drive.refill except [Store.refill]
 claim never uses Drive.refill_again except [Store.refill_again]
 claim never uses Logbook.note_checked except [Store.check]
+claim never uses Logbook.note_good except [Store.note_good]
 
 claim never uses files except [
   files.read,

@@ -24,6 +24,10 @@ pub fn Ranges.has(self, number: Int) -> Bool { @spans.any(span => span.has(numbe
 pub fn Ranges.is_empty(self) -> Bool { @spans.is_empty() }
 pub fn Ranges.count(self) -> Int { @spans.sum(span => span.end - span.first) }
 
+pub fn Ranges.has_any(self, first: Int, end: Int) -> Bool {
+  @spans.any(span => span.first < end and first < span.end)
+}
+
 // Returns the first run of numbers that are at least `least`.
 pub fn Ranges.first_from(self, least: Int) -> Span? {
   span = try @spans.first_where(span => span.end > least)

@@ -5,6 +5,7 @@ import io
 import system { FakeDisk }
 import ./bench { Recorder, Side, damage, data_pages, open_both, open_only }
 import ./event { Monitor }
+import ./pair
 import ./problem { Problem }
 import ./resync
 import ./store { Store }
@@ -97,7 +98,7 @@ test "read-only drives show what copies of them would, and save an edit or refus
   expect status.health is :at_risk and status.text.contains(advice)
   expect status.text.lines()[0].contains("read-only")
 
-  was = copy Fs.files
+  (was, header) = (copy Fs.files, if other is :working { some(bench.header_of("b")) } else { none })
   var opened = open_both()
   if status.text.contains("edits go only to b") {
     expect other is :working and not is_ahead
@@ -112,7 +113,22 @@ test "read-only drives show what copies of them would, and save an edit or refus
   expect pages_shown(edit opened) == expected
   opened.close()
   expect_refusal(() => resync.run(["a", "b"], :marked_regions))
-  expect Fs.files == was
+  if other is not :working or not has_bad_copy() {
+    expect Fs.files == was
+    return
+  }
+
+  // A drive that works may have recorded the damage, and nothing else.
+  expect Fs.files["a"] == was["a"] and Fs.files["b"][2 * 4096..] == was["b"][2 * 4096..]
+  expect bench.header_of("b") == header
+}
+
+fn has_bad_copy() -> Bool {
+  any drive in pair.peek(["a", "b"]).drives {
+    any number in 0..7 {
+      drive.read_as_recovered(number) is :damaged(_) and not drive.is_cut_off(number)
+    }
+  }
 }
 
 test "a drive that turns read-only while it alone has the latest edits goes on being read" {

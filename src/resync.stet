@@ -16,10 +16,6 @@ const short_turn = 100ms
 
 pub type Scope = marked_regions | every_region
 
-pub fn is_due(store: Store) -> Bool {
-  store.is_mirrored() and store.blocking_drive() is none and not store.regions_left().is_empty()
-}
-
 pub type Pass {
   scope: Scope,
   regions: List<Region>,
@@ -111,7 +107,7 @@ pub fn run(paths: [Path], scope: Scope) {
 }
 
 pub fn lend_a_hand(edit store: Store) {
-  if not is_due(store) { return }
+  if not store.is_resync_due() { return }
 
   var pass = Pass.start(store, :marked_regions)
   pass.work_for(edit store, short_turn)

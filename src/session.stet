@@ -215,7 +215,7 @@ fn Session.work(edit self) {
     @next_upkeep = Clock.monotonic() + upkeep_interval
   }
 
-  if @pass is none and now >= @next_pass and resync.is_due(@store) {
+  if @pass is none and now >= @next_pass and @store.is_resync_due() {
     @pass = Pass.start(@store, :marked_regions)
   }
 
@@ -229,6 +229,6 @@ fn Session.work(edit self) {
 
   if is_over {
     @store.flush_logbooks()
-    (@pass, @next_pass) = (none, if resync.is_due(@store) { now + retry_interval } else { now })
+    (@pass, @next_pass) = (none, if @store.is_resync_due() { now + retry_interval } else { now })
   }
 }

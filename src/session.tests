@@ -539,3 +539,20 @@ test "whatever fails during a check, no edit is undone and no question is asked"
     if served.stdout.lines() is [_, "ok"] { expect run_command("a b get 5").stdout == "new" }
   })
 }
+
+test "damage that a lone drive found is mended once the other is back" with scenarios {
+  with_store(() => {
+    expect run_command("a b scrub").exit_code == 0
+    damage("a", 3, 4)
+    main_host().edit_disk(disk => { disk.denied = ["b"] })
+    server = start_command("a b serve --check-every 0")
+    server.type_text("get 3\n")
+    wait(1s)
+    main_host().edit_disk(disk => { disk.denied = [] })
+    due = run_command("a b health")
+    expect due.exit_code == 1 and due.stdout.contains("a: 0 damaged pages mended, needs resync\n")
+
+    wait(6s)
+    expect run_command("a b health").exit_code == 0 and are_pages_identical()
+  })
+}

@@ -348,7 +348,7 @@ fn Store.prepare_drives(edit self) {
   }
 
   claim before Store.go_on_without(store, at) {
-    at != 0 or not old @is_catching_up or store.pending.is_empty()
+    old @is_mirrored() and (at != 0 or not old @is_catching_up or store.pending.is_empty())
   }
 
   @outlast_a_drive((edit store) => {
@@ -401,12 +401,12 @@ pub fn Store.can_check(self) -> Bool { @is_mirrored() and not @has_read_only_dri
 // The drives' logbooks are the same, apart from their counts.
 pub fn Store.logbook(self) -> read Logbook { @drives[0].logbook }
 
+// The next sweep saves it, so a drive that takes no writes is read before it's dropped.
 pub fn Store.begin_check(edit self) {
   check = Check { began: Clock.now(), left: Ranges.of(0, @geometry.pages) }
   @outlast_a_drive((edit store) => {
     if not store.can_check() { fail Problem.cannot_check }
     store.edit_logbooks((edit logbook) => { logbook.under_way = check })
-    store.save_logbooks()
   })
 }
 
@@ -462,12 +462,26 @@ pub fn Store.regions_left(self) -> Marks {
   claim every drive in @drives { result.has_all(drive.cut_off) }
 
   var left = @pending
-  for drive in @drives { left.add_all(drive.cut_off) }
+  for drive in @drives {
+    left.add_all(drive.cut_off)
+    left.add_all(@geometry.regions_of(drive.logbook.unmended))
+  }
+
   left
 }
 
 pub fn Store.is_left(self, region: Region) -> Bool {
-  @pending.has(region) or @drives.any(drive => drive.cut_off.has(region))
+  (first, end) = @geometry.span(region)
+  @pending.has(region)
+    or @drives.any(drive => drive.cut_off.has(region) or drive.logbook.unmended.has_any(first, end))
+}
+
+pub fn Store.is_resync_due(self) -> Bool {
+  if not @is_mirrored() or @blocking_drive() is not none { return false }
+
+  // Trying to mend a page would drop a read-only drive, which may have its only good copy.
+  can_mend = not @has_read_only_drive() and not @logbook().unmended.is_empty()
+  can_mend or not @pending.is_empty() or @drives.any(drive => not drive.cut_off.is_empty())
 }
 
 // Returns the page's contents, and mends its other copy if that's damaged or stale.
@@ -502,16 +516,64 @@ pub fn Store.salvage(edit self, number: PageNumber) -> Page {
 }
 
 // Returns the current page, and mends nothing, since that takes a mark on every drive.
-fn Store.look_up(self, number: PageNumber) -> Page {
-  claim before choice.plan_repair(_, _, _, may_be_stale) { may_be_stale == @is_behind_on(number) }
+fn Store.look_up(edit self, number: PageNumber) -> Page {
+  claim before choice.plan_repair(_, _, _, may_be_stale) {
+    may_be_stale == (old self).is_behind_on(number)
+  }
+
   claim if succeeds {
     last choice.plan_repair returned some(repair) and repair.page == result
   }
 
-  first = @drives[0].read_as_recovered(number)
-  second = if @is_mirrored() { @drives[1].read_as_recovered(number) } else { Reading.unreadable }
-  planned = choice.plan_repair(number, first, second, @may_be_stale(@geometry.region_of(number)))
+  (first, second) = @read_as_recovered(number)
+  planned = @plan_repair(number, first, second)
+  @list_bad_copies(number, [first, second], is_refused: planned is none)
   planned?.page else fail Problem.no_good_copy(number)
+}
+
+fn Store.read_as_recovered(self, number: PageNumber) -> (Reading, Reading) {
+  first = @drives[0].read_as_recovered(number)
+  (first, if @is_mirrored() { @drives[1].read_as_recovered(number) } else { Reading.unreadable })
+}
+
+fn Store.plan_repair(self, number: PageNumber, first: Reading, second: Reading) -> Repair? {
+  choice.plan_repair(number, first, second, @may_be_stale(@geometry.region_of(number)))
+}
+
+// Has every drive list the page if one's copy is bad, other than by a cut, which has its own
+// record. That's saved here if no repair follows, and otherwise with the repair's mark or when it
+// fails.
+fn Store.list_bad_copies(edit self, number: PageNumber, readings: [Reading], is_refused: Bool) {
+  claim @has_same_pages(old self) and @has_same_headers(old self)
+  claim @has_read_only_drive() or not old @has_read_only_drive()
+  claim if every at, drive in old @drives { drive.seen.get(number) == readings[at].page() } {
+    @lists_bad_copies(number)
+      and (if is_refused and @has_bad_copy(number) { @has_saved_logbooks() })
+  }
+
+  has_read_error = any at in 0..@drives.size { readings[at] is :unreadable }
+  is_damaged = any at, drive in @drives {
+    readings[at] is :damaged(_) and not drive.is_cut_off(number)
+  }
+
+  if not has_read_error and not is_damaged { return }
+
+  is_left_bad = is_refused or @has_read_only_drive()
+  for edit drive in @drives {
+    drive.list_unmended(number)
+    if is_refused and has_read_error { drive.list_unreadable(number) }
+    if is_left_bad { drive.save_damage() }
+  }
+}
+
+fn Store.note_good(edit self, first: PageNumber, end: Int) {
+  proved require end <= 1 << 32 and every number in first..end { @is_settled(number) }
+
+  claim @has_same_pages(old self) and @has_same_headers(old self)
+
+  if not @is_mirrored() { return }  // The bad copy may be on the drive that's away.
+
+  for edit drive in @drives { drive.note_good(first, end) }
 }
 
 // When this returns, the page is saved, whether or not it had to be written.
@@ -537,8 +599,9 @@ fn Store.is_unchanged(edit self, number: PageNumber, contents: Contents) -> Bool
       and last Store.refusal returned none
   }
 
-  // It can finish the last run's write, and record a cut in a header, but it writes nothing else.
-  claim never uses files except [files.read, Drive.recover, Drive.note_cut]
+  // It can finish the last run's write, and record a cut or damage in a header, but it writes
+  // nothing else.
+  claim never uses files except [files.read, Drive.recover, Drive.note_cut, Drive.save_damage]
   claim before Drive.save(drive, header) { identical(header, drive.header) }
   claim if @is_mirrored() {
     @is_set_up_as(old self)
@@ -620,11 +683,15 @@ fn Store.write_edit(edit self, number: PageNumber, contents: Contents) {
     store.write(0, page)
     if store.is_mirrored() { store.write(1, page) }
     if was_in_doubt { store.relist(number, number + 1, Ranges()) }
+    store.note_good(number, number + 1)
   })
 }
 
 fn Store.is_in_doubt(self, number: PageNumber) -> Bool {
-  @drives[0].logbook.in_doubt.has(number) and (@look_up(number).is_in_doubt catch _ { true })
+  if not @drives[0].logbook.in_doubt.has(number) { return false }
+
+  (first, second) = @read_as_recovered(number)
+  @plan_repair(number, first, second)?.page.is_in_doubt else true
 }
 
 fn Store.relist(edit self, first: Int, end: Int, in_doubt: Ranges) {
@@ -804,6 +871,7 @@ fn Store.resync_pages(edit self, from: PageNumber, end: Int, edit findings: Find
     prove every number in from..end { @drives[1].seen.get(number) == pages[number - from] }
   }
 
+  @note_good(from, end)
   @relist(from, end, in_doubt)
 }
 
@@ -980,6 +1048,7 @@ fn Store.settle(edit self, number: PageNumber) -> Repair {
     if repair.heals == 1 { @drives[1].count_mended(1) }
   }
 
+  @note_good(number, number + 1)
   repair
 }
 
@@ -993,6 +1062,13 @@ fn Store.settle_first(edit self, number: PageNumber) -> Repair {
   }
 
   claim if fails Problem { @is_same(number) or @is_behind_on(number) }
+
+  // A bad copy is listed before its repair begins. If there can be none, the list has been saved.
+  claim before Store.write(store, _, _) { store.lists_bad_copies(number) }
+  claim if succeeds and not result.mends_first { @lists_bad_copies(number) }
+  claim if fails Problem and @has_bad_copy(number) {
+    @lists_bad_copies(number) and @has_saved_logbooks()
+  }
 
   // The choice is made from what each drive holds, and is told whether the second may be stale.
   claim before choice.plan_repair(_, first, second, may_be_stale) {
@@ -1011,8 +1087,8 @@ fn Store.settle_first(edit self, number: PageNumber) -> Repair {
 
   first = @drives[0].inspect(number)
   second = if @is_mirrored() { @drives[1].inspect(number) } else { Reading.unreadable }
-  may_be_stale = @may_be_stale(@geometry.region_of(number))
-  planned = choice.plan_repair(number, first, second, may_be_stale)
+  planned = @plan_repair(number, first, second)
+  @list_bad_copies(number, [first, second], is_refused: planned is none)
   repair = planned else fail Problem.no_good_copy(number)
   if repair.mends_first { @write(0, repair.page) }
   if repair.heals == 0 { @drives[0].count_mended(1) }
@@ -1173,9 +1249,17 @@ fn Store.outlast_a_drive<T>(
 fn Store.handle_failure(edit self, at: Int, error: io.Error) {
   claim not @is_mirrored() and not (fails Problem.conflict)
 
+  // The drive that's left has saved any damage that was found.
+  claim if succeeds and not @logbook().unmended.is_empty() { @has_saved_logbooks() }
+
   // The next run has to know of a cut, and if this can't be saved, the file's size still tells.
   if error.reason is :changed {
     @drives[at].note_cut() catch _ {}
+  }
+
+  if @is_mirrored() {
+    failed_mend = @drives[at].mending
+    @drives[1 - at].outlive(failed_mend)
   }
 
   if @is_mirrored() and (at != 0 or not @is_catching_up) {

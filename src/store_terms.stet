@@ -121,3 +121,20 @@ spec fn Store.has_same_headers(self, was: Store) -> Bool {
   @drives.size == was.drives.size
     and every at in 0..@drives.size { identical(@drives[at].header, was.drives[at].header) }
 }
+
+// Once the page has been inspected, a drive that hasn't been seen with it has a bad copy.
+spec fn Store.has_bad_copy(self, number: PageNumber) -> Bool {
+  any drive in @drives {
+    drive.seen.get(number) is none and not drive.is_cut_off(number)
+  }
+}
+
+spec fn Store.lists_bad_copies(self, number: PageNumber) -> Bool {
+  if @has_bad_copy(number) {
+    every drive in @drives { drive.logbook.unmended.has(number) }
+  }
+}
+
+spec fn Store.has_saved_logbooks(self) -> Bool {
+  every drive in @drives { drive.is_read_only or drive.saved_logbook == drive.logbook }
+}

@@ -3,6 +3,7 @@ import shlex
 import ./drive { Drive }
 import ./escapes
 import ./geometry { Geometry, Marks }
+import ./health { pages_to_mend }
 import ./page { Reading }
 import ./pair
 import ./problem { Problem }
@@ -73,7 +74,9 @@ fn summarize(drives: [Drive]) -> (Health, Text) {
 
   (first_name, second_name) = (first.name(), second.name())
   suspect = reunion.suspect_regions(first.header, second.header)
-  count = suspect.union(first.cut_off).union(second.cut_off).size
+  bad = pages_to_mend(first, second).union(pages_to_mend(second, first))
+  harmed = first.cut_off.union(second.cut_off).union(first.header.geometry.regions_of(bad))
+  count = suspect.union(harmed).size
   regions = "{count} of {first.header.geometry.regions()} regions"
   match verdict {
     :level if count == 0 => (:healthy, "the drives are in step")

@@ -179,3 +179,28 @@ test "finding damage on one drive while the other is edited is no cause for a qu
   put_and_close(open_only("b"), 6, "tape")
   expect_resync_to_mend(:a)
 }
+
+test "a drive that can't record its damage still shows its other pages" {
+  create_checked()
+  damage("a", 2)
+  var opened = open_only("a")
+  with Disk = Faults { full: [:a] } {
+    expect opened.get(2) fails Problem.no_good_copy(2)
+    opened.sweep()
+    expect opened.get(3) == "gauze 120".bytes
+  }
+}
+
+test "recorded damage isn't a reason to drop a read-only drive that has the good copy" {
+  create_checked()
+  damage("a", 3)
+  file_details.chmod("b", 0o444)
+  var opened = open_both()
+  for _ in 0..2 {
+    expect opened.get(3) == "gauze 120".bytes
+    resync.lend_a_hand(edit opened)
+    opened.sweep()
+  }
+
+  expect in_need() == [:a]
+}
