@@ -556,3 +556,24 @@ test "damage that a lone drive found is mended once the other is back" with scen
     expect run_command("a b health").exit_code == 0 and are_pages_identical()
   })
 }
+
+test "an edit during a resync doesn't put its region in doubt if the leader dies" with scenarios {
+  scenarios.run(main.main, autostart: false, () => {
+    expect run_command("a b create --pages 100 --region-pages 4").exit_code == 0
+    expect run_command("a b put 1 'gauze 120'") == CommandResult {}
+    edits = List.filled_by(20, at => "put {20 + 4 * at} x\n").join("")
+    expect run_command("a gone serve", input: edits).exit_code == 0
+    set_disk_fault(:slow(100ms))
+    server = start_command("a b serve")
+    server.type_text("put 2 tape\n")
+    expect becomes_true(1m, () => server.stdout() == "ok\n")
+    remove_file("a")
+    expect server.wait_for_exit(1m) == 1
+    set_disk_fault(:ok)
+
+    expect run_command("a b keep b").exit_code == 0
+    expect run_command("a b get 1").stdout == "gauze 120"
+      and run_command("a b get 2").stdout == "tape"
+    expect run_command("a b get 20").stdout == "x" and health().ends_with("-99\n")
+  })
+}
