@@ -20,7 +20,7 @@
 //     1024  the bitmap of marked regions
 //     2048  the earlier tags
 import xxh
-import ./geometry { Geometry, Marks, PageCount }
+import ./geometry { Geometry, Marks, PageCount, Region }
 import ./lineage { Lineage, max_earlier }
 import ./logbook { Check, Logbook }
 import ./page { StoreId, block_size }
@@ -47,6 +47,10 @@ pub data Header {
   lineage: Lineage,
   standing: Standing = :level,
   marks: Marks = Set(),
+}
+
+pub fn Header.is_behind_on(self, region: Region) -> Bool {
+  @standing is :behind and @marks.has(region)
 }
 
 // A drive has two copies of its header, and `saves` tells which is the later. `cut_regions` and

@@ -195,6 +195,12 @@ fn give_up_catching_up(edit drive: Drive) {
     }
   }
 
+  // It puts no other page in doubt.
+  claim before Drive.write(_, page) {
+    was = (old drive).header
+    was.standing is not :behind or was.is_behind_on(page.number / was.geometry.region_pages)
+  }
+
   drive.recover()
   header = copy drive.header
   in_doubt = drive.logbook.in_doubt.union(header.geometry.pages_of(header.marks))
@@ -1207,6 +1213,11 @@ fn Store.save(edit self, at: Int, header: Header) {
   // A drive says that it's behind just when it has regions to catch up on.
   proved require (header.standing is :behind)
     == (at == 1 and @is_catching_up and not @pending.is_empty())
+
+  // It says so only of those regions, since `keep` puts them in doubt.
+  proved require every region in header.marks {
+    if header.is_behind_on(region) { @pending.has(region) }
+  }
 
   // A drive that's alone says that it's ahead, and clears no mark.
   proved require if @drives is [only] {
