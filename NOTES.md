@@ -8,6 +8,10 @@
 - Should `health` fail for a drive that takes no writes, if it has missed no edit and no bad copy
   has been found? It doesn't, until the last check is 30 days old. `serve` drops such a drive within
   5 s of beginning a check, so in a large store it may not reach a damaged page. `scrub` does.
+- Is it enough that rule 20 goes by what the headers can tell? A returning drive has to catch up on
+  every region that was marked when it left, if the other has been edited alone since, and on every
+  region if it's an old copy. Until it has, `keep` puts those in doubt, though it may have missed
+  nothing there. Trusting them could show a stale page (rule 3).
 
 ## Rules that must always hold
 1. An edit that I was told is saved is still there after a kill, a power cut or the loss of one of
@@ -42,6 +46,8 @@
 17. Opening the store never costs me a good current page, whatever fails meanwhile.
 18. `health` never exits with 0 while a bad copy that the store found, and could record, is unmended.
 19. Finding damage never causes the question of which drive to keep.
+20. `keep` puts no good page in doubt where that drive had missed nothing. Where the store can't
+    tell, rule 3 comes first.
 
 ## Other rules
 - A lone drive is trusted, with a warning. It can't know whether the other was changed meanwhile, so
@@ -106,6 +112,9 @@
 - A returning drive is sent every page of each marked region, even those that look the same.
 - `keep` refuses a drive that's merely out of date. If the other drive is there and has caught up,
   it also refuses one that's still catching up on every page, and the question doesn't offer that.
+- A drive that's catching up saves its progress at each sweep, before an edit in a finished region,
+  and when the leading drive fails. If a kill comes first, `keep` also puts in doubt the regions that
+  were finished in the last 5 s.
 - If the only current copy of a page gives a read error, its region stays unsynchronized and the
   resync fails, until the page can be read or is written again. `serve` retries each minute.
 - So it does if a page in doubt has nothing to salvage, and a returning drive's copy gives a read

@@ -8,6 +8,7 @@
 //     72    standing, whether a tag is proposed, and how many earlier tags there are
 //     76    how many regions at the file's end were cut off, and aren't mended yet
 //     78    1 if there's a logbook, from 80 to 1024. Older headers have zeros there
+//     79    1 if some marked regions are caught up
 //     80    how many damaged pages have been mended
 //     88    the pairing
 //     96    whether a check has been finished
@@ -19,6 +20,7 @@
 //     800   any unmended pages, which take half of that list's room
 //     1024  the bitmap of marked regions
 //     2048  the earlier tags
+//     3072  the bitmap of any regions that are caught up, in place of the older half of those tags
 import xxh
 import ./geometry { Geometry, Marks, PageCount, Region }
 import ./lineage { Lineage, max_earlier }
@@ -34,12 +36,13 @@ const unchecked_at = 576
 const unmended_at = 800
 const bitmap_at = 1024
 const earlier_at = 2048
+const caught_up_at = 3072
 
 // How a drive's marked regions compare with the other drive's. The position of a case is saved.
 pub type Standing =
   | level   // It has every saved edit that it knows of, and the other drive has them too.
   | ahead   // It was changed while the other was away.
-  | behind  // It's catching up, and its marked regions may be stale.
+  | behind  // It's catching up, and its marked regions may be stale, unless they're `caught_up`.
 
 pub data Header {
   store: StoreId,
@@ -47,11 +50,16 @@ pub data Header {
   lineage: Lineage,
   standing: Standing = :level,
   marks: Marks = Set(),
+  // The marked regions in which a drive that's behind has every saved edit.
+  caught_up: Marks = Set(),
 }
 
 pub fn Header.is_behind_on(self, region: Region) -> Bool {
-  @standing is :behind and @marks.has(region)
+  @standing is :behind and @marks.has(region) and not @caught_up.has(region)
 }
+
+// The regions that a drive that's behind has yet to catch up on.
+pub fn Header.missed(self) -> Marks { @marks.difference(@caught_up) }
 
 // A drive has two copies of its header, and `saves` tells which is the later. `cut_regions` and
 // `logbook` are about this file alone, and say nothing of which drive has the later edits.
@@ -63,7 +71,7 @@ pub data SavedHeader {
 }
 
 pub fn SavedHeader.encode(self) -> List<u8> {
-  Header { store, geometry, lineage, standing, marks } = @header
+  Header { store, geometry, lineage, standing, marks, caught_up } = @header
   var block = List.filled(block_size, u8(0))
   block[8..16].copy_from(magic)
   block.store_le64(16, store)
@@ -78,12 +86,17 @@ pub fn SavedHeader.encode(self) -> List<u8> {
     block[73] = 1
   }
 
-  block.store_le16(74, u16(lineage.earlier.size))
+  // A drive that's behind never leads, and the next handshake gives it the leader's history again.
+  earlier =
+    lineage.earlier.first_items(if caught_up.is_empty() { max_earlier } else { max_earlier / 2 })
+  block.store_le16(74, u16(earlier.size))
   block.store_le16(76, @cut_regions)
   encode_logbook(@logbook, edit block)
-  for at, tag in lineage.earlier { block.store_le64(earlier_at + 8 * at, tag) }
-  for region in 0..geometry.regions() {
-    if marks.has(region) { block[bitmap_at + region / 8] |= bit_of(region) }
+  for at, tag in earlier { block.store_le64(earlier_at + 8 * at, tag) }
+  encode_bitmap(marks, geometry, edit block[bitmap_at..])
+  if not caught_up.is_empty() {
+    block[79] = 1
+    encode_bitmap(caught_up, geometry, edit block[caught_up_at..])
   }
 
   block.store_le64(0, xxh.xxh64(block[8..]))
@@ -108,13 +121,10 @@ pub fn decode(block: [u8]) -> SavedHeader? {
     proposed: if block[73] != 0 { block.load_le64(64) } else { none },
   }
 
-  var marks = Marks()
-  for region in 0..geometry.regions() {
-    if (block[bitmap_at + region / 8] & bit_of(region)) != 0 { marks.add(region) }
-  }
-
+  marks = decode_bitmap(block[bitmap_at..], geometry)
+  caught_up = if block[79] != 0 { decode_bitmap(block[caught_up_at..], geometry) } else { Marks() }
   standing = try Standing.all.get(block[72])
-  header = Header { store: block.load_le64(16), geometry, lineage, standing, marks }
+  header = Header { store: block.load_le64(16), geometry, lineage, standing, marks, caught_up }
   SavedHeader {
     header,
     saves: block.load_le64(40),
@@ -201,6 +211,21 @@ fn decode_ranges(place: [u8], pages: PageCount) -> Ranges? {
   }
 
   ranges
+}
+
+fn encode_bitmap(regions: Marks, geometry: Geometry, edit place: [u8]) {
+  for region in 0..geometry.regions() {
+    if regions.has(region) { place[region / 8] |= bit_of(region) }
+  }
+}
+
+fn decode_bitmap(place: [u8], geometry: Geometry) -> Marks {
+  var regions = Marks()
+  for region in 0..geometry.regions() {
+    if (place[region / 8] & bit_of(region)) != 0 { regions.add(region) }
+  }
+
+  regions
 }
 
 fn bit_of(region: Size) -> u8 { u8(1) << (region % 8) }

@@ -42,6 +42,15 @@ test "the largest bitmap and the longest history fit together" {
   expect decode(SavedHeader { header, saves: 1 }.encode())?.header == header
 }
 
+test "regions that are caught up take the place of the older half of the history" {
+  geometry = Geometry.usual(1 << 32)
+  lineage = Lineage { generation: 300, tag: 9, earlier: List.filled(max_earlier, u64.max_value()) }
+  (marks, caught_up) = (geometry.all_regions(), Set.of([0, 9, 8191]))
+  header = Header { store: 1, geometry, lineage, standing: :behind, marks, caught_up }
+  expect decode(SavedHeader { header, saves: 1 }.encode())?.header
+    == Header { ..header, lineage: Lineage { ..lineage, earlier: lineage.earlier[..128] } }
+}
+
 test "pages that don't fit in the logbook are saved with the pages between them" {
   header = Header { store: 1, geometry: Geometry.usual(1 << 32), lineage: Lineage.first(5) }
   var in_doubt = Ranges.of((1 << 32) - 1, 1 << 32)

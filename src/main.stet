@@ -39,7 +39,7 @@ claim never uses Store.shake_hands except [
   Store.finish,
 ]
 
-claim never uses Store.save except [Store.shake_hands, Store.mark]
+claim never uses Store.save except [Store.shake_hands, Store.mark, Store.save_progress]
 claim never uses Drive.catch_up except [Store.resync_pages]
 claim never uses Drive.refill except [Store.refill]
 claim never uses Drive.refill_again except [Store.refill_again]

@@ -63,7 +63,7 @@ fn has_news(drive: Header, other: Header) -> Bool {
 pub fn may_keep(kept: Header, other: Header) -> Bool {
   kept.standing is not :behind
     or other.standing is :behind
-    or any region in 0..kept.geometry.regions() { not kept.marks.has(region) }
+    or any region in 0..kept.geometry.regions() { not kept.is_behind_on(region) }
 }
 
 // The regions where the drives may differ. Marks say nothing about a drive that's out of step.
@@ -85,6 +85,18 @@ pub fn suspect_regions(first: Header, second: Header) -> Marks {
   }
 }
 
+// Returns those of `marks` in which the secondary drive has every saved edit. After a kill they're
+// all pending again, but it has missed nothing more unless the primary has gone on without it.
+pub fn caught_up_regions(
+  primary: Header,
+  secondary: Header,
+  marks: Marks,
+  pending: Marks,
+) -> Marks {
+  has_waited = primary.standing is :level and primary.lineage.is_in_step_with(secondary.lineage)
+  marks.difference(if has_waited { pending.difference(secondary.caught_up) } else { pending })
+}
+
 // The three saves that take two drives to a new generation with new marks. Two saves wouldn't do:
 // a crash between them would look just like one drive being a copy from the generation before.
 pub data Handshake {
@@ -93,13 +105,14 @@ pub data Handshake {
   confirmation: Header,  // and then this on the primary.
 }
 
-// `is_behind` says that the secondary drive still has to catch up.
+// `is_behind` says that the secondary drive still has to catch up, other than in `caught_up`.
 pub fn Handshake.new(
   primary: Header,
   secondary: Header,
   tag: Tag,
   marks: Marks,
   is_behind: Bool,
+  caught_up: Marks = Set(),
 ) -> Handshake {
   // Wherever a crash stops it, the next run comes to the same verdict, so it copies the same way.
   spec verdict = judge(primary, secondary)
@@ -127,11 +140,15 @@ pub fn Handshake.new(
 
   // The last handshake may have stopped after its acceptance.
   was_accepted = primary.lineage.proposed == secondary.lineage.tag
-  latest = if was_accepted { secondary.lineage } else { primary.lineage }
+  latest = if was_accepted { primary.lineage.next(secondary.lineage.tag) } else { primary.lineage }
   confirmation = Header { ..primary, lineage: latest.next(tag), standing: :level, marks }
   Handshake {
     proposal: Header { ..primary, lineage: Lineage { ..latest, proposed: tag } },
-    acceptance: Header { ..confirmation, standing: if is_behind { :behind } else { :level } },
+    acceptance: if is_behind {
+      Header { ..confirmation, standing: :behind, caught_up }
+    } else {
+      confirmation
+    },
     confirmation,
   }
 }

@@ -47,3 +47,11 @@ test "a copy from before a handshake is out of step after it" {
   expect judge(backup, steps.confirmation) == :second_leads
   expect suspect_regions(backup, steps.confirmation).size == 4
 }
+
+test "a secondary that has saved only part of the history doesn't shorten the primary's" {
+  first = Handshake(drive([1, 2], :level), drive([1, 2], :behind), 3, Marks(), true)
+  var secondary = first.acceptance
+  secondary.lineage.earlier.truncate(1)
+  second = Handshake(first.proposal, secondary, 4, Marks(), true)
+  expect second.confirmation.lineage == drive([1, 2, 3, 4], :level).lineage
+}

@@ -35,6 +35,7 @@ pub fn replace_drive(paths: [Path; 2]) {
       and logbook.last_check is none
       and header.standing is :behind
       and identical(header.marks, header.geometry.all_regions())
+      and header.caught_up.is_empty()
       and (any peek(_) returned some(survivor) {
         survivor.standing is not :behind and survivor.store == header.store
       })
@@ -56,7 +57,8 @@ pub fn replace_drive(paths: [Path; 2]) {
   if survivor.standing is :behind { fail Problem.conflict }
 
   // Its pages are in doubt, so that they can never pass for pages that are really empty.
-  header = Header { ..survivor, standing: :behind, marks: survivor.geometry.all_regions() }
+  marks = survivor.geometry.all_regions()
+  header = Header { ..survivor, standing: :behind, marks, caught_up: Set() }
   drive.create(paths[gone], header, is_in_doubt: true, logbook: Logbook { pairing: random_tag() })
 }
 

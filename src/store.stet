@@ -147,7 +147,7 @@ pub fn keep(paths: [Path], name: Str) -> Bool {
   // An answer never costs every page while there's a complete drive to keep.
   claim before give_up_catching_up(kept) {
     every pair.find(_, _) returned found {
-      (any region in 0..kept.header.geometry.regions() { not kept.header.marks.has(region) })
+      (any region in 0..kept.header.geometry.regions() { not kept.header.is_behind_on(region) })
         or every drive in found.drives { drive.header.standing is :behind }
     }
   }
@@ -184,43 +184,47 @@ pub fn keep(paths: [Path], name: Str) -> Bool {
 // Makes a drive that's behind usable, by putting every page that may be stale in doubt. It forgets
 // its history too, so that it can't overwrite the drive that it was following without being asked.
 fn give_up_catching_up(edit drive: Drive) {
+  proved require drive.header.standing is :behind
+
   claim if succeeds { drive.header.standing is :ahead }
   claim drive.header.geometry == (old drive).header.geometry
 
   // It says that it's behind until all those pages are in doubt.
   claim before Drive.save(saving, header) {
-    Header { standing, geometry, marks, .. } = (old drive).header
-    header.standing == standing or every number in 0..geometry.pages {
-      if marks.has(number / geometry.region_pages) { is_in_doubt(saving, number) }
+    was = (old drive).header
+    header.standing == was.standing or every number in 0..was.geometry.pages {
+      if was.is_behind_on(number / was.geometry.region_pages) { is_in_doubt(saving, number) }
     }
   }
 
   // It puts no other page in doubt.
   claim before Drive.write(_, page) {
     was = (old drive).header
-    was.standing is not :behind or was.is_behind_on(page.number / was.geometry.region_pages)
+    was.is_behind_on(page.number / was.geometry.region_pages)
   }
 
   drive.recover()
   header = copy drive.header
-  in_doubt = drive.logbook.in_doubt.union(header.geometry.pages_of(header.marks))
+  missed = header.missed()
+  in_doubt = drive.logbook.in_doubt.union(header.geometry.pages_of(missed))
   drive.set_logbook(Logbook { ..drive.logbook, in_doubt })
   drive.save_logbook()
-  Monitor.report(:giving_up(header.marks.size, header.geometry.regions(), drive.name()))
+  Monitor.report(:giving_up(missed.size, header.geometry.regions(), drive.name()))
   var done = 0
-  for region in header.marks {
+  for region in missed {
     invariant identical(drive.header, header)
     invariant every number in 0..header.geometry.pages {
       its_region = number / header.geometry.region_pages
-      if header.marks.has(its_region) and not _rest.has(its_region) { is_in_doubt(drive, number) }
+      if missed.has(its_region) and not _rest.has(its_region) { is_in_doubt(drive, number) }
     }
 
     put_in_doubt(edit drive, region)
     done += 1
-    event.report_progress(done, header.marks.size)
+    event.report_progress(done, missed.size)
   }
 
-  drive.save(Header { ..header, lineage: Lineage.first(lineage.random_tag()), standing: :ahead })
+  fresh = Lineage.first(lineage.random_tag())
+  drive.save(Header { ..header, lineage: fresh, standing: :ahead, caught_up: Set() })
 }
 
 fn put_in_doubt(edit drive: Drive, region: Region) {
@@ -605,10 +609,22 @@ fn Store.is_unchanged(edit self, number: PageNumber, contents: Contents) -> Bool
       and last Store.refusal returned none
   }
 
-  // It can finish the last run's write, and record a cut or damage in a header, but it writes
-  // nothing else.
-  claim never uses files except [files.read, Drive.recover, Drive.note_cut, Drive.save_damage]
-  claim before Drive.save(drive, header) { identical(header, drive.header) }
+  // It can finish the last run's write, and record a cut in a header. If a drive fails, the other
+  // can save damage and its progress in a resync. It writes nothing else.
+  claim never uses files except [
+    files.read,
+    Drive.recover,
+    Drive.note_cut,
+    Drive.save_damage,
+    Store.save_progress,
+  ]
+  claim before Drive.save(drive, header) {
+    identical(header, drive.header)
+      or (drive.header.standing is :behind
+        and identical(header.marks, drive.header.marks)
+        and header.lineage == drive.header.lineage)
+  }
+
   claim if @is_mirrored() {
     @is_set_up_as(old self)
       and @has_same_headers(old self)
@@ -896,9 +912,9 @@ pub fn Store.sweep(edit self) {
     marks = store.pending.union(written)
 
     // A drive that's alone keeps its marks for the other's return.
-    if store.is_mirrored() and store.drives.any(drive => drive.header.marks != marks) {
-      store.shake_hands(marks)
-    }
+    has_changed = store.drives.any(drive => drive.header.marks != marks)
+      or written.any(region => store.has_just_caught_up(region))
+    if store.is_mirrored() and has_changed { store.shake_hands(marks) }
 
     store.save_mended()
     store.save_logbooks()
@@ -1147,16 +1163,22 @@ fn Store.is_marked(self, region: Region) -> Bool {
   @drives.all(drive => drive.header.marks.has(region))
 }
 
+// The region has been resynced, but the secondary's header doesn't say so yet.
+fn Store.has_just_caught_up(self, region: Region) -> Bool {
+  @drives is [_, secondary] and secondary.header.is_behind_on(region) and not @pending.has(region)
+}
+
 fn Store.mark(edit self, region: Region) {
   // Every drive in use has saved the mark.
-  claim if succeeds { @is_marked(region) }
+  claim if succeeds { @is_marked(region) and not @has_just_caught_up(region) }
+  claim if succeeds and @drives is [only] { only.header.standing is :ahead }
   claim @has_same_pages(old self)
 
   // It clears none of the primary's marks.
   claim before Store.shake_hands(store, marks) { marks.has_all(store.drives[0].header.marks) }
 
   @written.add(region)
-  if @has_marked and @is_marked(region) { return }
+  if @has_marked and @is_marked(region) and not @has_just_caught_up(region) { return }
 
   // After a crash, the mark would make the secondary's copies look stale, so any that a cut has
   // taken from the primary are put back first.
@@ -1194,16 +1216,36 @@ fn Store.shake_hands(edit self, marks: Marks) {
   }
 
   claim if succeeds { Store.save.calls.size == 3 }
-  claim before Handshake.new(primary, secondary, _, _, _) {
+  claim before Handshake.new(primary, secondary, _, _, _, _) {
     primary == (old @drives)[0].header and secondary == (old @drives)[1].header
   }
 
   is_behind = @is_catching_up and not @pending.is_empty()
-  steps = Handshake(@drives[0].header, @drives[1].header, lineage.random_tag(), marks, is_behind)
+  (primary, secondary) = (@drives[0].header, @drives[1].header)
+  caught_up = reunion.caught_up_regions(primary, secondary, marks, @pending)
+  steps = Handshake(primary, secondary, lineage.random_tag(), marks, is_behind, caught_up)
   @save(0, steps.proposal)
   @save(1, steps.acceptance)
   @is_catching_up = is_behind  // The secondary can't take over until its own header says so.
   @save(0, steps.confirmation)
+}
+
+// Has a drive that's behind save how far it has got, without the primary.
+fn Store.save_progress(edit self) {
+  proved require @is_mirrored()
+
+  claim @has_same_pages(old self) and @is_catching_up == old @is_catching_up
+  claim identical(@drives[0], (old @drives)[0])
+
+  header = copy @drives[1].header
+  if header.standing is not :behind or not header.marks.has_all(@pending) { return }
+
+  if @pending.is_empty() {
+    return @save(1, Header { ..header, standing: :level, caught_up: Set() })
+  }
+
+  caught_up = reunion.caught_up_regions(@drives[0].header, header, header.marks, @pending)
+  if caught_up != header.caught_up { @save(1, Header { ..header, caught_up }) }
 }
 
 // Every header of a store that's in use is saved here, so these rules keep them all truthful.
@@ -1217,6 +1259,16 @@ fn Store.save(edit self, at: Int, header: Header) {
   // It says so only of those regions, since `keep` puts them in doubt.
   proved require every region in header.marks {
     if header.is_behind_on(region) { @pending.has(region) }
+  }
+
+  // It leaves out a pending one only if it had caught up there, and the primary has no edits since.
+  proved require if header.standing is :behind and @drives is [primary, secondary] {
+    every region in header.caught_up {
+      not @pending.has(region)
+        or (secondary.header.caught_up.has(region)
+          and primary.header.standing is :level
+          and primary.header.lineage.is_in_step_with(secondary.header.lineage))
+    }
   }
 
   // A drive that's alone says that it's ahead, and clears no mark.
@@ -1259,6 +1311,11 @@ fn Store.outlast_a_drive<T>(
 
 fn Store.handle_failure(edit self, at: Int, error: io.Error) {
   claim not @is_mirrored() and not (fails Problem.conflict)
+  claim before Store.go_on_without(store, dropped) {
+    old @is_mirrored()
+      and (dropped != 0 or not old @is_catching_up)
+      and identical(store.pending, old @pending)
+  }
 
   // The drive that's left has saved any damage that was found.
   claim if succeeds and not @logbook().unmended.is_empty() { @has_saved_logbooks() }
@@ -1271,6 +1328,11 @@ fn Store.handle_failure(edit self, at: Int, error: io.Error) {
   if @is_mirrored() {
     failed_mend = @drives[at].mending
     @drives[1 - at].outlive(failed_mend)
+
+    // If this fails too, `keep` puts more in doubt than it had to.
+    if at == 0 and @is_catching_up {
+      @save_progress() catch _ {}
+    }
   }
 
   if @is_mirrored() and (at != 0 or not @is_catching_up) {

@@ -47,7 +47,7 @@ fn describe(drive: Drive) -> Text {
     :level if header.marks.is_empty() => "no marks"
     :level => "marks on pages {marked}"
     :ahead => "changed by itself, with marks on pages {marked}"
-    :behind => "still catching up on pages {marked}"
+    :behind => "still catching up on pages {page_ranges(header.geometry, header.missed())}"
   }
 
   pages = header.geometry.pages.with_noun("page", "pages")
@@ -115,7 +115,7 @@ fn describe_keeping(kept: Drive, other: Drive) -> Text {
   choice = "to keep {kept.name()} and overwrite {other.name()}"
   if kept.header.standing is not :behind { return choice }
 
-  lost = page_ranges(kept.header.geometry, kept.header.marks.union(kept.cut_off))
+  lost = page_ranges(kept.header.geometry, kept.header.missed().union(kept.cut_off))
   "{choice}, which loses pages {lost} on both"
 }
 
