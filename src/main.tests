@@ -657,3 +657,14 @@ test "whatever fails as a page in doubt takes contents, they can be salvaged" wi
     expect run_command("a b get 1 --salvage").stdout == "gauze 120"
   })
 }
+
+test "a folder or a device isn't taken for a drive" with scenarios {
+  with_store(() => {
+    write_file("shelf/a", "not a drive\n")
+    write_file("/dev/spare", "")
+    odd = each("/dev/spare", "shelf")
+    expect run_command(each("a {odd} replace", "c {odd} create --pages 10"))
+      == refusal(1, "{odd} is not an ordinary file")
+    expect read_file_bytes("/dev/spare") is not none and read_file_bytes("c") is none
+  })
+}
