@@ -63,6 +63,9 @@ pub fn create(
   claim before io.File.resize(_, _) { last is_unfinished returned true }
   claim before io.remove(_, _) { last is_unfinished returned true }
 
+  // Only an ordinary file is ever taken for one.
+  claim before is_unfinished(_) { last io.File.stat returned stat and stat.kind is :file }
+
   file = io.open_to_write(path)
   file.lock(0s)
   if not is_unfinished(file) { fail file.error(:exists) }

@@ -34,3 +34,19 @@ test "a store that couldn't be made leaves its links, and nothing behind them" {
   create("a", "b", small)
   expect peek("one/store") is not none and peek("two/store") is not none
 }
+
+test "anything but an ordinary file is refused, and nothing is changed" {
+  create("a", "b", small)
+  io.make_folders("shelf")
+  Fs.files["/dev/spare"] = []
+  odd: Path = each("/dev/spare", "/dev/null", "shelf")
+  file_details.make_symlink(odd, "link")
+  named: Path = each(odd, "link")
+  other: Path = each("a", "new")
+  paths = each([named, other], [other, named])
+
+  was = Fs.changes_tried
+  expect create(paths[0], paths[1], small) fails io.Error { reason: :not_file, .. }
+  expect replace_drive(paths) fails io.Error { reason: :not_file, .. }
+  expect Fs.changes_tried == was
+}
