@@ -67,6 +67,7 @@ pub fn create(
   claim before is_unfinished(_) { last io.File.stat returned stat and stat.kind is :file }
 
   file = io.open_to_write(path)
+  if file.stat().kind is not :file { fail file.error(:not_file) }
   file.lock(0s)
   if not is_unfinished(file) { fail file.error(:exists) }
 

@@ -242,6 +242,8 @@ fn main() -> u8 {
         Problem(problem) => complain(1, problem.message())
         io.Error(error) if error.reason is :exists =>
           complain(1, "{error.path} holds something already. To reuse its name, move it away first")
+        io.Error(error) if error.reason is :not_file =>
+          complain(1, "{error.path} is not an ordinary file")
         io.Error(error) => complain(1, error.unquoted())
       }
     }

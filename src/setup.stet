@@ -13,6 +13,7 @@ const filling_wait = 90s
 
 pub fn create(first: Path, second: Path, geometry: Geometry) {
   // This is checked first so that a refusal doesn't leave half a store.
+  check_ordinary([first, second])
   for path in [first, second] {
     file = io.open(path) catch io.Error { reason: :missing, .. } { continue }
     if not drive.is_unfinished(file) { fail file.error(:exists) }
@@ -23,6 +24,13 @@ pub fn create(first: Path, second: Path, geometry: Geometry) {
   drive.create(second, header) catch error {
     drive.remove(first)
     fail error
+  }
+}
+
+// It opens nothing, since even that can disturb a device, and reading a pipe would wait.
+fn check_ordinary(paths: [Path]) {
+  for path in paths {
+    if io.stat(path) is some(stat) and stat.kind is not :file { fail io.error(path, :not_file) }
   }
 }
 
@@ -43,6 +51,7 @@ pub fn replace_drive(paths: [Path; 2]) {
 
   claim never uses files except [files.read, drive.create]
 
+  check_ordinary(paths)
   (survivor, gone) = match (peek(paths[0]), peek(paths[1])) {
     (some(header), none) => (header, 1)
     (none, some(header)) => (header, 0)
