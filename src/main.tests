@@ -668,3 +668,12 @@ test "a folder or a device isn't taken for a drive" with scenarios {
     expect read_file_bytes("/dev/spare") is not none and read_file_bytes("c") is none
   })
 }
+
+test "a get that's refused for damage on both drives clears its mark" with scenarios {
+  with_store(() => {
+    for name in ["a", "b"] { damage(name, 1) }
+    expect run_command("a b get 1")
+      == refusal(1, "the latest contents of page 1 were lost, so it has to be written again")
+    expect run_command("a b status").stdout.ends_with("the drives are in step\n")
+  })
+}
