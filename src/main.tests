@@ -677,3 +677,15 @@ test "a get that's refused for damage on both drives clears its mark" with scena
     expect run_command("a b status").stdout.ends_with("the drives are in step\n")
   })
 }
+
+test "whatever a command makes of damage, it leaves two working drives unmarked" with scenarios {
+  with_store(() => {
+    for name in ["a", "b"] {
+      if each(false, true) { damage(name, 1) }
+    }
+
+    command = each("get 1", "get 1 --salvage", "put 1 x", "put 7 x", "scrub", "serve")
+    _ = run_command("a b {command}", input: "get 1\n")
+    expect run_command("a b status").stdout.count("no marks") == 2
+  })
+}
