@@ -128,9 +128,14 @@ fn run(paths: [Path; 2], command: Command) -> u8 {
     }
     :get(number, options) => {
       var opened = Store.open(paths)
-      contents = if options.salvage { opened.salvage(number).contents } else { opened.get(number) }
-      leave(opened)
-      io.write_stdout(contents)
+      contents: Contents? = if options.salvage {
+        opened.salvage(number).contents
+      } else {
+        some(opened.get(number)) catch Problem.in_doubt(_) { none }
+      }
+
+      leave(opened)  // Putting the page in doubt took a mark.
+      io.write_stdout(contents else fail Problem.in_doubt(number))
     }
     :serve(options) => session.serve(paths, Duration.from_seconds(options.check_every))
     :resync => resync.run(paths, :marked_regions)
