@@ -689,3 +689,22 @@ test "whatever a command makes of damage, it leaves two working drives unmarked"
     expect run_command("a b status").stdout.count("no marks") == 2
   })
 }
+
+test "any path to a drive keeps it, and no other file's does" with scenarios {
+  with_store(() => {
+    expect run_command("a gone put 3 'gauze 90'").exit_code == 0
+    expect run_command("b gone put 3 'gauze 70'").exit_code == 0
+    write_file("shelf/a", "not a drive\n")
+    main_host().edit_disk(disk => {
+      with Fs, Disk, FileInfo, FileControl = edit disk {
+        file_details.make_symlink("a", "link") catch _ { panic("the link can't be made") }
+      }
+    })
+
+    expect run_command("a b keep shelf/a")
+      == refusal(1, "shelf/a isn't one of the drives that are there")
+    answer = each("a b keep ./a", "./a b keep a", "b a keep shelf/../a", "a b keep link")
+    expect run_command(answer).exit_code == 0
+    expect run_command("b gone get 3").stdout == "gauze 90"
+  })
+}
