@@ -76,7 +76,7 @@ type Command =
   | status  // say how the drives stand, and what to do about it
   | health  // say when the drives were checked, what was mended, and which pages are in doubt
   | diff  // print the marked pages that differ between the drives
-  | keep(drive: Text)  // when the store has stopped, keep DRIVE and overwrite the other
+  | keep(drive: cli.File)  // when the store has stopped, keep DRIVE and overwrite the other
   | replace  // make a new drive in place of one that's gone, and fill it
 
 data Create {
@@ -152,7 +152,9 @@ fn run(paths: [Path; 2], command: Command) -> u8 {
       if not report.is_well { return 1 }
     }
     :diff => survey.print_differences(paths)
-    :keep(name) => if store.keep(paths, name) { resync.run(paths, :marked_regions) }
+    :keep(kept) => if store.keep(paths, name_among(paths, kept.path())) {
+      resync.run(paths, :marked_regions)
+    }
     :replace => {
       setup.replace_drive(paths)
       warn_if_on_one_disk(paths)
@@ -184,6 +186,16 @@ fn warn_if_on_one_disk(paths: [Path; 2]) {
   if stats is (some(first), some(second)) and first.device == second.device {
     say("both files are on the same disk, so one failure could take both. Is each drive mounted?")
   }
+}
+
+// Returns the name that the file has as DRIVE1 or DRIVE2, or its own if it's neither.
+fn name_among(paths: [Path; 2], file: Path) -> Text {
+  for path in paths {
+    // The store itself reports a drive that can't be reached.
+    if (io.is_same_file(path, file) catch _ { false }) { return path.display() }
+  }
+
+  file.display()
 }
 
 fn geometry_for(options: Create) -> Geometry {
