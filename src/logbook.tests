@@ -2,6 +2,7 @@ import io
 import system { FakeDisk }
 import ./bench { Recorder, Side, damage, logbook_of, open_both, open_only, put_and_close, text_of }
 import ./event { Monitor }
+import ./geometry { Geometry }
 import ./problem { Problem }
 import ./resync
 import ./setup
@@ -76,6 +77,13 @@ test "pages that are refilled twice count once" {
   Disk.failing_changes = []
   _ = bench.resync_and_close(open_both())
   expect counts() == (0, 3)
+}
+
+test "a cut-off page that a get asks for counts once" {
+  setup.create("a", "b", Geometry.usual(2))
+  put_and_close(open_only("a"), 1, "x")
+  io.open_to_write("b").resize(12_288)
+  expect text_of(open_both(), 1) == "x" and counts() == (0, 2)
 }
 
 test "a new drive starts from nothing, and the other keeps its count" {
