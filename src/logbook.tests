@@ -86,6 +86,46 @@ test "a cut-off page that a get asks for counts once" {
   expect text_of(open_both(), 1) == "x" and counts() == (0, 2)
 }
 
+type Number = Int where 0 <= it < 7
+type Job = get(Number) | check(Number) | resync_region_of(Number)
+
+test "the counts come to the pages that were lost, whatever mends them" (
+  leader: Side?,
+  short: Side,
+  from: Number,
+  jobs: List<Job>,
+) {
+  bench.create()
+  if leader is some(side) { put_and_close(open_only(side.path()), 1, "away") }
+
+  // What's cut off the leader in its marked region is put in doubt, and not mended.
+  lost = if leader == short { min(7 - from, 5) } else { 7 - from }
+  io.open_to_write(short.path()).resize((3 + 7 - lost) * 4096)
+  var opened = open_both()
+  for job in jobs {
+    match job {
+      :get(number) => _ = opened.get(number)
+      :check(number) => opened.check(number, number + 1)
+      :resync_region_of(number) => _ = opened.resync(number / 2)
+    }
+  }
+
+  _ = bench.resync_and_close(opened)
+  expect logbook_of(short.path()).mended == u64(lost)
+  expect logbook_of(short.other().path()).mended == 0
+}
+
+test "a check that mends the leader doesn't count the other's cut-off pages twice" {
+  bench.create()
+  put_and_close(open_only("a"), 5, "away")
+  damage("a", 4)
+  io.open_to_write("b").resize(8 * 4096)
+  var opened = open_both()
+  opened.check(4, 6)
+  _ = bench.resync_and_close(opened)
+  expect counts() == (1, 2)
+}
+
 test "a new drive starts from nothing, and the other keeps its count" {
   bench.create()
   damage("a", 1)
