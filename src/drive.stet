@@ -364,6 +364,12 @@ pub fn Drive.save_mended(edit self) {
   if @cut_regions() < @saved_cut_regions { @save(@header) }
 }
 
+// A page that was just read as bad may be back, and counted, since marking its region can refill
+// it.
+pub fn Drive.has_refilled(self, number: PageNumber) -> Bool {
+  @is_cut_off(number) and @read(number) is :good(_, _)
+}
+
 pub fn Drive.count_mended(edit self, pages: Size) { @logbook.mended += u64(pages) }
 
 pub fn Drive.set_logbook(edit self, take logbook: Logbook) { @logbook = logbook }

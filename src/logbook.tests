@@ -115,15 +115,15 @@ test "the counts come to the pages that were lost, whatever mends them" (
   expect logbook_of(short.other().path()).mended == 0
 }
 
-test "a check that mends the leader doesn't count the other's cut-off pages twice" {
+test "a check that puts one page in doubt doesn't count the page before it twice" {
   bench.create()
-  put_and_close(open_only("a"), 5, "away")
-  damage("a", 4)
-  io.open_to_write("b").resize(8 * 4096)
+  put_and_close(open_only("a"), 4, "away")
+  damage("a", 5)
+  io.open_to_write("b").resize(7 * 4096)
   var opened = open_both()
   opened.check(4, 6)
   _ = bench.resync_and_close(opened)
-  expect counts() == (1, 2)
+  expect counts() == (0, 2)
 }
 
 test "a new drive starts from nothing, and the other keeps its count" {

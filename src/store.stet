@@ -865,7 +865,7 @@ fn Store.resync_pages(edit self, from: PageNumber, end: Int, edit findings: Find
   }
 
   is_stale = @may_be_stale(@geometry.region_of(from))
-  var pages = List<Page>(), healed: Size = 0, in_doubt = Ranges()
+  var pages = List<Page>(), healed = List<PageNumber>(), in_doubt = Ranges()
   for number in from..end {
     invariant @has_touched_only(old self, from, number) and pages.size == number - from
     invariant every at, page in pages {
@@ -876,7 +876,7 @@ fn Store.resync_pages(edit self, from: PageNumber, end: Int, edit findings: Find
 
     repair = if is_stale { @settle_first(number) } else { @settle(number) }
     if repair.mends_first or repair.mends_second { findings.differed += 1 }
-    if repair.heals == 1 { healed += 1 }
+    if repair.heals == 1 { healed.push(number) }
     if repair.page.is_in_doubt {
       findings.in_doubt += 1
       in_doubt.add(number, number + 1)
@@ -888,8 +888,9 @@ fn Store.resync_pages(edit self, from: PageNumber, end: Int, edit findings: Find
 
   // Pages that look the same are written too, since after a failed sync they may only be in memory.
   if is_stale {
+    healed.retain(number => not @drives[1].has_refilled(number))
     @drives[1].catch_up(pages) catch error { fail DriveFailure { at: 1, error } }
-    @drives[1].count_mended(healed)
+    @drives[1].count_mended(healed.size)
     prove every number in from..end { @drives[1].seen.get(number) == pages[number - from] }
   }
 
@@ -1044,20 +1045,8 @@ fn Store.settle(edit self, number: PageNumber) -> Repair {
 
   claim if fails Problem { @is_same(number) or @is_behind_on(number) }
 
-  // A good copy is overwritten only with the other drive's, and not with an earlier or a stale one.
-  // But whichever is current may take the other's contents, if it's in doubt and has none.
   claim before Store.write(store, at, page) {
-    if store.drives[at].seen.get(number) is some(was) {
-      store.is_mirrored()
-        and store.drives[1 - at].seen.get(number) is some(other)
-        and (choice.is_filled_from(page, was, other)
-          or (choice.stands_for(page, other, was)
-            and (if store.is_behind_on(number) {
-              at == 1
-            } else {
-              other.generation >= was.generation
-            })))
-    }
+    page.number == number and store.may_overwrite(at, page)
   }
 
   claim before Store.write(store, at, page) {
@@ -1065,11 +1054,7 @@ fn Store.settle(edit self, number: PageNumber) -> Repair {
   }
 
   repair = @settle_first(number)
-  if repair.mends_second and @is_mirrored() {
-    @write(1, repair.page)
-    if repair.heals == 1 { @drives[1].count_mended(1) }
-  }
-
+  if repair.mends_second and @is_mirrored() { @mend(1, repair) }
   @note_good(number, number + 1)
   repair
 }
@@ -1085,8 +1070,14 @@ fn Store.settle_first(edit self, number: PageNumber) -> Repair {
 
   claim if fails Problem { @is_same(number) or @is_behind_on(number) }
 
+  claim before Store.write(store, at, page) {
+    page.number == number and store.may_overwrite(at, page)
+  }
+
+  claim if succeeds and result.mends_second and @is_mirrored() { @may_overwrite(1, result.page) }
+
   // A bad copy is listed before its repair begins. If there can be none, the list has been saved.
-  claim before Store.write(store, _, _) { store.lists_bad_copies(number) }
+  claim before Store.mend(store, _, _) { store.lists_bad_copies(number) }
   claim if succeeds and not result.mends_first { @lists_bad_copies(number) }
   claim if fails Problem and @has_bad_copy(number) {
     @lists_bad_copies(number) and @has_saved_logbooks()
@@ -1112,9 +1103,25 @@ fn Store.settle_first(edit self, number: PageNumber) -> Repair {
   planned = @plan_repair(number, first, second)
   @list_bad_copies(number, [first, second], is_refused: planned is none)
   repair = planned else fail Problem.no_good_copy(number)
-  if repair.mends_first { @write(0, repair.page) }
-  if repair.heals == 0 { @drives[0].count_mended(1) }
+  prove if repair.mends_first { @may_overwrite(0, repair.page) }
+  if repair.mends_first { @mend(0, repair) }
   repair
+}
+
+fn Store.mend(edit self, at: Int, repair: Repair) {
+  claim @has_touched_only(old self, repair.page.number, repair.page.number + 1)
+  claim if succeeds { @has_written(old self, at, repair.page) }
+  claim before Store.write(store, to, page) {
+    to == at
+      and page == repair.page
+      and store.has_same_pages(old self)
+      and store.is_behind_on(page.number) == (old self).is_behind_on(page.number)
+  }
+
+  @mark(@geometry.region_of(repair.page.number))
+  is_healed = repair.heals == at and not @drives[at].has_refilled(repair.page.number)
+  @write(at, repair.page)
+  if is_healed { @drives[at].count_mended(1) }
 }
 
 fn Store.may_be_stale(self, region: Region) -> Bool { @is_catching_up and @pending.has(region) }
@@ -1134,12 +1141,7 @@ fn Store.write(edit self, at: Int, page: Page) {
   claim before Drive.write(drive, _) { old @is_mirrored() or drive.header.standing is :ahead }
 
   claim @has_touched_only(old self, page.number, page.number + 1)
-  claim if succeeds {
-    every other in 0..@drives.size {
-      @drives[other].seen.get(page.number)
-        == if other == at { some(page) } else { (old @drives)[other].seen.get(page.number) }
-    }
-  }
+  claim if succeeds { @has_written(old self, at, page) }
 
   @mark(@geometry.region_of(page.number))
   @refill_again()
@@ -1173,6 +1175,7 @@ fn Store.mark(edit self, region: Region) {
   claim if succeeds { @is_marked(region) and not @has_just_caught_up(region) }
   claim if succeeds and @drives is [only] { only.header.standing is :ahead }
   claim @has_same_pages(old self)
+  claim @pending.is_empty() or @is_catching_up == old @is_catching_up
 
   // It clears none of the primary's marks.
   claim before Store.shake_hands(store, marks) { marks.has_all(store.drives[0].header.marks) }

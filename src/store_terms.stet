@@ -87,6 +87,22 @@ spec fn Store.is_behind_on(self, number: PageNumber) -> Bool {
   @is_catching_up and @is_pending(number)
 }
 
+// A good copy is overwritten only with the other drive's, and not with an earlier or a stale one.
+// But a page in doubt that has no contents may take the other copy's.
+spec fn Store.may_overwrite(self, at: Int, page: Page) -> Bool {
+  if @drives[at].seen.get(page.number) is some(was) {
+    @is_mirrored()
+      and @drives[1 - at].seen.get(page.number) is some(other)
+      and (choice.is_filled_from(page, was, other)
+        or (choice.stands_for(page, other, was)
+          and (if @is_behind_on(page.number) {
+            at == 1
+          } else {
+            other.generation >= was.generation
+          })))
+  }
+}
+
 spec fn Store.is_same_outside_pending(self) -> Bool {
   every number in 0..@geometry.pages { @is_pending(number) or @is_same(number) }
 }
@@ -108,6 +124,14 @@ spec fn Store.has_touched_only(self, was: Store, from: Int, end: Int) -> Bool {
     every number: PageNumber {
       from <= number < end or @drives[at].seen.get(number) == was.drives[at].seen.get(number)
     }
+  }
+}
+
+// That drive now has the page, and any other has the copy that it had.
+spec fn Store.has_written(self, was: Store, at: Int, page: Page) -> Bool {
+  every other in 0..@drives.size {
+    @drives[other].seen.get(page.number)
+      == if other == at { some(page) } else { was.drives[other].seen.get(page.number) }
   }
 }
 
