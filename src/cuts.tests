@@ -389,3 +389,32 @@ test "that's so wherever the next run is stopped" {
   delay = each(0..40)
   expect_no_loss(each(:kill(delay), :disk_error(delay), :power_cut(delay, u8(delay))), true)
 }
+
+test "an only copy outlasts a failure as it's written again, and a power cut at the next open" {
+  interrupt_mending(none, :replacement)
+  shown = pages_shown()
+  var opened = open_both()
+  stop = each(Stop.kill(each(0..5)), Stop.disk_error(each(0..5)))
+  stop.befall(() => with Disk = stop.faults() { _ = opened.resync(0) })
+  _ = take opened
+  Stop.power_cut(each(0..4), u8(each(0..8))).befall(() => { _ = open_both() })
+  expect pages_shown().has_all(shown)
+}
+
+test "so does one that gives a read error, after an edit was killed before its first sync" {
+  bench.create()
+  Disk.garbles_torn_writes = true
+  (was, new) = ("1 ".repeat(2000), "2 ".repeat(2000))
+  var opened = open_only("a")
+  _ = opened.put(1, was.bytes)
+  with Disk = Faults { killed_after: 1 } {
+    _ = opened.put(1, new.bytes) catch _ {}
+  }
+
+  _ = take opened
+  Stop.power_cut(each(0..4), u8(each(0..8))).befall(() => {
+    with Disk = Faults { unreadable: [(:a, 1)] } { _ = open_only("a") }
+  })
+
+  expect [was, new].has(text_of(open_only("a"), 1))
+}
