@@ -186,6 +186,14 @@ fn Drive.finish_spare(edit self, block: [u8]) {
   if not @is_marked(spare.number) { return }
 
   in_place = @read(spare.number)
+  if page.holds_rewrite(block) {
+    @unsure = @rest_of_refill(spare.number)
+
+    // A match doesn't show that this spare was synced, as it does for an edit.
+    if in_place is not :damaged(_) { return @file.sync() }
+  }
+
+  if in_place is :unreadable { @file.sync() }  // It may be good, and the spare only in memory.
   if in_place is :good(found, _) and found != spare {
     // The write never got as far as the page's place, so nobody was told that it's saved.
     @blank_spare()
@@ -207,6 +215,16 @@ fn Drive.finish_spare(edit self, block: [u8]) {
   }
 
   @save_logbook()
+}
+
+// Returns the pages that a refill may have listed, from that one on.
+fn Drive.rest_of_refill(self, first: PageNumber) -> List<PageNumber> {
+  (_, end) = @header.geometry.span(@header.geometry.region_of(first))
+  if @is_cut_off(first) {
+    List.filled_by(min(end - first, max_listed), at => first + at)
+  } else {
+    []
+  }
 }
 
 // Writes again the pages of a refill that wasn't seen to be synced. Call this before any other page
@@ -246,7 +264,7 @@ pub fn Drive.refill_again(edit self, other: Drive, is_leading: Bool) {
   // The spare protects a page only in a marked region. Mending the other's copy will mark it.
   if not only_copies.is_empty() and @is_marked(first) {
     @grow_back()
-    for page in only_copies { @write_with_spare(page) }
+    for page in only_copies { @write_with_spare(page, is_rewrite: true) }
     @note_refilled(only_copies)
   }
 }
@@ -543,10 +561,10 @@ pub fn Drive.write(edit self, page: Page) {
   @seen = proof_only(@seen.with_entry(page.number, page))
 }
 
-fn Drive.write_with_spare(self, page: Page) {
+fn Drive.write_with_spare(self, page: Page, is_rewrite: Bool = false) {
   proved require @is_full_size()
 
-  @write_at(spare_at, page.encode(@header.store))
+  @write_at(spare_at, page.encode(@header.store, is_rewrite))
   @file.sync()
   @write_in_place(page)
   @file.sync()

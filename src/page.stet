@@ -5,6 +5,7 @@
 //     16  page number
 //     20  size of the contents
 //     22  1 if the page is in doubt, or else 0
+//     23  1 in the spare block if the page is only being written again, or else 0
 //     32  contents, padded with zeros
 //
 // The seed and the page number catch a block that was written to the wrong place. A page that has
@@ -38,7 +39,7 @@ pub fn Reading.page(self) -> read Page? {
   if self is :good(page, _) { page } else { none }
 }
 
-pub fn Page.encode(self, store: StoreId) -> List<u8> {
+pub fn Page.encode(self, store: StoreId, is_rewrite: Bool = false) -> List<u8> {
   claim result.size == block_size
 
   var block = List.filled(block_size, u8(0))
@@ -46,6 +47,7 @@ pub fn Page.encode(self, store: StoreId) -> List<u8> {
   block.store_le32(16, u32(@number))
   block.store_le16(20, u16(@contents.size))
   block[22] = if @is_in_doubt { 1 } else { 0 }
+  block[23] = if is_rewrite { 1 } else { 0 }
   block[label_size..label_size + @contents.size].copy_from(@contents)
   block.store_le64(0, xxh.xxh64(block[8..], store))
   block
@@ -70,6 +72,8 @@ pub fn decode(block: [u8], store: StoreId) -> Reading {
 
   :good(page, checksum)
 }
+
+pub fn holds_rewrite(block: [u8]) -> Bool { block[23] != 0 }
 
 // Reads the block that was found in the place of page `number`.
 pub fn decode_at(number: PageNumber, block: [u8], store: StoreId) -> Reading {
