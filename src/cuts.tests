@@ -412,7 +412,7 @@ test "so does one that gives a read error, after an edit was killed before its f
   }
 
   _ = take opened
-  Stop.power_cut(each(0..4), u8(each(0..8))).befall(() => {
+  Stop.power_cut(each(1..3), u8(each(0..60))).befall(() => {
     with Disk = Faults { unreadable: [(:a, 1)] } { _ = open_only("a") }
   })
 
