@@ -2,9 +2,9 @@
 
 ## Open questions
 - May a resync still cut a short file back after an interrupted mending? Opening the store never
-  does (rule 17). But rule 9 needs it, since a later run can't tell a kill from a failed sync. So the
-  next resync or edit, even the 0.1 s that ends a `get`, cuts off and rewrites just the pages that
-  it has read from the other drive too. If it's stopped in between, they're only on that drive.
+  does (rule 17). But rule 9 needs it, since a later run can't tell a kill from a failed sync. So
+  the next resync or edit, even the 0.1 s that ends a `get`, cuts off and rewrites just the pages
+  that it has read from the other drive too. If it's stopped in between, they're only on that drive.
 - Should `health` fail for a drive that takes no writes, if it has missed no edit and no bad copy
   has been found? It doesn't, until the last check is 30 days old. `serve` drops such a drive within
   5 s of beginning a check, so in a large store it may not reach a damaged page. `scrub` does.
@@ -44,7 +44,8 @@
     that after a kill or a failed sync, and a lone drive may also do it after a clean exit.
 16. `health` never exits with 0 while a drive is known to lack a page or a saved edit.
 17. Opening the store never costs me a good current page, whatever fails meanwhile.
-18. `health` never exits with 0 while a bad copy that the store found, and could record, is unmended.
+18. `health` never exits with 0 while a bad copy that the store found, and could record, is
+    unmended.
 19. Finding damage never causes the question of which drive to keep.
 20. `keep` puts no good page in doubt where that drive had missed nothing. Where the store can't
     tell, rule 3 comes first.
@@ -113,8 +114,8 @@
 - `keep` refuses a drive that's merely out of date. If the other drive is there and has caught up,
   it also refuses one that's still catching up on every page, and the question doesn't offer that.
 - A drive that's catching up saves its progress at each sweep, before an edit in a finished region,
-  and when the leading drive fails. If a kill comes first, `keep` also puts in doubt the regions that
-  were finished in the last 5 s.
+  and when the leading drive fails. If a kill comes first, `keep` also puts in doubt the regions
+  that were finished in the last 5 s.
 - If the only current copy of a page gives a read error, its region stays unsynchronized and the
   resync fails, until the page can be read or is written again. `serve` retries each minute.
 - So it does if a page in doubt has nothing to salvage, and a returning drive's copy gives a read

@@ -382,8 +382,7 @@ pub fn Drive.save_mended(edit self) {
   if @cut_regions() < @saved_cut_regions { @save(@header) }
 }
 
-// A page that was just read as bad may be back, and counted, since marking its region can refill
-// it.
+// Marking a region can refill it, so a page that was just read as bad may be back and counted.
 pub fn Drive.has_refilled(self, number: PageNumber) -> Bool {
   @is_cut_off(number) and @read(number) is :good(_, _)
 }
@@ -442,8 +441,7 @@ pub fn Drive.outlive(edit self, failed_mend: PageNumber?) {
   if not @logbook.unmended.is_empty() { @save_damage() }
 }
 
-// Failing to record damage mustn't cost the pages that can still be read, so the drive stays in
-// use.
+// A drive that fails to record damage stays in use, so that its good pages can still be read.
 pub fn Drive.save_damage(edit self) {
   claim identical(@header, old @header) and identical(@logbook, old @logbook)
   claim @is_read_only or @saved_logbook == @logbook

@@ -9,8 +9,8 @@ pub data Check { began: Moment, left: Ranges }
 
 pub data Logbook {
   mended: u64 = 0,  // This drive's copies that were damaged, unreadable or cut off.
-  // Every page that has been put in doubt and not written since. It may have others too, so the
-  // pages themselves have the last word.
+  // Every page that has been put in doubt, or lost to a read error, and not written since. It may
+  // have others too, so the pages themselves have the last word.
   in_doubt: Ranges = Ranges(),
   // Every page of which either drive was found to have a damaged or unreadable copy, until both
   // have been seen with a good one. Here too, the pages have the last word.

@@ -525,7 +525,7 @@ pub fn Store.salvage(edit self, number: PageNumber) -> Page {
   })
 }
 
-// Returns the current page, and mends nothing, since that takes a mark on every drive.
+// Returns the current page. It only records damage, since mending takes a mark on every drive.
 fn Store.look_up(edit self, number: PageNumber) -> Page {
   claim before choice.plan_repair(_, _, _, may_be_stale) {
     may_be_stale == (old self).is_behind_on(number)
