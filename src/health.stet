@@ -132,12 +132,6 @@ pub fn pages_to_mend(drive: Drive, other: read Drive?, in_doubt: Ranges = Ranges
   listed = drive.logbook.unmended.union(other?.logbook.unmended else Ranges())
   var bad = Ranges()
   for at, span in listed.spans {
-    invariant every done: PageNumber {
-      if listed.spans[..at].any(earlier => earlier.has(done)) {
-        bad.has(done) or in_doubt.has(done) or was_found_good(drive, done)
-      }
-    }
-
     for number in span.first..span.end {
       invariant every done: PageNumber {
         if span.first <= done < number or listed.spans[..at].any(earlier => earlier.has(done)) {
