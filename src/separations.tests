@@ -241,7 +241,7 @@ fn is_there(side: Side) -> Bool { not (pair.find([side.path()], 0s).drives.is_em
 
 fn has_no_page(side: Side) -> Bool {
   header = header_of(side.path())
-  header.standing is :behind and header.marks.size == 4
+  header.standing is :behind and header.marks.size == 4 and header.caught_up.is_empty()
 }
 
 fn Model.keep(edit self, side: Side) {
@@ -583,4 +583,9 @@ test "a new drive has no edits until it has met the other" {
 test "a new drive isn't kept over an old copy of the one that it was made from" {
   steps = [Step.back_up(:a), edit_both(3), :replace(:b, :nothing), :restore(:a)]
   play(Opening.in_step.steps() + steps, each(Side.all))
+}
+
+test "a drive that had finished a region when the leader failed can be kept" {
+  stopped = Step.run(:a, false, [:resync_one_region], :two_disk_errors(16, 1))
+  play(Opening.old_copy.steps() + [stopped, :restore(:a), :keep(:b, false, :nothing)], :a)
 }
