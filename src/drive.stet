@@ -330,7 +330,10 @@ pub fn Drive.forget(edit self) { @seen = proof_only(SpecMap<PageNumber, Page>())
 
 // Reads the page that `recover` would leave, for when nothing can be written.
 pub fn Drive.read_as_recovered(self, number: PageNumber) -> Reading {
-  in_place = @read(number)
+  @as_recovered(number, @read(number))
+}
+
+pub fn Drive.as_recovered(self, number: PageNumber, in_place: Reading) -> Reading {
   if in_place is :good(_, _) or not @is_marked(number) { return in_place }
 
   spare = @read_spare()

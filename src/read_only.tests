@@ -126,7 +126,7 @@ test "read-only drives show what copies of them would, and save an edit or refus
 fn has_bad_copy() -> Bool {
   any drive in pair.peek(["a", "b"]).drives {
     any number in 0..7 {
-      drive.read_as_recovered(number) is :damaged(_) and not drive.is_cut_off(number)
+      drive.read(number) is :damaged(_) and not drive.is_cut_off(number)
     }
   }
 }

@@ -535,15 +535,20 @@ fn Store.look_up(edit self, number: PageNumber) -> Page {
     last choice.plan_repair returned some(repair) and repair.page == result
   }
 
-  (first, second) = @read_as_recovered(number)
-  planned = @plan_repair(number, first, second)
-  @list_bad_copies(number, [first, second], is_refused: planned is none)
+  readings = @drives.map(drive => drive.read(number))
+  planned = @plan_as_recovered(number, readings)
+  @list_bad_copies(number, readings, is_refused: planned is none)
   planned?.page else fail Problem.no_good_copy(number)
 }
 
-fn Store.read_as_recovered(self, number: PageNumber) -> (Reading, Reading) {
-  first = @drives[0].read_as_recovered(number)
-  (first, if @is_mirrored() { @drives[1].read_as_recovered(number) } else { Reading.unreadable })
+fn Store.plan_as_recovered(self, number: PageNumber, readings: [Reading]) -> Repair? {
+  second = if @is_mirrored() {
+    @drives[1].as_recovered(number, readings[1])
+  } else {
+    Reading.unreadable
+  }
+
+  @plan_repair(number, @drives[0].as_recovered(number, readings[0]), second)
 }
 
 fn Store.plan_repair(self, number: PageNumber, first: Reading, second: Reading) -> Repair? {
@@ -712,8 +717,7 @@ fn Store.write_edit(edit self, number: PageNumber, contents: Contents) {
 fn Store.is_in_doubt(self, number: PageNumber) -> Bool {
   if not @drives[0].logbook.in_doubt.has(number) { return false }
 
-  (first, second) = @read_as_recovered(number)
-  @plan_repair(number, first, second)?.page.is_in_doubt else true
+  @plan_as_recovered(number, @drives.map(drive => drive.read(number)))?.page.is_in_doubt else true
 }
 
 fn Store.relist(edit self, first: Int, end: Int, in_doubt: Ranges) {

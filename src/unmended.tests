@@ -204,3 +204,8 @@ test "recorded damage isn't a reason to drop a read-only drive that has the good
 
   expect in_need() == [:a]
 }
+
+test "beside a read-only drive, a bad copy is recorded even if the spare stands in for it" {
+  edited = each(Step.edit_alone(2), Step.edit_and_kill(2))
+  play([edited, :damage(:a, 2), :run(:get(2), :read_only(:a))])
+}
