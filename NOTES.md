@@ -106,6 +106,8 @@
   `ok one drive`.
 - An interrupted edit may appear on one drive alone, and then be undone if the other is edited
   first.
+- If a lone drive's edit of a damaged page fails after its mark, the other drive's copy may look
+  stale. The page is then put in doubt, with that copy to salvage.
 - A drive that's an old copy, as from a backup, is overwritten in full. So to go back to a backup,
   restore both files, and never while the store is open. The store asks first if the copy was
   edited, or is more than 256 generations old. A `put` command that's written takes two

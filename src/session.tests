@@ -534,7 +534,13 @@ test "whatever fails during a check, no edit is undone and no question is asked"
       expect file("a")[6 * 4096..7 * 4096] == file("b")[6 * 4096..7 * 4096]
     }
 
-    expect run_command("a b scrub").exit_code == 0 and are_pages_identical()
+    // If b, left alone, marked its damaged page and never wrote it, a's copy looks stale (rule 3).
+    is_lost = run_command("b gone status").stdout.contains("changed by itself")
+      and not file("b").contains("new\0\0\0\0\0")
+      and file("b")[8 * 4096..9 * 4096] == [u8(0); 4096]
+    expect run_command("a b scrub").exit_code == (if is_lost { 1 } else { 0 })
+      and are_pages_identical()
+    expect health().ends_with(if is_lost { "doubt: 5\n" } else { "doubt: none\n" })
     expect run_command("a b get 3").stdout == "old"
     if served.stdout.lines() is [_, "ok"] { expect run_command("a b get 5").stdout == "new" }
   })

@@ -68,6 +68,18 @@ test "a stale page never stands in for a damaged one" {
   expect text_of(open_both(), 1) == "gloves 11"
 }
 
+test "nor does one that only looks stale, since a lone edit of the damaged one failed" {
+  bench.create()
+  put_and_close(open_both(), 1, "gloves 40")
+  put_and_close(open_both(), 6, "tape 3")
+  damage("b", 1, is_wiped: true)
+  Disk.failing_changes = [5]  // This is the spare's sync, once the mark is saved.
+  expect put_and_close(open_only("b"), 1, "gloves 12") fails Problem.last_drive_failed(_)
+  Disk.restart(0)
+  expect text_of(open_both(), 1) fails Problem.in_doubt(1)
+  expect open_both().salvage(1).contents == "gloves 40".bytes
+}
+
 test "if a drive fails during an edit, the other takes it and leads" {
   bench.create()
   var store = open_both()
