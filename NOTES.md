@@ -55,18 +55,22 @@
 - A store's size is fixed. It has up to 2^32 pages, in up to 8,192 regions.
 - If making a drive fails, its file is removed, but a link to it stays.
 - If `create` is killed after the first file is made, `replace` makes the second.
+- If a drive is made through a link, the link's folder is synced and the file's isn't, so a power
+  cut soon afterward may lose the new file's name.
 
 ### Edits
 - A page holds any bytes, and an inventory edit is the write of one page.
 - A `put` of the same contents is still written in these cases, for the sake of rules 1 and 5:
   - A drive is alone, and hasn't yet been edited by itself. The other may have a later version of
-    the page, which would replace this one unasked. After one such `put`, the rest are unchanged.
+    the page, which would replace this one unasked. That `put` counts as a change, so it can lead to
+    the question of which drive to keep. After one such `put`, the rest are unchanged.
   - The page is in doubt, or one drive's copy is damaged, unreadable, cut off or out of date.
   - The last run was interrupted, and the page or a header may only be in memory, and making sure
     of it would touch another page or a file's size.
 - An unchanged `put` on a lone drive marks nothing, so damage to the absent drive's copy waits for a
   `get` or a check.
-- An unchanged `put` command does no resync, and doesn't tell a returning drive that it's behind.
+- An unchanged `put` command does no resync, and doesn't tell a returning drive that it's behind. So
+  if the other drive then dies, this one shows its old pages, and warns only that a drive is away.
 - An interrupted edit may appear on one drive alone, and then be undone if the other is edited
   first.
 - If a lone drive's edit of a damaged page fails after its mark, the other drive's copy may look
@@ -98,6 +102,8 @@
   drive in a marked region is in doubt, since the other drive may have missed an edit of it.
 - A file that's cut while the store is open has every region compared. If that happens in the middle
   of a read or a write, the drive is also dropped as if it had failed.
+- A cut can go unnoticed if it falls in the instant between checking a file's size and writing its
+  last page or growing it back.
 
 ### Old copies, and `keep`
 - A drive that's an old copy, as from a backup, is overwritten in full. So to go back to a backup,
@@ -107,6 +113,9 @@
 - `keep` chooses a whole drive, and may choose an old backup. Edits are never merged.
 - `keep` refuses a drive that's merely out of date. If the other drive is there and has caught up,
   it also refuses one that's still catching up on every page, and the question doesn't offer that.
+- A new drive that's kept by itself before it's filled has every page in doubt. If the complete
+  drive then returns, the question offers both, and doesn't say that one is empty. Keeping that one
+  puts every page in doubt on both drives.
 - A drive that's catching up saves its progress at each sweep of the marks, before an edit in a
   finished region, and when the leading drive fails. If a kill comes first, `keep` also puts in
   doubt the regions that were finished in the last 5 s.
@@ -159,4 +168,11 @@
 - One program has the store at a time, and another waits up to 10 s. `resync` and `scrub` give way
   about once a second, between regions. `serve` never does, but `replace` works beside it: that
   waits up to 90 s more to see `serve` take the new drive, and otherwise exits with 1.
+- A resync neither gives way nor reports progress within a region. So a very large region can make
+  another command fail with "another program is using the store".
 - `serve` refuses a last line that has no newline.
+
+### Messages
+- After a failed write or sync, a hint for programmers can reach standard error, such as one about
+  `Disk.close` or `Disk.write_at`.
+- If `health` can't write its standard output, it says so, and exits with 101 in place of 0.
