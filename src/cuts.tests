@@ -256,6 +256,20 @@ test "pages that a failed sync lost are made durable before an edit gets in the 
   expect durable_pages(:b) == durable_pages(:a)
 }
 
+test "an edit that repeats a refilled page is written if that page's sync failed" {
+  bench.create()
+  for number in [3, 0] { put_and_close(open_both(), number, "gauze 120") }
+  io.open_to_write("b").resize(5 * 4096)
+  io.sync("b")
+  Disk.failing_changes = [9]  // This is the sync of the first pages.
+  expect open_both().resync(1) fails Problem.needs_both_drives
+  expect has_page(:b, 3)
+
+  expect store.open_and_put(["a", "b"], 3, "gauze 120".bytes) is not none
+  Disk.restart(0)
+  expect text_of(open_only("b"), 3) == "gauze 120"
+}
+
 test "writing a refill again never costs an edit that's further on" {
   bench.create()
   var model = Model {}

@@ -207,6 +207,15 @@ test "a scrub that meets a page in doubt counts, but one with a read-only drive 
   })
 }
 
+test "a scrub with a read-only drive is no check, even if it finds nothing to mend" with scenarios {
+  with_store(() => {
+    set_mode("b", 0o444)
+    was = file("a")
+    succeed("{each("a b", "b a")} scrub")
+    expect last_check("a gone") == "never" and file("a") == was
+  })
+}
+
 test "a check outlasts an absence, but not an old copy or a new drive" with scenarios {
   with_store(() => {
     succeed("a b scrub")
