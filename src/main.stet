@@ -31,6 +31,7 @@ claim never uses Drive.save except [
 ]
 
 claim never uses Drive.write except [Store.write, store.give_up_catching_up]
+claim never uses Store.write except [Store.write_edit, Store.mend]
 
 claim never uses Store.shake_hands except [
   Store.prepare_drives,

@@ -59,20 +59,18 @@ fn Store.start(edit self, take drives: Drives, verdict: Verdict) {
   claim before Store.prepare_drives(_) { verdict is not :split | :incomplete }
   claim never uses files except [Store.prepare_drives]
 
-  // The leader is never the one that's overwritten, and the store doesn't go on without it.
+  // The leader is the primary, and the other drive catches up unless the two are level.
   spec leader = (old drives)[if verdict is :second_leads { 1 } else { 0 }]
-  claim before Store.shake_hands(store, _) { identical(store.drives[0].header, leader.header) }
-  claim before Store.go_on_without(store, at) {
-    at != 0 or verdict is :level or store.pending.is_empty()
+  claim before Store.prepare_drives(store) {
+    identical(store.drives[0].header, leader.header)
+      and store.is_catching_up == (store.is_mirrored() and verdict is not :level)
   }
 
-  claim if succeeds and @is_mirrored() and verdict is not :level and not @pending.is_empty() {
-    @drives[1].header.standing is :behind or @has_read_only_drive()
+  claim if succeeds {
+    last Store.prepare_drives(prepared) returned _ and identical(prepared, self)
   }
 
   // Every region where the drives may differ is pending.
-  claim @is_same_outside_pending()
-  claim before Store.shake_hands(store, marks) { store.is_same_outside(marks) }
   claim if @is_mirrored() and old drives is [first, second] {
     every number in 0..@geometry.pages {
       if may_differ(first.header, second.header, number / @geometry.region_pages) {
@@ -126,6 +124,8 @@ fn Store.prepare_drives(edit self) {
 
   claim not (fails Problem.conflict) and @is_same_outside_pending()
   claim if @is_mirrored() { @is_set_up_as(old self) }
+
+  // The leader is never the one that's overwritten, and the store doesn't go on without it.
   claim if succeeds and @is_mirrored() and old @is_catching_up and not @pending.is_empty() {
     @drives[1].header.standing is :behind or @has_read_only_drive()
   }

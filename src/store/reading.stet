@@ -34,17 +34,8 @@ pub fn Store.salvage(edit self, number: PageNumber) -> Page {
 
 // Returns the current page, once every drive has it.
 fn Store.settle(edit self, number: PageNumber) -> Repair {
-  claim @has_touched_only(old self, number, number + 1)
-  claim if succeeds { @primary_page(number) == result.page and @is_same(number) }
-
-  claim if fails Problem { @is_same(number) or @is_behind_on(number) }
-
   claim before Store.write(store, at, page) {
-    page.number == number and store.may_overwrite(at, page)
-  }
-
-  claim before Store.write(store, at, page) {
-    choice.leaves_something(store.drives[at].seen.get(number), page)
+    page.number == number and choice.leaves_something(store.drives[at].seen.get(number), page)
   }
 
   repair = @settle_first(number)
@@ -63,15 +54,13 @@ fn Store.settle_first(edit self, number: PageNumber) -> Repair {
   }
 
   claim if fails Problem { @is_same(number) or @is_behind_on(number) }
-
-  claim before Store.write(store, at, page) {
-    page.number == number and store.may_overwrite(at, page)
-  }
-
   claim if succeeds and result.mends_second and @is_mirrored() { @may_overwrite(1, result.page) }
 
   // A bad copy is listed before its repair begins. If there can be none, the list has been saved.
-  claim before Store.mend(store, _, _) { store.lists_bad_copies(number) }
+  claim before Store.mend(store, _, repair) {
+    repair.page.number == number and store.lists_bad_copies(number)
+  }
+
   claim if succeeds and not result.mends_first { @lists_bad_copies(number) }
   claim if fails Problem and @has_bad_copy(number) {
     @lists_bad_copies(number) and @has_saved_logbooks()
@@ -97,7 +86,6 @@ fn Store.settle_first(edit self, number: PageNumber) -> Repair {
   planned = @plan_repair(number, first, second)
   @list_bad_copies(number, [first, second], is_refused: planned is none)
   repair = planned else fail Problem.no_good_copy(number)
-  prove if repair.mends_first { @may_overwrite(0, repair.page) }
   if repair.mends_first { @mend(0, repair) }
   repair
 }
@@ -107,6 +95,8 @@ fn Store.plan_repair(self, number: PageNumber, first: Reading, second: Reading) 
 }
 
 fn Store.mend(edit self, at: Int, repair: Repair) {
+  proved require 0 <= at < @drives.size and @may_overwrite(at, repair.page)
+
   claim @has_touched_only(old self, repair.page.number, repair.page.number + 1)
   claim if succeeds { @has_written(old self, at, repair.page) }
   claim before Store.write(store, to, page) {
