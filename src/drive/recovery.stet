@@ -1,0 +1,93 @@
+// Finishes what the last run was writing, which the spare block tells of.
+part of drive
+
+// Finishes what the last run was writing. What's read back after a kill or a failed sync may not
+// be on the drive yet, and only writing it again makes sure. Call this before any other write.
+pub fn Drive.recover(edit self) {
+  claim identical(@header, old @header)
+  claim every number: PageNumber { @seen.get(number) is none }
+
+  @forget()
+  @is_recovered = false
+  if not @do_copies_agree { @save(@header) }
+
+  block = read_blocks(@file, spare_at, 1) catch _ { return }
+  @finish_spare(block)
+  @is_recovered = true
+}
+
+// For proofs only. A store that can't write calls this in place of `recover`.
+pub fn Drive.forget(edit self) { @seen = proof_only(SpecMap<PageNumber, Page>()) }
+
+// Finishes or undoes the write that the spare block tells of.
+fn Drive.finish_spare(edit self, block: [u8]) {
+  claim identical(@header, old @header)
+
+  // These may be the only good copies, so they wait for `refill_again`, which sees the other drive.
+  if page.decode_list(block, @header.store) is some(numbers) and @is_cut_off(numbers[0]) {
+    @unsure = numbers
+    return @file.sync()
+  }
+
+  :good(spare, _) = page.decode(block, @header.store) else return
+  if not @is_marked(spare.number) { return }
+
+  in_place = @read(spare.number)
+  if page.holds_rewrite(block) {
+    @unsure = @rest_of_refill(spare.number)
+
+    // A match doesn't show that this spare was synced, as it does for an edit.
+    if in_place is not :damaged(_) { return @file.sync() }
+  }
+
+  if in_place is :unreadable { @file.sync() }  // It may be good, and the spare only in memory.
+  if in_place is :good(found, _) and found != spare {
+    // The write never got as far as the page's place, so nobody was told that it's saved.
+    @blank_spare()
+  } else {
+    if in_place is not :good(_, _) { @mending = spare.number }
+    @grow_back()
+    @write_in_place(spare)
+  }
+
+  @file.sync()
+  @mending = none
+  if in_place is not :good(_, _) {
+    @count_mended(1)
+
+    // If the spare's own sync failed, a power cut could bring back an earlier version there. It's
+    // safe to write now that it isn't the only good copy.
+    @write_at(spare_at, block)
+    @file.sync()
+  }
+
+  @save_logbook()
+}
+
+// False if the page or the header may only be in memory, until `recover` has written it again.
+pub fn Drive.is_sure_of(self, number: PageNumber) -> Bool {
+  if @is_recovered { return not @unsure.has(number) }
+
+  block = read_blocks(@file, spare_at, 1) catch _ { return false }
+  is_refilled = page.decode_list(block, @header.store) is some(numbers) and numbers.has(number)
+  is_last_written =
+    @is_marked(number) and page.decode(block, @header.store).page()?.number == number
+  @do_copies_agree and not is_refilled and not is_last_written
+}
+
+// True if `recover` would leave the file's size, and every other page, as they are.
+pub fn Drive.recovers_only(self, number: PageNumber) -> Bool {
+  @is_full_size() and @read_spare().page()?.number == number
+}
+
+// Reads the page that `recover` would leave, for when nothing can be written.
+pub fn Drive.read_as_recovered(self, number: PageNumber) -> Reading {
+  @as_recovered(number, @read(number))
+}
+
+pub fn Drive.as_recovered(self, number: PageNumber, in_place: Reading) -> Reading {
+  if in_place is :good(_, _) or not @is_marked(number) { return in_place }
+
+  spare = @read_spare()
+  if spare.page()?.number == number { spare } else { in_place }
+}
