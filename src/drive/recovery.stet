@@ -19,48 +19,53 @@ pub fn Drive.recover(edit self) {
 // For proofs only. A store that can't write calls this in place of `recover`.
 pub fn Drive.forget(edit self) { @seen = proof_only(SpecMap<PageNumber, Page>()) }
 
-// Finishes or undoes the write that the spare block tells of.
+// The spare may hold an edit, a refill's list, or a refilled page that was being written again.
 fn Drive.finish_spare(edit self, block: [u8]) {
   claim identical(@header, old @header)
 
-  // These may be the only good copies, so they wait for `refill_again`, which sees the other drive.
-  if page.decode_list(block, @header.store) is some(numbers) and @is_cut_off(numbers[0]) {
-    @unsure = numbers
-    return @file.sync()
-  }
+  if page.decode_list(block, @header.store) is some(numbers) { return @resume_refill(numbers) }
 
   :good(spare, _) = page.decode(block, @header.store) else return
   if not @is_marked(spare.number) { return }
 
-  in_place = @read(spare.number)
-  if page.holds_rewrite(block) {
-    @unsure = @rest_of_refill(spare.number)
+  if page.holds_rewrite(block) { @resume_rewrite(spare, block) } else { @finish_edit(spare, block) }
+}
 
-    // A match doesn't show that this spare was synced, as it does for an edit.
-    if in_place is not :damaged(_) { return @file.sync() }
+// Finishes or undoes the write of `spare`, which was decoded from `block`.
+fn Drive.finish_edit(edit self, spare: Page, block: [u8]) {
+  match @read(spare.number) {
+    :good(found, _) => {
+      if found == spare {
+        @grow_back()
+        @write_in_place(spare)
+      } else {
+        // The write never got as far as the page's place, so nobody was told that it's saved.
+        @blank_spare()
+      }
+
+      @file.sync()
+      @save_logbook()
+    }
+    :damaged(_) => @mend_from_spare(spare, block)
+    :unreadable => {
+      @file.sync()  // The page may be good, and the spare only in memory.
+      @mend_from_spare(spare, block)
+    }
   }
+}
 
-  if in_place is :unreadable { @file.sync() }  // It may be good, and the spare only in memory.
-  if in_place is :good(found, _) and found != spare {
-    // The write never got as far as the page's place, so nobody was told that it's saved.
-    @blank_spare()
-  } else {
-    if in_place is not :good(_, _) { @mending = spare.number }
-    @grow_back()
-    @write_in_place(spare)
-  }
-
+fn Drive.mend_from_spare(edit self, spare: Page, block: [u8]) {
+  @mending = spare.number
+  @grow_back()
+  @write_in_place(spare)
   @file.sync()
   @mending = none
-  if in_place is not :good(_, _) {
-    @count_mended(1)
+  @count_mended(1)
 
-    // If the spare's own sync failed, a power cut could bring back an earlier version there. It's
-    // safe to write now that it isn't the only good copy.
-    @write_at(spare_at, block)
-    @file.sync()
-  }
-
+  // If the spare's own sync failed, a power cut could bring back an earlier version there. It's
+  // safe to write now that it isn't the only good copy.
+  @write_at(spare_at, block)
+  @file.sync()
   @save_logbook()
 }
 

@@ -111,6 +111,24 @@ pub fn Drive.has_refilled(self, number: PageNumber) -> Bool {
   @is_cut_off(number) and @read(number) is :good(_, _)
 }
 
+// The listed pages may be the only good copies, so they wait for `refill_again`, which sees the
+// other drive.
+fn Drive.resume_refill(edit self, listed: [PageNumber]) {
+  if not @is_cut_off(listed[0]) { return }
+
+  @unsure = listed
+  @file.sync()
+}
+
+// `refill_again` was interrupted with this page in the spare, in place of its list.
+fn Drive.resume_rewrite(edit self, spare: Page, block: [u8]) {
+  @unsure = @rest_of_refill(spare.number)
+
+  // A page that matches doesn't show that this spare was synced, as it does for an edit. So only a
+  // damaged one is written over.
+  if @read(spare.number) is :damaged(_) { @mend_from_spare(spare, block) } else { @file.sync() }
+}
+
 // Returns the pages that a refill may have listed, from that one on.
 fn Drive.rest_of_refill(self, first: PageNumber) -> List<PageNumber> {
   (_, end) = @header.geometry.span(@header.geometry.region_of(first))
