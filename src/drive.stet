@@ -13,13 +13,14 @@ import ./geometry { Geometry, Marks, Region }
 import ./header { Header, SavedHeader }
 import ./logbook { Logbook }
 import ./page { Page, PageNumber, Reading, block_size, max_listed }
-import ./ranges { Ranges }
 
 const spare_at = 2 * block_size
 const pages_at = 3 * block_size
 
 pub type Drive {
   file: io.File,
+  // Nothing more is written to it. Either the system refuses that, or it failed to record damage,
+  // and stays in use so that its good pages can be read. The user is told "read-only" of both.
   pub readonly is_read_only: Bool = false,
   pub readonly header: Header,
   // The number of the header's next save, whose last bit says which copy to write first. That's
@@ -35,8 +36,8 @@ pub type Drive {
   unsure: List<PageNumber> = [],
   // The page whose bad copy is being overwritten. If the drive fails, the other records it.
   pub readonly mending: PageNumber? = none,
-  // Each save of the header includes this.
-  pub readonly logbook: Logbook = Logbook {},
+  // A change to this is only in memory until the next save of the header, which includes it.
+  pub logbook: Logbook = Logbook {},
   pub readonly saved_logbook: Logbook = Logbook {},
   // For proofs only: each page as it was last saved or inspected, since `recover`. What `refill`
   // copies counts once it's inspected.
@@ -46,41 +47,9 @@ pub type Drive {
     identical(@seen, old @seen)
   }
 
-pub fn Drive.note_read_only(edit self) { @is_read_only = true }
+pub fn Drive.stop_writing(edit self) { @is_read_only = true }
 
 pub fn is_read_only_error(error: io.Error) -> Bool { error.reason is :read_only | :denied }
-
-pub fn Drive.count_mended(edit self, pages: Size) { @logbook.mended += u64(pages) }
-
-pub fn Drive.set_logbook(edit self, take logbook: Logbook) { @logbook = logbook }
-
-// Lists just `in_doubt` among the pages from `first` to `end`, which have been read or written.
-pub fn Drive.relist(edit self, first: Int, end: Int, in_doubt: Ranges) {
-  @logbook.in_doubt.remove(first, end)
-  @logbook.in_doubt = @logbook.in_doubt.union(in_doubt)
-}
-
-// Call this when either drive's copy is found damaged or unreadable.
-pub fn Drive.list_unmended(edit self, number: PageNumber) {
-  @logbook.unmended.add(number, number + 1)
-}
-
-// Call this when a read error leaves no good copy.
-pub fn Drive.list_unreadable(edit self, number: PageNumber) {
-  @logbook.in_doubt.add(number, number + 1)
-}
-
-pub fn Drive.note_good(edit self, first: Int, end: Int) { @logbook.note_good(first, end) }
-
-// The other drive has failed, so this one has to remember the damage that's been found.
-pub fn Drive.outlive(edit self, failed_mend: PageNumber?) {
-  if failed_mend is some(number) {
-    @list_unmended(number)
-    @logbook.failed_mend = number
-  }
-
-  if not @logbook.unmended.is_empty() { @save_damage() }
-}
 
 pub fn Drive.name(self) -> Str { @file.name }
 

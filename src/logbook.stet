@@ -115,6 +115,26 @@ pub fn Logbook.note_checked(edit self, first: Int, end: Int) {
   }
 }
 
+pub fn Logbook.count_mended(edit self, pages: Size) { @mended += u64(pages) }
+
+// Records that the page is being put in doubt, or that a read error has left it no good copy.
+pub fn Logbook.note_in_doubt(edit self, number: PageNumber) { @in_doubt.add(number, number + 1) }
+
+// Lists just `in_doubt` among the pages from `first` to `end`, which have been read or written.
+pub fn Logbook.relist(edit self, first: Int, end: Int, in_doubt: Ranges) {
+  @in_doubt.remove(first, end)
+  @in_doubt = @in_doubt.union(in_doubt)
+}
+
+// Records that either drive's copy was found damaged or unreadable.
+pub fn Logbook.note_bad_copy(edit self, number: PageNumber) { @unmended.add(number, number + 1) }
+
+// Records that the other drive failed as its copy was being mended.
+pub fn Logbook.note_failed_mend(edit self, number: PageNumber) {
+  @note_bad_copy(number)
+  @failed_mend = number
+}
+
 // Records that both drives have good copies of those pages.
 pub fn Logbook.note_good(edit self, first: Int, end: Int) {
   @unmended.remove(first, end)

@@ -44,7 +44,8 @@ claim never uses Store.save except [Store.shake_hands, Store.mark, Store.save_pr
 claim never uses Drive.catch_up except [Store.resync_pages]
 claim never uses Drive.refill except [Store.refill]
 claim never uses Drive.refill_again except [Store.refill_again]
-claim never uses Logbook.note_checked except [Store.check]
+claim never uses Store.cross_off except [Store.check]
+claim never uses Logbook.note_checked except [Store.cross_off]
 claim never uses Logbook.note_good except [Store.note_good]
 
 claim never uses files except [

@@ -87,12 +87,9 @@ fn Store.may_be_stale(self, region: Region) -> Bool { @is_catching_up and @pendi
 // The drives' logbooks are the same, apart from their counts.
 pub fn Store.logbook(self) -> read Logbook { @drives[0].logbook }
 
+// Makes the same change to each drive's logbook, and saves nothing.
 fn Store.edit_logbooks(edit self, change: fn(edit Logbook)) {
-  for edit drive in @drives {
-    var logbook = copy drive.logbook
-    change(edit logbook)
-    drive.set_logbook(logbook)
-  }
+  for edit drive in @drives { change(edit drive.logbook) }
 }
 
 pub fn Store.flush_logbooks(edit self) {

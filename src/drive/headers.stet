@@ -74,15 +74,15 @@ pub fn Drive.save_logbook(edit self) {
   if @logbook != @saved_logbook and not @is_read_only { @save(@header) }
 }
 
-// A drive that fails to record damage stays in use, so that its good pages can still be read.
+// This is `save_logbook`, but a drive that fails here stays in use, as a read-only one.
 pub fn Drive.save_damage(edit self) {
   claim identical(@header, old @header) and identical(@logbook, old @logbook)
   claim @is_read_only or @saved_logbook == @logbook
 
-  @save_logbook() catch _ { @is_read_only = true }
+  @save_logbook() catch _ { @stop_writing() }
 }
 
-// Call this before the page is put in doubt.
+// Lists the page durably. Call this before it's put in doubt.
 pub fn Drive.list_in_doubt(edit self, number: PageNumber) {
   claim identical(@header, old @header)
   claim if succeeds { @is_listed(number) }
@@ -96,7 +96,7 @@ pub fn Drive.list_in_doubt(edit self, number: PageNumber) {
     @logbook.in_doubt = listed
   }
 
-  @logbook.in_doubt.add(number, number + 1)
+  @logbook.note_in_doubt(number)
 }
 
 // True if `health` will look at the page, whether or not the header is saved again.

@@ -60,7 +60,7 @@ fn Drive.mend_from_spare(edit self, spare: Page, block: [u8]) {
   @write_in_place(spare)
   @file.sync()
   @mending = none
-  @count_mended(1)
+  @logbook.count_mended(1)
 
   // If the spare's own sync failed, a power cut could bring back an earlier version there. It's
   // safe to write now that it isn't the only good copy.

@@ -78,7 +78,7 @@ pub fn Drive.refill(edit self, region: Region, source: Drive) -> Int {
     }
 
     if not pages.is_empty() { @fill_gap(pages) }
-    @count_mended(pages.size)
+    @logbook.count_mended(pages.size)
     copied += pages.size
   }
 
@@ -214,7 +214,7 @@ fn Drive.is_blank(self, number: PageNumber) -> Bool {
 fn Drive.note_refilled(edit self, pages: [Page]) {
   claim identical(@header, old @header)
 
-  @count_mended(pages.size)
+  @logbook.count_mended(pages.size)
   @unsure.retain(number => pages.all(page => page.number != number))
   if @unsure.is_empty() { @blank_spare() } else { @list_in_spare(@unsure) }
   @file.sync()

@@ -16,14 +16,14 @@ pub fn Store.begin_check(edit self) {
 // the progress.
 pub fn Store.check(edit self, from: PageNumber, end: PageCount) {
   // Pages are crossed off only once both drives have been seen with them.
-  claim before Store.edit_logbooks(store, _) {
+  claim before Store.cross_off(store, _, _) {
     store.is_mirrored() and every number in from..end { store.is_settled(number) }
   }
 
   claim before Logbook.note_checked(_, first, last) { first == from and last == end }
 
   @outlast_a_drive((edit store) => store.check_pages(from, end))
-  @edit_logbooks((edit logbook) => logbook.note_checked(from, end))
+  @cross_off(from, end)
   if @logbook().under_way is none { @flush_logbooks() }
 }
 
@@ -34,6 +34,10 @@ fn Store.check_pages(edit self, from: PageNumber, end: PageCount) {
   if not @can_check() { fail Problem.cannot_check }
   var findings = Findings {}
   @resync_pages(from, end, edit findings)
+}
+
+fn Store.cross_off(edit self, from: PageNumber, end: PageCount) {
+  @edit_logbooks((edit logbook) => logbook.note_checked(from, end))
 }
 
 // Call this once every region has been resynced since `began`, with the same two drives.

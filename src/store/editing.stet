@@ -235,5 +235,5 @@ fn Store.list_in_doubt(edit self, number: PageNumber) {
 fn Store.relist(edit self, first: Int, end: Int, in_doubt: Ranges) {
   claim @has_same_pages(old self) and @has_same_headers(old self)
 
-  for edit drive in @drives { drive.relist(first, end, in_doubt) }
+  @edit_logbooks((edit logbook) => logbook.relist(first, end, in_doubt))
 }

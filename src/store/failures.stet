@@ -69,8 +69,9 @@ fn Store.handle_failure(edit self, at: Int, error: io.Error) {
   }
 
   if @is_mirrored() {
-    failed_mend = @drives[at].mending
-    @drives[1 - at].outlive(failed_mend)
+    // The other drive has to remember the damage that's been found.
+    if @drives[at].mending is some(number) { @drives[1 - at].logbook.note_failed_mend(number) }
+    if not @drives[1 - at].logbook.unmended.is_empty() { @drives[1 - at].save_damage() }
 
     // If this fails too, `keep` puts more in doubt than it had to.
     if at == 0 and @is_catching_up {
@@ -83,7 +84,7 @@ fn Store.handle_failure(edit self, at: Int, error: io.Error) {
     Monitor.report(:dropped(error))
   } else if drive.is_read_only_error(error) and not @drives[0].is_read_only {
     if @is_mirrored() { @go_on_without(1) }  // The job may have left the two different.
-    @drives[0].note_read_only()
+    @drives[0].stop_writing()
   } else {
     @stop(:last_drive_failed(error))
   }

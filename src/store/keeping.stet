@@ -76,8 +76,7 @@ fn give_up_catching_up(edit drive: Drive) {
   drive.recover()
   header = copy drive.header
   missed = header.missed()
-  in_doubt = drive.logbook.in_doubt.union(header.geometry.pages_of(missed))
-  drive.set_logbook(Logbook { ..drive.logbook, in_doubt })
+  drive.logbook.in_doubt = drive.logbook.in_doubt.union(header.geometry.pages_of(missed))
   drive.save_logbook()
   Monitor.report(:giving_up(missed.size, header.geometry.regions(), drive.name()))
   var done = 0

@@ -113,8 +113,8 @@ fn share_logbooks(edit drives: [Drive]) {
   (first, second) = (copy drives[0].logbook, copy drives[1].logbook)
   are_in_step = drives[0].header.lineage.is_in_step_with(drives[1].header.lineage)
   pairing = lineage.random_tag()
-  drives[0].set_logbook(first.after_meeting(second, are_in_step, pairing))
-  drives[1].set_logbook(second.after_meeting(first, are_in_step, pairing))
+  drives[0].logbook = first.after_meeting(second, are_in_step, pairing)
+  drives[1].logbook = second.after_meeting(first, are_in_step, pairing)
 }
 
 // Makes all the writes of a store that's starting, so a conflict mustn't get this far.

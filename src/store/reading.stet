@@ -109,7 +109,7 @@ fn Store.mend(edit self, at: Int, repair: Repair) {
   @mark(@geometry.region_of(repair.page.number))
   is_healed = repair.heals == at and not @drives[at].has_refilled(repair.page.number)
   @write(at, repair.page)
-  if is_healed { @drives[at].count_mended(1) }
+  if is_healed { @drives[at].logbook.count_mended(1) }
 }
 
 // Returns the current page. It only records damage, since mending takes a mark on every drive.
@@ -156,11 +156,13 @@ fn Store.list_bad_copies(edit self, number: PageNumber, readings: [Reading], is_
 
   if not has_read_error and not is_damaged { return }
 
-  is_left_bad = is_refused or @has_read_only_drive()
-  for edit drive in @drives {
-    drive.list_unmended(number)
-    if is_refused and has_read_error { drive.list_unreadable(number) }
-    if is_left_bad { drive.save_damage() }
+  @edit_logbooks((edit logbook) => {
+    logbook.note_bad_copy(number)
+    if is_refused and has_read_error { logbook.note_in_doubt(number) }
+  })
+
+  if is_refused or @has_read_only_drive() {
+    for edit drive in @drives { drive.save_damage() }
   }
 }
 
@@ -171,5 +173,5 @@ fn Store.note_good(edit self, first: PageNumber, end: Int) {
 
   if not @is_mirrored() { return }  // The bad copy may be on the drive that's away.
 
-  for edit drive in @drives { drive.note_good(first, end) }
+  @edit_logbooks((edit logbook) => logbook.note_good(first, end))
 }

@@ -127,7 +127,7 @@ fn Store.resync_pages(edit self, from: PageNumber, end: Int, edit findings: Find
   if is_stale {
     healed.retain(number => not @drives[1].has_refilled(number))
     @drives[1].catch_up(pages) catch error { fail DriveFailure { at: 1, error } }
-    @drives[1].count_mended(healed.size)
+    @drives[1].logbook.count_mended(healed.size)
     prove every number in from..end { @drives[1].seen.get(number) == pages[number - from] }
   }
 
