@@ -2,34 +2,34 @@
 import ./page { Contents, Page, PageNumber, Reading }
 
 type Choice =
-  | both     // They're good, and the same.
-  | first    // The first is current, and replaces the second.
-  | second   // The second is current, and replaces the first.
-  | neither  // The current copy is damaged on every drive that had it.
-  | unknown  // A copy that may be the only current one can't be read, so nothing is written.
+  | both(Page)    // They're good, and the same.
+  | first(Page)   // The first is current, and replaces the second.
+  | second(Page)  // The second is current, and replaces the first.
+  | neither       // The current copy is damaged on every drive that had it.
+  | unknown       // A copy that may be the only current one can't be read, so nothing is written.
 
 // `may_be_stale` says that the second drive may have missed a write of this page. The first then
 // wins whatever the generations are, since the second may hold a write that was cut short by a
 // crash, and that nobody has seen since.
 fn choose(first: Reading, second: Reading, may_be_stale: Bool) -> Choice {
   // A damaged copy is never chosen.
-  claim if result is :first | :both { first is :good(_, _) }
-  claim if result is :second | :both { second is :good(_, _) }
+  claim if result is :first(page) | :both(page) { first.page() == page }
+  claim if result is :second(page) | :both(page) { second.page() == page }
 
   // A good copy is replaced only by one that's as new, or that's on the drive that stayed.
-  claim if first is :good(kept, _) and result is not :first | :both {
-    result is :second
+  claim if first is :good(kept, _) and result is not :first(_) | :both(_) {
+    result is :second(_)
       and not may_be_stale
       and second is :good(other, _)
       and other.generation > kept.generation
   }
 
-  claim if second is :good(kept, _) and not may_be_stale and result is not :second | :both {
-    result is :first and first is :good(other, _) and other.generation >= kept.generation
+  claim if second is :good(kept, _) and not may_be_stale and result is not :second(_) | :both(_) {
+    result is :first(_) and first is :good(other, _) and other.generation >= kept.generation
   }
 
   // A copy that may be stale is used only if it has the checksum of the damaged current one.
-  claim if may_be_stale and result is :second {
+  claim if may_be_stale and result is :second(_) {
     first is :damaged(wanted) and second is :good(_, checksum) and checksum == wanted
   }
 
@@ -37,28 +37,31 @@ fn choose(first: Reading, second: Reading, may_be_stale: Bool) -> Choice {
   claim if result is :neither { first is :damaged(_) and second is not :unreadable }
 
   // Two good copies are left as they are only if they're the same.
-  claim (result is :both) == (first is :good(one, _) and second is :good(other, _) and one == other)
+  claim (result is :both(_))
+    == (first is :good(one, _) and second is :good(other, _) and one == other)
 
   match (first, second) {
-    (:good(one, _), :good(other, _)) if one == other => :both
+    (:good(one, _), :good(other, _)) if one == other => :both(one)
     (:good(one, _), :good(other, _)) if other.generation > one.generation and not may_be_stale =>
-      :second
-    (:good(_, _), _) => :first
-    (_, :good(_, _)) if not may_be_stale => :second
-    (:damaged(wanted), :good(_, checksum)) => if checksum == wanted { :second } else { :neither }
-    (:damaged(_), :damaged(_)) => :neither
+      :second(other)
+    (:good(one, _), _) => :first(one)
+    (_, :good(other, _)) if not may_be_stale => :second(other)
+    (:damaged(wanted), :good(other, checksum)) if checksum == wanted => :second(other)
+    (:damaged(_), :good(_, _) | :damaged(_)) => :neither
     (:unreadable, _) | (_, :unreadable) => :unknown
   }
 }
 
-// The page that both drives should hold, and which of them need it written.
-pub data Repair {
-  page: Page,
-  mends_first: Bool,
-  mends_second: Bool,
-  // The drive, 0 or 1, whose damaged or unreadable copy is replaced with the other's good one.
-  heals: Int? = none,
-}
+// What has to be done to one drive's copy.
+pub type Need =
+  | nothing
+  | overwriting
+  | healing  // It's damaged or unreadable, and is overwritten with the other drive's good one.
+
+// The page that both drives should hold, and what the first and the second need for that.
+pub data Repair { page: Page, needs: [Need; 2] }
+
+pub fn Repair.writes(self, at: Int) -> Bool { @needs[at] is not :nothing }
 
 // Returns none if it isn't safe to write either drive.
 pub fn plan_repair(
@@ -69,12 +72,12 @@ pub fn plan_repair(
 ) -> Repair? {
   // A drive is left alone only if it already has the page, so the two end up the same.
   claim if result is some(repair) {
-    (repair.mends_first or first.page() == repair.page)
-      and (repair.mends_second or second.page() == repair.page)
+    (repair.writes(0) or first.page() == repair.page)
+      and (repair.writes(1) or second.page() == repair.page)
   }
 
   // A good page on the first drive gives way only to a later one, from a drive that missed nothing.
-  claim if first is :good(kept, _) and result is some(repair) and repair.mends_first {
+  claim if first is :good(kept, _) and result is some(repair) and repair.writes(0) {
     is_filled_from(repair.page, kept, second.page())
       or (not may_be_stale
         and second is :good(later, _)
@@ -86,7 +89,7 @@ pub fn plan_repair(
   claim if second is :good(kept, _)
       and not may_be_stale
       and result is some(repair)
-      and repair.mends_second {
+      and repair.writes(1) {
     is_filled_from(repair.page, kept, first.page())
       or (first is :good(later, _)
         and later.generation >= kept.generation
@@ -126,52 +129,55 @@ pub fn plan_repair(
 
   // A copy that's merely stale isn't healed, and nor is a page that's put in doubt.
   claim if result is some(repair) {
-    (repair.heals == 0) == (first.page() is none and second.page() == repair.page)
-      and (repair.heals == 1) == (second.page() is none and first.page() == repair.page)
+    (repair.needs[0] is :healing) == (first.page() is none and second.page() == repair.page)
+      and (repair.needs[1] is :healing) == (second.page() is none and first.page() == repair.page)
   }
 
-  if may_be_stale and has_nothing_to_salvage(first) and second is :unreadable { return none }
-
-  chosen = choose(first, second, may_be_stale)
-  rescued = if chosen is :second { to_rescue(second, first) } else { to_rescue(first, second) }
-  if rescued is some(contents) {
-    page = Page {
-      number,
-      generation: next_generation([first, second]),
-      contents,
-      is_in_doubt: true,
-    }
-
-    return Repair { page, mends_first: true, mends_second: true }
-  }
-
-  heals: Int? = if first.page() is none { 0 } else if second.page() is none { 1 } else { none }
-  match (chosen, first, second) {
-    (:both, :good(page, _), _) => Repair { page, mends_first: false, mends_second: false }
-    (:first, :good(page, _), _) => Repair { page, mends_first: false, mends_second: true, heals }
-    (:second, _, :good(page, _)) => Repair { page, mends_first: true, mends_second: false, heals }
-    (:neither, _, _) => Repair {
-      page: salvage(number, second),
-      mends_first: true,
-      mends_second: true,
-    }
-    (:unknown, _, _) => none
-    else => panic("a copy that isn't good was chosen")
+  match take choose(first, second, may_be_stale) {
+    :both(page) => Repair { page, needs: [:nothing, :nothing] }
+    // An empty page in doubt takes the contents of the copy that it would overwrite. If that's a
+    // returning drive's and can't be read, it waits to see them.
+    :first(page) if is_empty_in_doubt(page) and has_contents(second) =>
+      rescue(number, second, first)
+    :second(page) if is_empty_in_doubt(page) and has_contents(first) =>
+      rescue(number, first, second)
+    :first(page) if is_empty_in_doubt(page) and may_be_stale and second is :unreadable => none
+    :first(page) => Repair { page, needs: [:nothing, need_of(second)] }
+    :second(page) => Repair { page, needs: [need_of(first), :nothing] }
+    :neither => rescue(number, second, first)
+    :unknown => none
   }
 }
 
-// A page in doubt with nothing to salvage takes the contents of the good copy that it replaces.
-fn to_rescue(current: Reading, replaced: Reading) -> Contents? {
-  lost = try replaced.page()
-  if has_nothing_to_salvage(current) and not lost.contents.is_empty() {
-    lost.contents
-  } else {
-    none
-  }
+fn is_empty_in_doubt(page: Page) -> Bool { page.is_in_doubt and page.contents.is_empty() }
+
+fn has_contents(reading: Reading) -> Bool {
+  reading is :good(page, _) and not page.contents.is_empty()
 }
 
-fn has_nothing_to_salvage(reading: Reading) -> Bool {
-  reading is :good(page, _) and page.is_in_doubt and page.contents.is_empty()
+fn need_of(replaced: Reading) -> Need {
+  if replaced is :good(_, _) { :overwriting } else { :healing }
+}
+
+// Gives both drives a page in doubt, with whatever `source` holds.
+fn rescue(number: PageNumber, source: Reading, other: Reading) -> Repair {
+  Repair { page: page_in_doubt(number, source, other), needs: [:overwriting, :overwriting] }
+}
+
+// Returns a page in doubt that has whatever `source` holds, and outranks both copies.
+pub fn page_in_doubt(number: PageNumber, source: Reading, other: Reading = :unreadable) -> Page {
+  claim result.number == number and result.is_in_doubt
+
+  contents = source.page()?.contents else []
+  Page { number, generation: next_generation([source, other]), contents, is_in_doubt: true }
+}
+
+pub fn next_generation(copies: [Reading]) -> u64 {
+  claim every reading in copies {
+    if reading is :good(page, _) { page.generation < result }
+  }
+
+  (copies.filter_map(reading => reading.page()?.generation).max() else 0) + 1
 }
 
 // `current` is in doubt and empty. `page` is in doubt too, with the other's contents, and outranks
@@ -193,20 +199,4 @@ pub spec fn stands_for(page: Page, current: Page?, replaced: Page?) -> Bool {
 // Writing `page` over `was` doesn't leave a page in doubt empty where there had been contents.
 pub spec fn leaves_something(was: Page?, page: Page) -> Bool {
   if page.is_in_doubt and page.contents.size == 0 and was is some(lost) { lost.contents.size == 0 }
-}
-
-// Returns a page that's in doubt, and has whatever a copy that may be stale still holds.
-pub fn salvage(number: PageNumber, stale: Reading) -> Page {
-  claim result.number == number and result.is_in_doubt
-
-  contents = stale.page()?.contents else []
-  Page { number, generation: next_generation([stale]), contents, is_in_doubt: true }
-}
-
-pub fn next_generation(copies: [Reading]) -> u64 {
-  claim every reading in copies {
-    if reading is :good(page, _) { page.generation < result }
-  }
-
-  (copies.filter_map(reading => reading.page()?.generation).max() else 0) + 1
 }

@@ -108,6 +108,6 @@ fn put_in_doubt(edit drive: Drive, region: Region) {
   (first, end) = drive.header.geometry.span(region)
   for number in first..end {
     reading = drive.inspect(number)
-    if reading.page()?.is_in_doubt != true { drive.write(choice.salvage(number, reading)) }
+    if reading.page()?.is_in_doubt != true { drive.write(choice.page_in_doubt(number, reading)) }
   }
 }

@@ -39,7 +39,7 @@ fn Store.settle(edit self, number: PageNumber) -> Repair {
   }
 
   repair = @settle_first(number)
-  if repair.mends_second and @is_mirrored() { @mend(1, repair) }
+  if repair.writes(1) and @is_mirrored() { @mend(1, repair) }
   @note_good(number, number + 1)
   repair
 }
@@ -50,18 +50,18 @@ fn Store.settle_first(edit self, number: PageNumber) -> Repair {
   claim if succeeds {
     result.page.number == number
       and @primary_page(number) == result.page
-      and (result.mends_second or @is_same(number))
+      and (result.writes(1) or @is_same(number))
   }
 
   claim if fails Problem { @is_same(number) or @is_behind_on(number) }
-  claim if succeeds and result.mends_second and @is_mirrored() { @may_overwrite(1, result.page) }
+  claim if succeeds and result.writes(1) and @is_mirrored() { @may_overwrite(1, result.page) }
 
   // A bad copy is listed before its repair begins. If there can be none, the list has been saved.
   claim before Store.mend(store, _, repair) {
     repair.page.number == number and store.lists_bad_copies(number)
   }
 
-  claim if succeeds and not result.mends_first { @lists_bad_copies(number) }
+  claim if succeeds and not result.writes(0) { @lists_bad_copies(number) }
   claim if fails Problem and @has_bad_copy(number) {
     @lists_bad_copies(number) and @has_saved_logbooks()
   }
@@ -86,7 +86,7 @@ fn Store.settle_first(edit self, number: PageNumber) -> Repair {
   planned = @plan_repair(number, first, second)
   @list_bad_copies(number, [first, second], is_refused: planned is none)
   repair = planned else fail Problem.no_good_copy(number)
-  if repair.mends_first { @mend(0, repair) }
+  if repair.writes(0) { @mend(0, repair) }
   repair
 }
 
@@ -107,7 +107,7 @@ fn Store.mend(edit self, at: Int, repair: Repair) {
   }
 
   @mark(@geometry.region_of(repair.page.number))
-  is_healed = repair.heals == at and not @drives[at].has_refilled(repair.page.number)
+  is_healed = repair.needs[at] is :healing and not @drives[at].has_refilled(repair.page.number)
   @write(at, repair.page)
   if is_healed { @drives[at].logbook.count_mended(1) }
 }

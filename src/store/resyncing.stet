@@ -112,8 +112,8 @@ fn Store.resync_pages(edit self, from: PageNumber, end: Int, edit findings: Find
     }
 
     repair = if is_stale { @settle_first(number) } else { @settle(number) }
-    if repair.mends_first or repair.mends_second { findings.differed += 1 }
-    if repair.heals == 1 { healed.push(number) }
+    if repair.writes(0) or repair.writes(1) { findings.differed += 1 }
+    if repair.needs[1] is :healing { healed.push(number) }
     if repair.page.is_in_doubt {
       findings.in_doubt += 1
       in_doubt.add(number, number + 1)
