@@ -1,10 +1,12 @@
 // Helpers for the engine's tests, whose store is in the files a and b.
 import io
 import xxh
+import ./drive { Drive }
 import ./event { Event, Monitor }
 import ./geometry { Geometry }
 import ./header { Header }
 import ./logbook { Logbook }
+import ./page { Reading }
 import ./pair
 import ./setup
 import ./store { Store }
@@ -71,4 +73,11 @@ pub fn damage(path: Path, number: Int, is_wiped: Bool = false) {
   at = (3 + number) * 4096
   if is_wiped { file.write_at(at, [u8(0); 4096]) } else { file.write_at(at + 4000, "?") }
   file.sync()
+}
+
+// Reads the page that `Drive.recover` would leave.
+pub fn read_as_recovered(drive: Drive, number: Int) -> Reading {
+  var reading = drive.read(number)
+  drive.allow_for_recovery(number, edit reading)
+  reading
 }

@@ -353,7 +353,7 @@ fn good_copies() -> Set<(Text, Int, List<u8>)> {
   var copies = Set<(Text, Int, List<u8>)>()
   for drive in pair.peek(["a", "b"]).drives {
     for number in 0..7 {
-      if drive.read_as_recovered(number) is :good(page, _) {
+      if bench.read_as_recovered(drive, number) is :good(page, _) {
         copies.add((drive.name(), number, page.contents))
       }
     }

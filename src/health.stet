@@ -1,11 +1,12 @@
 // Reports the damage that the drives have had, and what has to be counted again. It writes nothing
 // and takes no lock, so another program may be changing the store meanwhile.
-import ./choice
 import ./drive { Drive }
 import ./event { Monitor }
 import ./header { Standing }
 import ./lineage { Tag }
-import ./page { PageNumber, Reading }
+import ./lineup
+import ./logbook { Logbook }
+import ./page { PageNumber }
 import ./pair
 import ./problem { Problem }
 import ./ranges { Ranges }
@@ -22,8 +23,8 @@ pub fn examine(paths: [Path]) -> Report {
 
   found = look_steadily(paths)
   for absence in found.absences { Monitor.report(:absent(absence.name, absence.reason)) }
-  first = found.drives.first() else fail Problem.no_drive
-  report(paths, first, found.drives.get(1))
+  if found.drives.is_empty() { fail Problem.no_drive }
+  report(paths, found.drives)
 }
 
 // Headers that are read while they're being saved may be torn, or from two different moments. So
@@ -48,99 +49,98 @@ fn standings(drives: [Drive]) -> List<(Text, Tag, Standing)> {
 }
 
 // The drives may be in either order.
-pub fn report(paths: [Path], first: Drive, second: read Drive?) -> Report {
+pub fn report(paths: [Path], drives: [Drive]) -> Report {
   claim never uses files except [files.read]
 
   // All is well only if each of two writable drives was itself checked in the last 30 days.
   claim if succeeds and result.is_well {
-    second is some(other)
-      and any Clock.now() returned now { is_sound(first, now) and is_sound(other, now) }
+    drives is [first, second]
+      and any Clock.now() returned now { is_sound(first, now) and is_sound(second, now) }
   }
 
   // Nor is it if either was cut short, has missed an edit, is catching up or is an old copy.
   claim if succeeds and result.is_well {
-    second is some(other)
+    drives is [first, second]
       and is_whole_and_level(first)
-      and is_whole_and_level(other)
-      and first.header.lineage.is_in_step_with(other.header.lineage)
+      and is_whole_and_level(second)
+      and first.header.lineage.is_in_step_with(second.header.lineage)
   }
 
   // Nor is it unless each page that either lists as unmended has just been read as good on both.
-  claim if succeeds and result.is_well and second is some(other) {
+  claim if succeeds and result.is_well and drives is [first, second] {
     every number: PageNumber {
-      if first.logbook.unmended.has(number) or other.logbook.unmended.has(number) {
-        was_found_good(first, number) and was_found_good(other, number)
+      if first.logbook.unmended.has(number) or second.logbook.unmended.has(number) {
+        was_found_good(first, number) and was_found_good(second, number)
       }
     }
   }
 
-  verdict = verdict_on(first, second)
+  verdict = lineup.verdict_on(drives)
   if verdict is :split | :incomplete { fail Problem.conflict }
 
-  logbook = if second is some(other) {
-    are_in_step = first.header.lineage.is_in_step_with(other.header.lineage)
-    first.logbook.after_meeting(other.logbook, are_in_step, new_pairing: 0)
-  } else {
-    copy first.logbook
-  }
-
-  in_doubt = if verdict is :second_leads and second is some(leader) {
-    pages_in_doubt(logbook.in_doubt, leader, first, is_catching_up: true)
-  } else {
-    pages_in_doubt(logbook.in_doubt, first, second, is_catching_up: verdict is :first_leads)
-  }
-
+  logbook = joint_logbook(drives)
+  in_doubt = pages_in_doubt(logbook.in_doubt, drives, verdict)
   age = logbook.age(Clock.now())
   var lines: List<Text> = ["last check: {describe_age(age)}"]
   if logbook.under_way is some(check) {
-    pages = first.header.geometry.pages
+    pages = drives[0].header.geometry.pages
     lines.push("check under way: {100 * (pages - check.left.count()) / pages}%")
   }
 
-  is_first_due = needs_resync(first, second, in_doubt, is_led: verdict is :second_leads)
-  is_second_due =
-    second is some(other) and needs_resync(other, first, in_doubt, is_led: verdict is :first_leads)
+  are_due = [
+    needs_resync(drives, verdict, 0, in_doubt),
+    drives.size == 2 and needs_resync(drives, verdict, 1, in_doubt),
+  ]
   for path in paths {
     name = path.display()
-    lines.push(match second {
-      _ if first.name() == name => describe(first, is_first_due)
-      some(other) if other.name() == name => describe(other, is_second_due)
-      else => "{name}: away"
+    lines.push(match drives.find_where(drive => drive.name() == name) {
+      some(at) => describe(drives[at], are_due[at])
+      none => "{name}: away"
     })
   }
 
   lines.push("pages in doubt: {if in_doubt.is_empty() { "none" } else { in_doubt.text() }}")
-  are_writable = not first.is_read_only and second?.is_read_only == false
-  are_complete = not is_first_due and not is_second_due and in_doubt.is_empty()
+  are_writable = drives.size == 2 and drives.all(drive => not drive.is_read_only)
+  are_complete = not are_due.has(true) and in_doubt.is_empty()
   Report { lines, is_well: are_writable and are_complete and age is some(time) and time < max_age }
 }
 
-// Marks alone don't count, since drives that are level both have every saved edit.
-fn needs_resync(drive: Drive, other: read Drive?, in_doubt: Ranges, is_led: Bool) -> Bool {
-  is_led or not drive.cut_off.is_empty() or not pages_to_mend(drive, other, in_doubt).is_empty()
+// Returns what the drives both vouch for.
+fn joint_logbook(drives: [Drive]) -> Logbook {
+  [first, second] = drives else return drives[0].logbook
+  first.logbook.after_meeting(second.logbook, is_pair_in_step(drives), new_pairing: 0)
 }
 
-// Returns the pages that either drive lists as unmended, and whose copy on this one is still bad. A
-// read error doesn't count if it's reported by `in_doubt`.
-pub fn pages_to_mend(drive: Drive, other: read Drive?, in_doubt: Ranges = Ranges()) -> Ranges {
+// Marks alone don't count, since drives that are level both have every saved edit.
+fn needs_resync(drives: [Drive], verdict: Verdict, at: Int, in_doubt: Ranges) -> Bool {
+  verdict.is_lagging(at)
+    or not drives[at].cut_off.is_empty()
+    or not pages_to_mend(drives, at, in_doubt).is_empty()
+}
+
+// Returns the pages that either drive lists as unmended, and whose copy on `drives[at]` is still
+// bad. A read error doesn't count if it's reported by `in_doubt`.
+pub fn pages_to_mend(drives: [Drive], at: Int, in_doubt: Ranges = Ranges()) -> Ranges {
   claim every number: PageNumber {
-    if drive.logbook.unmended.has(number) or other?.logbook.unmended.has(number) == true {
-      result.has(number) or in_doubt.has(number) or was_found_good(drive, number)
+    if drives.any(drive => drive.logbook.unmended.has(number)) {
+      result.has(number) or in_doubt.has(number) or was_found_good(drives[at], number)
     }
   }
 
-  listed = drive.logbook.unmended.union(other?.logbook.unmended else Ranges())
+  var listed = Ranges()
+  for drive in drives { listed = listed.union(drive.logbook.unmended) }
+
   var bad = Ranges()
-  for at, span in listed.spans {
+  for place, span in listed.spans {
     for number in span.first..span.end {
       invariant every done: PageNumber {
-        if span.first <= done < number or listed.spans[..at].any(earlier => earlier.has(done)) {
-          bad.has(done) or in_doubt.has(done) or was_found_good(drive, done)
+        if span.first <= done < number or listed.spans[..place].any(earlier => earlier.has(done)) {
+          bad.has(done) or in_doubt.has(done) or was_found_good(drives[at], done)
         }
       }
 
-      is_bad = match drive.read(number) {
-        :good(_, _) => other?.logbook.failed_mend == number
+      is_bad = match drives[at].read(number) {
+        :good(_, _) => drives.get(1 - at)?.logbook.failed_mend == number
         :damaged(_) => true
         :unreadable => not in_doubt.has(number)
       }
@@ -164,11 +164,6 @@ spec fn is_whole_and_level(drive: Drive) -> Bool {
   drive.cut_off.is_empty() and drive.header.standing is :level
 }
 
-fn verdict_on(first: Drive, second: read Drive?) -> Verdict {
-  if second is some(other) { return reunion.judge(first.header, other.header) }
-  if first.header.standing is :behind { :incomplete } else { :level }
-}
-
 fn describe_age(age: Duration?) -> Text {
   time = age else return "never"
   "{counted(time.seconds() / day.seconds(), "day")} ago"
@@ -184,41 +179,20 @@ fn describe(drive: Drive, is_resync_due: Bool) -> Text {
 }
 
 // Returns those of the listed pages that `get` would refuse.
-fn pages_in_doubt(
-  listed: Ranges,
-  primary: Drive,
-  secondary: read Drive?,
-  is_catching_up: Bool,
-) -> Ranges {
-  stale = if is_catching_up and secondary is some(other) {
-    reunion.suspect_regions(primary.header, other.header)
-  } else {
-    Set()
-  }
-
+fn pages_in_doubt(listed: Ranges, drives: [Drive], verdict: Verdict) -> Ranges {
+  stale = if verdict is not :level { lineup.suspect_regions(drives) } else { Set() }
   var in_doubt = Ranges()
   for span in listed.spans {
     for number in span.first..span.end {
-      may_be_stale = stale.has(primary.header.geometry.region_of(number))
+      may_be_stale = stale.has(drives[0].header.geometry.region_of(number))
 
       // A page that's being written may be torn when it's first read.
-      if is_refused(number, primary, secondary, may_be_stale)
-          and is_refused(number, primary, secondary, may_be_stale) {
+      if lineup.is_refused(drives, verdict, number, may_be_stale)
+          and lineup.is_refused(drives, verdict, number, may_be_stale) {
         in_doubt.add(number, number + 1)
       }
     }
   }
 
   in_doubt
-}
-
-fn is_refused(
-  number: PageNumber,
-  primary: Drive,
-  secondary: read Drive?,
-  may_be_stale: Bool,
-) -> Bool {
-  second = secondary?.read_as_recovered(number) else Reading.unreadable
-  planned = choice.plan_repair(number, primary.read_as_recovered(number), second, may_be_stale)
-  planned?.page.is_in_doubt else true
 }

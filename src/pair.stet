@@ -2,7 +2,6 @@
 import io
 import ./drive { Drive }
 import ./problem { Problem }
-import ./reunion { Verdict }
 
 // How long a command waits for another program to finish with the store.
 pub const lock_wait = 10s
@@ -81,23 +80,6 @@ pub fn check_same_store(first: Drive, second: Drive) {
 
 pub fn is_same_store(first: Drive, second: Drive) -> Bool {
   first.header.store == second.header.store and first.header.geometry == second.header.geometry
-}
-
-// Returns the name of a read-only drive that the store can't be edited without, since no drive that
-// can be written has every page and every edit.
-pub fn blocking_drive(drives: [Drive], verdict: Verdict) -> Text? {
-  claim if result is some(name) {
-    any drive in drives { drive.is_read_only and drive.name() == name }
-  }
-
-  leader = if verdict is :second_leads { 1 } else { 0 }
-  can_go_on = any at, drive in drives {
-    not drive.is_read_only and drive.cut_off.is_empty() and (verdict is :level or at == leader)
-  }
-
-  if can_go_on { return none }
-  if drives.get(leader) is some(drive) and drive.is_read_only { return drive.name() }
-  drives.first_where(drive => drive.is_read_only)?.name()
 }
 
 fn Found.note(edit self, name: Str, reason: Str) { @absences.push(Absence { name, reason }) }

@@ -10,6 +10,14 @@ pub type Verdict =
   | split       // Each may have edits that the other lacks.
   | incomplete  // The one that should lead never finished catching up.
 
+// Returns the place of the drive that leads, or of the first if they're level.
+pub fn Verdict.leader(self) -> Int {
+  if self is :second_leads { 1 } else { 0 }
+}
+
+// True if the drive in that place has to catch up with the other.
+pub fn Verdict.is_lagging(self, at: Int) -> Bool { self is not :level and at != @leader() }
+
 pub fn judge(first: Header, second: Header) -> Verdict {
   // If both were changed while apart, a person has to choose.
   claim if first.standing is :ahead and second.standing is :ahead { result is :split }

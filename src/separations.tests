@@ -457,7 +457,7 @@ fn check_pages_in_doubt() {
     listed = listed_in_doubt([side.path(), "gone"]) else continue
     found = pair.peek([side.path()])
     for number in 0..7 {
-      if found.drives[0].read_as_recovered(number) is :good(page, _) {
+      if bench.read_as_recovered(found.drives[0], number) is :good(page, _) {
         expect listed.has(number) == page.is_in_doubt
       }
     }

@@ -11,6 +11,7 @@ import ./geometry { Geometry, Marks, PageCount, Region }
 import ./header { Header }
 import ./health
 import ./lineage { Lineage }
+import ./lineup { is_conflict, needs_decision, verdict_on }
 import ./logbook { Check, Logbook }
 import ./page { Contents, Page, PageNumber, Reading }
 import ./pair
@@ -28,8 +29,8 @@ pub type Store {
   drives: Drives,
   // The regions where the two drives may differ, other than by having been cut short.
   pub readonly pending: Marks = Set(),
-  // In those regions, the secondary drive may have missed edits.
-  is_catching_up: Bool = false,
+  // While the primary leads, the secondary may have missed edits in those regions.
+  verdict: Verdict = :level,
   // The regions written since the last sweep.
   written: Marks = Set(),
   // The first write to these drives saves their headers, even in a marked region. The old ones may
@@ -38,11 +39,12 @@ pub type Store {
 }
   claim every drive in @drives { drive.header.geometry == @geometry }
   // A drive that's behind is never the primary, and is never taken for up to date.
+  claim @verdict is :level | :first_leads
   claim if @drives.size > 0 { @drives[0].header.standing is not :behind }
-  claim if @drives is [_, secondary] and secondary.header.standing is :behind { @is_catching_up }
+  claim if @drives is [_, secondary] and secondary.header.standing is :behind { @is_catching_up() }
   // A drive that's edited by itself has said so in its header.
   claim if @drives is [only] {
-    not @is_catching_up and (only.header.standing is :ahead or not @has_marked)
+    not @is_catching_up() and (only.header.standing is :ahead or not @has_marked)
   }
   // Between calls, the drives differ only in pending regions, and only a resync finishes one.
   claim every pub method {
@@ -54,17 +56,19 @@ pub type Store {
 
 pub fn Store.is_mirrored(self) -> Bool { @drives.size == 2 }
 
+fn Store.is_catching_up(self) -> Bool { @verdict.is_lagging(1) }
+
+fn Store.may_be_stale(self, region: Region) -> Bool { @is_catching_up() and @pending.has(region) }
+
 // Returns the name of the drive that's catching up.
 pub fn Store.lagging_drive(self) -> Text? {
-  if @is_catching_up { @drives[1].name() } else { none }
+  if @is_catching_up() { @drives[1].name() } else { none }
 }
 
 pub fn Store.has_read_only_drive(self) -> Bool { @drives.any(drive => drive.is_read_only) }
 
 // While there is one, the store can only be read.
-pub fn Store.blocking_drive(self) -> Text? {
-  pair.blocking_drive(@drives, if @is_catching_up { :first_leads } else { :level })
-}
+pub fn Store.blocking_drive(self) -> Text? { lineup.blocking_drive(@drives, @verdict) }
 
 pub fn Store.check_writable(self) {
   if @blocking_drive() is some(name) { fail Problem.read_only(name) }
@@ -81,8 +85,6 @@ fn Store.absent_paths(self, present: Drive) -> List<Path> {
 fn Store.check_number(self, number: PageNumber) {
   if number >= @geometry.pages { fail Problem.no_such_page(@geometry.pages) }
 }
-
-fn Store.may_be_stale(self, region: Region) -> Bool { @is_catching_up and @pending.has(region) }
 
 // The drives' logbooks are the same, apart from their counts.
 pub fn Store.logbook(self) -> read Logbook { @drives[0].logbook }
@@ -106,16 +108,24 @@ fn Store.save_logbooks(edit self) {
   }
 }
 
-// A drive that has been dropped counts as away, unless that was for being read-only.
+// A drive that has been dropped counts as away, unless that was for being read-only. If that one
+// turns out to be in conflict, the store stops.
 pub fn Store.health(edit self) -> health.Report {
   @drop_missing()
-  if @drives is [first, second] { return health.report(@paths, first, second) }
+  dropped = @find_read_only_partner() else return health.report(@paths, @drives)
 
-  present = @drives[0]
-  found = pair.peek(@absent_paths(present)) catch _ { pair.Found {} }
-  if found.drives is [other] and other.is_read_only and pair.is_same_store(present, other) {
-    return health.report(@paths, present, other)
-  }
+  // It's in the list only for the report.
+  var drives = replace(edit @drives, [])
+  drives.push(dropped)
+  report = health.report(@paths, drives)
+  drives.truncate(1)
+  @drives = drives
+  report
+}
 
-  health.report(@paths, present, none)
+fn Store.find_read_only_partner(self) -> Drive? {
+  [present] = @drives else return none
+  var found = pair.peek(@absent_paths(present)) catch _ { return none }
+  other = try found.drives.pop()
+  if other.is_read_only and pair.is_same_store(present, other) { other } else { none }
 }

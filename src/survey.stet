@@ -4,6 +4,7 @@ import ./drive { Drive }
 import ./escapes
 import ./geometry { Geometry, Marks }
 import ./health { pages_to_mend }
+import ./lineup
 import ./page { Reading }
 import ./pair
 import ./problem { Problem }
@@ -62,9 +63,9 @@ fn summarize(drives: [Drive]) -> (Health, Text) {
   }
 
   (first, second) = (drives[0], drives[1])
-  verdict = reunion.judge(first.header, second.header)
+  verdict = lineup.verdict_on(drives)
   if verdict is not :split | :incomplete {
-    if pair.blocking_drive(drives, verdict) is some(name) {
+    if lineup.blocking_drive(drives, verdict) is some(name) {
       return (:at_risk, Problem.read_only(name).message())
     }
 
@@ -73,8 +74,8 @@ fn summarize(drives: [Drive]) -> (Health, Text) {
   }
 
   (first_name, second_name) = (first.name(), second.name())
-  suspect = reunion.suspect_regions(first.header, second.header)
-  bad = pages_to_mend(first, second).union(pages_to_mend(second, first))
+  suspect = lineup.suspect_regions(drives)
+  bad = pages_to_mend(drives, 0).union(pages_to_mend(drives, 1))
   harmed = first.cut_off.union(second.cut_off).union(first.header.geometry.regions_of(bad))
   count = suspect.union(harmed).size
   regions = "{count} of {first.header.geometry.regions()} regions"
@@ -137,7 +138,7 @@ pub fn print_differences(paths: [Path]) {
 
   found = pair.find(paths, pair.lock_wait)
   [first, second] = found.drives else fail Problem.needs_both_drives
-  for region in reunion.suspect_regions(first.header, second.header).keys().sorted() {
+  for region in lineup.suspect_regions(found.drives).keys().sorted() {
     (from, end) = first.header.geometry.span(region)
     for number in from..end {
       (one, other) = (show(first.read(number)), show(second.read(number)))

@@ -85,14 +85,11 @@ pub fn Drive.recovers_only(self, number: PageNumber) -> Bool {
   @is_full_size() and @read_spare().page()?.number == number
 }
 
-// Reads the page that `recover` would leave, for when nothing can be written.
-pub fn Drive.read_as_recovered(self, number: PageNumber) -> Reading {
-  @as_recovered(number, @read(number))
-}
-
-pub fn Drive.as_recovered(self, number: PageNumber, in_place: Reading) -> Reading {
-  if in_place is :good(_, _) or not @is_marked(number) { return in_place }
+// Changes what was read in the page's place to what `recover` would leave there, for when nothing
+// can be written.
+pub fn Drive.allow_for_recovery(self, number: PageNumber, edit reading: Reading) {
+  if reading is :good(_, _) or not @is_marked(number) { return }
 
   spare = @read_spare()
-  if spare.page()?.number == number { spare } else { in_place }
+  if spare.page()?.number == number { reading = spare }
 }

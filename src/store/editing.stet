@@ -97,7 +97,7 @@ fn Store.is_unchanged(edit self, number: PageNumber, contents: Contents) -> Bool
   claim if @is_mirrored() {
     @is_set_up_as(old self)
       and @has_same_headers(old self)
-      and @is_catching_up == old @is_catching_up
+      and @is_catching_up() == old @is_catching_up()
   }
 
   if number >= @geometry.pages { return false }
@@ -181,7 +181,7 @@ fn Store.write_edit(edit self, number: PageNumber, contents: Contents) {
 fn Store.is_in_doubt(self, number: PageNumber) -> Bool {
   if not @drives[0].logbook.in_doubt.has(number) { return false }
 
-  @plan_as_recovered(number, @drives.map(drive => drive.read(number)))?.page.is_in_doubt else true
+  lineup.is_refused(@drives, @verdict, number, @may_be_stale(@geometry.region_of(number)))
 }
 
 fn Store.next_generation(self, number: PageNumber) -> u64 {

@@ -56,7 +56,7 @@ fn Store.handle_failure(edit self, at: Int, error: io.Error) {
   claim not @is_mirrored() and not (fails Problem.conflict)
   claim before Store.go_on_without(store, dropped) {
     old @is_mirrored()
-      and (dropped != 0 or not old @is_catching_up)
+      and (dropped != 0 or not old @is_catching_up())
       and identical(store.pending, old @pending)
   }
 
@@ -74,12 +74,12 @@ fn Store.handle_failure(edit self, at: Int, error: io.Error) {
     if not @drives[1 - at].logbook.unmended.is_empty() { @drives[1 - at].save_damage() }
 
     // If this fails too, `keep` puts more in doubt than it had to.
-    if at == 0 and @is_catching_up {
+    if at == 0 and @is_catching_up() {
       @save_progress() catch _ {}
     }
   }
 
-  if @is_mirrored() and (at != 0 or not @is_catching_up) {
+  if @is_mirrored() and (at != 0 or not @is_catching_up()) {
     @go_on_without(at)
     Monitor.report(:dropped(error))
   } else if drive.is_read_only_error(error) and not @drives[0].is_read_only {
@@ -93,10 +93,10 @@ fn Store.handle_failure(edit self, at: Int, error: io.Error) {
 // The pending regions are still marked on the drives, and are found again at the next reunion.
 fn Store.go_on_without(edit self, at: Int) {
   // The drive that's left has every saved edit.
-  proved require @is_mirrored() and (at != 0 or not @is_catching_up)
+  proved require @is_mirrored() and (at != 0 or not @is_catching_up())
 
   _ = @drives.remove(at)
-  (@pending, @is_catching_up, @has_marked) = (Set(), false, false)
+  (@pending, @verdict, @has_marked) = (Set(), :level, false)
 }
 
 fn Store.stop(edit self, problem: Problem) {

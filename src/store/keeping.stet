@@ -36,7 +36,7 @@ pub fn keep(paths: [Path], name: Str) -> Bool {
         fail Problem.nothing_to_keep(name)
       }
 
-      if pair.blocking_drive(drives, :first_leads) is some(blocking) {
+      if lineup.blocking_drive(drives, :first_leads) is some(blocking) {
         fail Problem.read_only(blocking)
       }
 

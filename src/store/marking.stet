@@ -6,7 +6,7 @@ fn Store.mark(edit self, region: Region) {
   claim if succeeds { @is_marked(region) and not @has_just_caught_up(region) }
   claim if succeeds and @drives is [only] { only.header.standing is :ahead }
   claim @has_same_pages(old self)
-  claim @pending.is_empty() or @is_catching_up == old @is_catching_up
+  claim @pending.is_empty() or @is_catching_up() == old @is_catching_up()
 
   // It clears none of the primary's marks.
   claim before Store.shake_hands(store, marks) { marks.has_all(store.drives[0].header.marks) }
@@ -16,7 +16,7 @@ fn Store.mark(edit self, region: Region) {
 
   // After a crash, the mark would make the secondary's copies look stale, so any that a cut has
   // taken from the primary are put back first.
-  if @is_mirrored() and @is_catching_up {
+  if @is_mirrored() and @is_catching_up() {
     @check_files()
     _ = @refill(region)
   }
@@ -75,8 +75,8 @@ fn Store.shake_hands(edit self, marks: Marks) {
   proved require @is_mirrored() and marks.has_all(@pending)
 
   claim @has_same_pages(old self)
-  claim if old @is_catching_up and not @pending.is_empty() {
-    @is_catching_up and (fails or @drives[1].header.standing is :behind)
+  claim if old @is_catching_up() and not @pending.is_empty() {
+    @is_catching_up() and (fails or @drives[1].header.standing is :behind)
   }
 
   // The saves are the handshake's own, in its order, which is what its claims about a crash assume.
@@ -93,13 +93,15 @@ fn Store.shake_hands(edit self, marks: Marks) {
     primary == (old @drives)[0].header and secondary == (old @drives)[1].header
   }
 
-  is_behind = @is_catching_up and not @pending.is_empty()
+  is_behind = @is_catching_up() and not @pending.is_empty()
   (primary, secondary) = (@drives[0].header, @drives[1].header)
   caught_up = reunion.caught_up_regions(primary, secondary, marks, @pending)
   steps = Handshake(primary, secondary, lineage.random_tag(), marks, is_behind, caught_up)
   @save(0, steps.proposal)
   @save(1, steps.acceptance)
-  @is_catching_up = is_behind  // The secondary can't take over until its own header says so.
+
+  // The secondary can't take over until its own header says so.
+  if not is_behind { @verdict = :level }
   @save(0, steps.confirmation)
 }
 
@@ -107,7 +109,7 @@ fn Store.shake_hands(edit self, marks: Marks) {
 fn Store.save_progress(edit self) {
   proved require @is_mirrored()
 
-  claim @has_same_pages(old self) and @is_catching_up == old @is_catching_up
+  claim @has_same_pages(old self) and @is_catching_up() == old @is_catching_up()
   claim identical(@drives[0], (old @drives)[0])
 
   header = copy @drives[1].header
@@ -127,7 +129,7 @@ fn Store.save(edit self, at: Int, header: Header) {
 
   // A drive says that it's behind just when it has regions to catch up on.
   proved require (header.standing is :behind)
-    == (at == 1 and @is_catching_up and not @pending.is_empty())
+    == (at == 1 and @is_catching_up() and not @pending.is_empty())
 
   // It says so only of those regions, since `keep` puts them in doubt.
   proved require every region in header.marks {

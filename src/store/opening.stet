@@ -31,15 +31,6 @@ fn find_drives(paths: [Path]) -> Drives {
   drives
 }
 
-fn verdict_on(drives: [Drive]) -> Verdict {
-  // Only the headers say which drive has the later edits.
-  claim if drives is [first, second] { result == reunion.judge(first.header, second.header) }
-  claim if drives.size <= 2 { (result is :split | :incomplete) == needs_decision(drives) }
-
-  if drives is [first, second] { return reunion.judge(first.header, second.header) }
-  if drives is [only] and only.header.standing is :behind { :incomplete } else { :level }
-}
-
 fn Store.new(paths: [Path], take drives: Drives, verdict: Verdict) -> Store {
   proved require is_allowed(verdict, drives)
   proved require every drive in drives { drive.header.geometry == drives[0].header.geometry }
@@ -63,7 +54,7 @@ fn Store.start(edit self, take drives: Drives, verdict: Verdict) {
   spec leader = (old drives)[if verdict is :second_leads { 1 } else { 0 }]
   claim before Store.prepare_drives(store) {
     identical(store.drives[0].header, leader.header)
-      and store.is_catching_up == (store.is_mirrored() and verdict is not :level)
+      and store.is_catching_up() == (store.is_mirrored() and verdict is not :level)
   }
 
   claim if succeeds {
@@ -90,15 +81,10 @@ fn Store.take_up(edit self, take drives: Drives, verdict: Verdict) {
 
   if verdict is :split | :incomplete { @stop(:conflict) }
 
-  @pending = if drives is [first, second] {
-    reunion.suspect_regions(first.header, second.header)
-  } else {
-    Set()
-  }
-
+  @pending = lineup.suspect_regions(drives)
   if drives.size == 2 { share_logbooks(edit drives) }
   if verdict is :second_leads { drives.reverse() }
-  @is_catching_up = drives.size == 2 and verdict is not :level
+  @verdict = if drives.size == 2 and verdict is not :level { :first_leads } else { :level }
   (@drives, @has_marked) = (drives, false)
 }
 
@@ -126,7 +112,7 @@ fn Store.prepare_drives(edit self) {
   claim if @is_mirrored() { @is_set_up_as(old self) }
 
   // The leader is never the one that's overwritten, and the store doesn't go on without it.
-  claim if succeeds and @is_mirrored() and old @is_catching_up and not @pending.is_empty() {
+  claim if succeeds and @is_mirrored() and old @is_catching_up() and not @pending.is_empty() {
     @drives[1].header.standing is :behind or @has_read_only_drive()
   }
 
@@ -135,7 +121,7 @@ fn Store.prepare_drives(edit self) {
   }
 
   claim before Store.go_on_without(store, at) {
-    old @is_mirrored() and (at != 0 or not old @is_catching_up or store.pending.is_empty())
+    old @is_mirrored() and (at != 0 or not old @is_catching_up() or store.pending.is_empty())
   }
 
   @outlast_a_drive((edit store) => {
@@ -144,7 +130,7 @@ fn Store.prepare_drives(edit self) {
     if blocking is some(name) { return Monitor.report(:read_only(name)) }
 
     // The drive that has returned learns that it's behind, and so can't be used by itself.
-    if store.is_catching_up { store.shake_hands(store.pending) }
+    if store.is_catching_up() { store.shake_hands(store.pending) }
   })
 }
 

@@ -83,15 +83,11 @@ fn Store.settle_first(edit self, number: PageNumber) -> Repair {
 
   first = @drives[0].inspect(number)
   second = if @is_mirrored() { @drives[1].inspect(number) } else { Reading.unreadable }
-  planned = @plan_repair(number, first, second)
+  planned = choice.plan_repair(number, first, second, @may_be_stale(@geometry.region_of(number)))
   @list_bad_copies(number, [first, second], is_refused: planned is none)
   repair = planned else fail Problem.no_good_copy(number)
   if repair.writes(0) { @mend(0, repair) }
   repair
-}
-
-fn Store.plan_repair(self, number: PageNumber, first: Reading, second: Reading) -> Repair? {
-  choice.plan_repair(number, first, second, @may_be_stale(@geometry.region_of(number)))
 }
 
 fn Store.mend(edit self, at: Int, repair: Repair) {
@@ -123,19 +119,10 @@ fn Store.look_up(edit self, number: PageNumber) -> Page {
   }
 
   readings = @drives.map(drive => drive.read(number))
-  planned = @plan_as_recovered(number, readings)
+  may_be_stale = @may_be_stale(@geometry.region_of(number))
+  planned = lineup.plan_as_recovered(@drives, @verdict, number, readings, may_be_stale)
   @list_bad_copies(number, readings, is_refused: planned is none)
   planned?.page else fail Problem.no_good_copy(number)
-}
-
-fn Store.plan_as_recovered(self, number: PageNumber, readings: [Reading]) -> Repair? {
-  second = if @is_mirrored() {
-    @drives[1].as_recovered(number, readings[1])
-  } else {
-    Reading.unreadable
-  }
-
-  @plan_repair(number, @drives[0].as_recovered(number, readings[0]), second)
 }
 
 // Has every drive list the page if one's copy is bad, other than by a cut, which has its own

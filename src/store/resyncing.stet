@@ -153,7 +153,7 @@ fn Store.finish(edit self, region: Region) {
   @pending.swap_remove(region)
   @drives[0].note_mended(region)
   @drives[1].note_mended(region)
-  if @is_catching_up and @pending.is_empty() { @shake_hands(@written) }
+  if @is_catching_up() and @pending.is_empty() { @shake_hands(@written) }
 }
 
 // Gives a drive that was cut short the region's pages back, unless the other's may be stale.
@@ -188,7 +188,7 @@ fn Store.refill_again(edit self) {
   if not @is_mirrored() { return }
 
   for at in 0..2 {
-    is_leading = at == 0 and @is_catching_up
+    is_leading = at == 0 and @is_catching_up()
     @drives.edit_two(at, 1 - at, (edit short, edit other) => {
       short.refill_again(other, is_leading)
     }) catch error {

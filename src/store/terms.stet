@@ -2,20 +2,6 @@
 // a drive's pages comes from `Drive.seen`, so it's about what this run has synced or read.
 part of store
 
-// Both drives were changed while apart, or none of those that are there is sure to be complete.
-spec fn needs_decision(drives: [Drive]) -> Bool {
-  match drives {
-    [only] => only.header.standing is :behind
-    [first, second] => is_conflict(first.header, second.header)
-    else => false
-  }
-}
-
-spec fn is_conflict(first: Header, second: Header) -> Bool {
-  (first.standing is :ahead and second.standing is :ahead)
-    or reunion.judge(first, second) is :split | :incomplete
-}
-
 // The verdict is the headers' own, or else a person has chosen the first drive.
 spec fn is_allowed(verdict: Verdict, drives: [Drive]) -> Bool {
   drives.size > 0
@@ -33,7 +19,7 @@ spec fn may_differ(first: Header, second: Header, region: Region) -> Bool {
 spec fn Store.has_met(self, first: Header, second: Header) -> Bool {
   verdict = reunion.judge(first, second)
   identical(@drives[0].header, if verdict is :second_leads { second } else { first })
-    and @is_catching_up == (verdict is not :level)
+    and @is_catching_up() == (verdict is not :level)
     and every number in 0..@geometry.pages {
       if may_differ(first, second, number / @geometry.region_pages) { @is_pending(number) }
     }
@@ -84,7 +70,7 @@ spec fn Store.is_pending(self, number: PageNumber) -> Bool {
 
 // The secondary may have missed an edit of this page.
 spec fn Store.is_behind_on(self, number: PageNumber) -> Bool {
-  @is_catching_up and @is_pending(number)
+  @is_catching_up() and @is_pending(number)
 }
 
 // A good copy is overwritten only with the other drive's, and not with an earlier or a stale one.
