@@ -164,7 +164,7 @@ fn Model.run(edit self, jobs: [Job], ending: Ending) {
 }
 
 fn Model.resync(edit self) {
-  resync.run(["a", "b"], :marked_regions) catch Problem.pages_in_doubt(_) {}
+  resync.run(["a", "b"], :regions_left) catch Problem.pages_in_doubt(_) {}
   Disk.restart(0)
   expect is_in_step()
   (@leader, @unsure, @cut_drives) = (none, Set(), Set())
@@ -173,7 +173,7 @@ fn Model.resync(edit self) {
   }
 }
 
-fn is_in_step() -> Bool { survey.status(["a", "b"]).health is :healthy }
+fn is_in_step() -> Bool { survey.status(["a", "b"]).condition is :healthy }
 
 fn has_page(side: Side, number: Int) -> Bool {
   pair.find([side.path()], 0s).drives[0].read(number) is :good(_, _)
@@ -234,11 +234,11 @@ test "whichever write or sync fails in mending a gap, a resync succeeds only onc
   model.cut(:b, each(2, 3))
   Disk.failing_changes = [each(0..50)] + each([], [4], [9])
   for _ in 0..2 {
-    resync.run(["a", "b"], :marked_regions) catch _ {}
+    resync.run(["a", "b"], :regions_left) catch _ {}
   }
 
   Disk.failing_changes = []
-  resync.run(["a", "b"], :marked_regions)
+  resync.run(["a", "b"], :regions_left)
   expect durable_pages(:b) == durable_pages(:a)
 }
 
@@ -290,7 +290,7 @@ test "a get that fails after an interrupted mending leaves the only good copies"
   put_and_close(open_both(), 150, "saline 4")
   io.open_to_write("b").resize(100_000)
   with Disk = Faults { killed_after: 185 } {  // The next is b's eighth sync.
-    resync.run(["a", "b"], :marked_regions) catch _ {}
+    resync.run(["a", "b"], :regions_left) catch _ {}
   }
 
   expect has_page(:b, 191) and not has_page(:b, 192)
@@ -338,7 +338,7 @@ fn interrupt_mending(lone_edit: (Side, Number)?, setback: Setback) {
   if lone_edit is some((side, number)) { model.edit_alone(side, number) }
   model.cut(:b, 2)
   with Disk = Faults { killed_after_writing: [(:b, 5)] } {
-    resync.run(["a", "b"], :marked_regions) catch _ {}
+    resync.run(["a", "b"], :regions_left) catch _ {}
   }
 
   io.sync("b")

@@ -9,7 +9,7 @@ part drive/making, drive/headers, drive/pages, drive/recovery, drive/refilling, 
 
 import file_details
 import io
-import ./geometry { Geometry, Marks, Region }
+import ./geometry { Geometry, Regions, Region }
 import ./header { Header, SavedHeader }
 import ./logbook { Logbook }
 import ./page { Page, PageNumber, Reading, block_size, max_listed }
@@ -30,7 +30,7 @@ pub type Drive {
   is_recovered: Bool = false,  // What the last run was writing is finished, or undone.
   size: Int,                   // The file's, when it was last measured or set.
   // The regions that may lack pages because the file was cut short, until they're mended.
-  pub readonly cut_off: Marks = Set(),
+  pub readonly cut_off: Regions = Set(),
   saved_cut_regions: u16 = 0,
   // The pages of an interrupted refill, which may only be in memory. They're all in one region.
   unsure: List<PageNumber> = [],

@@ -8,9 +8,7 @@ const usual_region_pages = 64
 
 pub type PageCount = Int where 1 <= it <= 1 << 32, "has to be from 1 to 4,294,967,296"
 pub type Region = Int
-
-// The regions that are marked.
-pub type Marks = Set<Region>
+pub type Regions = Set<Region>
 
 pub data Geometry { pages: PageCount, region_pages: PageCount }
   where pages <= region_pages * max_regions
@@ -26,7 +24,7 @@ pub fn Geometry.usual(pages: PageCount) -> Geometry {
 
 pub fn Geometry.regions(self) -> Int { @pages.ceil_div(@region_pages) }
 
-pub fn Geometry.all_regions(self) -> Marks {
+pub fn Geometry.all_regions(self) -> Regions {
   claim every number in 0..@pages { result.has(number / @region_pages) }
 
   regions = List.filled_by(@regions(), region => region)
@@ -34,7 +32,7 @@ pub fn Geometry.all_regions(self) -> Marks {
   Set.of(regions)
 }
 
-pub fn Geometry.regions_from(self, first: Region) -> Marks {
+pub fn Geometry.regions_from(self, first: Region) -> Regions {
   Set.of(List.filled_by(@regions() - first, at => first + at))
 }
 
@@ -49,7 +47,7 @@ pub fn Geometry.span(self, region: Region) -> (Int, Int) {
   (region * @region_pages, min((region + 1) * @region_pages, @pages))
 }
 
-pub fn Geometry.pages_of(self, regions: Marks) -> Ranges {
+pub fn Geometry.pages_of(self, regions: Regions) -> Ranges {
   var pages = Ranges()
   for region in regions {
     (first, end) = @span(region)
@@ -59,8 +57,8 @@ pub fn Geometry.pages_of(self, regions: Marks) -> Ranges {
   pages
 }
 
-pub fn Geometry.regions_of(self, pages: Ranges) -> Marks {
-  var regions = Marks()
+pub fn Geometry.regions_of(self, pages: Ranges) -> Regions {
+  var regions = Regions()
   for span in pages.spans {
     for region in @region_of(span.first)..=@region_of(span.end - 1) { regions.add(region) }
   }

@@ -12,9 +12,11 @@
 //     80    how many damaged pages have been mended
 //     88    the pairing
 //     96    whether a check has been finished
-//     97    whether there are unmended pages, and whether the other drive failed to mend one
-//     100   which that was
-//     104   when that began, and when the check that's under way did
+//     97    whether there are unmended pages
+//     98    whether the other drive failed to mend a page
+//     100   which page that was
+//     104   when the last finished check began
+//     112   when the check that's under way began
 //     128   the pages that may be in doubt
 //     576   the pages that the check has yet to read, which are none if it isn't under way
 //     800   any unmended pages, which take half of that list's room
@@ -22,7 +24,7 @@
 //     2048  the earlier tags
 //     3072  the bitmap of any regions that are caught up, in place of the older half of those tags
 import xxh
-import ./geometry { Geometry, Marks, PageCount, Region }
+import ./geometry { Geometry, Regions, PageCount, Region }
 import ./lineage { Lineage, max_earlier }
 import ./logbook { Check, Logbook }
 import ./page { StoreId, block_size }
@@ -49,9 +51,9 @@ pub data Header {
   geometry: Geometry,
   lineage: Lineage,
   standing: Standing = :level,
-  marks: Marks = Set(),
+  marks: Regions = Set(),
   // The marked regions in which a drive that's behind has every saved edit.
-  caught_up: Marks = Set(),
+  caught_up: Regions = Set(),
 }
 
 pub fn Header.is_behind_on(self, region: Region) -> Bool {
@@ -59,7 +61,7 @@ pub fn Header.is_behind_on(self, region: Region) -> Bool {
 }
 
 // The regions that a drive that's behind has yet to catch up on.
-pub fn Header.missed(self) -> Marks { @marks.difference(@caught_up) }
+pub fn Header.missed(self) -> Regions { @marks.difference(@caught_up) }
 
 // A drive has two copies of its header, and `saves` tells which is the later. `cut_regions` and
 // `logbook` are about this file alone, and say nothing of which drive has the later edits.
@@ -122,7 +124,12 @@ pub fn decode(block: [u8]) -> SavedHeader? {
   }
 
   marks = decode_bitmap(block[bitmap_at..], geometry)
-  caught_up = if block[79] != 0 { decode_bitmap(block[caught_up_at..], geometry) } else { Marks() }
+  caught_up = if block[79] != 0 {
+    decode_bitmap(block[caught_up_at..], geometry)
+  } else {
+    Regions()
+  }
+
   standing = try Standing.all.get(block[72])
   header = Header { store: block.load_le64(16), geometry, lineage, standing, marks, caught_up }
   SavedHeader {
@@ -213,14 +220,14 @@ fn decode_ranges(place: [u8], pages: PageCount) -> Ranges? {
   ranges
 }
 
-fn encode_bitmap(regions: Marks, geometry: Geometry, edit place: [u8]) {
+fn encode_bitmap(regions: Regions, geometry: Geometry, edit place: [u8]) {
   for region in 0..geometry.regions() {
     if regions.has(region) { place[region / 8] |= bit_of(region) }
   }
 }
 
-fn decode_bitmap(place: [u8], geometry: Geometry) -> Marks {
-  var regions = Marks()
+fn decode_bitmap(place: [u8], geometry: Geometry) -> Regions {
+  var regions = Regions()
   for region in 0..geometry.regions() {
     if (place[region / 8] & bit_of(region)) != 0 { regions.add(region) }
   }

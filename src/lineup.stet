@@ -2,7 +2,7 @@
 // with a verdict that says which leads.
 import ./choice { Repair }
 import ./drive { Drive }
-import ./geometry { Marks }
+import ./geometry { Regions }
 import ./header { Header }
 import ./page { PageNumber, Reading }
 import ./reunion { Verdict }
@@ -31,7 +31,7 @@ pub spec fn is_conflict(first: Header, second: Header) -> Bool {
 }
 
 // The regions where the drives may differ.
-pub fn suspect_regions(drives: [Drive]) -> Marks {
+pub fn suspect_regions(drives: [Drive]) -> Regions {
   [first, second] = drives else return Set()
   reunion.suspect_regions(first.header, second.header)
 }

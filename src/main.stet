@@ -140,13 +140,13 @@ fn run(paths: [Path; 2], command: Command) -> u8 {
       io.write_stdout(contents else fail Problem.in_doubt(number))
     }
     :serve(options) => session.serve(paths, Duration.from_seconds(options.check_every))
-    :resync => resync.run(paths, :marked_regions)
+    :resync => resync.run(paths, :regions_left)
     :scrub => resync.run(paths, :every_region)
     :status => {
       warn_if_on_one_disk(paths)
       status = survey.status(paths)
       Console.print(status.text)
-      return status.health.exit_code
+      return status.condition.exit_code
     }
     :health => {
       report = health.examine(paths)
@@ -155,12 +155,12 @@ fn run(paths: [Path; 2], command: Command) -> u8 {
     }
     :diff => survey.print_differences(paths)
     :keep(kept) => if store.keep(paths, name_among(paths, kept.path())) {
-      resync.run(paths, :marked_regions)
+      resync.run(paths, :regions_left)
     }
     :replace => {
       setup.replace_drive(paths)
       warn_if_on_one_disk(paths)
-      resync.run(paths, :marked_regions) catch Problem.in_use {
+      resync.run(paths, :regions_left) catch Problem.in_use {
         say("the new drive is ready. Waiting for the program that's using the store to take it")
         setup.wait_for_filling(paths)
         say("that program has taken the new drive")
@@ -232,7 +232,7 @@ fn ask_which_to_keep(paths: [Path], may_wait: Bool) -> u8 {
     return complain(1, problem.message())
   }
 
-  complain(survey.Health.stopped.exit_code, "{Problem.conflict.message()}\n{status.text}")
+  complain(survey.Condition.stopped.exit_code, "{Problem.conflict.message()}\n{status.text}")
 }
 
 // In `a b help put`, the operands that were counted are the drives.

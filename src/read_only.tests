@@ -95,7 +95,7 @@ test "read-only drives show what copies of them would, and save an edit or refus
   if other is :away { Fs.denied = ["b"] }
 
   status = survey.status(["a", "b"])
-  expect status.health is :at_risk and status.text.contains(advice)
+  expect status.condition is :at_risk and status.text.contains(advice)
   expect status.text.lines()[0].contains("read-only")
 
   (was, header) = (copy Fs.files, if other is :working { some(bench.header_of("b")) } else { none })
@@ -112,7 +112,7 @@ test "read-only drives show what copies of them would, and save an edit or refus
   expect_refusal(() => { _ = opened.put(0, "new".bytes) })
   expect pages_shown(edit opened) == expected
   opened.close()
-  expect_refusal(() => resync.run(["a", "b"], :marked_regions))
+  expect_refusal(() => resync.run(["a", "b"], :regions_left))
   if other is not :working or not has_bad_copy() {
     expect Fs.files == was
     return

@@ -14,7 +14,9 @@ const pause = 100ms
 // How long a command that came for something else works on a resync.
 const short_turn = 100ms
 
-pub type Scope = marked_regions | every_region
+pub type Scope =
+  | regions_left  // Those that are pending, cut off or known to have a bad copy.
+  | every_region
 
 pub type Pass {
   scope: Scope,
@@ -29,7 +31,7 @@ pub type Pass {
 
 pub fn Pass.start(store: Store, scope: Scope) -> Pass {
   regions = match scope {
-    :marked_regions => store.regions_left()
+    :regions_left => store.regions_left()
     :every_region => store.geometry.all_regions()
   }
 
@@ -109,7 +111,7 @@ pub fn run(paths: [Path], scope: Scope) {
 pub fn lend_a_hand(edit store: Store) {
   if not store.is_resync_due() { return }
 
-  var pass = Pass.start(store, :marked_regions)
+  var pass = Pass.start(store, :regions_left)
   pass.work_for(edit store, short_turn)
   if not pass.is_over() { Monitor.report(:paused(store.regions_left().size)) }
 }

@@ -1,5 +1,5 @@
 // Decides, from two drives' headers, whether one of them leads and what has to be compared.
-import ./geometry { Marks }
+import ./geometry { Regions }
 import ./header { Header, Standing }
 import ./lineage { Lineage, Tag }
 
@@ -75,7 +75,7 @@ pub fn may_keep(kept: Header, other: Header) -> Bool {
 }
 
 // The regions where the drives may differ. Marks say nothing about a drive that's out of step.
-pub fn suspect_regions(first: Header, second: Header) -> Marks {
+pub fn suspect_regions(first: Header, second: Header) -> Regions {
   claim if first.lineage.is_in_step_with(second.lineage) {
     every region: Int {
       result.has(region) == (first.marks.has(region) or second.marks.has(region))
@@ -98,9 +98,9 @@ pub fn suspect_regions(first: Header, second: Header) -> Marks {
 pub fn caught_up_regions(
   primary: Header,
   secondary: Header,
-  marks: Marks,
-  pending: Marks,
-) -> Marks {
+  marks: Regions,
+  pending: Regions,
+) -> Regions {
   has_waited = primary.standing is :level and primary.lineage.is_in_step_with(secondary.lineage)
   marks.difference(if has_waited { pending.difference(secondary.caught_up) } else { pending })
 }
@@ -118,9 +118,9 @@ pub fn Handshake.new(
   primary: Header,
   secondary: Header,
   tag: Tag,
-  marks: Marks,
+  marks: Regions,
   is_behind: Bool,
-  caught_up: Marks = Set(),
+  caught_up: Regions = Set(),
 ) -> Handshake {
   // Wherever a crash stops it, the next run comes to the same verdict, so it copies the same way.
   spec verdict = judge(primary, secondary)

@@ -33,7 +33,7 @@ test "only marked regions are compared, unless a drive is an old copy" {
 test "drives stay in step however many handshakes are cut short" (cuts: List<(Bool, Bool)>) {
   var primary = drive([], :level), secondary = drive([], :level)
   for at, (was_accepted, trades_places) in cuts {
-    steps = Handshake(primary, secondary, u64(at + 1), Marks(), false)
+    steps = Handshake(primary, secondary, u64(at + 1), Regions(), false)
     primary = steps.proposal
     if was_accepted { secondary = steps.acceptance }
     if trades_places { swap(edit primary, edit secondary) }
@@ -43,15 +43,15 @@ test "drives stay in step however many handshakes are cut short" (cuts: List<(Bo
 
 test "a copy from before a handshake is out of step after it" {
   backup = drive([], :level)
-  steps = Handshake(backup, backup, 1, Marks(), false)
+  steps = Handshake(backup, backup, 1, Regions(), false)
   expect judge(backup, steps.confirmation) == :second_leads
   expect suspect_regions(backup, steps.confirmation).size == 4
 }
 
 test "a secondary that has saved only part of the history doesn't shorten the primary's" {
-  first = Handshake(drive([1, 2], :level), drive([1, 2], :behind), 3, Marks(), true)
+  first = Handshake(drive([1, 2], :level), drive([1, 2], :behind), 3, Regions(), true)
   var secondary = first.acceptance
   secondary.lineage.earlier.truncate(1)
-  second = Handshake(first.proposal, secondary, 4, Marks(), true)
+  second = Handshake(first.proposal, secondary, 4, Regions(), true)
   expect second.confirmation.lineage == drive([1, 2, 3, 4], :level).lineage
 }

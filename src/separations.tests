@@ -235,7 +235,7 @@ fn Model.run(edit self, paths: [Path], jobs: [Job], is_closed: Bool) {
   if is_closed { opened.close() }
 }
 
-fn is_asking() -> Bool { survey.status(["a", "b"]).health is :stopped }
+fn is_asking() -> Bool { survey.status(["a", "b"]).condition is :stopped }
 
 fn is_there(side: Side) -> Bool { not (pair.find([side.path()], 0s).drives.is_empty()) }
 
@@ -411,7 +411,7 @@ fn Model.finish(edit self, kept: Side) {
   opened.close()
   Disk.restart(0)
 
-  expect data_pages("a") == data_pages("b") and survey.status(["a", "b"]).health is :healthy
+  expect data_pages("a") == data_pages("b") and survey.status(["a", "b"]).condition is :healthy
   var alone = open_only(kept.other().path())
   for number in 0..7 {
     page = alone.salvage(number)

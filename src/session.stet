@@ -216,7 +216,7 @@ fn Session.work(edit self) {
   }
 
   if @pass is none and now >= @next_pass and @store.is_resync_due() {
-    @pass = Pass.start(@store, :marked_regions)
+    @pass = Pass.start(@store, :regions_left)
   }
 
   edit pass = @pass else return @checker.step(edit @store)

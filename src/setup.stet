@@ -44,7 +44,7 @@ pub fn replace_drive(paths: [Path; 2]) {
       and header.standing is :behind
       and identical(header.marks, header.geometry.all_regions())
       and header.caught_up.is_empty()
-      and (any peek(_) returned some(survivor) {
+      and (any header_at(_) returned some(survivor) {
         survivor.standing is not :behind and survivor.store == header.store
       })
   }
@@ -52,7 +52,7 @@ pub fn replace_drive(paths: [Path; 2]) {
   claim never uses files except [files.read, drive.create]
 
   check_ordinary(paths)
-  (survivor, gone) = match (peek(paths[0]), peek(paths[1])) {
+  (survivor, gone) = match (header_at(paths[0]), header_at(paths[1])) {
     (some(header), none) => (header, 1)
     (none, some(header)) => (header, 0)
     (some(one), some(other)) => {
@@ -75,9 +75,9 @@ pub fn replace_drive(paths: [Path; 2]) {
 // was started with other names for the drives never will.
 pub fn wait_for_filling(paths: [Path; 2]) {
   deadline = Clock.monotonic() + filling_wait
-  first_seen = paths.map(path => peek(path))
+  first_seen = paths.map(path => header_at(path))
   while Clock.monotonic() < deadline {
-    headers = paths.map(path => peek(path))
+    headers = paths.map(path => header_at(path))
     is_filling = every at in 0..2 {
       headers[at] is some(header)
         and (header.standing is not :behind or (first_seen[at] is some(was) and header != was))
@@ -90,7 +90,7 @@ pub fn wait_for_filling(paths: [Path; 2]) {
   fail Problem.not_taken
 }
 
-fn peek(path: Path) -> Header? {
+fn header_at(path: Path) -> Header? {
   file = io.open(path) catch io.Error { reason: :missing, .. } { return none }
   Drive.load(file)?.header
 }

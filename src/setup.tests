@@ -20,7 +20,7 @@ test "a replacement that's tried again after a full disk still goes where its li
 
   Disk.free_bytes = 1_000_000
   replace_drive(["a", "b"])
-  expect peek("two/store") is not none
+  expect header_at("two/store") is not none
 }
 
 test "a store that couldn't be made leaves its links, and nothing behind them" {
@@ -32,7 +32,7 @@ test "a store that couldn't be made leaves its links, and nothing behind them" {
 
   Disk.free_bytes = 1_000_000
   create("a", "b", small)
-  expect peek("one/store") is not none and peek("two/store") is not none
+  expect header_at("one/store") is not none and header_at("two/store") is not none
 }
 
 test "anything but an ordinary file is refused, and nothing is changed" {

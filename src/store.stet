@@ -7,7 +7,7 @@ import io
 import ./choice { Repair }
 import ./drive { Drive }
 import ./event { Monitor }
-import ./geometry { Geometry, Marks, PageCount, Region }
+import ./geometry { Geometry, Regions, PageCount, Region }
 import ./header { Header }
 import ./health
 import ./lineage { Lineage }
@@ -28,11 +28,11 @@ pub type Store {
   // There are none once the store has stopped.
   drives: Drives,
   // The regions where the two drives may differ, other than by having been cut short.
-  pub readonly pending: Marks = Set(),
+  pub readonly pending: Regions = Set(),
   // While the primary leads, the secondary may have missed edits in those regions.
   verdict: Verdict = :level,
   // The regions written since the last sweep.
-  written: Marks = Set(),
+  written: Regions = Set(),
   // The first write to these drives saves their headers, even in a marked region. The old ones may
   // be left from a failed sync, and a copy of a drive from before this run has to fall out of step.
   has_marked: Bool = false,
@@ -86,7 +86,7 @@ fn Store.check_number(self, number: PageNumber) {
   if number >= @geometry.pages { fail Problem.no_such_page(@geometry.pages) }
 }
 
-// The drives' logbooks are the same, apart from their counts.
+// Returns the primary's logbook. The other's differs only in `mended` and `failed_mend`.
 pub fn Store.logbook(self) -> read Logbook { @drives[0].logbook }
 
 // Makes the same change to each drive's logbook, and saves nothing.

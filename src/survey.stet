@@ -2,7 +2,7 @@
 import shlex
 import ./drive { Drive }
 import ./escapes
-import ./geometry { Geometry, Marks }
+import ./geometry { Geometry, Regions }
 import ./health { pages_to_mend }
 import ./lineup
 import ./page { Reading }
@@ -10,13 +10,13 @@ import ./pair
 import ./problem { Problem }
 import ./reunion
 
-pub table Health | exit_code: u8 {
-  healthy        | 0
-  at_risk        | 1
-  stopped        | 3
+pub table Condition | exit_code: u8 {
+  healthy           | 0
+  at_risk           | 1
+  stopped           | 3
 }
 
-pub data Status { text: Text, health: Health }
+pub data Status { text: Text, condition: Condition }
 
 pub fn status(paths: [Path]) -> Status {
   claim never uses files except [files.read, pair.find]
@@ -28,8 +28,8 @@ pub fn status_of(paths: [Path], found: pair.Found) -> Status {
   var lines = found.drives.map(drive => "{drive.name()}: {describe(drive)}")
   for absence in found.absences { lines.push("{absence.name}: away, {absence.reason}") }
 
-  (health, summary) = match found.drives {
-    [] => (Health.at_risk, Problem.no_drive.message())
+  (condition, summary) = match found.drives {
+    [] => (Condition.at_risk, Problem.no_drive.message())
     [only] if only.header.standing is :behind => (:stopped, unfinished_alone(paths, only.name()))
     [only] if only.is_read_only => (:at_risk, Problem.read_only(only.name()).message())
     [only] if not only.cut_off.is_empty() => (:at_risk, Problem.cut_short(only.name()).message())
@@ -38,7 +38,7 @@ pub fn status_of(paths: [Path], found: pair.Found) -> Status {
   }
 
   lines.push(summary)
-  Status { text: lines.join("\n"), health }
+  Status { text: lines.join("\n"), condition }
 }
 
 fn describe(drive: Drive) -> Text {
@@ -57,7 +57,7 @@ fn describe(drive: Drive) -> Text {
   "{pages}, generation {header.lineage.generation}, {standing}{damage}{access}"
 }
 
-fn summarize(drives: [Drive]) -> (Health, Text) {
+fn summarize(drives: [Drive]) -> (Condition, Text) {
   claim if result.0 is :healthy {
     every drive in drives[..2] { not drive.is_read_only and drive.cut_off.is_empty() }
   }
@@ -130,7 +130,7 @@ fn unfinished_alone(paths: [Path], name: Str) -> Text {
 }
 
 // Lists the pages of the marked regions, as in "0-127, 256-319".
-fn page_ranges(geometry: Geometry, marks: Marks) -> Text { geometry.pages_of(marks).text() }
+fn page_ranges(geometry: Geometry, marks: Regions) -> Text { geometry.pages_of(marks).text() }
 
 // Prints both versions of each page that differs, among the regions that a resync would look at.
 pub fn print_differences(paths: [Path]) {

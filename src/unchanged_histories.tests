@@ -58,7 +58,7 @@ fn suffer(mishap: Mishap, work: fn() fails Problem) {
 fn take_step(step: Step) {
   match step {
     :edit(change, mishap) => suffer(mishap, () => { _ = change.make(mishap is not :left_open) })
-    :resync(mishap) => suffer(mishap, () => resync.run(["a", "b"], :marked_regions))
+    :resync(mishap) => suffer(mishap, () => resync.run(["a", "b"], :regions_left))
     :damage(side, number) => damage(side.path(), number, is_wiped: true)
     :cut(side, from) => {
       file = io.open_to_write(side.path())
@@ -81,7 +81,7 @@ fn expect_saved(change: Edit, has_unseen_damage: Bool) {
     expect text_of(open_only(side.path()), change.number) == change.wording.text
   }
 
-  if survey.status(["a", "b"]).health is :stopped {
+  if survey.status(["a", "b"]).condition is :stopped {
     expect change.alone is some(side) and store.keep(["a", "b"], side.name)
   }
 

@@ -51,7 +51,7 @@ fn is_in_step() -> Bool { survey.status(["a", "b"]).text.contains("in step") }
 fn expect_resync_to_mend(side: Side) {
   Disk.restart(0)
   expect not report().is_well and in_need() == [side] and not is_in_step()
-  resync.run(["a", "b"], :marked_regions)
+  resync.run(["a", "b"], :regions_left)
   expect report().is_well and is_in_step() and data_pages("a") == data_pages("b")
 }
 
@@ -145,7 +145,7 @@ fn play(steps: [Step]) {
     }
   }
 
-  resync.run(["a", "b"], :marked_regions) catch Problem.pages_in_doubt(_) {}
+  resync.run(["a", "b"], :regions_left) catch Problem.pages_in_doubt(_) {}
   expect not found.any(((side, number)) => is_bad(side, number))
   expect in_need().is_empty() and is_in_step()
 }

@@ -71,7 +71,7 @@ pub fn Store.close(take self) {
   @sweep()
 }
 
-fn Store.shake_hands(edit self, marks: Marks) {
+fn Store.shake_hands(edit self, marks: Regions) {
   proved require @is_mirrored() and marks.has_all(@pending)
 
   claim @has_same_pages(old self)

@@ -53,7 +53,7 @@ fn Store.settle_first(edit self, number: PageNumber) -> Repair {
       and (result.writes(1) or @is_same(number))
   }
 
-  claim if fails Problem { @is_same(number) or @is_behind_on(number) }
+  claim if fails Problem { @is_same(number) or @may_have_missed(number) }
   claim if succeeds and result.writes(1) and @is_mirrored() { @may_overwrite(1, result.page) }
 
   // A bad copy is listed before its repair begins. If there can be none, the list has been saved.
@@ -74,7 +74,7 @@ fn Store.settle_first(edit self, number: PageNumber) -> Repair {
       } else {
         second is :unreadable
       })
-      and may_be_stale == (old self).is_behind_on(number)
+      and may_be_stale == (old self).may_have_missed(number)
   }
 
   claim if succeeds {
@@ -99,7 +99,7 @@ fn Store.mend(edit self, at: Int, repair: Repair) {
     to == at
       and page == repair.page
       and store.has_same_pages(old self)
-      and store.is_behind_on(page.number) == (old self).is_behind_on(page.number)
+      and store.may_have_missed(page.number) == (old self).may_have_missed(page.number)
   }
 
   @mark(@geometry.region_of(repair.page.number))
@@ -111,7 +111,7 @@ fn Store.mend(edit self, at: Int, repair: Repair) {
 // Returns the current page. It only records damage, since mending takes a mark on every drive.
 fn Store.look_up(edit self, number: PageNumber) -> Page {
   claim before choice.plan_repair(_, _, _, may_be_stale) {
-    may_be_stale == (old self).is_behind_on(number)
+    may_be_stale == (old self).may_have_missed(number)
   }
 
   claim if succeeds {

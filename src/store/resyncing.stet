@@ -7,7 +7,7 @@ const pages_per_batch = 256
 pub data Findings { differed: Int = 0, in_doubt: Int = 0 }
 
 // The regions that a resync has yet to do.
-pub fn Store.regions_left(self) -> Marks {
+pub fn Store.regions_left(self) -> Regions {
   claim result.has_all(@pending)
   claim every drive in @drives { result.has_all(drive.cut_off) }
 

@@ -69,7 +69,7 @@ spec fn Store.is_pending(self, number: PageNumber) -> Bool {
 }
 
 // The secondary may have missed an edit of this page.
-spec fn Store.is_behind_on(self, number: PageNumber) -> Bool {
+spec fn Store.may_have_missed(self, number: PageNumber) -> Bool {
   @is_catching_up() and @is_pending(number)
 }
 
@@ -81,7 +81,7 @@ spec fn Store.may_overwrite(self, at: Int, page: Page) -> Bool {
       and @drives[1 - at].seen.get(page.number) is some(other)
       and (choice.is_filled_from(page, was, other)
         or (choice.stands_for(page, other, was)
-          and (if @is_behind_on(page.number) {
+          and (if @may_have_missed(page.number) {
             at == 1
           } else {
             other.generation >= was.generation
@@ -93,7 +93,7 @@ spec fn Store.is_same_outside_pending(self) -> Bool {
   every number in 0..@geometry.pages { @is_pending(number) or @is_same(number) }
 }
 
-spec fn Store.is_same_outside(self, marks: Marks) -> Bool {
+spec fn Store.is_same_outside(self, marks: Regions) -> Bool {
   every number in 0..@geometry.pages {
     marks.has(number / @geometry.region_pages) or @is_same(number)
   }
