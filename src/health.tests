@@ -1,30 +1,13 @@
 // These tests run the real main on a simulated machine.
-import file_details
 import server/scenarios {
-  CommandResult, becomes_true, kill, main_host, move_clock, read_file_bytes, remove_file,
-  run_command, set_disk_fault, start_command, wait, write_file,
+  CommandResult, becomes_true, kill, move_clock, remove_file, run_command, set_disk_fault,
+  start_command, wait, write_file,
 }
 import ./bench
+import ./machine { Sample, cut_short, damage, file, set_mode, succeed, with_store }
 import ./main
 
-fn with_store(scene: fn()) {
-  scenarios.run(main.main, autostart: false, () => {
-    succeed("a b create --pages 20 --region-pages 2")
-    scene()
-  })
-}
-
-fn succeed(command: Str) { expect run_command(command).exit_code == 0 }
-
-fn file(name: Str) -> List<u8> { read_file_bytes(name) else panic("there's no such drive") }
-
-fn damage(name: Str, numbers: [Int]) {
-  main_host().edit_disk(disk => {
-    for number in numbers {
-      disk.files[name][(3 + number) * 4096..(4 + number) * 4096].fill(0)
-    }
-  })
-}
+const sample = Sample { options: "--pages 20 --region-pages 2" }
 
 fn lose(numbers: [Int]) {
   damage("a", numbers)
@@ -41,7 +24,7 @@ fn in_doubt(drives: Str = "a b") -> Text {
 }
 
 test "health reports each drive in the order given, and writes nothing" with scenarios {
-  with_store(() => {
+  with_store(sample, () => {
     lose([3, 17, 18, 19])
     damage("b", [1, 5])
     damage("a", [6])
@@ -63,16 +46,8 @@ test "health reports each drive in the order given, and writes nothing" with sce
   })
 }
 
-fn set_mode(path: Path, mode: Int) {
-  main_host().edit_disk(disk => {
-    with Fs, Disk, FileInfo, FileControl = edit disk {
-      file_details.chmod(path, mode) catch _ { panic("there's no such drive") }
-    }
-  })
-}
-
 test "a drive may be away or read-only, but with neither there's no report" with scenarios {
-  with_store(() => {
+  with_store(sample, () => {
     set_mode("b", 0o444)
     expect lines("gone b")[1..3] == ["gone: away", "b: 0 damaged pages mended, read-only"]
     neither = run_command("c d health")
@@ -82,7 +57,7 @@ test "a drive may be away or read-only, but with neither there's no report" with
 
 test "a page stays listed through damage, absences and a new drive, until it's written"
     with scenarios {
-  with_store(() => {
+  with_store(sample, () => {
     lose([3, 4])
     damage("a", [3, 9])
     damage("b", [3])
@@ -111,7 +86,7 @@ test "more pages in doubt than the header has room for are all listed" with scen
 }
 
 test "an older store has never been checked, and its pages in doubt are found" with scenarios {
-  with_store(() => {
+  with_store(sample, () => {
     lose([3, 19])
     damage("a", [5])
     expect run_command("a b scrub").exit_code == 1
@@ -127,7 +102,7 @@ test "an older store has never been checked, and its pages in doubt are found" w
 }
 
 test "health doesn't wait for serve, even to ask which drive to keep" with scenarios {
-  with_store(() => {
+  with_store(sample, () => {
     succeed("b gone put 1 there")
     server = start_command("a gone serve")
     server.type_text("put 1 here\n")
@@ -139,7 +114,7 @@ test "health doesn't wait for serve, even to ask which drive to keep" with scena
 }
 
 test "edits that go on while health reads never look like trouble" with scenarios {
-  with_store(() => {
+  with_store(sample, () => {
     lose([19])
     succeed("a gone put 0 away")
     set_disk_fault(:slow(20ms))
@@ -158,7 +133,7 @@ fn last_check(drives: Str = "a b") -> Text {
 }
 
 test "a scrub counts as a check for 30 days, and a time in the future as none" with scenarios {
-  with_store(() => {
+  with_store(sample, () => {
     status = run_command("a b status")
     succeed("a b scrub")
     expect run_command("a b status") == status
@@ -183,7 +158,7 @@ test "a scrub counts as a check for 30 days, and a time in the future as none" w
 type Trouble = away | read_only | page_in_doubt
 
 test "a recent check isn't enough for health to succeed" with scenarios {
-  with_store(() => {
+  with_store(sample, () => {
     succeed("a b scrub")
     name = each("a", "b")
     match each(Trouble.all) {
@@ -198,7 +173,7 @@ test "a recent check isn't enough for health to succeed" with scenarios {
 
 test "a scrub that meets a page in doubt counts, but one with a read-only drive doesn't"
     with scenarios {
-  with_store(() => {
+  with_store(sample, () => {
     lose([3])
     is_read_only = each(false, true)
     if is_read_only { set_mode("b", 0o444) }
@@ -208,7 +183,7 @@ test "a scrub that meets a page in doubt counts, but one with a read-only drive 
 }
 
 test "a scrub with a read-only drive is no check, even if it finds nothing to mend" with scenarios {
-  with_store(() => {
+  with_store(sample, () => {
     set_mode("b", 0o444)
     was = file("a")
     succeed("{each("a b", "b a")} scrub")
@@ -217,7 +192,7 @@ test "a scrub with a read-only drive is no check, even if it finds nothing to me
 }
 
 test "a check outlasts an absence, but not an old copy or a new drive" with scenarios {
-  with_store(() => {
+  with_store(sample, () => {
     succeed("a b scrub")
     backup = file("b")
     succeed("a gone put 1 away")
@@ -238,7 +213,7 @@ test "a check outlasts an absence, but not an old copy or a new drive" with scen
 }
 
 test "a copy from before a check doesn't pass for checked, though it's in step" with scenarios {
-  with_store(() => {
+  with_store(sample, () => {
     backup = file("b")
     succeed("a b scrub")
     write_file("b", backup)
@@ -246,12 +221,10 @@ test "a copy from before a check doesn't pass for checked, though it's in step" 
   })
 }
 
-fn cut_short(name: Str, size: Int) { write_file(name, file(name)[..size]) }
-
 type Lack = an_edit | rest_of_a_resync | edits_since_a_backup | every_page | last_byte | grown_gap
 
 test "a drive that lacks a page or an edit needs a resync, until it has had one" with scenarios {
-  with_store(() => {
+  with_store(sample, () => {
     succeed("a b scrub")
     (name, other) = each(("a", "b"), ("b", "a"))
     match each(Lack.all) {
@@ -290,7 +263,7 @@ test "a drive that lacks a page or an edit needs a resync, until it has had one"
 }
 
 test "a short drive needs a resync even if it leads, is alone or is read-only" with scenarios {
-  with_store(() => {
+  with_store(sample, () => {
     succeed("a gone put 0 away")
     cut_short("a", 5 * 4096)
     set_mode("a", 0o444)
@@ -303,7 +276,7 @@ test "a short drive needs a resync even if it leads, is alone or is read-only" w
 }
 
 test "marks alone don't call for a resync, during serve's edits or after a kill" with scenarios {
-  with_store(() => {
+  with_store(sample, () => {
     succeed("a b scrub")
     well = run_command("a b health")
     server = start_command("a b serve")
@@ -319,7 +292,7 @@ test "marks alone don't call for a resync, during serve's edits or after a kill"
 }
 
 test "while serve mends a drive, the request and the command both tell of it" with scenarios {
-  with_store(() => {
+  with_store(sample, () => {
     succeed("a b scrub")
     if each(false, true) {
       cut_short("b", 3 * 4096)

@@ -4,18 +4,11 @@ import server/scenarios {
   CommandResult, check_all_or_nothing, check_concurrent, main_host, power_loss, read_file_bytes,
   remove_file, run_command, set_disk_fault, start_command, wait, write_file,
 }
-
-const same_disk = "mirror: both files are on the same disk, so one failure could take both. Is each drive mounted?\n"
-
-// Runs a test's commands on a machine that has a store of four regions, in the files a and b.
-fn with_store(scene: fn()) {
-  scenarios.run(main, autostart: false, () => {
-    expect run_command("a b create --pages 7 --region-pages 2")
-      == CommandResult { stderr: same_disk }
-    expect run_command("a b put 1 'gauze 120'") == CommandResult {}
-    scene()
-  })
+import ./machine {
+  Sample, are_pages_identical, cut_short, damage, file, same_disk, set_mode, with_store,
 }
+
+const sample = Sample { options: "--pages 7 --region-pages 2", gauze_page: 1 }
 
 fn refusal(exit_code: Int, message: Str) -> CommandResult {
   CommandResult { exit_code, stderr: "mirror: {message}\n" }
@@ -23,14 +16,14 @@ fn refusal(exit_code: Int, message: Str) -> CommandResult {
 
 // Runs the steps with the drive's file gone, and then puts it back.
 fn without(name: Str, steps: fn()) {
-  saved = read_file_bytes(name) else panic("there's no such drive")
+  saved = file(name)
   remove_file(name)
   steps()
   write_file(name, saved)
 }
 
 test "a page comes from an argument or from standard input" with scenarios {
-  with_store(() => {
+  with_store(sample, () => {
     expect run_command("a b get 1") == CommandResult { stdout: "gauze 120" }
     expect run_command("a b get 0") == CommandResult {}
     fullest = "\n".repeat(4064)
@@ -40,7 +33,7 @@ test "a page comes from an argument or from standard input" with scenarios {
 }
 
 test "mistakes are refused" with scenarios {
-  with_store(() => {
+  with_store(sample, () => {
     too_long = "x".repeat(4065)
     expect run_command("a b put 1", input: too_long)
       == refusal(2, "a page holds at most 4064 bytes")
@@ -60,7 +53,7 @@ test "mistakes are refused" with scenarios {
 }
 
 test "asking for help after the page is a mistake" with scenarios {
-  with_store(() => {
+  with_store(sample, () => {
     expect run_command("a b put 3 {each("-h", "--help")}", input: each("", "gauze 5"))
       == refusal(2, "nothing was saved. Put -- before a TEXT that looks like an option")
     expect run_command("a b get 3") == CommandResult {}
@@ -89,7 +82,7 @@ table Word | typed: Str {
 type Words = List<Word> where it.size <= 3
 
 test "whatever follows the page, put succeeds only if it saves" (words: Words) with scenarios {
-  with_store(() => {
+  with_store(sample, () => {
     ran = run_command("a b put 1 {words.map(word => word.typed).join(" ")}", input: "piped")
     is_saved = run_command("a b get 1").stdout != "gauze 120"
     expect ran.stdout == "" and ran.exit_code == if is_saved { 0 } else { 2 }
@@ -97,7 +90,7 @@ test "whatever follows the page, put succeeds only if it saves" (words: Words) w
 }
 
 test "edits go on without a drive, with a warning" with scenarios {
-  with_store(() => {
+  with_store(sample, () => {
     without("a", () => {
       expect run_command("a b put 1 'gauze 90'")
         == CommandResult { stderr: "mirror: drive a is away: no such file or folder\n" }
@@ -105,14 +98,6 @@ test "edits go on without a drive, with a warning" with scenarios {
 
     expect run_command("a b get 1").stdout == "gauze 90"
   })
-}
-
-fn data_pages(name: Str) -> List<u8> { (read_file_bytes(name) else [])[3 * 4096..] }
-
-fn damage(name: Str, number: Int) {
-  var contents = read_file_bytes(name) else panic("there's no such drive")
-  contents[(3 + number) * 4096..(4 + number) * 4096].fill(0)
-  write_file(name, contents)
 }
 
 fn edit_without(name: Str, edits: [Str]) {
@@ -123,7 +108,7 @@ fn edit_without(name: Str, edits: [Str]) {
 }
 
 test "a resync copies the marked regions, and reports its progress" with scenarios {
-  with_store(() => {
+  with_store(sample, () => {
     edit_without("a", ["1 one", "6 two"])
     expect run_command("a b resync") == CommandResult {
       stderr: """
@@ -135,29 +120,29 @@ test "a resync copies the marked regions, and reports its progress" with scenari
         """,
     }
 
-    expect data_pages("a") == data_pages("b")
+    expect are_pages_identical()
     without("b", () => { expect run_command("a b get 6").stdout == "two" })
     without("b", () => { expect run_command("a b resync").exit_code == 1 })
   })
 }
 
 test "any command does a small resync by itself" with scenarios {
-  with_store(() => {
+  with_store(sample, () => {
     edit_without("b", ["6 two"])
     expect run_command("a b get 1").stdout == "gauze 120"
-    expect data_pages("a") == data_pages("b")
+    expect are_pages_identical()
   })
 }
 
 test "a scrub mends damage outside the marks, and reports what it can't" with scenarios {
-  with_store(() => {
-    damage("a", 1)
-    damage("b", 5)
+  with_store(sample, () => {
+    damage("a", [1])
+    damage("b", [5])
     expect run_command("a b scrub").stderr.ends_with("done, 2 pages differed\n")
-    expect data_pages("a") == data_pages("b") and run_command("a b get 1").stdout == "gauze 120"
+    expect are_pages_identical() and run_command("a b get 1").stdout == "gauze 120"
 
-    damage("a", 1)
-    damage("b", 1)
+    damage("a", [1])
+    damage("b", [1])
     scrubbed = run_command("a b scrub")
     expect scrubbed.exit_code == 1 and scrubbed.stderr.contains("page 1 is in doubt")
     expect run_command("a b get 1")
@@ -166,10 +151,8 @@ test "a scrub mends damage outside the marks, and reports what it can't" with sc
   })
 }
 
-fn cut_short(name: Str, size: Int) { write_file(name, (read_file_bytes(name) else [])[..size]) }
-
 test "a drive that has been cut short isn't called in step, and a resync mends it" with scenarios {
-  with_store(() => {
+  with_store(sample, () => {
     cut_short("b", 4 * 4096)
     expect run_command("a b status") == CommandResult {
       stderr: same_disk,
@@ -189,7 +172,7 @@ test "a drive that has been cut short isn't called in step, and a resync mends i
 }
 
 test "whichever drive is cut short and wherever, a resync leaves two whole ones" with scenarios {
-  with_store(() => {
+  with_store(sample, () => {
     for number in [5, 6] {
       expect run_command("a b put {number} 'tape 3'") == CommandResult {}
     }
@@ -200,25 +183,25 @@ test "whichever drive is cut short and wherever, a resync leaves two whole ones"
     cut_short(each("a", "b"), each(5 * 4096, 8 * 4096 + 100, 10 * 4096 - 1))
     expect run_command("a b status").exit_code == 1
     expect run_command("a b {each("resync", "serve")}").exit_code == 0
-    expect data_pages("a") == data_pages("b") and run_command("a b status").exit_code == 0
+    expect are_pages_identical() and run_command("a b status").exit_code == 0
     expect [1, 5, 6].map(number => run_command("a b get {number}").stdout)
       == ["gauze 120", "tape 3", "tape 3"]
   })
 }
 
 test "a whole page of a short drive mends the other's damaged copy" with scenarios {
-  with_store(() => {
+  with_store(sample, () => {
     expect run_command("a b put 2 'tape 3'") == CommandResult {}
     expect run_command("a b put 6 x") == CommandResult {}
     cut_short("b", 6 * 4096 + 1696)  // This is in page 3, which shares a region with page 2.
-    damage("a", 2)
+    damage("a", [2])
     expect run_command("a b get 2").stdout == "tape 3"
     expect run_command("a gone get 2").stdout == "tape 3"
   })
 }
 
 test "an edit past the end of a short drive that leads doesn't hide its gap" with scenarios {
-  with_store(() => {
+  with_store(sample, () => {
     expect run_command("a b put 4 'saline 4'") == CommandResult {}
     edit_without("a", ["1 x"])
     cut_short("b", 5 * 4096 + 576)
@@ -229,7 +212,7 @@ test "an edit past the end of a short drive that leads doesn't hide its gap" wit
 }
 
 test "a short drive that's alone can be read, and edited once it has a partner" with scenarios {
-  with_store(() => {
+  with_store(sample, () => {
     cut_short("b", 9 * 4096)
     remove_file("a")
     was = read_file_bytes("b")
@@ -246,12 +229,12 @@ test "a short drive that's alone can be read, and edited once it has a partner" 
 }
 
 test "whatever fails during a resync, the next one finishes it" with scenarios {
-  with_store(() => {
+  with_store(sample, () => {
     edit_without("a", ["1 one", "6 two"])
     interrupted = simulate(() => run_command("a b resync"))
     if interrupted.exit_code != 0 { expect run_command("a b resync").exit_code == 0 }
     power_loss()
-    expect data_pages("a") == data_pages("b")
+    expect are_pages_identical()
     expect run_command("a b get 1").stdout == "one" and run_command("a b get 6").stdout == "two"
   })
 }
@@ -271,14 +254,14 @@ test "another command edits the store in the middle of a long resync" with scena
     expect run_command("a b put 39 three").exit_code == 0
     expect resyncing.exit_code() is none
     expect resyncing.wait_for_exit(1m) == 0
-    expect data_pages("a") == data_pages("b")
+    expect are_pages_identical()
     expect [0, 30, 39].map(number => run_command("a b get {number}").stdout)
       == ["two", "one", "three"]
   })
 }
 
 test "the status says what a resync would do" with scenarios {
-  with_store(() => {
+  with_store(sample, () => {
     expect run_command("a b status") == CommandResult {
       stderr: same_disk,
       stdout: """
@@ -307,20 +290,12 @@ test "the status says what a resync would do" with scenarios {
   })
 }
 
-fn make_read_only(path: Path) {
-  main_host().edit_disk(disk => {
-    with Fs, Disk, FileInfo, FileControl = edit disk {
-      file_details.chmod(path, 0o444) catch _ { panic("there's no such drive") }
-    }
-  })
-}
-
 const advice = "copy the file to a working drive"
 
 test "a read-only drive with the latest edits shows its pages, and refuses an edit" with scenarios {
-  with_store(() => {
+  with_store(sample, () => {
     edit_without("b", ["1 'gauze 90'"])
-    make_read_only("a")
+    set_mode("a", 0o444)
     was = (read_file_bytes("a"), read_file_bytes("b"))
     drives = each("a b", "b a", "a gone")
     expect run_command("{drives} get 1").stdout == "gauze 90"
@@ -347,8 +322,8 @@ test "a read-only drive with the latest edits shows its pages, and refuses an ed
 }
 
 test "a read-only drive with nothing to add isn't called in step" with scenarios {
-  with_store(() => {
-    make_read_only("b")
+  with_store(sample, () => {
+    set_mode("b", 0o444)
     expect run_command("a b status") == CommandResult {
       stderr: same_disk,
       exit_code: 1,
@@ -373,7 +348,7 @@ fn split() {
 }
 
 test "if both drives were changed, every command stops and asks" with scenarios {
-  with_store(() => {
+  with_store(sample, () => {
     split()
     was = (read_file_bytes("a"), read_file_bytes("b"))
     expect run_command("a b {each("get 0", "put 0 x", "resync", "scrub", "health")}")
@@ -403,9 +378,9 @@ test "if both drives were changed, every command stops and asks" with scenarios 
 fn pages_1_and_6() -> List<Text> { [1, 6].map(number => run_command("a b get {number}").stdout) }
 
 test "the differences include damaged pages, and need both drives" with scenarios {
-  with_store(() => {
+  with_store(sample, () => {
     split()
-    damage("b", 0)
+    damage("b", [0])
     expect run_command("a b diff").stdout.starts_with("page 0\n  a: \"\"\n  b: damaged\npage 1\n")
     without("b", () => {
       expect run_command("a b diff") == refusal(1, "that needs both drives")
@@ -414,31 +389,31 @@ test "the differences include damaged pages, and need both drives" with scenario
 }
 
 test "the drive that's kept overwrites the other" with scenarios {
-  with_store(() => {
+  with_store(sample, () => {
     split()
     expect run_command("a b keep c") == refusal(1, "c isn't one of the drives that are there")
     without("a", () => { expect run_command("a b keep b").exit_code == 1 })
     kept = each("a", "b")
     expect run_command("a b keep {kept}").exit_code == 0
-    expect run_command("a b status").exit_code == 0 and data_pages("a") == data_pages("b")
+    expect run_command("a b status").exit_code == 0 and are_pages_identical()
     expect pages_1_and_6() == if kept == "a" { ["gauze 90", ""] } else { ["gauze 120", "tape 3"] }
   })
 }
 
 test "whatever fails while a drive is kept, the other never wins" with scenarios {
-  with_store(() => {
+  with_store(sample, () => {
     split()
     interrupted = simulate(() => run_command("a b keep b"))
     read = run_command("a b get 6")
     expect read.stdout == "tape 3" or (read.exit_code == 3 and interrupted.exit_code != 0)
     expect run_command("a b keep b").exit_code == 0
     power_loss()
-    expect data_pages("a") == data_pages("b") and pages_1_and_6() == ["gauze 120", "tape 3"]
+    expect are_pages_identical() and pages_1_and_6() == ["gauze 120", "tape 3"]
   })
 }
 
 test "a drive that's merely stale can't be kept" with scenarios {
-  with_store(() => {
+  with_store(sample, () => {
     edit_without("a", ["1 'gauze 90'"])
     expect run_command("a b keep a")
       == refusal(1, "there's nothing to choose, since only a is out of date")
@@ -448,7 +423,7 @@ test "a drive that's merely stale can't be kept" with scenarios {
 
 test "if the leader is lost in a resync, the rest can be kept, with stale pages in doubt"
     with scenarios {
-  with_store(() => {
+  with_store(sample, () => {
     expect run_command("a b put 6 'tape 3'") == CommandResult {}
     edit_without("b", ["1 'gauze 90'"])
     expect run_command("a b get 7").exit_code == 1  // This gets no further than the reunion.
@@ -469,7 +444,7 @@ test "if the leader is lost in a resync, the rest can be kept, with stale pages 
 }
 
 test "keep reports its progress as it puts pages in doubt" with scenarios {
-  with_store(() => {
+  with_store(sample, () => {
     edit_without("b", ["1 one", "6 two"])
     expect run_command("a b get 7").exit_code == 1  // This gets no further than the reunion.
     expect run_command("gone b keep b") == CommandResult {
@@ -485,7 +460,7 @@ test "keep reports its progress as it puts pages in doubt" with scenarios {
 }
 
 test "a drive that's gone is replaced, and nothing else is" with scenarios {
-  with_store(() => {
+  with_store(sample, () => {
     expect run_command("a b replace")
       == refusal(1, "both drives are there. Take away the one to be replaced first")
     write_file("notes", "call the pharmacy")
@@ -494,7 +469,7 @@ test "a drive that's gone is replaced, and nothing else is" with scenarios {
 
     remove_file(each("a", "b"))
     expect run_command("a b replace").exit_code == 0
-    expect run_command("a b status").exit_code == 0 and data_pages("a") == data_pages("b")
+    expect run_command("a b status").exit_code == 0 and are_pages_identical()
     expect pages_1_and_6() == ["gauze 120", ""]
   })
 }
@@ -517,7 +492,7 @@ test "create, replace and status warn just when both files are on one disk" with
 
 test "a replaced drive that comes back is out of date, or in conflict if it was edited"
     with scenarios {
-  with_store(() => {
+  with_store(sample, () => {
     expect run_command("a c replace").exit_code == 0
     expect run_command("a c put 6 'tape 3'") == CommandResult {}
     expect run_command("a b status").stdout.ends_with("4 of 4 regions to copy from a to b\n")
@@ -527,7 +502,7 @@ test "a replaced drive that comes back is out of date, or in conflict if it was 
 }
 
 test "the question says what's lost by keeping a drive that hasn't caught up" with scenarios {
-  with_store(() => {
+  with_store(sample, () => {
     backup = read_file_bytes("a") else []
     expect run_command("a b put 6 'tape 3'") == CommandResult {}
     edit_without("b", ["1 'gauze 90'"])
@@ -542,7 +517,7 @@ test "the question says what's lost by keeping a drive that hasn't caught up" wi
 
 test "a new drive that was never filled can't be kept over a complete one" with scenarios {
   run_as_written()
-  with_store(() => {
+  with_store(sample, () => {
     server = start_command("a b serve")
     wait(1s)
     expect start_command("a c replace").wait_for_exit(5m) == 1
@@ -565,7 +540,7 @@ test "a new drive that was never filled can't be kept over a complete one" with 
 }
 
 test "a drive that's still catching up isn't copied to a new one" with scenarios {
-  with_store(() => {
+  with_store(sample, () => {
     edit_without("b", ["1 'gauze 90'"])
     expect run_command("a b get 7").exit_code == 1  // This gets no further than the reunion.
     survivor = read_file_bytes("b")
@@ -580,23 +555,25 @@ test "a drive that's still catching up isn't copied to a new one" with scenarios
 }
 
 test "whatever fails, a replacement can be finished" with scenarios {
-  with_store(() => {
+  with_store(sample, () => {
     remove_file("a")
     _ = simulate(() => run_command("a b replace"))
     again = run_command("a b replace")
     expect again.exit_code == 0 or again.stderr.contains("both drives are there")
     expect run_command("a b resync").exit_code == 0
     power_loss()
-    expect data_pages("a") == data_pages("b") and pages_1_and_6() == ["gauze 120", ""]
+    expect are_pages_identical() and pages_1_and_6() == ["gauze 120", ""]
   })
 }
 
 test "whatever fails, a page is the old one or the new one" with scenarios {
-  with_store(() => check_all_or_nothing("a b put 1 'gauze 90'", reads: ["a b get 1", "a b get 0"]))
+  with_store(sample, () => check_all_or_nothing("a b put 1 'gauze 90'", reads: [
+    "a b get 1", "a b get 0",
+  ]))
 }
 
 test "so it is with only one drive" with scenarios {
-  with_store(() => {
+  with_store(sample, () => {
     remove_file("b")
     check_all_or_nothing("a b put 1 'gauze 90'", reads: ["a b get 1", "a b get 0"])
   })
@@ -614,20 +591,21 @@ test "two commands at once act as if one ran after the other" (
   second: Concurrent,
 ) with scenarios {
   with_store(
+    sample,
     () => check_concurrent(
       first.arguments,
       second.arguments,
       reads: ["a b get 1", "a b get 6"],
       busy: ["another program"],
-    )
+    ),
   )
 }
 
 test "a returning drive gives a page in doubt something to salvage" with scenarios {
-  with_store(() => {
+  with_store(sample, () => {
     expect run_command("a b put 5 'gloves 40'") == CommandResult {}
     expect run_command("a b put 6 tape") == CommandResult {}
-    damage("a", 5)
+    damage("a", [5])
     expect run_command("a c replace").exit_code == 1 and run_command("a b resync").exit_code == 1
     for drives in ["a gone", "b gone", "a b"] {
       expect run_command("{drives} get 5 --salvage").stdout == "gloves 40"
@@ -637,8 +615,8 @@ test "a returning drive gives a page in doubt something to salvage" with scenari
 }
 
 test "so does the drive that keep overwrites" with scenarios {
-  with_store(() => {
-    damage("a", 1)
+  with_store(sample, () => {
+    damage("a", [1])
     expect run_command("a gone put 6 tape").exit_code == 0
     expect run_command("a c replace").exit_code == 1
     expect run_command("b gone put 1 'gauze 90'").exit_code == 0
@@ -648,9 +626,9 @@ test "so does the drive that keep overwrites" with scenarios {
 }
 
 test "whatever fails as a page in doubt takes contents, they can be salvaged" with scenarios {
-  with_store(() => {
+  with_store(sample, () => {
     expect run_command("a b put 6 tape") == CommandResult {}
-    damage("a", 1)
+    damage("a", [1])
     expect run_command("a c replace").exit_code == 1
     _ = simulate(() => run_command("a b get 1"))
     power_loss()
@@ -659,7 +637,7 @@ test "whatever fails as a page in doubt takes contents, they can be salvaged" wi
 }
 
 test "a folder or a device isn't taken for a drive" with scenarios {
-  with_store(() => {
+  with_store(sample, () => {
     write_file("shelf/a", "not a drive\n")
     write_file("/dev/spare", "")
     odd = each("/dev/spare", "shelf")
@@ -670,8 +648,8 @@ test "a folder or a device isn't taken for a drive" with scenarios {
 }
 
 test "a get that's refused for damage on both drives clears its mark" with scenarios {
-  with_store(() => {
-    for name in ["a", "b"] { damage(name, 1) }
+  with_store(sample, () => {
+    for name in ["a", "b"] { damage(name, [1]) }
     expect run_command("a b get 1")
       == refusal(1, "the latest contents of page 1 were lost, so it has to be written again")
     expect run_command("a b status").stdout.ends_with("the drives are in step\n")
@@ -679,9 +657,9 @@ test "a get that's refused for damage on both drives clears its mark" with scena
 }
 
 test "whatever a command makes of damage, it leaves two working drives unmarked" with scenarios {
-  with_store(() => {
+  with_store(sample, () => {
     for name in ["a", "b"] {
-      if each(false, true) { damage(name, 1) }
+      if each(false, true) { damage(name, [1]) }
     }
 
     command = each("get 1", "get 1 --salvage", "put 1 x", "put 7 x", "scrub", "serve")
@@ -691,7 +669,7 @@ test "whatever a command makes of damage, it leaves two working drives unmarked"
 }
 
 test "any path to a drive keeps it, and no other file's does" with scenarios {
-  with_store(() => {
+  with_store(sample, () => {
     expect run_command("a gone put 3 'gauze 90'").exit_code == 0
     expect run_command("b gone put 3 'gauze 70'").exit_code == 0
     write_file("shelf/a", "not a drive\n")

@@ -1,21 +1,11 @@
-import file_details
 import server/scenarios {
-  CommandResult, becomes_true, day, kill, main_host, move_clock, power_loss, read_file_bytes,
-  remove_file, run_command, set_disk_fault, start_command, wait, write_file,
+  CommandResult, becomes_true, day, kill, main_host, move_clock, power_loss, remove_file,
+  run_command, set_disk_fault, start_command, wait, write_file,
 }
+import ./machine { Sample, are_pages_identical, damage, file, set_mode, with_store }
 import ./main
 
-fn with_store(scene: fn()) {
-  scenarios.run(main.main, autostart: false, () => {
-    created = run_command("a b create --pages 20 --region-pages 1")
-    expect created is CommandResult { exit_code: 0, stdout: "", .. }
-    scene()
-  })
-}
-
-fn file(name: Str) -> List<u8> { read_file_bytes(name) else panic("there's no such drive") }
-
-fn are_pages_identical() -> Bool { file("a")[3 * 4096..] == file("b")[3 * 4096..] }
+const sample = Sample { options: "--pages 20 --region-pages 1" }
 
 fn cut_in_place(name: Str, size: Int) {
   main_host().edit_disk(disk => { disk.files[name].truncate(size) })
@@ -26,7 +16,7 @@ fn serve_on_b_alone(input: Str) {
 }
 
 test "each line gets one answer" with scenarios {
-  with_store(() => {
+  with_store(sample, () => {
     input = [
       `put 1 gauze\n120 \xff`,
       "get 1\r",
@@ -62,7 +52,7 @@ test "each line gets one answer" with scenarios {
 }
 
 test "a page that's in doubt is refused until it's written again" with scenarios {
-  with_store(() => {
+  with_store(sample, () => {
     expect run_command("a b put 1 'gauze 120'") == CommandResult {}
     serve_on_b_alone("put 1 gauze 90\n")
     var damaged = file("b")
@@ -77,7 +67,7 @@ test "a page that's in doubt is refused until it's written again" with scenarios
 }
 
 test "edits are answered while a resync reports its progress" with scenarios {
-  with_store(() => {
+  with_store(sample, () => {
     serve_on_b_alone(List.filled_by(20, number => "put {number} away\n").join(""))
     set_disk_fault(:slow(100ms))
     server = start_command("a b serve")
@@ -94,7 +84,7 @@ test "edits are answered while a resync reports its progress" with scenarios {
 }
 
 test "the status says how much of a resync is left" with scenarios {
-  with_store(() => {
+  with_store(sample, () => {
     serve_on_b_alone(List.filled_by(20, number => "put {number} away\n").join(""))
     set_disk_fault(:slow(100ms))
     served = run_command("a b serve", input: "status\n")
@@ -104,7 +94,7 @@ test "the status says how much of a resync is left" with scenarios {
 }
 
 test "marks are cleared a few seconds after the last edit" with scenarios {
-  with_store(() => {
+  with_store(sample, () => {
     server = start_command("a b serve")
     server.type_text("put 3 one\n")
     is_quiet = each(false, true)
@@ -117,7 +107,7 @@ test "marks are cleared a few seconds after the last edit" with scenarios {
 }
 
 test "a drive that leaves and returns catches up with nobody's help" with scenarios {
-  with_store(() => {
+  with_store(sample, () => {
     server = start_command("a b serve")
     wait(1s)
     unplugged = file("a")
@@ -135,7 +125,7 @@ test "a drive that leaves and returns catches up with nobody's help" with scenar
 }
 
 test "a file that's cut short while the session has it is mended" with scenarios {
-  with_store(() => {
+  with_store(sample, () => {
     if each(false, true) { serve_on_b_alone("put 0 x\n") }  // So another resync has just ended.
     server = start_command("a b serve")
     server.type_text("put 10 saline 4\n")
@@ -154,7 +144,7 @@ test "a file that's cut short while the session has it is mended" with scenarios
 
 test "a file that's cut at any moment of a resync is whole once one succeeds" with scenarios {
   run_as_written()
-  with_store(() => {
+  with_store(sample, () => {
     serve_on_b_alone("put 18 one\nput 19 two\n")
     set_disk_fault(:slow(100ms))
     resyncing = start_command("a b resync")
@@ -167,7 +157,7 @@ test "a file that's cut at any moment of a resync is whole once one succeeds" wi
 }
 
 test "a drive is taken back even if the status is asked for again and again" with scenarios {
-  with_store(() => {
+  with_store(sample, () => {
     away = each("a", "b")
     main_host().edit_disk(disk => { disk.denied = [away] })
     server = start_command("a b serve")
@@ -183,7 +173,7 @@ test "a drive is taken back even if the status is asked for again and again" wit
 }
 
 test "a drive is replaced while the session goes on" with scenarios {
-  with_store(() => {
+  with_store(sample, () => {
     remove_file("b")
     server = start_command("a b serve")
     server.type_text("put 3 one\n")
@@ -196,7 +186,7 @@ test "a drive is replaced while the session goes on" with scenarios {
 }
 
 test "replace fails if the session won't fill a drive of that name" with scenarios {
-  with_store(() => {
+  with_store(sample, () => {
     remove_file("b")
     _server = start_command("a b serve")
     wait(1s)
@@ -206,7 +196,7 @@ test "replace fails if the session won't fill a drive of that name" with scenari
 
 test "beside a session, replace succeeds just when the new drive gets filled" with scenarios {
   run_as_written()
-  with_store(() => {
+  with_store(sample, () => {
     (survivor, dead) = each(("a", "b"), ("b", "a"))
     unplugged = file(dead)
     remove_file(dead)
@@ -230,7 +220,7 @@ test "beside a session, replace succeeds just when the new drive gets filled" wi
 }
 
 test "the session stops and asks if the drive that returns was changed too" with scenarios {
-  with_store(() => {
+  with_store(sample, () => {
     serve_on_b_alone("put 1 there\n")
     elsewhere = file("b")
     remove_file("b")
@@ -243,7 +233,7 @@ test "the session stops and asks if the drive that returns was changed too" with
 }
 
 test "whatever fails during a resync, each edit that was answered is kept" with scenarios {
-  with_store(() => {
+  with_store(sample, () => {
     serve_on_b_alone("put 0 old\nput 1 old\nput 2 old\n")
     leader = file("b")
     served = simulate(() => run_command("a b serve", input: "put 2 new\nput 0 new\n"))
@@ -267,10 +257,6 @@ test "whatever fails during a resync, each edit that was answered is kept" with 
   })
 }
 
-fn damage(name: Str, first: Int, end: Int) {
-  main_host().edit_disk(disk => disk.files[name][(3 + first) * 4096..(3 + end) * 4096].fill(0))
-}
-
 fn health() -> Text { run_command("a b health").stdout }
 
 fn is_checked() -> Bool { health().starts_with("last check: 0 days ago\na:") }
@@ -281,9 +267,9 @@ fn percent_checked() -> Int {
 }
 
 test "damage that nobody reads is mended before the other drive dies" with scenarios {
-  with_store(() => {
+  with_store(sample, () => {
     expect run_command("a b put 3 'gauze 120'") == CommandResult {}
-    damage("b", 3, 4)
+    damage("b", [3])
     server = start_command("a b serve")
     wait(1s)
     expect run_command("a b health") == CommandResult {
@@ -303,10 +289,10 @@ test "damage that nobody reads is mended before the other drive dies" with scena
 }
 
 test "a check is due once the last is older than the period, unless that's 0" with scenarios {
-  with_store(() => {
+  with_store(sample, () => {
     expect run_command("a b serve --check-every -1").exit_code == 2
     expect run_command("a b scrub").exit_code == 0
-    damage("a", 3, 4)
+    damage("a", [3])
     (option, time, is_due) = each(
       ("", 7 * day - 1m, false),
       ("", 7 * day, true),
@@ -327,13 +313,13 @@ test "a check is due once the last is older than the period, unless that's 0" wi
 
 // Each page then takes a second to mend.
 fn make_checks_slow() {
-  damage("b", 0, 20)
+  damage("b", List.filled_by(20, number => number))
   set_disk_fault(:slow(125ms))
 }
 
 test "edits are answered during a check, which stops with the input and goes on later"
     with scenarios {
-  with_store(() => {
+  with_store(sample, () => {
     make_checks_slow()
     server = start_command("a b serve")
     server.type_text("put 19 ahead\nput 0 behind\n")
@@ -348,7 +334,7 @@ test "edits are answered during a check, which stops with the input and goes on 
     kill()
     expect percent_checked() == done
 
-    damage("a", 1, 2)  // This has been checked already, and so isn't found.
+    damage("a", [1])  // This has been checked already, and so isn't found.
     _ = start_command("a b serve")
     expect becomes_true(1m, is_checked)
     kill()
@@ -358,7 +344,7 @@ test "edits are answered during a check, which stops with the input and goes on 
 }
 
 test "a kill loses less than 10 s of a check, or of its counts" with scenarios {
-  with_store(() => {
+  with_store(sample, () => {
     make_checks_slow()
     _server = start_command("a b serve")
     wait(each(13s, 16s, 19s))
@@ -372,7 +358,7 @@ test "a kill loses less than 10 s of a check, or of its counts" with scenarios {
 }
 
 test "a whole scrub ends a check that was under way" with scenarios {
-  with_store(() => {
+  with_store(sample, () => {
     make_checks_slow()
     expect run_command("a b serve").exit_code == 0 and percent_checked() < 100
     expect run_command("a b scrub").exit_code == 0 and is_checked()
@@ -380,7 +366,7 @@ test "a whole scrub ends a check that was under way" with scenarios {
 }
 
 test "a resync goes before a check" with scenarios {
-  with_store(() => {
+  with_store(sample, () => {
     serve_on_b_alone(List.filled_by(20, number => "put {number} away\n").join(""))
     set_disk_fault(:slow(500ms))
     server = start_command("a b serve")
@@ -390,17 +376,9 @@ test "a resync goes before a check" with scenarios {
   })
 }
 
-fn set_mode(path: Path, mode: Int) {
-  main_host().edit_disk(disk => {
-    with Fs, Disk, FileInfo, FileControl = edit disk {
-      file_details.chmod(path, mode) catch _ { panic("there's no such drive") }
-    }
-  })
-}
-
 test "a check waits while a drive is away or read-only, and writes nothing" with scenarios {
-  with_store(() => {
-    damage("a", 3, 4)
+  with_store(sample, () => {
+    damage("a", [3])
     was = (file("a"), file("b"))
     is_away = each(false, true)
     if is_away { remove_file("b") } else { set_mode("b", 0o444) }
@@ -414,7 +392,7 @@ test "a check waits while a drive is away or read-only, and writes nothing" with
 }
 
 test "a drive that leaves in the middle of a check is no cause for a question" with scenarios {
-  with_store(() => {
+  with_store(sample, () => {
     make_checks_slow()
     server = start_command("a b serve")
     wait(2s + 250ms * each(0..5))
@@ -473,7 +451,7 @@ test "the scrub request checks the drives, and the health request reports it" wi
 
 test "the scrub request is answered at once, and goes on with a check that's under way"
     with scenarios {
-  with_store(() => {
+  with_store(sample, () => {
     make_checks_slow()
     expect run_command("a b serve").exit_code == 0
     done = percent_checked()
@@ -490,7 +468,7 @@ test "the scrub request is answered at once, and goes on with a check that's und
 }
 
 test "the scrub request needs two drives that can be written" with scenarios {
-  with_store(() => {
+  with_store(sample, () => {
     is_away = each(false, true)
     if is_away { remove_file("b") } else { set_mode("b", 0o444) }
     edits = each("", "put 1 x\n")  // An edit drops a read-only drive.
@@ -506,7 +484,7 @@ test "the scrub request needs two drives that can be written" with scenarios {
 }
 
 test "a check that was asked for is finished at the end, if its drive is back" with scenarios {
-  with_store(() => {
+  with_store(sample, () => {
     make_checks_slow()
     server = start_command("a b serve --check-every 0")
     server.type_text("scrub\n")
@@ -524,10 +502,10 @@ test "a check that was asked for is finished at the end, if its drive is back" w
 }
 
 test "whatever fails during a check, no edit is undone and no question is asked" with scenarios {
-  with_store(() => {
+  with_store(sample, () => {
     expect run_command("a b put 3 old") == CommandResult {}
-    damage("a", 3, 4)
-    damage("b", 5, 6)
+    damage("a", [3])
+    damage("b", [5])
     served = simulate(() => run_command("a b serve", input: "scrub\nput 5 new\n"))
     power_loss()
     if is_checked() {
@@ -547,9 +525,9 @@ test "whatever fails during a check, no edit is undone and no question is asked"
 }
 
 test "damage that a lone drive found is mended once the other is back" with scenarios {
-  with_store(() => {
+  with_store(sample, () => {
     expect run_command("a b scrub").exit_code == 0
-    damage("a", 3, 4)
+    damage("a", [3])
     main_host().edit_disk(disk => { disk.denied = ["b"] })
     server = start_command("a b serve --check-every 0")
     server.type_text("get 3\n")

@@ -1,26 +1,11 @@
 // Edits that change nothing. These tests run the real main on a simulated machine.
-import file_details
 import server/scenarios {
-  CommandResult, kill, main_host, power_loss, read_file_bytes, remove_file, run_command,
-  start_command, wait, write_file,
+  CommandResult, kill, main_host, power_loss, remove_file, run_command, start_command, wait,
+  write_file,
 }
-import ./main
+import ./machine { Sample, cut_short, damage, file, set_mode, succeed, with_store }
 
-fn with_store(scene: fn()) {
-  scenarios.run(main.main, autostart: false, () => {
-    succeed("a b create --pages 100")
-    expect run_command("a b put 3 'gauze 120'") == CommandResult {}
-    scene()
-  })
-}
-
-fn succeed(command: Str) { expect run_command(command).exit_code == 0 }
-
-fn file(name: Str) -> List<u8> { read_file_bytes(name) else panic("there's no such drive") }
-
-fn damage(name: Str, number: Int) {
-  main_host().edit_disk(disk => disk.files[name][(3 + number) * 4096..(4 + number) * 4096].fill(0))
-}
+const sample = Sample { options: "--pages 100", gauze_page: 3 }
 
 // Counts the writes and syncs so far.
 fn changes() -> Int {
@@ -45,7 +30,7 @@ fn is_unchanged(way: Way, drives: Str, number: Int, text: Str) -> Bool {
 }
 
 test "the ticket's cases" with scenarios {
-  with_store(() => {
+  with_store(sample, () => {
     expect run_command("b a put 3", input: "gauze 120")
       == CommandResult { stderr: "mirror: page 3 is unchanged\n" }
     expect run_command("a b status").stdout == """
@@ -85,7 +70,7 @@ test "the ticket's cases" with scenarios {
 }
 
 test "an unchanged edit makes no write and no sync" with scenarios {
-  with_store(() => {
+  with_store(sample, () => {
     was = changes()
     way = each(Way.all)
     expect is_unchanged(way, "a b", 3, "gauze 120") and is_unchanged(way, "b a", 99, "")
@@ -96,7 +81,7 @@ test "an unchanged edit makes no write and no sync" with scenarios {
 type Chore = one_drive | drive_is_back | old_copy | marks_from_a_kill | cut_short
 
 test "an unchanged put command leaves a resync that's due as it was" with scenarios {
-  with_store(() => {
+  with_store(sample, () => {
     chore = each(Chore.all)
     match chore {
       :one_drive | :drive_is_back => succeed("a gone put 5 away")
@@ -110,7 +95,7 @@ test "an unchanged put command leaves a resync that's due as it was" with scenar
         wait(1s)
         kill()
       }
-      :cut_short => write_file("b", file("b")[..9 * 4096])
+      :cut_short => cut_short("b", 9 * 4096)
     }
 
     drives = if chore is :one_drive { "a gone" } else { each("a b", "b a") }
@@ -124,17 +109,17 @@ test "an unchanged put command leaves a resync that's due as it was" with scenar
 }
 
 test "the same contents are written if a copy is damaged or cut off" with scenarios {
-  with_store(() => {
+  with_store(sample, () => {
     name = each("a", "b")
-    if each(false, true) { damage(name, 3) } else { write_file(name, file(name)[..6 * 4096]) }
+    if each(false, true) { damage(name, [3]) } else { cut_short(name, 6 * 4096) }
     expect not is_unchanged(:command, "a b", 3, "gauze 120")
     expect run_command("{name} gone get 3").stdout == "gauze 120"
   })
 }
 
 test "the same contents are written if the page is in doubt" with scenarios {
-  with_store(() => {
-    for name in ["a", "b"] { damage(name, 3) }
+  with_store(sample, () => {
+    for name in ["a", "b"] { damage(name, [3]) }
     expect run_command("a b get 3 --salvage") == CommandResult {}
     expect not is_unchanged(each(Way.all), "a b", 3, "")
     expect run_command("a b get 3") == CommandResult {}
@@ -142,7 +127,7 @@ test "the same contents are written if the page is in doubt" with scenarios {
 }
 
 test "an edit is written if only one of the drives has it" with scenarios {
-  with_store(() => {
+  with_store(sample, () => {
     succeed("a gone put 3 'gauze 90'")
     text = each("gauze 90", "gauze 120")
     expect not is_unchanged(:command, each("a b", "b a"), 3, text)
@@ -151,7 +136,7 @@ test "an edit is written if only one of the drives has it" with scenarios {
 }
 
 test "an edit of a stale lone drive isn't lost for looking unchanged" with scenarios {
-  with_store(() => {
+  with_store(sample, () => {
     succeed("a gone put 3 'gauze 90'")
     expect not is_unchanged(each(Way.all), "b gone", 3, "gauze 120")
     expect run_command("a b get 3").exit_code == 3
@@ -161,7 +146,7 @@ test "an edit of a stale lone drive isn't lost for looking unchanged" with scena
 }
 
 test "once a lone drive says that it has been changed, it skips unchanged edits" with scenarios {
-  with_store(() => {
+  with_store(sample, () => {
     succeed("a gone put 3 'gauze 90'")
     was = file("a")
     way = each(Way.all)
@@ -170,17 +155,9 @@ test "once a lone drive says that it has been changed, it skips unchanged edits"
   })
 }
 
-fn make_read_only(path: Path) {
-  main_host().edit_disk(disk => {
-    with Fs, Disk, FileInfo, FileControl = edit disk {
-      file_details.chmod(path, 0o444) catch _ { panic("there's no such drive") }
-    }
-  })
-}
-
 test "a read-only drive that edits go on without doesn't make one a change" with scenarios {
-  with_store(() => {
-    make_read_only("b")
+  with_store(sample, () => {
+    set_mode("b", 0o444)
     way = each(Way.all)
     expect is_unchanged(way, "a b", 3, "gauze 120")
     expect not is_unchanged(way, "a b", 3, "gauze 90") and is_unchanged(way, "a b", 3, "gauze 90")
@@ -190,13 +167,13 @@ test "a read-only drive that edits go on without doesn't make one a change" with
 type Bar = read_only | cut_short | conflict
 
 test "an edit that's refused is refused even if it would change nothing" with scenarios {
-  with_store(() => {
+  with_store(sample, () => {
     succeed("a gone put 4 away")
     bar = each(Bar.all)
     match bar {
-      :read_only => make_read_only("a")
+      :read_only => set_mode("a", 0o444)
       :cut_short => {
-        write_file("a", file("a")[..90 * 4096])
+        cut_short("a", 90 * 4096)
         remove_file("b")
       }
       :conflict => succeed("b gone put 5 away")
@@ -211,7 +188,7 @@ test "an edit that's refused is refused even if it would change nothing" with sc
 }
 
 test "whatever fails, an edit that's tried again and succeeds outlasts a power cut" with scenarios {
-  with_store(() => {
+  with_store(sample, () => {
     drives = each("a b", "a gone")
     _ = simulate(() => run_command("{drives} put 3 'gauze 90'"))
     _ = is_unchanged(each(Way.all), drives, 3, "gauze 90")
