@@ -11,6 +11,12 @@ import ./pair
 import ./setup
 import ./store { Store }
 
+// A file's layout is spelled out again here, so that the tests notice if the program's changes.
+pub const block_size = 4096
+pub const spare_at = 2 * block_size
+
+pub fn offset_of(number: Int) -> Int { (3 + number) * block_size }
+
 pub shared type Recorder { pub events: List<Event> = [] }
 
 pub Recorder is Monitor {
@@ -57,21 +63,21 @@ pub fn logbook_of(path: Path) -> Logbook { pair.find([path], 0s).drives[0].logbo
 
 // Returns the file as the program wrote it before there were logbooks.
 pub fn without_logbook(take file: List<u8>) -> List<u8> {
-  for at in [0, 4096] {
+  for at in [0, block_size] {
     file[at + 78..at + 1024].fill(0)
-    file.store_le64(at, xxh.xxh64(file[at + 8..at + 4096]))
+    file.store_le64(at, xxh.xxh64(file[at + 8..at + block_size]))
   }
 
   file
 }
 
-pub fn data_pages(path: Path) -> List<u8> { io.read(path)[3 * 4096..] }
+pub fn data_pages(path: Path) -> List<u8> { io.read(path)[offset_of(0)..] }
 
 // Changes a byte of the page's contents, or wipes its whole block.
 pub fn damage(path: Path, number: Int, is_wiped: Bool = false) {
   file = io.open_to_write(path)
-  at = (3 + number) * 4096
-  if is_wiped { file.write_at(at, [u8(0); 4096]) } else { file.write_at(at + 4000, "?") }
+  at = offset_of(number)
+  if is_wiped { file.write_at(at, [u8(0); block_size]) } else { file.write_at(at + 4000, "?") }
   file.sync()
 }
 
@@ -80,4 +86,11 @@ pub fn read_as_recovered(drive: Drive, number: Int) -> Reading {
   var reading = drive.read(number)
   drive.allow_for_recovery(number, edit reading)
   reading
+}
+
+// A file that's shorter already stays so.
+pub fn cut_durably(path: Path, size: Int) {
+  file = io.open_to_write(path)
+  file.resize(min(file.size(), size))
+  file.sync()
 }

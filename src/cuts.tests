@@ -2,7 +2,7 @@
 // open. Nothing here scrubs, so the store has to keep track of each gap by itself.
 import io
 import system { FakeDisk }
-import ./bench { Recorder, Side, damage, open_both, open_only, put_and_close, text_of }
+import ./bench { Recorder, Side, damage, offset_of, open_both, open_only, put_and_close, text_of }
 import ./event { Monitor }
 import ./faults { Faults }
 import ./geometry { Geometry }
@@ -72,9 +72,7 @@ fn Model.note_unsure(edit self, number: Number) {
 }
 
 fn Model.cut(edit self, side: Side, from: Number) {
-  file = io.open_to_write(side.path())
-  file.resize(min(file.size(), (3 + from) * 4096 + (from % 2) * 576))
-  file.sync()
+  bench.cut_durably(side.path(), offset_of(from) + (from % 2) * 576)
   @cut_drives.add(side)
   for edit known in @pages[from..] {
     known.lose(side)
@@ -83,7 +81,7 @@ fn Model.cut(edit self, side: Side, from: Number) {
 }
 
 fn Model.damage(edit self, side: Side, number: Number) {
-  if io.read(side.path()).size < (4 + number) * 4096 { return }
+  if io.read(side.path()).size < offset_of(number + 1) { return }
 
   damage(side.path(), number, is_wiped: true)
   @pages[number].lose(side)
@@ -259,7 +257,7 @@ test "pages that a failed sync lost are made durable before an edit gets in the 
 test "an edit that repeats a refilled page is written if that page's sync failed" {
   bench.create()
   for number in [3, 0] { put_and_close(open_both(), number, "gauze 120") }
-  io.open_to_write("b").resize(5 * 4096)
+  io.open_to_write("b").resize(offset_of(2))
   io.sync("b")
   Disk.failing_changes = [9]  // This is the sync of the first pages.
   expect open_both().resync(1) fails Problem.needs_both_drives

@@ -1,7 +1,7 @@
 // Lasting faults in one drive or both, as in `with Disk = Faults { full: [:b] } { … }`.
 import io
 import system { OpenFile }
-import ./bench { Side }
+import ./bench { Side, block_size, offset_of }
 
 pub data Faults {
   full: List<Side> = [],               // No write succeeds.
@@ -25,7 +25,7 @@ fn is_on(file: OpenFile, side: Side) -> Bool {
 }
 
 fn is_among(places: [(Side, Int)], file: OpenFile, at: Int) -> Bool {
-  places.any(((side, number)) => at == (3 + number) * 4096 and is_on(file, side))
+  places.any(((side, number)) => at == offset_of(number) and is_on(file, side))
 }
 
 pub Faults is Disk {
@@ -46,7 +46,7 @@ pub Faults is Disk {
 
   fn read_at_yielding(edit self, f: OpenFile, at: Int, edit into: [u8]) -> Disk.read_at_yielding {
     for side in Side.all {
-      if is_on(f, side) { @pages_read.add((side, at / 4096 - 3)) }
+      if is_on(f, side) { @pages_read.add((side, (at - offset_of(0)) / block_size)) }
     }
 
     if is_among(@unreadable, f, at) { return :failed(:other) }

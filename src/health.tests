@@ -3,7 +3,7 @@ import server/scenarios {
   CommandResult, becomes_true, kill, move_clock, remove_file, run_command, set_disk_fault,
   start_command, wait, write_file,
 }
-import ./bench
+import ./bench { block_size, offset_of }
 import ./machine { Sample, cut_short, damage, file, set_mode, succeed, with_store }
 import ./main
 
@@ -238,10 +238,10 @@ test "a drive that lacks a page or an edit needs a resync, until it has had one"
         succeed("a b put 3 later")
         write_file(name, backup)
       }
-      :every_page => cut_short(name, each(4096, 3 * 4096))
-      :last_byte => cut_short(name, 23 * 4096 - 1)
+      :every_page => cut_short(name, each(block_size, offset_of(0)))
+      :last_byte => cut_short(name, offset_of(20) - 1)
       :grown_gap => {
-        cut_short(name, 5 * 4096)
+        cut_short(name, offset_of(2))
         set_disk_fault(:slow(100ms))  // So the put has no time to mend it.
         succeed("a b put 19 x")
         set_disk_fault(:ok)
@@ -265,7 +265,7 @@ test "a drive that lacks a page or an edit needs a resync, until it has had one"
 test "a short drive needs a resync even if it leads, is alone or is read-only" with scenarios {
   with_store(sample, () => {
     succeed("a gone put 0 away")
-    cut_short("a", 5 * 4096)
+    cut_short("a", offset_of(2))
     set_mode("a", 0o444)
     a_line = "a: 0 damaged pages mended, needs resync, read-only"
     b_line = "b: 0 damaged pages mended, needs resync"
@@ -295,7 +295,7 @@ test "while serve mends a drive, the request and the command both tell of it" wi
   with_store(sample, () => {
     succeed("a b scrub")
     if each(false, true) {
-      cut_short("b", 3 * 4096)
+      cut_short("b", offset_of(0))
     } else {
       for region in 0..10 { succeed("a gone put {2 * region} away") }
     }

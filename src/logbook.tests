@@ -1,6 +1,8 @@
 import io
 import system { FakeDisk }
-import ./bench { Recorder, Side, damage, logbook_of, open_both, open_only, put_and_close, text_of }
+import ./bench {
+  Recorder, Side, damage, logbook_of, offset_of, open_both, open_only, put_and_close, text_of,
+}
 import ./event { Monitor }
 import ./geometry { Geometry }
 import ./problem { Problem }
@@ -26,7 +28,7 @@ test "each drive counts its own mended pages, whichever command mends them" {
   scrub()
   expect counts() == (1, 2)
 
-  io.open_to_write("a").resize(7 * 4096)
+  io.open_to_write("a").resize(offset_of(4))
   _ = bench.resync_and_close(open_both())
   scrub()
   expect counts() == (4, 2)
@@ -43,7 +45,7 @@ test "a returning drive counts its damaged and cut-off copies, but not its stale
   bench.create()
   for number in [0, 2, 5] { put_and_close(open_only("a"), number, "away") }
   damage("b", 2)
-  io.open_to_write("b").resize(8 * 4096)
+  io.open_to_write("b").resize(offset_of(5))
   _ = bench.resync_and_close(open_both())
   expect counts() == (0, 3)
 }
@@ -71,7 +73,7 @@ test "a page that's mended from the spare block counts" {
 
 test "pages that are refilled twice count once" {
   bench.create()
-  io.open_to_write("b").resize(7 * 4096)
+  io.open_to_write("b").resize(offset_of(4))
   Disk.failing_changes = [each(0..10)]  // The last of these is the pages' sync.
   _ = open_both().resync(2) catch _ {}
   Disk.failing_changes = []
@@ -82,7 +84,7 @@ test "pages that are refilled twice count once" {
 test "a cut-off page that a get asks for counts once" {
   setup.create("a", "b", Geometry.usual(2))
   put_and_close(open_only("a"), 1, "x")
-  io.open_to_write("b").resize(12_288)
+  io.open_to_write("b").resize(offset_of(0))
   expect text_of(open_both(), 1) == "x" and counts() == (0, 2)
 }
 
@@ -100,7 +102,7 @@ test "the counts come to the pages that were lost, whatever mends them" (
 
   // What's cut off the leader in its marked region is put in doubt, and not mended.
   lost = if leader == short { min(7 - from, 5) } else { 7 - from }
-  io.open_to_write(short.path()).resize((3 + 7 - lost) * 4096)
+  io.open_to_write(short.path()).resize(offset_of(7 - lost))
   var opened = open_both()
   for job in jobs {
     match job {
@@ -119,7 +121,7 @@ test "a check that puts one page in doubt doesn't count the page before it twice
   bench.create()
   put_and_close(open_only("a"), 4, "away")
   damage("a", 5)
-  io.open_to_write("b").resize(7 * 4096)
+  io.open_to_write("b").resize(offset_of(4))
   var opened = open_both()
   opened.check(4, 6)
   _ = bench.resync_and_close(opened)

@@ -1,6 +1,7 @@
 // Helpers for the tests that run the real main on a simulated machine.
 import file_details
 import server/scenarios { CommandResult, main_host, read_file_bytes, run_command, write_file }
+import ./bench { offset_of }
 import ./main
 
 pub const same_disk = "mirror: both files are on the same disk, so one failure could take both. Is each drive mounted?\n"
@@ -24,12 +25,12 @@ pub fn succeed(command: Str) { expect run_command(command).exit_code == 0 }
 
 pub fn file(name: Str) -> List<u8> { read_file_bytes(name) else panic("there's no such drive") }
 
-pub fn are_pages_identical() -> Bool { file("a")[3 * 4096..] == file("b")[3 * 4096..] }
+pub fn are_pages_identical() -> Bool { file("a")[offset_of(0)..] == file("b")[offset_of(0)..] }
 
 // Wipes the pages' blocks. No program should have the file open.
 pub fn damage(name: Str, numbers: [Int]) {
   var contents = file(name)
-  for number in numbers { contents[(3 + number) * 4096..(4 + number) * 4096].fill(0) }
+  for number in numbers { contents[offset_of(number)..offset_of(number + 1)].fill(0) }
   write_file(name, contents)
 }
 

@@ -4,6 +4,7 @@ import server/scenarios {
   CommandResult, check_all_or_nothing, check_concurrent, main_host, power_loss, read_file_bytes,
   remove_file, run_command, set_disk_fault, start_command, wait, write_file,
 }
+import ./bench { offset_of }
 import ./machine {
   Sample, are_pages_identical, cut_short, damage, file, same_disk, set_mode, with_store,
 }
@@ -153,7 +154,7 @@ test "a scrub mends damage outside the marks, and reports what it can't" with sc
 
 test "a drive that has been cut short isn't called in step, and a resync mends it" with scenarios {
   with_store(sample, () => {
-    cut_short("b", 4 * 4096)
+    cut_short("b", offset_of(1))
     expect run_command("a b status") == CommandResult {
       stderr: same_disk,
       exit_code: 1,
@@ -180,7 +181,7 @@ test "whichever drive is cut short and wherever, a resync leaves two whole ones"
     // Either drive may lead, or neither. What's cut off is never in the region that's marked.
     away = each("a", "b", "neither")
     if away != "neither" { edit_without(away, ["0 meanwhile"]) }
-    cut_short(each("a", "b"), each(5 * 4096, 8 * 4096 + 100, 10 * 4096 - 1))
+    cut_short(each("a", "b"), each(offset_of(2), offset_of(5) + 100, offset_of(7) - 1))
     expect run_command("a b status").exit_code == 1
     expect run_command("a b {each("resync", "serve")}").exit_code == 0
     expect are_pages_identical() and run_command("a b status").exit_code == 0
@@ -193,7 +194,7 @@ test "a whole page of a short drive mends the other's damaged copy" with scenari
   with_store(sample, () => {
     expect run_command("a b put 2 'tape 3'") == CommandResult {}
     expect run_command("a b put 6 x") == CommandResult {}
-    cut_short("b", 6 * 4096 + 1696)  // This is in page 3, which shares a region with page 2.
+    cut_short("b", offset_of(3) + 1696)  // This is in page 3, which shares a region with page 2.
     damage("a", [2])
     expect run_command("a b get 2").stdout == "tape 3"
     expect run_command("a gone get 2").stdout == "tape 3"
@@ -204,7 +205,7 @@ test "an edit past the end of a short drive that leads doesn't hide its gap" wit
   with_store(sample, () => {
     expect run_command("a b put 4 'saline 4'") == CommandResult {}
     edit_without("a", ["1 x"])
-    cut_short("b", 5 * 4096 + 576)
+    cut_short("b", offset_of(2) + 576)
     expect run_command("a b put 6 x").exit_code == 0
     expect run_command("a b resync").exit_code == 0 and run_command("a b status").exit_code == 0
     expect run_command("b gone get 4").stdout == "saline 4"
@@ -213,7 +214,7 @@ test "an edit past the end of a short drive that leads doesn't hide its gap" wit
 
 test "a short drive that's alone can be read, and edited once it has a partner" with scenarios {
   with_store(sample, () => {
-    cut_short("b", 9 * 4096)
+    cut_short("b", offset_of(6))
     remove_file("a")
     was = read_file_bytes("b")
     refused = run_command("a b put 1 x")

@@ -3,7 +3,7 @@
 import file_details
 import io
 import system { FakeDisk }
-import ./bench { Recorder, Side, damage, data_pages, open_both, open_only }
+import ./bench { Recorder, Side, damage, data_pages, offset_of, open_both, open_only, spare_at }
 import ./event { Monitor }
 import ./pair
 import ./problem { Problem }
@@ -47,7 +47,7 @@ fn play(steps: [Step]) -> Bool {
         Disk.restart(turn)
       }
       :damage(side, number) => damage(side.path(), number)
-      :cut(side, from) => io.open_to_write(side.path()).resize((3 + from) * 4096)
+      :cut(side, from) => io.open_to_write(side.path()).resize(offset_of(from))
     }
   }
 
@@ -119,7 +119,7 @@ test "read-only drives show what copies of them would, and save an edit or refus
   }
 
   // A drive that works may have recorded the damage, and nothing else.
-  expect Fs.files["a"] == was["a"] and Fs.files["b"][2 * 4096..] == was["b"][2 * 4096..]
+  expect Fs.files["a"] == was["a"] and Fs.files["b"][spare_at..] == was["b"][spare_at..]
   expect bench.header_of("b") == header
 }
 

@@ -3,7 +3,7 @@
 // which edits each drive has been given.
 import io
 import system { FakeDisk }
-import ./bench { Recorder, Side, damage, data_pages, header_of, open_both, open_only }
+import ./bench { Recorder, Side, damage, data_pages, header_of, offset_of, open_both, open_only }
 import ./check { Checker }
 import ./event { Monitor }
 import ./health
@@ -372,9 +372,7 @@ fn Model.take_step(edit self, step: Step) {
       @known(side).damaged.add(number)
     }
     :cut_short(side, from) => if is_there(side) {
-      file = io.open_to_write(side.path())
-      file.resize(min(file.size(), (3 + from) * 4096))
-      file.sync()
+      bench.cut_durably(side.path(), offset_of(from))
       @known(side).may_be_short = true
       for number in from..7 { @known(side).damaged.add(number) }
 

@@ -2,6 +2,7 @@ import server/scenarios {
   CommandResult, becomes_true, day, kill, main_host, move_clock, power_loss, remove_file,
   run_command, set_disk_fault, start_command, wait, write_file,
 }
+import ./bench { block_size, offset_of, spare_at }
 import ./machine { Sample, are_pages_identical, damage, file, set_mode, with_store }
 import ./main
 
@@ -56,7 +57,7 @@ test "a page that's in doubt is refused until it's written again" with scenarios
     expect run_command("a b put 1 'gauze 120'") == CommandResult {}
     serve_on_b_alone("put 1 gauze 90\n")
     var damaged = file("b")
-    damaged[2 * 4096..5 * 4096].fill(0)  // The spare block goes too.
+    damaged[spare_at..offset_of(2)].fill(0)  // The spare block goes too.
     write_file("b", damaged)
     expect run_command("a b serve", input: "get 1\nput 1 gauze 80\nget 1\n").stdout.lines() == [
       "error the latest contents of page 1 were lost, so it has to be written again",
@@ -131,7 +132,7 @@ test "a file that's cut short while the session has it is mended" with scenarios
     server.type_text("put 10 saline 4\n")
     wait(1s)
     short = each("a", "b")
-    cut_in_place(short, each(0, 5 * 4096))
+    cut_in_place(short, each(0, offset_of(2)))
     server.type_text("status\nput 19 x\n")
     wait(1s)
     server.close_input()
@@ -149,7 +150,7 @@ test "a file that's cut at any moment of a resync is whole once one succeeds" wi
     set_disk_fault(:slow(100ms))
     resyncing = start_command("a b resync")
     wait(50ms + 100ms * each(0..40))
-    cut_in_place("a", 5 * 4096)
+    cut_in_place("a", offset_of(2))
     _ = resyncing.wait_for_exit(5m)
     set_disk_fault(:ok)
     expect run_command("a b resync").exit_code == 0 and are_pages_identical()
@@ -214,7 +215,7 @@ test "beside a session, replace succeeds just when the new drive gets filled" wi
     if each(false, true) { set_disk_fault(:slow(200ms)) }
     name = each(dead, "c")
     exit_code = start_command("{name} {survivor} replace").wait_for_exit(5m)
-    is_filled = becomes_true(2m, () => file(name)[3 * 4096..] == file(survivor)[3 * 4096..])
+    is_filled = becomes_true(2m, () => file(name)[offset_of(0)..] == file(survivor)[offset_of(0)..])
     expect is_filled == (name == dead) and exit_code == if is_filled { 0 } else { 1 }
   })
 }
@@ -350,7 +351,7 @@ test "a kill loses less than 10 s of a check, or of its counts" with scenarios {
     wait(each(13s, 16s, 19s))
     kill()
     mended =
-      List.filled_by(20, at => (3 + at) * 4096).count(at => file("b")[at..at + 8] != [u8(0); 8])
+      List.filled_by(20, at => offset_of(at)).count(at => file("b")[at..at + 8] != [u8(0); 8])
     saved = percent_checked() / 5
     expect mended - 10 < saved <= mended and saved > 0
     expect health().contains("b: {saved} damaged pages")
@@ -509,13 +510,13 @@ test "whatever fails during a check, no edit is undone and no question is asked"
     served = simulate(() => run_command("a b serve", input: "scrub\nput 5 new\n"))
     power_loss()
     if is_checked() {
-      expect file("a")[6 * 4096..7 * 4096] == file("b")[6 * 4096..7 * 4096]
+      expect file("a")[offset_of(3)..offset_of(4)] == file("b")[offset_of(3)..offset_of(4)]
     }
 
     // If b, left alone, marked its damaged page and never wrote it, a's copy looks stale (rule 3).
     is_lost = run_command("b gone status").stdout.contains("changed by itself")
       and not file("b").contains("new\0\0\0\0\0")
-      and file("b")[8 * 4096..9 * 4096] == [u8(0); 4096]
+      and file("b")[offset_of(5)..offset_of(6)] == [u8(0); block_size]
     expect run_command("a b scrub").exit_code == (if is_lost { 1 } else { 0 })
       and are_pages_identical()
     expect health().ends_with(if is_lost { "doubt: 5\n" } else { "doubt: none\n" })

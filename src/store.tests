@@ -1,7 +1,7 @@
 import file_details
 import system { FakeDisk }
 import ./bench {
-  Recorder, damage, data_pages, header_of, open_both, open_only, put_and_close, text_of,
+  Recorder, damage, data_pages, header_of, offset_of, open_both, open_only, put_and_close, text_of,
 }
 import ./setup
 
@@ -381,7 +381,7 @@ test "a drive that's replaced beside a busy store is taken in with no question" 
 test "an edit past the end of a drive that was cut short doesn't hide the gap" {
   bench.create()
   put_and_close(open_both(), 2, "tape 3")
-  io.open_to_write(each("a", "b")).resize(4 * 4096)
+  io.open_to_write(each("a", "b")).resize(offset_of(1))
   put_and_close(open_both(), 6, "gauze 120")
   _ = bench.resync_and_close(open_both())
   expect is_healthy() and text_of(open_both(), 2) == "tape 3"
@@ -391,7 +391,7 @@ test "a drive that was cut short doesn't get to lead while it's being mended" {
   bench.create()
   put_and_close(open_both(), 4, "tape 3")
   short: Path = each("a", "b")
-  io.open_to_write(short).resize(5 * 4096)
+  io.open_to_write(short).resize(offset_of(2))
   put_and_close(open_both(), 0, "one")
   expect put_and_close(open_only(short), 0, "two") fails Problem.cut_short(_)
   expect text_of(open_both(), 4) == "tape 3"
@@ -399,7 +399,7 @@ test "a drive that was cut short doesn't get to lead while it's being mended" {
 
 test "a drive that was cut short is trusted again once it's mended" {
   bench.create()
-  io.open_to_write("a").resize(5 * 4096)
+  io.open_to_write("a").resize(offset_of(2))
   var store = open_both()
   for region in store.regions_left().keys() { _ = store.resync(region) }
   io.rename("b", "unplugged")
@@ -413,7 +413,7 @@ test "a leader that's cut in the middle of a job doesn't mark what it has lost" 
   put_and_close(open_both(), 4, "tape 3")
   put_and_close(open_only("a"), 0, "one")
   var store = open_both()
-  io.open_to_write("a").resize(5 * 4096)
+  io.open_to_write("a").resize(offset_of(2))
   expect store.settle(4) fails DriveFailure { at: 0, .. }
   _ = take store
   expect text_of(open_both(), 4) == "tape 3"
@@ -424,9 +424,9 @@ test "a page that lost only its padding on both drives is still good" {
   put_and_close(open_both(), 6, "tape 3")
   put_and_close(open_both(), 0, "one")
   if each(false, true) { put_and_close(open_only("a"), 6, "tape 3") }
-  for side in bench.Side.all { io.open_to_write(side.path()).resize(9 * 4096 + 100) }
+  for side in bench.Side.all { io.open_to_write(side.path()).resize(offset_of(6) + 100) }
   _ = bench.resync_and_close(open_both())
-  expect is_healthy() and io.read("a").size == 10 * 4096 and text_of(open_both(), 6) == "tape 3"
+  expect is_healthy() and io.read("a").size == offset_of(7) and text_of(open_both(), 6) == "tape 3"
 }
 
 type Job = put | get | mend | resync | sweep

@@ -3,6 +3,7 @@ import server/scenarios {
   CommandResult, kill, main_host, power_loss, remove_file, run_command, start_command, wait,
   write_file,
 }
+import ./bench { offset_of }
 import ./machine { Sample, cut_short, damage, file, set_mode, succeed, with_store }
 
 const sample = Sample { options: "--pages 100", gauze_page: 3 }
@@ -95,7 +96,7 @@ test "an unchanged put command leaves a resync that's due as it was" with scenar
         wait(1s)
         kill()
       }
-      :cut_short => cut_short("b", 9 * 4096)
+      :cut_short => cut_short("b", offset_of(6))
     }
 
     drives = if chore is :one_drive { "a gone" } else { each("a b", "b a") }
@@ -111,7 +112,7 @@ test "an unchanged put command leaves a resync that's due as it was" with scenar
 test "the same contents are written if a copy is damaged or cut off" with scenarios {
   with_store(sample, () => {
     name = each("a", "b")
-    if each(false, true) { damage(name, [3]) } else { cut_short(name, 6 * 4096) }
+    if each(false, true) { damage(name, [3]) } else { cut_short(name, offset_of(3)) }
     expect not is_unchanged(:command, "a b", 3, "gauze 120")
     expect run_command("{name} gone get 3").stdout == "gauze 120"
   })
@@ -173,7 +174,7 @@ test "an edit that's refused is refused even if it would change nothing" with sc
     match bar {
       :read_only => set_mode("a", 0o444)
       :cut_short => {
-        cut_short("a", 90 * 4096)
+        cut_short("a", offset_of(87))
         remove_file("b")
       }
       :conflict => succeed("b gone put 5 away")

@@ -1,8 +1,7 @@
 // Ends generated histories with an edit that often repeats an earlier one. Whatever it's called, it
 // has to be as safe as any saved edit.
-import io
 import system { FakeDisk }
-import ./bench { Recorder, Side, damage, data_pages, open_both, open_only, text_of }
+import ./bench { Recorder, Side, damage, data_pages, offset_of, open_both, open_only, text_of }
 import ./event { Monitor }
 import ./problem { Problem }
 import ./resync
@@ -61,9 +60,7 @@ fn take_step(step: Step) {
     :resync(mishap) => suffer(mishap, () => resync.run(["a", "b"], :regions_left))
     :damage(side, number) => damage(side.path(), number, is_wiped: true)
     :cut(side, from) => {
-      file = io.open_to_write(side.path())
-      file.resize(min(file.size(), (3 + from) * 4096))
-      file.sync()
+      bench.cut_durably(side.path(), offset_of(from))
       Disk.false_sync_failures = 1000  // As in separations.tests.
     }
   }
