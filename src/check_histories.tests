@@ -7,6 +7,7 @@ import ./bench { Recorder, Side, damage, open_both, open_only }
 import ./check { Checker }
 import ./event { Monitor }
 import ./health
+import ./mishaps { Mishap, UsualMishap }
 import ./pair
 import ./problem { Problem }
 import ./resync
@@ -19,14 +20,12 @@ type Number = Int where 0 <= it < 7
 type Count = Int where 1 <= it <= 4
 type Job = check(steps: Count) | put(Number) | sweep | lose_b | take_back
 type Jobs = List<Job> where it.size <= 4
-type Delay = Int where 0 <= it < 40  // how many writes and syncs succeed first
-type Ending = closed | killed | power_cut(Delay, luck: u8) | disk_error(Delay)
 
 // Only b is ever away, replaced or put back, so nothing but a check could cause a question.
 type Step =
   | damage(Side, Number)
-  | serve(Jobs, Ending)
-  | scrub(Ending)
+  | serve(Jobs, UsualMishap)
+  | scrub(UsualMishap)
   | edit_alone(Number)
   | replace
   | back_up
@@ -73,16 +72,11 @@ fn Model.do_job(edit self, edit opened: Store, job: Job) {
   }
 }
 
-fn suffer(ending: Ending, work: fn() fails Problem) {
-  if ending is :power_cut(delay, _) { Disk.power_loss_after = delay }
-  if ending is :disk_error(delay) { Disk.failing_changes = [delay] }
-  work() catch problem {
+fn suffer(mishap: Mishap, work: fn() fails Problem) {
+  mishap.befall(() => work() catch problem {
     expect problem is not :conflict
-    expect problem is :pages_in_doubt(_) or ending is :power_cut(_, _) | :disk_error(_)
-  }
-
-  (Disk.power_loss_after, Disk.failing_changes, Fs.denied) = (-1, [], [])
-  if ending is :power_cut(_, luck) { Disk.restart(luck) }
+    expect problem is :pages_in_doubt(_) or mishap is :power_cut(_, _) | :disk_error(_)
+  })
 }
 
 fn resync_fully() { _ = bench.resync_and_close(open_both()) }
@@ -100,12 +94,12 @@ fn Model.take_step(edit self, step: Step) {
       damage(side.path(), number, is_wiped: true)
       @damaged_on[(side, number)] = @today
     }
-    :serve(jobs, ending) => suffer(ending, () => {
+    :serve(jobs, mishap) => suffer(mishap, () => {
       var opened = open_both()
       for job in jobs { @do_job(edit opened, job) }
-      if ending is not :killed { opened.close() }
+      if mishap is not :left_open { opened.close() }
     })
-    :scrub(ending) => suffer(ending, () => resync.run(["a", "b"], :every_region))
+    :scrub(mishap) => suffer(mishap, () => resync.run(["a", "b"], :every_region))
     :edit_alone(number) => {
       let_a_catch_up()
       bench.put_and_close(open_only("a"), number, @new_text())
@@ -146,7 +140,7 @@ fn Model.check_report(self) {
 fn play(steps: [Step]) {
   bench.create()
   var model = Model {}
-  for step in steps + [Step.serve([:check(4), :check(4)], :closed)] {
+  for step in steps + [Step.serve([:check(4), :check(4)], :nothing)] {
     _ = tasks.sleep(24h + 1m)
     model.today += 1
     model.take_step(step)
@@ -163,15 +157,15 @@ test "a check that's shown as finished has read every page of today's drives" (s
 test "that's so wherever a check is interrupted, and whatever then happens to a drive" {
   opening = [
     Step.back_up,
-    :serve([:put(0)], :closed),
+    :serve([:put(0)], :nothing),
     :damage(:b, 1),
     :damage(:a, 6),
-    :serve([:check(2)], :closed),
+    :serve([:check(2)], :nothing),
   ]
   delay = each(0..30)
-  ending = each(Ending.power_cut(delay, u8(delay)), Ending.disk_error(delay))
+  mishap = each(Mishap.power_cut(delay, u8(delay)), Mishap.disk_error(delay))
   play(
     opening
-      + [Step.serve([:check(2)], ending), each(Step.replace, Step.restore, Step.edit_alone(3))]
+      + [Step.serve([:check(2)], mishap), each(Step.replace, Step.restore, Step.edit_alone(3))]
   )
 }

@@ -6,6 +6,7 @@ import ./bench { Recorder, Side, damage, offset_of, open_both, open_only, put_an
 import ./event { Monitor }
 import ./faults { Faults }
 import ./geometry { Geometry }
+import ./mishaps { Mishap }
 import ./pair
 import ./problem { Problem }
 import ./resync
@@ -18,15 +19,14 @@ with Fs, Disk, FileInfo, FileControl = FakeDisk.new(), Monitor = Recorder {}
 type Number = Int where 0 <= it < 7
 type Job = put(Number) | get(Number) | resync_region_of(Number) | cut(Side, from: Number)
 type Jobs = List<Job> where it.size <= 3
-type Delay = Int where 0 <= it < 40  // how many writes and syncs succeed first
-type Ending = closed | killed | power_cut(Delay, luck: u8)
+type RunMishap = Mishap where it is :nothing | :left_open | :power_cut(_, _)
 
 type Step =
   | cut(Side, from: Number)
   | damage(Side, Number)
   | edit_alone(Side, Number)
   | get_alone(Side, Number)
-  | run(Jobs, Ending)
+  | run(Jobs, RunMishap)
   | resync
 
 type Steps = List<Step> where it.size <= 8
@@ -134,8 +134,8 @@ fn Model.get(self, edit opened: Store, number: Number) {
   expect @pages[number].possible.has(contents.utf8_lossy())
 }
 
-fn Model.do_job(edit self, edit opened: Store, job: Job, ending: Ending) {
-  if ending is not :closed and job is :put(number) | :get(number) | :resync_region_of(number) {
+fn Model.do_job(edit self, edit opened: Store, job: Job, mishap: Mishap) {
+  if mishap is not :nothing and job is :put(number) | :get(number) | :resync_region_of(number) {
     @note_unsure(number)
   }
 
@@ -147,18 +147,16 @@ fn Model.do_job(edit self, edit opened: Store, job: Job, ending: Ending) {
   }
 }
 
-fn Model.run(edit self, jobs: [Job], ending: Ending) {
-  if ending is :power_cut(delay, _) { Disk.power_loss_after = delay }
-  {
-    var opened = open_both()
-    for job in jobs { @do_job(edit opened, job, ending) }
-    if ending is not :killed { opened.close() }
-  } catch _ {
-    expect ending is :power_cut(_, _)
-  }
-
-  Disk.power_loss_after = -1
-  if ending is :power_cut(_, luck) { Disk.restart(luck) }
+fn Model.run(edit self, jobs: [Job], mishap: Mishap) {
+  mishap.befall(() => {
+    {
+      var opened = open_both()
+      for job in jobs { @do_job(edit opened, job, mishap) }
+      if mishap is not :left_open { opened.close() }
+    } catch _ {
+      expect mishap is :power_cut(_, _)
+    }
+  })
 }
 
 fn Model.resync(edit self) {
@@ -181,14 +179,14 @@ fn play(steps: [Step]) {
   bench.create()
   Disk.garbles_torn_writes = true
   var model = Model {}
-  model.run(List.filled_by(7, number => Job.put(number)), :closed)
+  model.run(List.filled_by(7, number => Job.put(number)), :nothing)
   for step in steps + [Step.resync] {
     match step {
       :cut(side, from) => model.cut(side, from)
       :damage(side, number) => model.damage(side, number)
       :edit_alone(side, number) => model.edit_alone(side, number)
       :get_alone(side, number) => model.get_alone(side, number)
-      :run(jobs, ending) => model.run(jobs, ending)
+      :run(jobs, mishap) => model.run(jobs, mishap)
       :resync => model.resync()
     }
 
@@ -199,7 +197,7 @@ fn play(steps: [Step]) {
     }
   }
 
-  model.run(List.filled_by(7, number => Job.get(number)), :closed)
+  model.run(List.filled_by(7, number => Job.get(number)), :nothing)
 }
 
 test "a cut costs no page that can be trusted, and drives in step lack none" (steps: Steps) {
@@ -227,7 +225,7 @@ fn durable_pages(side: Side) -> List<u8> {
 test "whichever write or sync fails in mending a gap, a resync succeeds only once it's durable" {
   bench.create()
   var model = Model {}
-  model.run(List.filled_by(7, number => Job.put(number)), :closed)
+  model.run(List.filled_by(7, number => Job.put(number)), :nothing)
   if each(false, true) { model.edit_alone(:a, 4) }
   model.cut(:b, each(2, 3))
   Disk.failing_changes = [each(0..50)] + each([], [4], [9])
@@ -243,13 +241,13 @@ test "whichever write or sync fails in mending a gap, a resync succeeds only onc
 test "pages that a failed sync lost are made durable before an edit gets in the way" {
   bench.create()
   var model = Model {}
-  model.run(List.filled_by(7, number => Job.put(number)), :closed)
+  model.run(List.filled_by(7, number => Job.put(number)), :nothing)
   model.cut(:b, 2)
   Disk.failing_changes = [9]  // This is the sync of the first pages.
   expect open_both().resync(1) fails Problem.needs_both_drives
   expect has_page(:b, 3)
 
-  model.run([each(:put(6), :get(6))], :closed)
+  model.run([each(:put(6), :get(6))], :nothing)
   model.resync()
   expect durable_pages(:b) == durable_pages(:a)
 }
@@ -272,7 +270,7 @@ test "writing a refill again never costs an edit that's further on" {
   bench.create()
   var model = Model {}
   model.cut(:b, 1)
-  model.run([:put(5)], :closed)
+  model.run([:put(5)], :nothing)
   Disk.failing_changes = [each(0..6)]
   expect open_both().resync(1) fails Problem.needs_both_drives
 
@@ -303,36 +301,15 @@ test "a get that fails after an interrupted mending leaves the only good copies"
 // What befalls a while b's mending is unfinished.
 type Setback = nothing | damage(Number) | death | replacement
 
-type Stop =
-  | kill(Delay)
-  | disk_error(Delay)
-  | power_cut(Delay, luck: u8)
-  | full_disk(Side)
-  | read_error(Side, Number)
-
-fn Stop.befall(self, work: fn() fails Problem) {
-  if self is :disk_error(delay) { Disk.failing_changes = [delay] }
-  if self is :power_cut(delay, _) { Disk.power_loss_after = delay }
-  work() catch _ {}
-  (Disk.power_loss_after, Disk.failing_changes) = (-1, [])
-  if self is :power_cut(_, luck) { Disk.restart(luck) }
-}
-
-fn Stop.faults(self) -> Faults {
-  match self {
-    :kill(delay) => Faults { killed_after: delay }
-    :full_disk(side) => Faults { full: [side] }
-    :read_error(side, number) => Faults { unreadable: [(side, number)] }
-    :disk_error(_) | :power_cut(_, _) => Faults {}
-  }
-}
+type LaterMishap = Mishap
+  where it is :kill(_) | :disk_error(_) | :power_cut(_, _) | :full(_) | :unreadable(_, _)
 
 // Cuts b, and kills the resync once that has given it page 5 back.
 fn interrupt_mending(lone_edit: (Side, Number)?, setback: Setback) {
   bench.create()
   Disk.garbles_torn_writes = true
   var model = Model {}
-  model.run(List.filled_by(7, number => Job.put(number)), :closed)
+  model.run(List.filled_by(7, number => Job.put(number)), :nothing)
   if lone_edit is some((side, number)) { model.edit_alone(side, number) }
   model.cut(:b, 2)
   with Disk = Faults { killed_after_writing: [(:b, 5)] } {
@@ -375,9 +352,9 @@ fn pages_shown() -> Set<Text> {
   shown
 }
 
-fn expect_no_loss(stop: Stop, goes_on: Bool) {
+fn expect_no_loss(mishap: Mishap, goes_on: Bool) {
   (copies, shown) = (good_copies(), pages_shown())
-  stop.befall(() => with Disk = stop.faults() {
+  mishap.interrupt(() => with Disk = mishap.faults() {
     var opened = open_both()
     if goes_on { resync.lend_a_hand(edit opened) }
   })
@@ -389,11 +366,11 @@ fn expect_no_loss(stop: Stop, goes_on: Bool) {
 test "whatever fails, opening the store costs no good copy, and going on costs no page" (
   lone_edit: (Side, Number)?,
   setback: Setback,
-  stop: Stop,
+  mishap: LaterMishap,
   goes_on: Bool,
 ) {
   interrupt_mending(lone_edit, setback)
-  expect_no_loss(stop, goes_on)
+  expect_no_loss(mishap, goes_on)
 }
 
 test "that's so wherever the next run is stopped" {
@@ -406,10 +383,10 @@ test "an only copy outlasts a failure as it's written again, and a power cut at 
   interrupt_mending(none, :replacement)
   shown = pages_shown()
   var opened = open_both()
-  stop = each(Stop.kill(each(0..5)), Stop.disk_error(each(0..5)))
-  stop.befall(() => with Disk = stop.faults() { _ = opened.resync(0) })
+  mishap = each(Mishap.kill(each(0..5)), Mishap.disk_error(each(0..5)))
+  mishap.interrupt(() => with Disk = mishap.faults() { _ = opened.resync(0) })
   _ = take opened
-  Stop.power_cut(each(0..4), u8(each(0..8))).befall(() => { _ = open_both() })
+  Mishap.power_cut(each(0..4), u8(each(0..8))).interrupt(() => { _ = open_both() })
   expect pages_shown().has_all(shown)
 }
 
@@ -424,7 +401,7 @@ test "so does one that gives a read error, after an edit was killed before its f
   }
 
   _ = take opened
-  Stop.power_cut(each(1..3), u8(each(0..60))).befall(() => {
+  Mishap.power_cut(each(1..3), u8(each(0..60))).interrupt(() => {
     with Disk = Faults { unreadable: [(:a, 1)] } { _ = open_only("a") }
   })
 

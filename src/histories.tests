@@ -3,6 +3,7 @@
 import system { FakeDisk }
 import ./bench { Recorder, Side, damage, data_pages, open_both, open_only, put_and_close, text_of }
 import ./event { Monitor }
+import ./mishaps { Mishap, UsualMishap }
 import ./problem { Problem }
 import ./store { Store }
 
@@ -44,12 +45,10 @@ test "the store asks just when both drives were changed while apart" (moves: Lis
 }
 
 type Job = put(Number) | get(Number) | resync_one_region | sweep
-type Delay = Int where 0 <= it < 40  // how many writes and syncs succeed first
-type Mishap = nothing | left_open | power_cut(Delay, luck: u8) | disk_error(Delay)
 type Jobs = List<Job> where it.size <= 4
 
 type Step =
-  | run(has_both: Bool, Jobs, Mishap)
+  | run(has_both: Bool, Jobs, UsualMishap)
   | damage(Side, Number, is_wiped: Bool)
   | resync_fully(then_trust: Side)
 
@@ -88,22 +87,20 @@ fn Model.do_job(edit self, edit opened: Store, job: Job) {
 
 fn Model.run(edit self, has_both: Bool, jobs: [Job], mishap: Mishap) {
   Monitor.events = []
-  if mishap is :power_cut(delay, _) { Disk.power_loss_after = delay }
-  if mishap is :disk_error(delay) { Disk.failing_changes = [delay] }
-  {
-    var opened = if has_both { open_both() } else { open_only(@trusted.path()) }
-    for job in jobs { @do_job(edit opened, job) }
-    if mishap is not :left_open { opened.close() }
-  } catch problem {
-    expect problem is not :conflict
-    expect mishap is :power_cut(_, _) | :disk_error(_)
-      or (problem is :in_doubt(number) | :no_good_copy(number) and @damaged.has(number))
-  }
+  mishap.befall(() => {
+    {
+      var opened = if has_both { open_both() } else { open_only(@trusted.path()) }
+      for job in jobs { @do_job(edit opened, job) }
+      if mishap is not :left_open { opened.close() }
+    } catch problem {
+      expect problem is not :conflict
+      expect mishap is :power_cut(_, _) | :disk_error(_)
+        or (problem is :in_doubt(number) | :no_good_copy(number) and @damaged.has(number))
+    }
+  })
 
-  (Disk.power_loss_after, Disk.failing_changes) = (-1, [])
-  if mishap is :power_cut(_, luck) {
-    Disk.restart(luck)
-  } else if Monitor.events.any(event => event is :dropped(error) and error.path == @trusted.name) {
+  if mishap is not :power_cut(_, _)
+      and Monitor.events.any(event => event is :dropped(error) and error.path == @trusted.name) {
     @trusted = @trusted.other()
   }
 }
@@ -118,6 +115,15 @@ fn Model.check_each_drive(self) {
       @possible[number].has(page.contents.utf8_lossy())
     }
   }
+}
+
+test "a mishap reaches this test's disk, and ends with its work" {
+  bench.create()
+  each(Mishap.power_cut(1, 0), Mishap.disk_error(1)).befall(() => {
+    expect put_and_close(open_only("a"), 0, "gauze") fails Problem.last_drive_failed(_)
+  })
+
+  expect put_and_close(open_only("a"), 0, "gauze") succeeds
 }
 
 test "no saved edit is lost and no wrong page is shown, whatever happens" (steps: Steps) {

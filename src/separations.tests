@@ -7,6 +7,7 @@ import ./bench { Recorder, Side, damage, data_pages, header_of, offset_of, open_
 import ./check { Checker }
 import ./event { Monitor }
 import ./health
+import ./mishaps { Mishap }
 import ./pair
 import ./problem { Problem }
 import ./setup
@@ -27,19 +28,14 @@ type Job =
   | take_back
 
 type Jobs = List<Job> where it.size <= 4
-type Delay = Int where 0 <= it < 40  // how many writes and syncs succeed first
 
-type Mishap =
-  | nothing
-  | left_open
-  | power_cut(Delay, luck: u8)
-  | disk_error(Delay)
-  | two_disk_errors(Delay, Delay)
+type RunMishap = Mishap
+  where it is :nothing | :left_open | :power_cut(_, _) | :disk_error(_) | :two_disk_errors(_, _)
 
 type Step =
-  | run(named_first: Side, is_alone: Bool, Jobs, Mishap)
-  | keep(Side, is_alone: Bool, Mishap)
-  | replace(Side, Mishap)
+  | run(named_first: Side, is_alone: Bool, Jobs, RunMishap)
+  | keep(Side, is_alone: Bool, RunMishap)
+  | replace(Side, RunMishap)
   | back_up(Side)
   | restore(Side)
   | damage(Side, Number, is_wiped: Bool)
@@ -335,20 +331,10 @@ fn Model.begin_command(edit self) {
 fn Model.suffer(edit self, away: Side?, mishap: Mishap, work: fn(edit Model) fails Problem) {
   @begin_command()
   if away is some(side) { Fs.denied = [side.name] }
-  match mishap {
-    :power_cut(delay, _) => Disk.power_loss_after = delay
-    :disk_error(delay) => Disk.failing_changes = [delay]
-    :two_disk_errors(first, second) => Disk.failing_changes = [first, second]
-    :nothing | :left_open => {}
-  }
-
-  work(edit self) catch problem {
+  mishap.befall(() => work(edit self) catch problem {
     @listen()
     expect @may_refuse(problem, mishap)
-  }
-
-  (Disk.power_loss_after, Disk.failing_changes, Fs.denied) = (-1, [], [])
-  if mishap is :power_cut(_, luck) { Disk.restart(luck) }
+  })
 }
 
 fn Model.take_step(edit self, step: Step) {

@@ -3,6 +3,7 @@
 import system { FakeDisk }
 import ./bench { Recorder, Side, damage, data_pages, offset_of, open_both, open_only, text_of }
 import ./event { Monitor }
+import ./mishaps { Mishap, UsualMishap }
 import ./problem { Problem }
 import ./resync
 import ./store { Outcome, Store }
@@ -12,7 +13,6 @@ with Fs, Disk, FileInfo, FileControl = FakeDisk.new(), Monitor = Recorder {}
 
 // There are few pages and texts, so that edits often meet.
 type Number = Int where 1 <= it <= 2
-type Delay = Int where 0 <= it < 30  // how many writes and syncs succeed first
 
 table Wording | text: Str {
   empty       | ""
@@ -22,9 +22,11 @@ table Wording | text: Str {
 
 data Edit { alone: Side?, number: Number, wording: Wording, is_command: Bool }
 
-type Mishap = nothing | left_open | power_cut(Delay, luck: u8) | disk_error(Delay)
-
-type Step = edit(Edit, Mishap) | resync(Mishap) | damage(Side, Number) | cut(Side, from: Number)
+type Step =
+  | edit(Edit, UsualMishap)
+  | resync(UsualMishap)
+  | damage(Side, Number)
+  | cut(Side, from: Number)
 
 type Steps = List<Step> where it.size <= 5
 
@@ -46,18 +48,11 @@ fn Edit.make(self, is_closed: Bool = true) -> Outcome {
   outcome
 }
 
-fn suffer(mishap: Mishap, work: fn() fails Problem) {
-  if mishap is :power_cut(delay, _) { Disk.power_loss_after = delay }
-  if mishap is :disk_error(delay) { Disk.failing_changes = [delay] }
-  work() catch _ {}  // The other histories say when that may happen.
-  (Disk.power_loss_after, Disk.failing_changes) = (-1, [])
-  if mishap is :power_cut(_, luck) { Disk.restart(luck) }
-}
-
+// The other histories say when a step may fail.
 fn take_step(step: Step) {
   match step {
-    :edit(change, mishap) => suffer(mishap, () => { _ = change.make(mishap is not :left_open) })
-    :resync(mishap) => suffer(mishap, () => resync.run(["a", "b"], :regions_left))
+    :edit(change, mishap) => mishap.interrupt(() => { _ = change.make(mishap is not :left_open) })
+    :resync(mishap) => mishap.interrupt(() => resync.run(["a", "b"], :regions_left))
     :damage(side, number) => damage(side.path(), number, is_wiped: true)
     :cut(side, from) => {
       bench.cut_durably(side.path(), offset_of(from))

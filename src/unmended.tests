@@ -6,6 +6,7 @@ import ./check { Checker }
 import ./event { Monitor }
 import ./faults { Faults }
 import ./health
+import ./mishaps { Mishap }
 import ./pair
 import ./problem { Problem }
 import ./resync
@@ -87,19 +88,17 @@ test "a page that can't be read is in doubt until it can be, or is written" {
   expect report().is_well and is_in_step()
 }
 
-type Delay = Int where 0 <= it < 30  // how many writes and syncs succeed first
-
-type Trouble =
-  | nothing
-  | away(Side)
-  | read_only(Side)
-  | full(Side)
-  | unwritable(Side, Number)
-  | unreadable(Side, Number)
-  | disk_error(Delay)
+type RunMishap = Mishap
+  where it is :nothing
+    | :away(_)
+    | :read_only(_)
+    | :full(_)
+    | :unwritable(_, 2..=4)
+    | :unreadable(_, 2..=4)
+    | :disk_error(_)
 
 // Only a is edited alone, so nothing but finding damage could cause a question.
-type Step = damage(Side, Number) | run(Job, Trouble) | edit_and_kill(Number) | edit_alone(Number)
+type Step = damage(Side, Number) | run(Job, RunMishap) | edit_and_kill(Number) | edit_alone(Number)
 type Steps = List<Step> where it.size <= 8
 
 fn is_bad(side: Side, number: Int) -> Bool {
@@ -107,24 +106,13 @@ fn is_bad(side: Side, number: Int) -> Bool {
 }
 
 // Returns the copies that the job has read. One of its drives can always record what it finds.
-fn run_with(job: Job, trouble: Trouble) -> Set<(Side, Int)> {
-  var faults = Faults {}
-  match trouble {
-    :nothing => {}
-    :away(side) => {
-      if bench.header_of(side.other().path()).standing is :behind { return Set() }
-      Fs.denied = [side.name]
-    }
-    :read_only(side) => file_details.chmod(side.path(), 0o444)
-    :full(side) => faults.full = [side]
-    :unwritable(side, number) => faults.unwritable = [(side, number)]
-    :unreadable(side, number) => faults.unreadable = [(side, number)]
-    :disk_error(delay) => Disk.failing_changes = [delay]
+fn run_with(job: Job, mishap: Mishap) -> Set<(Side, Int)> {
+  if mishap is :away(side) and bench.header_of(side.other().path()).standing is :behind {
+    return Set()
   }
 
-  with Disk = edit faults { job.run(["a", "b"]) }
-  (Fs.denied, Disk.failing_changes) = ([], [])
-  for side in Side.all { file_details.chmod(side.path(), 0o644) }
+  var faults = mishap.faults()
+  mishap.befall(() => with Disk = edit faults { job.run(["a", "b"]) })
   faults.pages_read
 }
 
@@ -134,7 +122,7 @@ fn play(steps: [Step]) {
   for turn, step in steps {
     match step {
       :damage(side, number) => damage(side.path(), number)
-      :run(job, trouble) => found.add_all(run_with(job, trouble))
+      :run(job, mishap) => found.add_all(run_with(job, mishap))
       :edit_and_kill(number) => _ = open_both().put(number, "{turn}".bytes)
       :edit_alone(number) => put_and_close(open_only("a"), number, "{turn}")
     }
@@ -160,6 +148,14 @@ test "a bad copy that has been read is reported until it's mended, as a resync d
 test "that's so whichever write fails, even in finishing the last run's" {
   opening: List<Step> = each([], [Step.edit_and_kill(3)], [Step.edit_alone(4)])
   finding = Step.run(each(Job.get(3), Job.scrub), :disk_error(each(0..24)))
+  play(opening + [Step.damage(each(Side.all), 3), finding])
+}
+
+test "a bad copy is reported whichever page can't be read or written" {
+  opening: List<Step> = each([], [Step.edit_and_kill(3)], [Step.edit_alone(2)])
+  (side, number) = (each(Side.all), each(2..5))
+  mishap = each(Mishap.unwritable(side, number), Mishap.unreadable(side, number))
+  finding = Step.run(each(Job.get(3), Job.scrub, Job.check), mishap)
   play(opening + [Step.damage(each(Side.all), 3), finding])
 }
 
