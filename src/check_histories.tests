@@ -154,7 +154,7 @@ test "a check that's shown as finished has read every page of today's drives" (s
   play(steps)
 }
 
-test "that's so wherever a check is interrupted, and whatever then happens to a drive" {
+test "an interrupted check misses no page, whatever then happens to a drive" {
   opening = [
     Step.back_up,
     :serve([:put(0)], :nothing),

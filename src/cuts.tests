@@ -204,7 +204,7 @@ test "a cut costs no page that can be trusted, and drives in step lack none" (st
   play(steps)
 }
 
-test "that's so wherever the power fails in an edit past the end, or in mending the gap" {
+test "a cut costs no trusted page, wherever the power fails in an edit or in mending the gap" {
   separation: List<Step> = each([], [Step.edit_alone(:a, 0)], [Step.edit_alone(:b, 0)])
   harm = [Step.cut(:b, 3), :damage(:a, 2)]
   job = each(Job.put(6), Job.put(4), Job.get(4), Job.resync_region_of(2), Job.resync_region_of(4))
@@ -373,7 +373,7 @@ test "whatever fails, opening the store costs no good copy, and going on costs n
   expect_no_loss(mishap, goes_on)
 }
 
-test "that's so wherever the next run is stopped" {
+test "an interrupted mending costs no page, wherever the next run is stopped" {
   interrupt_mending(none, each(:nothing, :damage(4), :damage(5), :death, :replacement))
   delay = each(0..40)
   expect_no_loss(each(:kill(delay), :disk_error(delay), :power_cut(delay, u8(delay))), true)
@@ -390,7 +390,7 @@ test "an only copy outlasts a failure as it's written again, and a power cut at 
   expect pages_shown().has_all(shown)
 }
 
-test "so does one that gives a read error, after an edit was killed before its first sync" {
+test "an only copy that gives a read error outlasts a killed edit, and then a power cut" {
   bench.create()
   Disk.garbles_torn_writes = true
   (was, new) = ("1 ".repeat(2000), "2 ".repeat(2000))

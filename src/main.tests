@@ -573,7 +573,7 @@ test "whatever fails, a page is the old one or the new one" with scenarios {
   ]))
 }
 
-test "so it is with only one drive" with scenarios {
+test "whatever fails on a lone drive, a page is the old one or the new one" with scenarios {
   with_store(sample, () => {
     remove_file("b")
     check_all_or_nothing("a b put 1 'gauze 90'", reads: ["a b get 1", "a b get 0"])
@@ -615,7 +615,7 @@ test "a returning drive gives a page in doubt something to salvage" with scenari
   })
 }
 
-test "so does the drive that keep overwrites" with scenarios {
+test "the drive that keep overwrites gives a page in doubt something to salvage" with scenarios {
   with_store(sample, () => {
     damage("a", [1])
     expect run_command("a gone put 6 tape").exit_code == 0

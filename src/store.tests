@@ -68,7 +68,7 @@ test "a stale page never stands in for a damaged one" {
   expect text_of(open_both(), 1) == "gloves 11"
 }
 
-test "nor does one that only looks stale, since a lone edit of the damaged one failed" {
+test "a damaged page is put in doubt if a failed lone edit makes its other copy look stale" {
   bench.create()
   put_and_close(open_both(), 1, "gloves 40")
   put_and_close(open_both(), 6, "tape 3")

@@ -30,7 +30,7 @@ fn is_unchanged(way: Way, drives: Str, number: Int, text: Str) -> Bool {
   ran.stdout == "ok unchanged\n"
 }
 
-test "the ticket's cases" with scenarios {
+test "only the very same bytes are unchanged, and other edits count as usual" with scenarios {
   with_store(sample, () => {
     expect run_command("b a put 3", input: "gauze 120")
       == CommandResult { stderr: "mirror: page 3 is unchanged\n" }

@@ -120,7 +120,7 @@ test "an edit outlasts a power cut, the loss of a drive and a reunion, whatever 
   play(steps, last)
 }
 
-test "so does one that repeats an interrupted edit, or the one before that" {
+test "an edit is safe if it repeats an interrupted edit, or the one before that" {
   first = Edit { alone: each(none, some(Side.a)), number: 1, wording: :gauze, is_command: true }
   second = Edit { ..first, alone: each(none, some(Side.a)), wording: :zero }
   delay = each(0..24)

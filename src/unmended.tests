@@ -67,7 +67,7 @@ test "a drive that fails as its page is mended needs a resync" {
   expect_resync_to_mend(side)
 }
 
-test "so does one whose damage was found while it was alone" {
+test "a drive whose damage was found while it was alone needs a resync" {
   create_checked()
   damage("a", 3)
   expect text_of(open_only("a"), 3) fails Problem.no_good_copy(3)
@@ -145,7 +145,7 @@ test "a bad copy that has been read is reported until it's mended, as a resync d
   play([Step.damage(side, 3)] + steps)
 }
 
-test "that's so whichever write fails, even in finishing the last run's" {
+test "a bad copy is reported whichever write fails, even in finishing the last run's" {
   opening: List<Step> = each([], [Step.edit_and_kill(3)], [Step.edit_alone(4)])
   finding = Step.run(each(Job.get(3), Job.scrub), :disk_error(each(0..24)))
   play(opening + [Step.damage(each(Side.all), 3), finding])
