@@ -401,6 +401,45 @@ test "the drive that's kept overwrites the other" with scenarios {
   })
 }
 
+test "a session's lone edits show in status and diff, until the other drive is kept"
+    with scenarios {
+  with_store(Sample { ..sample, gauze_page: none }, () => {
+    input = "put 1 gauze 90\r\nput 6 tape 3\nput 6\nget 1\nget 6\nstatus\nput 2 saline 1"
+    served = run_command("a gone serve", input: input)
+    expect served.exit_code == 0
+      and served.stdout
+        == "ok\nok\nok\nok gauze 90\nok \nok one drive\nerror the last line has no newline\n"
+
+    a_line = "a: 7 pages, generation 1, changed by itself, with marks on pages 0-1, 6"
+    due = run_command("b a status")
+    expect due.exit_code == 1
+      and due.stdout.lines() == [
+        "b: 7 pages, generation 1, no marks",
+        a_line,
+        "resync needed: 2 of 4 regions to copy from a to b",
+      ]
+
+    alone = run_command("b gone put 3", input: "gloves 40\n")
+    expect alone.exit_code == 0 and alone.stdout == "" and alone.stderr.contains("away")
+    stopped = run_command("a b status")
+    expect stopped.exit_code == 3
+      and stopped.stdout.lines() == [
+        a_line,
+        "b: 7 pages, generation 1, changed by itself, with marks on pages 2-3",
+        "stopped: both drives were changed while apart. Which should be kept?",
+        "  to see the pages that differ: mirror a b diff",
+        "  to keep a and overwrite b: mirror a b keep a",
+        "  to keep b and overwrite a: mirror a b keep b",
+      ]
+
+    expect run_command("a b diff").stdout.lines()
+      == ["page 1", `  a: "gauze 90"`, `  b: ""`, "page 3", `  a: ""`, `  b: "gloves 40\n"`]
+    kept = run_command("a b keep b")
+    expect kept.exit_code == 0 and kept.stdout == "" and kept.stderr.contains("copying")
+    expect run_command("a gone serve", input: "get 1\nget 3\n").stdout == "ok \nok gloves 40\\n\n"
+  })
+}
+
 test "whatever fails while a drive is kept, the other never wins" with scenarios {
   with_store(sample, () => {
     split()
