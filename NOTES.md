@@ -82,6 +82,7 @@
   dropped, and the other goes on if it's up to date.
 - A lone drive is trusted, with a warning. It can't know whether the other was changed meanwhile, so
   it may show old pages, and an edit there leads to the question of which to keep.
+- `status`, `health` and `diff` don't tell a returning drive that it's behind.
 - `serve` looks for an absent drive every 5 s, but not within a minute of last finding it.
 
 ### A drive that's read-only
@@ -159,6 +160,9 @@
   so in a large store it may not reach a damaged page. `scrub` does.
 - `health` goes by what the drives that are there both vouch for. A copy of a drive that's in step
   passes for that drive, with the checks and the count that it had when it was copied.
+- A header has room for 55 ranges of pages in doubt, and 55 that a check has yet to read, or 27 of
+  those and 27 with a bad copy. Beyond that the nearest ranges are joined, so some pages are read
+  that needn't be.
 - `health` also lists a page that has no good current copy, if the store can't rule out that it was
   put in doubt. That's any page in a store from before `health`, until its first check.
 - Beside `serve`, the `health` command can be 5 s behind. The `health` request isn't, and it calls a
