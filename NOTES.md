@@ -1,5 +1,7 @@
 # Notes
 
+The *leading* drive is the one that's trusted to have every edit. README.md has the other terms.
+
 ## Rules that must always hold
 
 ### Pages
